@@ -1,0 +1,32 @@
+# Notes
+
+## Open questions
+- **What is "the same level" for a repair of two figures?** We take a pair's level to be that of its harder figure. So a Silver figure can give way to Silver and Bronze, but not to two Bronze figures, nor to anything Gold.
+- **Should students still see a released routine once one of its figures is withdrawn?** They do, with that figure marked, until its teacher repairs it or takes it back. Hiding it would leave a class with nothing to practice.
+- **Is a routine released to some students, or to all?** To all. Anyone who confirms an email address can join as a student. To have the school invite them instead, change share/joining.stet.
+
+## Rules that always hold
+Who may do what:
+- A visitor sees nothing until they sign in.
+- A student sees the syllabus and the released routines, and changes neither.
+- A teacher also builds, releases, repairs, takes back and deletes their own routines, and invites or disables students.
+- A head teacher also keeps the syllabus, gives out roles, and can work on any teacher's routine.
+- Nobody sees a draft but its teacher and a head teacher.
+- Nobody sees or changes someone else's practice list.
+
+Routines:
+- Each figure in a released routine starts on the foot and in the hold that the last one leaves.
+- A released routine has at least one figure. All are from its dance, and none is above its level.
+- Nobody can release a routine that uses a withdrawn figure, even one withdrawn while they were editing.
+- Nobody releases a draft that has changed since they saw it.
+- Students see none of a teacher's edits until those are released.
+
+The syllabus:
+- A figure is never deleted, and never moves to another dance.
+- A figure's level, beats, feet and holds don't change while a released routine uses it.
+- When a figure is withdrawn, every routine that uses it is flagged.
+- A suggested repair is one or two figures that are still taught. It joins up on both sides, and keeps the same beats and level.
+
+## Other rules
+- A figure's ending foot is the one that it leaves free, which the next figure has to start on.
+- A draft may have broken joins. Only releasing it needs them mended.
