@@ -1,8 +1,29 @@
 // Who may see and do what. Queries and mutations get their rows from these functions, and don't
 // test the user themselves.
+import calls
 import server/backend { User }
 import ../share/figures { Figure }
+import ./roles { Role }
 import ./state { State }
+
+pub type Ability = teach | keep_syllabus | give_roles
+
+pub fn may(rank: Int, ability: Ability) -> Bool {
+  match ability {
+    :teach => rank >= Role.teacher.rank()
+    :keep_syllabus | :give_roles => rank >= Role.head.rank()
+  }
+}
+
+table refusal(ability: Ability) -> Str {
+  :teach         => "Only a teacher can work on routines."
+  :keep_syllabus => "Only a head teacher can change the syllabus."
+  :give_roles    => "Only a head teacher can give out roles."
+}
+
+pub fn permit(rank: Int, ability: Ability) {
+  if not may(rank, ability) { fail calls.forbidden(refusal(ability)) }
+}
 
 // Everyone who is signed in may read the syllabus.
 pub fn syllabus(db: State, _user: User) -> List<Figure> {

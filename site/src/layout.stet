@@ -1,4 +1,11 @@
 // What the screens share.
+import avatar { Avatar }
+import icons { Icon }
+import router
+import widgets/dialog
+import widgets/toasts
+import widgets/tooltips
+import ../../src/account
 import ./sign_in { SignInAgain }
 
 // Goes around every screen.
@@ -6,13 +13,68 @@ pub view Layout(children: view()) {
   <title>"Ballroom Routines"</title>
   if Server.session_ended { <SignInAgain/> }
 
-  // Put any header in here too. An invisible screen keeps its typing and its scroll position.
-  <div class.signed-out={Server.session_ended}>
-    <main class="flow narrow">children()</main>
-  </div>
+  // An invisible screen keeps its typing and its scroll position.
+  <div class.signed-out={Server.session_ended}>children()</div>
 
   // The last title wins, and the screen's may be private.
   if Server.session_ended { <title>"Sign in again"</title> }
+}
+
+// Goes around the screens that need an account.
+pub view Shell(children: view()) in Layout {
+  live me = await Server.account.me()
+
+  // A figure that's withdrawn is flagged on every open screen, with no reload.
+  task live { await Server.follow_changes() }
+
+  <div class="shell">
+    <header class="dark">
+      <a class="brand" href="/"><Icon name={icons.footprints}/>"Ballroom Routines"</a>
+      <nav>
+        <a href="/" aria-current={current("")}><Icon name={icons.book_open}/>"Syllabus"</a>
+        if @me.abilities.has(:teach) {
+          <a href="/people" aria-current={current("people")}><Icon name={icons.users}/>"People"</a>
+        }
+      </nav>
+      <div class="row">
+        <a class="account" href="/account" aria-label="Your account">
+          <Avatar name={@me.name}/>
+          <span class="account-name wide-only">{@me.name}</span>
+        </a>
+        <button
+          class="ghost icon"
+          aria-label="Sign out"
+          data-tip="Sign out"
+          on.click={Server.sign_out("/")}
+        >
+          <Icon name={icons.log_out}/>
+        </button>
+      </div>
+    </header>
+    children()
+  </div>
+  <dialog.ConfirmDialog/>
+  <toasts.ToastList/>
+  <tooltips.Tooltips/>
+}
+
+// Marks the link to the part of the app whose addresses begin with `section`.
+fn current(section: Str) -> Literal? {
+  if (router.segments().first() else "") == section { "page" } else { none }
+}
+
+// Goes around the screens that a visitor may use.
+pub view Entrance(children: view()) in Layout { <Foyer>children()</Foyer> }
+
+pub view Foyer(children: view()) {
+  <main class="foyer">
+    <div class="foyer-poster dark">
+      <Icon name={icons.footprints}/>
+      <p class="foyer-title">"Ballroom Routines"</p>
+      <p>"The school's syllabus, and routines in which every figure follows the last."</p>
+    </div>
+    <div class="foyer-form stack">children()</div>
+  </main>
 }
 
 // An input and its label. If what's typed is refused, Stet puts the reason after the label, inside

@@ -1,0 +1,23 @@
+.shell > header { background: var(--velvet); --accent: #ffffff24; --secondary: #ffffff14 }
+.brand { font-family: var(--font-heading); font-size: 1.1rem; color: var(--gilt) }
+.account { display: flex; align-items: center; gap: .5rem; color: inherit; text-decoration: none }
+.account-name { max-width: 12rem; overflow: hidden; text-overflow: ellipsis; white-space: nowrap }
+
+.foyer { display: grid; grid-template-columns: 1fr 1fr; min-height: 100dvh }
+.foyer-form { align-self: center; width: 100%; max-width: 27rem; margin-inline: auto; padding: 1.5rem }
+.foyer-title { font: 2.6rem/1.1 var(--font-heading); color: var(--gilt) }
+.foyer-poster :global(svg) { width: 3.5rem; height: 3.5rem; color: var(--gilt) }
+
+.foyer-poster {
+  display: grid;
+  gap: 1rem;
+  align-content: center;
+  padding: 2rem 12%;
+  font-size: 1.15rem;
+  background: radial-gradient(circle at 30% 20%, #6b2450, var(--velvet) 70%);
+}
+
+@media (max-width: 48rem) {
+  .foyer { grid-template: auto 1fr / 1fr }
+  .foyer-form { align-self: start }
+}
