@@ -54,11 +54,20 @@ pub data Pattern { level: Level, beats: Beats, start: Stance, end: Stance }
 // What a head teacher writes about a figure. `timing` is how it's counted aloud, as in "1 2& 3".
 pub data Details { name: FigureName, pattern: Pattern, timing: Timing = "", note: Note = "" }
 
+pub data Withdrawal { at: Moment, reason: Note }
+
 pub data Figure {
   key id: Text,
   dance: Dance,
-  name: Text,
+  name: FigureName,
   pattern: Pattern,
-  timing: Text = "",
-  note: Text = "",
+  timing: Timing = "",
+  note: Note = "",
+  withdrawal: Withdrawal? = none,
+}
+
+pub fn Figure.is_withdrawn(self) -> Bool { @withdrawal is not none }
+
+pub fn Figure.details(self) -> Details {
+  Details { name: @name, pattern: @pattern, timing: @timing, note: @note }
 }

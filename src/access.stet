@@ -4,7 +4,7 @@ import calls
 import server/backend { User }
 import ../share/figures { Figure }
 import ./roles { Role }
-import ./state { State }
+import ./state { SavedFigure, State }
 
 pub type Ability = teach | keep_syllabus | give_roles
 
@@ -28,4 +28,9 @@ pub fn permit(rank: Int, ability: Ability) {
 // Everyone who is signed in may read the syllabus.
 pub fn syllabus(db: State, _user: User) -> List<Figure> {
   db.figures.all().map(row => row.value().with_id(row.key()))
+}
+
+pub fn figure_to_change(db: State, user: User, id: Str) -> SavedFigure {
+  permit(user.role, :keep_syllabus)
+  db.figures.get(id) else fail calls.not_found("There's no such figure.")
 }

@@ -1,26 +1,39 @@
 // What the server saves, and the rules that it follows. Rows are held in memory, and each change is
 // synced to a log on disk before the reply is sent.
+import unicode
 import server/members
 import server/saved_state
 import server/store
-import ../share/figures { Dance, Details, Figure }
+import ../share/figures { Dance, Details, Figure, Withdrawal }
 import ./roles { Role }
 
 // A form shows the message that follows each `where`.
 pub type UserName = Text
   where not it.is_blank() and it.char_count() <= 100, "Enter a name of up to 100 characters."
 
-pub data SavedFigure { dance: Dance, details: Details }
+pub data SavedFigure { dance: Dance, details: Details, withdrawal: Withdrawal? = none }
 
 pub fn SavedFigure.with_id(self, id: Str) -> Figure {
   Details { name, pattern, timing, note } = @details
-  Figure { id, dance: @dance, name, pattern, timing, note }
+  Figure { id, dance: @dance, name, pattern, timing, note, withdrawal: @withdrawal }
 }
+
+pub data FigureIndexes { name: store.Index<(Text, Text)> }
+
+pub FigureIndexes is store.Indexes<Text, SavedFigure> {
+  fn add_keys(edit self, _id: Text, figure: SavedFigure) {
+    @name.add_unique(name_key(figure.dance, figure.details.name))
+  }
+}
+
+// Two dances may each have a Whisk, but one can't have both a Whisk and a "whisk".
+pub fn name_key(dance: Dance, name: Str) -> (Text, Text) { (dance.name, unicode.name_key(name)) }
 
 pub type State {
   // By user id. Show these to others, and not email addresses.
   pub names: store.Table<Text, UserName> = store.Table(),
-  pub figures: store.Table<Text, SavedFigure> = store.Table(),  // by id
+  // by id
+  pub figures: store.Table<Text, SavedFigure, store.InMemory, FigureIndexes> = store.Table(),
 }
 
 pub State is store.Tables
@@ -45,12 +58,27 @@ pub State is saved_state.Stored {
   // This runs after every change, whichever mutation, job or sign-up made it. If a rule is broken,
   // nothing is saved.
   fn rules(before: State, after: State, edit tx: saved_state.Tx) {
-    State { names, figures: _ } = after
+    State { names, figures } = after
 
     only_own_name = names.all_changes(before.names, (member_id, _, _) => member_id == tx.user_id)
     tx.guard_rule(
       "only a teacher can set someone else's name",
       only_own_name or tx.role >= Role.teacher.rank(),
     )
+
+    is_head = tx.role >= Role.head.rank()
+    kept_syllabus = tx.keeps_rule(
+      "only a head teacher changes the syllabus",
+      figures.all_changes(before.figures, (_, _, _) => is_head),
+    )
+    proved require kept_syllabus
+
+    figures_stay = figures.all_changes(before.figures, (_, old_figure, new_figure) => {
+      old_figure is none or new_figure?.dance == old_figure?.dance
+    })
+
+    kept_figures =
+      tx.keeps_rule("a figure is never deleted, or moved to another dance", figures_stay)
+    proved require kept_figures
   }
 }

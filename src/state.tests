@@ -1,9 +1,31 @@
 // These tests break each rule in `State.rules` on purpose. The mutations never do, so nothing else
 // would notice if a rule were weakened or removed.
 
+import ../share/sketches { left, promenade, right, sketch }
+
+const teacher = Role.teacher.rank()
+const head = Role.head.rank()
+
+fn sample_state() -> State {
+  var sample = State {}
+  put_figure(edit sample, sketch("turn", right, left))
+  put_figure(edit sample, sketch("change", left, right))
+  sample
+}
+
+fn put_figure(edit current: State, figure: Figure) {
+  saved = SavedFigure {
+    dance: figure.dance,
+    details: figure.details(),
+    withdrawal: figure.withdrawal,
+  }
+
+  current.figures.put(figure.id, saved)
+}
+
 // Returns whether the rules let `user_id` make this edit.
 fn is_allowed(user_id: Str, role: Int = 0, make_edit: fn(edit State)) -> Bool {
-  before = State {}
+  before = sample_state()
   var after = copy before, tx = saved_state.fake_tx(user_id, Moment.epoch(), role)
   make_edit(edit after)
   saved_state.run_rules(before, after, edit tx)
@@ -13,5 +35,17 @@ fn is_allowed(user_id: Str, role: Int = 0, make_edit: fn(edit State)) -> Bool {
 test "only a teacher can set someone else's name" {
   expect is_allowed("ann", current => current.names.put("ann", "Ann"))
   expect not is_allowed("bo", current => current.names.put("ann", "Ann"))
-  expect is_allowed("bo", Role.teacher.rank(), current => current.names.put("ann", "Ann"))
+  expect is_allowed("bo", teacher, current => current.names.put("ann", "Ann"))
+}
+
+test "only a head teacher changes the syllabus" {
+  figure = sketch(each("whisk", "change"), left, promenade)
+  expect is_allowed("hana", head, current => put_figure(edit current, figure))
+  expect not is_allowed("tess", teacher, current => put_figure(edit current, figure))
+}
+
+test "a figure is never deleted, or moved to another dance" {
+  expect not is_allowed("hana", head, current => current.figures.remove("change"))
+  moved = Figure { ..sketch("change", left, right), dance: :tango }
+  expect not is_allowed("hana", head, current => put_figure(edit current, moved))
 }

@@ -1,12 +1,77 @@
 // The list of figures that the school teaches.
+import calls { Edit, Seen }
 import unicode
-import server/backend { User }
-import ../share/figures { Figure }
+import server/backend { Tx, User }
+import ../share/figures { Dance, Details, Figure, Note, Withdrawal }
 import ./access
-import ./state { State }
+import ./state { SavedFigure, State }
 
 // Gives the easiest figures first, and those of one level by name.
 export query list(user: User, db: State) -> List<Figure> {
   access.syllabus(db, user)
     .sorted_by(figure => (figure.pattern.level.grade, unicode.lower(figure.name)))
+}
+
+// Returns the new figure's id.
+export mutation add(
+  user: User,
+  edit db: State,
+  edit tx: Tx,
+  dance: Dance,
+  details: Details,
+) -> Text {
+  access.permit(user.role, :keep_syllabus)
+  id = tx.new_id()
+  check_name_is_free(db, id, dance, details.name)
+  db.figures.insert(id, SavedFigure { dance, details })
+  id
+}
+
+export mutation correct(user: User, edit db: State, id: Text, change: Edit<Details>) -> Details {
+  saved = access.figure_to_change(db, user, id)
+  details = change.over(saved.details)
+  check_name_is_free(db, id, saved.dance, details.name)
+  db.figures.put(id, SavedFigure { ..saved, details })
+  details
+}
+
+fn check_name_is_free(db: State, id: Str, dance: Dance, name: Str) {
+  (other_id, other) = db.figures.find(it => it.name, state.name_key(dance, name)) else return
+  if other_id == id { return }
+  advice = if other.withdrawal is none {
+    ""
+  } else {
+    " It was withdrawn, and you can reinstate it."
+  }
+
+  fail calls.invalid("The {dance.title} already has a figure of that name.{advice}", field: "name")
+}
+
+export mutation withdraw(
+  user: User,
+  edit db: State,
+  edit tx: Tx,
+  seen: Seen<Figure>,
+  reason: Note,
+) {
+  saved = unchanged_figure(db, user, seen)
+  if saved.withdrawal is not none {
+    fail calls.invalid("That figure has already been withdrawn.")
+  }
+
+  db.figures.put(seen.value.id, SavedFigure {
+    ..saved,
+    withdrawal: Withdrawal { at: tx.now, reason },
+  })
+}
+
+export mutation reinstate(user: User, edit db: State, seen: Seen<Figure>) {
+  saved = unchanged_figure(db, user, seen)
+  db.figures.put(seen.value.id, SavedFigure { ..saved, withdrawal: none })
+}
+
+fn unchanged_figure(db: State, user: User, seen: Seen<Figure>) -> SavedFigure {
+  saved = access.figure_to_change(db, user, seen.value.id)
+  seen.check_unchanged(saved.with_id(seen.value.id))
+  saved
 }
