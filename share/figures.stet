@@ -68,6 +68,8 @@ pub data Figure {
 
 pub fn Figure.is_withdrawn(self) -> Bool { @withdrawal is not none }
 
+pub fn Figure.can_follow(self, previous: Figure) -> Bool { @pattern.start == previous.pattern.end }
+
 pub fn Figure.details(self) -> Details {
   Details { name: @name, pattern: @pattern, timing: @timing, note: @note }
 }

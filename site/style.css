@@ -11,6 +11,19 @@
 
 h1 { font-size: 1.9rem; overflow-wrap: anywhere }
 
+.note { max-width: 46rem; white-space: pre-line; overflow-wrap: anywhere }
+.withdrawn { text-decoration: line-through }
+.form-dialog { width: 34rem }
+.fields { display: grid; grid-auto-flow: column; grid-auto-columns: minmax(0, 1fr); gap: .75rem; align-items: start }
+
+.facts { display: flex; flex-wrap: wrap; gap: 1rem 3rem }
+.facts dt { font-size: .8rem; color: var(--muted-foreground) }
+.facts dd { margin: 0; font-size: 1.15rem }
+
+@media print {
+  .screen-only.screen-only { display: none }
+}
+
 .with-sidebar { display: grid; grid-template-columns: minmax(0, 1fr) 22rem; gap: 2rem; align-items: start }
 
 @media (max-width: 56rem) {

@@ -16,6 +16,7 @@ test "each route keeps users apart" with scenarios {
     :shared("/_calls/account/join"),
     :shared("/_calls/reset/*"),
     :shared("/_calls/syllabus/list"),
+    :shared("/_calls/syllabus/profile"),
   ])
 }
 
@@ -37,7 +38,7 @@ test "only staff can tell what a member's email address is" with scenarios {
 // List what a lower role may use after `except`, so that a route that's added later is refused too.
 const only_for_heads = """
   /_calls/people/* /_calls/syllabus/* except /_calls/people/list /_calls/people/invite /_calls/people/withdraw
-  /_calls/people/set_disabled /_calls/syllabus/list
+  /_calls/people/set_disabled /_calls/syllabus/list /_calls/syllabus/profile
   """
 
 // This is called for each of two users, on one server. If the test can't make an export work, it

@@ -6,10 +6,26 @@ import ../share/figures { Dance, Details, Figure, Note, Withdrawal }
 import ./access
 import ./state { SavedFigure, State }
 
+export query list(user: User, db: State) -> List<Figure> { in_order(access.syllabus(db, user)) }
+
 // Gives the easiest figures first, and those of one level by name.
-export query list(user: User, db: State) -> List<Figure> {
-  access.syllabus(db, user)
-    .sorted_by(figure => (figure.pattern.level.grade, unicode.lower(figure.name)))
+fn in_order(listed: [Figure]) -> List<Figure> {
+  listed.sorted_by(figure => (figure.pattern.level.grade, unicode.lower(figure.name)))
+}
+
+// `before` and `after` are the figures that join up with this one and are still taught.
+pub data Profile { figure: Figure, before: List<Figure>, after: List<Figure> }
+
+export query profile(user: User, db: State, id: Text) -> Profile {
+  listed = access.syllabus(db, user)
+  figure =
+    listed.first_where(it => it.id == id) else fail calls.not_found("There's no such figure.")
+  taught = in_order(listed.filter(it => it.dance == figure.dance and not it.is_withdrawn()))
+  Profile {
+    figure,
+    before: taught.filter(it => figure.can_follow(it)),
+    after: taught.filter(it => it.can_follow(figure)),
+  }
 }
 
 // Returns the new figure's id.

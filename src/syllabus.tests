@@ -1,5 +1,5 @@
-import test_tabs
-import server/scenarios { anonymous, wait }
+import test_tabs { css }
+import server/scenarios { anonymous, becomes_true, wait }
 import ../share/sketches { left, sketch }
 import ./account { joined }
 import ./main { play }
@@ -60,5 +60,74 @@ test "a Reinstate that arrives late doesn't undo a newer withdrawal" with scenar
     school.withdraw("Whisk")
     expect school.head.send(reinstating) fails e and e.code == "changed_elsewhere"
     expect school.figure("Whisk").is_withdrawn()
+  })
+}
+
+// ## Through the page
+
+test "a head teacher adds a figure, and a student's open page lists it" with scenarios, test_tabs {
+  play(() => {
+    school = open_school()
+    (tab, student) = (school.head.open_tab("/"), school.sam.open_tab("/"))
+    expect not student.is_visible("Add a figure")
+    tab.click("Add a figure")
+    tab.type("Dance", "tango")
+    tab.type("Name", "Progressive Link")
+    tab.type("Length in beats", "0")
+    tab.type("Counted as", "Q Q")
+    tab.type("Starting foot", "right")
+    tab.type("Foot left free at the end", "left")
+    tab.type("Ending hold", "promenade")
+    tab.click("Add to the syllabus")
+    expect tab.is_visible("Enter from 1 to 64 beats.")
+    tab.type("Length in beats", "2")
+    tab.click("Add to the syllabus")
+
+    row: List<Text> = [
+      "Progressive Link",
+      "Bronze",
+      "2",
+      "Q Q",
+      "Right foot · Closed",
+      "Left foot · Promenade",
+    ]
+    expect tab.texts(css("tbody td")) == row
+    expect becomes_true(15s, () => student.is_visible("Tango"))
+    student.click("Tango")
+    expect student.texts(css("tbody td")) == row
+  })
+}
+
+test "a figure's page lists what joins up with it and is still taught" with scenarios, test_tabs {
+  play(() => {
+    school = open_school()
+    school.withdraw("Chassé")
+    tab = school.sam.open_tab("/")
+    tab.click("Whisk")
+    expect tab.texts(css(".facts dd")) == ["3", "Left foot · Closed", "Right foot · Promenade"]
+    expect tab.texts(css("#before a")) == ["Right Change"]
+    expect tab.texts(css("#after a")) == ["Weave"]
+    expect not tab.is_visible("Edit") and not tab.is_visible("Withdraw")
+  })
+}
+
+test "a head teacher corrects a figure, withdraws it and reinstates it" with scenarios, test_tabs {
+  play(() => {
+    school = open_school()
+    tab = school.head.open_tab("/syllabus/{school.figure("Whisk").id}")
+    tab.click("Edit")
+    tab.type("Name", "Weave")
+    tab.click("Save")
+    expect tab.is_visible("The Waltz already has a figure of that name.")
+    tab.type("Name", "Back Whisk")
+    tab.click("Save")
+    expect tab.texts(css("h1")) == ["Back Whisk"]
+
+    tab.click("Withdraw")
+    tab.type("Reason, which students see too", "It's hard on the knees.")
+    tab.click("Withdraw it")
+    expect tab.has_text(css(".alert"), "It's hard on the knees.")
+    tab.click("Reinstate")
+    expect not school.figure("Back Whisk").is_withdrawn()
   })
 }

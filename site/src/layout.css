@@ -2,6 +2,7 @@
 .brand { font-family: var(--font-heading); font-size: 1.1rem; color: var(--gilt) }
 .account { display: flex; align-items: center; gap: .5rem; color: inherit; text-decoration: none }
 .account-name { max-width: 12rem; overflow: hidden; text-overflow: ellipsis; white-space: nowrap }
+.back { display: flex; align-items: center; gap: .35rem; width: fit-content; text-decoration: none }
 
 .foyer { display: grid; grid-template-columns: 1fr 1fr; min-height: 100dvh }
 .foyer-form { align-self: center; width: 100%; max-width: 27rem; margin-inline: auto; padding: 1.5rem }

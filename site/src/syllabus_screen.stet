@@ -1,15 +1,94 @@
-// The figures that the school teaches.
+// The figures that the school teaches, a dance at a time.
+import fields
+import icons { Icon }
+import extra/data_table
+import widgets/tabs
+import ../../share/figures { Dance, Figure, Pattern }
+import ../../src/account
 import ../../src/syllabus
+import ./figure_forms { NewFigureDialog }
+import ./labels { LevelBadge, StanceLabel }
 import ./layout { Shell }
 
-view SyllabusScreen() at "/" in Shell {
-  live figures = await Server.syllabus.list()
+view SyllabusScreen(edit dance: Dance? = none) at "/" in Shell {
+  live me = await Server.account.me()
+  live listed = await Server.syllabus.list()
+  live is_head = @me.abilities.has(:keep_syllabus)
+  live dances = Dance.all.filter(it => @listed.any(figure => figure.dance == it))
+  live shown = @dances.first_where(it => it == @dance) else @dances.first() else Dance.waltz
+  var is_adding = false
 
+  <title>"Syllabus"</title>
   <main class="flow">
-    <h1>"Syllabus"</h1>
-    if @figures.is_empty() { <p class="empty">"There are no figures yet."</p> }
-    <ul class="list">
-      for figure in @figures { <li>{figure.name}</li> }
-    </ul>
+    <header>
+      <hgroup>
+        <h1>"Syllabus"</h1>
+        <p>"Each figure leaves one foot free for the next. The feet are the leader's."</p>
+      </hgroup>
+      if @is_head {
+        <button class="primary" on.click={@is_adding = true}>
+          <Icon name={icons.plus}/>"Add a figure"
+        </button>
+      }
+    </header>
+    if @listed.is_empty() {
+      <p class="empty">"There are no figures yet."</p>
+    } else {
+      <tabs.Tabs
+        id="dances"
+        aria-label="Dances"
+        items={@dances}
+        selected={@shown}
+        on.select={@dance = value}
+      >
+        view label(tab) { {tab.title} }
+      </tabs.Tabs>
+      <tabs.Panel id="dances">
+        <FigureTable listed={@listed.filter(it => it.dance == @shown)}/>
+      </tabs.Panel>
+    }
   </main>
+  if @is_adding {
+    <NewFigureDialog dance={@shown} on.add={@dance = value} on.close={@is_adding = false}/>
+  }
+}
+
+data Row { id: Text, name: Text, pattern: Pattern, timing: Text, is_withdrawn: Bool }
+
+Row is fields.Fields
+
+fn Row.new(figure: Figure) -> Row {
+  Figure { id, name, pattern, timing, .. } = figure
+  Row { id, name, pattern, timing, is_withdrawn: figure.is_withdrawn() }
+}
+
+view FigureTable(listed: List<Figure>) {
+  live columns = [
+    data_table.column("name", "Figure"),
+    data_table.column("pattern.level", "Level", filter: true),
+    data_table.column("pattern.beats", "Beats"),
+    data_table.column("timing", "Timing", sortable: false),
+    data_table.column("pattern.start.foot", "Starts on", filter: true, also_shows: [
+      "pattern.start.hold",
+    ]),
+    data_table.column("pattern.end.foot", "Leaves", filter: true, also_shows: ["pattern.end.hold"]),
+  ]
+  live table = data_table.table(listed.map(it => Row(it)), row => row.id, @columns, is_paged: false)
+
+  <data_table.DataTable table={@table} label="Figures">
+    view cell(row, field) {
+      match field {
+        "name" => {
+          <a class="row-link" class.withdrawn={row.is_withdrawn} href="/syllabus/{row.id}">
+            {row.name}
+          </a>
+          if row.is_withdrawn { " " <span class="badge danger">"Withdrawn"</span> }
+        }
+        "pattern.level" => <LevelBadge level={row.pattern.level}/>
+        "pattern.start.foot" => <StanceLabel stance={row.pattern.start}/>
+        "pattern.end.foot" => <StanceLabel stance={row.pattern.end}/>
+        else => "{@table.cell_text(row, field)}"
+      }
+    }
+  </data_table.DataTable>
 }

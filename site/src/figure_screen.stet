@@ -1,0 +1,103 @@
+// One figure, with what can come before it and after it.
+import calls
+import icons { Icon }
+import widgets/dialog { Dialog }
+import widgets/relative_time { RelativeTime }
+import ../../share/figures { Figure }
+import ../../src/account
+import ../../src/syllabus
+import ./figure_forms { EditFigureDialog }
+import ./labels { LevelBadge, StanceLabel }
+import ./layout { BackLink, DialogButtons, Shell }
+
+view FigureScreen(id: Text) at "/syllabus/{id}" in Shell {
+  live me = await Server.account.me()
+  live profile = await Server.syllabus.profile(id)
+  live figure = @profile.figure
+
+  <title>{@figure.name}</title>
+  <main class="flow">
+    <BackLink href="/?dance={@figure.dance.name}">"{@figure.dance.title} syllabus"</BackLink>
+    <header>
+      <hgroup>
+        <h1>{@figure.name}</h1>
+        <p class="row"><LevelBadge level={@figure.pattern.level}/>{@figure.dance.title}</p>
+      </hgroup>
+      if @me.abilities.has(:keep_syllabus) { <HeadButtons figure={@figure}/> }
+    </header>
+    if @figure.withdrawal is some(withdrawal) {
+      <div class="alert danger">
+        <p>
+          "Withdrawn " <RelativeTime at={withdrawal.at} is_past={true}/> ". {withdrawal.reason}"
+        </p>
+      </div>
+    }
+    <dl class="facts card">
+      <div><dt>"Beats"</dt><dd>"{@figure.pattern.beats}"</dd></div>
+      if not @figure.timing.is_blank() { <div><dt>"Timing"</dt><dd>{@figure.timing}</dd></div> }
+      <div><dt>"Starts on"</dt><dd><StanceLabel stance={@figure.pattern.start}/></dd></div>
+      <div><dt>"Leaves"</dt><dd><StanceLabel stance={@figure.pattern.end}/></dd></div>
+    </dl>
+    if not @figure.note.is_blank() { <p class="note">{@figure.note}</p> }
+    <div class="columns">
+      <Neighbors id="before" title="Can come before it" neighbors={@profile.before}/>
+      <Neighbors id="after" title="Can follow it" neighbors={@profile.after}/>
+    </div>
+  </main>
+}
+
+view Neighbors(title: Str, neighbors: List<Figure>, ...section) {
+  <section ...>
+    <h2>{title}</h2>
+    if neighbors.is_empty() { <p class="muted">"Nothing on the syllabus."</p> }
+    <ul class="list">
+      for figure in neighbors {
+        <li>
+          <div><a href="/syllabus/{figure.id}">{figure.name}</a></div>
+          <LevelBadge level={figure.pattern.level}/>
+        </li>
+      }
+    </ul>
+  </section>
+}
+
+view HeadButtons(figure: Figure) {
+  live decision = calls.deciding_on(figure)
+  var is_editing = false
+  var is_withdrawing = false
+
+  <div class="row">
+    <button on.click={@is_editing = true}><Icon name={icons.pencil}/>"Edit"</button>
+    if figure.is_withdrawn() {
+      <button on.click={await Server.syllabus.reinstate(@decision.seen)}>
+        <Icon name={icons.archive_restore}/>"Reinstate"
+      </button>
+    } else {
+      <button on.click={@is_withdrawing = true}><Icon name={icons.archive}/>"Withdraw"</button>
+    }
+  </div>
+  if @is_editing {
+    <EditFigureDialog figure={figure} on.close={@is_editing = false}/>
+  }
+  if @is_withdrawing {
+    <Dialog
+      class="form-dialog"
+      aria-label="Withdraw {figure.name}?"
+      on.close={@is_withdrawing = false}
+    >
+      <form
+        on.submit={
+          await Server.syllabus.withdraw(@decision.seen, form)
+          @is_withdrawing = false
+        }
+      >
+        <h2>"Withdraw {figure.name}?"</h2>
+        <p>"Nobody will be able to release a routine that uses it. You can reinstate it later."</p>
+        <label>
+          "Reason, which students see too" <textarea name="reason" autofocus></textarea>
+        </label>
+        <DialogButtons accept="Withdraw it" on.cancel={@is_withdrawing = false}/>
+      </form>
+    </Dialog>
+  }
+}
