@@ -31,3 +31,4 @@ The syllabus:
 - A figure's ending foot is the one that it leaves free, which the next figure has to start on.
 - A draft may have broken joins. Only releasing it needs them mended.
 - Two figures of one dance can't share a name, even if one is withdrawn. A withdrawn figure can be reinstated.
+- A routine has up to 100 figures, and its dance is chosen once, when it's started.

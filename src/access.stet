@@ -2,21 +2,25 @@
 // test the user themselves.
 import calls
 import server/backend { User }
+import server/private_rows { Private }
 import ../share/figures { Figure }
+import ../share/plans { Plan }
 import ./roles { Role }
-import ./state { SavedFigure, State }
+import ./state { SavedDraft, SavedFigure, State }
 
-pub type Ability = teach | keep_syllabus | give_roles
+// To oversee is to work on other teachers' routines.
+pub type Ability = teach | oversee | keep_syllabus | give_roles
 
 pub fn may(rank: Int, ability: Ability) -> Bool {
   match ability {
     :teach => rank >= Role.teacher.rank()
-    :keep_syllabus | :give_roles => rank >= Role.head.rank()
+    :oversee | :keep_syllabus | :give_roles => rank >= Role.head.rank()
   }
 }
 
 table refusal(ability: Ability) -> Str {
   :teach         => "Only a teacher can work on routines."
+  :oversee       => "Only its teacher or a head teacher can change that routine."
   :keep_syllabus => "Only a head teacher can change the syllabus."
   :give_roles    => "Only a head teacher can give out roles."
 }
@@ -33,4 +37,31 @@ pub fn syllabus(db: State, _user: User) -> List<Figure> {
 pub fn figure_to_change(db: State, user: User, id: Str) -> SavedFigure {
   permit(user.role, :keep_syllabus)
   db.figures.get(id) else fail calls.not_found("There's no such figure.")
+}
+
+pub data Draft { id: Text, teacher_id: Text, plan: Plan, edited_at: Moment }
+
+// Another teacher's draft gets the same answer as one that doesn't exist.
+pub fn draft(db: State, user: User, id: Str) -> Draft {
+  permit(user.role, :teach)
+  if db.drafts.get(id) is some(stored) and read_draft(user, id, stored) is some(found) {
+    return found
+  }
+
+  fail calls.not_found("That routine has been deleted, or is another teacher's.")
+}
+
+// This is the only way to look inside a draft, as main.stet claims.
+pub fn read_draft(user: User, id: Str, stored: Private<SavedDraft>) -> Draft? {
+  claim (result is not none)
+    == (user.role >= Role.head.rank()
+      or (user.role >= Role.teacher.rank() and stored.owner == user.id))
+
+  if not may_work_on(user, stored.owner) { return none }
+  saved = try stored.read(private_rows.read_as(stored.owner))
+  Draft { id, teacher_id: stored.owner, plan: saved.plan, edited_at: saved.edited_at }
+}
+
+pub fn may_work_on(user: User, teacher_id: Str) -> Bool {
+  may(user.role, if teacher_id == user.id { :teach } else { :oversee })
 }

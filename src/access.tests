@@ -55,7 +55,7 @@ fn set_up_users(name: Str) -> Customer {
     people: [user],
     staff: [copy head, copy teacher],  // They may see every user's data.
     staff_only: [
-      "/_calls/people/*", "/_calls/syllabus/add", "/_calls/syllabus/correct",
+      "/_calls/people/*", "/_calls/drafts/*", "/_calls/syllabus/add", "/_calls/syllabus/correct",
       "/_calls/syllabus/withdraw", "/_calls/syllabus/reinstate",
     ],
     refused: [(signed_out, "/_calls/account/me"), (teacher, only_for_heads)],

@@ -1,9 +1,11 @@
 // A small school for scenes to begin with.
 import calls { Seen }
 import server/scenarios { TestClient }
-import ../share/figures { Figure }
+import ../share/figures { Figure, Level }
+import ../share/plans { Entry, Heading, Plan, Title }
 import ../share/sketches { left, promenade, right, sketch }
 import ./account { joined, signed_in }
+import ./drafts { OpenDraft }
 import ./people { invited }
 import ./syllabus
 
@@ -32,4 +34,23 @@ pub fn School.figure(self, name: Str) -> Figure {
 
 pub fn School.withdraw(self, name: Str) {
   @head.send(Server.syllabus.withdraw(Seen.of(@figure(name)), "It has left the medal tests."))
+}
+
+// Has Tess arrange a waltz, and returns its id. Each entry's id is its first position.
+pub fn School.draft(self, title: Title, names: [Str], level: Level = :bronze) -> Text {
+  id = @tess.send(Server.drafts.start(:waltz, Heading { title, level }))
+  entries = List.filled_by(names.size, i => Entry { id: i, figure_id: @figure(names[i]).id })
+  @tess.send(Server.drafts.arrange(id, :insert(entries, none)))
+  id
+}
+
+// The draft as Tess would see it now.
+pub fn School.seen(self, id: Str) -> Seen<OpenDraft> { Seen.of(@tess.send(Server.drafts.open(id))) }
+
+// The names of the figures in the draft.
+pub fn School.drafted(self, id: Str) -> List<Text> { @names_in(@seen(id).value.plan) }
+
+fn School.names_in(self, plan: Plan) -> List<Text> {
+  names = Map.of(@head.send(Server.syllabus.list()), it => (it.id, it.name))
+  plan.entries.map(entry => Text(names.get(entry.figure_id) else panic("there's no such figure")))
 }

@@ -2,9 +2,11 @@
 // synced to a log on disk before the reply is sent.
 import unicode
 import server/members
+import server/private_rows { Private }
 import server/saved_state
 import server/store
 import ../share/figures { Dance, Details, Figure, Withdrawal }
+import ../share/plans { Plan }
 import ./roles { Role }
 
 // A form shows the message that follows each `where`.
@@ -29,14 +31,22 @@ pub FigureIndexes is store.Indexes<Text, SavedFigure> {
 // Two dances may each have a Whisk, but one can't have both a Whisk and a "whisk".
 pub fn name_key(dance: Dance, name: Str) -> (Text, Text) { (dance.name, unicode.name_key(name)) }
 
+pub data SavedDraft { plan: Plan, edited_at: Moment }
+
 pub type State {
   // By user id. Show these to others, and not email addresses.
   pub names: store.Table<Text, UserName> = store.Table(),
   // by id
+  // By routine id. A draft's owner is the routine's teacher.
+  pub drafts: store.Table<Text, Private<SavedDraft>> = store.Table(),
   pub figures: store.Table<Text, SavedFigure, store.InMemory, FigureIndexes> = store.Table(),
 }
 
 pub State is store.Tables
+
+pub fn State.save_draft(edit self, id: Str, teacher_id: Str, take plan: Plan, now: Moment) {
+  @drafts.put(id, Private(teacher_id, SavedDraft { plan, edited_at: now }))
+}
 
 pub const database = saved_state.Database<State>.new()
 
@@ -58,7 +68,7 @@ pub State is saved_state.Stored {
   // This runs after every change, whichever mutation, job or sign-up made it. If a rule is broken,
   // nothing is saved.
   fn rules(before: State, after: State, edit tx: saved_state.Tx) {
-    State { names, figures } = after
+    State { names, figures, drafts } = after
 
     only_own_name = names.all_changes(before.names, (member_id, _, _) => member_id == tx.user_id)
     tx.guard_rule(
@@ -80,5 +90,19 @@ pub State is saved_state.Stored {
     kept_figures =
       tx.keeps_rule("a figure is never deleted, or moved to another dance", figures_stay)
     proved require kept_figures
+
+    own_drafts = drafts.all_changes(before.drafts, (_, old_draft, new_draft) => {
+      may_change(tx, old_draft?.owner) and may_change(tx, new_draft?.owner)
+    })
+
+    kept_drafts = tx.keeps_rule("only its teacher or a head teacher changes a draft", own_drafts)
+    proved require kept_drafts
   }
+}
+
+// `teacher_id` is none for a row that doesn't exist yet, or no longer does.
+fn may_change(tx: saved_state.Tx, teacher_id: Str?) -> Bool {
+  teacher_id is none
+    or tx.role >= Role.head.rank()
+    or (tx.role >= Role.teacher.rank() and teacher_id == tx.user_id)
 }

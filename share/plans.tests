@@ -1,0 +1,40 @@
+fn entries(ids: [Int]) -> List<Entry> { ids.map(id => Entry { id, figure_id: "turn" }) }
+
+fn plan_of(ids: [Int]) -> Plan {
+  Plan { dance: :waltz, heading: Heading { title: "Waltz" }, entries: entries(ids) }
+}
+
+fn ids_after(change: Change) -> List<Int> {
+  plan_of([1, 2, 3]).changed(change).entries.map(it => it.id)
+}
+
+test "each change puts entries where it says" {
+  expect ids_after(:insert(entries([8, 9]), none)) == [1, 2, 3, 8, 9]
+  expect ids_after(:insert(entries([8, 9]), 2)) == [1, 8, 9, 2, 3]
+  expect ids_after(:replace(2, entries([8, 9]))) == [1, 8, 9, 3]
+  expect ids_after(:move(1, 3)) == [2, 1, 3]
+  expect ids_after(:move(3, 1)) == [3, 1, 2]
+  expect ids_after(:move(1, none)) == [2, 3, 1]
+  expect ids_after(:remove(2)) == [1, 3]
+}
+
+test "a change is refused if it depends on an entry that has gone" {
+  change: Change = each(:insert(entries([8]), 7), :replace(7, []), :move(7, 1), :move(1, 7))
+  expect ids_after(change) fails e and e.message.contains("has just been changed")
+}
+
+test "a routine can have 100 figures, and no more" {
+  full = plan_of([]).changed(:insert(entries(List.filled_by(100, i => i)), none))
+  expect full.changed(:move(0, none)).entries.size == 100
+  expect full.changed(:insert(entries([100]), none)) fails e
+    and e.message == "A routine can have up to 100 figures."
+}
+
+test "no changes leave two entries with one id" (changes: List<Change>) {
+  var plan = plan_of([0, 1, 2])
+  for change in changes {
+    plan = plan.changed(change) catch _ { continue }
+  }
+
+  expect Set.of(plan.entries.map(it => it.id)).size == plan.entries.size
+}

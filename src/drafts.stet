@@ -1,0 +1,75 @@
+// A teacher's own copy of each routine. Every change to it is saved as it's made.
+import calls { Edit, Seen }
+import server/backend { Now, Tx, User }
+import ../share/figures { Dance }
+import ../share/plans { Change, Cue, Heading, Plan }
+import ./access
+import ./account
+import ./state { State }
+
+pub data OpenDraft { id: Text, teacher: Text, plan: Plan }
+
+export query open(user: User, db: State, id: Text) -> OpenDraft {
+  draft = access.draft(db, user, id)
+  OpenDraft { id, teacher: account.name_of(db, draft.teacher_id), plan: draft.plan }
+}
+
+// Returns the new routine's id.
+export mutation start(
+  user: User,
+  edit db: State,
+  edit tx: Tx,
+  dance: Dance,
+  heading: Heading,
+) -> Text {
+  access.permit(user.role, :teach)
+  id = tx.new_id()
+  db.save_draft(id, user.id, Plan { dance, heading }, tx.now)
+  id
+}
+
+export mutation arrange(user: User, edit db: State, now: Now, id: Text, change: Change) {
+  draft = access.draft(db, user, id)
+  plan = draft.plan.changed(change)
+  if not plan.entries.all(entry => db.figures.get(entry.figure_id)?.dance == plan.dance) {
+    fail calls.invalid("That figure isn't on the {plan.dance.title} syllabus.")
+  }
+
+  db.save_draft(id, draft.teacher_id, plan, now)
+}
+
+export mutation set_heading(
+  user: User,
+  edit db: State,
+  now: Now,
+  id: Text,
+  change: Edit<Heading>,
+) -> Heading {
+  draft = access.draft(db, user, id)
+  heading = change.over(draft.plan.heading)
+  db.save_draft(id, draft.teacher_id, Plan { ..draft.plan, heading }, now)
+  heading
+}
+
+export mutation set_cue(
+  user: User,
+  edit db: State,
+  now: Now,
+  id: Text,
+  entry_id: Int,
+  change: Edit<Cue>,
+) -> Cue {
+  var draft = access.draft(db, user, id)
+  position = draft.plan.entries.find_where(it => it.id == entry_id)
+    else fail calls.invalid("That figure has been taken out of the routine.")
+  cue = change.over(draft.plan.entries[position].cue)
+  draft.plan.entries[position].cue = cue
+  db.save_draft(id, draft.teacher_id, draft.plan, now)
+  cue
+}
+
+export mutation delete(user: User, edit db: State, seen: Seen<OpenDraft>) {
+  id = seen.value.id
+  seen.check_unchanged(open(user, db, id))
+  db.drafts.remove(id)
+}
