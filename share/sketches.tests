@@ -1,5 +1,6 @@
-// Short ways for a test to write a figure.
-import ./figures { Beats, Figure, FigureName, Level, Pattern, Stance }
+// Short ways for a test to write a figure or a plan.
+import ./figures { Beats, Figure, FigureName, Level, Pattern, Stance, Withdrawal }
+import ./plans { Entry, Heading, Plan }
 
 pub const left = Stance { foot: :left, hold: :closed }
 pub const right = Stance { foot: :right, hold: :closed }
@@ -14,4 +15,14 @@ pub fn sketch(
   level: Level = :bronze,
 ) -> Figure {
   Figure { id: name, dance: :waltz, name, pattern: Pattern { level, beats, start, end } }
+}
+
+pub fn withdrawn(figure: Figure) -> Figure {
+  Figure { ..figure, withdrawal: Withdrawal { at: Moment.epoch(), reason: "" } }
+}
+
+// Each entry's id is its position.
+pub fn plan_for(danced: [Figure], level: Level = :bronze) -> Plan {
+  entries = List.filled_by(danced.size, i => Entry { id: i, figure_id: danced[i].id })
+  Plan { dance: :waltz, heading: Heading { title: "Waltz", level }, entries }
 }

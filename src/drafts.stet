@@ -23,9 +23,7 @@ export mutation start(
   heading: Heading,
 ) -> Text {
   access.permit(user.role, :teach)
-  id = tx.new_id()
-  db.save_draft(id, user.id, Plan { dance, heading }, tx.now)
-  id
+  db.add_draft(edit tx, Plan { dance, heading })
 }
 
 export mutation arrange(user: User, edit db: State, now: Now, id: Text, change: Change) {

@@ -44,6 +44,13 @@ pub type State {
 
 pub State is store.Tables
 
+// Returns the new routine's id. Its teacher is whoever is making the change.
+pub fn State.add_draft(edit self, edit tx: saved_state.Tx, take plan: Plan) -> Text {
+  id = tx.new_id()
+  @drafts.insert(id, Private(tx.user_id, SavedDraft { plan, edited_at: tx.now }))
+  id
+}
+
 pub fn State.save_draft(edit self, id: Str, teacher_id: Str, take plan: Plan, now: Moment) {
   @drafts.put(id, Private(teacher_id, SavedDraft { plan, edited_at: now }))
 }
