@@ -6,7 +6,7 @@ import server/private_rows { Private }
 import ../share/figures { Figure }
 import ../share/plans { Plan }
 import ./roles { Role }
-import ./state { SavedDraft, SavedFigure, State }
+import ./state { Release, SavedDraft, SavedFigure, State }
 
 // To oversee is to work on other teachers' routines.
 pub type Ability = teach | oversee | keep_syllabus | give_roles
@@ -64,4 +64,10 @@ pub fn read_draft(user: User, id: Str, stored: Private<SavedDraft>) -> Draft? {
 
 pub fn may_work_on(user: User, teacher_id: Str) -> Bool {
   may(user.role, if teacher_id == user.id { :teach } else { :oversee })
+}
+
+// Everyone who is signed in may read a released routine.
+pub fn release(db: State, _user: User, id: Str) -> Release {
+  db.releases.get(id)
+    else fail calls.not_found("That routine isn't released. Its teacher may have taken it back.")
 }

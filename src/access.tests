@@ -15,6 +15,7 @@ test "each route keeps users apart" with scenarios {
   access_test.run(play, set_up_users, [
     :shared("/_calls/account/join"),
     :shared("/_calls/reset/*"),
+    :shared("/_calls/routines/*"),
     :shared("/_calls/syllabus/list"),
     :shared("/_calls/syllabus/profile"),
   ])
@@ -55,8 +56,8 @@ fn set_up_users(name: Str) -> Customer {
     people: [user],
     staff: [copy head, copy teacher],  // They may see every user's data.
     staff_only: [
-      "/_calls/people/*", "/_calls/drafts/*", "/_calls/syllabus/add", "/_calls/syllabus/correct",
-      "/_calls/syllabus/withdraw", "/_calls/syllabus/reinstate",
+      "/_calls/people/*", "/_calls/drafts/*", "/_calls/releases/*", "/_calls/syllabus/add",
+      "/_calls/syllabus/correct", "/_calls/syllabus/withdraw", "/_calls/syllabus/reinstate",
     ],
     refused: [(signed_out, "/_calls/account/me"), (teacher, only_for_heads)],
     leavers: [(leaver, head.new_call(Server.people.set_disabled(leaver_id, true)))],

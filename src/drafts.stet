@@ -7,11 +7,27 @@ import ./access
 import ./account
 import ./state { State }
 
-pub data OpenDraft { id: Text, teacher: Text, plan: Plan }
+// `released` is what the students see, if they see anything.
+pub data OpenDraft { id: Text, teacher: Text, plan: Plan, released: Plan? }
+
+fn describe(db: State, draft: access.Draft) -> OpenDraft {
+  OpenDraft {
+    id: draft.id,
+    teacher: account.name_of(db, draft.teacher_id),
+    plan: draft.plan,
+    released: db.releases.get(draft.id)?.plan,
+  }
+}
+
+// Returns the saved draft, unless it or its release has changed since the user saw them.
+pub fn unchanged(db: State, user: User, seen: Seen<OpenDraft>) -> access.Draft {
+  draft = access.draft(db, user, seen.value.id)
+  seen.check_unchanged(describe(db, draft))
+  draft
+}
 
 export query open(user: User, db: State, id: Text) -> OpenDraft {
-  draft = access.draft(db, user, id)
-  OpenDraft { id, teacher: account.name_of(db, draft.teacher_id), plan: draft.plan }
+  describe(db, access.draft(db, user, id))
 }
 
 // Returns the new routine's id.
@@ -67,7 +83,7 @@ export mutation set_cue(
 }
 
 export mutation delete(user: User, edit db: State, seen: Seen<OpenDraft>) {
-  id = seen.value.id
-  seen.check_unchanged(open(user, db, id))
+  id = unchanged(db, user, seen).id
   db.drafts.remove(id)
+  db.releases.remove(id)
 }

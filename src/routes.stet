@@ -5,7 +5,9 @@ import ./account
 import ./account_mail
 import ./drafts
 import ./people
+import ./releases
 import ./reset
+import ./routines
 import ./state { database }
 import ./syllabus
 
@@ -21,7 +23,9 @@ pub fn add(edit router: backend.Router) {
   account.add_routes(edit router)
   drafts.add_routes(edit router)
   people.add_routes(edit router)
+  releases.add_routes(edit router)
   reset.add_routes(edit router)
+  routines.add_routes(edit router)
   syllabus.add_routes(edit router)
   backend.add_sign_out(edit router, database)
   router.background(() => account_mail.send_codes(database))

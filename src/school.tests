@@ -2,11 +2,13 @@
 import calls { Seen }
 import server/scenarios { TestClient }
 import ../share/figures { Figure, Level }
-import ../share/plans { Entry, Heading, Plan, Title }
+import ../share/plans { Entry, Heading, Title }
 import ../share/sketches { left, promenade, right, sketch }
 import ./account { joined, signed_in }
 import ./drafts { OpenDraft }
 import ./people { invited }
+import ./releases
+import ./routines
 import ./syllabus
 
 // Tess is a teacher, and Sam is a student.
@@ -48,9 +50,15 @@ pub fn School.draft(self, title: Title, names: [Str], level: Level = :bronze) ->
 pub fn School.seen(self, id: Str) -> Seen<OpenDraft> { Seen.of(@tess.send(Server.drafts.open(id))) }
 
 // The names of the figures in the draft.
-pub fn School.drafted(self, id: Str) -> List<Text> { @names_in(@seen(id).value.plan) }
-
-fn School.names_in(self, plan: Plan) -> List<Text> {
+pub fn School.drafted(self, id: Str) -> List<Text> {
+  plan = @seen(id).value.plan
   names = Map.of(@head.send(Server.syllabus.list()), it => (it.id, it.name))
   plan.entries.map(entry => Text(names.get(entry.figure_id) else panic("there's no such figure")))
+}
+
+pub fn School.release(self, id: Str) { @tess.send(Server.releases.release(@seen(id))) }
+
+// The names of the figures that Sam sees.
+pub fn School.released(self, id: Str) -> List<Text> {
+  @sam.send(Server.routines.open(id)).danced.map(it => Text(it.name))
 }

@@ -1,11 +1,13 @@
-// What the server saves, and the rules that it follows. Rows are held in memory, and each change is
-// synced to a log on disk before the reply is sent.
+// What the server saves. Rows are held in memory, and each change is synced to a log on disk
+// before the reply is sent.
+part rules
+
 import unicode
 import server/members
 import server/private_rows { Private }
 import server/saved_state
 import server/store
-import ../share/figures { Dance, Details, Figure, Withdrawal }
+import ../share/figures { Dance, Details, Figure, Pattern, Stance, Withdrawal }
 import ../share/plans { Plan }
 import ./roles { Role }
 
@@ -33,12 +35,16 @@ pub fn name_key(dance: Dance, name: Str) -> (Text, Text) { (dance.name, unicode.
 
 pub data SavedDraft { plan: Plan, edited_at: Moment }
 
+// What the students see of a routine.
+pub data Release { plan: Plan, released_at: Moment }
+
 pub type State {
   // By user id. Show these to others, and not email addresses.
   pub names: store.Table<Text, UserName> = store.Table(),
   // by id
   // By routine id. A draft's owner is the routine's teacher.
   pub drafts: store.Table<Text, Private<SavedDraft>> = store.Table(),
+  pub releases: store.Table<Text, Release> = store.Table(),  // by routine id
   pub figures: store.Table<Text, SavedFigure, store.InMemory, FigureIndexes> = store.Table(),
 }
 
@@ -55,6 +61,21 @@ pub fn State.save_draft(edit self, id: Str, teacher_id: Str, take plan: Plan, no
   @drafts.put(id, Private(teacher_id, SavedDraft { plan, edited_at: now }))
 }
 
+pub fn State.teacher_of(self, routine_id: Str) -> Text {
+  @drafts.get(routine_id)?.owner else panic("every release has a draft")
+}
+
+pub fn State.figures_in(self, plan: Plan) -> List<Figure> {
+  plan.entries.map(entry => {
+    saved = @figures.get(entry.figure_id) else panic("a figure is never deleted")
+    saved.with_id(entry.figure_id)
+  })
+}
+
+pub fn State.is_in_a_release(self, figure_id: Str) -> Bool {
+  @releases.all().values().any(release => release.plan.has_figure(figure_id))
+}
+
 pub const database = saved_state.Database<State>.new()
 
 // Users sign in with an email address that they've shown is theirs. Their session is in a cookie.
@@ -65,51 +86,4 @@ pub const store_options: saved_state.Options = saved_state.Options {
     // So that a head teacher who leaves can be removed by another.
     top_role: Role.head.rank(),
   },
-}
-
-pub State is saved_state.Stored {
-  keeps_members = true
-  keeps_jobs = true
-  staff_role = Role.teacher.rank()  // The lowest rank for an export that takes `Staff`.
-
-  // This runs after every change, whichever mutation, job or sign-up made it. If a rule is broken,
-  // nothing is saved.
-  fn rules(before: State, after: State, edit tx: saved_state.Tx) {
-    State { names, figures, drafts } = after
-
-    only_own_name = names.all_changes(before.names, (member_id, _, _) => member_id == tx.user_id)
-    tx.guard_rule(
-      "only a teacher can set someone else's name",
-      only_own_name or tx.role >= Role.teacher.rank(),
-    )
-
-    is_head = tx.role >= Role.head.rank()
-    kept_syllabus = tx.keeps_rule(
-      "only a head teacher changes the syllabus",
-      figures.all_changes(before.figures, (_, _, _) => is_head),
-    )
-    proved require kept_syllabus
-
-    figures_stay = figures.all_changes(before.figures, (_, old_figure, new_figure) => {
-      old_figure is none or new_figure?.dance == old_figure?.dance
-    })
-
-    kept_figures =
-      tx.keeps_rule("a figure is never deleted, or moved to another dance", figures_stay)
-    proved require kept_figures
-
-    own_drafts = drafts.all_changes(before.drafts, (_, old_draft, new_draft) => {
-      may_change(tx, old_draft?.owner) and may_change(tx, new_draft?.owner)
-    })
-
-    kept_drafts = tx.keeps_rule("only its teacher or a head teacher changes a draft", own_drafts)
-    proved require kept_drafts
-  }
-}
-
-// `teacher_id` is none for a row that doesn't exist yet, or no longer does.
-fn may_change(tx: saved_state.Tx, teacher_id: Str?) -> Bool {
-  teacher_id is none
-    or tx.role >= Role.head.rank()
-    or (tx.role >= Role.teacher.rank() and teacher_id == tx.user_id)
 }

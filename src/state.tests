@@ -2,17 +2,27 @@
 // would notice if a rule were weakened or removed.
 
 import ../share/plans { Entry, Heading }
-import ../share/sketches { left, promenade, right, sketch }
+import ../share/sketches { left, promenade, right, sketch, withdrawn }
 
 const teacher = Role.teacher.rank()
 const head = Role.head.rank()
 
+// Tess has released a Bronze waltz, which is just a turn.
 fn sample_state() -> State {
   var sample = State {}
   put_figure(edit sample, sketch("turn", right, left))
   put_figure(edit sample, sketch("change", left, right))
+  put_figure(edit sample, sketch("chasse", promenade, right))
+  put_figure(edit sample, sketch("telemark", left, right, level: :silver))
+  put_figure(edit sample, withdrawn(sketch("impetus", left, right)))
+  put_figure(edit sample, Figure { ..sketch("walks", left, left), dance: :tango })
   put_draft(edit sample, "waltz", "tess", figure_id: "turn")
+  put_release(edit sample, ["turn"])
   sample
+}
+
+fn put_release(edit current: State, figure_ids: [Str]) {
+  current.releases.put("waltz", Release { plan: plan_of(figure_ids), released_at: Moment.epoch() })
 }
 
 fn put_draft(edit current: State, id: Str, teacher_id: Str, figure_id: Str = "change") {
@@ -72,4 +82,44 @@ test "only its teacher or a head teacher changes a draft" {
   expect not is_allowed("tom", teacher, current => put_draft(edit current, "new", "tess"))
   expect not is_allowed("tom", teacher, current => current.drafts.remove("waltz"))
   expect not is_allowed("sam", current => put_draft(edit current, "new", "sam"))
+}
+
+test "only its teacher or a head teacher changes a release" {
+  expect is_allowed("tess", teacher, current => put_release(edit current, ["change"]))
+  expect is_allowed("hana", head, current => current.releases.remove("waltz"))
+  expect not is_allowed("tom", teacher, current => current.releases.remove("waltz"))
+  expect not is_allowed("tom", teacher, current => put_release(edit current, ["change"]))
+}
+
+test "nobody releases a withdrawn figure, though a released one can be withdrawn" {
+  expect not is_allowed("hana", head, current => put_release(edit current, ["turn", "impetus"]))
+  expect is_allowed(
+    "hana",
+    head,
+    current => put_figure(edit current, withdrawn(sketch("turn", right, left))),
+  )
+}
+
+test "a released routine joins up, and suits its dance and level" {
+  expect is_allowed("hana", head, current => put_release(edit current, ["turn", "change", "turn"]))
+  expect not is_allowed("hana", head, current => put_release(edit current, []))
+  expect not is_allowed("hana", head, current => put_release(edit current, ["change", "chasse"]))
+  misfit = each("turn", "telemark", "walks", "nothing")
+  expect not is_allowed("hana", head, current => put_release(edit current, ["turn", misfit]))
+}
+
+test "a released figure keeps its pattern" {
+  changed = each(
+    sketch("turn", left, left),
+    sketch("turn", right, promenade),
+    sketch("turn", right, left, beats: 6),
+    sketch("turn", right, left, level: :gold),
+  )
+  expect not is_allowed("hana", head, current => put_figure(edit current, changed))
+}
+
+test "every release has a draft" {
+  expect not is_allowed("hana", head, current => current.drafts.remove("waltz"))
+  stray = Release { plan: plan_of(["turn"]), released_at: Moment.epoch() }
+  expect not is_allowed("hana", head, current => current.releases.put("stray", stray))
 }

@@ -47,6 +47,12 @@ export mutation correct(user: User, edit db: State, id: Text, change: Edit<Detai
   saved = access.figure_to_change(db, user, id)
   details = change.over(saved.details)
   check_name_is_free(db, id, saved.dance, details.name)
+  if details.pattern != saved.details.pattern and db.is_in_a_release(id) {
+    fail calls.invalid(
+      "A released routine uses this figure, so its level, beats, feet and holds can't change. Withdraw it and add the new version, or have the routine taken back."
+    )
+  }
+
   db.figures.put(id, SavedFigure { ..saved, details })
   details
 }

@@ -1,0 +1,33 @@
+// The released routines, as everyone sees them.
+import server/backend { User }
+import ../share/figures { Figure }
+import ../share/plans { Plan }
+import ./access
+import ./account
+import ./state { Release, State }
+
+// `danced` has the figure for each of the plan's entries.
+pub data Routine {
+  key id: Text,
+  teacher: Text,
+  released_at: Moment,
+  plan: Plan,
+  danced: List<Figure>,
+  may_edit: Bool,
+}
+
+pub fn describe(db: State, user: User, id: Str, release: Release) -> Routine {
+  teacher_id = db.teacher_of(id)
+  Routine {
+    id,
+    teacher: account.name_of(db, teacher_id),
+    released_at: release.released_at,
+    plan: release.plan,
+    danced: db.figures_in(release.plan),
+    may_edit: access.may_work_on(user, teacher_id),
+  }
+}
+
+export query open(user: User, db: State, id: Text) -> Routine {
+  describe(db, user, id, access.release(db, user, id))
+}
