@@ -32,3 +32,4 @@ The syllabus:
 - A draft may have broken joins. Only releasing it needs them mended.
 - Two figures of one dance can't share a name, even if one is withdrawn. A withdrawn figure can be reinstated.
 - A routine has up to 100 figures, and its dance is chosen once, when it's started.
+- A repair of a routine's first figure may start differently, and one of its last may end differently. Those that don't are offered first, and single figures before pairs.

@@ -1,0 +1,65 @@
+// What to dance in place of a figure that has been withdrawn.
+import ./figures { Figure }
+import ./gaps { Gap, Passage }
+
+// Returns every repair for the figure at `position`, with the closest matches first.
+pub fn repairs(danced: [Figure], position: Size, syllabus: [Figure]) -> List<Passage> {
+  require position < danced.size
+  claim every passage: Passage {
+    result.has(passage) == is_repair(passage, danced, position, syllabus)
+  }
+
+  lost = danced[position]
+  taught = syllabus.filter(it => it.dance == lost.dance and not it.is_withdrawn())
+  Gap(danced, position, position + 1)
+    .fillers(taught)
+    .filter(it => it.beats() == lost.pattern.beats and it.level() == lost.pattern.level)
+    .sorted_by(it => not has_same_ends(it, lost))
+}
+
+// At either end of a routine, other feet and holds fit too. But a routine that's danced on repeat
+// needs the same ones, so those come first.
+fn has_same_ends(passage: Passage, lost: Figure) -> Bool {
+  passage.first.pattern.start == lost.pattern.start
+    and passage.last().pattern.end == lost.pattern.end
+}
+
+// This says what a repair is, without any of the code that finds one.
+spec fn is_repair(passage: Passage, danced: [Figure], position: Int, syllabus: [Figure]) -> Bool {
+  require 0 <= position < danced.size
+
+  lost = danced[position]
+  (first, last) = (passage.first, passage.second else passage.first)
+  are_taught = syllabus.has(first)
+    and first.withdrawal is none
+    and first.dance == lost.dance
+    and syllabus.has(last)
+    and last.withdrawal is none
+    and last.dance == lost.dance
+  joins_up = (position == 0 or danced[position - 1].pattern.end == first.pattern.start)
+    and (passage.second is none or first.pattern.end == last.pattern.start)
+    and (position == danced.size - 1 or last.pattern.end == danced[position + 1].pattern.start)
+  beats = first.pattern.beats + if passage.second is none { 0 } else { last.pattern.beats }
+  grade = max(first.pattern.level.grade, last.pattern.level.grade)
+
+  are_taught and joins_up and beats == lost.pattern.beats and grade == lost.pattern.level.grade
+}
+
+// The harm that a repair must never do is to put the rest of the routine out of time with the
+// music, or to leave a couple on the wrong foot or in the wrong hold anywhere in it.
+pub proof fn repairs_do_no_harm(
+  danced: [Figure],
+  position: Size,
+  syllabus: [Figure],
+  passage: Passage,
+) {
+  require position < danced.size and repairs(danced, position, syllabus).has(passage)
+
+  spec repaired = danced[..position] + passage.figures() + danced[position + 1..]
+  claim repaired.sum(it => it.pattern.beats) == danced.sum(it => it.pattern.beats)
+  claim if joins_up_throughout(danced) { joins_up_throughout(repaired) }
+}
+
+spec fn joins_up_throughout(danced: [Figure]) -> Bool {
+  every i in 1..danced.size { danced[i].pattern.start == danced[i - 1].pattern.end }
+}
