@@ -38,7 +38,7 @@ test "only staff can tell what a member's email address is" with scenarios {
 
 // List what a lower role may use after `except`, so that a route that's added later is refused too.
 const only_for_heads = """
-  /_calls/people/* /_calls/syllabus/* except /_calls/people/list /_calls/people/invite /_calls/people/withdraw
+  /_calls/people/* /_calls/sample/* /_calls/syllabus/* except /_calls/people/list /_calls/people/invite /_calls/people/withdraw
   /_calls/people/set_disabled /_calls/syllabus/list /_calls/syllabus/profile
   """
 
@@ -56,8 +56,9 @@ fn set_up_users(name: Str) -> Customer {
     people: [user],
     staff: [copy head, copy teacher],  // They may see every user's data.
     staff_only: [
-      "/_calls/people/*", "/_calls/drafts/*", "/_calls/releases/*", "/_calls/syllabus/add",
-      "/_calls/syllabus/correct", "/_calls/syllabus/withdraw", "/_calls/syllabus/reinstate",
+      "/_calls/people/*", "/_calls/drafts/*", "/_calls/sample/*", "/_calls/releases/*",
+      "/_calls/syllabus/add", "/_calls/syllabus/correct", "/_calls/syllabus/withdraw",
+      "/_calls/syllabus/reinstate",
     ],
     refused: [(signed_out, "/_calls/account/me"), (teacher, only_for_heads)],
     leavers: [(leaver, head.new_call(Server.people.set_disabled(leaver_id, true)))],

@@ -8,6 +8,7 @@ import ./people
 import ./releases
 import ./reset
 import ./routines
+import ./sample
 import ./state { database }
 import ./syllabus
 
@@ -26,6 +27,7 @@ pub fn add(edit router: backend.Router) {
   releases.add_routes(edit router)
   reset.add_routes(edit router)
   routines.add_routes(edit router)
+  sample.add_routes(edit router)
   syllabus.add_routes(edit router)
   backend.add_sign_out(edit router, database)
   router.background(() => account_mail.send_codes(database))

@@ -5,6 +5,7 @@ import extra/data_table
 import widgets/tabs
 import ../../share/figures { Dance, Figure, Pattern }
 import ../../src/account
+import ../../src/sample
 import ../../src/syllabus
 import ./figure_forms { NewFigureDialog }
 import ./labels { LevelBadge, StanceLabel }
@@ -32,7 +33,16 @@ view SyllabusScreen(edit dance: Dance? = none) at "/" in Shell {
       }
     </header>
     if @listed.is_empty() {
-      <p class="empty">"There are no figures yet."</p>
+      <div class="empty">
+        <Icon name={icons.book_open}/>
+        <p>"There are no figures yet."</p>
+        if @is_head {
+          <p>
+            "To try things out, there's a sample of three dances, with four released routines. Figures can be withdrawn but not deleted, so leave it out of a real syllabus."
+          </p>
+          <button on.click={await Server.sample.load()}>"Load the sample syllabus"</button>
+        }
+      </div>
     } else {
       <tabs.Tabs
         id="dances"
