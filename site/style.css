@@ -12,6 +12,8 @@
 h1 { font-size: 1.9rem; overflow-wrap: anywhere }
 
 .note { max-width: 46rem; white-space: pre-line; overflow-wrap: anywhere }
+.cue { overflow-wrap: anywhere }
+.ordinal { font: 1.25rem var(--font-heading); color: var(--muted-foreground); text-align: center }
 .withdrawn { text-decoration: line-through }
 .form-dialog { width: 34rem }
 .fields { display: grid; grid-auto-flow: column; grid-auto-columns: minmax(0, 1fr); gap: .75rem; align-items: start }

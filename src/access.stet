@@ -71,3 +71,5 @@ pub fn release(db: State, _user: User, id: Str) -> Release {
   db.releases.get(id)
     else fail calls.not_found("That routine isn't released. Its teacher may have taken it back.")
 }
+
+pub fn releases(db: State, _user: User) -> List<(Text, Release)> { db.releases.all().to_list() }

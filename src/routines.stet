@@ -1,10 +1,18 @@
 // The released routines, as everyone sees them.
+import unicode
 import server/backend { User }
 import ../share/figures { Figure }
 import ../share/plans { Plan }
 import ./access
 import ./account
 import ./state { Release, State }
+import ./summaries { Summary, summarize }
+
+export query list(user: User, db: State) -> List<Summary> {
+  access.releases(db, user)
+    .map(((id, release)) => summarize(db, id, release.plan))
+    .sorted_by(it => (Int(it.dance), it.level.grade, unicode.lower(it.title)))
+}
 
 // `danced` has the figure for each of the plan's entries.
 pub data Routine {

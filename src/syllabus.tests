@@ -7,7 +7,7 @@ import ./school { open_school }
 
 test "a new school's syllabus is empty, and a visitor can't read it" with scenarios, test_tabs {
   play(() => {
-    expect joined("sam").open_tab("/").is_visible("There are no figures yet.")
+    expect joined("sam").open_tab("/syllabus").is_visible("There are no figures yet.")
     expect anonymous().send(Server.syllabus.list()) fails e and e.kind is :signed_out
   })
 }
@@ -68,7 +68,7 @@ test "a Reinstate that arrives late doesn't undo a newer withdrawal" with scenar
 test "a head teacher adds a figure, and a student's open page lists it" with scenarios, test_tabs {
   play(() => {
     school = open_school()
-    (tab, student) = (school.head.open_tab("/"), school.sam.open_tab("/"))
+    (tab, student) = (school.head.open_tab("/syllabus"), school.sam.open_tab("/syllabus"))
     expect not student.is_visible("Add a figure")
     tab.click("Add a figure")
     tab.type("Dance", "tango")
@@ -102,7 +102,7 @@ test "a figure's page lists what joins up with it and is still taught" with scen
   play(() => {
     school = open_school()
     school.withdraw("Chassé")
-    tab = school.sam.open_tab("/")
+    tab = school.sam.open_tab("/syllabus")
     tab.click("Whisk")
     expect tab.texts(css(".facts dd")) == ["3", "Left foot · Closed", "Right foot · Promenade"]
     expect tab.texts(css("#before a")) == ["Right Change"]

@@ -7,6 +7,8 @@ import ./account_screen
 import ./figure_screen
 import ./people_screen
 import ./reset_screens
+import ./routine_screen
+import ./routines_screen
 import ./sign_in { SignInForm }
 import ./syllabus_screen
 

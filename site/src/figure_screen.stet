@@ -17,7 +17,9 @@ view FigureScreen(id: Text) at "/syllabus/{id}" in Shell {
 
   <title>{@figure.name}</title>
   <main class="flow">
-    <BackLink href="/?dance={@figure.dance.name}">"{@figure.dance.title} syllabus"</BackLink>
+    <BackLink href="/syllabus?dance={@figure.dance.name}">
+      "{@figure.dance.title} syllabus"
+    </BackLink>
     <header>
       <hgroup>
         <h1>{@figure.name}</h1>

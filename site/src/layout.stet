@@ -31,7 +31,10 @@ pub view Shell(children: view()) in Layout {
     <header class="dark">
       <a class="brand" href="/"><Icon name={icons.footprints}/>"Ballroom Routines"</a>
       <nav>
-        <a href="/" aria-current={current("")}><Icon name={icons.book_open}/>"Syllabus"</a>
+        <a href="/" aria-current={current("routines")}><Icon name={icons.music}/>"Routines"</a>
+        <a href="/syllabus" aria-current={current("syllabus")}>
+          <Icon name={icons.book_open}/>"Syllabus"
+        </a>
         if @me.abilities.has(:teach) {
           <a href="/people" aria-current={current("people")}><Icon name={icons.users}/>"People"</a>
         }
@@ -60,7 +63,7 @@ pub view Shell(children: view()) in Layout {
 
 // Marks the link to the part of the app whose addresses begin with `section`.
 fn current(section: Str) -> Literal? {
-  if (router.segments().first() else "") == section { "page" } else { none }
+  if (router.segments().first() else "routines") == section { "page" } else { none }
 }
 
 // Goes around the screens that a visitor may use.

@@ -11,7 +11,7 @@ import ./figure_forms { NewFigureDialog }
 import ./labels { LevelBadge, StanceLabel }
 import ./layout { Shell }
 
-view SyllabusScreen(edit dance: Dance? = none) at "/" in Shell {
+view SyllabusScreen(edit dance: Dance? = none) at "/syllabus" in Shell {
   live me = await Server.account.me()
   live listed = await Server.syllabus.list()
   live is_head = @me.abilities.has(:keep_syllabus)

@@ -1,0 +1,41 @@
+// A released routine, with its beats counted out.
+import icons { Icon }
+import widgets/relative_time { RelativeTime }
+import ../../src/routines
+import ./count_sheet { CountSheet }
+import ./labels { LevelBadge, RoutineLength }
+import ./layout { BackLink, Shell }
+
+view RoutineScreen(id: Text) at "/routines/{id}" in Shell {
+  live routine = await Server.routines.open(id)
+  live heading = @routine.plan.heading
+  live dance = @routine.plan.dance
+
+  <title>{@heading.title}</title>
+  <main class="flow">
+    <BackLink href="/">"All routines"</BackLink>
+    <header>
+      <hgroup>
+        <h1>{@heading.title}</h1>
+        <p class="row">
+          <LevelBadge level={@heading.level}/>
+          <RoutineLength dance={@dance} danced={@routine.danced}/>
+        </p>
+      </hgroup>
+      <div class="row screen-only">
+        <button on.click={Window.print()}><Icon name={icons.printer}/>"Print"</button>
+      </div>
+    </header>
+    if @routine.danced.any(it => it.is_withdrawn()) {
+      <p class="alert warning">
+        "This routine is waiting for a repair, since the syllabus has changed. What's been withdrawn is marked below."
+      </p>
+    }
+    if not @heading.note.is_blank() { <p class="note">{@heading.note}</p> }
+    <CountSheet plan={@routine.plan} danced={@routine.danced}/>
+    <p class="muted">
+      "Arranged by {@routine.teacher}. Released "
+      <RelativeTime at={@routine.released_at} is_past={true}/> "."
+    </p>
+  </main>
+}

@@ -1,0 +1,78 @@
+// What a student sees.
+import calls { Edit }
+import test_tabs { css }
+import server/scenarios { becomes_true }
+import ./drafts
+import ./main { play }
+import ./releases
+import ./school { open_school }
+
+with scenarios
+
+test "a student finds released routines by title, teacher, dance or level" with test_tabs {
+  play(() => {
+    school = open_school()
+    expect school.sam.open_tab("/").is_visible("No routines have been released yet.")
+    school.release(school.draft("Medal Waltz", ["Whisk", "Weave"], level: :silver))
+    school.release(school.draft("Wedding Waltz", ["Natural Turn"]))
+    _ = school.draft("Unfinished", ["Whisk"])
+
+    tab = school.sam.open_tab("/")
+    expect tab.texts(css("h3")) == ["Wedding Waltz", "Medal Waltz"]
+    expect tab.texts(css(".card p")) == ["1 figure · 6 beats · tess", "2 figures · 9 beats · tess"]
+    tab.type("Search", "wedding")
+    expect tab.texts(css("h3")) == ["Wedding Waltz"]
+    tab.type("Search", "tess")
+    tab.type("Level", "silver")
+    expect tab.texts(css("h3")) == ["Medal Waltz"]
+    expect tab.attribute(css(".ribbon span:last-child"), "style")?.contains("flex-grow: 6") == true
+    tab.type("Dance", "tango")
+    expect tab.is_visible("No routine matches that.")
+  })
+}
+
+test "a student sees each figure with its beats, its bars and its cue" with test_tabs {
+  play(() => {
+    school = open_school()
+    id = school.draft(
+      "Medal Waltz",
+      ["Natural Turn", "Right Change", "Whisk", "Weave"],
+      level: :silver,
+    )
+    _ = school.tess.send(Server.drafts.set_cue(id, 2, Edit.of("", "Into the corner")))
+    school.release(id)
+
+    tab = school.sam.open_tab("/")
+    tab.click("Medal Waltz")
+    expect tab.is_visible("Waltz · 4 figures · 18 beats · 6 bars")
+    expect tab.texts(css(".figure-name")) == ["Natural Turn", "Right Change", "Whisk", "Weave"]
+    expect tab.texts(css(".place b")) == ["Beats 1–6", "Beats 7–9", "Beats 10–12", "Beats 13–18"]
+    expect tab.texts(css(".place small")) == ["Bars 1–2", "Bar 3", "Bar 4", "Bars 5–6"]
+    expect tab.texts(css(".beats span")).join("") == "123".repeat(6)
+    expect tab.texts(css(".stance")) == [
+      "Right foot · Closed",
+      "Right foot · Closed",
+      "Left foot · Closed",
+      "Right foot · Promenade",
+    ]
+    expect tab.texts(css("li:nth-child(3) .cue")) == ["Into the corner"]
+  })
+}
+
+test "a student's open routine follows a withdrawal, and being taken back" with test_tabs {
+  play(() => {
+    school = open_school()
+    id = school.draft("First Waltz", ["Whisk", "Chassé"])
+    school.release(id)
+    school.release(school.draft("Other Waltz", ["Whisk"]))
+    tab = school.sam.open_tab("/routines/{id}")
+
+    school.withdraw("Chassé")
+    expect becomes_true(15s, () => tab.texts(css(".withdrawn")) == ["Chassé"])
+    expect tab.is_visible("Withdrawn. It has left the medal tests.")
+    expect school.sam.open_tab("/").texts(css(".card:has(.danger) h3")) == ["First Waltz"]
+
+    school.tess.send(Server.releases.take_back(school.seen(id)))
+    expect becomes_true(15s, () => tab.has_text(css("body"), "Its teacher may have taken it back."))
+  })
+}

@@ -1,0 +1,37 @@
+// As much of a routine as a list of them shows.
+import ../share/counts
+import ../share/figures { Dance, Level }
+import ../share/plans { Plan }
+import ./account
+import ./state { State }
+
+// One figure's share of a routine.
+pub data Segment { beats: Int, is_withdrawn: Bool }
+
+pub data Summary {
+  key id: Text,
+  title: Text,
+  dance: Dance,
+  level: Level,
+  teacher: Text,
+  beats: Int,
+  segments: List<Segment>,
+  needs_repair: Bool,
+}
+
+pub fn summarize(db: State, id: Str, plan: Plan) -> Summary {
+  danced = db.figures_in(plan)
+  Summary {
+    id,
+    title: plan.heading.title,
+    dance: plan.dance,
+    level: plan.heading.level,
+    teacher: account.name_of(db, db.teacher_of(id)),
+    beats: counts.total_beats(danced),
+    segments: danced.map(it => Segment {
+      beats: it.pattern.beats,
+      is_withdrawn: it.is_withdrawn(),
+    }),
+    needs_repair: danced.any(it => it.is_withdrawn()),
+  }
+}
