@@ -1,6 +1,16 @@
-// What to dance in place of a figure that has been withdrawn.
+// What the app offers a teacher to put in a routine.
 import ./figures { Figure }
 import ./gaps { Gap, Passage }
+import ./plans { Plan }
+
+// The figures that this routine could be released with.
+pub fn usable(plan: Plan, syllabus: [Figure]) -> List<Figure> {
+  syllabus.filter(
+    it => it.dance == plan.dance
+      and not it.is_withdrawn()
+      and it.pattern.level.grade <= plan.heading.level.grade
+  )
+}
 
 // Returns every repair for the figure at `position`, with the closest matches first.
 pub fn repairs(danced: [Figure], position: Size, syllabus: [Figure]) -> List<Passage> {

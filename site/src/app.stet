@@ -4,6 +4,7 @@ import calls { CallError }
 import site
 import ./layout { Foyer, Layout }
 import ./account_screen
+import ./builder_screen
 import ./figure_screen
 import ./people_screen
 import ./reset_screens

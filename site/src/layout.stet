@@ -94,3 +94,8 @@ pub view DialogButtons(accept: Str, on.cancel) {
 pub view BackLink(children: view(), ...a) {
   <a class="back screen-only" ...><Icon name={icons.arrow_left}/>children()</a>
 }
+
+// `label` tells this button from those of other rows, so `tip` can be shorter.
+pub view IconButton(label: Str, tip: Str, children: view(), ...button) {
+  <button type="button" class="ghost icon" aria-label={label} data-tip={tip} ...>children()</button>
+}

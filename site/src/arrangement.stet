@@ -1,0 +1,115 @@
+// The builder's list of a routine's figures, with each join checked.
+import icons { Icon }
+import extra/sortable { Sortable }
+import widgets/toasts
+import ../../share/checks { Problem }
+import ../../share/counts { Span }
+import ../../share/figures { Figure }
+import ../../share/plans { Entry, Plan }
+import ../../src/drafts
+import ./labels { LevelBadge, StanceLabel }
+import ./layout { IconButton }
+
+// All that's shown for one entry.
+data Line { position: Size, entry: Entry, figure: Figure, span: Span, problems: List<Problem> }
+
+fn lines_of(plan: Plan, danced: [Figure]) -> List<Line> {
+  (spans, problems) = (counts.spans(danced), checks.problems(plan, danced))
+  List.filled_by(min(danced.size, plan.entries.size), position => Line {
+    position,
+    entry: plan.entries[position],
+    figure: danced[position],
+    span: spans[position],
+    problems: problems.filter(it => it.position == position),
+  })
+}
+
+// This isn't in a view, so that Undo still works once the teacher has left the builder.
+action remove(id: Text, line: Line, next_id: Int?) {
+  overlap if running
+
+  await Server.drafts.arrange(id, :remove(line.entry.id))
+  if await toasts.show_with_button("Removed {line.figure.name}.", "Undo") {
+    await Server.drafts.arrange(id, :insert([line.entry], next_id))
+  }
+}
+
+pub view Arrangement(id: Text, plan: Plan, danced: List<Figure>, edit before: Int?) {
+  live lines = lines_of(plan, danced)
+
+  if @lines.is_empty() {
+    <div class="empty card">
+      <Icon name={icons.footprints}/>
+      <p>"Pick a first figure from the list, which will then show what can follow it."</p>
+    </div>
+  }
+  <Sortable
+    class="arrangement"
+    label="Figures"
+    items={@lines}
+    id={line => line.entry.id}
+    name={line => "{line.position + 1}. {line.figure.name}"}
+    by_handle_only
+    on.move={Server.drafts.arrange(id, :move(value.id, value.before))}
+  >
+    view row(line) {
+      name = "{line.position + 1}. {line.figure.name}"
+      <div class="line" class.faulty={not line.problems.is_empty()}>
+        if @before == line.entry.id {
+          <p class="cursor">"The next figure that you pick goes here"</p>
+        }
+        <FigureRow line={line}>
+          <IconButton
+            label="Insert before {name}"
+            tip="Insert before"
+            on.click={
+              @before = line.entry.id
+              Window.focus("find-figure")
+            }
+          >
+            <Icon name={icons.between_horizontal_start}/>
+          </IconButton>
+          <IconButton
+            label="Remove {name}"
+            tip="Remove"
+            on.click={remove(id, line, plan.entries.get(line.position + 1)?.id)}
+          >
+            <Icon name={icons.x}/>
+          </IconButton>
+        </FigureRow>
+        for problem in line.problems key problem.fault {
+          <p class="problem danger">{problem.message}</p>
+        }
+      </div>
+    }
+  </Sortable>
+}
+
+view FigureRow(line: Line, children: view()) {
+  live pattern = line.figure.pattern
+
+  <div class="figure">
+    <span class="ordinal">"{line.position + 1}"</span>
+    <div class="words">
+      <div class="row">
+        <b class="figure-name" class.withdrawn={line.figure.is_withdrawn()}>{line.figure.name}</b>
+        <LevelBadge level={@pattern.level}/>
+        <small class="span">{line.span.beats_text()}</small>
+      </div>
+      <small class="row">
+        if line.problems.any(it => it.fault is :broken_join) {
+          <span class="join danger" role="img" aria-label="Doesn't join up">
+            <Icon name={icons.unlink}/>
+          </span>
+        } else if line.position > 0 {
+          <span class="join success" role="img" aria-label="Joins up">
+            <Icon name={icons.check}/>
+          </span>
+        }
+        <StanceLabel stance={@pattern.start}/>"→"<StanceLabel stance={@pattern.end}/>
+      </small>
+      if not line.entry.cue.is_blank() { <em class="cue">{line.entry.cue}</em> }
+    </div>
+    <div class="buttons">children()</div>
+  </div>
+}

@@ -1,0 +1,65 @@
+// Where a teacher arranges a routine.
+import ../../share/plans { Change, Plan }
+import ../../src/drafts
+import ../../src/syllabus
+import ./arrangement { Arrangement }
+import ./figure_picker { FigurePicker }
+import ./labels { LevelBadge, RoutineLength }
+import ./layout { Shell }
+
+view BuilderScreen(id: Text) at "/builder/{id}" in Shell {
+  live draft = await Server.drafts.open(id)
+  live listed = await Server.syllabus.list()
+  live unsaved =
+    Server.drafts.arrange.pending.filter(it => it.args.id == id).map(it => it.args.change)
+  live plan = with_changes(@draft.plan, @unsaved)
+  live danced =
+    @plan.entries.filter_map(entry => copy @listed.first_where(it => it.id == entry.figure_id))
+
+  // The picker adds before this entry, or else at the end.
+  var before: Int? = none
+  live position = @plan.entries.find_where(it => it.id == @before) else @plan.entries.size
+
+  fn add(figure_id: Text) {
+    Server.drafts.arrange(
+      id,
+      :insert(plans.new_entries([figure_id]), @plan.entries.get(@position)?.id),
+    )
+  }
+
+  <title>{@plan.heading.title}</title>
+  <main class="flow">
+    <header>
+      <hgroup>
+        <h1>{@plan.heading.title}</h1>
+        <p class="row">
+          <LevelBadge level={@plan.heading.level}/>
+          <RoutineLength dance={@plan.dance} danced={@danced}/>
+        </p>
+      </hgroup>
+    </header>
+    <div class="with-sidebar">
+      <div class="stack">
+        <Arrangement id={id} plan={@plan} danced={@danced} before={edit @before}/>
+      </div>
+      <FigurePicker
+        plan={@plan}
+        danced={@danced}
+        listed={@listed}
+        position={@position}
+        on.pick={add(value.id)}
+        on.end={@before = none}
+      />
+    </div>
+  </main>
+}
+
+// A change that no longer applies is left out. The server will refuse it, and say why.
+fn with_changes(saved: Plan, changes: [Change]) -> Plan {
+  var plan = copy saved
+  for change in changes {
+    plan = plan.changed(change) catch _ { continue }
+  }
+
+  plan
+}
