@@ -33,3 +33,4 @@ The syllabus:
 - Two figures of one dance can't share a name, even if one is withdrawn. A withdrawn figure can be reinstated.
 - A routine has up to 100 figures, and its dance is chosen once, when it's started.
 - A repair of a routine's first figure may start differently, and one of its last may end differently. Those that don't are offered first, and single figures before pairs.
+- Any teacher can copy a released routine into a draft of their own.

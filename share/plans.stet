@@ -22,6 +22,16 @@ pub fn Plan.has_figure(self, figure_id: Str) -> Bool {
   @entries.any(it => it.figure_id == figure_id)
 }
 
+pub table Status | title: Str {
+  draft          | "Draft"
+  changed        | "Changed since release"
+  released       | "Released"
+}
+
+pub fn Plan.status(self, released: Plan?) -> Status {
+  if released is none { :draft } else if released == self { :released } else { :changed }
+}
+
 // The ids are random, so that two people who edit one plan don't choose the same.
 pub fn new_entries(figure_ids: [Text]) -> List<Entry> {
   figure_ids.map(figure_id => Entry { id: Random.below(1 << 50), figure_id })

@@ -51,6 +51,11 @@ pub fn draft(db: State, user: User, id: Str) -> Draft {
   fail calls.not_found("That routine has been deleted, or is another teacher's.")
 }
 
+pub fn drafts(db: State, user: User) -> List<Draft> {
+  permit(user.role, :teach)
+  db.drafts.all().to_list().filter_map(((id, stored)) => read_draft(user, id, stored))
+}
+
 // This is the only way to look inside a draft, as main.stet claims.
 pub fn read_draft(user: User, id: Str, stored: Private<SavedDraft>) -> Draft? {
   claim (result is not none)

@@ -2,10 +2,21 @@
 import calls { Edit, Seen }
 import server/backend { Now, Tx, User }
 import ../share/figures { Dance }
-import ../share/plans { Change, Cue, Heading, Plan }
+import ../share/plans { Change, Cue, Heading, Plan, Status, Title }
 import ./access
 import ./account
 import ./state { State }
+import ./summaries { Summary, summarize }
+
+pub data ListedDraft { summary: Summary, status: Status, edited_at: Moment }
+
+export query list(user: User, db: State) -> List<ListedDraft> {
+  access.drafts(db, user).map(draft => ListedDraft {
+    summary: summarize(db, draft.id, draft.plan),
+    status: draft.plan.status(db.releases.get(draft.id)?.plan),
+    edited_at: draft.edited_at,
+  })
+}
 
 // `released` is what the students see, if they see anything.
 pub data OpenDraft { id: Text, teacher: Text, plan: Plan, released: Plan? }
@@ -40,6 +51,14 @@ export mutation start(
 ) -> Text {
   access.permit(user.role, :teach)
   db.add_draft(edit tx, Plan { dance, heading })
+}
+
+// Gives the user a draft of their own that begins as any teacher's released routine.
+export mutation start_from(user: User, edit db: State, edit tx: Tx, id: Text) -> Text {
+  access.permit(user.role, :teach)
+  var plan = access.release(db, user, id).plan
+  if Title.of("{plan.heading.title} (copy)") is some(title) { plan.heading.title = title }
+  db.add_draft(edit tx, plan)
 }
 
 export mutation arrange(user: User, edit db: State, now: Now, id: Text, change: Change) {

@@ -1,4 +1,5 @@
 import tasks
+import test_tabs { css }
 import server/scenarios
 import ../share/plans { Entry }
 import ../share/sketches { left, sketch }
@@ -79,5 +80,57 @@ test "a routine isn't deleted from a screen that's out of date" {
     expect school.tess.send(Server.drafts.delete(earlier)) fails e and e.code == "changed_elsewhere"
     school.tess.send(Server.drafts.delete(school.seen(id)))
     expect school.seen(id) fails e and e.kind is :not_found
+  })
+}
+
+// ## Through the page
+
+test "a teacher starts a routine" with test_tabs {
+  play(() => {
+    tab = open_school().tess.open_tab("/builder")
+    tab.click("New routine")
+    tab.type(css("dialog h2 + label select"), "rumba")
+    tab.type("Title", "Showcase")
+    tab.type(css("dialog div + label select"), "gold")
+    tab.click("Start arranging")
+    expect tab.texts(css("h1")) == ["Showcase"] and tab.texts(css("hgroup .level")) == ["Gold"]
+    expect tab.is_visible("Rumba · 0 figures · 0 beats · 0 bars")
+  })
+}
+
+test "a teacher's list has just their routines, with the latest first" with test_tabs {
+  play(() => {
+    school = open_school()
+    school.release(school.draft("Out", ["Natural Turn"]))
+    edited = school.draft("Edited", ["Right Change", "Left Change"])
+    school.release(edited)
+    school.tess.send(Server.drafts.arrange(edited, :remove(0)))
+    _ = school.draft("Flagged", ["Whisk", "Weave"], level: :silver)
+    school.withdraw("Weave")
+    _ = school.head.send(Server.drafts.start(:jive, Heading { title: "The head's" }))
+
+    tab = school.tess.open_tab("/builder")
+    expect tab.texts(css(".row-link")) == ["Flagged", "Edited", "Out"]
+    expect tab.texts(css("td:nth-child(4)")) == ["9", "3", "6"]
+    expect tab.texts(css("td .status")) == ["Draft", "Changed since release", "Released"]
+    expect tab.texts(css("tr:has(.danger) .row-link")) == ["Flagged"]
+    expect school.head.send(Server.drafts.list()).size == 4
+  })
+}
+
+test "another teacher's copy has what was released, and not the later edits" with test_tabs {
+  play(() => {
+    school = open_school()
+    id = school.draft("First Waltz", ["Whisk", "Chassé"])
+    school.release(id)
+    school.tess.send(Server.drafts.arrange(id, :remove(0)))
+    expect not school.sam.open_tab("/routines/{id}").is_visible("Make a copy")
+    expect school.sam.send(Server.drafts.start_from(id)) fails e and e.kind is :forbidden
+
+    tab = invited("tom", :teacher).0.open_tab("/routines/{id}")
+    expect not tab.is_visible("Edit")
+    tab.click("Make a copy")
+    expect tab.texts(css("h1")) == ["First Waltz (copy)"]
+    expect tab.texts(css(".figure-name")) == ["Whisk", "Chassé"]
   })
 }

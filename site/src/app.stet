@@ -5,6 +5,7 @@ import site
 import ./layout { Foyer, Layout }
 import ./account_screen
 import ./builder_screen
+import ./drafts_screen
 import ./figure_screen
 import ./people_screen
 import ./reset_screens

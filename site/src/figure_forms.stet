@@ -2,8 +2,9 @@
 import editing { Draft }
 import widgets/dialog { Dialog }
 import widgets/toasts
-import ../../share/figures { Dance, Details, Figure, Foot, Hold, Level, Stance }
+import ../../share/figures { Dance, Details, Figure, Stance }
 import ../../src/syllabus
+import ./choice_fields { DanceField, LevelField, StanceFields }
 import ./layout { DialogButtons, Field }
 
 pub view NewFigureDialog(dance: Dance, on.add: Dance, on.close) {
@@ -26,12 +27,7 @@ pub view NewFigureDialog(dance: Dance, on.add: Dance, on.close) {
       }
     >
       <h2>"New figure"</h2>
-      <label>
-        "Dance"
-        <select value={edit @chosen}>
-          for choice in Dance.all { <option value={choice.name}>{choice.title}</option> }
-        </select>
-      </label>
+      <DanceField dance={edit @chosen}/>
       <FigureFields details={edit @draft}/>
       <DialogButtons accept="Add to the syllabus" on.cancel={on.close()}/>
     </form>
@@ -75,30 +71,4 @@ view FigureFields(edit details: Draft<Details>) {
     stance={edit @details.pattern.end}
   />
   <label>"Teaching note" <textarea value={edit @details.note}></textarea></label>
-}
-
-pub view LevelField(edit level: Draft<Level>) {
-  <label>
-    "Level"
-    <select value={edit @level}>
-      for choice in Level.all { <option value={choice.name}>{choice.title}</option> }
-    </select>
-  </label>
-}
-
-view StanceFields(foot_label: Str, hold_label: Str, edit stance: Draft<Stance>) {
-  <div class="fields">
-    <label>
-      {foot_label}
-      <select value={edit @stance.foot}>
-        for foot in Foot.all { <option value={foot.name}>{foot.title}</option> }
-      </select>
-    </label>
-    <label>
-      {hold_label}
-      <select value={edit @stance.hold}>
-        for hold in Hold.all { <option value={hold.name}>{hold.title}</option> }
-      </select>
-    </label>
-  </div>
 }

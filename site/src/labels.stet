@@ -1,6 +1,7 @@
-// The small labels that give a level, a stance or a length in the same way on every screen.
+// The small labels that several screens use.
 import ../../share/counts
 import ../../share/figures { Dance, Figure, Level, Stance }
+import ../../share/plans { Status }
 
 pub view LevelBadge(level: Level) {
   <span class="badge level level-{level.name}">{level.title}</span>
@@ -18,5 +19,11 @@ pub view RoutineLength(dance: Dance, danced: List<Figure>) {
   <span>
     "{dance.title} · {danced.size.with_noun("figure", "figures")} · "
     "{counts.in_beats(@beats)} · {counts.in_bars(@beats, dance)}"
+  </span>
+}
+
+pub view StatusLabel(status: Status) {
+  <span class="status" class.success={status is :released} class.warning={status is :changed}>
+    {status.title}
   </span>
 }

@@ -36,6 +36,9 @@ pub view Shell(children: view()) in Layout {
           <Icon name={icons.book_open}/>"Syllabus"
         </a>
         if @me.abilities.has(:teach) {
+          <a href="/builder" aria-current={current("builder")}>
+            <Icon name={icons.list_ordered}/>"Builder"
+          </a>
           <a href="/people" aria-current={current("people")}><Icon name={icons.users}/>"People"</a>
         }
       </nav>

@@ -1,12 +1,16 @@
 // A released routine, with its beats counted out.
 import icons { Icon }
+import router
 import widgets/relative_time { RelativeTime }
+import ../../src/account
+import ../../src/drafts
 import ../../src/routines
 import ./count_sheet { CountSheet }
 import ./labels { LevelBadge, RoutineLength }
 import ./layout { BackLink, Shell }
 
 view RoutineScreen(id: Text) at "/routines/{id}" in Shell {
+  live me = await Server.account.me()
   live routine = await Server.routines.open(id)
   live heading = @routine.plan.heading
   live dance = @routine.plan.dance
@@ -24,6 +28,19 @@ view RoutineScreen(id: Text) at "/routines/{id}" in Shell {
       </hgroup>
       <div class="row screen-only">
         <button on.click={Window.print()}><Icon name={icons.printer}/>"Print"</button>
+        if @me.abilities.has(:teach) {
+          <button
+            on.click={
+              copy_id = await Server.drafts.start_from(id)
+              router.push("/builder/{copy_id}")
+            }
+          >
+            <Icon name={icons.copy_plus}/>"Make a copy"
+          </button>
+        }
+        if @routine.may_edit {
+          <a class="button" href="/builder/{id}"><Icon name={icons.pencil}/>"Edit"</a>
+        }
       </div>
     </header>
     if @routine.danced.any(it => it.is_withdrawn()) {

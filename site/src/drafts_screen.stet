@@ -1,0 +1,91 @@
+// The routines that a teacher may work on.
+import fields
+import icons { Icon }
+import extra/data_table
+import widgets/relative_time { RelativeTime }
+import ../../share/figures { Level }
+import ../../share/plans { Status }
+import ../../src/account
+import ../../src/drafts { ListedDraft }
+import ../../src/summaries { Summary }
+import ./labels { LevelBadge, StatusLabel }
+import ./layout { Shell }
+import ./routine_forms { NewRoutineDialog }
+
+view DraftsScreen() at "/builder" in Shell {
+  live me = await Server.account.me()
+  live listed = await Server.drafts.list()
+  live oversees = @me.abilities.has(:oversee)
+  var is_starting = false
+
+  <title>"Builder"</title>
+  <main class="flow">
+    <header>
+      <hgroup>
+        <h1>"Builder"</h1>
+        <p>
+          if @oversees { "Every teacher's routines. " } else { "Your routines. " }
+          "Students only see what's been released."
+        </p>
+      </hgroup>
+      <button class="primary" on.click={@is_starting = true}>
+        <Icon name={icons.plus}/>"New routine"
+      </button>
+    </header>
+    <DraftTable listed={@listed} shows_teachers={@oversees}/>
+  </main>
+  if @is_starting { <NewRoutineDialog on.close={@is_starting = false}/> }
+}
+
+data Row {
+  id: Text,
+  title: Text,
+  dance: Text,
+  level: Level,
+  beats: Int,
+  teacher: Text,
+  status: Status,
+  needs_repair: Bool,
+  edited_at: Moment,
+}
+
+Row is fields.Fields
+
+fn Row.new(listed: ListedDraft) -> Row {
+  ListedDraft { summary, status, edited_at } = listed
+  Summary { id, title, dance, level, beats, teacher, needs_repair, .. } = summary
+  Row { id, title, dance: dance.title, level, beats, teacher, status, needs_repair, edited_at }
+}
+
+view DraftTable(listed: List<ListedDraft>, shows_teachers: Bool) {
+  live columns = [
+    data_table.column("title", "Routine", cell_class: "wrap"),
+    data_table.column("dance", "Dance", filter: true),
+    data_table.column("level", "Level", filter: true),
+    data_table.column("beats", "Beats"),
+    data_table.column("teacher", "Teacher", filter: shows_teachers, hidden: not shows_teachers),
+    data_table.column("status", "Status"),
+    data_table.column("edited_at", "Edited", searchable: false),
+  ]
+  live table =
+    data_table.table(listed.map(it => Row(it)), row => row.id, @columns, default_sort: "-edited_at")
+
+  <data_table.DataTable
+    table={@table}
+    label="Routines"
+    empty="There are no routines yet. Start one, or copy one that's been released."
+  >
+    view cell(row, field) {
+      match field {
+        "title" => {
+          <a class="row-link" href="/builder/{row.id}">{row.title}</a>
+          if row.needs_repair { " " <span class="badge danger">"Needs repair"</span> }
+        }
+        "level" => <LevelBadge level={row.level}/>
+        "status" => <StatusLabel status={row.status}/>
+        "edited_at" => <RelativeTime at={row.edited_at} is_past={true}/>
+        else => "{@table.cell_text(row, field)}"
+      }
+    }
+  </data_table.DataTable>
+}
