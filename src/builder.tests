@@ -1,6 +1,6 @@
 // A teacher at work in the builder.
 import test_tabs { BrowserTab, css }
-import server/scenarios { wait }
+import server/scenarios { becomes_true, wait }
 import ./main { play }
 import ./school { open_school }
 
@@ -91,5 +91,58 @@ test "a figure that can't be saved goes away again, and the teacher is told" wit
     pick(tab, "Whisk")
     wait(1m)
     expect arranged(tab).is_empty() and tab.has_text(css("body"), "The server can't be reached")
+  })
+}
+
+// ## Releasing
+
+test "a teacher raises a routine's level, writes a cue and releases it" with test_tabs {
+  play(() => {
+    school = open_school()
+    id = school.draft("Medal Waltz", ["Whisk", "Weave"])
+    tab = school.tess.open_tab("/builder/{id}")
+    expect tab.is_visible("1 thing to fix before this can be released.")
+    expect tab.is_disabled("Release to students")
+    tab.click("Details")
+    tab.type("Level", "silver")
+    tab.click("Save")
+    tab.click("Cue for 2. Weave")
+    tab.type("Cue", "Stay up")
+    tab.click("Save cue")
+    tab.click("Release to students")
+    expect tab.texts(css("hgroup .status")) == ["Released"]
+    expect school.sam.open_tab("/routines/{id}").texts(css("li:nth-child(2) .cue")) == ["Stay up"]
+  })
+}
+
+test "a withdrawal that overtakes a release stops it, and the teacher is told" with test_tabs {
+  play(() => {
+    school = open_school()
+    id = school.draft("First Waltz", ["Whisk", "Chassé"])
+    tab = school.tess.open_tab("/builder/{id}")
+    tab.set_network(:late_request(2s))
+    tab.click("Release to students")
+    school.withdraw("Whisk")
+    refusal = "This routine can't be released. Whisk has been withdrawn from the syllabus."
+    expect becomes_true(15s, () => tab.is_visible(refusal))
+    expect school.released(id) fails e and e.kind is :not_found
+    expect becomes_true(15s, () => tab.texts(css(".faulty .figure-name")) == ["Whisk"])
+  })
+}
+
+test "a teacher discards changes, takes a routine back and deletes it" with test_tabs {
+  play(() => {
+    school = open_school()
+    id = school.draft("First Waltz", ["Whisk", "Chassé"])
+    school.release(id)
+    tab = school.tess.open_tab("/builder/{id}")
+    pick(tab, "Natural Turn")
+    expect tab.texts(css("hgroup .status")) == ["Changed since release"]
+    for label in ["More", "Discard changes", "Discard them"] { tab.click(label) }
+    expect arranged(tab) == ["Whisk", "Chassé"]
+    for label in ["More", "Take back", "Take it back"] { tab.click(label) }
+    expect tab.texts(css("hgroup .status")) == ["Draft"]
+    for label in ["More", "Delete", "Delete it"] { tab.click(label) }
+    expect tab.address() == "/builder" and not tab.is_visible("First Waltz")
   })
 }

@@ -9,9 +9,19 @@ import ../../share/plans { Entry, Plan }
 import ../../src/drafts
 import ./labels { LevelBadge, StanceLabel }
 import ./layout { IconButton }
+import ./routine_forms { CueForm }
 
 // All that's shown for one entry.
-data Line { position: Size, entry: Entry, figure: Figure, span: Span, problems: List<Problem> }
+data Line {
+  position: Size,
+  entry: Entry,
+  figure: Figure,
+  span: Span,
+  problems: List<Problem>,
+  next_id: Int?,
+}
+
+fn Line.name(self) -> Text { "{@position + 1}. {@figure.name}" }
 
 fn lines_of(plan: Plan, danced: [Figure]) -> List<Line> {
   (spans, problems) = (counts.spans(danced), checks.problems(plan, danced))
@@ -21,16 +31,17 @@ fn lines_of(plan: Plan, danced: [Figure]) -> List<Line> {
     figure: danced[position],
     span: spans[position],
     problems: problems.filter(it => it.position == position),
+    next_id: plan.entries.get(position + 1)?.id,
   })
 }
 
 // This isn't in a view, so that Undo still works once the teacher has left the builder.
-action remove(id: Text, line: Line, next_id: Int?) {
+action remove(id: Text, line: Line) {
   overlap if running
 
   await Server.drafts.arrange(id, :remove(line.entry.id))
   if await toasts.show_with_button("Removed {line.figure.name}.", "Undo") {
-    await Server.drafts.arrange(id, :insert([line.entry], next_id))
+    await Server.drafts.arrange(id, :insert([line.entry], line.next_id))
   }
 }
 
@@ -48,41 +59,46 @@ pub view Arrangement(id: Text, plan: Plan, danced: List<Figure>, edit before: In
     label="Figures"
     items={@lines}
     id={line => line.entry.id}
-    name={line => "{line.position + 1}. {line.figure.name}"}
+    name={line => line.name()}
     by_handle_only
     on.move={Server.drafts.arrange(id, :move(value.id, value.before))}
   >
-    view row(line) {
-      name = "{line.position + 1}. {line.figure.name}"
-      <div class="line" class.faulty={not line.problems.is_empty()}>
-        if @before == line.entry.id {
-          <p class="cursor">"The next figure that you pick goes here"</p>
-        }
-        <FigureRow line={line}>
-          <IconButton
-            label="Insert before {name}"
-            tip="Insert before"
-            on.click={
-              @before = line.entry.id
-              Window.focus("find-figure")
-            }
-          >
-            <Icon name={icons.between_horizontal_start}/>
-          </IconButton>
-          <IconButton
-            label="Remove {name}"
-            tip="Remove"
-            on.click={remove(id, line, plan.entries.get(line.position + 1)?.id)}
-          >
-            <Icon name={icons.x}/>
-          </IconButton>
-        </FigureRow>
-        for problem in line.problems key problem.fault {
-          <p class="problem danger">{problem.message}</p>
-        }
-      </div>
-    }
+    view row(line) { <EntryRow id={id} line={line} before={edit @before}/> }
   </Sortable>
+}
+
+view EntryRow(id: Text, line: Line, edit before: Int?) {
+  var is_editing_cue = false
+
+  <div class="line" class.faulty={not line.problems.is_empty()}>
+    if @before == line.entry.id {
+      <p class="cursor">"The next figure that you pick goes here"</p>
+    }
+    <FigureRow line={line}>
+      <IconButton
+        label="Insert before {line.name()}"
+        tip="Insert before"
+        on.click={
+          @before = line.entry.id
+          Window.focus("find-figure")
+        }
+      >
+        <Icon name={icons.between_horizontal_start}/>
+      </IconButton>
+      <IconButton label="Cue for {line.name()}" tip="Write a cue" on.click={@is_editing_cue = true}>
+        <Icon name={icons.message_square_text}/>
+      </IconButton>
+      <IconButton label="Remove {line.name()}" tip="Remove" on.click={remove(id, line)}>
+        <Icon name={icons.x}/>
+      </IconButton>
+    </FigureRow>
+    if @is_editing_cue {
+      <CueForm id={id} entry={line.entry} on.close={@is_editing_cue = false}/>
+    }
+    for problem in line.problems key problem.fault {
+      <p class="problem danger">{problem.message}</p>
+    }
+  </div>
 }
 
 view FigureRow(line: Line, children: view()) {

@@ -1,10 +1,13 @@
 // Where a teacher arranges a routine.
+import icons { Icon }
+import ../../share/checks { Problem }
 import ../../share/plans { Change, Plan }
 import ../../src/drafts
 import ../../src/syllabus
 import ./arrangement { Arrangement }
+import ./builder_toolbar { BuilderToolbar }
 import ./figure_picker { FigurePicker }
-import ./labels { LevelBadge, RoutineLength }
+import ./labels { LevelBadge, RoutineLength, StatusLabel }
 import ./layout { Shell }
 
 view BuilderScreen(id: Text) at "/builder/{id}" in Shell {
@@ -15,6 +18,7 @@ view BuilderScreen(id: Text) at "/builder/{id}" in Shell {
   live plan = with_changes(@draft.plan, @unsaved)
   live danced =
     @plan.entries.filter_map(entry => copy @listed.first_where(it => it.id == entry.figure_id))
+  live problems = checks.problems(@plan, @danced)
 
   // The picker adds before this entry, or else at the end.
   var before: Int? = none
@@ -35,11 +39,18 @@ view BuilderScreen(id: Text) at "/builder/{id}" in Shell {
         <p class="row">
           <LevelBadge level={@plan.heading.level}/>
           <RoutineLength dance={@plan.dance} danced={@danced}/>
+          <StatusLabel status={@plan.status(@draft.released)}/>
         </p>
       </hgroup>
+      <BuilderToolbar
+        draft={@draft}
+        is_ready={@problems.is_empty() and not @danced.is_empty()}
+        is_saving={not @unsaved.is_empty()}
+      />
     </header>
     <div class="with-sidebar">
       <div class="stack">
+        if not @danced.is_empty() { <Readiness problems={@problems}/> }
         <Arrangement id={id} plan={@plan} danced={@danced} before={edit @before}/>
       </div>
       <FigurePicker
@@ -62,4 +73,21 @@ fn with_changes(saved: Plan, changes: [Change]) -> Plan {
   }
 
   plan
+}
+
+view Readiness(problems: List<Problem>) {
+  <p
+    id="readiness"
+    role="status"
+    class="alert"
+    class.success={problems.is_empty()}
+    class.danger={not problems.is_empty()}
+  >
+    if problems.is_empty() {
+      <Icon name={icons.circle_check}/>"Every figure follows the last."
+    } else {
+      <Icon name={icons.triangle_alert}/>
+      "{problems.size.with_noun("thing", "things")} to fix before this can be released."
+    }
+  </p>
 }

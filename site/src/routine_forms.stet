@@ -3,7 +3,7 @@ import editing { Draft }
 import router
 import widgets/dialog { Dialog }
 import ../../share/figures { Dance }
-import ../../share/plans { Heading }
+import ../../share/plans { Entry, Heading }
 import ../../src/drafts
 import ./choice_fields { DanceField, LevelField }
 import ./layout { DialogButtons, Field }
@@ -27,6 +27,50 @@ pub view NewRoutineDialog(on.close) {
       <DialogButtons accept="Start arranging" on.cancel={on.close()}/>
     </form>
   </Dialog>
+}
+
+pub view HeadingDialog(id: Text, heading: Heading, on.close) {
+  var draft = Draft.of(heading)
+
+  <Dialog class="form-dialog" aria-label="Routine details" on.close={on.close()}>
+    <form
+      edits={edit @draft}
+      key={id}
+      on.submit={
+        await Server.drafts.set_heading(id, form)
+        on.close()
+      }
+    >
+      <h2>"Routine details"</h2>
+      <HeadingFields heading={edit @draft}/>
+      <DialogButtons accept="Save" on.cancel={on.close()}/>
+    </form>
+  </Dialog>
+}
+
+pub view CueForm(id: Text, entry: Entry, on.close) {
+  var draft = Draft.of(entry.cue)
+
+  <form
+    class="row"
+    edits={edit @draft}
+    key={entry.id}
+    on.submit={
+      await Server.drafts.set_cue(id, entry.id, form)
+      on.close()
+    }
+  >
+    <div>
+      <input
+        aria-label="Cue"
+        placeholder="A word for students, such as “into the corner”"
+        value={edit @draft}
+        autofocus
+      />
+    </div>
+    <button>"Save cue"</button>
+    <button type="button" class="ghost" on.click={on.close()}>"Cancel"</button>
+  </form>
 }
 
 view HeadingFields(edit heading: Draft<Heading>) {
