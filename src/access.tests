@@ -57,8 +57,8 @@ fn set_up_users(name: Str) -> Customer {
     staff: [copy head, copy teacher],  // They may see every user's data.
     staff_only: [
       "/_calls/people/*", "/_calls/drafts/*", "/_calls/sample/*", "/_calls/releases/*",
-      "/_calls/syllabus/add", "/_calls/syllabus/correct", "/_calls/syllabus/withdraw",
-      "/_calls/syllabus/reinstate",
+      "/_calls/repairs/*", "/_calls/syllabus/add", "/_calls/syllabus/correct",
+      "/_calls/syllabus/withdraw", "/_calls/syllabus/reinstate",
     ],
     refused: [(signed_out, "/_calls/account/me"), (teacher, only_for_heads)],
     leavers: [(leaver, head.new_call(Server.people.set_disabled(leaver_id, true)))],

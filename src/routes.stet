@@ -6,6 +6,7 @@ import ./account_mail
 import ./drafts
 import ./people
 import ./releases
+import ./repairs
 import ./reset
 import ./routines
 import ./sample
@@ -25,6 +26,7 @@ pub fn add(edit router: backend.Router) {
   drafts.add_routes(edit router)
   people.add_routes(edit router)
   releases.add_routes(edit router)
+  repairs.add_routes(edit router)
   reset.add_routes(edit router)
   routines.add_routes(edit router)
   sample.add_routes(edit router)

@@ -1,0 +1,83 @@
+// The routines that use a withdrawn figure. No flag is saved, so none can be missed or left behind.
+import calls { Seen }
+import server/backend { Now, User }
+import ../share/figures { Figure }
+import ../share/plans { Plan }
+import ../share/suggestions
+import ./access
+import ./releases
+import ./routines { Routine }
+import ./state { Release, State }
+import ./summaries { Summary, summarize }
+
+// A routine is only among `drafts` if its release, if any, needs no repair.
+pub data Flagged { released: List<Routine> = [], drafts: List<Summary> = [] }
+
+export query list(user: User, db: State) -> Flagged {
+  var flagged = Flagged {}
+  for draft in access.drafts(db, user) {
+    if db.releases.get(draft.id) is some(release) and needs_repair(db, release.plan) {
+      flagged.released.push(routines.describe(db, user, draft.id, release))
+    } else if needs_repair(db, draft.plan) {
+      flagged.drafts.push(summarize(db, draft.id, draft.plan))
+    }
+  }
+
+  flagged
+}
+
+export query count(user: User, db: State) -> Int {
+  flagged = list(user, db)
+  flagged.released.size + flagged.drafts.size
+}
+
+fn needs_repair(db: State, plan: Plan) -> Bool {
+  plan.entries.any(entry => db.figures.get(entry.figure_id)?.withdrawal is not none)
+}
+
+// The figures that a teacher has chosen to put in place of an entry.
+pub data Choice { entry_id: Int, figure_ids: List<Text> }
+
+// Repairs what the students see, without releasing any other edits that are in the draft. It takes
+// a choice for every withdrawn figure, since a release can't have one.
+export mutation apply(
+  user: User,
+  edit db: State,
+  now: Now,
+  seen: Seen<Routine>,
+  choices: List<Choice>,
+) {
+  id = seen.value.id
+  var draft = access.draft(db, user, id)
+  release = access.release(db, user, id)
+  seen.check_unchanged(routines.describe(db, user, id, release))
+
+  syllabus = access.syllabus(db, user)
+  var plan = copy release.plan
+  for choice in choices {
+    added = plans.new_entries(choice.figure_ids)
+    if not is_suggested(db, plan, choice, syllabus) {
+      fail calls.invalid(
+        "That repair doesn't fit. The syllabus may have just changed, so choose again."
+      )
+    }
+
+    plan = plan.changed(:replace(choice.entry_id, added))
+
+    // The draft gets the same repair, unless the teacher's edits have made that wrong for it.
+    if is_suggested(db, draft.plan, choice, syllabus) {
+      draft.plan = draft.plan.changed(:replace(choice.entry_id, added))
+    }
+  }
+
+  releases.check_releasable(db, plan)
+  db.releases.put(id, Release { plan, released_at: now })
+  db.save_draft(id, draft.teacher_id, draft.plan, now)
+}
+
+fn is_suggested(db: State, plan: Plan, choice: Choice, syllabus: [Figure]) -> Bool {
+  position = plan.entries.find_where(it => it.id == choice.entry_id) else return false
+  danced = db.figures_in(plan)
+  danced[position].is_withdrawn()
+    and suggestions.repairs(danced, position, syllabus).any(it => it.ids() == choice.figure_ids)
+}

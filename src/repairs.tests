@@ -1,0 +1,127 @@
+import calls { ExportCall }
+import tasks
+import server/scenarios
+import ../share/plans { Entry }
+import ./drafts
+import ./main { play }
+import ./people { invited }
+import ./school { School, open_school }
+import ./syllabus
+
+with scenarios
+
+const changes: [Str] = ["Right Change", "Left Change"]
+
+// Releases a routine, and then withdraws its Natural Turn.
+fn damaged(school: School, names: [Str] = ["Chassé", "Natural Turn", "Right Change"]) -> Text {
+  id = school.draft("First Waltz", names)
+  school.release(id)
+  school.withdraw("Natural Turn")
+  id
+}
+
+fn repairing(school: School, id: Str, entry_ids: [Int], names: [Str]) -> ExportCall<()> {
+  figure_ids = names.map(name => school.figure(name).id)
+  seen = Seen.of(school.tess.send(Server.routines.open(id)))
+  Server.repairs.apply(seen, entry_ids.map(entry_id => Choice { entry_id, figure_ids }))
+}
+
+test "a withdrawal flags just the routines that use the figure, until it's reinstated" {
+  play(() => {
+    school = open_school()
+    school.release(school.draft("Unharmed", ["Whisk"]))
+    _ = school.draft("Sketch", ["Natural Turn"])
+    id = damaged(school)
+
+    // The students still see the figure, though the draft no longer has it.
+    school.tess.send(Server.drafts.arrange(id, :remove(1)))
+    flagged = school.tess.send(Server.repairs.list())
+    expect flagged.released.map(it => it.id) == [id]
+      and flagged.drafts.map(it => it.title) == ["Sketch"]
+    expect school.head.send(Server.repairs.count()) == 2
+    expect invited("tom", :teacher).0.send(Server.repairs.count()) == 0
+
+    school.head.send(Server.syllabus.reinstate(Seen.of(school.figure("Natural Turn"))))
+    expect school.tess.send(Server.repairs.count()) == 0
+  })
+}
+
+test "a repair reaches the students and the draft, and releases no other edits" {
+  play(() => {
+    school = open_school()
+    id = damaged(school)
+    school.tess.send(Server.drafts.arrange(id, :remove(0)))
+    school.tess.send(repairing(school, id, [1], changes))
+    expect school.released(id) == ["Chassé", "Right Change", "Left Change", "Right Change"]
+    expect school.drafted(id) == ["Right Change", "Left Change", "Right Change"]
+  })
+}
+
+test "a repair is left out of a draft whose joins it would break" {
+  play(() => {
+    school = open_school()
+    id = damaged(school, names: ["Natural Turn"])
+    added = Entry { id: 9, figure_id: school.figure("Right Change").id }
+    school.tess.send(Server.drafts.arrange(id, :insert([added], none)))
+    school.tess.send(repairing(school, id, [0], ["Right Change", "Whisk"]))
+    expect school.released(id) == ["Right Change", "Whisk"]
+    expect school.drafted(id) == ["Natural Turn", "Right Change"]
+  })
+}
+
+test "withdrawn figures side by side have to be repaired together" {
+  play(() => {
+    school = open_school()
+    id = damaged(school, names: ["Natural Turn", "Natural Turn"])
+    expect school.tess.send(repairing(school, id, [1], changes)) fails e
+      and e.message.contains("Natural Turn has been withdrawn")
+    school.tess.send(repairing(school, id, [1, 0], changes))
+    expect school.released(id) == ["Right Change", "Left Change", "Right Change", "Left Change"]
+  })
+}
+
+test "the server takes no repair that it wouldn't suggest, even one that joins up" {
+  play(() => {
+    school = open_school()
+    id = damaged(school, names: ["Chassé", "Natural Turn"])
+    for call in [
+      repairing(school, id, [1], []),
+      repairing(school, id, [1], ["Right Change"]),
+      repairing(school, id, [0], ["Chassé"]),
+      repairing(school, id, [1, 1], changes),
+    ] {
+      expect school.tess.send(call) fails e and e.message.starts_with("That repair doesn't fit.")
+    }
+  })
+}
+
+test "a repair is refused if one of its own figures has been withdrawn meanwhile" {
+  play(() => {
+    school = open_school()
+    call = repairing(school, damaged(school), [1], changes)
+    school.withdraw("Left Change")
+    expect school.tess.send(call) fails e and e.message.starts_with("That repair doesn't fit.")
+  })
+}
+
+test "neither another teacher nor a student can repair a routine" {
+  play(() => {
+    school = open_school()
+    call = repairing(school, damaged(school), [1], changes)
+    expect invited("tom", :teacher).0.send(call) fails e and e.kind is :not_found
+    expect school.sam.send(call) fails e and e.kind is :forbidden
+  })
+}
+
+test "if its teacher and the head repair a routine at once, just one of them does" {
+  play(() => {
+    simulate(only: [], () => {
+      school = open_school()
+      id = damaged(school)
+      (call, callers) = (repairing(school, id, [1], changes), [copy school.tess, copy school.head])
+      replies = tasks.map_index(2, i => callers[i].post_call(call))
+      expect replies.count(it => it.contains("changed_elsewhere")) == 1
+      expect school.released(id) == ["Chassé", "Right Change", "Left Change", "Right Change"]
+    })
+  })
+}
