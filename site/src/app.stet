@@ -8,6 +8,7 @@ import ./builder_screen
 import ./drafts_screen
 import ./figure_screen
 import ./people_screen
+import ./repairs_screen
 import ./reset_screens
 import ./routine_screen
 import ./routines_screen

@@ -6,6 +6,7 @@ import widgets/dialog
 import widgets/toasts
 import widgets/tooltips
 import ../../src/account
+import ../../src/repairs
 import ./sign_in { SignInAgain }
 
 // Goes around every screen.
@@ -39,6 +40,7 @@ pub view Shell(children: view()) in Layout {
           <a href="/builder" aria-current={current("builder")}>
             <Icon name={icons.list_ordered}/>"Builder"
           </a>
+          <RepairsLink/>
           <a href="/people" aria-current={current("people")}><Icon name={icons.users}/>"People"</a>
         }
       </nav>
@@ -62,6 +64,15 @@ pub view Shell(children: view()) in Layout {
   <dialog.ConfirmDialog/>
   <toasts.ToastList/>
   <tooltips.Tooltips/>
+}
+
+view RepairsLink() {
+  live flagged = Server.repairs.count()
+
+  <a href="/repairs" aria-current={current("repairs")}>
+    <Icon name={icons.wrench}/>"Repairs"
+    if @flagged is some(count) and count > 0 { <span class="tally">"{count}"</span> }
+  </a>
 }
 
 // Marks the link to the part of the app whose addresses begin with `section`.

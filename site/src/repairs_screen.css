@@ -1,0 +1,3 @@
+.repairs { max-width: 54rem }
+form h2 { font: 600 1.3rem var(--font-heading); overflow-wrap: anywhere }
+.loss { --gap: .4rem; padding-top: 1rem; border-top: 1px solid var(--border) }

@@ -1,0 +1,135 @@
+// The routines that a withdrawal has affected, with the replacements to choose from.
+import calls
+import icons { Icon }
+import widgets/toasts
+import ../../share/counts
+import ../../share/figures { Figure }
+import ../../share/gaps { Passage }
+import ../../share/suggestions
+import ../../src/repairs { Choice }
+import ../../src/routines { Routine }
+import ../../src/summaries { Summary }
+import ../../src/syllabus
+import ./labels { LevelBadge }
+import ./layout { Shell }
+import ./passages { NoRepair, PassageLabel, Passages }
+
+view RepairsScreen() at "/repairs" in Shell {
+  live flagged = await Server.repairs.list()
+  live listed = await Server.syllabus.list()
+
+  <title>"Repairs"</title>
+  <main class="flow repairs">
+    <hgroup>
+      <h1>"Repairs"</h1>
+      <p>"Each replacement joins up on both sides, and keeps the same beats and level."</p>
+    </hgroup>
+    if @flagged.released.is_empty() and @flagged.drafts.is_empty() {
+      <div class="empty"><Icon name={icons.circle_check}/><p>"Nothing needs repair."</p></div>
+    }
+    for routine in @flagged.released { <RepairForm routine={routine} listed={@listed}/> }
+    if not @flagged.drafts.is_empty() {
+      <h2>"Drafts that use a withdrawn figure"</h2>
+      <ul class="list">
+        for draft in @flagged.drafts { <DraftRow draft={draft}/> }
+      </ul>
+    }
+  </main>
+}
+
+view DraftRow(draft: Summary) {
+  <li>
+    <div>
+      <a href="/builder/{draft.id}">{draft.title}</a>
+      <small>"{draft.dance.title} · {draft.teacher}"</small>
+    </div>
+    <LevelBadge level={draft.level}/>
+  </li>
+}
+
+// A place in a routine whose figure has been withdrawn.
+data Loss { key entry_id: Int, position: Int, figure: Figure, options: List<Passage> }
+
+fn losses_in(routine: Routine, listed: [Figure]) -> List<Loss> {
+  var losses = List<Loss>()
+  for position, figure in routine.danced {
+    if figure.is_withdrawn() and routine.plan.entries.get(position) is some(entry) {
+      options = suggestions.repairs(routine.danced, position, listed)
+      losses.push(Loss { entry_id: entry.id, position, figure, options })
+    }
+  }
+
+  losses
+}
+
+view RepairForm(routine: Routine, listed: List<Figure>) {
+  live decision = calls.deciding_on(routine)
+  live losses = losses_in(routine, listed)
+  var picked = Map<Int, List<Text>>()
+
+  // A pick stops counting if it's no longer on offer.
+  live choices = @losses.filter_map(loss => {
+    passage = try loss.options.first_where(it => it.ids() == @picked.get(loss.entry_id))
+    some(Choice { entry_id: loss.entry_id, figure_ids: passage.ids() })
+  })
+
+  <form
+    class="card"
+    aria-label={routine.plan.heading.title}
+    on.submit={
+      await Server.repairs.apply(@decision.seen, @choices)
+      toasts.show("Repaired. Students can see the new version.", kind: :success)
+    }
+  >
+    <div class="row">
+      <h2>{routine.plan.heading.title}</h2>
+      <LevelBadge level={routine.plan.heading.level}/>
+      <span class="muted end">"{routine.plan.dance.title} · {routine.teacher}"</span>
+    </div>
+    for loss in @losses {
+      <LossField
+        loss={loss}
+        danced={routine.danced}
+        picked={copy @picked.get(loss.entry_id)}
+        on.pick={@picked[loss.entry_id] = value}
+      />
+    }
+    <footer>
+      <a class="button ghost" href="/builder/{routine.id}">"Open in the builder"</a>
+      <button class="primary" disabled={@choices.size < @losses.size}>"Repair and release"</button>
+    </footer>
+  </form>
+}
+
+view LossField(loss: Loss, danced: List<Figure>, picked: List<Text>?, on.pick: List<Text>) {
+  <div
+    class="stack loss"
+    role="radiogroup"
+    aria-label="Replace {loss.position + 1}. {loss.figure.name}"
+  >
+    <p class="context">
+      if danced.get(loss.position - 1) is some(previous) {
+        <span class="muted">"{previous.name} → "</span>
+      }
+      <b class="danger">"{loss.position + 1}. "<span class="withdrawn">{loss.figure.name}</span></b>
+      if danced.get(loss.position + 1) is some(next) { <span class="muted">" → {next.name}"</span> }
+    </p>
+    <small class="muted">
+      "{loss.figure.pattern.level.title}, {counts.in_beats(loss.figure.pattern.beats)}. {loss.figure.withdrawal?.reason else ""}"
+    </small>
+    if loss.options.is_empty() { <NoRepair lost={loss.figure}/> }
+    <Passages options={loss.options}>
+      view option(passage) {
+        <label class="passage">
+          <input
+            type="radio"
+            name="entry-{loss.entry_id}"
+            checked={picked == passage.ids()}
+            on.change={on.pick(passage.ids())}
+          />
+          <PassageLabel passage={passage}/>
+        </label>
+      }
+    </Passages>
+  </div>
+}
