@@ -6,7 +6,7 @@ import ./plans { Plan }
 pub type Fault = withdrawn | broken_join | above_level | other_dance
 
 // `position` counts from 0. For a broken join, it's that of the later figure.
-pub data Problem { position: Int, fault: Fault, message: Text }
+pub data Problem { position: Size, fault: Fault, message: Text }
 
 // `danced` is the plan's figures, in order.
 pub fn problems(plan: Plan, danced: [Figure]) -> List<Problem> {
@@ -28,8 +28,8 @@ pub fn problems(plan: Plan, danced: [Figure]) -> List<Problem> {
   found
 }
 
-fn problems_at(plan: Plan, danced: [Figure], position: Int) -> List<Problem> {
-  require 0 <= position < danced.size
+fn problems_at(plan: Plan, danced: [Figure], position: Size) -> List<Problem> {
+  require position < danced.size
 
   figure = danced[position]
   var found = List<Problem>()

@@ -12,6 +12,12 @@ pub fn usable(plan: Plan, syllabus: [Figure]) -> List<Figure> {
   )
 }
 
+// Returns what could go just before `position` to mend a broken join there, with the shortest
+// first.
+pub fn links(plan: Plan, danced: [Figure], position: Size, syllabus: [Figure]) -> List<Passage> {
+  Gap(danced, position, position).fillers(usable(plan, syllabus)).sorted_by(it => it.beats())
+}
+
 // Returns every repair for the figure at `position`, with the closest matches first.
 pub fn repairs(danced: [Figure], position: Size, syllabus: [Figure]) -> List<Passage> {
   require position < danced.size

@@ -1,4 +1,4 @@
-import ./sketches { left, promenade, right, sketch, withdrawn }
+import ./sketches { left, plan_for, promenade, right, sketch, withdrawn }
 
 const whisk = sketch("Whisk", left, promenade)
 const chasse = sketch("Chassé", promenade, right)
@@ -51,4 +51,16 @@ test "either end of a routine is free, but the same foot and hold come first" {
   other_start = sketch("Other start", left, right, beats: 6, level: :silver)
   expect names([whisk, weave], 1, [other_end, other_start, same]) == ["Same", "Other end"]
   expect names([weave, turn], 0, [other_end, other_start, same]) == ["Same", "Other start"]
+}
+
+test "links for a broken join are the shortest first, and none is too hard" {
+  syllabus = [
+    sketch("Hesitation", right, left, beats: 9),
+    sketch("Change", right, left),
+    sketch("Hover", right, left, level: :gold),
+    turn,
+  ]
+  found = links(plan_for([turn, whisk]), [turn, whisk], 1, syllabus)
+  expect found.map(it => it.name())
+    == ["Change", "Turn, then Change", "Hesitation", "Turn, then Hesitation"]
 }

@@ -94,6 +94,24 @@ test "a figure that can't be saved goes away again, and the teacher is told" wit
   })
 }
 
+test "the builder offers links for a broken join, and repairs for a withdrawn figure"
+    with test_tabs {
+  play(() => {
+    school = open_school()
+    id = school.draft("First Waltz", ["Chassé", "Natural Turn", "Whisk"])
+    tab = school.tess.open_tab("/builder/{id}")
+    expect tab.texts(css(".passage-name")) == ["Right Change", "Natural Turn, then Right Change"]
+    expect tab.texts(css(".passage-beats")) == ["3 beats", "6 + 3 beats"]
+    tab.click("Link them with Right Change")
+
+    school.withdraw("Natural Turn")
+    expect becomes_true(15s, () => tab.is_disabled("Release to students"))
+    tab.click("Replace it with Right Change, then Left Change")
+    tab.click("Release to students")
+    expect school.released(id) == ["Chassé", "Right Change", "Left Change", "Right Change", "Whisk"]
+  })
+}
+
 // ## Releasing
 
 test "a teacher raises a routine's level, writes a cue and releases it" with test_tabs {

@@ -9,6 +9,7 @@ import ../../share/plans { Entry, Plan }
 import ../../src/drafts
 import ./labels { LevelBadge, StanceLabel }
 import ./layout { IconButton }
+import ./remedies { Remedy }
 import ./routine_forms { CueForm }
 
 // All that's shown for one entry.
@@ -45,7 +46,13 @@ action remove(id: Text, line: Line) {
   }
 }
 
-pub view Arrangement(id: Text, plan: Plan, danced: List<Figure>, edit before: Int?) {
+pub view Arrangement(
+  id: Text,
+  plan: Plan,
+  danced: List<Figure>,
+  listed: List<Figure>,
+  edit before: Int?,
+) {
   live lines = lines_of(plan, danced)
 
   if @lines.is_empty() {
@@ -63,11 +70,17 @@ pub view Arrangement(id: Text, plan: Plan, danced: List<Figure>, edit before: In
     by_handle_only
     on.move={Server.drafts.arrange(id, :move(value.id, value.before))}
   >
-    view row(line) { <EntryRow id={id} line={line} before={edit @before}/> }
+    view row(line) {
+      <EntryRow id={id} line={line} before={edit @before}>
+        for problem in line.problems key problem.fault {
+          <Remedy id={id} plan={plan} danced={danced} listed={listed} problem={problem}/>
+        }
+      </EntryRow>
+    }
   </Sortable>
 }
 
-view EntryRow(id: Text, line: Line, edit before: Int?) {
+view EntryRow(id: Text, line: Line, edit before: Int?, children: view()) {
   var is_editing_cue = false
 
   <div class="line" class.faulty={not line.problems.is_empty()}>
@@ -95,9 +108,7 @@ view EntryRow(id: Text, line: Line, edit before: Int?) {
     if @is_editing_cue {
       <CueForm id={id} entry={line.entry} on.close={@is_editing_cue = false}/>
     }
-    for problem in line.problems key problem.fault {
-      <p class="problem danger">{problem.message}</p>
-    }
+    children()
   </div>
 }
 

@@ -51,7 +51,7 @@ view BuilderScreen(id: Text) at "/builder/{id}" in Shell {
     <div class="with-sidebar">
       <div class="stack">
         if not @danced.is_empty() { <Readiness problems={@problems}/> }
-        <Arrangement id={id} plan={@plan} danced={@danced} before={edit @before}/>
+        <Arrangement id={id} plan={@plan} danced={@danced} listed={@listed} before={edit @before}/>
       </div>
       <FigurePicker
         plan={@plan}

@@ -1,0 +1,56 @@
+// A problem in the builder, with the ways to mend it.
+import ../../share/checks { Problem }
+import ../../share/figures { Figure }
+import ../../share/gaps { Passage }
+import ../../share/plans { Entry, Plan }
+import ../../share/suggestions
+import ../../src/drafts
+import ./passages { NoRepair, PassageLabel, Passages }
+
+pub view Remedy(
+  id: Text,
+  plan: Plan,
+  danced: List<Figure>,
+  listed: List<Figure>,
+  problem: Problem,
+) {
+  position = problem.position
+  entry = plan.entries.get(position) else return
+  figure = danced.get(position) else return
+
+  <div class="remedy stack">
+    <p class="danger">{problem.message}</p>
+    if problem.fault is :withdrawn {
+      options = suggestions.repairs(danced, position, listed)
+      if options.is_empty() { <NoRepair lost={figure}/> }
+      <Offers
+        lead="Replace it with"
+        options={options}
+        on.pick={await Server.drafts.arrange(id, :replace(entry.id, value))}
+      />
+    } else if problem.fault is :broken_join {
+      <Offers
+        lead="Link them with"
+        options={suggestions.links(plan, danced, position, listed)}
+        on.pick={await Server.drafts.arrange(id, :insert(value, entry.id))}
+      />
+    }
+  </div>
+}
+
+view Offers(lead: Str, options: List<Passage>, on.pick: List<Entry>) {
+  if options.is_empty() { return }
+
+  <small>"{lead}:"</small>
+  <Passages options={options}>
+    view option(passage) {
+      <button
+        class="plain passage"
+        aria-label="{lead} {passage.name()}"
+        on.click={await on.pick(plans.new_entries(passage.ids()))}
+      >
+        <PassageLabel passage={passage}/>
+      </button>
+    }
+  </Passages>
+}
