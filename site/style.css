@@ -12,6 +12,7 @@
 h1 { font-size: 1.9rem; overflow-wrap: anywhere }
 
 .note { max-width: 46rem; white-space: pre-line; overflow-wrap: anywhere }
+.alert { max-width: none }
 .cue { overflow-wrap: anywhere }
 .ordinal { font: 1.25rem var(--font-heading); color: var(--muted-foreground); text-align: center }
 .withdrawn { text-decoration: line-through }

@@ -38,7 +38,8 @@ test "only staff can tell what a member's email address is" with scenarios {
 
 // List what a lower role may use after `except`, so that a route that's added later is refused too.
 const only_for_heads = """
-  /_calls/people/* /_calls/sample/* /_calls/syllabus/* except /_calls/people/list /_calls/people/invite /_calls/people/withdraw
+  /_calls/repairs/impact /_calls/people/* /_calls/sample/* /_calls/syllabus/*
+  except /_calls/people/list /_calls/people/invite /_calls/people/withdraw
   /_calls/people/set_disabled /_calls/syllabus/list /_calls/syllabus/profile
   """
 

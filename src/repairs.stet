@@ -35,6 +35,36 @@ fn needs_repair(db: State, plan: Plan) -> Bool {
   plan.entries.any(entry => db.figures.get(entry.figure_id)?.withdrawal is not none)
 }
 
+// The titles of the released routines that use a figure, by whether anything could replace it.
+pub data Impact { repairable: List<Text> = [], stuck: List<Text> = [] }
+
+// Tells a head teacher what withdrawing this figure would do.
+export query impact(user: User, db: State, figure_id: Text) -> Impact {
+  access.permit(user.role, :keep_syllabus)
+  others = access.syllabus(db, user).filter(it => it.id != figure_id)
+  var found = Impact {}
+  for (_, release) in access.releases(db, user) {
+    if not release.plan.has_figure(figure_id) { continue }
+    if can_do_without(db.figures_in(release.plan), figure_id, others) {
+      found.repairable.push(release.plan.heading.title)
+    } else {
+      found.stuck.push(release.plan.heading.title)
+    }
+  }
+
+  found
+}
+
+fn can_do_without(danced: [Figure], figure_id: Str, others: [Figure]) -> Bool {
+  for position, figure in danced {
+    if figure.id == figure_id and suggestions.repairs(danced, position, others).is_empty() {
+      return false
+    }
+  }
+
+  true
+}
+
 // The figures that a teacher has chosen to put in place of an entry.
 pub data Choice { entry_id: Int, figure_ids: List<Text> }
 

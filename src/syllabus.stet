@@ -5,6 +5,7 @@ import server/backend { Tx, User }
 import ../share/figures { Dance, Details, Figure, Note, Withdrawal }
 import ./access
 import ./state { SavedFigure, State }
+import ./summaries { Summary, summarize }
 
 export query list(user: User, db: State) -> List<Figure> { in_order(access.syllabus(db, user)) }
 
@@ -14,7 +15,13 @@ fn in_order(listed: [Figure]) -> List<Figure> {
 }
 
 // `before` and `after` are the figures that join up with this one and are still taught.
-pub data Profile { figure: Figure, before: List<Figure>, after: List<Figure> }
+// `routines` are the released ones that use it.
+pub data Profile {
+  figure: Figure,
+  before: List<Figure>,
+  after: List<Figure>,
+  routines: List<Summary>,
+}
 
 export query profile(user: User, db: State, id: Text) -> Profile {
   listed = access.syllabus(db, user)
@@ -25,6 +32,9 @@ export query profile(user: User, db: State, id: Text) -> Profile {
     figure,
     before: taught.filter(it => figure.can_follow(it)),
     after: taught.filter(it => it.can_follow(figure)),
+    routines: access.releases(db, user)
+      .filter(((_, release)) => release.plan.has_figure(id))
+      .map(((routine_id, release)) => summarize(db, routine_id, release.plan)),
   }
 }
 
@@ -49,7 +59,7 @@ export mutation correct(user: User, edit db: State, id: Text, change: Edit<Detai
   check_name_is_free(db, id, saved.dance, details.name)
   if details.pattern != saved.details.pattern and db.is_in_a_release(id) {
     fail calls.invalid(
-      "A released routine uses this figure, so its level, beats, feet and holds can't change. Withdraw it and add the new version, or have the routine taken back."
+      "A released routine uses this figure, so its level, beats, feet and holds can't change. Withdraw it and add the new version under another name, or have the routine taken back."
     )
   }
 

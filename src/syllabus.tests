@@ -3,6 +3,7 @@ import server/scenarios { anonymous, becomes_true, wait }
 import ../share/sketches { left, sketch }
 import ./account { joined }
 import ./main { play }
+import ./repairs
 import ./school { open_school }
 
 test "a new school's syllabus is empty, and a visitor can't read it" with scenarios, test_tabs {
@@ -129,5 +130,23 @@ test "a head teacher corrects a figure, withdraws it and reinstates it" with sce
     expect tab.has_text(css(".alert"), "It's hard on the knees.")
     tab.click("Reinstate")
     expect not school.figure("Back Whisk").is_withdrawn()
+  })
+}
+
+test "a head teacher is told which routines a withdrawal would leave stuck"
+    with scenarios, test_tabs {
+  play(() => {
+    school = open_school()
+    school.release(school.draft("Ends with it", ["Right Change", "Whisk"]))
+    school.release(school.draft("Needs it", ["Whisk", "Chassé"]))
+    school.release(school.draft("Without it", ["Chassé"]))
+    id = school.figure("Whisk").id
+    expect school.tess.send(Server.repairs.impact(id)) fails e and e.kind is :forbidden
+
+    tab = school.head.open_tab("/syllabus/{id}")
+    expect tab.texts(css("#appearances a")) == ["Ends with it", "Needs it"]
+    tab.click("Withdraw")
+    expect tab.texts(css("dialog .alert"))
+      == ["A replacement will be offered in: Ends with it.", "Nothing can replace it in: Needs it."]
   })
 }

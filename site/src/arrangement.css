@@ -1,4 +1,7 @@
-.line { display: grid; flex: 1; gap: .5rem; min-width: 0 }
+/* The handle stays beside the figure's name, however tall the row is. */
+.arrangement > :global(li) > :global(button) { align-self: start; margin-top: .65rem }
+
+.line { display: grid; flex: 1; gap: .5rem; min-width: 0; padding-block: .3rem }
 .line p { margin: 0 }
 .figure { display: flex; flex-wrap: wrap; gap: .25rem .6rem; align-items: center }
 .ordinal { width: 1.5rem }

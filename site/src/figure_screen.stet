@@ -1,10 +1,12 @@
 // One figure, with what can come before it and after it.
 import calls
 import icons { Icon }
+import locale
 import widgets/dialog { Dialog }
-import widgets/relative_time { RelativeTime }
 import ../../share/figures { Figure }
 import ../../src/account
+import ../../src/repairs
+import ../../src/summaries { Summary }
 import ../../src/syllabus
 import ./figure_forms { EditFigureDialog }
 import ./labels { LevelBadge, StanceLabel }
@@ -28,11 +30,9 @@ view FigureScreen(id: Text) at "/syllabus/{id}" in Shell {
       if @me.abilities.has(:keep_syllabus) { <HeadButtons figure={@figure}/> }
     </header>
     if @figure.withdrawal is some(withdrawal) {
-      <div class="alert danger">
-        <p>
-          "Withdrawn " <RelativeTime at={withdrawal.at} is_past={true}/> ". {withdrawal.reason}"
-        </p>
-      </div>
+      <p class="alert danger">
+        "Withdrawn on {locale.date_time(withdrawal.at)}. {withdrawal.reason}"
+      </p>
     }
     <dl class="facts card">
       <div><dt>"Beats"</dt><dd>"{@figure.pattern.beats}"</dd></div>
@@ -44,6 +44,7 @@ view FigureScreen(id: Text) at "/syllabus/{id}" in Shell {
     <div class="columns">
       <Neighbors id="before" title="Can come before it" neighbors={@profile.before}/>
       <Neighbors id="after" title="Can follow it" neighbors={@profile.after}/>
+      <Appearances routines={@profile.routines}/>
     </div>
   </main>
 }
@@ -57,6 +58,22 @@ view Neighbors(title: Str, neighbors: List<Figure>, ...section) {
         <li>
           <div><a href="/syllabus/{figure.id}">{figure.name}</a></div>
           <LevelBadge level={figure.pattern.level}/>
+        </li>
+      }
+    </ul>
+  </section>
+}
+
+view Appearances(routines: List<Summary>) {
+  <section id="appearances">
+    <h2>"Danced in"</h2>
+    if routines.is_empty() { <p class="muted">"No released routine."</p> }
+    <ul class="list">
+      for routine in routines {
+        <li>
+          <div>
+            <a href="/routines/{routine.id}">{routine.title}</a><small>{routine.teacher}</small>
+          </div>
         </li>
       }
     </ul>
@@ -95,11 +112,25 @@ view HeadButtons(figure: Figure) {
       >
         <h2>"Withdraw {figure.name}?"</h2>
         <p>"Nobody will be able to release a routine that uses it. You can reinstate it later."</p>
+        <WithdrawalImpact figure_id={figure.id}/>
         <label>
           "Reason, which students see too" <textarea name="reason" autofocus></textarea>
         </label>
         <DialogButtons accept="Withdraw it" on.cancel={@is_withdrawing = false}/>
       </form>
     </Dialog>
+  }
+}
+
+view WithdrawalImpact(figure_id: Text) {
+  live found = Server.repairs.impact(figure_id)
+
+  impact = @found else return
+
+  if not impact.repairable.is_empty() {
+    <p class="alert warning">"A replacement will be offered in: {impact.repairable.join(", ")}."</p>
+  }
+  if not impact.stuck.is_empty() {
+    <p class="alert danger">"Nothing can replace it in: {impact.stuck.join(", ")}."</p>
   }
 }

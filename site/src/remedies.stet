@@ -18,7 +18,7 @@ pub view Remedy(
   entry = plan.entries.get(position) else return
   figure = danced.get(position) else return
 
-  <div class="remedy stack">
+  <div class="remedy stack" class.at-join={problem.fault is :broken_join}>
     <p class="danger">{problem.message}</p>
     if problem.fault is :withdrawn {
       options = suggestions.repairs(danced, position, listed)

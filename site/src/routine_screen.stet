@@ -1,7 +1,7 @@
 // A released routine, with its beats counted out.
 import icons { Icon }
+import locale
 import router
-import widgets/relative_time { RelativeTime }
 import ../../src/account
 import ../../src/drafts
 import ../../src/routines
@@ -51,8 +51,7 @@ view RoutineScreen(id: Text) at "/routines/{id}" in Shell {
     if not @heading.note.is_blank() { <p class="note">{@heading.note}</p> }
     <CountSheet plan={@routine.plan} danced={@routine.danced}/>
     <p class="muted">
-      "Arranged by {@routine.teacher}. Released "
-      <RelativeTime at={@routine.released_at} is_past={true}/> "."
+      "Arranged by {@routine.teacher}. Released on {locale.date_time(@routine.released_at)}."
     </p>
   </main>
 }
