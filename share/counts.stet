@@ -4,6 +4,8 @@ import ./figures { Dance, Figure }
 // A run of beats, which includes both ends. A routine begins on beat 1 of bar 1.
 pub data Span { first: Int, last: Int }
 
+pub fn Span.has(self, beat: Int?) -> Bool { beat is some(number) and @first <= number <= @last }
+
 pub fn spans(danced: [Figure]) -> List<Span> {
   claim result.size == danced.size
 
@@ -26,8 +28,8 @@ pub fn total_beats(danced: [Figure]) -> Int { danced.sum(it => it.pattern.beats)
 
 pub fn bar_of(beat: Int, dance: Dance) -> Int { beat.ceil_div(dance.beats_per_bar) }
 
-// What a teacher calls out on this beat.
-pub fn count_of(beat: Int, dance: Dance) -> Int { (beat - 1) % dance.beats_per_bar + 1 }
+// What a teacher calls out on this beat. Those before beat 1 count the dancers in.
+pub fn count_of(beat: Int, dance: Dance) -> Int { (beat - 1).floor_mod(dance.beats_per_bar) + 1 }
 
 pub fn Span.beats_text(self) -> Text { range_text("Beat", @first, @last) }
 

@@ -10,6 +10,6 @@ test "a figure may begin or end in the middle of a bar" {
   expect found.map(it => it.bars_text(:quickstep)) == ["Bars 1–2", "Bars 2–3", "Bar 4"]
 }
 
-expect [1, 2, 3, 4].map(beat => count_of(beat, :waltz)) == [1, 2, 3, 1]
+expect [-2, -1, 0, 1, 2, 3, 4].map(beat => count_of(beat, :waltz)) == [1, 2, 3, 1, 2, 3, 1]
 expect in_bars(24, :waltz) == "8 bars"
 expect in_bars(6, :quickstep) == "1 bar and 2 beats"

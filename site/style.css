@@ -29,7 +29,7 @@ h1 { font-size: 1.9rem; overflow-wrap: anywhere }
 
 .with-sidebar { display: grid; grid-template-columns: minmax(0, 1fr) 22rem; gap: 2rem; align-items: start }
 
-@media (max-width: 56rem) {
+@media print, (max-width: 56rem) {
   .with-sidebar { grid-template-columns: minmax(0, 1fr) }
 }
 

@@ -1,7 +1,7 @@
 // What a student sees.
 import calls { Edit }
 import test_tabs { css }
-import server/scenarios { becomes_true }
+import server/scenarios { becomes_true, wait }
 import ./drafts
 import ./main { play }
 import ./releases
@@ -74,5 +74,33 @@ test "a student's open routine follows a withdrawal, and being taken back" with 
 
     school.tess.send(Server.releases.take_back(school.seen(id)))
     expect becomes_true(15s, () => tab.has_text(css("body"), "Its teacher may have taken it back."))
+  })
+}
+
+test "a student is counted in for a bar, and then through to the end" with test_tabs {
+  play(() => {
+    school = open_school()
+    id = school.draft("First Waltz", ["Right Change", "Whisk", "Chassé"])
+    school.release(id)
+    tab = school.sam.open_tab("/routines/{id}")
+    tab.type("Tempo", "60")
+    tab.type("Start from", "4")
+    tab.click("Count me in")
+
+    stage = css("#count, #now, #next")
+    wait(2500ms)
+    expect tab.texts(stage) == ["3", "Get ready"] and tab.count(css(".lit")) == 0
+    wait(1s)
+    expect tab.texts(stage) == ["1", "Whisk", "Next: Chassé"]
+    wait(5s)
+    expect tab.texts(stage) == ["3", "Chassé", "Last figure"]
+    expect tab.texts(css("[aria-current=step] .figure-name, .lit")) == ["Chassé", "3"]
+    wait(1s)
+    expect tab.is_visible("Count along")
+
+    tab.click("Count me in")
+    tab.click("Stop")
+    wait(5s)
+    expect tab.is_visible("Count along") and tab.count(css(".lit")) == 0
   })
 }

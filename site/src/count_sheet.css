@@ -11,6 +11,7 @@ li {
 }
 
 li + li { border-top: 1px solid var(--border) }
+li[aria-current] { box-shadow: inset 4px 0 var(--primary); background: var(--muted) }
 small { color: var(--muted-foreground) }
 .description, .count, .place { display: grid; gap: .1rem }
 .figure-name { font-size: 1.05rem; font-weight: 600; color: inherit }
@@ -21,6 +22,7 @@ small { color: var(--muted-foreground) }
 .beats span { width: 1.6rem; border-radius: 50%; background: var(--secondary); line-height: 1.6rem; text-align: center }
 .beats .downbeat { background: var(--selected); color: var(--primary-text); font-weight: 700 }
 .beats .downbeat:not(:first-child) { margin-inline-start: .45rem }
+.beats span.lit { background: var(--primary); color: var(--primary-foreground) }
 
 @media (max-width: 40rem) {
   li { grid-template-columns: 1.3rem minmax(0, 1fr) auto }

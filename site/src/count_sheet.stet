@@ -4,18 +4,19 @@ import ../../share/figures { Dance, Figure }
 import ../../share/plans { Plan }
 import ./labels { StanceLabel }
 
-pub view CountSheet(plan: Plan, danced: List<Figure>) {
+// `current` is the beat to light up.
+pub view CountSheet(plan: Plan, danced: List<Figure>, current: Int?) {
   live spans = counts.spans(danced)
 
   <ol class="sheet card" aria-label="Figures">
     for position, entry in plan.entries {
       figure = danced.get(position) else continue
       span = @spans.get(position) else continue
-      <li>
+      <li aria-current={if span.has(current) { "step" }}>
         <span class="ordinal">"{position + 1}"</span>
         <Description figure={figure} cue={entry.cue}/>
         <div class="count">
-          <Beats span={span} dance={plan.dance}/>
+          <Beats span={span} dance={plan.dance} current={current}/>
           if not figure.timing.is_blank() {
             <small class="timing">"Step on {figure.timing}"</small>
           }
@@ -41,11 +42,11 @@ view Description(figure: Figure, cue: Str) {
   </div>
 }
 
-view Beats(span: Span, dance: Dance) {
+view Beats(span: Span, dance: Dance, current: Int?) {
   <div class="beats" role="img" aria-label={counts.in_beats(span.last - span.first + 1)}>
     for beat in span.first..=span.last {
       count = counts.count_of(beat, dance)
-      <span class.downbeat={count == 1}>"{count}"</span>
+      <span class.downbeat={count == 1} class.lit={beat == current}>"{count}"</span>
     }
   </div>
 }

@@ -4,7 +4,8 @@ import locale
 import router
 import ../../src/account
 import ../../src/drafts
-import ../../src/routines
+import ../../src/routines { Routine }
+import ./count_along { CountAlong }
 import ./count_sheet { CountSheet }
 import ./labels { LevelBadge, RoutineLength }
 import ./layout { BackLink, Shell }
@@ -49,9 +50,19 @@ view RoutineScreen(id: Text) at "/routines/{id}" in Shell {
       </p>
     }
     if not @heading.note.is_blank() { <p class="note">{@heading.note}</p> }
-    <CountSheet plan={@routine.plan} danced={@routine.danced}/>
+    <PracticeFloor key={@routine.released_at.ms()} routine={@routine}/>
     <p class="muted">
       "Arranged by {@routine.teacher}. Released on {locale.date_time(@routine.released_at)}."
     </p>
   </main>
+}
+
+// This starts over with each release, since a count that was under way would no longer be right.
+view PracticeFloor(routine: Routine) {
+  var beat: Int? = none
+
+  <div class="with-sidebar">
+    <CountSheet plan={routine.plan} danced={routine.danced} current={@beat}/>
+    <CountAlong dance={routine.plan.dance} danced={routine.danced} beat={edit @beat}/>
+  </div>
 }
