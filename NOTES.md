@@ -12,7 +12,7 @@ Who may do what:
 - A teacher also builds, releases, repairs, takes back and deletes their own routines, and invites or disables students.
 - A head teacher also keeps the syllabus, gives out roles, and can work on any teacher's routine.
 - Nobody sees a draft but its teacher and a head teacher.
-- Nobody sees or changes someone else's practice list.
+- Nobody sees or changes someone else's practice list, except that a routine leaves every list while it isn't released.
 
 Routines:
 - Each figure in a released routine starts on the foot and in the hold that the last one leaves.

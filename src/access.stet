@@ -78,3 +78,8 @@ pub fn release(db: State, _user: User, id: Str) -> Release {
 }
 
 pub fn releases(db: State, _user: User) -> List<(Text, Release)> { db.releases.all().to_list() }
+
+// The ids of the released routines that the user has starred.
+pub fn practice_list(db: State, user: User) -> List<Text> {
+  db.releases.all().keys().filter(id => db.stars.has((id, user.id)))
+}

@@ -105,4 +105,5 @@ export mutation delete(user: User, edit db: State, seen: Seen<OpenDraft>) {
   id = unchanged(db, user, seen).id
   db.drafts.remove(id)
   db.releases.remove(id)
+  _ = db.stars.remove_range(:under(id))
 }

@@ -5,6 +5,7 @@ import ./account
 import ./account_mail
 import ./drafts
 import ./people
+import ./practice
 import ./releases
 import ./repairs
 import ./reset
@@ -25,6 +26,7 @@ pub fn add(edit router: backend.Router) {
   account.add_routes(edit router)
   drafts.add_routes(edit router)
   people.add_routes(edit router)
+  practice.add_routes(edit router)
   releases.add_routes(edit router)
   repairs.add_routes(edit router)
   reset.add_routes(edit router)

@@ -9,7 +9,7 @@ pub State is saved_state.Stored {
   // This runs after every change, whichever mutation, job or sign-up made it. If a rule is broken,
   // nothing is saved.
   fn rules(before: State, after: State, edit tx: saved_state.Tx) {
-    State { names, figures, drafts, releases } = after
+    State { names, figures, drafts, releases, stars } = after
 
     only_own_name = names.all_changes(before.names, (member_id, _, _) => member_id == tx.user_id)
     tx.guard_rule(
@@ -57,6 +57,13 @@ pub State is saved_state.Stored {
 
     kept_taught = tx.keeps_rule("nobody releases a withdrawn figure", are_taught)
     proved require kept_taught
+
+    own_stars = stars.all_changes(before.stars, ((routine_id, user_id), _, star) => {
+      user_id == tx.user_id or (star is none and not drafts.has(routine_id))
+    })
+
+    kept_stars = tx.keeps_rule("someone else's star only goes when its routine does", own_stars)
+    proved require kept_stars
   }
 
   // These hold of all the rows, so a new build also tests them on those that it starts with.

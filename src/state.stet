@@ -45,6 +45,8 @@ pub type State {
   // By routine id. A draft's owner is the routine's teacher.
   pub drafts: store.Table<Text, Private<SavedDraft>> = store.Table(),
   pub releases: store.Table<Text, Release> = store.Table(),  // by routine id
+  // When a routine was put on a practice list, by its id and the user's.
+  pub stars: store.Table<(Text, Text), Moment> = store.Table(),
   pub figures: store.Table<Text, SavedFigure, store.InMemory, FigureIndexes> = store.Table(),
 }
 

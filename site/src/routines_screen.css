@@ -19,6 +19,10 @@ h3 { flex: 1; font: 600 1.35rem/1.2 var(--font-heading); overflow-wrap: anywhere
 h3 a { color: inherit; text-decoration: none }
 h3 a::after { content: ""; position: absolute; inset: 0 }
 
+.star { position: relative; z-index: 1; margin-block: -.4rem }
+.star[aria-pressed=true] { background: none }
+.star[aria-pressed=true] :global(svg) { fill: var(--gilt) }
+
 .ribbon { display: flex; gap: 2px; height: .5rem }
 .ribbon span { border-radius: 2px; background: var(--primary) }
 .ribbon span:nth-child(even) { background: var(--gilt) }

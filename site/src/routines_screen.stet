@@ -4,6 +4,7 @@ import text_search
 import ../../share/counts
 import ../../share/figures { Dance, Level }
 import ../../src/account
+import ../../src/practice
 import ../../src/routines
 import ../../src/summaries { Summary }
 import ./labels { LevelBadge }
@@ -16,6 +17,7 @@ view RoutinesScreen(
 ) at "/" in Shell {
   live me = await Server.account.me()
   live released = await Server.routines.list()
+  live starred = await Server.practice.list()
   live shown = @released.filter(it => {
     (@dance is none or it.dance == @dance)
       and (@level is none or it.level == @level)
@@ -51,19 +53,46 @@ view RoutinesScreen(
         </select>
       </div>
       if @shown.is_empty() { <p class="empty">"No routine matches that."</p> }
-      <ul class="routines">
-        for routine in @shown { <RoutineCard routine={routine}/> }
-      </ul>
+      <Shelf
+        title="Your practice list"
+        shelved={@shown.filter(it => @starred.has(it.id))}
+        is_starred={true}
+      />
+      <Shelf
+        title={if @starred.is_empty() { "Released routines" } else { "Other routines" }}
+        shelved={@shown.filter(it => not @starred.has(it.id))}
+        is_starred={false}
+      />
     }
   </main>
 }
 
-view RoutineCard(routine: Summary) {
+view Shelf(title: Str, shelved: List<Summary>, is_starred: Bool) {
+  if shelved.is_empty() { return }
+
+  <h2>{title}</h2>
+  <ul class="routines" tabindex="-1">
+    for routine in shelved { <RoutineCard routine={routine} is_starred={is_starred}/> }
+  </ul>
+}
+
+view RoutineCard(routine: Summary, is_starred: Bool) {
   <li class="card">
     <div class="row">
       <span class="dance">{routine.dance.title}</span>
       <LevelBadge level={routine.level}/>
       if routine.needs_repair { <span class="badge danger">"Needs repair"</span> }
+      <button
+        class="ghost icon end star"
+        aria-label="Practice {routine.title}"
+        aria-pressed={is_starred}
+        data-tip={
+          if is_starred { "Take off your practice list" } else { "Add to your practice list" }
+        }
+        on.click={await Server.practice.set_starred(routine.id, not is_starred)}
+      >
+        <Icon name={icons.star}/>
+      </button>
     </div>
     <h3><a href="/routines/{routine.id}">{routine.title}</a></h3>
     <div class="ribbon" aria-hidden="true">
