@@ -1,11 +1,20 @@
-import calls { Edit }
+import calls { Edit, Seen }
 import server/access_test { Customer }
-import server/scenarios { anonymous }
+import server/request_search
+import server/scenarios { TestClient, anonymous }
 import server/two_worlds
+import ../share/figures { Figure }
+import ../share/plans { Entry, Heading }
 import ../share/sketches { left, sketch }
 import ./account { joined, signed_in }
+import ./drafts
 import ./main { play }
 import ./people { invited }
+import ./practice
+import ./releases
+import ./repairs { Choice }
+import ./routines
+import ./school { open_school }
 import ./syllabus
 
 // This fails if a user can see or change what's another's, or use what's only for staff. It finds
@@ -16,6 +25,7 @@ test "each route keeps users apart" with scenarios {
     :shared("/_calls/account/join"),
     :shared("/_calls/reset/*"),
     :shared("/_calls/routines/*"),
+    :shared_input("POST /_calls/practice/set_starred", "id"),  // Anyone may star any release.
     :shared("/_calls/syllabus/list"),
     :shared("/_calls/syllabus/profile"),
   ])
@@ -36,6 +46,42 @@ test "only staff can tell what a member's email address is" with scenarios {
   })
 }
 
+test "neither a student nor another teacher can tell what's in a draft" with scenarios {
+  set_time_limit(5m)
+  two_worlds.run(play, worlds => {
+    (school, (tom, _)) = (open_school(), invited("tom", :teacher))
+    id = school.draft("First Waltz", ["Whisk", "Chassé"])
+    school.release(id)
+    _ = worlds.secretly_either(
+      owner: school.tess,
+      outsiders: [school.sam, tom],
+      () => school.tess.post_call(Server.drafts.arrange(id, :remove(0))),
+      () => school.tess.post_call(Server.drafts.arrange(id, :remove(1))),
+    )
+  })
+}
+
+test "nobody else can tell what's on a practice list" with scenarios {
+  set_time_limit(5m)
+  two_worlds.run(play, worlds => {
+    school = open_school()
+    id = school.draft("First Waltz", ["Whisk"])
+    school.release(id)
+    _ = worlds.secretly_either(
+      owner: school.sam,
+      outsiders: [school.tess, school.head],
+      () => school.sam.post_call(Server.practice.set_starred(id, true)),
+      () => school.sam.post_call(Server.practice.set_starred(id, false)),
+    )
+  })
+}
+
+test "no request breaks a rule, or makes the server panic" (seed: request_search.Seed)
+    with scenarios {
+  set_time_limit(10m)
+  request_search.run(play, seed, set_up_users, requests: 300)
+}
+
 // List what a lower role may use after `except`, so that a route that's added later is refused too.
 const only_for_heads = """
   /_calls/repairs/impact /_calls/people/* /_calls/sample/* /_calls/syllabus/*
@@ -50,9 +96,7 @@ fn set_up_users(name: Str) -> Customer {
   expect signed_out.post("/_calls/sign_out", "").status() == 204
   ((teacher, _), (leaver, leaver_id)) =
     (invited("teacher-{name}", :teacher), invited("left-{name}", :teacher))
-  details = sketch("Turn for {name}", left, left).details()
-  figure_id = head.send(Server.syllabus.add(:waltz, details))
-  _ = head.send(Server.syllabus.correct(figure_id, Edit.of(details, details)))
+  user.send(Server.practice.set_starred(set_up_routine(name, head, teacher), true))
   Customer {
     people: [user],
     staff: [copy head, copy teacher],  // They may see every user's data.
@@ -64,4 +108,20 @@ fn set_up_users(name: Str) -> Customer {
     refused: [(signed_out, "/_calls/account/me"), (teacher, only_for_heads)],
     leavers: [(leaver, head.new_call(Server.people.set_disabled(leaver_id, true)))],
   }
+}
+
+// Takes a routine through its release, a withdrawal and its repair, and returns its id.
+fn set_up_routine(name: Str, head: TestClient, teacher: TestClient) -> Text {
+  (turn, spin) = (sketch("Turn for {name}", left, left), sketch("Spin for {name}", left, left))
+  turn_id = head.send(Server.syllabus.add(:waltz, turn.details()))
+  spin_id = head.send(Server.syllabus.add(:waltz, spin.details()))
+  _ = head.send(Server.syllabus.correct(turn_id, Edit.of(turn.details(), turn.details())))
+
+  id = teacher.send(Server.drafts.start(:waltz, Heading { title: "Waltz for {name}" }))
+  teacher.send(Server.drafts.arrange(id, :insert([Entry { id: 1, figure_id: turn_id }], none)))
+  teacher.send(Server.releases.release(Seen.of(teacher.send(Server.drafts.open(id)))))
+  head.send(Server.syllabus.withdraw(Seen.of(Figure { ..turn, id: turn_id }), ""))
+  seen = Seen.of(teacher.send(Server.routines.open(id)))
+  teacher.send(Server.repairs.apply(seen, [Choice { entry_id: 1, figure_ids: [spin_id] }]))
+  id
 }

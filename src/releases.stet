@@ -15,6 +15,11 @@ export mutation release(user: User, edit db: State, now: Now, seen: Seen<OpenDra
 
 // This goes by the syllabus as it is now, whatever the teacher's screen showed.
 pub fn check_releasable(db: State, plan: Plan) {
+  // The rules would all hold if every release were refused, so this says just when one isn't.
+  claim succeeds
+    == (db.can_be_danced(plan)
+      and every entry in plan.entries { db.figures.row(entry.figure_id)?.withdrawal is none })
+
   if plan.entries.is_empty() {
     fail calls.invalid("Add a figure before you release this routine.")
   }

@@ -133,7 +133,8 @@ fn State.is_sound(self, plan: Plan) -> Bool {
   not plan.entries.is_empty()
 }
 
-spec fn State.can_be_danced(self, plan: Plan) -> Bool {
+// What has to be true of every released routine.
+pub spec fn State.can_be_danced(self, plan: Plan) -> Bool {
   plan.entries.size > 0 and every i in 0..plan.entries.size { @fits_at(plan, i) }
 }
 
