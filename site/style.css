@@ -40,3 +40,8 @@ h1 { font-size: 1.9rem; overflow-wrap: anywhere }
 .sign-in-again > .row { order: -1 }
 .sign-in-again::backdrop { background: var(--background) }
 fieldset[name=code] { display: contents }
+
+/* A toast stays clear of a phone's links, which are along the bottom. */
+@media (max-width: 48rem) {
+  .toasts { --toasts-inset: auto 1rem 4.5rem auto }
+}

@@ -2,7 +2,7 @@
 .arrangement > :global(li) > :global(button) { align-self: start; margin-top: .65rem }
 
 .line { display: grid; flex: 1; gap: .5rem; min-width: 0; padding-block: .3rem }
-.line p { margin: 0 }
+.line p { max-width: none; margin: 0 }
 .figure { display: flex; flex-wrap: wrap; gap: .25rem .6rem; align-items: center }
 .ordinal { width: 1.5rem }
 .words { display: grid; flex: 1 1 12rem; gap: .15rem; min-width: 0 }

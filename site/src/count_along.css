@@ -17,5 +17,5 @@
 #now { font: 1.4rem var(--font-heading) }
 
 @media (max-width: 56rem) {
-  .count-along { position: static }
+  .count-along { position: static; scroll-margin-block: 5rem }
 }

@@ -37,7 +37,7 @@ pub view CountAlong(dance: Dance, danced: List<Figure>, edit beat: Int?) {
     (@count, @beat) = (none, none)
   }
 
-  <aside class="count-along card stack screen-only" aria-label="Count along">
+  <aside id="count-along" class="count-along card stack screen-only" aria-label="Count along">
     <Stage count={@count} danced={danced} position={@position}/>
     <button class="primary" on.click={if play.running { stop() } else { play() }}>
       if play.running {

@@ -10,7 +10,7 @@ import ./labels { LevelBadge, StanceLabel }
 
 table Fit | title: Str {
   joins   | "Joins up here"
-  follows | "Follows, but won't lead into the next"
+  follows | "Won't lead into the next figure"
   clashes | "Needs another foot or hold"
 }
 

@@ -5,6 +5,21 @@
 .tally { padding-inline: .4rem; border-radius: 1rem; background: var(--gilt); color: var(--velvet); font-size: .75rem; font-weight: 700 }
 .back { display: flex; align-items: center; gap: .35rem; width: fit-content; text-decoration: none }
 
+/* A teacher's five links need most of a tablet's width. */
+@media (max-width: 66rem) {
+  .account-name { display: none }
+}
+
+@media (48rem < width <= 58rem) {
+  .brand-name { display: none }
+}
+
+@media (max-width: 48rem) {
+  nav { background: var(--velvet) }
+  nav a { position: relative }
+  .tally { position: absolute; top: .2rem; inset-inline-start: 60% }
+}
+
 .foyer { display: grid; grid-template-columns: 1fr 1fr; min-height: 100dvh }
 .foyer-form { align-self: center; width: 100%; max-width: 27rem; margin-inline: auto; padding: 1.5rem }
 .foyer-title { font: 2.6rem/1.1 var(--font-heading); color: var(--gilt) }

@@ -29,8 +29,10 @@ pub view Shell(children: view()) in Layout {
   task live { await Server.follow_changes() }
 
   <div class="shell">
-    <header class="dark">
-      <a class="brand" href="/"><Icon name={icons.footprints}/>"Ballroom Routines"</a>
+    <header class="dark screen-only">
+      <a class="brand" href="/" aria-label="Ballroom Routines">
+        <Icon name={icons.footprints}/><span class="brand-name">"Ballroom Routines"</span>
+      </a>
       <nav>
         <a href="/" aria-current={current("routines")}><Icon name={icons.music}/>"Routines"</a>
         <a href="/syllabus" aria-current={current("syllabus")}>
@@ -47,7 +49,7 @@ pub view Shell(children: view()) in Layout {
       <div class="row">
         <a class="account" href="/account" aria-label="Your account">
           <Avatar name={@me.name}/>
-          <span class="account-name wide-only">{@me.name}</span>
+          <span class="account-name">{@me.name}</span>
         </a>
         <button
           class="ghost icon"

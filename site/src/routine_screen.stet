@@ -28,6 +28,9 @@ view RoutineScreen(id: Text) at "/routines/{id}" in Shell {
         </p>
       </hgroup>
       <div class="row screen-only">
+        <button class="primary narrow-only" on.click={Window.scroll_into_view("count-along")}>
+          <Icon name={icons.play}/>"Practice"
+        </button>
         <button on.click={Window.print()}><Icon name={icons.printer}/>"Print"</button>
         if @me.abilities.has(:teach) {
           <button
@@ -52,6 +55,7 @@ view RoutineScreen(id: Text) at "/routines/{id}" in Shell {
     if not @heading.note.is_blank() { <p class="note">{@heading.note}</p> }
     <PracticeFloor key={@routine.released_at.ms()} routine={@routine}/>
     <p class="muted">
+      "The feet are the leader's. "
       "Arranged by {@routine.teacher}. Released on {locale.date_time(@routine.released_at)}."
     </p>
   </main>

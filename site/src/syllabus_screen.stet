@@ -75,7 +75,7 @@ fn Row.new(figure: Figure) -> Row {
 view FigureTable(listed: List<Figure>) {
   live columns = [
     data_table.column("name", "Figure"),
-    data_table.column("pattern.level", "Level", filter: true),
+    data_table.column("pattern.level", "Level", filter: true, cell_class: "card-top"),
     data_table.column("pattern.beats", "Beats"),
     data_table.column("timing", "Timing", sortable: false),
     data_table.column("pattern.start.foot", "Starts on", filter: true, also_shows: [
@@ -83,7 +83,7 @@ view FigureTable(listed: List<Figure>) {
     ]),
     data_table.column("pattern.end.foot", "Leaves", filter: true, also_shows: ["pattern.end.hold"]),
   ]
-  live table = data_table.table(listed.map(it => Row(it)), row => row.id, @columns, is_paged: false)
+  live table = data_table.table(listed.map(it => Row(it)), row => row.id, @columns)
 
   <data_table.DataTable table={@table} label="Figures">
     view cell(row, field) {
