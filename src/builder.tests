@@ -1,6 +1,7 @@
 // A teacher at work in the builder.
 import test_tabs { BrowserTab, css }
 import server/scenarios { becomes_true, wait }
+import ./drafts
 import ./main { play }
 import ./school { open_school }
 
@@ -162,5 +163,22 @@ test "a teacher discards changes, takes a routine back and deletes it" with test
     expect tab.texts(css("hgroup .status")) == ["Draft"]
     for label in ["More", "Delete", "Delete it"] { tab.click(label) }
     expect tab.address() == "/builder" and not tab.is_visible("First Waltz")
+  })
+}
+
+test "a routine stays flagged until the students' version is mended too" with test_tabs {
+  play(() => {
+    school = open_school()
+    id = school.draft("First Waltz", ["Whisk", "Chassé"])
+    school.release(id)
+    school.withdraw("Whisk")
+    school.tess.send(Server.drafts.arrange(id, :remove(0)))
+
+    tab = school.tess.open_tab("/builder")
+    expect tab.is_visible("Needs repair")
+    tab.click("First Waltz")
+    expect tab.has_text(css(".alert.warning"), "Students still see a withdrawn figure")
+    tab.click("Release changes")
+    expect tab.count(css(".alert.warning, .tally")) == 0
   })
 }

@@ -5,16 +5,23 @@ import ../share/figures { Dance }
 import ../share/plans { Change, Cue, Heading, Plan, Status, Title }
 import ./access
 import ./account
+import ./repairs
 import ./state { State }
 import ./summaries { Summary, summarize }
 
-pub data ListedDraft { summary: Summary, status: Status, edited_at: Moment }
+// A routine needs repair for as long as either its draft or its release has a withdrawn figure.
+pub data ListedDraft { summary: Summary, status: Status, needs_repair: Bool, edited_at: Moment }
 
 export query list(user: User, db: State) -> List<ListedDraft> {
-  access.drafts(db, user).map(draft => ListedDraft {
-    summary: summarize(db, draft.id, draft.plan),
-    status: draft.plan.status(db.releases.get(draft.id)?.plan),
-    edited_at: draft.edited_at,
+  access.drafts(db, user).map(draft => {
+    released = db.releases.get(draft.id)?.plan
+    ListedDraft {
+      summary: summarize(db, draft.id, draft.plan),
+      status: draft.plan.status(released),
+      needs_repair: repairs.needs_repair(db, draft.plan)
+        or (released is some(plan) and repairs.needs_repair(db, plan)),
+      edited_at: draft.edited_at,
+    }
   })
 }
 

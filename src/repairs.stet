@@ -31,7 +31,7 @@ export query count(user: User, db: State) -> Int {
   flagged.released.size + flagged.drafts.size
 }
 
-fn needs_repair(db: State, plan: Plan) -> Bool {
+pub fn needs_repair(db: State, plan: Plan) -> Bool {
   plan.entries.any(entry => db.figures.get(entry.figure_id)?.withdrawal is not none)
 }
 

@@ -19,6 +19,8 @@ view BuilderScreen(id: Text) at "/builder/{id}" in Shell {
   live danced =
     @plan.entries.filter_map(entry => copy @listed.first_where(it => it.id == entry.figure_id))
   live problems = checks.problems(@plan, @danced)
+  live is_release_flagged = @draft.released is some(released)
+    and @listed.any(it => it.is_withdrawn() and released.has_figure(it.id))
 
   // The picker adds before this entry, or else at the end.
   var before: Int? = none
@@ -51,6 +53,11 @@ view BuilderScreen(id: Text) at "/builder/{id}" in Shell {
     <div class="with-sidebar">
       <div class="stack">
         if not @danced.is_empty() { <Readiness problems={@problems}/> }
+        if @is_release_flagged and @problems.is_empty() {
+          <p class="alert warning">
+            "Students still see a withdrawn figure, until you release your changes."
+          </p>
+        }
         <Arrangement id={id} plan={@plan} danced={@danced} listed={@listed} before={edit @before}/>
       </div>
       <FigurePicker

@@ -52,8 +52,8 @@ data Row {
 Row is fields.Fields
 
 fn Row.new(listed: ListedDraft) -> Row {
-  ListedDraft { summary, status, edited_at } = listed
-  Summary { id, title, dance, level, beats, teacher, needs_repair, .. } = summary
+  ListedDraft { summary, status, needs_repair, edited_at } = listed
+  Summary { id, title, dance, level, beats, teacher, .. } = summary
   Row { id, title, dance: dance.title, level, beats, teacher, status, needs_repair, edited_at }
 }
 
