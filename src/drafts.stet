@@ -25,15 +25,18 @@ export query list(user: User, db: State) -> List<ListedDraft> {
   })
 }
 
-// `released` is what the students see, if they see anything.
-pub data OpenDraft { id: Text, teacher: Text, plan: Plan, released: Plan? }
+// `released` is what the students see, if they see anything. `released_at` tells one release of a
+// plan from the next, so that a late Take back can't undo the newer one.
+pub data OpenDraft { id: Text, teacher: Text, plan: Plan, released: Plan?, released_at: Moment? }
 
 fn describe(db: State, draft: access.Draft) -> OpenDraft {
+  release = db.releases.get(draft.id)
   OpenDraft {
     id: draft.id,
     teacher: account.name_of(db, draft.teacher_id),
     plan: draft.plan,
-    released: db.releases.get(draft.id)?.plan,
+    released: release?.plan,
+    released_at: release?.released_at,
   }
 }
 

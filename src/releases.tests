@@ -130,3 +130,15 @@ test "a teacher discards their changes, and then deletes the routine with its re
     expect school.released(id) fails e and e.kind is :not_found
   })
 }
+
+test "a Take back that arrives late doesn't undo a newer release" {
+  play(() => {
+    school = open_school()
+    id = school.draft("First Waltz", ["Whisk"])
+    school.release(id)
+    taking_back = Server.releases.take_back(school.seen(id))
+    school.tess.send(taking_back)
+    school.release(id)
+    expect school.head.send(taking_back) fails e and e.code == "changed_elsewhere"
+  })
+}
