@@ -35,4 +35,4 @@ The syllabus:
 - A repair of a routine's first figure may start differently, and one of its last may end differently. Those that don't are offered first, and single figures before pairs.
 - Any teacher can copy a released routine into a draft of their own.
 - Each withdrawn figure is replaced separately, but all of a released routine's are repaired in one go. That releases none of the draft's other edits. The draft gets the same repair if it fits there too.
-- A repair drops the cue of the figure that it replaces, and is refused if it would take the routine or its draft past 100 figures.
+- A repair drops the cue of the figure that it replaces, and is refused if it would take the routine past 100 figures.

@@ -95,7 +95,8 @@ export mutation apply(
     plan = plan.changed(:replace(choice.entry_id, added))
 
     // The draft gets the same repair, unless the teacher's edits have made that wrong for it.
-    if is_suggested(db, draft.plan, choice, syllabus) {
+    has_room = draft.plan.entries.size - 1 + added.size <= plans.max_entries
+    if has_room and is_suggested(db, draft.plan, choice, syllabus) {
       draft.plan = draft.plan.changed(:replace(choice.entry_id, added))
     }
   }

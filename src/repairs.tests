@@ -70,6 +70,22 @@ test "a repair is left out of a draft whose joins it would break" {
   })
 }
 
+test "the longest routine can be repaired, even if its draft has no room left" {
+  play(() => {
+    school = open_school()
+    ids = ["Right Change", "Left Change"].map(name => school.figure(name).id)
+    id = school.draft("Marathon", ["Natural Turn"])
+    rest =
+      List.filled_by(99, i => Entry { id: i + 1, figure_id: ids[i % 2], cue: "💃".repeat(120) })
+    school.tess.send(Server.drafts.arrange(id, :insert(rest[..98], none)))
+    school.release(id)
+    school.tess.send(Server.drafts.arrange(id, :insert(rest[98..], none)))
+    school.withdraw("Natural Turn")
+    school.tess.send(repairing(school, id, [0], changes))
+    expect school.released(id).size == 100 and school.drafted(id)[0] == "Natural Turn"
+  })
+}
+
 test "withdrawn figures side by side have to be repaired together" {
   play(() => {
     school = open_school()
