@@ -4,7 +4,6 @@
 .level-silver { --medal: #8792a3 }
 .level-gold { --medal: #d9a514 }
 
-.stance { white-space: nowrap }
-.stance b { font-weight: 600 }
+.stance b { font-weight: 600; white-space: nowrap }
 .foot-left { color: light-dark(#0e6a78, #74cfdd) }
 .foot-right { color: var(--primary-text) }

@@ -74,14 +74,20 @@ fn Row.new(figure: Figure) -> Row {
 
 view FigureTable(listed: List<Figure>) {
   live columns = [
-    data_table.column("name", "Figure"),
+    data_table.column("name", "Figure", cell_class: "wrap"),
     data_table.column("pattern.level", "Level", filter: true, cell_class: "card-top"),
     data_table.column("pattern.beats", "Beats"),
     data_table.column("timing", "Timing", sortable: false),
-    data_table.column("pattern.start.foot", "Starts on", filter: true, also_shows: [
-      "pattern.start.hold",
+    data_table.column(
+      "pattern.start.foot",
+      "Starts on",
+      filter: true,
+      cell_class: "wrap",
+      also_shows: ["pattern.start.hold"],
+    ),
+    data_table.column("pattern.end.foot", "Leaves", filter: true, cell_class: "wrap", also_shows: [
+      "pattern.end.hold",
     ]),
-    data_table.column("pattern.end.foot", "Leaves", filter: true, also_shows: ["pattern.end.hold"]),
   ]
   live table = data_table.table(listed.map(it => Row(it)), row => row.id, @columns)
 
