@@ -19,6 +19,9 @@ test "the picker leads with what can follow, and leaves out what can't be releas
     expect tab.texts(css(".choice-name")) == ["Chassé", "Natural Turn", "Right Change", "Whisk"]
     pick(tab, "Whisk")
     expect tab.texts(css(".joins .choice-name")) == ["Chassé"]
+    expect tab.texts(css(".picker h2, .picker > p")) == ["After Whisk", "Right foot · Promenade"]
+    expect tab.texts(css(".joins small")) == ["3 beats → Right foot · Closed"]
+    expect tab.texts(css(".line .stance")) == ["Left foot · Closed", "Right foot · Promenade"]
     tab.press_in("Find a figure", "enter")
     expect tab.texts(css(".joins .choice-name")) == ["Natural Turn", "Right Change"]
     tab.type("Find a figure", "nat")
