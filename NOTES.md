@@ -2,6 +2,7 @@
 
 ## Open questions
 - **What is "the same level" for a repair of two figures?** We take a pair's level to be that of its harder figure. So a Silver figure can give way to Silver and Bronze, but not to two Bronze figures, nor to anything Gold.
+- **Is a figure's ending foot the one that it steps on last, or the one that it leaves free?** The one that it leaves free, so the next figure starts on that same foot. All feet are the leader's.
 - **Should students still see a released routine once one of its figures is withdrawn?** They do, with that figure marked, until its teacher repairs it or takes it back. Hiding it would leave a class with nothing to practice.
 - **Is a routine released to some students, or to all?** To all. Anyone who confirms an email address can join as a student. To have the school invite them instead, change share/joining.stet.
 
@@ -28,7 +29,6 @@ The syllabus:
 - A suggested repair is one or two figures that are still taught. It joins up on both sides, and keeps the same beats and level.
 
 ## Other rules
-- A figure's ending foot is the one that it leaves free, which the next figure has to start on.
 - A draft may have broken joins. Only releasing it needs them mended.
 - Two figures of one dance can't share a name, even if one is withdrawn. A withdrawn figure can be reinstated.
 - A routine has up to 100 figures, and its dance is chosen once, when it's started.
@@ -36,3 +36,5 @@ The syllabus:
 - Any teacher can copy a released routine into a draft of their own.
 - Each withdrawn figure is replaced separately, but all of a released routine's are repaired in one go. That releases none of the draft's other edits. The draft gets the same repair if it fits there too.
 - A repair drops the cue of the figure that it replaces, and is refused if it would take the routine past 100 figures.
+- The dances are the ten International ones, and the levels are Bronze, Silver and Gold. A figure takes 1 to 64 beats.
+- The sample can only be loaded while the syllabus is empty.
