@@ -1,10 +1,13 @@
 // What the app offers a teacher to put in a routine.
+import ./checks
 import ./figures { Figure }
 import ./gaps { Gap, Passage }
 import ./plans { Plan }
 
 // The figures that this routine could be released with.
 pub fn usable(plan: Plan, syllabus: [Figure]) -> List<Figure> {
+  claim every figure: Figure { result.has(figure) == suits(figure, plan, syllabus) }
+
   syllabus.filter(
     it => it.dance == plan.dance
       and not it.is_withdrawn()
@@ -15,7 +18,57 @@ pub fn usable(plan: Plan, syllabus: [Figure]) -> List<Figure> {
 // Returns what could go just before `position` to mend a broken join there, with the shortest
 // first.
 pub fn links(plan: Plan, danced: [Figure], position: Size, syllabus: [Figure]) -> List<Passage> {
+  claim if 0 < position < danced.size {
+    every passage: Passage {
+      result.has(passage)
+        == is_link(passage, danced[position - 1], danced[position], plan, syllabus)
+    }
+  }
+
+  claim every i in 1..result.size { result[i - 1].beats() <= result[i].beats() }
+
   Gap(danced, position, position).fillers(usable(plan, syllabus)).sorted_by(it => it.beats())
+}
+
+spec fn suits(figure: Figure, plan: Plan, syllabus: [Figure]) -> Bool {
+  syllabus.has(figure)
+    and figure.withdrawal is none
+    and figure.dance == plan.dance
+    and figure.pattern.level.grade <= plan.heading.level.grade
+}
+
+// This says what a link is, without any of the code that finds one.
+spec fn is_link(
+  passage: Passage,
+  earlier: Figure,
+  later: Figure,
+  plan: Plan,
+  syllabus: [Figure],
+) -> Bool {
+  (first, last) = (passage.first, passage.second else passage.first)
+  suits(first, plan, syllabus)
+    and suits(last, plan, syllabus)
+    and earlier.pattern.end == first.pattern.start
+    and (passage.second is none or first.pattern.end == last.pattern.start)
+    and last.pattern.end == later.pattern.start
+}
+
+// The harm that a link must never do is to swap one problem for another. If a broken join is all
+// that stops a release, then any link for it leaves nothing to fix.
+pub proof fn links_do_no_harm(
+  plan: Plan,
+  danced: [Figure],
+  position: Size,
+  syllabus: [Figure],
+  passage: Passage,
+  linked: [Figure],
+) {
+  require 0 < position < danced.size and links(plan, danced, position, syllabus).has(passage)
+  require checks.problems(plan, danced[..position]).is_empty()
+  require checks.problems(plan, danced[position..]).is_empty()
+  require linked == danced[..position] + passage.figures() + danced[position..]
+
+  claim checks.problems(plan, linked).is_empty()
 }
 
 // Returns every repair for the figure at `position`, with the closest matches first.

@@ -64,3 +64,9 @@ test "links for a broken join are the shortest first, and none is too hard" {
   expect found.map(it => it.name())
     == ["Change", "Turn, then Change", "Hesitation", "Turn, then Hesitation"]
 }
+
+test "a link is never a withdrawn figure or another dance's, alone or in a pair" {
+  change = sketch("Change", right, left)
+  misfit = each(withdrawn(change), Figure { ..change, dance: :tango })
+  expect links(plan_for([turn, whisk]), [turn, whisk], 1, [misfit, turn]).is_empty()
+}
