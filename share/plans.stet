@@ -46,6 +46,19 @@ pub type Change =
   | remove(id: Int)
 
 pub fn Plan.changed(self, change: Change) -> Plan {
+  claim if succeeds { result.dance == @dance and result.heading == @heading }
+  claim if succeeds { is_outcome(change, @entries, result.entries) }
+  claim if have_own_ids(@entries) { succeeds == can_be_made(change, @entries) }
+  claim if succeeds and have_own_ids(@entries) { have_own_ids(result.entries) }
+  claim if succeeds and @entries.size <= 100 { result.entries.size <= 100 }
+
+  // The harm that a change must never do is to lose, alter or reorder an entry that it doesn't
+  // name.
+  claim if succeeds {
+    result.entries.filter(it => not change.names(it.id))
+      == @entries.filter(it => not change.names(it.id))
+  }
+
   var plan = copy self
   match change {
     :insert(added, before) => plan.insert(plan.position_of(before), added)
@@ -71,15 +84,85 @@ fn Plan.position_of(self, id: Int?) -> Int {
 }
 
 fn Plan.insert(edit self, position: Int, added: [Entry]) {
+  require 0 <= position <= @entries.size
+
+  spec was = old @entries
+  claim @dance == old @dance and @heading == old @heading
+  claim if succeeds { @entries == was[..position] + added + was[position..] }
+  claim succeeds
+    == (was.size + added.size <= 100
+      and have_own_ids(added)
+      and every entry in added { not has_id(was, entry.id) })
+
   if @entries.size + added.size > max_entries {
     fail calls.invalid("A routine can have up to {max_entries} figures.")
   }
 
   for offset, entry in added {
+    invariant @entries == was[..position] + added[..offset] + was[position..]
+    invariant have_own_ids(added[..offset])
+    invariant every i in 0..offset { not has_id(was, added[i].id) }
+
     if @entries.any(it => it.id == entry.id) {
       fail calls.invalid("That's in the routine already.")
     }
 
     @entries.insert(position + offset, entry)
+  }
+}
+
+// ## What the claims mean
+
+pub spec fn has_id(entries: [Entry], id: Int) -> Bool {
+  any entry in entries { entry.id == id }
+}
+
+pub spec fn have_own_ids(entries: [Entry]) -> Bool {
+  every j in 0..entries.size {
+    every i in 0..j { entries[i].id != entries[j].id }
+  }
+}
+
+// Whether the change adds, moves or removes the entry with this id.
+pub spec fn Change.names(self, entry_id: Int) -> Bool {
+  match self {
+    :insert(added, _) => has_id(added, entry_id)
+    :replace(id, added) => id == entry_id or has_id(added, entry_id)
+    :move(id, _) | :remove(id) => id == entry_id
+  }
+}
+
+// Whether `now` is just what the change asks for.
+pub spec fn is_outcome(change: Change, was: [Entry], now: [Entry]) -> Bool {
+  match change {
+    :insert(added, before) => is_inserted(added, before, was, now)
+    :replace(id, added) =>
+      was.find_where(it => it.id == id) is some(at) and now == was[..at] + added + was[at + 1..]
+    :move(id, before) => was.find_where(it => it.id == id) is some(at)
+      and is_inserted([was[at]], before, was[..at] + was[at + 1..], now)
+    :remove(id) => now == was.filter(it => it.id != id)
+  }
+}
+
+spec fn is_inserted(added: [Entry], before: Int?, was: [Entry], now: [Entry]) -> Bool {
+  if before is none { return now == was + added }
+  was.find_where(it => it.id == before) is some(at) and now == was[..at] + added + was[at..]
+}
+
+// A change is only refused if it needs an entry that has gone, repeats an id or has no room.
+spec fn can_be_made(change: Change, was: [Entry]) -> Bool {
+  match change {
+    :insert(added, before) => was.size + added.size <= 100
+      and have_own_ids(added)
+      and every entry in added { not has_id(was, entry.id) }
+      and if before is some(next) { has_id(was, next) }
+    :replace(id, added) => was.size - 1 + added.size <= 100
+      and has_id(was, id)
+      and have_own_ids(added)
+      and every entry in added { entry.id == id or not has_id(was, entry.id) }
+    :move(id, before) => was.size <= 100
+      and has_id(was, id)
+      and if before is some(next) { next != id and has_id(was, next) }
+    :remove(_) => true
   }
 }
