@@ -43,6 +43,9 @@ pub data Draft { id: Text, teacher_id: Text, plan: Plan, edited_at: Moment }
 
 // Another teacher's draft gets the same answer as one that doesn't exist.
 pub fn draft(db: State, user: User, id: Str) -> Draft {
+  claim succeeds == (drafted(db, user, id) is not none)
+  claim if succeeds { result.id == id and result.plan == drafted(db, user, id) and result.teacher_id == db.drafts.row(id)?.owner }
+
   permit(user.role, :teach)
   if db.drafts.get(id) is some(stored) and read_draft(user, id, stored) is some(found) {
     return found
@@ -65,6 +68,11 @@ pub fn read_draft(user: User, id: Str, stored: Private<SavedDraft>) -> Draft? {
   if not may_work_on(user, stored.owner) { return none }
   saved = try stored.read(private_rows.read_as(stored.owner))
   Draft { id, teacher_id: stored.owner, plan: saved.plan, edited_at: saved.edited_at }
+}
+
+// For claims, the plan in a draft. It's none if there's no such draft, or the user may not open it.
+pub spec fn drafted(db: State, user: User, id: Str) -> Plan? {
+  read_draft(user, id, try db.drafts.row(id))?.plan
 }
 
 pub fn may_work_on(user: User, teacher_id: Str) -> Bool {

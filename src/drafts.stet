@@ -2,7 +2,7 @@
 import calls { Edit, Seen }
 import server/backend { Now, Tx, User }
 import ../share/figures { Dance }
-import ../share/plans { Change, Cue, Heading, Plan, Status, Title }
+import ../share/plans { Change, Cue, Entry, Heading, Plan, Status, Title }
 import ./access
 import ./account
 import ./repairs
@@ -72,6 +72,13 @@ export mutation start_from(user: User, edit db: State, edit tx: Tx, id: Text) ->
 }
 
 export mutation arrange(user: User, edit db: State, now: Now, id: Text, change: Change) {
+  spec was = access.drafted(old db, user, id)
+  claim if succeeds {
+    was is some(plan) and access.drafted(db, user, id) == plan.changed(change)
+  }
+
+  claim db.has_only_edited(old db, id)
+
   draft = access.draft(db, user, id)
   plan = draft.plan.changed(change)
   if not plan.entries.all(entry => db.figures.get(entry.figure_id)?.dance == plan.dance) {
@@ -88,6 +95,15 @@ export mutation set_heading(
   id: Text,
   change: Edit<Heading>,
 ) -> Heading {
+  spec was = access.drafted(old db, user, id)
+  claim if succeeds {
+    was is some(plan)
+      and result == change.over(plan.heading)
+      and access.drafted(db, user, id) == Plan { ..plan, heading: result }
+  }
+
+  claim db.has_only_edited(old db, id)
+
   draft = access.draft(db, user, id)
   heading = change.over(draft.plan.heading)
   db.save_draft(id, draft.teacher_id, Plan { ..draft.plan, heading }, now)
@@ -102,6 +118,15 @@ export mutation set_cue(
   entry_id: Int,
   change: Edit<Cue>,
 ) -> Cue {
+  spec was = access.drafted(old db, user, id)
+  claim if succeeds {
+    was is some(plan)
+      and access.drafted(db, user, id) is some(saved)
+      and differs_by_cue(saved, plan, entry_id, result)
+  }
+
+  claim db.has_only_edited(old db, id)
+
   var draft = access.draft(db, user, id)
   position = draft.plan.entries.find_where(it => it.id == entry_id)
     else fail calls.invalid("That figure has been taken out of the routine.")
@@ -109,6 +134,14 @@ export mutation set_cue(
   draft.plan.entries[position].cue = cue
   db.save_draft(id, draft.teacher_id, draft.plan, now)
   cue
+}
+
+spec fn differs_by_cue(saved: Plan, was: Plan, entry_id: Int, cue: Cue) -> Bool {
+  at = was.entries.find_where(it => it.id == entry_id) else return false
+  saved.dance == was.dance
+    and saved.heading == was.heading
+    and saved.entries
+      == was.entries[..at] + [Entry { ..was.entries[at], cue }] + was.entries[at + 1..]
 }
 
 export mutation delete(user: User, edit db: State, seen: Seen<OpenDraft>) {

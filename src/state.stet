@@ -63,6 +63,15 @@ pub fn State.save_draft(edit self, id: Str, teacher_id: Str, take plan: Plan, no
   @drafts.put(id, Private(teacher_id, SavedDraft { plan, edited_at: now }))
 }
 
+// Whether nothing has changed since `was` but what's inside this one draft.
+pub spec fn State.has_only_edited(self, was: State, id: Str) -> Bool {
+  identical(self, State { ..was, drafts: @drafts })
+    and every other: Text {
+      @drafts.row(other)?.owner == was.drafts.row(other)?.owner
+        and (other == id or identical(@drafts.row(other), was.drafts.row(other)))
+    }
+}
+
 pub fn State.teacher_of(self, routine_id: Str) -> Text {
   @drafts.get(routine_id)?.owner else panic("every release has a draft")
 }
