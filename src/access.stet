@@ -44,7 +44,11 @@ pub data Draft { id: Text, teacher_id: Text, plan: Plan, edited_at: Moment }
 // Another teacher's draft gets the same answer as one that doesn't exist.
 pub fn draft(db: State, user: User, id: Str) -> Draft {
   claim succeeds == (drafted(db, user, id) is not none)
-  claim if succeeds { result.id == id and result.plan == drafted(db, user, id) and result.teacher_id == db.drafts.row(id)?.owner }
+  claim if succeeds {
+    result.id == id
+      and result.plan == drafted(db, user, id)
+      and result.teacher_id == db.drafts.row(id)?.owner
+  }
 
   permit(user.role, :teach)
   if db.drafts.get(id) is some(stored) and read_draft(user, id, stored) is some(found) {

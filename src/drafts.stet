@@ -51,6 +51,13 @@ export query open(user: User, db: State, id: Text) -> OpenDraft {
   describe(db, access.draft(db, user, id))
 }
 
+// Whether the user would see just this, if they opened the draft now.
+pub spec fn is_shown(db: State, user: User, shown: OpenDraft) -> Bool {
+  db.drafts.row(shown.id) is some(stored)
+    and access.read_draft(user, shown.id, stored) is some(draft)
+    and describe(db, draft) == shown
+}
+
 // Returns the new routine's id.
 export mutation start(
   user: User,
@@ -145,8 +152,14 @@ spec fn differs_by_cue(saved: Plan, was: Plan, entry_id: Int, cue: Cue) -> Bool 
 }
 
 export mutation delete(user: User, edit db: State, seen: Seen<OpenDraft>) {
+  claim if succeeds {
+    db.drafts.row(seen.value.id) is none
+      and db.drafts.differs_only_at(old db.drafts, seen.value.id)
+      and db.releases.differs_only_at(old db.releases, seen.value.id)
+  }
+
   id = unchanged(db, user, seen).id
   db.drafts.remove(id)
-  db.releases.remove(id)
+  db.unpublish(id)
   _ = db.stars.remove_range(:under(id))
 }

@@ -13,12 +13,20 @@ import server/http
 import server/private_rows
 import server/saved_state
 import ./access
+import ./drafts
 import ./people
+import ./releases
+import ./repairs
 import ./routes
+import ./sample
 import ./state { database }
 
 // Only access.read_draft can look inside a saved draft.
 claim never uses private_rows.read_as except [access.read_draft]
+
+// No other mutation changes what's released, so no edit of a draft can reach the students.
+claim never uses state.State.publish except [releases.release, repairs.apply, sample.load]
+claim never uses state.State.unpublish except [releases.take_back, drafts.delete]
 
 fn main() {
   system.private_file_modes()  // so that this machine's other users can't read what it saves

@@ -4,21 +4,29 @@ import calls { Seen }
 import server/backend { Now, User }
 import ../share/checks
 import ../share/plans { Plan }
+import ./access
 import ./drafts { OpenDraft }
-import ./state { Release, State }
+import ./state { State }
 
 export mutation release(user: User, edit db: State, now: Now, seen: Seen<OpenDraft>) {
+  spec shown = seen.value
+  claim succeeds == (drafts.is_shown(old db, user, shown) and is_releasable(old db, shown.plan))
+
+  // The students get just the plan that the teacher was looking at.
+  claim if succeeds {
+    db.releases.row(shown.id)?.plan == shown.plan
+      and db.releases.differs_only_at(old db.releases, shown.id)
+  }
+
   draft = drafts.unchanged(db, user, seen)
   check_releasable(db, draft.plan)
-  db.releases.put(draft.id, Release { plan: draft.plan, released_at: now })
+  db.publish(draft.id, draft.plan, now)
 }
 
 // This goes by the syllabus as it is now, whatever the teacher's screen showed.
 pub fn check_releasable(db: State, plan: Plan) {
   // The rules would all hold if every release were refused, so this says just when one isn't.
-  claim succeeds
-    == (db.can_be_danced(plan)
-      and every entry in plan.entries { db.figures.row(entry.figure_id)?.withdrawal is none })
+  claim succeeds == is_releasable(db, plan)
 
   if plan.entries.is_empty() {
     fail calls.invalid("Add a figure before you release this routine.")
@@ -29,12 +37,29 @@ pub fn check_releasable(db: State, plan: Plan) {
   }
 }
 
+pub spec fn is_releasable(db: State, plan: Plan) -> Bool {
+  db.can_be_danced(plan)
+    and every entry in plan.entries { db.figures.row(entry.figure_id)?.withdrawal is none }
+}
+
 export mutation take_back(user: User, edit db: State, seen: Seen<OpenDraft>) {
-  db.releases.remove(drafts.unchanged(db, user, seen).id)
+  claim if succeeds {
+    db.releases.row(seen.value.id) is none
+      and db.releases.differs_only_at(old db.releases, seen.value.id)
+      and identical(db.drafts, old db.drafts)
+  }
+
+  db.unpublish(drafts.unchanged(db, user, seen).id)
 }
 
 // Makes the draft what the students see again.
 export mutation discard_changes(user: User, edit db: State, now: Now, seen: Seen<OpenDraft>) {
+  claim if succeeds {
+    access.drafted(db, user, seen.value.id) == seen.value.released
+  }
+
+  claim db.has_only_edited(old db, seen.value.id)
+
   draft = drafts.unchanged(db, user, seen)
   released = db.releases.get(draft.id) else fail calls.invalid("This routine isn't released.")
   db.save_draft(draft.id, draft.teacher_id, released.plan, now)

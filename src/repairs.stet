@@ -7,7 +7,7 @@ import ../share/suggestions
 import ./access
 import ./releases
 import ./routines { Routine }
-import ./state { Release, State }
+import ./state { State }
 import ./summaries { Summary, summarize }
 
 // A routine is only among `drafts` if its release, if any, needs no repair.
@@ -102,7 +102,7 @@ export mutation apply(
   }
 
   releases.check_releasable(db, plan)
-  db.releases.put(id, Release { plan, released_at: now })
+  db.publish(id, plan, now)
   db.save_draft(id, draft.teacher_id, draft.plan, now)
 }
 

@@ -5,7 +5,7 @@ import ../share/plans { Plan }
 import ./access
 import ./releases
 import ./sample_syllabus { SampleDance }
-import ./state { Release, SavedFigure, State }
+import ./state { SavedFigure, State }
 
 export mutation load(user: User, edit db: State, edit tx: Tx) {
   access.permit(user.role, :keep_syllabus)
@@ -33,6 +33,7 @@ fn load_dance(edit db: State, edit tx: Tx, sample: SampleDance) {
     }
 
     releases.check_releasable(db, plan)
-    db.releases.insert(db.add_draft(edit tx, plan), Release { plan, released_at: tx.now })
+    id = db.add_draft(edit tx, plan)
+    db.publish(id, plan, tx.now)
   }
 }

@@ -41,10 +41,10 @@ pub data Release { plan: Plan, released_at: Moment }
 pub type State {
   // By user id. Show these to others, and not email addresses.
   pub names: store.Table<Text, UserName> = store.Table(),
-  // by id
   // By routine id. A draft's owner is the routine's teacher.
   pub drafts: store.Table<Text, Private<SavedDraft>> = store.Table(),
-  pub releases: store.Table<Text, Release> = store.Table(),  // by routine id
+  // By routine id. Other modules can only change it through `publish` and `unpublish`.
+  pub readonly releases: store.Table<Text, Release> = store.Table(),
   // When a routine was put on a practice list, by its id and the user's.
   pub stars: store.Table<(Text, Text), Moment> = store.Table(),
   pub figures: store.Table<Text, SavedFigure, store.InMemory, FigureIndexes> = store.Table(),
@@ -65,12 +65,18 @@ pub fn State.save_draft(edit self, id: Str, teacher_id: Str, take plan: Plan, no
 
 // Whether nothing has changed since `was` but what's inside this one draft.
 pub spec fn State.has_only_edited(self, was: State, id: Str) -> Bool {
-  identical(self, State { ..was, drafts: @drafts })
-    and every other: Text {
-      @drafts.row(other)?.owner == was.drafts.row(other)?.owner
-        and (other == id or identical(@drafts.row(other), was.drafts.row(other)))
-    }
+  identical(self, State { ..was, drafts: @drafts }) and every other: Text {
+    @drafts.row(other)?.owner == was.drafts.row(other)?.owner
+      and (other == id or identical(@drafts.row(other), was.drafts.row(other)))
+  }
 }
+
+// main.stet lists the only callers of this and of `unpublish`.
+pub fn State.publish(edit self, id: Str, take plan: Plan, now: Moment) {
+  @releases.put(id, Release { plan, released_at: now })
+}
+
+pub fn State.unpublish(edit self, id: Str) { @releases.remove(id) }
 
 pub fn State.teacher_of(self, routine_id: Str) -> Text {
   @drafts.get(routine_id)?.owner else panic("every release has a draft")
