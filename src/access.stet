@@ -59,6 +59,15 @@ pub fn draft(db: State, user: User, id: Str) -> Draft {
 }
 
 pub fn drafts(db: State, user: User) -> List<Draft> {
+  claim succeeds == (user.role >= Role.teacher.rank())
+  claim if succeeds {
+    every found in result { found.plan == drafted(db, user, found.id) } and every id: Text {
+      if drafted(db, user, id) is not none {
+        any found in result { found.id == id }
+      }
+    }
+  }
+
   permit(user.role, :teach)
   db.drafts.all().to_list().filter_map(((id, stored)) => read_draft(user, id, stored))
 }

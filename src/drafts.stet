@@ -5,7 +5,6 @@ import ../share/figures { Dance }
 import ../share/plans { Change, Cue, Entry, Heading, Plan, Status, Title }
 import ./access
 import ./account
-import ./repairs
 import ./state { State }
 import ./summaries { Summary, summarize }
 
@@ -13,13 +12,27 @@ import ./summaries { Summary, summarize }
 pub data ListedDraft { summary: Summary, status: Status, needs_repair: Bool, edited_at: Moment }
 
 export query list(user: User, db: State) -> List<ListedDraft> {
+  claim every id: Text {
+    if access.drafted(db, user, id) is not none {
+      succeeds and any listed in result { listed.summary.id == id }
+    }
+  }
+
+  claim if succeeds {
+    every listed in result {
+      listed.needs_repair
+        == (db.uses_withdrawn(access.drafted(db, user, listed.summary.id))
+          or db.uses_withdrawn(db.releases.row(listed.summary.id)?.plan))
+    }
+  }
+
   access.drafts(db, user).map(draft => {
     released = db.releases.get(draft.id)?.plan
     ListedDraft {
       summary: summarize(db, draft.id, draft.plan),
       status: draft.plan.status(released),
-      needs_repair: repairs.needs_repair(db, draft.plan)
-        or (released is some(plan) and repairs.needs_repair(db, plan)),
+      needs_repair: db.needs_repair(draft.plan)
+        or (released is some(plan) and db.needs_repair(plan)),
       edited_at: draft.edited_at,
     }
   })

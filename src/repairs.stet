@@ -1,4 +1,4 @@
-// The routines that use a withdrawn figure. No flag is saved, so none can be missed or left behind.
+// The routines that use a withdrawn figure, and repairing them.
 import calls { Seen }
 import server/backend { Now, User }
 import ../share/figures { Figure }
@@ -14,11 +14,19 @@ import ./summaries { Summary, summarize }
 pub data Flagged { released: List<Routine> = [], drafts: List<Summary> = [] }
 
 export query list(user: User, db: State) -> Flagged {
+  claim succeeds == access.may(user.role, :teach)
+  claim if succeeds {
+    every id: Text {
+      result.released.any(it => it.id == id) == is_release_flagged(db, user, id)
+        and result.drafts.any(it => it.id == id) == is_draft_flagged(db, user, id)
+    }
+  }
+
   var flagged = Flagged {}
   for draft in access.drafts(db, user) {
-    if db.releases.get(draft.id) is some(release) and needs_repair(db, release.plan) {
+    if db.releases.get(draft.id) is some(release) and db.needs_repair(release.plan) {
       flagged.released.push(routines.describe(db, user, draft.id, release))
-    } else if needs_repair(db, draft.plan) {
+    } else if db.needs_repair(draft.plan) {
       flagged.drafts.push(summarize(db, draft.id, draft.plan))
     }
   }
@@ -26,13 +34,17 @@ export query list(user: User, db: State) -> Flagged {
   flagged
 }
 
+spec fn is_release_flagged(db: State, user: User, id: Str) -> Bool {
+  access.drafted(db, user, id) is not none and db.uses_withdrawn(db.releases.row(id)?.plan)
+}
+
+spec fn is_draft_flagged(db: State, user: User, id: Str) -> Bool {
+  db.uses_withdrawn(access.drafted(db, user, id)) and not is_release_flagged(db, user, id)
+}
+
 export query count(user: User, db: State) -> Int {
   flagged = list(user, db)
   flagged.released.size + flagged.drafts.size
-}
-
-pub fn needs_repair(db: State, plan: Plan) -> Bool {
-  plan.entries.any(entry => db.figures.get(entry.figure_id)?.withdrawal is not none)
 }
 
 // The titles of the released routines that use a figure, by whether anything could replace it.

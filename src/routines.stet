@@ -9,6 +9,14 @@ import ./state { Release, State }
 import ./summaries { Summary, summarize }
 
 export query list(user: User, db: State) -> List<Summary> {
+  claim succeeds and every id: Text {
+    result.any(it => it.id == id) == (db.releases.row(id) is not none)
+  }
+
+  claim succeeds and every listed in result {
+    listed.needs_repair == db.uses_withdrawn(db.releases.row(listed.id)?.plan)
+  }
+
   access.releases(db, user)
     .map(((id, release)) => summarize(db, id, release.plan))
     .sorted_by(it => (Int(it.dance), it.level.grade, unicode.lower(it.title)))
@@ -37,5 +45,10 @@ pub fn describe(db: State, user: User, id: Str, release: Release) -> Routine {
 }
 
 export query open(user: User, db: State, id: Text) -> Routine {
+  claim succeeds == (db.releases.row(id) is not none)
+  claim if succeeds {
+    result.plan == db.releases.row(id)?.plan and db.are_figures_of(result.plan, result.danced)
+  }
+
   describe(db, user, id, access.release(db, user, id))
 }

@@ -82,11 +82,36 @@ pub fn State.teacher_of(self, routine_id: Str) -> Text {
   @drafts.get(routine_id)?.owner else panic("every release has a draft")
 }
 
+pub spec fn State.figure(self, id: Str) -> Figure? { @figures.row(id)?.with_id(id) }
+
+// Whether these are the plan's figures, in order and as the syllabus has them now.
+pub spec fn State.are_figures_of(self, plan: Plan, danced: [Figure]) -> Bool {
+  danced.size == plan.entries.size
+    and every i in 0..danced.size { danced[i] == @figure(plan.entries[i].figure_id) }
+}
+
 pub fn State.figures_in(self, plan: Plan) -> List<Figure> {
+  claim @are_figures_of(plan, result)
+
   plan.entries.map(entry => {
     saved = @figures.get(entry.figure_id) else panic("a figure is never deleted")
     saved.with_id(entry.figure_id)
   })
+}
+
+// Every list gets its flags from this. None is saved, so none can be missed or left behind.
+pub fn State.needs_repair(self, plan: Plan) -> Bool {
+  claim result == @uses_withdrawn(plan)
+
+  plan.entries.any(entry => @figures.read(entry.figure_id, it => it.withdrawal is not none) == true)
+}
+
+pub spec fn State.uses_withdrawn(self, plan: Plan?) -> Bool {
+  plan is some(it) and any entry in it.entries { @is_withdrawn(entry.figure_id) }
+}
+
+pub spec fn State.is_withdrawn(self, figure_id: Str) -> Bool {
+  @figures.row(figure_id)?.withdrawal is not none
 }
 
 pub fn State.is_in_a_release(self, figure_id: Str) -> Bool {

@@ -20,6 +20,8 @@ pub data Summary {
 }
 
 pub fn summarize(db: State, id: Str, plan: Plan) -> Summary {
+  claim result.id == id and result.needs_repair == db.uses_withdrawn(plan)
+
   danced = db.figures_in(plan)
   Summary {
     id,
@@ -32,6 +34,6 @@ pub fn summarize(db: State, id: Str, plan: Plan) -> Summary {
       beats: it.pattern.beats,
       is_withdrawn: it.is_withdrawn(),
     }),
-    needs_repair: danced.any(it => it.is_withdrawn()),
+    needs_repair: db.needs_repair(plan),
   }
 }

@@ -3,6 +3,7 @@ import calls { Edit, Seen }
 import unicode
 import server/backend { Tx, User }
 import ../share/figures { Dance, Details, Figure, Note, Withdrawal }
+import ../share/plans { Plan }
 import ./access
 import ./state { SavedFigure, State }
 import ./summaries { Summary, summarize }
@@ -86,6 +87,15 @@ export mutation withdraw(
   seen: Seen<Figure>,
   reason: Note,
 ) {
+  // Every routine that has the figure now needs repair, and no other's flag changes.
+  claim if succeeds {
+    every plan: Plan {
+      db.uses_withdrawn(plan)
+        == ((old db).uses_withdrawn(plan)
+          or any entry in plan.entries { entry.figure_id == seen.value.id })
+    }
+  }
+
   saved = unchanged_figure(db, user, seen)
   if saved.withdrawal is not none {
     fail calls.invalid("That figure has already been withdrawn.")
