@@ -60,6 +60,7 @@ pub fn draft(db: State, user: User, id: Str) -> Draft {
 
 pub fn drafts(db: State, user: User) -> List<Draft> {
   claim succeeds == (user.role >= Role.teacher.rank())
+  claim if succeeds { result == readable_drafts(db, user) }
   claim if succeeds {
     every found in result { found.plan == drafted(db, user, found.id) } and every id: Text {
       if drafted(db, user, id) is not none {
@@ -70,6 +71,10 @@ pub fn drafts(db: State, user: User) -> List<Draft> {
 
   permit(user.role, :teach)
   db.drafts.all().to_list().filter_map(((id, stored)) => read_draft(user, id, stored))
+}
+
+pub spec fn readable_drafts(db: State, user: User) -> List<Draft> {
+  db.drafts.entries().filter_map(((id, stored)) => read_draft(user, id, stored))
 }
 
 // This is the only way to look inside a draft, as main.stet claims.
@@ -102,5 +107,11 @@ pub fn releases(db: State, _user: User) -> List<(Text, Release)> { db.releases.a
 
 // The ids of the released routines that the user has starred.
 pub fn practice_list(db: State, user: User) -> List<Text> {
+  claim result == starred_by(db, user)
+
   db.releases.all().keys().filter(id => db.stars.has((id, user.id)))
+}
+
+pub spec fn starred_by(db: State, user: User) -> List<Text> {
+  db.releases.entries().map(row => row.0).filter(id => db.stars.row((id, user.id)) is not none)
 }

@@ -15,6 +15,7 @@ import server/saved_state
 import ./access
 import ./drafts
 import ./people
+import ./privacy
 import ./releases
 import ./repairs
 import ./routes

@@ -22,12 +22,34 @@ export query list(user: User, db: State) -> Flagged {
     }
   }
 
+  gather(access.drafts(db, user).map(draft => flag_for(db, user, draft)))
+}
+
+type Flag = in_release(Routine) | in_draft(Summary) | clear
+
+fn flag_for(db: State, user: User, draft: access.Draft) -> Flag {
+  if db.releases.get(draft.id) is some(release) and db.needs_repair(release.plan) {
+    :in_release(routines.describe(db, user, draft.id, release))
+  } else if db.needs_repair(draft.plan) {
+    :in_draft(summarize(db, draft.id, draft.plan))
+  } else {
+    :clear
+  }
+}
+
+fn gather(take flags: List<Flag>) -> Flagged {
+  claim every routine: Routine {
+    result.released.has(routine) == flags.has(:in_release(routine))
+  }
+
+  claim every summary: Summary { result.drafts.has(summary) == flags.has(:in_draft(summary)) }
+
   var flagged = Flagged {}
-  for draft in access.drafts(db, user) {
-    if db.releases.get(draft.id) is some(release) and db.needs_repair(release.plan) {
-      flagged.released.push(routines.describe(db, user, draft.id, release))
-    } else if db.needs_repair(draft.plan) {
-      flagged.drafts.push(summarize(db, draft.id, draft.plan))
+  for flag in take flags {
+    match take flag {
+      :in_release(routine) => flagged.released.push(routine)
+      :in_draft(summary) => flagged.drafts.push(summary)
+      :clear => {}
     }
   }
 
