@@ -33,8 +33,25 @@ pub fn Plan.status(self, released: Plan?) -> Status {
 }
 
 // The ids are random, so that two people who edit one plan don't choose the same.
-pub fn new_entries(figure_ids: [Text]) -> List<Entry> {
-  figure_ids.map(figure_id => Entry { id: Random.below(1 << 50), figure_id })
+pub fn new_entries(figure_ids: [Text], beside: [Entry] = []) -> List<Entry> {
+  claim result.size == figure_ids.size
+  claim every i in 0..result.size { result[i].figure_id == figure_ids[i] and result[i].cue == "" }
+  claim have_own_ids(result) and every entry in result { not has_id(beside, entry.id) }
+
+  var added = List<Entry>()
+  while added.size < figure_ids.size {
+    id = Random.below(1 << 50)
+    if beside.any(it => it.id == id) or added.any(it => it.id == id) { continue }
+    added.push(Entry { id, figure_id: figure_ids[added.size] })
+  }
+
+  added
+}
+
+pub fn check_size(size: Int) {
+  if size > max_entries {
+    fail calls.invalid("A routine can have up to {max_entries} figures.")
+  }
 }
 
 // A change names entries by id, so it means the same after someone else's change. A `before` of
@@ -94,10 +111,7 @@ fn Plan.insert(edit self, position: Int, added: [Entry]) {
       and have_own_ids(added)
       and every entry in added { not has_id(was, entry.id) })
 
-  if @entries.size + added.size > max_entries {
-    fail calls.invalid("A routine can have up to {max_entries} figures.")
-  }
-
+  check_size(@entries.size + added.size)
   for offset, entry in added {
     invariant @entries == was[..position] + added[..offset] + was[position..]
     invariant have_own_ids(added[..offset])

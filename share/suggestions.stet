@@ -94,7 +94,12 @@ fn has_same_ends(passage: Passage, lost: Figure) -> Bool {
 }
 
 // This says what a repair is, without any of the code that finds one.
-spec fn is_repair(passage: Passage, danced: [Figure], position: Int, syllabus: [Figure]) -> Bool {
+pub spec fn is_repair(
+  passage: Passage,
+  danced: [Figure],
+  position: Int,
+  syllabus: [Figure],
+) -> Bool {
   require 0 <= position < danced.size
 
   lost = danced[position]

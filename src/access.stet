@@ -31,6 +31,8 @@ pub fn permit(rank: Int, ability: Ability) {
 
 // Everyone who is signed in may read the syllabus.
 pub fn syllabus(db: State, _user: User) -> List<Figure> {
+  claim db.is_syllabus(result)
+
   db.figures.all().map(row => row.value().with_id(row.key()))
 }
 

@@ -9,6 +9,7 @@ import ./releases
 import ./routines { Routine }
 import ./state { State }
 import ./summaries { Summary, summarize }
+import ./mending
 
 // A routine is only among `drafts` if its release, if any, needs no repair.
 pub data Flagged { released: List<Routine> = [], drafts: List<Summary> = [] }
@@ -111,38 +112,50 @@ export mutation apply(
   seen: Seen<Routine>,
   choices: List<Choice>,
 ) {
+  spec shown = seen.value
+
+  // What's saved is the routine that was shown, with just the chosen repairs.
+  claim if succeeds {
+    (old db).releases.row(shown.id)?.plan == shown.plan
+      and db.releases.row(shown.id) is some(saved)
+      and mending.is_mended(old db, shown.plan, choices, saved.plan)
+      and mending.does_no_harm(old db, shown.plan, saved.plan)
+  }
+
+  claim if succeeds {
+    access.drafted(old db, user, shown.id) is some(was)
+      and access.drafted(db, user, shown.id) is some(saved)
+      and mending.does_no_harm(old db, was, saved)
+  }
+
+  claim if succeeds {
+    identical(db.figures, old db.figures)
+      and db.releases.differs_only_at(old db.releases, shown.id)
+      and db.drafts.differs_only_at(old db.drafts, shown.id)
+  }
+
+  // This says just when a repair is accepted. rules.stet proves that every release can be danced.
+  claim if (old db).can_be_danced(shown.plan) {
+    succeeds
+      == (may_repair(old db, user, shown) and mending.are_enough(old db, shown.plan, choices))
+  }
+
   id = seen.value.id
-  var draft = access.draft(db, user, id)
+  draft = access.draft(db, user, id)
   release = access.release(db, user, id)
   seen.check_unchanged(routines.describe(db, user, id, release))
 
   syllabus = access.syllabus(db, user)
-  var plan = copy release.plan
-  for choice in choices {
-    added = plans.new_entries(choice.figure_ids)
-    if not is_suggested(db, plan, choice, syllabus) {
-      fail calls.invalid(
-        "That repair doesn't fit. The syllabus may have just changed, so choose again."
-      )
-    }
-
-    plan = plan.changed(:replace(choice.entry_id, added))
-
-    // The draft gets the same repair, unless the teacher's edits have made that wrong for it.
-    has_room = draft.plan.entries.size - 1 + added.size <= plans.max_entries
-    if has_room and is_suggested(db, draft.plan, choice, syllabus) {
-      draft.plan = draft.plan.changed(:replace(choice.entry_id, added))
-    }
-  }
-
-  releases.check_releasable(db, plan)
-  db.publish(id, plan, now)
-  db.save_draft(id, draft.teacher_id, draft.plan, now)
+  mended = mending.mend_release(db, release.plan, choices, syllabus)
+  releases.check_releasable(db, mended.plan)
+  drafted = mending.mend_draft(db, draft.plan, mended.replacements, syllabus)
+  db.publish(id, mended.plan, now)
+  db.save_draft(id, draft.teacher_id, drafted, now)
 }
 
-fn is_suggested(db: State, plan: Plan, choice: Choice, syllabus: [Figure]) -> Bool {
-  position = plan.entries.find_where(it => it.id == choice.entry_id) else return false
-  danced = db.figures_in(plan)
-  danced[position].is_withdrawn()
-    and suggestions.repairs(danced, position, syllabus).any(it => it.ids() == choice.figure_ids)
+// Whether the user may work on the routine, and would see just this if they opened it now.
+spec fn may_repair(db: State, user: User, shown: Routine) -> Bool {
+  access.drafted(db, user, shown.id) is not none
+    and db.releases.row(shown.id) is some(release)
+    and routines.describe(db, user, shown.id, release) == shown
 }

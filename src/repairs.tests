@@ -1,8 +1,10 @@
-import calls { ExportCall }
+import calls { Edit, ExportCall }
 import tasks
 import test_tabs { css }
 import server/scenarios { becomes_true, wait }
+import ../share/figures { Level }
 import ../share/plans { Entry }
+import ../share/sketches { promenade, right, sketch }
 import ./drafts
 import ./main { play }
 import ./people { invited }
@@ -18,6 +20,17 @@ fn damaged(school: School, names: [Str] = ["Chassé", "Natural Turn", "Right Cha
   id = school.draft("First Waltz", names)
   school.release(id)
   school.withdraw("Natural Turn")
+  id
+}
+
+// Releases a routine that begins with Natural Turns, and has room for a pair in place of all but
+// one.
+fn crowded(school: School, turns: Size) -> Text {
+  id = school.draft("Crowded", List.filled(turns, "Natural Turn"[..]))
+  ids = changes.map(name => school.figure(name).id)
+  rest = List.filled_by(101 - 2 * turns, i => Entry { id: turns + i, figure_id: ids[i % 2] })
+  school.tess.send(Server.drafts.arrange(id, :insert(rest, none)))
+  school.release(id)
   id
 }
 
@@ -94,6 +107,46 @@ test "withdrawn figures side by side have to be repaired together" {
       and e.message.contains("Natural Turn has been withdrawn")
     school.tess.send(repairing(school, id, [1, 0], changes))
     expect school.released(id) == ["Right Change", "Left Change", "Right Change", "Left Change"]
+  })
+}
+
+test "two repairs keep the routine's beats, its level and its other figures' cues" {
+  play(() => {
+    school = open_school()
+    id = school.draft("Medal", ["Whisk", "Weave", "Natural Turn", "Right Change"], level: :gold)
+    for i in 0..4 {
+      _ = school.tess.send(Server.drafts.set_cue(id, i, Edit.of("", "Cue {i}")))
+    }
+
+    school.release(id)
+    hover = sketch("Hover", promenade, right, beats: 6, level: :silver)
+    hover_id = school.head.send(Server.syllabus.add(:waltz, hover.details()))
+    school.withdraw("Weave")
+    school.withdraw("Natural Turn")
+
+    seen = Seen.of(school.tess.send(Server.routines.open(id)))
+    school.tess.send(Server.repairs.apply(seen, [
+      Choice { entry_id: 2, figure_ids: changes.map(name => school.figure(name).id) },
+      Choice { entry_id: 1, figure_ids: [hover_id] },
+    ]))
+
+    expect school.released(id) == ["Whisk", "Hover", "Right Change", "Left Change", "Right Change"]
+    plan = school.sam.send(Server.routines.open(id)).plan
+    expect plan.entries.map(it => it.cue) == ["Cue 0", "", "", "", "Cue 3"]
+    expect school.sam.send(Server.routines.list()).map(it => (it.beats, it.level))
+      == [(18, Level.gold)]
+    expect school.seen(id).value.plan == plan
+  })
+}
+
+test "a pair is refused if it would take a release past 100 figures" {
+  play(() => {
+    school = open_school()
+    turns = each(1, 2)
+    id = crowded(school, turns)
+    school.withdraw("Natural Turn")
+    expect school.tess.send(repairing(school, id, [0, 1][..turns], changes)) fails e
+      and e.message == "A routine can have up to 100 figures."
   })
 }
 

@@ -84,6 +84,11 @@ pub fn State.teacher_of(self, routine_id: Str) -> Text {
 
 pub spec fn State.figure(self, id: Str) -> Figure? { @figures.row(id)?.with_id(id) }
 
+// Whether this has every saved figure, and no other.
+pub spec fn State.is_syllabus(self, listed: [Figure]) -> Bool {
+  every figure: Figure { listed.has(figure) == (@figure(figure.id) == figure) }
+}
+
 // Whether these are the plan's figures, in order and as the syllabus has them now.
 pub spec fn State.are_figures_of(self, plan: Plan, danced: [Figure]) -> Bool {
   danced.size == plan.entries.size

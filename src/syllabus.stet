@@ -8,7 +8,11 @@ import ./access
 import ./state { SavedFigure, State }
 import ./summaries { Summary, summarize }
 
-export query list(user: User, db: State) -> List<Figure> { in_order(access.syllabus(db, user)) }
+export query list(user: User, db: State) -> List<Figure> {
+  claim succeeds and db.is_syllabus(result)
+
+  in_order(access.syllabus(db, user))
+}
 
 // Gives the easiest figures first, and those of one level by name.
 fn in_order(listed: [Figure]) -> List<Figure> {
