@@ -86,6 +86,38 @@ pub fn repairs(danced: [Figure], position: Size, syllabus: [Figure]) -> List<Pas
     .sorted_by(it => not has_same_ends(it, lost))
 }
 
+// A place in a routine whose figure has been withdrawn.
+pub data Loss { key entry_id: Int, position: Int, figure: Figure, options: List<Passage> }
+
+// This is what the Repairs screen offers. `danced` has the figure for each of the plan's entries.
+pub fn losses(plan: Plan, danced: [Figure], syllabus: [Figure]) -> List<Loss> {
+  require danced.size == plan.entries.size
+  claim result.size == danced.count(it => it.withdrawal is not none)
+  claim every i in 0..danced.size {
+    danced[i].withdrawal is none or any loss in result { loss.position == i }
+  }
+
+  claim every loss in result {
+    0 <= loss.position < danced.size
+      and loss.figure == danced[loss.position]
+      and loss.figure.withdrawal is not none
+      and loss.entry_id == plan.entries[loss.position].id
+      and every passage: Passage {
+        loss.options.has(passage) == is_repair(passage, danced, loss.position, syllabus)
+      }
+  }
+
+  var found = List<Loss>()
+  for position, figure in danced {
+    if figure.is_withdrawn() {
+      options = repairs(danced, position, syllabus)
+      found.push(Loss { entry_id: plan.entries[position].id, position, figure, options })
+    }
+  }
+
+  found
+}
+
 // At either end of a routine, other feet and holds fit too. But a routine that's danced on repeat
 // needs the same ones, so those come first.
 fn has_same_ends(passage: Passage, lost: Figure) -> Bool {

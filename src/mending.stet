@@ -3,7 +3,7 @@ import calls
 import ../share/figures { Figure, Pattern }
 import ../share/gaps { Passage }
 import ../share/plans { Entry, Plan }
-import ../share/suggestions
+import ../share/suggestions { Loss }
 import ./releases
 import ./repairs { Choice }
 import ./state { State }
@@ -122,6 +122,54 @@ fn is_suggested(
     and suggestions.repairs(danced, position, syllabus).any(it => it.ids() == figure_ids)
 }
 
+// Whichever of its offers a teacher picks for each loss, the server takes them, if there's room.
+// `routines.describe` and `syllabus.list` claim that the page is sent such a `danced` and `listed`.
+pub proof fn offers_are_enough(
+  db: State,
+  plan: Plan,
+  danced: [Figure],
+  listed: [Figure],
+  losses: [Loss],
+  choices: [Choice],
+) {
+  require db.are_figures_of(plan, danced) and db.is_syllabus(listed)
+  require losses == suggestions.losses(plan, danced, listed)
+  require choices.size == losses.size
+  require every i in 0..losses.size {
+    choices[i].entry_id == losses[i].entry_id
+      and any option in losses[i].options { option.ids() == choices[i].figure_ids }
+  }
+
+  require plans.have_own_ids(plan.entries) and has_room(db, plan, choices)
+
+  claim are_enough(db, plan, choices)
+
+  prove every i in 0..losses.size {
+    is_repair(db, plan, losses[i].position, choices[i].figure_ids)
+  } by {
+    prove every option in losses[i].options {
+      is_repair(db, plan, losses[i].position, option.ids())
+    } by {
+      offer_is_repair(db, plan, danced, listed, losses[i].position, option)
+    }
+  }
+}
+
+proof fn offer_is_repair(
+  db: State,
+  plan: Plan,
+  danced: [Figure],
+  listed: [Figure],
+  position: Int,
+  option: Passage,
+) {
+  require db.are_figures_of(plan, danced) and db.is_syllabus(listed) and 0 <= position < danced.size
+  require danced[position].withdrawal is not none
+  require suggestions.is_repair(option, danced, position, listed)
+
+  claim is_repair(db, plan, position, option.ids())
+}
+
 // ## What the claims mean
 
 // Whether these figures can replace a withdrawn one. This goes by the saved rows alone.
@@ -155,7 +203,11 @@ pub spec fn is_repair(db: State, plan: Plan, position: Int, figure_ids: [Text]) 
 pub spec fn are_enough(db: State, plan: Plan, choices: [Choice]) -> Bool {
   every position in 0..plan.entries.size { is_settled(db, plan, position, choices) }
     and choices.size == plan.entries.count(it => db.is_withdrawn(it.figure_id))
-    and plan.entries.flat_map(it => lines_for(db, it, choices)).size <= 100
+    and has_room(db, plan, choices)
+}
+
+pub spec fn has_room(db: State, plan: Plan, choices: [Choice]) -> Bool {
+  plan.entries.flat_map(it => lines_for(db, it, choices)).size <= 100
 }
 
 spec fn is_settled(db: State, plan: Plan, position: Int, choices: [Choice]) -> Bool {

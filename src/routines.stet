@@ -33,6 +33,8 @@ pub data Routine {
 }
 
 pub fn describe(db: State, user: User, id: Str, release: Release) -> Routine {
+  claim result.plan == release.plan and db.are_figures_of(result.plan, result.danced)
+
   teacher_id = db.teacher_of(id)
   Routine {
     id,

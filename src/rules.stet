@@ -58,6 +58,16 @@ pub State is saved_state.Stored {
     kept_taught = tx.keeps_rule("nobody releases a withdrawn figure", are_taught)
     proved require kept_taught
 
+    // A repair names an entry by its id, so it couldn't tell two with the same id apart.
+    are_in_shape = releases.all_new_values(
+      before.releases,
+      release => release.plan.entries,
+      entries => {
+        entries.size <= plans.max_entries and Set.of(entries.map(it => it.id)).size == entries.size
+      },
+    )
+    tx.guard_rule("a release has up to 100 entries, each with its own id", are_in_shape)
+
     own_stars = stars.all_changes(before.stars, ((routine_id, user_id), _, star) => {
       user_id == tx.user_id or (star is none and not drafts.has(routine_id))
     })

@@ -123,3 +123,17 @@ test "every release has a draft" {
   stray = Release { plan: plan_of(["turn"]), released_at: Moment.epoch() }
   expect not is_allowed("hana", head, current => current.releases.put("stray", stray))
 }
+
+test "a release has up to 100 entries, each with its own id" {
+  figure_ids = List.filled_by(101, i => if i % 2 == 0 { "turn"[..] } else { "change" })
+  expect is_allowed("tess", teacher, current => put_release(edit current, figure_ids[..100]))
+  expect not is_allowed("tess", teacher, current => put_release(edit current, figure_ids))
+
+  var repeated = plan_of(["turn", "change"])
+  repeated.entries[1].id = 0
+  expect not is_allowed(
+    "tess",
+    teacher,
+    current => current.publish("waltz", repeated, Moment.epoch()),
+  )
+}

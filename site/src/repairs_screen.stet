@@ -4,8 +4,7 @@ import icons { Icon }
 import widgets/toasts
 import ../../share/counts
 import ../../share/figures { Figure }
-import ../../share/gaps { Passage }
-import ../../share/suggestions
+import ../../share/suggestions { Loss }
 import ../../src/repairs { Choice }
 import ../../src/routines { Routine }
 import ../../src/summaries { Summary }
@@ -47,24 +46,9 @@ view DraftRow(draft: Summary) {
   </li>
 }
 
-// A place in a routine whose figure has been withdrawn.
-data Loss { key entry_id: Int, position: Int, figure: Figure, options: List<Passage> }
-
-fn losses_in(routine: Routine, listed: [Figure]) -> List<Loss> {
-  var losses = List<Loss>()
-  for position, figure in routine.danced {
-    if figure.is_withdrawn() and routine.plan.entries.get(position) is some(entry) {
-      options = suggestions.repairs(routine.danced, position, listed)
-      losses.push(Loss { entry_id: entry.id, position, figure, options })
-    }
-  }
-
-  losses
-}
-
 view RepairForm(routine: Routine, listed: List<Figure>) {
   live decision = calls.deciding_on(routine)
-  live losses = losses_in(routine, listed)
+  live losses = suggestions.losses(routine.plan, routine.danced, listed)
   var picked = Map<Int, List<Text>>()
 
   // A pick stops counting if it's no longer on offer.
