@@ -91,13 +91,15 @@ export query impact(user: User, db: State, figure_id: Text) -> Impact {
 }
 
 fn can_do_without(danced: [Figure], figure_id: Str, others: [Figure]) -> Bool {
+  var pairs_needed = 0
   for position, figure in danced {
-    if figure.id == figure_id and suggestions.repairs(danced, position, others).is_empty() {
-      return false
-    }
+    if figure.id != figure_id { continue }
+    options = suggestions.repairs(danced, position, others)
+    if options.is_empty() { return false }
+    if options.all(it => it.second is not none) { pairs_needed += 1 }
   }
 
-  true
+  danced.size + pairs_needed <= plans.max_entries
 }
 
 // The figures that a teacher has chosen to put in place of an entry.

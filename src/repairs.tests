@@ -150,6 +150,26 @@ test "a pair is refused if it would take a release past 100 figures" {
   })
 }
 
+test "a head teacher isn't promised a repair that there's no room for" {
+  play(() => {
+    school = open_school()
+    id = crowded(school, each(1, 2))
+    asking = Server.repairs.impact(school.figure("Natural Turn").id)
+    expect school.head.send(asking) == Impact { stuck: ["Crowded"] }
+
+    // Either a shorter routine or a single figure that fits is enough.
+    if each(true, false) {
+      school.tess.send(Server.drafts.arrange(id, :remove(school.released(id).size - 1)))
+      school.release(id)
+    } else {
+      spin = sketch("Spin Turn", right, right, beats: 6)
+      _ = school.head.send(Server.syllabus.add(:waltz, spin.details()))
+    }
+
+    expect school.head.send(asking) == Impact { repairable: ["Crowded"] }
+  })
+}
+
 test "the server takes no repair that it wouldn't suggest, even one that joins up" {
   play(() => {
     school = open_school()
