@@ -4,10 +4,10 @@ import server/request_search
 import server/scenarios { TestClient, anonymous }
 import server/two_worlds
 import ../share/figures { Figure }
-import ../share/plans { Entry, Heading }
-import ../share/sketches { left, sketch }
+import ../share/plans { Change, Entry, Heading }
+import ../share/sketches { left, promenade, sketch }
 import ./account { joined, signed_in }
-import ./drafts
+import ./drafts { OpenDraft }
 import ./main { play }
 import ./people { invited }
 import ./practice
@@ -82,6 +82,12 @@ test "no request breaks a rule, or makes the server panic" (seed: request_search
   request_search.run(play, seed, set_up_users, requests: 300)
 }
 
+// With this set-up a seed takes three times as long, so it gets only a few.
+test "no request that corrects, undoes or deletes something breaks a rule" with scenarios {
+  set_time_limit(20m)
+  request_search.run(play, each(1, 2, 3, 4), set_up_every_write, requests: 300)
+}
+
 // List what a lower role may use after `except`, so that a route that's added later is refused too.
 const only_for_heads = """
   /_calls/repairs/impact /_calls/people/* /_calls/sample/* /_calls/syllabus/*
@@ -119,9 +125,62 @@ fn set_up_routine(name: Str, head: TestClient, teacher: TestClient) -> Text {
 
   id = teacher.send(Server.drafts.start(:waltz, Heading { title: "Waltz for {name}" }))
   teacher.send(Server.drafts.arrange(id, :insert([Entry { id: 1, figure_id: turn_id }], none)))
-  teacher.send(Server.releases.release(Seen.of(teacher.send(Server.drafts.open(id)))))
+  teacher.send(Server.releases.release(seen_by(teacher, id)))
   head.send(Server.syllabus.withdraw(Seen.of(Figure { ..turn, id: turn_id }), ""))
   seen = Seen.of(teacher.send(Server.routines.open(id)))
   teacher.send(Server.repairs.apply(seen, [Choice { entry_id: 1, figure_ids: [spin_id] }]))
   id
+}
+
+// Also sends the writes whose arguments have to agree with what's saved, which can't be made up.
+fn set_up_every_write(name: Str) -> Customer {
+  customer = set_up_users(name)
+  [head, teacher] = customer.staff else panic("the staff are a head teacher and a teacher")
+  set_up_spare_routine(name, teacher, set_up_spare_figure(name, head))
+
+  head.send(Server.people.invite("New {name}", "new-{name}@example.com", :student))
+  invited_id = people.id_of(head, "new-{name}")
+  head.send(Server.people.set_role(invited_id, :teacher))
+  head.send(Server.people.set_disabled(invited_id, true))
+  customer
+}
+
+// No release keeps this figure, so its pattern can still be corrected. Returns its id.
+fn set_up_spare_figure(name: Str, head: TestClient) -> Text {
+  wrong = sketch("Basic for {name}", promenade, promenade, level: :silver)
+  figure = sketch(wrong.name, left, left)
+  id = head.send(Server.syllabus.add(:waltz, wrong.details()))
+  _ = head.send(Server.syllabus.correct(id, Edit.of(wrong.details(), figure.details())))
+  head.send(Server.syllabus.withdraw(Seen.of(Figure { ..figure, id }), ""))
+  head.send(Server.syllabus.reinstate(Seen.of(head.send(Server.syllabus.profile(id)).figure)))
+  id
+}
+
+// Takes a routine through each kind of edit, and then deletes it.
+fn set_up_spare_routine(name: Str, teacher: TestClient, figure_id: Str) {
+  heading = Heading { title: "Spare for {name}" }
+  id = teacher.send(Server.drafts.start(:waltz, heading))
+  entries = List.filled_by(4, i => Entry { id: i, figure_id })
+  changes: List<Change> = [
+    :insert(entries[..2], none),
+    :move(1, 0),
+    :replace(1, entries[2..]),
+    :remove(2),
+  ]
+  for change in changes { teacher.send(Server.drafts.arrange(id, change)) }
+
+  teacher.send(Server.releases.release(seen_by(teacher, id)))
+  _ = teacher.send(Server.drafts.set_cue(id, 0, Edit.of("", "Smile, {name}")))
+  _ = teacher.send(Server.drafts.set_heading(id, Edit.of(heading, Heading {
+    ..heading,
+    level: :gold,
+  })))
+
+  teacher.send(Server.releases.discard_changes(seen_by(teacher, id)))
+  teacher.send(Server.releases.take_back(seen_by(teacher, id)))
+  teacher.send(Server.drafts.delete(seen_by(teacher, id)))
+}
+
+fn seen_by(teacher: TestClient, id: Str) -> Seen<OpenDraft> {
+  Seen.of(teacher.send(Server.drafts.open(id)))
 }
