@@ -1,7 +1,7 @@
 import calls { Edit, Seen }
 import server/access_test { Customer }
 import server/request_search
-import server/scenarios { TestClient, anonymous }
+import server/scenarios { Reply, TestClient, anonymous }
 import server/two_worlds
 import ../share/figures { Figure }
 import ../share/plans { Change, Entry, Heading }
@@ -14,8 +14,9 @@ import ./practice
 import ./releases
 import ./repairs { Choice }
 import ./routines
-import ./school { open_school }
+import ./school { School, open_school }
 import ./syllabus
+import ./sample
 
 // This fails if a user can see or change what's another's, or use what's only for staff. It finds
 // each export by itself. What's meant for everyone is listed here.
@@ -43,6 +44,13 @@ test "only staff can tell what a member's email address is" with scenarios {
       () => head.post_call(Server.people.invite("Ann", "ann@example.com", :student)),
       () => head.post_call(Server.people.invite("Ann", "amy@example.com", :student)),
     )
+
+    details = sketch("Whisk", left, left).details()
+    figure_id = head.send(Server.syllabus.add(:waltz, details))
+    for outsider in [bo, anonymous()] {
+      _ = outsider.post_call(Server.syllabus.correct(figure_id, Edit.of(details, details)))
+      _ = outsider.post_call(Server.sample.load())
+    }
   })
 }
 
@@ -52,28 +60,74 @@ test "neither a student nor another teacher can tell what's in a draft" with sce
     (school, (tom, _)) = (open_school(), invited("tom", :teacher))
     id = school.draft("First Waltz", ["Whisk", "Chassé"])
     school.release(id)
+
+    // This guess is right in just one of the worlds, which no refusal may give away.
+    var guess = copy school.seen(id).value
+    _ = guess.plan.entries.remove(0)
     _ = worlds.secretly_either(
       owner: school.tess,
       outsiders: [school.sam, tom],
       () => school.tess.post_call(Server.drafts.arrange(id, :remove(0))),
       () => school.tess.post_call(Server.drafts.arrange(id, :remove(1))),
     )
+
+    for outsider in [copy school.sam, tom] { write_by_guessing(school, outsider, guess) }
   })
+}
+
+// two_worlds can't make up these arguments, but it compares the replies.
+fn write_by_guessing(school: School, outsider: TestClient, guess: OpenDraft) {
+  (id, seen, whisk) = (guess.id, Seen.of(guess), school.figure("Whisk"))
+  corrected = sketch("Whisk", left, left).details()
+  released = Seen.of(outsider.send(Server.routines.open(id)))
+  replies = [
+    outsider.post_call(Server.drafts.arrange(id, :move(0, none))),
+    outsider.post_call(Server.drafts.set_cue(id, 0, Edit.of("", "Smile"))),
+    outsider.post_call(Server.drafts.delete(seen)),
+    outsider.post_call(Server.releases.release(seen)),
+    outsider.post_call(Server.releases.take_back(seen)),
+    outsider.post_call(Server.releases.discard_changes(seen)),
+    outsider.post_call(Server.repairs.apply(released, [])),
+    outsider.post_call(Server.syllabus.correct(whisk.id, Edit.of(whisk.details(), corrected))),
+  ]
+  expect replies.all(it => it.status() is 403 | 404)
 }
 
 test "nobody else can tell what's on a practice list" with scenarios {
   set_time_limit(5m)
   two_worlds.run(play, worlds => {
     school = open_school()
-    id = school.draft("First Waltz", ["Whisk"])
-    school.release(id)
+    ids = ["Whisk", "Right Change", "Right Change"].map(name => school.draft("Waltz", [name]))
+    for id in ids { school.release(id) }
+
     _ = worlds.secretly_either(
       owner: school.sam,
       outsiders: [school.tess, school.head],
-      () => school.sam.post_call(Server.practice.set_starred(id, true)),
-      () => school.sam.post_call(Server.practice.set_starred(id, false)),
+      () => star_all(school.sam, ids, true),
+      () => star_all(school.sam, ids, false),
     )
+
+    school.withdraw("Right Change")
+    repair_and_delete(school, school.tess, ids[1])
+    repair_and_delete(school, school.head, ids[2])
   })
+}
+
+fn star_all(student: TestClient, ids: [Text], is_starred: Bool) -> Reply {
+  for id in ids[1..] { student.send(Server.practice.set_starred(id, is_starred)) }
+  student.post_call(Server.practice.set_starred(ids[0], is_starred))
+}
+
+// Sends the writes that two_worlds can't make up, about a routine of one withdrawn figure.
+fn repair_and_delete(school: School, outsider: TestClient, id: Str) {
+  figure = school.figure("Left Change")
+  choice = Choice { entry_id: 0, figure_ids: [figure.id] }
+  outsider.send(Server.repairs.apply(Seen.of(outsider.send(Server.routines.open(id))), [choice]))
+  correction = Edit.of(figure.details(), Figure { ..figure, timing: "1 2 3" }.details())
+  _ = outsider.post_call(Server.syllabus.correct(figure.id, correction))
+  _ = outsider.post_call(Server.sample.load())
+  outsider.send(Server.releases.discard_changes(seen_by(outsider, id)))
+  outsider.send(Server.drafts.delete(seen_by(outsider, id)))
 }
 
 test "no request breaks a rule, or makes the server panic" (seed: request_search.Seed)
