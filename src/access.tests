@@ -32,7 +32,23 @@ test "each route keeps users apart" with scenarios {
   ])
 }
 
-// The test above lets a `:shared` route send anything. This one plays a scene twice, changing only
+// The test above would let a visitor use a `:shared` route.
+test "a visitor can't read what every user shares" with scenarios {
+  play(() => {
+    (school, visitor) = (open_school(), anonymous())
+    id = school.draft("First Waltz", ["Whisk"])
+    school.release(id)
+    replies = [
+      visitor.post_call(Server.routines.list()),
+      visitor.post_call(Server.routines.open(id)),
+      visitor.post_call(Server.syllabus.list()),
+      visitor.post_call(Server.syllabus.profile(school.figure("Whisk").id)),
+    ]
+    expect replies.all(it => it.status() == 401)
+  })
+}
+
+// The first test lets a `:shared` route send anything. This one plays a scene twice, changing only
 // a secret, and fails if any route then sends an outsider something different.
 test "only staff can tell what a member's email address is" with scenarios {
   set_time_limit(5m)

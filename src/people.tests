@@ -51,6 +51,21 @@ test "a teacher can't give a role, or change their equals or a head teacher" wit
   })
 }
 
+test "a teacher invites and disables students, but can't promote one" with scenarios {
+  play(() => {
+    ((ann, _), (bo, bo_id)) = (invited("ann", :teacher), invited("bo"))
+    expect ann.send(Server.people.set_role(bo_id, :teacher)) fails e and e.kind is :forbidden
+    ann.send(Server.people.set_disabled(bo_id, true))
+    expect bo.send(Server.account.me()) fails e and e.kind is :signed_out
+
+    since = checkpoint()
+    ann.send(Server.people.invite("cy", "cy@example.com", :student))
+    accepting = Server.reset.set_password(mailed_code("cy", since), "a-password")
+    ann.send(Server.people.withdraw(id_of(ann, "cy")))
+    expect anonymous().send(accepting) fails e and e.code == "bad-link"
+  })
+}
+
 test "a head teacher can disable another, even the first, but not themselves" with scenarios {
   play(() => {
     ((ann, ann_id), first) = (invited("ann", :head), signed_in("head"))

@@ -104,6 +104,27 @@ test "if a release races with a correction that would break its join, just one s
   })
 }
 
+test "a release that races with a withdrawal is either refused or flagged" {
+  play(() => {
+    simulate(only: [], () => {
+      school = open_school()
+      releasing = Server.releases.release(school.seen(school.draft("Race", ["Whisk"])))
+      withdrawing = Server.syllabus.withdraw(Seen.of(school.figure("Whisk")), "")
+      replies = tasks.map_index(2, i => {
+        if i == 0 { school.tess.post_call(releasing) } else { school.head.post_call(withdrawing) }
+      })
+
+      expect replies[1].status() == 200
+      flags = school.sam.send(Server.routines.list()).map(it => it.needs_repair)
+      expect if replies[0].status() == 200 {
+        flags == [true]
+      } else {
+        flags.is_empty() and replies[0].contains("Whisk has been withdrawn")
+      }
+    })
+  })
+}
+
 test "neither another teacher nor a student can release a routine or take it back" {
   play(() => {
     school = open_school()

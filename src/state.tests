@@ -7,7 +7,7 @@ import ../share/sketches { left, promenade, right, sketch, withdrawn }
 const teacher = Role.teacher.rank()
 const head = Role.head.rank()
 
-// Tess has released a Bronze waltz, which is just a turn.
+// Tess has released a Bronze waltz, which is just a turn, and Sam has starred it.
 fn sample_state() -> State {
   var sample = State {}
   put_figure(edit sample, sketch("turn", right, left))
@@ -18,6 +18,7 @@ fn sample_state() -> State {
   put_figure(edit sample, Figure { ..sketch("walks", left, left), dance: :tango })
   put_draft(edit sample, "waltz", "tess", figure_id: "turn")
   put_release(edit sample, ["turn"])
+  sample.stars.put(("waltz", "sam"), Moment.epoch())
   sample
 }
 
@@ -98,6 +99,21 @@ test "nobody releases a withdrawn figure, though a released one can be withdrawn
     head,
     current => put_figure(edit current, withdrawn(sketch("turn", right, left))),
   )
+}
+
+test "someone else's star only goes when its routine does" {
+  expect is_allowed("sam", current => current.stars.remove(("waltz", "sam")))
+  expect not is_allowed("hana", head, current => current.stars.remove(("waltz", "sam")))
+  expect not is_allowed(
+    "hana",
+    head,
+    current => current.stars.put((each("waltz", "gone"), "bo"), Moment.epoch()),
+  )
+  expect is_allowed("tess", teacher, current => {
+    current.drafts.remove("waltz")
+    current.unpublish("waltz")
+    current.stars.remove(("waltz", "sam"))
+  })
 }
 
 test "a released routine joins up, and suits its dance and level" {

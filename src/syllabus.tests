@@ -33,6 +33,16 @@ test "a name is used once in each dance, however it's capitalized" with scenario
   })
 }
 
+test "a withdrawn figure keeps its name" with scenarios {
+  play(() => {
+    school = open_school()
+    school.withdraw("Whisk")
+    expect school.head.send(
+      Server.syllabus.add(:waltz, sketch("Whisk", left, left).details())
+    ) fails e and e.message.ends_with("It was withdrawn, and you can reinstate it.")
+  })
+}
+
 test "neither a teacher nor a student can change the syllabus" with scenarios {
   play(() => {
     school = open_school()
