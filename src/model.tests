@@ -1,0 +1,150 @@
+// Takes one routine through generated steps, and compares the server with two plain lists. This
+// covers what no claim does: the status, the count of flags, which repairs reach the draft, and a
+// restart.
+import calls { Seen }
+import server/scenarios { kill, start }
+import ../share/plans { Entry, Status }
+import ./drafts
+import ./main { play }
+import ./releases
+import ./repairs { Choice }
+import ./routines
+import ./school { School, open_school }
+import ./syllabus
+
+table Move     | title: Str     | starts_on: Char | leaves: Char {
+  turn         | "Natural Turn" | 'R'             | 'R'
+  right_change | "Right Change" | 'R'             | 'L'
+  left_change  | "Left Change"  | 'L'             | 'R'
+}
+
+// Only the turn is ever withdrawn, and its repair is the two changes.
+type Step =
+  | append(Move)
+  | prepend(Move)
+  | release
+  | take_back
+  | discard
+  | toggle_turn
+  | repair
+  | restart
+
+type Steps = List<Step> where it.size <= 12
+
+data Place { id: Int, move: Move }
+data Model { draft: List<Place>, released: List<Place>?, is_withdrawn: Bool }
+
+fn Model.is_flagged(self, places: [Place]) -> Bool {
+  @is_withdrawn and places.any(it => it.move is :turn)
+}
+
+fn joins_up(places: [Place]) -> Bool {
+  for i in 1..places.size {
+    if places[i - 1].move.leaves != places[i].move.starts_on { return false }
+  }
+
+  true
+}
+
+// Replaces each of the `lost` turns that joins up on both sides.
+fn repaired(places: [Place], lost: [Place]) -> List<Place> {
+  var found = List<Place>()
+  for i, place in places {
+    if lost.has(place) and joins_up(places[max(i - 1, 0)..min(i + 2, places.size)]) {
+      found.extend([Place { ..place, move: :right_change }, Place { ..place, move: :left_change }])
+    } else {
+      found.push(place)
+    }
+  }
+
+  found
+}
+
+fn take_step(edit model: Model, school: School, id: Str, step: Step, new_id: Int) {
+  seen = school.seen(id)
+  match step {
+    :append(move) | :prepend(move) => {
+      added = Entry { id: new_id, figure_id: school.figure(move.title).id }
+      position = if step is :append(_) { model.draft.size } else { 0 }
+      before = seen.value.plan.entries.get(position)?.id
+      school.tess.send(Server.drafts.arrange(id, :insert([added], before)))
+      model.draft.insert(position, Place { id: new_id, move })
+    }
+    :release => {
+      is_ready = joins_up(model.draft) and not model.is_flagged(model.draft)
+      reply = school.tess.post_call(Server.releases.release(seen))
+      expect reply.status() == if is_ready { 200 } else { 400 }
+      if is_ready { model.released = model.draft }
+    }
+    :take_back => {
+      school.tess.send(Server.releases.take_back(seen))
+      model.released = none
+    }
+    :discard => if model.released is some(released) {
+      school.tess.send(Server.releases.discard_changes(seen))
+      model.draft = released
+    }
+    :toggle_turn => {
+      if model.is_withdrawn {
+        school.head.send(Server.syllabus.reinstate(Seen.of(school.figure("Natural Turn"))))
+      } else {
+        school.withdraw("Natural Turn")
+      }
+
+      model.is_withdrawn = not model.is_withdrawn
+    }
+    :repair => repair(edit model, school, id)
+    :restart => {
+      kill()
+      start([])
+    }
+  }
+}
+
+fn repair(edit model: Model, school: School, id: Str) {
+  released = model.released else return
+  if not model.is_flagged(released) { return }
+
+  lost = released.filter(it => it.move is :turn)
+  figure_ids = ["Right Change", "Left Change"].map(name => school.figure(name).id)
+  choices = lost.map(it => Choice { entry_id: it.id, figure_ids })
+  school.tess.send(
+    Server.repairs.apply(Seen.of(school.tess.send(Server.routines.open(id))), choices)
+  )
+  model.released = repaired(released, lost)
+  model.draft = repaired(model.draft, lost)
+}
+
+fn expect_agreement(model: Model, school: School, id: Str) {
+  is_release_flagged = model.is_flagged(model.released else [])
+  is_flagged = is_release_flagged or model.is_flagged(model.draft)
+  var status = Status.draft, student_flags = List<Bool>()
+  if model.released is some(released) {
+    expect school.released(id) == released.map(it => Text(it.move.title))
+    status = if released == model.draft { :released } else { :changed }
+    student_flags.push(is_release_flagged)
+  }
+
+  expect school.drafted(id) == model.draft.map(it => Text(it.move.title))
+  expect school.sam.send(Server.routines.list()).map(it => it.needs_repair) == student_flags
+  expect school.tess.send(Server.drafts.list()).map(it => (it.status, it.needs_repair))
+    == [(status, is_flagged)]
+  expect school.tess.send(Server.repairs.count()) == if is_flagged { 1 } else { 0 }
+}
+
+test "a routine agrees with a plain model" (steps: Steps) with scenarios {
+  set_time_limit(5m)
+  play(() => {
+    // It begins in need of repair, which random steps would seldom reach.
+    school = open_school()
+    id = school.draft("Waltz", ["Natural Turn", "Natural Turn"])
+    school.release(id)
+    school.withdraw("Natural Turn")
+    turns = List.filled_by(2, i => Place { id: i, move: :turn })
+    var model = Model { draft: turns, released: turns, is_withdrawn: true }
+    for i, step in steps {
+      take_step(edit model, school, id, step, turns.size + i)
+      expect_agreement(model, school, id)
+    }
+  })
+}
