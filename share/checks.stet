@@ -23,9 +23,20 @@ pub fn problems(plan: Plan, danced: [Figure]) -> List<Problem> {
 
   claim result.is_empty() == (joins_up and are_allowed)
 
+  // The builder offers links and repairs by these, so each has to be reported at its own place.
+  claim every i in 0..danced.size {
+    is_reported(result, i, :withdrawn) == (danced[i].withdrawal is not none)
+      and is_reported(result, i, :broken_join)
+        == (i > 0 and danced[i].pattern.start != danced[i - 1].pattern.end)
+  }
+
   var found = List<Problem>()
   for position in 0..danced.size { found.append(problems_at(plan, danced, position)) }
   found
+}
+
+spec fn is_reported(found: [Problem], position: Int, fault: Fault) -> Bool {
+  any problem in found { problem.position == position and problem.fault == fault }
 }
 
 fn problems_at(plan: Plan, danced: [Figure], position: Size) -> List<Problem> {
