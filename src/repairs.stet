@@ -23,7 +23,19 @@ export query list(user: User, db: State) -> Flagged {
     }
   }
 
-  gather(access.drafts(db, user).map(draft => flag_for(db, user, draft)))
+  flags = access.drafts(db, user).map(draft => flag_for(db, user, draft))
+
+  // Without these steps, the proof takes a long search.
+  prove every id: Text {
+    is_release_flagged(db, user, id)
+      == any flag in flags { flag is :in_release(it) and it.id == id }
+  }
+
+  prove every id: Text {
+    is_draft_flagged(db, user, id) == any flag in flags { flag is :in_draft(it) and it.id == id }
+  }
+
+  gather(flags)
 }
 
 type Flag = in_release(Routine) | in_draft(Summary) | clear
