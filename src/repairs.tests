@@ -170,6 +170,19 @@ test "a head teacher isn't promised a repair that there's no room for" {
   })
 }
 
+test "a head teacher isn't promised a repair that an earlier withdrawal rules out" {
+  play(() => {
+    school = open_school()
+    school.release(school.draft("Waiting", ["Whisk", "Chassé", "Natural Turn"]))
+    asking = Server.repairs.impact(school.figure("Natural Turn").id)
+    expect school.head.send(asking) == Impact { repairable: ["Waiting"] }
+
+    // Nothing can replace the Whisk, and a release's figures are all repaired in one go.
+    school.withdraw("Whisk")
+    expect school.head.send(asking) == Impact { stuck: ["Waiting"] }
+  })
+}
+
 test "the server takes no repair that it wouldn't suggest, even one that joins up" {
   play(() => {
     school = open_school()
