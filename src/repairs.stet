@@ -2,6 +2,7 @@
 import calls { Seen }
 import server/backend { Now, User }
 import ../share/figures { Figure }
+import ../share/gaps { Passage }
 import ../share/plans { Plan }
 import ../share/suggestions
 import ./access
@@ -103,6 +104,11 @@ export query impact(user: User, db: State, figure_id: Text) -> Impact {
 }
 
 fn can_do_without(danced: [Figure], figure_id: Str, others: [Figure]) -> Bool {
+  // A release is repaired in one go, so that takes a repair for all that it will have lost.
+  spec is_covered = every i in 0..danced.size { fewest_at(danced, i, figure_id, others) > 0 }
+  spec size = range_list(0, danced.size).sum(i => fewest_at(danced, i, figure_id, others))
+  claim result == (is_covered and size <= 100)
+
   var pairs_needed = 0
   for position, figure in danced {
     if figure.id != figure_id { continue }
@@ -112,6 +118,19 @@ fn can_do_without(danced: [Figure], figure_id: Str, others: [Figure]) -> Bool {
   }
 
   danced.size + pairs_needed <= plans.max_entries
+}
+
+// The fewest figures that could fill a place once this figure has gone, or 0 if nothing could.
+spec fn fewest_at(danced: [Figure], i: Int, figure_id: Str, others: [Figure]) -> Int {
+  figure = danced.get(i) else return 0
+  if figure.id != figure_id and figure.withdrawal is none { return 1 }
+  if any it: Passage {
+    it.second is none and suggestions.is_repair(it, danced, i, others)
+  } {
+    return 1
+  }
+
+  if any it: Passage { suggestions.is_repair(it, danced, i, others) } { 2 } else { 0 }
 }
 
 // The figures that a teacher has chosen to put in place of an entry.
