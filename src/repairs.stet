@@ -83,7 +83,8 @@ export query count(user: User, db: State) -> Int {
   flagged.released.size + flagged.drafts.size
 }
 
-// The titles of the released routines that use a figure, by whether anything could replace it.
+// The titles of the released routines that use a figure, by whether they could be repaired without
+// it.
 pub data Impact { repairable: List<Text> = [], stuck: List<Text> = [] }
 
 // Tells a head teacher what withdrawing this figure would do.
@@ -111,7 +112,11 @@ fn can_do_without(danced: [Figure], figure_id: Str, others: [Figure]) -> Bool {
 
   var pairs_needed = 0
   for position, figure in danced {
-    if figure.id != figure_id { continue }
+    invariant every i in 0..position { fewest_at(danced, i, figure_id, others) > 0 }
+    invariant position + pairs_needed
+      == range_list(0, position).sum(i => fewest_at(danced, i, figure_id, others))
+
+    if figure.id != figure_id and not figure.is_withdrawn() { continue }
     options = suggestions.repairs(danced, position, others)
     if options.is_empty() { return false }
     if options.all(it => it.second is not none) { pairs_needed += 1 }

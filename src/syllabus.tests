@@ -156,7 +156,9 @@ test "a head teacher is told which routines a withdrawal would leave stuck"
     tab = school.head.open_tab("/syllabus/{id}")
     expect tab.texts(css("#appearances a")) == ["Ends with it", "Needs it"]
     tab.click("Withdraw")
-    expect tab.texts(css("dialog .alert"))
-      == ["A replacement will be offered in: Ends with it.", "Nothing can replace it in: Needs it."]
+    expect tab.texts(css("dialog .alert")) == [
+      "A replacement will be offered in: Ends with it.",
+      "No repair will be possible in: Needs it.",
+    ]
   })
 }

@@ -131,6 +131,6 @@ view WithdrawalImpact(figure_id: Text) {
     <p class="alert warning">"A replacement will be offered in: {impact.repairable.join(", ")}."</p>
   }
   if not impact.stuck.is_empty() {
-    <p class="alert danger">"Nothing can replace it in: {impact.stuck.join(", ")}."</p>
+    <p class="alert danger">"No repair will be possible in: {impact.stuck.join(", ")}."</p>
   }
 }
