@@ -12,6 +12,7 @@ import server/earlier_pages
 import server/http
 import server/private_rows
 import server/saved_state
+import ../share/gaps
 import ./access
 import ./drafts
 import ./people
@@ -28,6 +29,9 @@ claim never uses private_rows.read_as except [access.read_draft]
 // No other mutation changes what's released, so no edit of a draft can reach the students.
 claim never uses state.State.publish except [releases.release, repairs.apply, sample.load]
 claim never uses state.State.unpublish except [releases.take_back, drafts.delete]
+
+// A gap can have as many fillers as the square of the syllabus, so only the page lists them.
+claim never uses gaps.Gap.fillers
 
 fn main() {
   system.private_file_modes()  // so that this machine's other users can't read what it saves

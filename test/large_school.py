@@ -1,6 +1,7 @@
 #!/usr/bin/env python3
 # Takes the longest routine through a withdrawal and its repair, on the built server. Its dance has
 # 200 figures that can all follow each other, so there are as many pairs to choose from as can be.
+# It fails if any call is refused or slow.
 import http.client
 import json
 import os
@@ -63,14 +64,28 @@ def release(figure_ids):
     return routine_id
 
 
+def ask_everything(routine_id, figure_id):
+    for name in ["drafts", "people", "practice", "repairs", "routines", "syllabus"]:
+        call(f"{name}/list")
+    call("repairs/count")
+    call("repairs/impact", figure_id=figure_id)
+    call("syllabus/profile", id=figure_id)
+    call("drafts/open", id=routine_id)
+    call("routines/open", id=routine_id)
+
+
 def play():
     call("account/sign_in", **HEAD)
     for i in range(198):
         add_figure(f"Kick {i}", 4)
     lost, spare = add_figure("Whip", 8), add_figure("Windmill", 8)
-    routine_id = release([lost] * 100)
+    for _ in range(20):
+        routine_id = release([lost] * 100)
+    ask_everything(routine_id, lost)
 
     call("syllabus/withdraw", seen=call("syllabus/profile", id=lost)["figure"], reason=NOTE)
+    ask_everything(routine_id, lost)
+
     choices = [{"entry_id": i, "figure_ids": [spare]} for i in range(100)]
     call("repairs/apply", seen=call("routines/open", id=routine_id), choices=choices)
 
