@@ -3,6 +3,7 @@ import ./checks
 import ./figures { Figure }
 import ./gaps { Gap, Passage }
 import ./plans { Plan }
+import ./vacancies { Vacancy }
 
 // The figures that this routine could be released with.
 pub fn usable(plan: Plan, syllabus: [Figure]) -> List<Figure> {
@@ -78,12 +79,38 @@ pub fn repairs(danced: [Figure], position: Size, syllabus: [Figure]) -> List<Pas
     result.has(passage) == is_repair(passage, danced, position, syllabus)
   }
 
-  lost = danced[position]
-  taught = syllabus.filter(it => it.dance == lost.dance and not it.is_withdrawn())
-  Gap(danced, position, position + 1)
-    .fillers(taught)
-    .filter(it => it.beats() == lost.pattern.beats and it.level() == lost.pattern.level)
-    .sorted_by(it => not has_same_ends(it, lost))
+  vacancy = Vacancy(danced, position)
+  singles = syllabus.filter(it => vacancy.takes(it)).map(first => Passage { first })
+  (singles + vacancy.pairs(syllabus)).sorted_by(it => not has_same_ends(it, danced[position]))
+}
+
+// Returns how many figures the shortest repair has, without listing them all.
+pub fn shortest_repair(danced: [Figure], position: Size, syllabus: [Figure]) -> Int? {
+  require position < danced.size
+  spec has_any = any it: Passage { is_repair(it, danced, position, syllabus) }
+  spec has_single = any it: Passage {
+    it.second is none and is_repair(it, danced, position, syllabus)
+  }
+
+  claim if has_single { result == 1 } else if has_any { result == 2 } else { result is none }
+
+  vacancy = Vacancy(danced, position)
+  if syllabus.first_where(it => vacancy.takes(it)) is some(first) {
+    prove is_repair(Passage { first }, danced, position, syllabus)
+    return 1
+  }
+
+  for done, first in syllabus {
+    invariant every i in 0..done { not syllabus.any(it => vacancy.takes_pair(syllabus[i], it)) }
+
+    if not vacancy.can_start_with(first) { continue }
+    if syllabus.first_where(it => vacancy.takes_pair(first, it)) is some(second) {
+      prove is_repair(Passage { first, second }, danced, position, syllabus)
+      return 2
+    }
+  }
+
+  none
 }
 
 // A place in a routine whose figure has been withdrawn.

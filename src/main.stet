@@ -13,6 +13,7 @@ import server/http
 import server/private_rows
 import server/saved_state
 import ../share/gaps
+import ../share/suggestions
 import ./access
 import ./drafts
 import ./people
@@ -30,8 +31,10 @@ claim never uses private_rows.read_as except [access.read_draft]
 claim never uses state.State.publish except [releases.release, repairs.apply, sample.load]
 claim never uses state.State.unpublish except [releases.take_back, drafts.delete]
 
-// A gap can have as many fillers as the square of the syllabus, so only the page lists them.
+// The links and repairs for one place grow as the square of the syllabus, so only the page lists
+// them.
 claim never uses gaps.Gap.fillers
+claim never uses suggestions.repairs
 
 fn main() {
   system.private_file_modes()  // so that this machine's other users can't read what it saves

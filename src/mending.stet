@@ -6,6 +6,7 @@ import ../share/figures { Figure, Pattern }
 import ../share/gaps { Passage }
 import ../share/plans { Entry, Plan }
 import ../share/suggestions { Loss }
+import ../share/vacancies { Vacancy }
 import ./releases
 import ./repairs { Choice }
 import ./state { State }
@@ -14,8 +15,7 @@ pub data Replacement { entry_id: Int, added: List<Entry> }
 pub data Mended { plan: Plan, replacements: List<Replacement> }
 
 // Each choice is judged against the routine as it was, since that's what it was offered for.
-pub fn mend_release(db: State, plan: Plan, choices: [Choice], syllabus: [Figure]) -> Mended {
-  proved require db.is_syllabus(syllabus)
+pub fn mend_release(db: State, plan: Plan, choices: [Choice]) -> Mended {
   claim succeeds == are_enough(db, plan, choices)
   claim if succeeds { is_mended(db, plan, choices, result.plan) }
   claim if succeeds { does_no_harm(db, plan, result.plan) }
@@ -49,7 +49,7 @@ pub fn mend_release(db: State, plan: Plan, choices: [Choice], syllabus: [Figure]
 
     choice = choices.first_where(it => it.entry_id == entry.id)
       else fail misfit("{danced[position].name} has been withdrawn, and needs a replacement.")
-    if not is_suggested(db, plan, position, choice.figure_ids, syllabus) {
+    if not is_suggested(db, plan, position, choice.figure_ids) {
       fail misfit("The syllabus may have just changed, so choose again.")
     }
 
@@ -67,53 +67,41 @@ pub fn mend_release(db: State, plan: Plan, choices: [Choice], syllabus: [Figure]
 fn misfit(advice: Str) -> calls.CallError { calls.invalid("That repair doesn't fit. {advice}") }
 
 // The draft gets each repair too, unless the teacher's edits have made it wrong or left no room.
-pub fn mend_draft(db: State, plan: Plan, replacements: [Replacement], syllabus: [Figure]) -> Plan {
-  proved require db.is_syllabus(syllabus)
+pub fn mend_draft(db: State, plan: Plan, replacements: [Replacement]) -> Plan {
   claim does_no_harm(db, plan, result)
 
   var mended = copy plan
   for replacement in replacements {
     invariant does_no_harm(db, plan, mended)
 
-    mended = try_replacing(db, mended, replacement, syllabus) else continue
+    mended = try_replacing(db, mended, replacement) else continue
   }
 
   mended
 }
 
-fn try_replacing(db: State, plan: Plan, replacement: Replacement, syllabus: [Figure]) -> Plan? {
-  proved require db.is_syllabus(syllabus)
+fn try_replacing(db: State, plan: Plan, replacement: Replacement) -> Plan? {
   claim if result is some(mended) { does_no_harm(db, plan, mended) }
 
   Replacement { entry_id, added } = replacement
   position = try plan.entries.find_where(it => it.id == entry_id)
-  if not is_suggested(db, plan, position, added.map(it => it.figure_id), syllabus) { return none }
+  if not is_suggested(db, plan, position, added.map(it => it.figure_id)) { return none }
 
   proof repair_keeps_beats(db, plan, position, added)
   plan.changed(:replace(entry_id, added)) catch _ { return none }
 }
 
-fn is_suggested(
-  db: State,
-  plan: Plan,
-  position: Size,
-  figure_ids: [Text],
-  syllabus: [Figure],
-) -> Bool {
+fn is_suggested(db: State, plan: Plan, position: Size, figure_ids: [Text]) -> Bool {
   require position < plan.entries.size
-  proved require db.is_syllabus(syllabus)
   claim result == is_repair(db, plan, position, figure_ids)
 
   danced = db.figures_in(plan)
-  spec passage = passage_of(db, figure_ids)
-  prove if is_repair(db, plan, position, figure_ids) {
-    passage is some(it)
-      and it.ids() == figure_ids
-      and suggestions.is_repair(it, danced, position, syllabus)
-  }
-
-  danced[position].is_withdrawn()
-    and suggestions.repairs(danced, position, syllabus).any(it => it.ids() == figure_ids)
+  if not danced[position].is_withdrawn() or not 1 <= figure_ids.size <= 2 { return false }
+  vacancy = Vacancy(danced, position)
+  first = db.figures.get(figure_ids[0])?.with_id(figure_ids[0]) else return false
+  second_id = figure_ids.get(1) else return vacancy.takes(first)
+  second = db.figures.get(second_id)?.with_id(second_id) else return false
+  vacancy.takes_pair(first, second)
 }
 
 // ## What the claims mean

@@ -57,11 +57,6 @@ proof fn repair_keeps_beats(db: State, plan: Plan, position: Size, added: [Entry
     == beats_in(db, plan.entries)
 }
 
-spec fn passage_of(db: State, figure_ids: [Text]) -> Passage? {
-  first = try db.figure(try figure_ids.first())
-  Passage { first, second: if figure_ids.size > 1 { db.figure(figure_ids[1]) } else { none } }
-}
-
 // Whether `entries` could be released, and lead on to the plan's figure at `position`.
 spec fn leads_up_to(db: State, entries: [Entry], plan: Plan, position: Int) -> Bool {
   (entries.size == 0) == (position == 0)

@@ -110,19 +110,19 @@ fn can_do_without(danced: [Figure], figure_id: Str, others: [Figure]) -> Bool {
   spec size = range_list(0, danced.size).sum(i => fewest_at(danced, i, figure_id, others))
   claim result == (is_covered and size <= 100)
 
-  var pairs_needed = 0
+  var needed = 0
   for position, figure in danced {
     invariant every i in 0..position { fewest_at(danced, i, figure_id, others) > 0 }
-    invariant position + pairs_needed
-      == range_list(0, position).sum(i => fewest_at(danced, i, figure_id, others))
+    invariant needed == range_list(0, position).sum(i => fewest_at(danced, i, figure_id, others))
 
-    if figure.id != figure_id and not figure.is_withdrawn() { continue }
-    options = suggestions.repairs(danced, position, others)
-    if options.is_empty() { return false }
-    if options.all(it => it.second is not none) { pairs_needed += 1 }
+    if figure.id == figure_id or figure.is_withdrawn() {
+      needed += suggestions.shortest_repair(danced, position, others) else return false
+    } else {
+      needed += 1
+    }
   }
 
-  danced.size + pairs_needed <= plans.max_entries
+  needed <= plans.max_entries
 }
 
 // The fewest figures that could fill a place once this figure has gone, or 0 if nothing could.
@@ -183,10 +183,9 @@ export mutation apply(
   release = access.release(db, user, id)
   seen.check_unchanged(routines.describe(db, user, id, release))
 
-  syllabus = access.syllabus(db, user)
-  mended = mending.mend_release(db, release.plan, choices, syllabus)
+  mended = mending.mend_release(db, release.plan, choices)
   releases.check_releasable(db, mended.plan)
-  drafted = mending.mend_draft(db, draft.plan, mended.replacements, syllabus)
+  drafted = mending.mend_draft(db, draft.plan, mended.replacements)
   db.publish(id, mended.plan, now)
   db.save_draft(id, draft.teacher_id, drafted, now)
 }
