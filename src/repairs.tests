@@ -269,3 +269,17 @@ test "a pick is dropped if its figure is withdrawn, and the page says that nothi
     expect tab.has_text(css(".loss"), "No Bronze figure or pair joins up here in 6 beats")
   })
 }
+
+test "a pair isn't offered in a full routine, and the page says why" with test_tabs {
+  play(() => {
+    school = open_school()
+    _ = crowded(school, 1)
+    school.withdraw("Natural Turn")
+    tab = school.tess.open_tab("/repairs")
+    expect tab.texts(css(".passage-name")) == []
+    expect tab.has_text(
+      css(".loss"),
+      "would take this routine past 100 figures",
+    )
+  })
+}
