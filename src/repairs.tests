@@ -283,3 +283,57 @@ test "a pair isn't offered in a full routine, and the page says why" with test_t
     )
   })
 }
+
+// Arranges a routine of this size, which has the named figures after a run of changes.
+fn padded(school: School, size: Size, names: [Str]) -> Text {
+  id = school.draft("Long Waltz", names)
+  (ids, count) = (changes.map(name => school.figure(name).id), size - names.size)
+  run = List.filled_by(count, i => Entry { id: names.size + i, figure_id: ids[(count + i) % 2] })
+  school.tess.send(Server.drafts.arrange(id, :insert(run, 0)))
+  id
+}
+
+test "the builder offers just the links and repairs that there's room for" with test_tabs {
+  set_time_limit(2m)
+  play(() => {
+    (school, size) = (open_school(), each(98, 99, 100))
+    id = padded(school, size, ["Natural Turn", "Right Change", "Whisk", "Right Change"])
+    for figure in [sketch("Spin Turn", right, right, beats: 6), sketch("Lock", right, right)] {
+      _ = school.head.send(Server.syllabus.add(:waltz, figure.details()))
+    }
+
+    school.withdraw("Natural Turn")
+
+    // Each offer, with how much longer it makes the routine.
+    offers: [(Str, Int)] = [
+      ("Spin Turn", 0),
+      ("Lock, then Lock", 1),
+      ("Right Change, then Left Change", 1),
+      ("Chassé", 1),
+      ("Chassé, then Lock", 2),
+      ("Chassé, then Spin Turn", 2),
+    ]
+    expect school.tess.open_tab("/builder/{id}").texts(css(".passage-name"))
+      == offers.filter(it => size + it.1 <= 100).map(it => Text(it.0))
+  })
+}
+
+test "the repairs of one release share its room" with test_tabs {
+  set_time_limit(2m)
+  play(() => {
+    (school, size) = (open_school(), each(98, 99, 100))
+    id = padded(school, size, ["Natural Turn", "Natural Turn", "Right Change"])
+    spin = sketch("Spin Turn", right, right, beats: 6)
+    _ = school.head.send(Server.syllabus.add(:waltz, spin.details()))
+    school.release(id)
+    school.withdraw("Natural Turn")
+
+    // The teacher picks the last offer each time, which is the pair if it's there.
+    tab = school.tess.open_tab("/repairs")
+    tab.click(css(".row + .loss .passage:last-of-type input"))
+    tab.click(css(".loss + .loss .passage:last-of-type input"))
+    expect tab.count(css(".passage input:checked")) == 2
+    tab.click("Repair and release")
+    expect tab.is_visible("Nothing needs repair.") and school.released(id).size == 100
+  })
+}
