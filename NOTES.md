@@ -35,7 +35,8 @@ The syllabus:
 - A repair of a routine's first figure may start differently, and one of its last may end differently. Those that don't are offered first, and single figures before pairs.
 - Any teacher can copy a released routine into a draft of their own.
 - Each withdrawn figure is replaced separately, but all of a released routine's are repaired in one go. That releases none of the draft's other edits. The draft gets the same repair if it fits there too.
-- A repair drops the cue of the figure that it replaces, and is refused if it would take the routine past 100 figures.
+- A repair drops the cue of the figure that it replaces.
+- No link or repair is offered if it would take the routine past 100 figures, counting the repairs that are already picked.
 - Before a withdrawal, a head teacher is told that a routine can't be repaired if nothing fits in place of that figure or of one that it has already lost, or if there's no room for the repairs.
 - The dances are the ten International ones, and the levels are Bronze, Silver and Gold. A figure takes 1 to 64 beats.
 - The sample can only be loaded while the syllabus is empty.

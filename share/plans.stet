@@ -22,6 +22,9 @@ pub fn Plan.has_figure(self, figure_id: Str) -> Bool {
   @entries.any(it => it.figure_id == figure_id)
 }
 
+// How many more figures it can take.
+pub fn Plan.room(self) -> Int { max_entries - @entries.size }
+
 pub table Status | title: Str {
   draft          | "Draft"
   changed        | "Changed since release"

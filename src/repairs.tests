@@ -277,10 +277,7 @@ test "a pair isn't offered in a full routine, and the page says why" with test_t
     school.withdraw("Natural Turn")
     tab = school.tess.open_tab("/repairs")
     expect tab.texts(css(".passage-name")) == []
-    expect tab.has_text(
-      css(".loss"),
-      "would take this routine past 100 figures",
-    )
+    expect tab.has_text(css(".loss"), "would take this routine past 100 figures")
   })
 }
 

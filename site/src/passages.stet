@@ -2,21 +2,29 @@
 import ../../share/counts
 import ../../share/figures { Figure }
 import ../../share/gaps { Passage }
+import ../../share/plans
 import ./labels { LevelBadge }
 
 const shown_at_first = 4
 
-pub view Passages(options: List<Passage>, option: view(Passage)) {
+// `room` is the most figures that could go in this place.
+pub view Passages(options: List<Passage>, room: Int, option: view(Passage)) {
   var shows_all = false
+  live offered = options.filter(it => it.size() <= room)
 
   <div class="passages">
-    for i, passage in options if @shows_all or i < shown_at_first key passage.ids().join(" ") {
+    for i, passage in @offered if @shows_all or i < shown_at_first key passage.ids().join(" ") {
       option(passage)
     }
-    if not @shows_all and options.size > shown_at_first {
+    if not @shows_all and @offered.size > shown_at_first {
       <button type="button" class="link" on.click={@shows_all = true}>
-        "Show all {options.size}"
+        "Show all {@offered.size}"
       </button>
+    }
+    if @offered.size < options.size {
+      <p class="muted">
+        "Choices that would take this routine past {plans.max_entries} figures are left out."
+      </p>
     }
   </div>
 }

@@ -26,23 +26,25 @@ pub view Remedy(
       <Offers
         lead="Replace it with"
         options={options}
+        room={plan.room() + 1}
         on.pick={await Server.drafts.arrange(id, :replace(entry.id, value))}
       />
     } else if problem.fault is :broken_join {
       <Offers
         lead="Link them with"
         options={suggestions.links(plan, danced, position, listed)}
+        room={plan.room()}
         on.pick={await Server.drafts.arrange(id, :insert(value, entry.id))}
       />
     }
   </div>
 }
 
-view Offers(lead: Str, options: List<Passage>, on.pick: List<Entry>) {
+view Offers(lead: Str, options: List<Passage>, room: Int, on.pick: List<Entry>) {
   if options.is_empty() { return }
 
   <small>"{lead}:"</small>
-  <Passages options={options}>
+  <Passages options={options} room={room}>
     view option(passage) {
       <button
         class="plain passage"

@@ -71,8 +71,10 @@ view RepairForm(routine: Routine, listed: List<Figure>) {
       <span class="muted end">"{routine.plan.dance.title} · {routine.teacher}"</span>
     </div>
     for loss in @losses {
+      other_pairs = @choices.count(it => it.entry_id != loss.entry_id and it.figure_ids.size == 2)
       <LossField
         loss={loss}
+        room={routine.plan.room() + 1 - other_pairs}
         danced={routine.danced}
         picked={copy @picked.get(loss.entry_id)}
         on.pick={@picked[loss.entry_id] = value}
@@ -85,7 +87,7 @@ view RepairForm(routine: Routine, listed: List<Figure>) {
   </form>
 }
 
-view LossField(loss: Loss, danced: List<Figure>, picked: List<Text>?, on.pick: List<Text>) {
+view LossField(loss: Loss, room: Int, danced: List<Figure>, picked: List<Text>?, on.pick: List<Text>) {
   <div
     class="stack loss"
     role="radiogroup"
@@ -102,7 +104,7 @@ view LossField(loss: Loss, danced: List<Figure>, picked: List<Text>?, on.pick: L
       "{loss.figure.pattern.level.title}, {counts.in_beats(loss.figure.pattern.beats)}. {loss.figure.withdrawal?.reason else ""}"
     </small>
     if loss.options.is_empty() { <NoRepair lost={loss.figure}/> }
-    <Passages options={loss.options}>
+    <Passages options={loss.options} room={room}>
       view option(passage) {
         <label class="passage">
           <input
