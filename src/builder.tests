@@ -116,6 +116,55 @@ test "the builder offers links for a broken join, and repairs for a withdrawn fi
   })
 }
 
+// ## Undoing a removal
+
+fn undo(tab: BrowserTab, name: Str) {
+  toast = tab.texts(css("[data-kind]")).find_where(it => it.contains("Removed {name}."))
+    else panic("there's no such toast")
+  tab.click(css("[data-kind]:nth-of-type({toast + 1}) button", text: "Undo"))
+}
+
+test "two figures side by side can be removed, and both brought back" with test_tabs {
+  play(() => {
+    school = open_school()
+    id = school.draft("First Waltz", ["Natural Turn", "Right Change", "Whisk", "Chassé"])
+    tab = school.tess.open_tab("/builder/{id}")
+    tab.click("Remove 2. Right Change")
+    tab.click("Remove 2. Whisk")
+    undo(tab, "Right Change")
+    undo(tab, "Whisk")
+    expect school.drafted(id) == ["Natural Turn", "Right Change", "Whisk", "Chassé"]
+  })
+}
+
+test "Undo puts the last figure back before any that were added since" with test_tabs {
+  play(() => {
+    school = open_school()
+    id = school.draft("First Waltz", ["Right Change", "Whisk"])
+    tab = school.tess.open_tab("/builder/{id}")
+    tab.click("Remove 2. Whisk")
+    pick(tab, "Chassé")
+    undo(tab, "Whisk")
+    expect school.drafted(id) == ["Right Change", "Whisk", "Chassé"]
+  })
+}
+
+test "Undo brings back a cue that was still being saved" with test_tabs {
+  play(() => {
+    school = open_school()
+    tab = school.tess.open_tab("/builder/{school.draft("First Waltz", ["Whisk", "Chassé"])}")
+    tab.set_network(:late_request(3s))
+    tab.click("Cue for 2. Chassé")
+    tab.type("Cue", "Stay up")
+    tab.click("Save cue")
+    tab.click("Remove 2. Chassé")
+    wait(8s)
+    tab.set_network(:ok)
+    undo(tab, "Chassé")
+    expect tab.texts(css(".cue")) == ["Stay up"]
+  })
+}
+
 // ## Releasing
 
 test "a teacher raises a routine's level, writes a cue and releases it" with test_tabs {
