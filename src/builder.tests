@@ -1,9 +1,11 @@
 // A teacher at work in the builder.
+import calls { Edit }
 import test_tabs { BrowserTab, css }
 import server/scenarios { becomes_true, wait }
 import ./drafts
 import ./main { play }
 import ./school { open_school }
+import ../share/plans { Entry }
 
 with scenarios
 
@@ -162,6 +164,57 @@ test "Undo brings back a cue that was still being saved" with test_tabs {
     tab.set_network(:ok)
     undo(tab, "Chassé")
     expect tab.texts(css(".cue")) == ["Stay up"]
+  })
+}
+
+type Place = Int where 0 <= it < 4
+
+// To toggle a figure is to remove it, or else to undo that.
+type Step = toggle(Place) | cue_and_remove(Place) | append
+type Steps = List<Step> where it.size <= 10
+
+test "Undo gives each figure its place and its cue again, in any order" (steps: Steps)
+    with test_tabs {
+  set_time_limit(5m)
+  play(() => {
+    names: [Str] = ["Natural Turn", "Right Change", "Whisk", "Chassé"]
+    school = open_school()
+    id = school.draft("First Waltz", names[..3])
+    tab = school.tess.open_tab("/builder/{id}")
+    var entries = copy school.seen(id).value.plan.entries, removed = Set<Int>()
+    for turn, step in steps {
+      match step {
+        :append => if entries.size < names.size {
+          pick(tab, names[entries.size])
+          entries.push(school.seen(id).value.plan.entries.last() else panic("it was just added"))
+        }
+        :toggle(at) | :cue_and_remove(at) => {
+          Entry { id: entry_id, cue, .. } = copy entries.get(at) else continue
+          if removed.swap_remove(entry_id) {
+            undo(tab, names[at])
+            continue
+          }
+
+          position = entries[..at].count(it => not removed.has(it.id))
+          if step is :cue_and_remove(_) { tab.set_network(:late_request(500ms)) }
+          tab.click("Remove {position + 1}. {names[at]}")
+          _ = removed.add(entry_id)
+          if step is :cue_and_remove(_) {
+            // The head teacher's cue overtakes the removal.
+            cueing = Server.drafts.set_cue(id, entry_id, Edit.of(cue, "Cue {turn}"))
+            entries[at].cue = school.head.send(cueing)
+            tab.set_network(:ok)
+            wait(700ms)
+          }
+        }
+      }
+    }
+
+    for at, entry in entries {
+      if removed.has(entry.id) { undo(tab, names[at]) }
+    }
+
+    expect school.seen(id).value.plan.entries == entries
   })
 }
 
