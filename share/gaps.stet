@@ -19,7 +19,11 @@ pub fn Gap.can_end_with(self, figure: Figure) -> Bool { @to is none or @to == fi
 pub data Passage { first: Figure, second: Figure? = none }
 
 pub fn Passage.last(self) -> read Figure { @second else @first }
-pub fn Passage.size(self) -> Int { if @second is none { 1 } else { 2 } }
+
+pub fn Passage.size(self) -> Int {
+  if @second is none { 1 } else { 2 }
+}
+
 pub fn Passage.beats(self) -> Int { @first.pattern.beats + (@second?.pattern.beats else 0) }
 
 // A passage is as hard as its harder figure.

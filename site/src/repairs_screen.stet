@@ -87,7 +87,13 @@ view RepairForm(routine: Routine, listed: List<Figure>) {
   </form>
 }
 
-view LossField(loss: Loss, room: Int, danced: List<Figure>, picked: List<Text>?, on.pick: List<Text>) {
+view LossField(
+  loss: Loss,
+  room: Int,
+  danced: List<Figure>,
+  picked: List<Text>?,
+  on.pick: List<Text>,
+) {
   <div
     class="stack loss"
     role="radiogroup"
