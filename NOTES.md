@@ -33,6 +33,7 @@ The syllabus:
 - Two figures of one dance can't share a name, even if one is withdrawn. A withdrawn figure can be reinstated.
 - A routine has up to 100 figures, and its dance is chosen once, when it's started.
 - A repair of a routine's first figure may start differently, and one of its last may end differently. Those that don't are offered first, and single figures before pairs.
+- Undo puts a removed figure back with its cue, after the nearest figure that came before it and is still there. It's refused if the routine has filled up meanwhile.
 - Any teacher can copy a released routine into a draft of their own.
 - Each withdrawn figure is replaced separately, but all of a released routine's are repaired in one go. That releases none of the draft's other edits. The draft gets the same repair if it fits there too.
 - A repair drops the cue of the figure that it replaces.

@@ -58,12 +58,14 @@ pub fn check_size(size: Int) {
 }
 
 // A change names entries by id, so it means the same after someone else's change. A `before` of
-// none is the end of the routine.
+// none is the end of the routine. `earlier` has the ids that came before a removed entry. It goes
+// back after the last of those that's left, or else at the start.
 pub type Change =
   | insert(added: List<Entry>, before: Int?)
   | replace(id: Int, added: List<Entry>)
   | move(id: Int, before: Int?)
   | remove(id: Int)
+  | restore(entry: Entry, earlier: List<Int>)
 
 pub fn Plan.changed(self, change: Change) -> Plan {
   claim if succeeds { result.dance == @dance and result.heading == @heading }
@@ -92,6 +94,7 @@ pub fn Plan.changed(self, change: Change) -> Plan {
       plan.insert(plan.position_of(before), [entry])
     }
     :remove(id) => plan.entries.retain(it => it.id != id)
+    :restore(entry, earlier) => plan.insert(plan.position_after(earlier), [entry])
   }
 
   plan
@@ -101,6 +104,29 @@ fn Plan.position_of(self, id: Int?) -> Int {
   if id is none { return @entries.size }
   @entries.find_where(it => it.id == id)
     else fail calls.invalid("That part of the routine has just been changed. Have another look.")
+}
+
+fn Plan.position_after(self, ids: [Int]) -> Int {
+  claim 0 <= result <= @entries.size and is_after_last_of(ids, @entries, result)
+
+  for i, id in reverse ids {
+    invariant every later in i + 1..ids.size { not has_id(@entries, ids[later]) }
+
+    if @entries.find_where(it => it.id == id) is some(position) { return position + 1 }
+  }
+
+  0
+}
+
+// The entries' ids in order, with each of the `known` ones that has gone still in its place.
+pub fn Plan.order_with(self, known: [Int]) -> List<Int> {
+  var order = @entries.map(it => it.id), position = 0
+  for id in known {
+    if order.find(id) is some(found) { position = found } else { order.insert(position, id) }
+    position += 1
+  }
+
+  order
 }
 
 fn Plan.insert(edit self, position: Int, added: [Entry]) {
@@ -146,6 +172,7 @@ pub spec fn Change.names(self, entry_id: Int) -> Bool {
     :insert(added, _) => has_id(added, entry_id)
     :replace(id, added) => id == entry_id or has_id(added, entry_id)
     :move(id, _) | :remove(id) => id == entry_id
+    :restore(entry, _) => entry.id == entry_id
   }
 }
 
@@ -158,6 +185,20 @@ pub spec fn is_outcome(change: Change, was: [Entry], now: [Entry]) -> Bool {
     :move(id, before) => was.find_where(it => it.id == id) is some(at)
       and is_inserted([was[at]], before, was[..at] + was[at + 1..], now)
     :remove(id) => now == was.filter(it => it.id != id)
+    :restore(entry, earlier) => any at in 0..=was.size {
+      is_after_last_of(earlier, was, at) and now == was[..at] + [entry] + was[at..]
+    }
+  }
+}
+
+spec fn is_after_last_of(ids: [Int], entries: [Entry], at: Int) -> Bool {
+  if at == 0 {
+    return every id in ids { not has_id(entries, id) }
+  }
+
+  any i in 0..ids.size {
+    entries.get(at - 1)?.id == ids[i]
+      and every later in i + 1..ids.size { not has_id(entries, ids[later]) }
   }
 }
 
@@ -181,5 +222,6 @@ spec fn can_be_made(change: Change, was: [Entry]) -> Bool {
       and has_id(was, id)
       and if before is some(next) { next != id and has_id(was, next) }
     :remove(_) => true
+    :restore(entry, _) => was.size < 100 and not has_id(was, entry.id)
   }
 }

@@ -18,6 +18,14 @@ test "each change puts entries where it says" {
   expect ids_after(:remove(2)) == [1, 3]
 }
 
+test "an entry is restored after the nearest that's left of those that came before it" {
+  entry = Entry { id: 9, figure_id: "turn" }
+  expect ids_after(:restore(entry, [3, 1, 7])) == [1, 9, 2, 3]
+  expect ids_after(:restore(entry, [7])) == [9, 1, 2, 3]
+}
+
+expect plan_of([3, 4, 1]).order_with([7, 1, 8, 9, 3]) == [7, 3, 4, 1, 8, 9]
+
 test "a change is refused if it depends on an entry that has gone" {
   change: Change = each(:insert(entries([8]), 7), :replace(7, []), :move(7, 1), :move(1, 7))
   expect ids_after(change) fails e and e.message.contains("has just been changed")

@@ -98,6 +98,7 @@ fn write_by_guessing(school: School, outsider: TestClient, guess: OpenDraft) {
   released = Seen.of(outsider.send(Server.routines.open(id)))
   replies = [
     outsider.post_call(Server.drafts.arrange(id, :move(0, none))),
+    outsider.post_call(Server.drafts.remove_entry(id, 0)),
     outsider.post_call(Server.drafts.set_cue(id, 0, Edit.of("", "Smile"))),
     outsider.post_call(Server.drafts.delete(seen)),
     outsider.post_call(Server.releases.release(seen)),
@@ -236,8 +237,10 @@ fn set_up_spare_routine(name: Str, teacher: TestClient, figure_id: Str) {
     :move(1, 0),
     :replace(1, entries[2..]),
     :remove(2),
+    :restore(entries[2], [3]),
   ]
   for change in changes { teacher.send(Server.drafts.arrange(id, change)) }
+  _ = teacher.send(Server.drafts.remove_entry(id, 2))
 
   teacher.send(Server.releases.release(seen_by(teacher, id)))
   _ = teacher.send(Server.drafts.set_cue(id, 0, Edit.of("", "Smile, {name}")))

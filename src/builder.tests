@@ -160,6 +160,7 @@ test "Undo brings back a cue that was still being saved" with test_tabs {
     tab.type("Cue", "Stay up")
     tab.click("Save cue")
     tab.click("Remove 2. Chassé")
+    expect arranged(tab) == ["Whisk"]
     wait(8s)
     tab.set_network(:ok)
     undo(tab, "Chassé")

@@ -108,6 +108,28 @@ export mutation arrange(user: User, edit db: State, now: Now, id: Text, change: 
   db.save_draft(id, draft.teacher_id, plan, now)
 }
 
+// Returns the entry as it was saved, which is what Undo brings back. It's none if it had gone.
+export mutation remove_entry(
+  user: User,
+  edit db: State,
+  now: Now,
+  id: Text,
+  entry_id: Int,
+) -> Entry? {
+  spec was = access.drafted(old db, user, id)
+  claim if succeeds {
+    was is some(plan)
+      and result == plan.entries.first_where(it => it.id == entry_id)
+      and access.drafted(db, user, id) == plan.changed(:remove(entry_id))
+  }
+
+  claim db.has_only_edited(old db, id)
+
+  entries = access.draft(db, user, id).plan.entries
+  arrange(user, edit db, now, id, :remove(entry_id))
+  entries.first_where(it => it.id == entry_id)
+}
+
 export mutation set_heading(
   user: User,
   edit db: State,

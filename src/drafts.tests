@@ -22,6 +22,7 @@ test "only its teacher and a head teacher can open or change a draft" {
       replies = [
         caller.post_call(Server.drafts.open(id)),
         caller.post_call(Server.drafts.arrange(id, :remove(0))),
+        caller.post_call(Server.drafts.remove_entry(id, 0)),
         caller.post_call(Server.drafts.set_heading(id, heading)),
         caller.post_call(Server.drafts.set_cue(id, 0, Edit.of("", "Smile"))),
         caller.post_call(Server.drafts.delete(Seen.of(seen))),

@@ -13,14 +13,7 @@ import ./remedies { Remedy }
 import ./routine_forms { CueForm }
 
 // All that's shown for one entry.
-data Line {
-  position: Size,
-  entry: Entry,
-  figure: Figure,
-  span: Span,
-  problems: List<Problem>,
-  next_id: Int?,
-}
+data Line { position: Size, entry: Entry, figure: Figure, span: Span, problems: List<Problem> }
 
 fn Line.name(self) -> Text { "{@position + 1}. {@figure.name}" }
 
@@ -32,17 +25,24 @@ fn lines_of(plan: Plan, danced: [Figure]) -> List<Line> {
     figure: danced[position],
     span: spans[position],
     problems: problems.filter(it => it.position == position),
-    next_id: plan.entries.get(position + 1)?.id,
   })
 }
 
+// Each routine's entry ids, with those that were removed here. Otherwise two figures that stood
+// side by side could come back swapped.
+var orders = Map<Text, List<Int>>()
+
 // This isn't in a view, so that Undo still works once the teacher has left the builder.
-action remove(id: Text, line: Line) {
+action remove(id: Text, plan: Plan, line: Line) {
   overlap if running
 
-  await Server.drafts.arrange(id, :remove(line.entry.id))
+  @orders[id] = plan.order_with(@orders.get(id) else [])
+  removed = await Server.drafts.remove_entry(id, line.entry.id)
+  entry = removed else return
   if await toasts.show_with_button("Removed {line.figure.name}.", "Undo") {
-    await Server.drafts.arrange(id, :insert([line.entry], line.next_id))
+    order = @orders.get(id) else panic("no order is ever dropped")
+    position = order.find(entry.id) else panic("no id ever leaves an order")
+    await Server.drafts.arrange(id, :restore(entry, order[..position]))
   }
 }
 
@@ -71,7 +71,7 @@ pub view Arrangement(
     on.move={Server.drafts.arrange(id, :move(value.id, value.before))}
   >
     view row(line) {
-      <EntryRow id={id} line={line} before={edit @before}>
+      <EntryRow id={id} line={line} before={edit @before} on.remove={remove(id, plan, line)}>
         for problem in line.problems key problem.fault {
           <Remedy id={id} plan={plan} danced={danced} listed={listed} problem={problem}/>
         }
@@ -80,7 +80,7 @@ pub view Arrangement(
   </Sortable>
 }
 
-view EntryRow(id: Text, line: Line, edit before: Int?, children: view()) {
+view EntryRow(id: Text, line: Line, edit before: Int?, children: view(), on.remove) {
   var is_editing_cue = false
 
   <div class="line" class.faulty={not line.problems.is_empty()}>
@@ -101,7 +101,7 @@ view EntryRow(id: Text, line: Line, edit before: Int?, children: view()) {
       <IconButton label="Cue for {line.name()}" tip="Write a cue" on.click={@is_editing_cue = true}>
         <Icon name={icons.message_square_text}/>
       </IconButton>
-      <IconButton label="Remove {line.name()}" tip="Remove" on.click={remove(id, line)}>
+      <IconButton label="Remove {line.name()}" tip="Remove" on.click={on.remove()}>
         <Icon name={icons.x}/>
       </IconButton>
     </FigureRow>

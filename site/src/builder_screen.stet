@@ -13,8 +13,10 @@ import ./layout { Shell }
 view BuilderScreen(id: Text) at "/builder/{id}" in Shell {
   live draft = await Server.drafts.open(id)
   live listed = await Server.syllabus.list()
+  live arranging = Server.drafts.arrange.pending.filter(it => it.args.id == id)
+  live removing = Server.drafts.remove_entry.pending.filter(it => it.args.id == id)
   live unsaved =
-    Server.drafts.arrange.pending.filter(it => it.args.id == id).map(it => it.args.change)
+    @arranging.map(it => it.args.change) + @removing.map(it => Change.remove(it.args.entry_id))
   live plan = with_changes(@draft.plan, @unsaved)
   live danced =
     @plan.entries.filter_map(entry => copy @listed.first_where(it => it.id == entry.figure_id))
