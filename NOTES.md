@@ -39,5 +39,6 @@ The syllabus:
 - A repair drops the cue of the figure that it replaces.
 - No link or repair is offered if it would take the routine past 100 figures, counting the repairs that are already picked.
 - Before a withdrawal, a head teacher is told that a routine can't be repaired if nothing fits in place of that figure or of one that it has already lost, or if there's no room for the repairs.
+- Cancel or Escape closes a form and drops what was typed. A click beside it does nothing.
 - The dances are the ten International ones, and the levels are Bronze, Silver and Gold. A figure takes 1 to 64 beats.
 - The sample can only be loaded while the syllabus is empty.

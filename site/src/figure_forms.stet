@@ -1,6 +1,6 @@
 // The head teacher's forms for adding a figure and correcting one.
 import editing { Draft }
-import widgets/dialog { Dialog }
+import widgets/dialog { AlertDialog }
 import widgets/toasts
 import ../../share/figures { Dance, Details, Figure, Stance }
 import ../../src/syllabus
@@ -15,7 +15,7 @@ pub view NewFigureDialog(dance: Dance, on.add: Dance, on.close) {
     new.pattern.end.set(Stance { foot: :right, hold: :closed })
   })
 
-  <Dialog class="form-dialog" aria-label="New figure" on.close={on.close()}>
+  <AlertDialog class="form-dialog" aria-label="New figure" on.close={on.close()}>
     <form
       edits={edit @draft}
       key={1}
@@ -31,13 +31,13 @@ pub view NewFigureDialog(dance: Dance, on.add: Dance, on.close) {
       <FigureFields details={edit @draft}/>
       <DialogButtons accept="Add to the syllabus" on.cancel={on.close()}/>
     </form>
-  </Dialog>
+  </AlertDialog>
 }
 
 pub view EditFigureDialog(figure: Figure, on.close) {
   var draft = Draft.of(figure.details())
 
-  <Dialog class="form-dialog" aria-label="Edit {figure.name}" on.close={on.close()}>
+  <AlertDialog class="form-dialog" aria-label="Edit {figure.name}" on.close={on.close()}>
     <form
       edits={edit @draft}
       key={figure.id}
@@ -50,7 +50,7 @@ pub view EditFigureDialog(figure: Figure, on.close) {
       <FigureFields details={edit @draft}/>
       <DialogButtons accept="Save" on.cancel={on.close()}/>
     </form>
-  </Dialog>
+  </AlertDialog>
 }
 
 view FigureFields(edit details: Draft<Details>) {

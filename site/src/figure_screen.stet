@@ -2,7 +2,7 @@
 import calls
 import icons { Icon }
 import locale
-import widgets/dialog { Dialog }
+import widgets/dialog { AlertDialog }
 import ../../share/figures { Figure }
 import ../../src/account
 import ../../src/repairs
@@ -99,7 +99,7 @@ view HeadButtons(figure: Figure) {
     <EditFigureDialog figure={figure} on.close={@is_editing = false}/>
   }
   if @is_withdrawing {
-    <Dialog
+    <AlertDialog
       class="form-dialog"
       aria-label="Withdraw {figure.name}?"
       on.close={@is_withdrawing = false}
@@ -118,7 +118,7 @@ view HeadButtons(figure: Figure) {
         </label>
         <DialogButtons accept="Withdraw it" on.cancel={@is_withdrawing = false}/>
       </form>
-    </Dialog>
+    </AlertDialog>
   }
 }
 

@@ -1,7 +1,7 @@
 // A teacher's forms for the words of a routine.
 import editing { Draft }
 import router
-import widgets/dialog { Dialog }
+import widgets/dialog { AlertDialog }
 import ../../share/figures { Dance }
 import ../../share/plans { Entry, Heading }
 import ../../src/drafts
@@ -12,7 +12,7 @@ pub view NewRoutineDialog(on.close) {
   var dance = Dance.waltz
   var draft = Draft<Heading>.blank()
 
-  <Dialog class="form-dialog" aria-label="Start a routine" on.close={on.close()}>
+  <AlertDialog class="form-dialog" aria-label="Start a routine" on.close={on.close()}>
     <form
       edits={edit @draft}
       key={1}
@@ -26,13 +26,13 @@ pub view NewRoutineDialog(on.close) {
       <HeadingFields heading={edit @draft}/>
       <DialogButtons accept="Start arranging" on.cancel={on.close()}/>
     </form>
-  </Dialog>
+  </AlertDialog>
 }
 
 pub view HeadingDialog(id: Text, heading: Heading, on.close) {
   var draft = Draft.of(heading)
 
-  <Dialog class="form-dialog" aria-label="Routine details" on.close={on.close()}>
+  <AlertDialog class="form-dialog" aria-label="Routine details" on.close={on.close()}>
     <form
       edits={edit @draft}
       key={id}
@@ -45,7 +45,7 @@ pub view HeadingDialog(id: Text, heading: Heading, on.close) {
       <HeadingFields heading={edit @draft}/>
       <DialogButtons accept="Save" on.cancel={on.close()}/>
     </form>
-  </Dialog>
+  </AlertDialog>
 }
 
 pub view CueForm(id: Text, entry: Entry, on.close) {
