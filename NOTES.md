@@ -11,7 +11,7 @@ Who may do what:
 - A visitor sees nothing until they sign in.
 - A student sees the syllabus and the released routines, and changes neither.
 - A teacher also builds, releases, repairs, takes back and deletes their own routines, and invites or disables students.
-- A head teacher also keeps the syllabus, gives out roles, and can work on any teacher's routine.
+- A head teacher also keeps the syllabus, gives out roles, and can work on any teacher's routine, which stays that teacher's.
 - Nobody sees a draft but its teacher and a head teacher.
 - Nobody sees or changes someone else's practice list, except that a routine leaves every list while it isn't released.
 

@@ -39,6 +39,13 @@ pub State is saved_state.Stored {
     kept_drafts = tx.keeps_rule("only its teacher or a head teacher changes a draft", own_drafts)
     proved require kept_drafts
 
+    teachers_stay = drafts.all_changes(before.drafts, (_, old_draft, new_draft) => {
+      old_draft is none or new_draft is none or new_draft?.owner == old_draft?.owner
+    })
+
+    kept_teachers = tx.keeps_rule("a routine keeps its teacher", teachers_stay)
+    proved require kept_teachers
+
     own_releases = releases.all_changes(before.releases, (id, _, _) => {
       may_change(tx, before.drafts.get(id)?.owner) and may_change(tx, drafts.get(id)?.owner)
     })

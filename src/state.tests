@@ -85,6 +85,14 @@ test "only its teacher or a head teacher changes a draft" {
   expect not is_allowed("sam", current => put_draft(edit current, "new", "sam"))
 }
 
+test "a routine keeps its teacher" {
+  expect not is_allowed(
+    "hana",
+    head,
+    current => put_draft(edit current, "waltz", each("hana", "tom")),
+  )
+}
+
 test "only its teacher or a head teacher changes a release" {
   expect is_allowed("tess", teacher, current => put_release(edit current, ["change"]))
   expect is_allowed("hana", head, current => current.releases.remove("waltz"))
