@@ -71,6 +71,13 @@ pub spec fn State.has_only_edited(self, was: State, id: Str) -> Bool {
   }
 }
 
+// Whether nothing has changed since `was` but that this figure has been saved.
+pub spec fn State.has_only_saved(self, was: State, id: Str, figure: SavedFigure) -> Bool {
+  identical(self, State { ..was, figures: @figures })
+    and @figures.differs_only_at(was.figures, id)
+    and @figures.row(id) == figure
+}
+
 // main.stet lists the only callers of this and of `unpublish`.
 pub fn State.publish(edit self, id: Str, take plan: Plan, now: Moment) {
   @releases.put(id, Release { plan, released_at: now })

@@ -5,6 +5,7 @@ import server/backend { Tx, User }
 import ../share/figures { Dance, Details, Figure, Note, Withdrawal }
 import ../share/plans { Plan }
 import ./access
+import ./roles { Role }
 import ./state { SavedFigure, State }
 import ./summaries { Summary, summarize }
 
@@ -51,6 +52,10 @@ export mutation add(
   dance: Dance,
   details: Details,
 ) -> Text {
+  claim if succeeds {
+    db.has_only_saved(old db, result, SavedFigure { dance, details })
+  }
+
   access.permit(user.role, :keep_syllabus)
   id = tx.new_id()
   check_name_is_free(db, id, dance, details.name)
@@ -59,6 +64,13 @@ export mutation add(
 }
 
 export mutation correct(user: User, edit db: State, id: Text, change: Edit<Details>) -> Details {
+  // In particular, correcting a withdrawn figure doesn't bring it back.
+  claim if succeeds {
+    (old db).figures.row(id) is some(was)
+      and result == change.over(was.details)
+      and db.has_only_saved(old db, id, SavedFigure { ..was, details: result })
+  }
+
   saved = access.figure_to_change(db, user, id)
   details = change.over(saved.details)
   check_name_is_free(db, id, saved.dance, details.name)
@@ -91,6 +103,12 @@ export mutation withdraw(
   seen: Seen<Figure>,
   reason: Note,
 ) {
+  spec shown = seen.value
+  claim succeeds
+    == (user.role >= Role.head.rank()
+      and (old db).figure(shown.id) == shown
+      and shown.withdrawal is none)
+
   // Every routine that has the figure now needs repair, and no other's flag changes.
   claim if succeeds {
     every plan: Plan {
@@ -112,6 +130,11 @@ export mutation withdraw(
 }
 
 export mutation reinstate(user: User, edit db: State, seen: Seen<Figure>) {
+  claim if succeeds {
+    (old db).figures.row(seen.value.id) is some(was)
+      and db.has_only_saved(old db, seen.value.id, SavedFigure { ..was, withdrawal: none })
+  }
+
   saved = unchanged_figure(db, user, seen)
   db.figures.put(seen.value.id, SavedFigure { ..saved, withdrawal: none })
 }
