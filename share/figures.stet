@@ -21,6 +21,9 @@ pub table Level | title: Str | grade: Int {
   gold          | "Gold"     | 3
 }
 
+// The claims about levels compare their grades, as the code does.
+claim Level.bronze.grade < Level.silver.grade < Level.gold.grade
+
 pub table Foot | title: Str {
   left         | "Left foot"
   right        | "Right foot"

@@ -165,6 +165,8 @@ export mutation set_cue(
     was is some(plan)
       and access.drafted(db, user, id) is some(saved)
       and differs_by_cue(saved, plan, entry_id, result)
+      and plan.entries.first_where(it => it.id == entry_id) is some(entry)
+      and result == change.over(entry.cue)
   }
 
   claim db.has_only_edited(old db, id)

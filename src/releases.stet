@@ -16,6 +16,8 @@ export mutation release(user: User, edit db: State, now: Now, seen: Seen<OpenDra
   claim if succeeds {
     db.releases.row(shown.id)?.plan == shown.plan
       and db.releases.differs_only_at(old db.releases, shown.id)
+      and identical(db.drafts, old db.drafts)
+      and identical(db.figures, old db.figures)
   }
 
   draft = drafts.unchanged(db, user, seen)

@@ -14,6 +14,9 @@ pub table Role.rank(self) -> Int {
   :head    => 5
 }
 
+// The claims about who may do what compare ranks, as the code does. A new account has rank 0.
+claim Role.student.rank() == 0 and 0 < Role.teacher.rank() < Role.head.rank()
+
 pub fn with_rank(rank: Int) -> Role {
   Role.all.filter(role => role.rank() <= rank).max_by(role => role.rank()) else :student
 }
