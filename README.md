@@ -14,7 +14,7 @@ NOTES.md has the rules, and the questions that the brief left open.
 
 Open http://127.0.0.1:8081 and sign in with those, as the head teacher. Add figures under Syllabus, or load the sample there, and invite teachers under People. Students can join by themselves. `stet run` prints the mail that it would send, and needs Node 22.15 or later.
 
-To check a change, run `stet prove --thorough` and `stet test --thorough --scripts`, which take about a quarter of an hour on eight cores. Run `stet accept` if a saved type has changed.
+To check a change, run `stet prove --thorough` and `stet test --thorough --scripts`, which take about a quarter of an hour on eight cores and need Python 3.9 or later. Run `stet accept` if a saved type has changed.
 
 ## What's proved
 
@@ -22,19 +22,21 @@ To check a change, run `stet prove --thorough` and `stet test --thorough --scrip
 |-|-|-|
 | Each figure in a released routine starts on the foot and in the hold that the last one leaves. All are from its dance, and none is above its level. No mutation can break that, or change the pattern of a figure that's in a release | | src/rules.stet |
 | Nobody releases a routine that uses a figure that's withdrawn at that moment | | src/rules.stet |
-| Only a head teacher changes the syllabus, and only they or a routine's own teacher change that routine. A figure is never deleted or moved to another dance | Giving people their roles is only tested | src/rules.stet |
+| Only a head teacher changes the syllabus, and only they or a routine's own teacher change that routine. A routine keeps its teacher. A figure is never deleted or moved to another dance | Giving people their roles is only tested | src/rules.stet |
+| Adding, correcting or reinstating a figure saves just that, so a correction never brings a withdrawn figure back. A head teacher whose screen is up to date can withdraw any figure that's still taught | That the other three are accepted is only tested | src/syllabus.stet |
 | Releasing saves just the plan that the teacher saw. It's accepted whenever they may work on the routine, their screen is up to date, and the plan has a figure and meets the first two rules | | src/releases.stet |
-| Only releasing, repairing, taking back, deleting and loading the sample change what's released. An edit changes nothing but its own draft | | src/main.stet, src/drafts.stet |
+| Only releasing, repairing, taking back, deleting and loading the sample change what's released. An edit changes nothing but its own draft | A new mutation could still do so by calling one of those five | src/main.stet, src/drafts.stet |
 | What's in a draft makes no difference to any query's reply or refusal, except for its teacher and a head teacher. Nor do someone else's stars | It covers the queries listed there, which are all but the list of people. It says nothing of a mutation's reply, of timing, or of whether a draft exists | src/privacy.stet |
 | Withdrawing a figure flags every routine that uses it, and no other, in the students' list, the teachers' list and the list of repairs | The count of flags, and the warnings on a routine's own page and in the builder, are only tested | src/syllabus.stet, and `list` in routines, drafts and repairs |
-| The repairs that are offered are exactly the figures and pairs that are still taught, join up, and have the lost figure's dance, beats and level | Their order is only tested | share/suggestions.stet |
+| The warning before a withdrawal calls a routine repairable just when there's a repair for that figure and for each that it has already lost, and room for them all | Finding and listing those routines is only tested | `can_do_without` in src/repairs.stet |
+| The repairs that are found are exactly the figures and pairs that are still taught, join up, and have the lost figure's dance, beats and level | Their order, and leaving out those that there's no room for, are only tested | share/suggestions.stet |
 | Repairing a release, of one withdrawn figure or several, saves it with the chosen figures in their places. It has the same beats, level and title, and its other figures and their cues are still in order. The draft keeps its beats, its heading and every figure that's still taught | That the draft gets the repair too is only tested | src/repairs.stet, src/mending.stet |
 | Whichever offered repair a teacher picks for each withdrawn figure, the server accepts them, if they may work on the routine, their screen is up to date, and it stays within 100 figures | It needs the release's entries to have different ids, which is checked at run time | src/mending_proofs.stet, src/repairs.stet |
-| Each broken join and withdrawn figure in a draft is reported at its own place. The links for a join are exactly the figures and pairs that mend it, are still taught, and suit the routine's dance and level, with the shortest first | The messages are only tested | share/checks.stet, share/suggestions.stet |
-| Adding, replacing, moving or removing a figure saves just that change, and leaves the draft's other figures and cues in order. Editing a cue or the heading changes nothing else in the plan | That the server accepts a valid edit is only tested | share/plans.stet, src/drafts.stet |
+| Each broken join and withdrawn figure in a draft is reported at its own place. The links that are found for a join are exactly the figures and pairs that mend it, are still taught, and suit the routine's dance and level, with the shortest first | The messages, and leaving out links that there's no room for, are only tested | share/checks.stet, share/suggestions.stet |
+| Adding, replacing, moving, removing or restoring a figure saves just that change, and leaves the draft's other figures and cues in order. Editing a cue or the heading changes nothing else in the plan | That the server accepts a valid edit, and that Undo asks for the right place, are only tested | share/plans.stet, src/drafts.stet |
 | The ranges of beats that are worked out for a routine's figures skip none and repeat none | Bars are only tested | share/counts.stet |
 
-The proofs take Stet's store and sign-in on trust, and say nothing of a call that panics. None covers the page, so that it passes the right values to share/, shows the answers and sends what was picked is only tested.
+The proofs take Stet's store and sign-in on trust, and say nothing of a call that panics or runs out of time. None covers the page, so that it passes the right values to share/, shows the answers and sends what was picked is only tested.
 
 ## What's checked at run time
 
@@ -42,7 +44,7 @@ The server refuses to save a change that would give a release over 100 figures o
 
 ## What's only tested
 
-Besides what the table names: the warning before a withdrawal, a draft's status, unique names for figures, keeping visitors out, and accounts. So are two people acting at once, lost replies and a restart. src/model.tests compares a routine's life with a plain model.
+Besides what the table names: a draft's status, unique names for figures, keeping visitors out, and accounts. So are two people acting at once, lost replies and a restart. src/model.tests compares a routine's life with a plain model. test/large_school.py times the built server with 200 figures in one dance and routines of the greatest length.
 
 src/access.tests searches for a request that breaks a rule or panics, and for a reply that gives away a draft, a star or an email address, including a mutation's. Its two request searches each print "not tested" for some writes that the other reaches. Neither gets sample/load or reset/set_password to save, and the test of stars only sees sample/load refused, so scenes test those two. Nothing checks how the metronome sounds.
 
