@@ -12,7 +12,7 @@ NOTES.md has the rules, and the questions that the brief left open.
 
     ADMIN_EMAIL=you@example.com ADMIN_PASSWORD=choose-a-password stet run --watch
 
-Open http://127.0.0.1:8081 and sign in with those, as the head teacher. Add figures under Syllabus, or load the sample there, and invite teachers under People. Students can join by themselves. `stet run` prints the mail that it would send, and needs Node 22.15 or later.
+Open http://127.0.0.1:8081 and sign in with those, as the head teacher. Add figures under Syllabus, or load the sample there, and invite teachers and students under People. Nobody can join without an invitation. `stet run` prints the mail that it would send, and needs Node 22.15 or later.
 
 To check a change, run `stet prove --thorough` and `stet test --thorough --scripts`, which take about a quarter of an hour on eight cores and need Python 3.9 or later. Run `stet accept` if a saved type has changed.
 
@@ -65,4 +65,4 @@ For a hosting service, run `stet release --verify --target x86_64-linux-gnu` and
 - STET_BEHIND_PROXY=https says that a proxy in front of it handles TLS. With no proxy, as on a local network, set it to `none`. Passwords and cookies then travel unencrypted.
 - DATA is the folder that it saves in, which has to be on a disk that lasts. After the first start, set DATA_THERE=1, so that it won't start empty if that disk is missing. Back it up with `out/backup --from FOLDER --to NEW_FOLDER`, and never with cp.
 - ADMIN_EMAIL and ADMIN_PASSWORD add a head teacher. Use an address that's yours, since its mail can reset the password. If no head teacher can sign in, a new address adds another.
-- SMTP is the mail relay's HOST:PORT, and SMTP_LOGIN is user:password@HOST if it needs a login. MAIL_FROM is the sender's address, and SITE_URL is where a mail's links lead.
+- SMTP is the mail relay's HOST:PORT, and SMTP_LOGIN is user:password@HOST if it needs a login. MAIL_FROM is the sender's address, and SITE_URL is where a mail's links lead. Without them, nobody can be invited.

@@ -1,10 +1,11 @@
 // Scenes get their users from `joined`, `signed_in` and `join_by_form`, and from people.tests.
 import test_tabs { BrowserTab, css, open_tab }
 import server/scenarios {
-  Checkpoint, Reply, TestClient, anonymous, as_user, becomes_true, checkpoint, last_as_reply,
+  Checkpoint, Reply, TestClient, anonymous, as_user, becomes_true, checkpoint, last_as_reply, wait,
 }
 import ./main { play }
 import ./people { invited }
+import ./reset
 
 // `Server.FILE.NAME(…)` makes the call that the page would. A client's `send` sends it and returns
 // the result, or fails as it would on the page. `post_call` returns the whole reply.
@@ -78,6 +79,27 @@ test "nobody joins without the code that was mailed to their address" with scena
     refusal = if anyone_may_join { "That code is wrong" } else { "You need an invitation" }
     expect post_join("bo", code).contains(refusal)
     expect anonymous().send(Server.account.sign_in("bo@example.com", "a-password")) fails _
+  })
+}
+
+test "a visitor is told to ask for an invitation" with scenarios, test_tabs {
+  play(() => {
+    tab = open_tab("/")
+    expect tab.is_visible("New here? Ask a teacher for an invitation.")
+    expect not tab.is_visible("Create an account")
+  })
+}
+
+test "a request to join is refused, mails nothing and adds nobody" with scenarios {
+  play(() => {
+    since = checkpoint()
+    code: Text? = each(none, "k7qm-2x9d-ht4b")
+    joining = Server.account.join("ann", "ann@example.com", "a-password", code)
+    expect anonymous().send(joining) fails e and e.message == "You need an invitation to join."
+    anonymous().send(Server.reset.send_link("ann@example.com"))
+    wait(1m)
+    expect since.outgoing_calls("MAIL").is_empty()
+    expect signed_in("head").send(Server.people.list()).map(it => it.email) == ["head@example.com"]
   })
 }
 

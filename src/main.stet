@@ -15,6 +15,7 @@ import server/saved_state
 import ../share/gaps
 import ../share/suggestions
 import ./access
+import ./account
 import ./drafts
 import ./people
 import ./privacy
@@ -23,6 +24,10 @@ import ./repairs
 import ./routes
 import ./sample
 import ./state { database }
+
+// Nobody signs up by themselves, since account.join claims that it refuses everyone.
+claim never uses backend.sign_up_with_code except [account.join]
+claim never uses backend.sign_up
 
 // Only access.read_draft can look inside a saved draft.
 claim never uses private_rows.read_as except [access.read_draft]
