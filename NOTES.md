@@ -7,6 +7,7 @@ None.
 Who may do what:
 - A visitor sees nothing until they sign in.
 - Nobody gets an account without an invitation, apart from a head teacher named in the server's settings.
+- An invitation never works once the person it belongs to has been disabled or could no longer send it.
 - A student sees the syllabus and the released routines, and changes neither.
 - A teacher also builds, releases, repairs, takes back and deletes their own routines, and invites, disables or enables students.
 - A head teacher also keeps the syllabus, gives out roles, and can work on any teacher's routine, which stays that teacher's.
@@ -28,6 +29,9 @@ The syllabus:
 
 ## Other rules
 - A request to join is refused, and mails no code. The sign-in screen says to ask a teacher for an invitation.
+- An unaccepted invitation belongs to whoever last sent it or changed its role. Asking for the role that it already has doesn't count, and nor does a new link from "Forgot your password?".
+- Disabling someone cancels all of their invitations, and demoting them cancels those that their new role couldn't send. That includes expired and disabled ones. Whoever does it is told how many, if any.
+- Enabling or promoting someone again brings no invitation back. People who have already accepted stay.
 - A teacher may enable a student whom a head teacher disabled.
 - A figure's ending foot is the one that it leaves free, so the next figure starts on that same foot. All feet are the leader's.
 - A release goes to all students.

@@ -29,6 +29,11 @@ pub fn permit(rank: Int, ability: Ability) {
   if not may(rank, ability) { fail calls.forbidden(refusal(ability)) }
 }
 
+// What it takes to invite someone to a role of this rank.
+pub fn to_invite(rank: Int) -> Ability {
+  if rank == Role.student.rank() { :teach } else { :give_roles }
+}
+
 // Everyone who is signed in may read the syllabus.
 pub fn syllabus(db: State, _user: User) -> List<Figure> {
   claim db.is_syllabus(result)

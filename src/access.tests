@@ -211,8 +211,8 @@ fn set_up_every_write(name: Str) -> Customer {
 
   head.send(Server.people.invite("New {name}", "new-{name}@example.com", :student))
   invited_id = people.id_of(head, "new-{name}")
-  head.send(Server.people.set_role(invited_id, :teacher))
-  head.send(Server.people.set_disabled(invited_id, true))
+  _ = head.send(Server.people.set_role(invited_id, :teacher))
+  _ = head.send(Server.people.set_disabled(invited_id, true))
   customer
 }
 

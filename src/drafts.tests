@@ -40,7 +40,7 @@ test "a teacher who is made a student can't open their drafts or start another" 
     (school, (tom, tom_id)) = (open_school(), invited("tom", :teacher))
     starting = Server.drafts.start(:waltz, Heading { title: "Tom's" })
     id = tom.send(starting)
-    school.head.send(Server.people.set_role(tom_id, :student))
+    _ = school.head.send(Server.people.set_role(tom_id, :student))
     expect tom.send(Server.drafts.open(id)) fails e and e.kind is :forbidden
     expect tom.send(starting) fails e and e.message == "Only a teacher can work on routines."
   })

@@ -10,6 +10,7 @@ import server/compression
 import server/config
 import server/earlier_pages
 import server/http
+import server/members
 import server/private_rows
 import server/saved_state
 import ../share/gaps
@@ -28,6 +29,11 @@ import ./state { database }
 // Nobody signs up by themselves, since account.join claims that it refuses everyone.
 claim never uses backend.sign_up_with_code except [account.join]
 claim never uses backend.sign_up
+claim never uses members.add_account except [people.Invitation.save, people.add_first_head]
+
+// Nobody is disabled or demoted except by the mutations that cancel their invitations.
+claim never uses members.disable except [people.set_disabled]
+claim never uses members.set_role except [people.set_role, people.Invitation.save]
 
 // Only access.read_draft can look inside a saved draft.
 claim never uses private_rows.read_as except [access.read_draft]

@@ -11,9 +11,10 @@ import ./access
 import ./account
 import ./account { UserName }
 import ./account_mail
+import ./invitations
 import ./roles
 import ./roles { Role }
-import ./state { database, State }
+import ./state { database, SavedInvitation, State }
 
 // If the role went to whoever joined first, a stranger could take over a new server. If no head
 // teacher can sign in, a new ADMIN_EMAIL adds another, who can then disable the old ones.
@@ -58,39 +59,65 @@ export mutation invite(_: Staff, name: UserName, email: Text, role: Role) -> Aft
   After(Invitation { name, email, role })
 }
 
-data Invitation { name: UserName, email: Text, role: Role }
+pub data Invitation { name: UserName, email: Text, role: Role }
 
 Invitation is backend.Change {
   fn save(self, staff: Staff, edit db: State, edit tx: Tx) {
-    if @role is not :student { access.permit(staff.role, :give_roles) }
+    access.permit(staff.role, access.to_invite(@role.rank()))
     member = password_reset.invite(edit tx, @email, members.as_staff(staff), database)
-    members.set_role(edit tx, member.id, @role.rank(), members.as_staff(staff), database)
+    give_role(staff, edit db, edit tx, member.id, @role)
     db.names.put(member.id, @name)
   }
 }
 
-// Removes someone who hasn't accepted, which ends their link and frees their address.
-export mutation withdraw(staff: Staff, edit db: State, edit tx: Tx, id: Text) {
-  members.withdraw_invitation(edit tx, id, members.as_staff(staff), database)
-  db.names.remove(id)
-}
-
-export mutation set_role(staff: Staff, edit _db: State, edit tx: Tx, id: Text, role: Role) {
-  access.permit(staff.role, :give_roles)
+// If they've yet to accept, this makes their invitation the caller's.
+fn give_role(staff: Staff, edit db: State, edit tx: Tx, id: Str, role: Role) {
   members.set_role(edit tx, id, role.rank(), members.as_staff(staff), database)
+  if tx.members.get(id)?.invited == true {
+    db.invitations.put(id, SavedInvitation { sender_id: tx.user_id, rank: role.rank() })
+  }
 }
 
-// For someone who has left. They're signed out and can't sign in, and their rows stay.
+export mutation withdraw(staff: Staff, edit db: State, edit tx: Tx, id: Text) {
+  invitations.cancel(staff, edit db, edit tx, id)
+}
+
+// Cancels those of their invitations that the new role couldn't send, and returns how many.
+export mutation set_role(staff: Staff, edit db: State, edit tx: Tx, id: Text, role: Role) -> Int {
+  claim if succeeds {
+    every invited_id: Text {
+      if db.invitations.row(invited_id) is some(left) and left.sender_id == id {
+        left.could_come_from(role.rank())
+      }
+    }
+  }
+
+  access.permit(staff.role, :give_roles)
+
+  // A screen that's out of date can ask for the role that an invitation has. It keeps its sender.
+  is_repeat = tx.members.get(id) is some(member) and member.invited and member.role == role.rank()
+  if not is_repeat { give_role(staff, edit db, edit tx, id, role) }
+  invitations.cancel_beyond(staff, edit db, edit tx, id, role.rank())
+}
+
+// For someone who has left. They're signed out and can't sign in, and their routines stay. All of
+// their invitations are cancelled, and this returns how many.
 export mutation set_disabled(
   staff: Staff,
-  edit _db: State,
+  edit db: State,
   edit tx: Tx,
   id: Text,
   is_disabled: Bool,
-) {
+) -> Int {
+  claim if succeeds and is_disabled {
+    every invited_id: Text { db.invitations.row(invited_id)?.sender_id != id }
+  }
+
   if is_disabled {
     members.disable(edit tx, id, members.as_staff(staff), database)
+    invitations.cancel_beyond(staff, edit db, edit tx, id, Role.student.rank())
   } else {
     members.enable(edit tx, id, members.as_staff(staff), database)
+    0
   }
 }

@@ -55,7 +55,7 @@ test "a teacher invites and disables students, but can't promote one" with scena
   play(() => {
     ((ann, _), (bo, bo_id)) = (invited("ann", :teacher), invited("bo"))
     expect ann.send(Server.people.set_role(bo_id, :teacher)) fails e and e.kind is :forbidden
-    ann.send(Server.people.set_disabled(bo_id, true))
+    _ = ann.send(Server.people.set_disabled(bo_id, true))
     expect bo.send(Server.account.me()) fails e and e.kind is :signed_out
 
     since = checkpoint()
@@ -69,7 +69,7 @@ test "a teacher invites and disables students, but can't promote one" with scena
 test "a head teacher can disable another, even the first, but not themselves" with scenarios {
   play(() => {
     ((ann, ann_id), first) = (invited("ann", :head), signed_in("head"))
-    ann.send(Server.people.set_disabled(id_of(ann, "head"), true))
+    _ = ann.send(Server.people.set_disabled(id_of(ann, "head"), true))
     expect first.send(Server.people.list()) fails e and e.kind is :signed_out
     expect ann.send(Server.people.set_disabled(ann_id, true)) fails e and e.kind is :forbidden
   })

@@ -47,7 +47,7 @@ fn Model.manage(edit self, by: Who, who: Who, act: Act) {
     return
   }
 
-  id = id_of(client, who.name)
+  (id, size_before) = (id_of(client, who.name), @accounts.size)
   match act {
     :give(role) => {
       if @accounts[who].sender is not none and @accounts[who].role != role {
@@ -56,16 +56,16 @@ fn Model.manage(edit self, by: Who, who: Who, act: Act) {
 
       @accounts[who].role = role
       @accounts.retain((_, it) => it.sender != who or could_send(role, it.role))
-      client.send(Server.people.set_role(id, role))
+      expect client.send(Server.people.set_role(id, role)) == size_before - @accounts.size
     }
     :disable => {
       @accounts[who] = Account { ..@accounts[who], is_disabled: true, link: none }
       @accounts.retain((_, it) => it.sender != who)
-      client.send(Server.people.set_disabled(id, true))
+      expect client.send(Server.people.set_disabled(id, true)) == size_before - @accounts.size
     }
     :enable => {
       @accounts[who].is_disabled = false
-      client.send(Server.people.set_disabled(id, false))
+      expect client.send(Server.people.set_disabled(id, false)) == 0
     }
     else => {
       _ = @accounts.swap_remove(who)

@@ -9,13 +9,42 @@ pub State is saved_state.Stored {
   // This runs after every change, whichever mutation, job or sign-up made it. If a rule is broken,
   // nothing is saved.
   fn rules(before: State, after: State, edit tx: saved_state.Tx) {
-    State { names, figures, drafts, releases, stars } = after
+    State { names, figures, drafts, releases, stars, invitations } = after
 
     only_own_name = names.all_changes(before.names, (member_id, _, _) => member_id == tx.user_id)
     tx.guard_rule(
       "only a teacher can set someone else's name",
       only_own_name or tx.role >= Role.teacher.rank(),
     )
+
+    // Inviting someone gives them a role too.
+    are_recorded = tx.members.new_roles().all(given => {
+      not is_invited(tx, given.id)
+        or invitations.get(given.id) == SavedInvitation { sender_id: tx.user_id, rank: given.role }
+    })
+
+    tx.guard_rule("an invitation belongs to whoever gives it its role", are_recorded)
+
+    senders_stay = invitations.all_changes(before.invitations, (id, _, invitation) => {
+      if is_invited(tx, id) {
+        tx.members.new_roles().any(it => it.id == id)
+      } else {
+        invitation is none
+      }
+    })
+
+    tx.guard_rule("an invitation otherwise keeps its sender while it's waiting", senders_stay)
+
+    // Someone who is accepting an invitation is the user of that change.
+    is_welcome = if before.invitations.get(tx.user_id) is some(invitation) {
+      tx.members.get(invitation.sender_id) is some(sender)
+        and not sender.disabled
+        and invitation.could_come_from(sender.role)
+    } else {
+      true
+    }
+
+    tx.guard_rule("an invitation only works while its sender could send it", is_welcome)
 
     is_head = tx.role >= Role.head.rank()
     kept_syllabus = tx.keeps_rule(
@@ -117,6 +146,14 @@ pub State is saved_state.Stored {
     // Those rules are enough to keep every release sound, whatever else changes.
     proved require if before.is_valid() and checks.have_passed() { after.is_valid() }
   }
+}
+
+fn is_invited(tx: saved_state.Tx, id: Str) -> Bool { tx.members.get(id)?.invited == true }
+
+// This is written apart from access.stet on purpose, so that each is a check on the other.
+pub fn SavedInvitation.could_come_from(self, sender_rank: Int) -> Bool {
+  sender_rank >= Role.head.rank()
+    or (sender_rank >= Role.teacher.rank() and @rank == Role.student.rank())
 }
 
 // `teacher_id` is none for a row that doesn't exist yet, or no longer does.

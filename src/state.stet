@@ -38,6 +38,10 @@ pub data SavedDraft { plan: Plan, edited_at: Moment }
 // What the students see of a routine.
 pub data Release { plan: Plan, released_at: Moment }
 
+// An invitation that hasn't been accepted. Its sender is whoever last sent it or changed its role,
+// and `rank` is that role's.
+pub data SavedInvitation { sender_id: Text, rank: Int }
+
 pub type State {
   // By user id. Show these to others, and not email addresses.
   pub names: store.Table<Text, UserName> = store.Table(),
@@ -48,6 +52,8 @@ pub type State {
   // When a routine was put on a practice list, by its id and the user's.
   pub stars: store.Table<(Text, Text), Moment> = store.Table(),
   pub figures: store.Table<Text, SavedFigure, store.InMemory, FigureIndexes> = store.Table(),
+  // By the invited user's id. One that was sent before senders were recorded has no row.
+  pub invitations: store.Table<Text, SavedInvitation> = store.Table(),
 }
 
 pub State is store.Tables

@@ -50,6 +50,10 @@ fn is_allowed(user_id: Str, role: Int = 0, make_edit: fn(edit State)) -> Bool {
   before = sample_state()
   var after = copy before, tx = saved_state.fake_tx(user_id, Moment.epoch(), role)
   make_edit(edit after)
+  passes(before, after, edit tx)
+}
+
+fn passes(before: State, after: State, edit tx: saved_state.Tx) -> Bool {
   saved_state.run_rules(before, after, edit tx)
   tx.broken_rule is none  // It's an Error, whose text() is the rule's message, or else its name.
 }
@@ -160,4 +164,58 @@ test "a release has up to 100 entries, each with its own id" {
     teacher,
     current => current.publish("waltz", repeated, Moment.epoch()),
   )
+}
+
+// ## Invitations
+
+// Adds an account that has no password yet, and returns its id.
+fn invite(edit tx: saved_state.Tx, name: Str) -> Text {
+  members.add_account(edit tx, "{name}@example.com", members.no_password(), database).id
+}
+
+fn with_invitation(id: Str, sender_id: Str, rank: Int = 0) -> State {
+  var current = State {}
+  current.invitations.put(id, SavedInvitation { sender_id, rank })
+  current
+}
+
+test "an invitation belongs to whoever gives it its role" {
+  var tx = saved_state.fake_tx("hana", Moment.epoch(), head)
+  id = invite(edit tx, "ann")
+  members.set_role(edit tx, id, teacher, members.allowed_by_app(), database)
+  (after, is_right) = each(
+    (with_invitation(id, "hana", rank: teacher), true),
+    (with_invitation(id, "tess", rank: teacher), false),
+    (with_invitation(id, "hana"), false),
+    (State {}, false),
+  )
+  expect passes(State {}, after, edit tx) == is_right
+}
+
+test "an invitation otherwise keeps its sender while it's waiting" {
+  var tx = saved_state.fake_tx("hana", Moment.epoch(), head)
+  id = invite(edit tx, "ann")
+  (is_cancelled, has_row) = (each(true, false), each(true, false))
+  if is_cancelled {
+    members.withdraw_invitation(edit tx, id, members.allowed_by_app(), database)
+  }
+
+  after = if has_row { with_invitation(id, "hana") } else { State {} }
+  expect passes(with_invitation(id, "tess"), after, edit tx) == (is_cancelled and not has_row)
+}
+
+test "an invitation only works while its sender could send it" {
+  (sender_rank, rank, is_disabled) =
+    (each(0, teacher, head), each(0, teacher, head), each(true, false))
+  var tx = saved_state.fake_tx("ann", Moment.epoch())
+  id = invite(edit tx, "bo")
+  members.set_role(edit tx, id, sender_rank, members.allowed_by_app(), database)
+  if is_disabled {
+    members.disable(edit tx, id, members.allowed_by_app(), database)
+  }
+
+  // Ann accepts Bo's invitation. With no store Bo can't have a password, and so needs a row too.
+  after = with_invitation(id, "ann", rank: sender_rank)
+  expect passes(with_invitation("ann", id, rank: rank), after, edit tx)
+    == (not is_disabled and (sender_rank == head or sender_rank > rank))
 }

@@ -71,11 +71,11 @@ view PersonMenu(person: Person, gives_roles: Bool) {
   >
     view label() { <Icon name={icons.ellipsis}/> }
     for role in Role.all.filter(it => gives_roles and it != person.role) key role {
-      <menus.MenuItem on.click={await Server.people.set_role(person.id, role)}>
+      <menus.MenuItem on.click={report_cancelled(await Server.people.set_role(person.id, role))}>
         "Make a {role.title.lower_ascii()}"
       </menus.MenuItem>
     }
-    <menus.MenuItem on.click={await Server.people.set_disabled(person.id, not person.is_disabled)}>
+    <menus.MenuItem on.click={report_cancelled(await Server.people.set_disabled(person.id, not person.is_disabled))}>
       if person.is_disabled { "Enable" } else { "Disable" }
     </menus.MenuItem>
     if person.is_invited {
@@ -84,4 +84,8 @@ view PersonMenu(person: Person, gives_roles: Bool) {
       </menus.MenuItem>
     }
   </menus.Menu>
+}
+
+fn report_cancelled(count: Int) {
+  if count > 0 { toasts.show("{count.with_noun("invitation was", "invitations were")} cancelled.") }
 }
