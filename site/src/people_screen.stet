@@ -75,7 +75,11 @@ view PersonMenu(person: Person, gives_roles: Bool) {
         "Make a {role.title.lower_ascii()}"
       </menus.MenuItem>
     }
-    <menus.MenuItem on.click={report_cancelled(await Server.people.set_disabled(person.id, not person.is_disabled))}>
+    <menus.MenuItem
+      on.click={report_cancelled(
+        await Server.people.set_disabled(person.id, not person.is_disabled)
+      )}
+    >
       if person.is_disabled { "Enable" } else { "Disable" }
     </menus.MenuItem>
     if person.is_invited {
@@ -87,5 +91,7 @@ view PersonMenu(person: Person, gives_roles: Bool) {
 }
 
 fn report_cancelled(count: Int) {
-  if count > 0 { toasts.show("{count.with_noun("invitation was", "invitations were")} cancelled.") }
+  if count > 0 {
+    toasts.show("{count.with_noun("invitation was", "invitations were")} cancelled.")
+  }
 }
