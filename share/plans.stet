@@ -81,6 +81,10 @@ pub fn Plan.changed(self, change: Change) -> Plan {
       == @entries.filter(it => not change.names(it.id))
   }
 
+  // Nor does it lose the cue of one that it names, unless that's taken out with nothing in its
+  // place.
+  claim if succeeds and not change.is_removal() { keeps_cues(@entries, result.entries) }
+
   var plan = copy self
   match change {
     :insert(added, before) => plan.insert(plan.position_of(before), added)
@@ -164,6 +168,17 @@ pub spec fn have_own_ids(entries: [Entry]) -> Bool {
   every j in 0..entries.size {
     every i in 0..j { entries[i].id != entries[j].id }
   }
+}
+
+// Whether `now` has each cue at least as often as `was` did.
+pub spec fn keeps_cues(was: [Entry], now: [Entry]) -> Bool {
+  every cue: Text {
+    cue == "" or now.count(it => it.cue == cue) >= was.count(it => it.cue == cue)
+  }
+}
+
+spec fn Change.is_removal(self) -> Bool {
+  self is :remove(_) or (self is :replace(_, added) and added.is_empty())
 }
 
 // Whether the change adds, moves or removes the entry with this id.

@@ -166,6 +166,19 @@ export mutation apply(
       and mending.does_no_harm(old db, was, saved)
   }
 
+  // The teacher loses no cue, and the students see none that wasn't released.
+  claim if succeeds {
+    db.releases.row(shown.id) is some(saved)
+      and plans.keeps_cues(shown.plan.entries, saved.plan.entries)
+      and plans.keeps_cues(saved.plan.entries, shown.plan.entries)
+  }
+
+  claim if succeeds {
+    access.drafted(old db, user, shown.id) is some(was)
+      and access.drafted(db, user, shown.id) is some(saved)
+      and plans.keeps_cues(was.entries, saved.entries)
+  }
+
   claim if succeeds {
     identical(db.figures, old db.figures)
       and db.releases.differs_only_at(old db.releases, shown.id)
