@@ -26,6 +26,8 @@ The syllabus:
 - A figure's level, beats, feet and holds don't change while a released routine uses it.
 - When a figure is withdrawn, every routine that uses it is flagged.
 - A suggested repair is one or two figures that are still taught. It joins up on both sides, and keeps the same beats and level. A pair's level is its harder figure's.
+- A repair never loses a cue.
+- A repair never shows students a cue that hasn't been released.
 
 ## Other rules
 - A request to join is refused, and mails no code. The sign-in screen says to ask a teacher for an invitation.
@@ -44,6 +46,8 @@ The syllabus:
 - Undo puts a removed figure back with its cue, after the nearest figure that came before it and is still there. It's refused if the routine has filled up meanwhile.
 - Any teacher can copy a released routine into a draft of their own.
 - All of a released routine's withdrawn figures are repaired in one go. That releases none of the draft's other edits. The draft gets the same repair if it fits there too.
+- A repair moves the withdrawn figure's cue to the first new figure, and the second of a pair has none. Where the draft gets the repair too, its own cue moves in the same way.
+- In the builder, "Replace it with" always moves the cue.
 - Withdrawn figures that stand side by side are each replaced separately, so each replacement has to join up with its withdrawn neighbor.
 - No link or repair is offered if it would take the routine past 100 figures, counting the repairs that are already picked.
 - The warning before a withdrawal names only the routines that use the figure, and not those that need it for a repair.

@@ -51,6 +51,12 @@ pub fn new_entries(figure_ids: [Text], beside: [Entry] = []) -> List<Entry> {
   added
 }
 
+// Gives the first of the entries this cue.
+pub fn with_cue(entries: [Entry], cue: Cue) -> List<Entry> {
+  first = entries.first() else return []
+  [Entry { ..first, cue }] + entries[1..]
+}
+
 pub fn check_size(size: Int) {
   if size > max_entries {
     fail calls.invalid("A routine can have up to {max_entries} figures.")
@@ -59,7 +65,8 @@ pub fn check_size(size: Int) {
 
 // A change names entries by id, so it means the same after someone else's change. A `before` of
 // none is the end of the routine. `earlier` has the ids that came before a removed entry. It goes
-// back after the last of those that's left, or else at the start.
+// back after the last of those that's left, or else at the start. A replaced entry's cue goes to
+// the first that's added, so that's the cue as it's saved, and not as some screen showed it.
 pub type Change =
   | insert(added: List<Entry>, before: Int?)
   | replace(id: Int, added: List<Entry>)
@@ -90,8 +97,9 @@ pub fn Plan.changed(self, change: Change) -> Plan {
     :insert(added, before) => plan.insert(plan.position_of(before), added)
     :replace(id, added) => {
       position = plan.position_of(id)
-      _ = plan.entries.remove(position)
-      plan.insert(position, added)
+      replaced = plan.entries.remove(position)
+      plan.insert(position, with_cue(added, replaced.cue))
+      proof replacing_keeps_cues(@entries, position, added, plan.entries)
     }
     :move(id, before) => {
       entry = plan.entries.remove(plan.position_of(id))
@@ -195,8 +203,8 @@ pub spec fn Change.names(self, entry_id: Int) -> Bool {
 pub spec fn is_outcome(change: Change, was: [Entry], now: [Entry]) -> Bool {
   match change {
     :insert(added, before) => is_inserted(added, before, was, now)
-    :replace(id, added) =>
-      was.find_where(it => it.id == id) is some(at) and now == was[..at] + added + was[at + 1..]
+    :replace(id, added) => was.find_where(it => it.id == id) is some(at)
+      and now == was[..at] + with_cue(added, was[at].cue) + was[at + 1..]
     :move(id, before) => was.find_where(it => it.id == id) is some(at)
       and is_inserted([was[at]], before, was[..at] + was[at + 1..], now)
     :remove(id) => now == was.filter(it => it.id != id)
@@ -239,4 +247,12 @@ spec fn can_be_made(change: Change, was: [Entry]) -> Bool {
     :remove(_) => true
     :restore(entry, _) => was.size < 100 and not has_id(was, entry.id)
   }
+}
+
+proof fn replacing_keeps_cues(was: [Entry], at: Int, added: [Entry], now: [Entry]) {
+  require 0 <= at < was.size and now == was[..at] + with_cue(added, was[at].cue) + was[at + 1..]
+
+  claim added.is_empty() or keeps_cues(was, now)
+
+  prove was == was[..at] + [was[at]] + was[at + 1..]
 }

@@ -1,7 +1,7 @@
 // What becomes of a withdrawn figure's cue when it's replaced.
 import calls { Edit, Seen }
 import test_tabs { BrowserTab, css }
-import server/scenarios
+import server/scenarios { wait }
 import ../share/plans { Cue, Plan }
 import ./account { joined, signed_in }
 import ./drafts
@@ -14,6 +14,7 @@ import ./syllabus
 with scenarios, test_tabs
 
 const corner = "Start in the corner"
+const music = "Wait for the music"
 const pair = "Left Closed Change, then Reverse Corté"
 
 // Releases the sample's First Steps Waltz with a cue on its Reverse Turn, and withdraws that. The
@@ -72,5 +73,17 @@ test "replacing a figure in the builder moves its cue, and changes nothing for s
     expect cues(school, id) == (["3. Reverse Turn: {corner}"], ["3. Left Closed Change: {corner}"])
     tab = school.sam.open_tab("/routines/{id}")
     expect tab.texts(css("li:nth-child(3) :is(.withdrawn, .cue)")) == ["Reverse Turn", corner]
+  })
+}
+
+test "the builder moves a cue that was saved after its screen was drawn" {
+  play(() => {
+    (school, id) = damaged_sample()
+    tab = school.tess.open_tab("/builder/{id}")
+    tab.set_network(:late_request(2s))
+    tab.click("Replace it with {pair}")
+    write_cue(school, id, 2, music)
+    wait(5s)
+    expect cues(school, id).1 == ["3. Left Closed Change: {music}"]
   })
 }

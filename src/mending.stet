@@ -19,6 +19,11 @@ pub fn mend_release(db: State, plan: Plan, choices: [Choice]) -> Mended {
   claim succeeds == are_enough(db, plan, choices)
   claim if succeeds { is_mended(db, plan, choices, result.plan) }
   claim if succeeds { does_no_harm(db, plan, result.plan) }
+  claim if succeeds {
+    plans.keeps_cues(plan.entries, result.plan.entries)
+      and plans.keeps_cues(result.plan.entries, plan.entries)
+  }
+
   claim if succeeds and db.can_be_danced(plan) { releases.is_releasable(db, result.plan) }
 
   danced = db.figures_in(plan)
@@ -29,6 +34,8 @@ pub fn mend_release(db: State, plan: Plan, choices: [Choice]) -> Mended {
       == plan.entries[..position].count(it => db.is_withdrawn(it.figure_id))
     invariant entries.map(line_of)
       == plan.entries[..position].flat_map(it => lines_for(db, it, choices))
+    invariant plans.keeps_cues(plan.entries[..position], entries)
+    invariant plans.keeps_cues(entries, plan.entries[..position])
     invariant beats_in(db, entries) == beats_in(db, plan.entries[..position])
     invariant every i in 0..position {
       db.is_withdrawn(plan.entries[i].figure_id) or entries.has(plan.entries[i])
@@ -55,7 +62,7 @@ pub fn mend_release(db: State, plan: Plan, choices: [Choice]) -> Mended {
 
     added = plans.new_entries(choice.figure_ids, beside: taken)
     taken.extend(added)
-    entries.extend(added)
+    entries.extend(plans.with_cue(added, entry.cue))
     replacements.push(Replacement { entry_id: entry.id, added })
   }
 
@@ -69,10 +76,12 @@ fn misfit(advice: Str) -> calls.CallError { calls.invalid("That repair doesn't f
 // The draft gets each repair too, unless the teacher's edits have made it wrong or left no room.
 pub fn mend_draft(db: State, plan: Plan, replacements: [Replacement]) -> Plan {
   claim does_no_harm(db, plan, result)
+  claim plans.keeps_cues(plan.entries, result.entries)
 
   var mended = copy plan
   for replacement in replacements {
     invariant does_no_harm(db, plan, mended)
+    invariant plans.keeps_cues(plan.entries, mended.entries)
 
     mended = try_replacing(db, mended, replacement) else continue
   }
@@ -87,7 +96,7 @@ fn try_replacing(db: State, plan: Plan, replacement: Replacement) -> Plan? {
   position = try plan.entries.find_where(it => it.id == entry_id)
   if not is_suggested(db, plan, position, added.map(it => it.figure_id)) { return none }
 
-  proof repair_keeps_beats(db, plan, position, added)
+  proof repair_keeps_beats(db, plan, position, plans.with_cue(added, plan.entries[position].cue))
   plan.changed(:replace(entry_id, added)) catch _ { return none }
 }
 
@@ -155,8 +164,8 @@ pub spec fn chosen_for(entry: Entry, choices: [Choice]) -> [Text] {
   choices.first_where(it => it.entry_id == entry.id)?.figure_ids else []
 }
 
-// Whether each withdrawn figure has given way to those chosen for it, with every other figure and
-// its cue still in order.
+// Whether each withdrawn figure has given way to those chosen for it, the first of which has its
+// cue, with every other figure and its cue still in order.
 pub spec fn is_mended(db: State, was: Plan, choices: [Choice], now: Plan) -> Bool {
   now.entries.map(line_of) == was.entries.flat_map(it => lines_for(db, it, choices))
 }
@@ -165,7 +174,9 @@ spec fn line_of(entry: Entry) -> (Text, Text) { (entry.figure_id, entry.cue) }
 
 spec fn lines_for(db: State, entry: Entry, choices: [Choice]) -> List<(Text, Text)> {
   if not db.is_withdrawn(entry.figure_id) { return [line_of(entry)] }
-  chosen_for(entry, choices).map(figure_id => (figure_id, ""))
+  chosen = chosen_for(entry, choices)
+  first = chosen.first() else return []
+  [(first, entry.cue)] + chosen[1..].map(figure_id => (figure_id, ""))
 }
 
 // Whatever was chosen, the routine still fits its music and its class, and has lost nothing that's

@@ -110,7 +110,7 @@ test "withdrawn figures side by side have to be repaired together" {
   })
 }
 
-test "two repairs keep the routine's beats, its level and its other figures' cues" {
+test "two repairs keep the routine's beats, its level and its cues" {
   play(() => {
     school = open_school()
     id = school.draft("Medal", ["Whisk", "Weave", "Natural Turn", "Right Change"], level: :gold)
@@ -132,7 +132,7 @@ test "two repairs keep the routine's beats, its level and its other figures' cue
 
     expect school.released(id) == ["Whisk", "Hover", "Right Change", "Left Change", "Right Change"]
     plan = school.sam.send(Server.routines.open(id)).plan
-    expect plan.entries.map(it => it.cue) == ["Cue 0", "", "", "", "Cue 3"]
+    expect plan.entries.map(it => it.cue) == ["Cue 0", "Cue 1", "Cue 2", "", "Cue 3"]
     expect school.sam.send(Server.routines.list()).map(it => (it.beats, it.level))
       == [(18, Level.gold)]
     expect school.seen(id).value.plan == plan
