@@ -26,7 +26,7 @@ The syllabus:
 - A figure's level, beats, feet and holds don't change while a released routine uses it.
 - When a figure is withdrawn, every routine that uses it is flagged.
 - A suggested repair is one or two figures that are still taught. It joins up on both sides, and keeps the same beats and level. A pair's level is its harder figure's.
-- A repair never loses a cue.
+- A repair never loses a cue unless the teacher chose to drop that very cue.
 - A repair never shows students a cue that hasn't been released.
 
 ## Other rules
@@ -46,7 +46,9 @@ The syllabus:
 - Undo puts a removed figure back with its cue, after the nearest figure that came before it and is still there. It's refused if the routine has filled up meanwhile.
 - Any teacher can copy a released routine into a draft of their own.
 - All of a released routine's withdrawn figures are repaired in one go. That releases none of the draft's other edits. The draft gets the same repair if it fits there too.
-- A repair moves the withdrawn figure's cue to the first new figure, and the second of a pair has none. Where the draft gets the repair too, its own cue moves in the same way.
+- Where a withdrawn figure has a released cue, Repairs shows it with a box, "Keep this cue". Each place has its own, which is ticked at first, and again if a different cue is released there.
+- A kept cue moves to the first new figure, and the second of a pair has none. An unticked cue is dropped.
+- Where the draft gets the repair too, its own cue moves in the same way. That's dropped only if the box was unticked and it's the same as the released cue. A draft whose cue was cleared still has none.
 - In the builder, "Replace it with" always moves the cue.
 - Withdrawn figures that stand side by side are each replaced separately, so each replacement has to join up with its withdrawn neighbor.
 - No link or repair is offered if it would take the routine past 100 figures, counting the repairs that are already picked.

@@ -1,14 +1,14 @@
 // What becomes of a withdrawn figure's cue when it's replaced.
 import calls { Edit, Seen }
 import test_tabs { BrowserTab, css }
-import server/scenarios { wait }
+import server/scenarios { becomes_true, wait }
 import ../share/plans { Cue, Plan }
 import ./account { joined, signed_in }
 import ./drafts
 import ./main { play }
 import ./routines
 import ./sample
-import ./school { School }
+import ./school { School, open_school }
 import ./syllabus
 
 with scenarios, test_tabs
@@ -57,12 +57,88 @@ fn repair_first_steps(tab: BrowserTab) {
   tab.click(css("[aria-label='First Steps Waltz'] button", text: "Repair and release"))
 }
 
-test "a repair moves the cue to the first new figure, in the release and the draft" {
+test "a repair moves the cue to the first new figure, unless its box is unticked" {
   play(() => {
     (school, id) = damaged_sample()
-    repair_first_steps(school.tess.open_tab("/repairs"))
-    kept: List<Text> = ["3. Left Closed Change: {corner}"]
+    tab = school.tess.open_tab("/repairs")
+    expect tab.texts(css("form h2")) == ["First Steps Waltz", "Silver Medal Waltz"]
+    expect tab.texts(css("[aria-label='First Steps Waltz'] .cue")) == [corner]
+    expect tab.count("Keep this cue") == 1 and tab.is_checked("Keep this cue")
+    clicks = each(0, 1, 2)
+    for _ in 0..clicks { tab.click("Keep this cue") }
+    repair_first_steps(tab)
+
+    kept: List<Text> = if clicks == 1 { [] } else { ["3. Left Closed Change: {corner}"] }
     expect cues(school, id) == (kept, kept)
+    expect school.released(id)[2..4] == ["Left Closed Change", "Reverse Corté"]
+    for screen in ["routines", "builder"] {
+      tab.visit("/{screen}/{id}")
+      expect tab.is_visible("Waltz · 7 figures · 24 beats · 8 bars")
+    }
+
+    expect tab.texts(css("hgroup .status")) == ["Released"]
+  })
+}
+
+test "a draft's own cue moves whatever the box says, and students don't see it" {
+  play(() => {
+    ((school, id), own, is_ticked) =
+      (damaged_sample(), each(Cue(music), Cue("")), each(true, false))
+    write_cue(school, id, 2, own)
+    tab = school.tess.open_tab("/repairs")
+    expect tab.texts(css(".cue")) == [corner]
+    if not is_ticked { tab.click("Keep this cue") }
+    repair_first_steps(tab)
+
+    (released, drafted) = cues(school, id)
+    expect released.join("") == if is_ticked { "3. Left Closed Change: {corner}" } else { "" }
+    expect drafted.join("") == if own == "" { "" } else { "3. Left Closed Change: {music}" }
+  })
+}
+
+test "each place has its own box, even if the cues are the same" {
+  play(() => {
+    school = open_school()
+    id = school.draft("Turns", ["Natural Turn", "Natural Turn", "Natural Turn"])
+    for position in 0..2 { write_cue(school, id, position, "Smile") }
+    school.release(id)
+    write_cue(school, id, 2, "Smile")
+    school.withdraw("Natural Turn")
+
+    tab = school.tess.open_tab("/repairs")
+    expect tab.count("Keep this cue") == 2
+    changes = "Right Change, then Left Change"
+    for place in 1..=3 {
+      tab.click(css("[aria-label='Replace {place}. Natural Turn'] .passage-name", text: changes))
+    }
+
+    tab.click(css("[aria-label='Replace 1. Natural Turn'] [type=checkbox]"))
+    tab.click("Repair and release")
+    expect cues(school, id)
+      == (["3. Right Change: Smile"], ["3. Right Change: Smile", "5. Right Change: Smile"])
+  })
+}
+
+test "unticking one cue doesn't drop another that's released in its place" {
+  play(() => {
+    (school, id) = damaged_sample()
+    tab = school.tess.open_tab("/repairs")
+    tab.click("Keep this cue")
+    tab.set_network(:offline)
+    school.head.send(Server.syllabus.reinstate(Seen.of(school.figure("Reverse Turn"))))
+    write_cue(school, id, 2, music)
+    school.release(id)
+    school.withdraw("Reverse Turn")
+    tab.set_network(:ok)
+    is_reloaded = each(false, true)
+    if is_reloaded { tab.reload() }
+
+    expect becomes_true(1m, () => tab.is_visible(music)) and tab.is_checked("Keep this cue")
+    repair_first_steps(tab)
+
+    // A screen that has changed under the teacher stops their first press.
+    if not is_reloaded { repair_first_steps(tab) }
+    expect cues(school, id).0 == ["3. Left Closed Change: {music}"]
   })
 }
 

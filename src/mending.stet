@@ -12,7 +12,9 @@ import ./repairs { Choice }
 import ./state { State }
 
 pub data Replacement { entry_id: Int, added: List<Entry> }
-pub data Mended { plan: Plan, replacements: List<Replacement> }
+
+// `dropped` has the released entries whose cues the teacher didn't keep.
+pub data Mended { plan: Plan, replacements: List<Replacement>, dropped: List<Entry> }
 
 // Each choice is judged against the routine as it was, since that's what it was offered for.
 pub fn mend_release(db: State, plan: Plan, choices: [Choice]) -> Mended {
@@ -20,13 +22,16 @@ pub fn mend_release(db: State, plan: Plan, choices: [Choice]) -> Mended {
   claim if succeeds { is_mended(db, plan, choices, result.plan) }
   claim if succeeds { does_no_harm(db, plan, result.plan) }
   claim if succeeds {
-    plans.keeps_cues(plan.entries, result.plan.entries)
+    result.dropped == plan.entries.filter(it => drops_cue(it, choices))
+      and plans.keeps_cues(without(plan.entries, result.dropped), result.plan.entries)
       and plans.keeps_cues(result.plan.entries, plan.entries)
+      and have_new_ids(result.replacements, result.dropped)
   }
 
   claim if succeeds and db.can_be_danced(plan) { releases.is_releasable(db, result.plan) }
 
   danced = db.figures_in(plan)
+  dropped = plan.entries.filter(it => drops_cue(it, choices))
   var entries = List<Entry>(), replacements = List<Replacement>(), taken = copy plan.entries
   for position, entry in plan.entries {
     invariant every i in 0..position { is_settled(db, plan, i, choices) }
@@ -34,7 +39,8 @@ pub fn mend_release(db: State, plan: Plan, choices: [Choice]) -> Mended {
       == plan.entries[..position].count(it => db.is_withdrawn(it.figure_id))
     invariant entries.map(line_of)
       == plan.entries[..position].flat_map(it => lines_for(db, it, choices))
-    invariant plans.keeps_cues(plan.entries[..position], entries)
+    invariant have_new_ids(replacements, plan.entries)
+    invariant plans.keeps_cues(without(plan.entries[..position], dropped), entries)
     invariant plans.keeps_cues(entries, plan.entries[..position])
     invariant beats_in(db, entries) == beats_in(db, plan.entries[..position])
     invariant every i in 0..position {
@@ -62,42 +68,58 @@ pub fn mend_release(db: State, plan: Plan, choices: [Choice]) -> Mended {
 
     added = plans.new_entries(choice.figure_ids, beside: taken)
     taken.extend(added)
-    entries.extend(plans.with_cue(added, entry.cue))
+    entries.extend(plans.with_cue(added, if choice.keeps_cue { entry.cue } else { "" }))
     replacements.push(Replacement { entry_id: entry.id, added })
   }
 
   if replacements.size != choices.size { fail misfit("Choose just one for each withdrawn figure.") }
   plans.check_size(entries.size)
-  Mended { plan: Plan { ..plan, entries }, replacements }
+  Mended { plan: Plan { ..plan, entries }, replacements, dropped }
+}
+
+fn drops_cue(entry: Entry, choices: [Choice]) -> Bool {
+  choices.any(it => it.entry_id == entry.id and not it.keeps_cue)
 }
 
 fn misfit(advice: Str) -> calls.CallError { calls.invalid("That repair doesn't fit. {advice}") }
 
 // The draft gets each repair too, unless the teacher's edits have made it wrong or left no room.
-pub fn mend_draft(db: State, plan: Plan, replacements: [Replacement]) -> Plan {
+// Its own cue moves to the new figures, unless the entry is still just like one of the `dropped`.
+pub fn mend_draft(db: State, plan: Plan, replacements: [Replacement], dropped: [Entry]) -> Plan {
   claim does_no_harm(db, plan, result)
-  claim plans.keeps_cues(plan.entries, result.entries)
+  claim if have_new_ids(replacements, dropped) {
+    plans.keeps_cues(without(plan.entries, dropped), result.entries)
+  }
 
   var mended = copy plan
   for replacement in replacements {
     invariant does_no_harm(db, plan, mended)
-    invariant plans.keeps_cues(plan.entries, mended.entries)
+    invariant if have_new_ids(replacements, dropped) { keeps_other_cues(plan, mended, dropped) }
 
-    mended = try_replacing(db, mended, replacement) else continue
+    mended = try_replacing(db, mended, replacement, dropped) else continue
   }
 
   mended
 }
 
-fn try_replacing(db: State, plan: Plan, replacement: Replacement) -> Plan? {
+fn try_replacing(db: State, plan: Plan, replacement: Replacement, dropped: [Entry]) -> Plan? {
   claim if result is some(mended) { does_no_harm(db, plan, mended) }
+  claim if result is some(mended) and have_new_ids([replacement], dropped) {
+    keeps_other_cues(plan, mended, dropped)
+  }
 
   Replacement { entry_id, added } = replacement
   position = try plan.entries.find_where(it => it.id == entry_id)
   if not is_suggested(db, plan, position, added.map(it => it.figure_id)) { return none }
 
-  proof repair_keeps_beats(db, plan, position, plans.with_cue(added, plan.entries[position].cue))
-  plan.changed(:replace(entry_id, added)) catch _ { return none }
+  var mended = plan.changed(:replace(entry_id, added)) catch _ { return none }
+  if dropped.has(plan.entries[position]) { mended.entries[position].cue = "" }
+
+  spec cued = plans.with_cue(added, mended.entries[position].cue)
+  prove mended.entries == plan.entries[..position] + cued + plan.entries[position + 1..]
+  proof repair_keeps_beats(db, plan, position, cued)
+  proof repair_keeps_other_cues(plan, position, cued, mended, dropped)
+  mended
 }
 
 fn is_suggested(db: State, plan: Plan, position: Size, figure_ids: [Text]) -> Bool {
@@ -165,7 +187,7 @@ pub spec fn chosen_for(entry: Entry, choices: [Choice]) -> [Text] {
 }
 
 // Whether each withdrawn figure has given way to those chosen for it, the first of which has its
-// cue, with every other figure and its cue still in order.
+// cue if that's kept, with every other figure and its cue still in order.
 pub spec fn is_mended(db: State, was: Plan, choices: [Choice], now: Plan) -> Bool {
   now.entries.map(line_of) == was.entries.flat_map(it => lines_for(db, it, choices))
 }
@@ -176,7 +198,8 @@ spec fn lines_for(db: State, entry: Entry, choices: [Choice]) -> List<(Text, Tex
   if not db.is_withdrawn(entry.figure_id) { return [line_of(entry)] }
   chosen = chosen_for(entry, choices)
   first = chosen.first() else return []
-  [(first, entry.cue)] + chosen[1..].map(figure_id => (figure_id, ""))
+  is_kept = choices.first_where(it => it.entry_id == entry.id)?.keeps_cue == true
+  [(first, if is_kept { entry.cue } else { "" })] + chosen[1..].map(figure_id => (figure_id, ""))
 }
 
 // Whatever was chosen, the routine still fits its music and its class, and has lost nothing that's
@@ -187,6 +210,20 @@ pub spec fn does_no_harm(db: State, was: Plan, now: Plan) -> Bool {
     and beats_in(db, now.entries) == beats_in(db, was.entries)
     and every entry in was.entries { db.is_withdrawn(entry.figure_id) or now.entries.has(entry) }
     and if plans.have_own_ids(was.entries) { plans.have_own_ids(now.entries) }
+}
+
+spec fn keeps_other_cues(was: Plan, now: Plan, dropped: [Entry]) -> Bool {
+  plans.keeps_cues(without(was.entries, dropped), without(now.entries, dropped))
+}
+
+pub spec fn without(entries: [Entry], dropped: [Entry]) -> [Entry] {
+  entries.filter(it => not dropped.has(it))
+}
+
+spec fn have_new_ids(replacements: [Replacement], entries: [Entry]) -> Bool {
+  every replacement in replacements {
+    every entry in replacement.added { not plans.has_id(entries, entry.id) }
+  }
 }
 
 spec fn beats_in(db: State, entries: [Entry]) -> Int {

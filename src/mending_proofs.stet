@@ -57,6 +57,17 @@ proof fn repair_keeps_beats(db: State, plan: Plan, position: Size, added: [Entry
     == beats_in(db, plan.entries)
 }
 
+proof fn repair_keeps_other_cues(was: Plan, at: Size, added: [Entry], now: Plan, dropped: [Entry]) {
+  require at < was.entries.size and added.size > 0
+  require now.entries == was.entries[..at] + added + was.entries[at + 1..]
+  require dropped.has(was.entries[at]) or added[0].cue == was.entries[at].cue
+
+  claim dropped.has(added[0]) or keeps_other_cues(was, now, dropped)
+
+  prove was.entries == was.entries[..at] + [was.entries[at]] + was.entries[at + 1..]
+  prove added == [added[0]] + added[1..]
+}
+
 // Whether `entries` could be released, and lead on to the plan's figure at `position`.
 spec fn leads_up_to(db: State, entries: [Entry], plan: Plan, position: Int) -> Bool {
   (entries.size == 0) == (position == 0)

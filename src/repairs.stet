@@ -3,7 +3,7 @@ import calls { Seen }
 import server/backend { Now, User }
 import ../share/figures { Figure }
 import ../share/gaps { Passage }
-import ../share/plans { Plan }
+import ../share/plans { Entry, Plan }
 import ../share/suggestions
 import ./access
 import ./releases
@@ -138,8 +138,9 @@ spec fn fewest_at(danced: [Figure], i: Int, figure_id: Str, others: [Figure]) ->
   if any it: Passage { suggestions.is_repair(it, danced, i, others) } { 2 } else { 0 }
 }
 
-// The figures that a teacher has chosen to put in place of an entry.
-pub data Choice { entry_id: Int, figure_ids: List<Text> }
+// The figures that a teacher has chosen to put in place of an entry, and whether the first of them
+// gets its released cue.
+pub data Choice { entry_id: Int, figure_ids: List<Text>, keeps_cue: Bool = true }
 
 // Repairs what the students see, without releasing any other edits that are in the draft. It takes
 // a choice for every withdrawn figure, since a release can't have one.
@@ -166,17 +167,17 @@ export mutation apply(
       and mending.does_no_harm(old db, was, saved)
   }
 
-  // The teacher loses no cue, and the students see none that wasn't released.
+  // No cue is lost but those that the teacher dropped, and students see none that wasn't released.
   claim if succeeds {
     db.releases.row(shown.id) is some(saved)
-      and plans.keeps_cues(shown.plan.entries, saved.plan.entries)
+      and plans.keeps_cues(wanted(shown.plan.entries, shown.plan, choices), saved.plan.entries)
       and plans.keeps_cues(saved.plan.entries, shown.plan.entries)
   }
 
   claim if succeeds {
     access.drafted(old db, user, shown.id) is some(was)
       and access.drafted(db, user, shown.id) is some(saved)
-      and plans.keeps_cues(was.entries, saved.entries)
+      and plans.keeps_cues(wanted(was.entries, shown.plan, choices), saved.entries)
   }
 
   claim if succeeds {
@@ -198,7 +199,11 @@ export mutation apply(
 
   mended = mending.mend_release(db, release.plan, choices)
   releases.check_releasable(db, mended.plan)
-  drafted = mending.mend_draft(db, draft.plan, mended.replacements)
+  drafted = mending.mend_draft(db, draft.plan, mended.replacements, mended.dropped)
+  prove every plan in [release.plan, draft.plan] {
+    wanted(plan.entries, release.plan, choices) == mending.without(plan.entries, mended.dropped)
+  }
+
   db.publish(id, mended.plan, now)
   db.save_draft(id, draft.teacher_id, drafted, now)
 }
@@ -208,4 +213,12 @@ spec fn may_repair(db: State, user: User, shown: Routine) -> Bool {
   access.drafted(db, user, shown.id) is not none
     and db.releases.row(shown.id) is some(release)
     and routines.describe(db, user, shown.id, release) == shown
+}
+
+// Leaves out each entry that still has its released cue, if the teacher chose to drop that.
+spec fn wanted(entries: [Entry], released: Plan, choices: [Choice]) -> [Entry] {
+  entries.filter(entry => {
+    not (released.entries.has(entry)
+      and choices.any(it => it.entry_id == entry.id and not it.keeps_cue))
+  })
 }

@@ -2,3 +2,4 @@
 .repairs form { max-width: none }
 form h2 { font: 600 1.3rem var(--font-heading); overflow-wrap: anywhere }
 .loss { --gap: .4rem; padding-top: 1rem; border-top: 1px solid var(--border) }
+.released-cue { gap: .2rem 1rem; margin-top: .4rem }

@@ -4,6 +4,7 @@ import icons { Icon }
 import widgets/toasts
 import ../../share/counts
 import ../../share/figures { Figure }
+import ../../share/plans { Entry }
 import ../../share/suggestions { Loss }
 import ../../src/repairs { Choice }
 import ../../src/routines { Routine }
@@ -51,10 +52,14 @@ view RepairForm(routine: Routine, listed: List<Figure>) {
   live losses = suggestions.losses(routine.plan, routine.danced, listed)
   var picked = Map<Int, List<Text>>()
 
+  // These are whole entries, so that a box is ticked again if its cue changes.
+  var unticked = Set<Entry>()
+
   // A pick stops counting if it's no longer on offer.
   live choices = @losses.filter_map(loss => {
     passage = try loss.options.first_where(it => it.ids() == @picked.get(loss.entry_id))
-    some(Choice { entry_id: loss.entry_id, figure_ids: passage.ids() })
+    keeps_cue = not @unticked.has(routine.plan.entries[loss.position])
+    some(Choice { entry_id: loss.entry_id, figure_ids: passage.ids(), keeps_cue })
   })
 
   <form
@@ -71,6 +76,7 @@ view RepairForm(routine: Routine, listed: List<Figure>) {
       <span class="muted end">"{routine.plan.dance.title} · {routine.teacher}"</span>
     </div>
     for loss in @losses {
+      entry = routine.plan.entries[loss.position]
       other_pairs = @choices.count(it => it.entry_id != loss.entry_id and it.figure_ids.size == 2)
       <LossField
         loss={loss}
@@ -78,7 +84,9 @@ view RepairForm(routine: Routine, listed: List<Figure>) {
         danced={routine.danced}
         picked={copy @picked.get(loss.entry_id)}
         on.pick={@picked[loss.entry_id] = value}
-      />
+      >
+        if not entry.cue.is_blank() { <CueField entry={entry} unticked={edit @unticked}/> }
+      </LossField>
     }
     <footer>
       <a class="button ghost" href="/builder/{routine.id}">"Open in the builder"</a>
@@ -92,13 +100,10 @@ view LossField(
   room: Int,
   danced: List<Figure>,
   picked: List<Text>?,
+  children: view(),
   on.pick: List<Text>,
 ) {
-  <div
-    class="stack loss"
-    role="radiogroup"
-    aria-label="Replace {loss.position + 1}. {loss.figure.name}"
-  >
+  <div class="stack loss" role="group" aria-label="Replace {loss.position + 1}. {loss.figure.name}">
     <p class="context">
       if danced.get(loss.position - 1) is some(previous) {
         <span class="muted">"{previous.name} → "</span>
@@ -123,5 +128,20 @@ view LossField(
         </label>
       }
     </Passages>
+    children()
+  </div>
+}
+
+view CueField(entry: Entry, edit unticked: Set<Entry>) {
+  <div class="row released-cue">
+    <label>
+      <input
+        type="checkbox"
+        checked={not @unticked.has(entry)}
+        on.change={_ = if checked { @unticked.swap_remove(entry) } else { @unticked.add(entry) }}
+      />
+      "Keep this cue"
+    </label>
+    <em class="cue">{entry.cue}</em>
   </div>
 }
