@@ -1,5 +1,5 @@
 // What becomes of a withdrawn figure's cue when it's replaced.
-import calls { Edit, Seen }
+import calls { Seen }
 import test_tabs { BrowserTab, css }
 import server/scenarios { becomes_true, wait }
 import ../share/plans { Cue, Plan }
@@ -25,15 +25,10 @@ fn damaged_sample() -> (School, Text) {
   school = School { head, tess: head, sam: joined("sam") }
   listed = head.send(Server.drafts.list())
   waltz = listed.first_where(it => it.summary.title == "First Steps Waltz") else panic("not listed")
-  write_cue(school, waltz.summary.id, 2, corner)
+  school.write_cue(waltz.summary.id, 2, corner)
   school.release(waltz.summary.id)
   school.withdraw("Reverse Turn")
   (school, waltz.summary.id)
-}
-
-fn write_cue(school: School, id: Str, position: Size, cue: Cue) {
-  entry = copy school.seen(id).value.plan.entries[position]
-  _ = school.tess.send(Server.drafts.set_cue(id, entry.id, Edit.of(entry.cue, cue)))
 }
 
 // The cues that the students see, and then those in the draft.
@@ -84,7 +79,7 @@ test "a draft's own cue moves whatever the box says, and students don't see it" 
   play(() => {
     ((school, id), own, is_ticked) =
       (damaged_sample(), each(Cue(music), Cue("")), each(true, false))
-    write_cue(school, id, 2, own)
+    school.write_cue(id, 2, own)
     tab = school.tess.open_tab("/repairs")
     expect tab.texts(css(".cue")) == [corner]
     if not is_ticked { tab.click("Keep this cue") }
@@ -100,9 +95,9 @@ test "each place has its own box, even if the cues are the same" {
   play(() => {
     school = open_school()
     id = school.draft("Turns", ["Natural Turn", "Natural Turn", "Natural Turn"])
-    for position in 0..2 { write_cue(school, id, position, "Smile") }
+    for position in 0..2 { school.write_cue(id, position, "Smile") }
     school.release(id)
-    write_cue(school, id, 2, "Smile")
+    school.write_cue(id, 2, "Smile")
     school.withdraw("Natural Turn")
 
     tab = school.tess.open_tab("/repairs")
@@ -126,7 +121,7 @@ test "unticking one cue doesn't drop another that's released in its place" {
     tab.click("Keep this cue")
     tab.set_network(:offline)
     school.head.send(Server.syllabus.reinstate(Seen.of(school.figure("Reverse Turn"))))
-    write_cue(school, id, 2, music)
+    school.write_cue(id, 2, music)
     school.release(id)
     school.withdraw("Reverse Turn")
     tab.set_network(:ok)
@@ -158,7 +153,7 @@ test "the builder moves a cue that was saved after its screen was drawn" {
     tab = school.tess.open_tab("/builder/{id}")
     tab.set_network(:late_request(2s))
     tab.click("Replace it with {pair}")
-    write_cue(school, id, 2, music)
+    school.write_cue(id, 2, music)
     wait(5s)
     expect cues(school, id).1 == ["3. Left Closed Change: {music}"]
   })

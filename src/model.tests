@@ -1,7 +1,7 @@
 // Takes one routine through generated steps, and compares the server with two plain lists. This
-// covers what no claim does: the status, the count of flags, which repairs reach the draft, and a
-// restart.
-import calls { Seen }
+// covers what no claim does: the status, the count of flags, which repairs reach the draft, where
+// its cues go, and a restart.
+import calls { Edit, Seen }
 import server/scenarios { kill, start }
 import ../share/plans { Entry, Status }
 import ./drafts
@@ -18,7 +18,10 @@ table Move     | title: Str     | starts_on: Char | leaves: Char {
   left_change  | "Left Change"  | 'L'             | 'R'
 }
 
-// Only the turn is ever withdrawn, and its repair is the two changes.
+type Word = smile | rise
+
+// Only the turn is ever withdrawn, and its repair is the two changes. That keeps a cue or drops it
+// by whether the turn's id is even or odd.
 type Step =
   | append(Move)
   | prepend(Move)
@@ -26,12 +29,13 @@ type Step =
   | take_back
   | discard
   | toggle_turn
-  | repair
+  | write_cue(at: u8, Word?)
+  | repair(keeps_even: Bool, keeps_odd: Bool)
   | restart
 
 type Steps = List<Step> where it.size <= 12
 
-data Place { id: Int, move: Move }
+data Place { id: Int, move: Move, cue: Text = "" }
 data Model { draft: List<Place>, released: List<Place>?, is_withdrawn: Bool }
 
 fn Model.is_flagged(self, places: [Place]) -> Bool {
@@ -47,11 +51,19 @@ fn joins_up(places: [Place]) -> Bool {
 }
 
 // Replaces each of the `lost` turns that joins up on both sides.
-fn repaired(places: [Place], lost: [Place]) -> List<Place> {
+fn repaired(places: [Place], lost: [Place], keeps: [Bool]) -> List<Place> {
   var found = List<Place>()
   for i, place in places {
-    if lost.has(place) and joins_up(places[max(i - 1, 0)..min(i + 2, places.size)]) {
-      found.extend([Place { ..place, move: :right_change }, Place { ..place, move: :left_change }])
+    if lost.first_where(it => it.id == place.id and it.move == place.move) is some(released)
+        and joins_up(places[max(i - 1, 0)..min(i + 2, places.size)]) {
+      is_dropped = not keeps[place.id % 2] and place.cue == released.cue
+      found.push(Place {
+        id: place.id,
+        move: :right_change,
+        cue: if is_dropped { "" } else { place.cue },
+      })
+
+      found.push(Place { id: place.id, move: :left_change })
     } else {
       found.push(place)
     }
@@ -93,7 +105,12 @@ fn take_step(edit model: Model, school: School, id: Str, step: Step, new_id: Int
 
       model.is_withdrawn = not model.is_withdrawn
     }
-    :repair => repair(edit model, school, id)
+    :write_cue(at, word) => {
+      position = Int(at) % model.draft.size
+      model.draft[position].cue = word?.name else ""
+      school.write_cue(id, position, model.draft[position].cue)
+    }
+    :repair(keeps_even, keeps_odd) => repair(edit model, school, id, [keeps_even, keeps_odd])
     :restart => {
       kill()
       start([])
@@ -101,18 +118,18 @@ fn take_step(edit model: Model, school: School, id: Str, step: Step, new_id: Int
   }
 }
 
-fn repair(edit model: Model, school: School, id: Str) {
+fn repair(edit model: Model, school: School, id: Str, keeps: [Bool]) {
   released = model.released else return
   if not model.is_flagged(released) { return }
 
   lost = released.filter(it => it.move is :turn)
   figure_ids = ["Right Change", "Left Change"].map(name => school.figure(name).id)
-  choices = lost.map(it => Choice { entry_id: it.id, figure_ids })
+  choices = lost.map(it => Choice { entry_id: it.id, figure_ids, keeps_cue: keeps[it.id % 2] })
   school.tess.send(
     Server.repairs.apply(Seen.of(school.tess.send(Server.routines.open(id))), choices)
   )
-  model.released = repaired(released, lost)
-  model.draft = repaired(model.draft, lost)
+  model.released = repaired(released, lost, keeps)
+  model.draft = repaired(model.draft, lost, keeps)
 }
 
 fn expect_agreement(model: Model, school: School, id: Str) {
@@ -121,11 +138,14 @@ fn expect_agreement(model: Model, school: School, id: Str) {
   var status = Status.draft, student_flags = List<Bool>()
   if model.released is some(released) {
     expect school.released(id) == released.map(it => Text(it.move.title))
+    expect school.sam.send(Server.routines.open(id)).plan.entries.map(it => Text(it.cue))
+      == released.map(it => it.cue)
     status = if released == model.draft { :released } else { :changed }
     student_flags.push(is_release_flagged)
   }
 
   expect school.drafted(id) == model.draft.map(it => Text(it.move.title))
+  expect school.seen(id).value.plan.entries.map(it => Text(it.cue)) == model.draft.map(it => it.cue)
   expect school.sam.send(Server.routines.list()).map(it => it.needs_repair) == student_flags
   expect school.tess.send(Server.drafts.list()).map(it => (it.status, it.needs_repair))
     == [(status, is_flagged)]
@@ -138,9 +158,10 @@ test "a routine agrees with a plain model" (steps: Steps) with scenarios {
     // It begins in need of repair, which random steps would seldom reach.
     school = open_school()
     id = school.draft("Waltz", ["Natural Turn", "Natural Turn"])
+    for position in 0..2 { school.write_cue(id, position, "smile") }
     school.release(id)
     school.withdraw("Natural Turn")
-    turns = List.filled_by(2, i => Place { id: i, move: :turn })
+    turns = List.filled_by(2, i => Place { id: i, move: :turn, cue: "smile" })
     var model = Model { draft: turns, released: turns, is_withdrawn: true }
     for i, step in steps {
       take_step(edit model, school, id, step, turns.size + i)

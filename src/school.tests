@@ -1,8 +1,8 @@
 // A small school for scenes to begin with.
-import calls { Seen }
+import calls { Edit, Seen }
 import server/scenarios { TestClient }
 import ../share/figures { Figure, Level }
-import ../share/plans { Entry, Heading, Title }
+import ../share/plans { Cue, Entry, Heading, Title }
 import ../share/sketches { left, promenade, right, sketch }
 import ./account { joined, signed_in }
 import ./drafts { OpenDraft }
@@ -54,6 +54,11 @@ pub fn School.drafted(self, id: Str) -> List<Text> {
   plan = @seen(id).value.plan
   names = Map.of(@head.send(Server.syllabus.list()), it => (it.id, it.name))
   plan.entries.map(entry => Text(names.get(entry.figure_id) else panic("there's no such figure")))
+}
+
+pub fn School.write_cue(self, id: Str, position: Size, cue: Cue) {
+  entry = copy @seen(id).value.plan.entries[position]
+  _ = @tess.send(Server.drafts.set_cue(id, entry.id, Edit.of(entry.cue, cue)))
 }
 
 pub fn School.release(self, id: Str) { @tess.send(Server.releases.release(@seen(id))) }
