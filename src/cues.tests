@@ -3,12 +3,9 @@ import calls { Seen }
 import test_tabs { BrowserTab, css }
 import server/scenarios { becomes_true, wait }
 import ../share/plans { Cue, Plan }
-import ./account { joined, signed_in }
-import ./drafts
 import ./main { play }
 import ./routines
-import ./sample
-import ./school { School, open_school }
+import ./school { School, open_sample_school, open_school }
 import ./syllabus
 
 with scenarios, test_tabs
@@ -17,18 +14,14 @@ const corner = "Start in the corner"
 const music = "Wait for the music"
 const pair = "Left Closed Change, then Reverse Corté"
 
-// Releases the sample's First Steps Waltz with a cue on its Reverse Turn, and withdraws that. The
-// sample's routines are the head teacher's own.
+// Releases the sample's First Steps Waltz with a cue on its Reverse Turn, and withdraws that.
 fn damaged_sample() -> (School, Text) {
-  head = signed_in("head")
-  head.send(Server.sample.load())
-  school = School { head, tess: head, sam: joined("sam") }
-  listed = head.send(Server.drafts.list())
-  waltz = listed.first_where(it => it.summary.title == "First Steps Waltz") else panic("not listed")
-  school.write_cue(waltz.summary.id, 2, corner)
-  school.release(waltz.summary.id)
+  school = open_sample_school()
+  id = school.routine("First Steps Waltz")
+  school.write_cue(id, 2, corner)
+  school.release(id)
   school.withdraw("Reverse Turn")
-  (school, waltz.summary.id)
+  (school, id)
 }
 
 // The cues that the students see, and then those in the draft.

@@ -9,6 +9,7 @@ import ./drafts { OpenDraft }
 import ./people { invited }
 import ./releases
 import ./routines
+import ./sample
 import ./syllabus
 
 // Tess is a teacher, and Sam is a student.
@@ -27,6 +28,20 @@ pub fn open_school() -> School {
   for figure in waltz { _ = head.send(Server.syllabus.add(:waltz, figure.details())) }
 
   School { head, tess: invited("tess", :teacher).0, sam: joined("sam") }
+}
+
+// The sample's routines are the head teacher's, so here that's who Tess is.
+pub fn open_sample_school() -> School {
+  head = signed_in("head")
+  head.send(Server.sample.load())
+  School { head, tess: head, sam: joined("sam") }
+}
+
+// The id of Tess's routine with this title.
+pub fn School.routine(self, title: Str) -> Text {
+  listed = @tess.send(Server.drafts.list())
+  listed.first_where(it => it.summary.title == title)?.summary.id
+    else panic("there's no such routine")
 }
 
 pub fn School.figure(self, name: Str) -> Figure {
