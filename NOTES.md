@@ -54,6 +54,7 @@ The syllabus:
 - No link or repair is offered if it would take the routine past 100 figures, counting the repairs that are already picked.
 - The warning before a withdrawal names only the routines that use the figure, and not those that need it for a repair.
 - Before a withdrawal, a head teacher is told that a routine can't be repaired if nothing fits in place of that figure or of one that it has already lost, or if there's no room for the repairs.
+- Long names, titles and cues wrap on every screen, so none scrolls sideways on a phone. Only your own name in the top bar is cut short.
 - Cancel or Escape closes a form and drops what was typed. A click beside it does nothing.
 - The dances are the ten International ones, and the levels are Bronze, Silver and Gold. A figure takes 1 to 64 beats.
 - The sample can only be loaded while the syllabus is empty.

@@ -9,12 +9,15 @@
   --gilt: #e2bd6b;
 }
 
-h1 { font-size: 1.9rem; overflow-wrap: anywhere }
+/* Anything that people type may be one long word. */
+body { overflow-wrap: anywhere }
+.list small { white-space: normal }
 
-.note { max-width: 46rem; white-space: pre-line; overflow-wrap: anywhere }
+h1 { font-size: 1.9rem }
+
+.note { max-width: 46rem; white-space: pre-line }
 .alert { max-width: none }
-.cue { overflow-wrap: anywhere }
-.ordinal { font: 1.25rem var(--font-heading); color: var(--muted-foreground); text-align: center }
+.ordinal { font: 1.25rem var(--font-heading); color: var(--muted-foreground); text-align: center; white-space: nowrap }
 .withdrawn { text-decoration: line-through }
 .form-dialog { width: 34rem }
 .fields { display: grid; grid-auto-flow: column; grid-auto-columns: minmax(0, 1fr); gap: .75rem; align-items: start }

@@ -65,8 +65,8 @@ fn lengthen_everything(school: School) -> Text {
 
 // A box that cuts a word off, or scrolls by itself, is no better than a page that does.
 fn fits(tab: BrowserTab) -> Bool {
-  boxes = "html, dialog, [data-kind], [role=listbox], div:has(> table), .card, li, td, h1, h2, h3"
-  not tab.overflows_horizontally(css(boxes))
+  boxes = "html, dialog, [popover], [data-kind], [role=listbox], div:has(> table), .card"
+  not tab.overflows_horizontally(css("{boxes}, li, td, h1, h2, h3, small"))
 }
 
 test "no text that someone can type pushes a screen sideways, or is cut off" {
@@ -85,7 +85,7 @@ test "no text that someone can type pushes a screen sideways, or is cut off" {
       ("/syllabus/{lost}", ["Edit"]),
       ("/syllabus/{taught}", ["Withdraw"]),
       ("/repairs", []),
-      ("/builder", []),
+      ("/builder", ["Filter by Teacher"]),
       ("/builder/{id}", ["Cue for {first}", "Remove {first}", "Details"]),
       ("/people", []),
       ("/account", []),

@@ -9,7 +9,6 @@
   border-radius: var(--radius);
   background: radial-gradient(circle at 50% 25%, #6b2450, var(--velvet) 75%);
   text-align: center;
-  overflow-wrap: anywhere;
 }
 
 #count { display: grid; place-items: center; height: 5.5rem; font: 5rem/1 var(--font-heading); color: var(--gilt) }

@@ -63,7 +63,13 @@ view DraftTable(listed: List<ListedDraft>, shows_teachers: Bool) {
     data_table.column("dance", "Dance", filter: true),
     data_table.column("level", "Level", filter: true),
     data_table.column("beats", "Beats"),
-    data_table.column("teacher", "Teacher", filter: shows_teachers, hidden: not shows_teachers),
+    data_table.column(
+      "teacher",
+      "Teacher",
+      filter: shows_teachers,
+      hidden: not shows_teachers,
+      cell_class: "wrap",
+    ),
     data_table.column("status", "Status"),
     data_table.column("edited_at", "Edited", searchable: false),
   ]

@@ -6,6 +6,7 @@
 .group.joins { color: var(--success) }
 
 .choice { display: grid; grid-template-columns: minmax(0, 1fr) auto; gap: 0 .5rem; align-items: start; width: 100%; padding-block: .2rem }
+.choice-name { white-space: normal }
 .choice small { grid-column: 1 / -1; color: var(--muted-foreground) }
 .choice.joins .choice-name { font-weight: 600 }
 .choice.clashes .choice-name { color: var(--muted-foreground) }

@@ -2,7 +2,7 @@
 .brand { font-family: var(--font-heading); font-size: 1.1rem; color: var(--gilt) }
 .account { display: flex; align-items: center; gap: .5rem; color: inherit; text-decoration: none }
 .account-name { max-width: 12rem; overflow: hidden; text-overflow: ellipsis; white-space: nowrap }
-.tally { padding-inline: .4rem; border-radius: 1rem; background: var(--gilt); color: var(--velvet); font-size: .75rem; font-weight: 700 }
+.tally { padding-inline: .4rem; border-radius: 1rem; background: var(--gilt); color: var(--velvet); font-size: .75rem; font-weight: 700; white-space: nowrap }
 .back { display: flex; align-items: center; gap: .35rem; width: fit-content; text-decoration: none }
 
 /* A teacher's five links need most of a tablet's width. */

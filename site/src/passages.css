@@ -1,6 +1,6 @@
 .passages { display: grid; gap: .35rem }
 .passages > .link { justify-self: start }
-.passage-name { flex: 1; min-width: 0; font-weight: 500; overflow-wrap: anywhere }
+.passage-name { flex: 1; min-width: 0; font-weight: 500 }
 .passage-beats { white-space: nowrap }
 
 .passages :global(.passage) {

@@ -15,7 +15,7 @@
 .card > * { margin: 0 }
 .dance { font-size: .75rem; font-weight: 600; letter-spacing: .08em; text-transform: uppercase; color: var(--primary-text) }
 
-h3 { flex: 1; font: 600 1.35rem/1.2 var(--font-heading); overflow-wrap: anywhere }
+h3 { flex: 1; font: 600 1.35rem/1.2 var(--font-heading) }
 h3 a { color: inherit; text-decoration: none }
 h3 a::after { content: ""; position: absolute; inset: 0 }
 

@@ -77,7 +77,7 @@ view FigureTable(listed: List<Figure>) {
     data_table.column("name", "Figure", cell_class: "wrap"),
     data_table.column("pattern.level", "Level", filter: true, cell_class: "card-top"),
     data_table.column("pattern.beats", "Beats"),
-    data_table.column("timing", "Timing", sortable: false),
+    data_table.column("timing", "Timing", sortable: false, cell_class: "wrap"),
     data_table.column(
       "pattern.start.foot",
       "Starts on",
