@@ -86,7 +86,7 @@ def play():
     call("syllabus/withdraw", seen=call("syllabus/profile", id=lost)["figure"], reason=NOTE)
     ask_everything(routine_id, lost)
 
-    choices = [{"entry_id": i, "figure_ids": [spare]} for i in range(100)]
+    choices = [{"entry_id": i, "figure_ids": [spare], "keeps_cue": i < 50} for i in range(100)]
     call("repairs/apply", seen=call("routines/open", id=routine_id), choices=choices)
 
 
