@@ -3,10 +3,10 @@
 A dance school's syllabus and routine builder, written in Stet.
 
 - **The head teacher** keeps the list of figures. Before withdrawing one, they see which released routines use it, and whether each can be repaired.
-- **Teachers** arrange figures in a builder that offers what can follow, explains each broken join and suggests a link. When a figure is withdrawn, their routines are flagged, with replacements of one or two figures to choose from.
+- **Teachers** arrange figures in a builder that offers what can follow, explains each broken join and suggests a link. When a figure is withdrawn, their routines are flagged, with replacements of one or two figures to choose from. The withdrawn figure's cue moves to its replacement, unless they untick it.
 - **Students** see the released routines in beats and bars. They can star them, print them, and have them counted out at their own tempo.
 
-NOTES.md has the rules, and the questions that the brief left open.
+NOTES.md has the rules.
 
 ## Starting it
 
@@ -14,7 +14,9 @@ NOTES.md has the rules, and the questions that the brief left open.
 
 Open http://127.0.0.1:8081 and sign in with those, as the head teacher. Add figures under Syllabus, or load the sample there, and invite teachers and students under People. Nobody can join without an invitation. `stet run` prints the mail that it would send, and needs Node 22.15 or later.
 
-To check a change, run `stet prove --thorough` and `stet test --thorough --scripts`, which take about a quarter of an hour on eight cores and need Python 3.9 or later. Run `stet accept` if a saved type has changed.
+Disabling someone cancels the invitations that they sent, and demoting them cancels those that their new role couldn't send. **Invitations that were saved before the app recorded senders have no known sender, so they stay,** whoever is disabled. Look through those under People, and cancel any that you don't trust. Sending one again, or changing its role, makes it yours.
+
+To check a change, run `stet prove --thorough` and `stet test --thorough --scripts`, which take about a quarter of an hour on eight cores and need Chromium, and Python 3.9 or later. Run `stet accept` if a saved type has changed.
 
 ## What's proved
 
@@ -31,22 +33,25 @@ To check a change, run `stet prove --thorough` and `stet test --thorough --scrip
 | The warning before a withdrawal calls a routine repairable just when there's a repair for that figure and for each that it has already lost, and room for them all | Finding and listing those routines is only tested | `can_do_without` in src/repairs.stet |
 | The repairs that are found are exactly the figures and pairs that are still taught, join up, and have the lost figure's dance, beats and level | Their order, and leaving out those that there's no room for, are only tested | share/suggestions.stet |
 | Repairing a release, of one withdrawn figure or several, saves it with the chosen figures in their places. It has the same beats, level and title, and its other figures and their cues are still in order. The draft keeps its beats, its heading and every figure that's still taught | That the draft gets the repair too is only tested | src/repairs.stet, src/mending.stet |
+| A repair loses no cue, in the release or the draft, except one that was unticked and is still just as it was released. In the release, a kept cue goes to the first new figure, and an unticked one is dropped. The release gains no cue | Where the draft's cue goes, that an unticked one leaves the draft too, and the boxes themselves are only tested | src/repairs.stet, src/mending.stet |
 | Whichever offered repair a teacher picks for each withdrawn figure, the server accepts them, if they may work on the routine, their screen is up to date, and it stays within 100 figures | It needs the release's entries to have different ids, which is checked at run time | src/mending_proofs.stet, src/repairs.stet |
 | Each broken join and withdrawn figure in a draft is reported at its own place. The links that are found for a join are exactly the figures and pairs that mend it, are still taught, and suit the routine's dance and level, with the shortest first | The messages, and leaving out links that there's no room for, are only tested | share/checks.stet, share/suggestions.stet |
-| Adding, replacing, moving, removing or restoring a figure saves just that change, and leaves the draft's other figures and cues in order. Editing a cue or the heading changes nothing else in the plan | That the server accepts a valid edit, and that Undo asks for the right place, are only tested | share/plans.stet, src/drafts.stet |
+| Adding, replacing, moving, removing or restoring a figure saves just that change, and leaves the draft's other figures and cues in order. A replaced figure's cue goes to the first new one. Editing a cue or the heading changes nothing else in the plan | That the server accepts a valid edit, and that Undo asks for the right place, are only tested | share/plans.stet, src/drafts.stet |
 | The ranges of beats that are worked out for a routine's figures skip none and repeat none | Bars are only tested | share/counts.stet |
+| Every request to join is refused, before it can mail a code or add anyone | New code could still add people by one of Stet's sign-up functions that src/main.stet doesn't rule out | src/account.stet, src/main.stet |
+| Disabling someone leaves no invitation on record as theirs, and changing their role leaves none that the new role couldn't send. Nobody is disabled in any other way | That the links end with their records is checked at run time. That these two cancel no others, and report the right number, is proved of the function that they call, and what they pass it is only tested | src/people.stet, src/invitations.stet, src/main.stet |
 
 The proofs take Stet's store and sign-in on trust, and say nothing of a call that panics or runs out of time. None covers the page, so that it passes the right values to share/, shows the answers and sends what was picked is only tested.
 
 ## What's checked at run time
 
-The server refuses to save a change that would give a release over 100 figures or two entries with one id, or in which a student sets someone else's name. It also checks the proved rules of src/rules.stet at every change.
+The server refuses to save a change that would give a release over 100 figures or two entries with one id, or in which a student sets someone else's name. It refuses one that sends an invitation or changes its role without recording who did, or that drops that record while the person is still invited. It refuses a link whose recorded sender has been disabled or could no longer send it. It also checks the proved rules of src/rules.stet at every change.
 
 ## What's only tested
 
-Besides what the table names: a draft's status, unique names for figures, keeping visitors out, and accounts. So are two people acting at once, lost replies and a restart. src/model.tests compares a routine's life with a plain model. test/large_school.py times the built server with 200 figures in one dance and routines of the greatest length.
+Besides what the table names: a draft's status, unique names for figures, keeping visitors out, and the rest of accounts, including those that an earlier version saved. So are two people acting at once, lost replies and a restart. src/model.tests compares a routine's life with a plain model, and src/people_model.tests does so for invitations. src/phone.tests measures each signed-in screen with every text at its longest. test/large_school.py times the built server with 200 figures in one dance and routines of the greatest length.
 
-src/access.tests searches for a request that breaks a rule or panics, and for a reply that gives away a draft, a star or an email address, including a mutation's. Its two request searches each print "not tested" for some writes that the other reaches. Neither gets sample/load or reset/set_password to save, and the test of stars only sees sample/load refused, so scenes test those two. Nothing checks how the metronome sounds.
+src/access.tests searches for a request that breaks a rule or panics, and for a reply that gives away a draft, a star or an email address, including a mutation's. Its two request searches each print "not tested" for some writes that the other reaches. Neither gets sample/load or reset/set_password to save, and the test of stars only sees sample/load refused, so scenes test those two. account/join never saves, by design. Nothing checks how the metronome sounds.
 
 ## The code
 
