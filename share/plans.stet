@@ -253,6 +253,4 @@ proof fn replacing_keeps_cues(was: [Entry], at: Int, added: [Entry], now: [Entry
   require 0 <= at < was.size and now == was[..at] + with_cue(added, was[at].cue) + was[at + 1..]
 
   claim added.is_empty() or keeps_cues(was, now)
-
-  prove was == was[..at] + [was[at]] + was[at + 1..]
 }

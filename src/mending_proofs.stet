@@ -64,7 +64,6 @@ proof fn repair_keeps_other_cues(was: Plan, at: Size, added: [Entry], now: Plan,
 
   claim dropped.has(added[0]) or keeps_other_cues(was, now, dropped)
 
-  prove was.entries == was.entries[..at] + [was.entries[at]] + was.entries[at + 1..]
   prove added == [added[0]] + added[1..]
 }
 
