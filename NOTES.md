@@ -25,7 +25,12 @@ The syllabus:
 - A figure is never deleted, and never moves to another dance.
 - A figure's level, beats, feet and holds don't change while a released routine uses it.
 - When a figure is withdrawn, every routine that uses it is flagged.
-- A suggested repair is one or two figures that are still taught. It joins up on both sides, and keeps the same beats and level. A pair's level is its harder figure's.
+
+Repairs:
+- A repair replaces a stretch, which is one to three figures in a row, at least one of them withdrawn. It puts in one or two figures that are still taught.
+- A repair keeps its stretch's beats and level, and the repaired release joins up throughout. The level of several figures is the hardest one's.
+- A repair changes no figure or cue outside the stretches that the teacher picked.
+- The warning before a withdrawal calls a routine repairable just when some set of offered repairs would finish the job.
 - A repair never loses a cue unless the teacher chose to drop that very cue.
 - A repair never shows students a cue that hasn't been released.
 
@@ -42,18 +47,24 @@ The syllabus:
 - A draft may have broken joins. Only releasing it needs them mended.
 - Two figures of one dance can't share a name, even if one is withdrawn. A withdrawn figure can be reinstated.
 - A routine has up to 100 figures, and its dance is chosen once, when it's started.
-- A repair of a routine's first figure may start differently, and one of its last may end differently. Those that don't are offered first, and single figures before pairs.
+- A repair never starts with its stretch's first figure, or ends with its last.
+- Each withdrawn figure lists the repairs of every stretch that it's in. The wider ones wait behind "Change a neighbor too", unless nothing else is offered, and each names the figures that it takes out. Past 4 repairs of the figure alone, or 20 wider ones, the rest wait behind "Show all".
+- A repair that changes the routine's starting or ending foot or hold is marked "Starts differently" or "Ends differently", or both.
+- Repairs are offered in this order: shorter stretches, unmarked ones, those where no new figure stands next to the same figure, singles before pairs, earlier stretches, and then the syllabus's order. A routine's first and last figures don't count as next to each other.
 - Undo puts a removed figure back with its cue, after the nearest figure that came before it and is still there. It's refused if the routine has filled up meanwhile.
 - Any teacher can copy a released routine into a draft of their own.
-- All of a released routine's withdrawn figures are repaired in one go. That releases none of the draft's other edits. The draft gets the same repair if it fits there too.
-- Where a withdrawn figure has a released cue, Repairs shows it with a box, "Keep this cue". Each place has its own, which is ticked at first, and again if a different cue is released there.
-- A kept cue moves to the first new figure, and the second of a pair has none. An unticked cue is dropped.
-- Where the draft gets the repair too, its own cue moves in the same way. That's dropped only if the box was unticked and it's the same as the released cue. A draft whose cue was cleared still has none.
-- In the builder, "Replace it with" always moves the cue.
-- Withdrawn figures that stand side by side are each replaced separately, so each replacement has to join up with its withdrawn neighbor.
-- No link or repair is offered if it would take the routine past 100 figures, counting the repairs that are already picked.
+- All of a released routine's withdrawn figures are repaired in one go. That releases none of the draft's other edits. The server refuses picks that overlap or leave a withdrawn figure.
+- A pick settles every withdrawn figure in its stretch, and clears any earlier pick that it overlaps.
+- The draft gets a repair only if that stretch still stands there, together and in order, and the repair fits, cues included. Otherwise that part of the draft stays as it is. A figure that was removed and added anew doesn't count as still standing, though one brought back by Undo does.
+- Repairs shows a box, "Keep this cue", for the released cue of each withdrawn figure and of each figure in a picked stretch. Each place has its own, which is ticked at first, and again if a different cue is released there. An unticked cue is dropped, but only if its figure is replaced.
+- A kept cue follows its figure if that's among the new ones (the first, if both are). Otherwise it goes to the new figure that's being danced on the beat where its old one began.
+- Cues that land on one figure are joined in their old order, with "; " between, even if they're the same. If that passes 120 characters, the repair is refused, and nothing is cut short. A cue that's only spaces counts as none.
+- Where the draft gets the repair too, its own cues move in the same way. One is dropped only if its box was unticked and it's the same as the released cue. A draft whose cue was cleared still has none.
+- In the builder, "Replace it with" offers the same repairs, and always moves every cue. It's refused if the stretch no longer stands together and in order.
+- While a routine's release has a withdrawn figure, its own page in the builder gives its status as "Needs repair", and counts what to fix before it can be "released again". The list of routines has its "Needs repair" badge beside the title instead.
+- The limit of 100 figures goes by the finished routine. Repairs leaves out a repair only if the routine would pass 100 with the picks that it doesn't clear, even if its other repairs shortened it as much as they can. In the builder each link or repair is saved at once, so it has to fit by itself.
 - The warning before a withdrawal names only the routines that use the figure, and not those that need it for a repair.
-- Before a withdrawal, a head teacher is told that a routine can't be repaired if nothing fits in place of that figure or of one that it has already lost, or if there's no room for the repairs.
+- That warning has three groups: routines that can be repaired by replacing each withdrawn figure alone, those that need a wider repair, and those that can't be repaired. It allows for figures that they've already lost, overlaps and the limit of 100, but not for cues.
 - Long names, titles and cues wrap on every screen, so none scrolls sideways on a phone. Only your own name in the top bar is cut short.
 - Cancel or Escape closes a form and drops what was typed. A click beside it does nothing.
 - The dances are the ten International ones, and the levels are Bronze, Silver and Gold. A figure takes 1 to 64 beats.
