@@ -284,7 +284,28 @@ test "a routine stays flagged until the students' version is mended too" with te
     expect tab.is_visible("Needs repair")
     tab.click("First Waltz")
     expect tab.has_text(css(".alert.warning"), "Students still see a withdrawn figure")
+    expect tab.texts(css("hgroup .status")) == ["Needs repair"]
     tab.click("Release changes")
     expect tab.count(css(".alert.warning, .tally")) == 0
+    expect tab.texts(css("hgroup .status")) == ["Released"]
+  })
+}
+
+test "the status is Needs repair just while the release has a withdrawn figure" with test_tabs {
+  play(() => {
+    school = open_school()
+    id = school.draft("First Waltz", ["Whisk", "Chassé"])
+    school.release(id)
+    tab = school.tess.open_tab("/builder/{id}")
+    pick(tab, "Natural Turn")
+    school.withdraw("Natural Turn")
+    tab.reload()
+    expect tab.texts(css("hgroup .status, #readiness"))
+      == ["Changed since release", "1 thing to fix before this can be released."]
+
+    school.withdraw("Whisk")
+    tab.reload()
+    expect tab.texts(css("hgroup .status, #readiness"))
+      == ["Needs repair", "2 things to fix before this can be released again."]
   })
 }

@@ -43,7 +43,11 @@ view BuilderScreen(id: Text) at "/builder/{id}" in Shell {
         <p class="row">
           <LevelBadge level={@plan.heading.level}/>
           <RoutineLength dance={@plan.dance} danced={@danced}/>
-          <StatusLabel status={@plan.status(@draft.released)}/>
+          if @is_release_flagged {
+            <span class="status danger">"Needs repair"</span>
+          } else {
+            <StatusLabel status={@plan.status(@draft.released)}/>
+          }
         </p>
       </hgroup>
       <BuilderToolbar
@@ -54,7 +58,7 @@ view BuilderScreen(id: Text) at "/builder/{id}" in Shell {
     </header>
     <div class="with-sidebar">
       <div class="stack">
-        if not @danced.is_empty() { <Readiness problems={@problems}/> }
+        if not @danced.is_empty() { <Readiness problems={@problems} is_release_flagged={@is_release_flagged}/> }
         if @is_release_flagged and @problems.is_empty() {
           <p class="alert warning">
             "Students still see a withdrawn figure, until you release your changes."
@@ -84,7 +88,7 @@ fn with_changes(saved: Plan, changes: [Change]) -> Plan {
   plan
 }
 
-view Readiness(problems: List<Problem>) {
+view Readiness(problems: List<Problem>, is_release_flagged: Bool) {
   <p
     id="readiness"
     role="status"
@@ -96,7 +100,8 @@ view Readiness(problems: List<Problem>) {
       <Icon name={icons.circle_check}/>"Every figure follows the last."
     } else {
       <Icon name={icons.triangle_alert}/>
-      "{problems.size.with_noun("thing", "things")} to fix before this can be released."
+      goal = if is_release_flagged { "released again" } else { "released" }
+      "{problems.size.with_noun("thing", "things")} to fix before this can be {goal}."
     }
   </p>
 }
