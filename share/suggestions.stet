@@ -3,6 +3,7 @@ import ./checks
 import ./figures { Figure }
 import ./gaps { Gap, Passage }
 import ./plans { Plan }
+import ./stretches { Repair, Stretch }
 import ./vacancies { Vacancy }
 
 // The figures that this routine could be released with.
@@ -72,31 +73,50 @@ pub proof fn links_do_no_harm(
   claim checks.problems(plan, linked).is_empty()
 }
 
-// Returns every repair for the figure at `position`, with the closest matches first.
-pub fn repairs(danced: [Figure], position: Size, syllabus: [Figure]) -> List<Passage> {
-  require position < danced.size
-  claim every passage: Passage {
-    result.has(passage) == is_repair(passage, danced, position, syllabus)
+// Returns every repair of these stretches, with the closest matches first.
+pub fn repairs(danced: [Figure], among: [Stretch], syllabus: [Figure]) -> List<Repair> {
+  claim every repair: Repair {
+    result.has(repair) == (among.has(repair.stretch) and is_repair(repair, danced, syllabus))
   }
 
-  vacancy = Vacancy(danced, position)
+  // The sort is stable, so ties stay in the syllabus's order.
+  among
+    .flat_map(stretch => repairs_of(danced, stretch, syllabus))
+    .sorted_by(
+      it => (
+        it.stretch.size(),
+        it.starts_differently(danced) or it.ends_differently(danced),
+        it.repeats_a_figure(danced),
+        it.passage.size(),
+        it.stretch.start,
+      )
+    )
+}
+
+fn repairs_of(danced: [Figure], stretch: Stretch, syllabus: [Figure]) -> List<Repair> {
+  claim every repair: Repair {
+    result.has(repair) == (repair.stretch == stretch and is_repair(repair, danced, syllabus))
+  }
+
+  if not stretch.is_damaged(danced) { return [] }
+  vacancy = Vacancy(danced, stretch)
   singles = syllabus.filter(it => vacancy.takes(it)).map(first => Passage { first })
-  (singles + vacancy.pairs(syllabus)).sorted_by(it => not has_same_ends(it, danced[position]))
+  (singles + vacancy.pairs(syllabus)).map(passage => Repair { stretch, passage })
 }
 
 // Returns how many figures the shortest repair has, without listing them all.
-pub fn shortest_repair(danced: [Figure], position: Size, syllabus: [Figure]) -> Int? {
-  require position < danced.size
-  spec has_any = any it: Passage { is_repair(it, danced, position, syllabus) }
-  spec has_single = any it: Passage {
-    it.second is none and is_repair(it, danced, position, syllabus)
+pub fn shortest_repair(danced: [Figure], stretch: Stretch, syllabus: [Figure]) -> Int? {
+  spec has_any = any passage: Passage { is_repair(Repair { stretch, passage }, danced, syllabus) }
+  spec has_single = any passage: Passage {
+    passage.second is none and is_repair(Repair { stretch, passage }, danced, syllabus)
   }
 
   claim if has_single { result == 1 } else if has_any { result == 2 } else { result is none }
 
-  vacancy = Vacancy(danced, position)
+  if not stretch.is_damaged(danced) { return none }
+  vacancy = Vacancy(danced, stretch)
   if syllabus.first_where(it => vacancy.takes(it)) is some(first) {
-    prove is_repair(Passage { first }, danced, position, syllabus)
+    prove is_repair(Repair { stretch, passage: Passage { first } }, danced, syllabus)
     return 1
   }
 
@@ -105,7 +125,7 @@ pub fn shortest_repair(danced: [Figure], position: Size, syllabus: [Figure]) -> 
 
     if not vacancy.can_start_with(first) { continue }
     if syllabus.first_where(it => vacancy.takes_pair(first, it)) is some(second) {
-      prove is_repair(Passage { first, second }, danced, position, syllabus)
+      prove is_repair(Repair { stretch, passage: Passage { first, second } }, danced, syllabus)
       return 2
     }
   }
@@ -114,7 +134,7 @@ pub fn shortest_repair(danced: [Figure], position: Size, syllabus: [Figure]) -> 
 }
 
 // A place in a routine whose figure has been withdrawn.
-pub data Loss { key entry_id: Int, position: Int, figure: Figure, options: List<Passage> }
+pub data Loss { key entry_id: Int, position: Size, figure: Figure, options: List<Passage> }
 
 // This is what the Repairs screen offers. `danced` has the figure for each of the plan's entries.
 pub fn losses(plan: Plan, danced: [Figure], syllabus: [Figure]) -> List<Loss> {
@@ -130,14 +150,18 @@ pub fn losses(plan: Plan, danced: [Figure], syllabus: [Figure]) -> List<Loss> {
       and loss.figure.withdrawal is not none
       and loss.entry_id == plan.entries[loss.position].id
       and every passage: Passage {
-        loss.options.has(passage) == is_repair(passage, danced, loss.position, syllabus)
+        loss.options.has(passage) == is_repair(
+          Repair { stretch: stretches.alone(loss.position), passage },
+          danced,
+          syllabus,
+        )
       }
   }
 
   var found = List<Loss>()
   for position, figure in danced {
     if figure.is_withdrawn() {
-      options = repairs(danced, position, syllabus)
+      options = repairs(danced, [stretches.alone(position)], syllabus).map(it => it.passage)
       found.push(Loss { entry_id: plan.entries[position].id, position, figure, options })
     }
   }
@@ -145,50 +169,44 @@ pub fn losses(plan: Plan, danced: [Figure], syllabus: [Figure]) -> List<Loss> {
   found
 }
 
-// At either end of a routine, other feet and holds fit too. But a routine that's danced on repeat
-// needs the same ones, so those come first.
-fn has_same_ends(passage: Passage, lost: Figure) -> Bool {
-  passage.first.pattern.start == lost.pattern.start
-    and passage.last().pattern.end == lost.pattern.end
-}
-
 // This says what a repair is, without any of the code that finds one.
-pub spec fn is_repair(
-  passage: Passage,
-  danced: [Figure],
-  position: Int,
-  syllabus: [Figure],
-) -> Bool {
-  require 0 <= position < danced.size
+pub spec fn is_repair(repair: Repair, danced: [Figure], syllabus: [Figure]) -> Bool {
+  (start, end, passage) = (repair.stretch.start, repair.stretch.end, repair.passage)
+  if not (1 <= end - start <= 3 and end <= danced.size) { return false }
 
-  lost = danced[position]
   (first, last) = (passage.first, passage.second else passage.first)
+  is_needed = any i in start..end { danced[i].withdrawal is not none }
   are_taught = syllabus.has(first)
     and first.withdrawal is none
-    and first.dance == lost.dance
+    and first.dance == danced[start].dance
     and syllabus.has(last)
     and last.withdrawal is none
-    and last.dance == lost.dance
-  joins_up = (position == 0 or danced[position - 1].pattern.end == first.pattern.start)
+    and last.dance == danced[start].dance
+  changes_both_ends = first.id != danced[start].id and last.id != danced[end - 1].id
+  joins_up = (start == 0 or danced[start - 1].pattern.end == first.pattern.start)
     and (passage.second is none or first.pattern.end == last.pattern.start)
-    and (position == danced.size - 1 or last.pattern.end == danced[position + 1].pattern.start)
+    and (end == danced.size or last.pattern.end == danced[end].pattern.start)
   beats = first.pattern.beats + if passage.second is none { 0 } else { last.pattern.beats }
+  keeps_beats = beats == danced[start..end].sum(it => it.pattern.beats)
   grade = max(first.pattern.level.grade, last.pattern.level.grade)
+  keeps_level = every i in start..end { danced[i].pattern.level.grade <= grade }
+    and any i in start..end { danced[i].pattern.level.grade == grade }
 
-  are_taught and joins_up and beats == lost.pattern.beats and grade == lost.pattern.level.grade
+  is_needed and are_taught and changes_both_ends and joins_up and keeps_beats and keeps_level
 }
 
 // The harm that a repair must never do is to put the rest of the routine out of time with the
 // music, or to leave a couple on the wrong foot or in the wrong hold anywhere in it.
 pub proof fn repairs_do_no_harm(
   danced: [Figure],
-  position: Size,
+  among: [Stretch],
   syllabus: [Figure],
-  passage: Passage,
+  repair: Repair,
 ) {
-  require position < danced.size and repairs(danced, position, syllabus).has(passage)
+  require repairs(danced, among, syllabus).has(repair)
 
-  spec repaired = danced[..position] + passage.figures() + danced[position + 1..]
+  spec repaired =
+    danced[..repair.stretch.start] + repair.passage.figures() + danced[repair.stretch.end..]
   claim repaired.sum(it => it.pattern.beats) == danced.sum(it => it.pattern.beats)
   claim if joins_up_throughout(danced) { joins_up_throughout(repaired) }
 }

@@ -5,6 +5,7 @@ import calls
 import ../share/figures { Figure, Pattern }
 import ../share/gaps { Passage }
 import ../share/plans { Entry, Plan }
+import ../share/stretches { Repair }
 import ../share/suggestions { Loss }
 import ../share/vacancies { Vacancy }
 import ./releases
@@ -128,7 +129,7 @@ fn is_suggested(db: State, plan: Plan, position: Size, figure_ids: [Text]) -> Bo
 
   danced = db.figures_in(plan)
   if not danced[position].is_withdrawn() or not 1 <= figure_ids.size <= 2 { return false }
-  vacancy = Vacancy(danced, position)
+  vacancy = Vacancy(danced, stretches.alone(position))
   first = db.figures.get(figure_ids[0])?.with_id(figure_ids[0]) else return false
   second_id = figure_ids.get(1) else return vacancy.takes(first)
   second = db.figures.get(second_id)?.with_id(second_id) else return false

@@ -44,7 +44,7 @@ proof fn offer_is_repair(
 ) {
   require db.are_figures_of(plan, danced) and db.is_syllabus(listed) and 0 <= position < danced.size
   require danced[position].withdrawal is not none
-  require suggestions.is_repair(option, danced, position, listed)
+  require suggestions.is_repair(Repair { stretch: stretches.alone(position), passage: option }, danced, listed)
 
   claim is_repair(db, plan, position, option.ids())
 }

@@ -1,9 +1,10 @@
 // The routines that use a withdrawn figure, and repairing them.
 import calls { Seen }
 import server/backend { Now, User }
-import ../share/figures { Figure }
+import ../share/figures { Figure, Withdrawal }
 import ../share/gaps { Passage }
 import ../share/plans { Entry, Plan }
+import ../share/stretches { Repair, Stretch }
 import ../share/suggestions
 import ./access
 import ./releases
@@ -94,7 +95,7 @@ export query impact(user: User, db: State, figure_id: Text) -> Impact {
   var found = Impact {}
   for (_, release) in access.releases(db, user) {
     if not release.plan.has_figure(figure_id) { continue }
-    if can_do_without(db.figures_in(release.plan), figure_id, others) {
+    if can_do_without(with_withdrawal(db.figures_in(release.plan), figure_id), others) {
       found.repairable.push(release.plan.heading.title)
     } else {
       found.stuck.push(release.plan.heading.title)
@@ -104,19 +105,26 @@ export query impact(user: User, db: State, figure_id: Text) -> Impact {
   found
 }
 
-fn can_do_without(danced: [Figure], figure_id: Str, others: [Figure]) -> Bool {
+// The figures as they'd be once this one is withdrawn. When and why make no difference here.
+fn with_withdrawal(danced: [Figure], figure_id: Str) -> List<Figure> {
+  withdrawal = Withdrawal { at: Moment.epoch(), reason: "" }
+  danced.map(it => if it.id == figure_id { Figure { ..it, withdrawal } } else { it })
+}
+
+fn can_do_without(danced: [Figure], others: [Figure]) -> Bool {
   // A release is repaired in one go, so that takes a repair for all that it will have lost.
-  spec is_covered = every i in 0..danced.size { fewest_at(danced, i, figure_id, others) > 0 }
-  spec size = range_list(0, danced.size).sum(i => fewest_at(danced, i, figure_id, others))
+  spec is_covered = every i in 0..danced.size { fewest_at(danced, i, others) > 0 }
+  spec size = range_list(0, danced.size).sum(i => fewest_at(danced, i, others))
   claim result == (is_covered and size <= 100)
 
   var needed = 0
   for position, figure in danced {
-    invariant every i in 0..position { fewest_at(danced, i, figure_id, others) > 0 }
-    invariant needed == range_list(0, position).sum(i => fewest_at(danced, i, figure_id, others))
+    invariant every i in 0..position { fewest_at(danced, i, others) > 0 }
+    invariant needed == range_list(0, position).sum(i => fewest_at(danced, i, others))
 
-    if figure.id == figure_id or figure.is_withdrawn() {
-      needed += suggestions.shortest_repair(danced, position, others) else return false
+    if figure.is_withdrawn() {
+      stretch = stretches.alone(position)
+      needed += suggestions.shortest_repair(danced, stretch, others) else return false
     } else {
       needed += 1
     }
@@ -126,16 +134,23 @@ fn can_do_without(danced: [Figure], figure_id: Str, others: [Figure]) -> Bool {
 }
 
 // The fewest figures that could fill a place once this figure has gone, or 0 if nothing could.
-spec fn fewest_at(danced: [Figure], i: Int, figure_id: Str, others: [Figure]) -> Int {
+spec fn fewest_at(danced: [Figure], i: Int, others: [Figure]) -> Int {
   figure = danced.get(i) else return 0
-  if figure.id != figure_id and figure.withdrawal is none { return 1 }
+  if figure.withdrawal is none { return 1 }
+  stretch = Stretch { start: i, end: i + 1 }
   if any it: Passage {
-    it.second is none and suggestions.is_repair(it, danced, i, others)
+    it.second is none and suggestions.is_repair(Repair { stretch, passage: it }, danced, others)
   } {
     return 1
   }
 
-  if any it: Passage { suggestions.is_repair(it, danced, i, others) } { 2 } else { 0 }
+  if any it: Passage {
+    suggestions.is_repair(Repair { stretch, passage: it }, danced, others)
+  } {
+    2
+  } else {
+    0
+  }
 }
 
 // The figures that a teacher has chosen to put in place of an entry, and whether the first of them

@@ -304,8 +304,8 @@ test "the builder offers just the links and repairs that there's room for" with 
     // Each offer, with how much longer it makes the routine.
     offers: [(Str, Int)] = [
       ("Spin Turn", 0),
-      ("Lock, then Lock", 1),
       ("Right Change, then Left Change", 1),
+      ("Lock, then Lock", 1),
       ("Chassé", 1),
       ("Chassé, then Lock", 2),
       ("Chassé, then Spin Turn", 2),

@@ -3,6 +3,7 @@ import ../../share/checks { Problem }
 import ../../share/figures { Figure }
 import ../../share/gaps { Passage }
 import ../../share/plans { Entry, Plan }
+import ../../share/stretches
 import ../../share/suggestions
 import ../../src/drafts
 import ./passages { NoRepair, PassageLabel, Passages }
@@ -21,7 +22,7 @@ pub view Remedy(
   <div class="remedy stack" class.at-join={problem.fault is :broken_join}>
     <p class="danger">{problem.message}</p>
     if problem.fault is :withdrawn {
-      options = suggestions.repairs(danced, position, listed)
+      options = suggestions.repairs(danced, [stretches.alone(position)], listed).map(it => it.passage)
       if options.is_empty() { <NoRepair lost={figure}/> }
       <Offers
         lead="Replace it with"
