@@ -1,7 +1,9 @@
 // A plan is what a teacher has arranged: a routine's figures in order. The server saves each change
 // to one, and the page makes the same change at once, so as not to wait for the answer.
 import calls
+import ./cues { Handover }
 import ./figures { Dance, Level, Note }
+import ./stretches { Stretch }
 
 pub const max_entries = 100
 
@@ -65,11 +67,11 @@ pub fn check_size(size: Int) {
 
 // A change names entries by id, so it means the same after someone else's change. A `before` of
 // none is the end of the routine. `earlier` has the ids that came before a removed entry. It goes
-// back after the last of those that's left, or else at the start. A replaced entry's cue goes to
-// the first that's added, so that's the cue as it's saved, and not as some screen showed it.
+// back after the last of those that's left, or else at the start. A replacement only says where
+// each cue goes, so the one that moves is the cue as it's saved, and not as some screen showed it.
 pub type Change =
   | insert(added: List<Entry>, before: Int?)
-  | replace(id: Int, added: List<Entry>)
+  | replace(handovers: List<Handover>, added: List<Entry>)
   | move(id: Int, before: Int?)
   | remove(id: Int)
   | restore(entry: Entry, earlier: List<Int>)
@@ -89,18 +91,19 @@ pub fn Plan.changed(self, change: Change) -> Plan {
   }
 
   // Nor does it lose the cue of one that it names, unless that's taken out with nothing in its
-  // place.
-  claim if succeeds and not change.is_removal() { keeps_cues(@entries, result.entries) }
+  // place. A replacement may join it to others.
+  claim if succeeds {
+    match change {
+      :remove(_) => true
+      :replace(_, _) => cues.has_cues_of(result.entries, @entries)
+      else => keeps_cues(@entries, result.entries)
+    }
+  }
 
   var plan = copy self
   match change {
     :insert(added, before) => plan.insert(plan.position_of(before), added)
-    :replace(id, added) => {
-      position = plan.position_of(id)
-      replaced = plan.entries.remove(position)
-      plan.insert(position, with_cue(added, replaced.cue))
-      proof replacing_keeps_cues(@entries, position, added, plan.entries)
-    }
+    :replace(handovers, added) => plan.replace(handovers, added)
     :move(id, before) => {
       entry = plan.entries.remove(plan.position_of(id))
       plan.insert(plan.position_of(before), [entry])
@@ -114,8 +117,33 @@ pub fn Plan.changed(self, change: Change) -> Plan {
 
 fn Plan.position_of(self, id: Int?) -> Int {
   if id is none { return @entries.size }
-  @entries.find_where(it => it.id == id)
-    else fail calls.invalid("That part of the routine has just been changed. Have another look.")
+  @entries.find_where(it => it.id == id) else fail just_changed()
+}
+
+fn just_changed() -> calls.CallError {
+  calls.invalid("That part of the routine has just been changed. Have another look.")
+}
+
+// Where these entries are, if they stand together and in this order.
+pub fn Plan.stretch_of(self, ids: [Int]) -> Stretch? {
+  claim (result is none) == not stand_together(ids, @entries)
+  claim if result is some(stretch) {
+    stretch.start == @entries.find_where(it => it.id == ids[0])
+      and stretch.end == stretch.start + ids.size
+  }
+
+  first = try ids.first()
+  start = try @entries.find_where(it => it.id == first)
+  end = start + ids.size
+  if end > @entries.size or @entries[start..end].map(it => it.id) != ids { return none }
+  Stretch { start, end }
+}
+
+fn Plan.replace(edit self, handovers: [Handover], added: [Entry]) {
+  Stretch { start, end } = @stretch_of(handovers.map(it => it.id)) else fail just_changed()
+  cued = cues.hand_over(@entries[start..end], handovers, added)
+  @entries.remove_range(start, end)
+  @insert(start, cued)
 }
 
 fn Plan.position_after(self, ids: [Int]) -> Int {
@@ -185,15 +213,17 @@ pub spec fn keeps_cues(was: [Entry], now: [Entry]) -> Bool {
   }
 }
 
-spec fn Change.is_removal(self) -> Bool {
-  self is :remove(_) or (self is :replace(_, added) and added.is_empty())
+pub spec fn stand_together(ids: [Int], entries: [Entry]) -> Bool {
+  ids.size > 0
+    and entries.find_where(it => it.id == ids[0]) is some(at)
+    and every i in 0..ids.size { entries.get(at + i)?.id == ids[i] }
 }
 
 // Whether the change adds, moves or removes the entry with this id.
 pub spec fn Change.names(self, entry_id: Int) -> Bool {
   match self {
     :insert(added, _) => has_id(added, entry_id)
-    :replace(id, added) => id == entry_id or has_id(added, entry_id)
+    :replace(handovers, added) => handovers.any(it => it.id == entry_id) or has_id(added, entry_id)
     :move(id, _) | :remove(id) => id == entry_id
     :restore(entry, _) => entry.id == entry_id
   }
@@ -203,8 +233,7 @@ pub spec fn Change.names(self, entry_id: Int) -> Bool {
 pub spec fn is_outcome(change: Change, was: [Entry], now: [Entry]) -> Bool {
   match change {
     :insert(added, before) => is_inserted(added, before, was, now)
-    :replace(id, added) => was.find_where(it => it.id == id) is some(at)
-      and now == was[..at] + with_cue(added, was[at].cue) + was[at + 1..]
+    :replace(handovers, added) => is_replaced(handovers, added, was, now)
     :move(id, before) => was.find_where(it => it.id == id) is some(at)
       and is_inserted([was[at]], before, was[..at] + was[at + 1..], now)
     :remove(id) => now == was.filter(it => it.id != id)
@@ -212,6 +241,16 @@ pub spec fn is_outcome(change: Change, was: [Entry], now: [Entry]) -> Bool {
       is_after_last_of(earlier, was, at) and now == was[..at] + [entry] + was[at..]
     }
   }
+}
+
+spec fn is_replaced(handovers: [Handover], added: [Entry], was: [Entry], now: [Entry]) -> Bool {
+  if not stand_together(handovers.map(it => it.id), was) { return false }
+  at = was.find_where(it => it.id == handovers[0].id) else return false
+  (end, new_end) = (at + handovers.size, at + added.size)
+  end <= was.size
+    and new_end <= now.size
+    and now == was[..at] + now[at..new_end] + was[end..]
+    and cues.is_handed_over(was[at..end], handovers, added, now[at..new_end])
 }
 
 spec fn is_after_last_of(ids: [Int], entries: [Entry], at: Int) -> Bool {
@@ -230,27 +269,27 @@ spec fn is_inserted(added: [Entry], before: Int?, was: [Entry], now: [Entry]) ->
   was.find_where(it => it.id == before) is some(at) and now == was[..at] + added + was[at..]
 }
 
-// A change is only refused if it needs an entry that has gone, repeats an id or has no room.
+// A change is only refused if it needs an entry that has gone or moved, repeats an id, or has no
+// room for its figures or its cues.
 spec fn can_be_made(change: Change, was: [Entry]) -> Bool {
   match change {
     :insert(added, before) => was.size + added.size <= 100
       and have_own_ids(added)
       and every entry in added { not has_id(was, entry.id) }
       and if before is some(next) { has_id(was, next) }
-    :replace(id, added) => was.size - 1 + added.size <= 100
-      and has_id(was, id)
+    :replace(handovers, added) => was.size - handovers.size + added.size <= 100
+      and stand_together(handovers.map(it => it.id), was)
+      and was.find_where(it => it.id == handovers[0].id) is some(at)
+      and at + handovers.size <= was.size
+      and cues.can_hand_over(was[at..at + handovers.size], handovers, added)
       and have_own_ids(added)
-      and every entry in added { entry.id == id or not has_id(was, entry.id) }
+      and every entry in added {
+        handovers.any(it => it.id == entry.id) or not has_id(was, entry.id)
+      }
     :move(id, before) => was.size <= 100
       and has_id(was, id)
       and if before is some(next) { next != id and has_id(was, next) }
     :remove(_) => true
     :restore(entry, _) => was.size < 100 and not has_id(was, entry.id)
   }
-}
-
-proof fn replacing_keeps_cues(was: [Entry], at: Int, added: [Entry], now: [Entry]) {
-  require 0 <= at < was.size and now == was[..at] + with_cue(added, was[at].cue) + was[at + 1..]
-
-  claim added.is_empty() or keeps_cues(was, now)
 }

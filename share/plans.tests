@@ -4,6 +4,10 @@ fn plan_of(ids: [Int]) -> Plan {
   Plan { dance: :waltz, heading: Heading { title: "Waltz" }, entries: entries(ids) }
 }
 
+fn replacing(ids: [Int], added: [Int]) -> Change {
+  :replace(ids.map(id => Handover { id, heir: 0 }), entries(added))
+}
+
 fn ids_after(change: Change) -> List<Int> {
   plan_of([1, 2, 3]).changed(change).entries.map(it => it.id)
 }
@@ -11,7 +15,9 @@ fn ids_after(change: Change) -> List<Int> {
 test "each change puts entries where it says" {
   expect ids_after(:insert(entries([8, 9]), none)) == [1, 2, 3, 8, 9]
   expect ids_after(:insert(entries([8, 9]), 2)) == [1, 8, 9, 2, 3]
-  expect ids_after(:replace(2, entries([8, 9]))) == [1, 8, 9, 3]
+  expect ids_after(replacing([2], [8, 9])) == [1, 8, 9, 3]
+  expect ids_after(replacing([1, 2], [8, 9])) == [8, 9, 3]
+  expect ids_after(replacing([1, 2, 3], [8])) == [8]
   expect ids_after(:move(1, 3)) == [2, 1, 3]
   expect ids_after(:move(3, 1)) == [3, 1, 2]
   expect ids_after(:move(1, none)) == [2, 3, 1]
@@ -27,13 +33,24 @@ test "an entry is restored after the nearest that's left of those that came befo
 expect plan_of([3, 4, 1]).order_with([7, 1, 8, 9, 3]) == [7, 3, 4, 1, 8, 9]
 
 test "a change is refused if it depends on an entry that has gone" {
-  change: Change = each(:insert(entries([8]), 7), :replace(7, []), :move(7, 1), :move(1, 7))
+  change: Change = each(:insert(entries([8]), 7), replacing([7], []), :move(7, 1), :move(1, 7))
   expect ids_after(change) fails e and e.message.contains("has just been changed")
+}
+
+test "a replacement is refused unless its entries stand together and in order" {
+  ids: List<Int> = each([], [2, 1], [1, 3], [3, 4], [1, 1])
+  expect ids_after(replacing(ids, [8])) fails e and e.message.contains("has just been changed")
+}
+
+test "a replacement is refused if a cue would have nowhere to go" {
+  change: Change = each(replacing([2], []), :replace([Handover { id: 2, heir: 1 }], entries([8])))
+  expect ids_after(change) fails e and e.message == "Each cue needs a new figure to go to."
 }
 
 test "a routine can have 100 figures, and no more" {
   full = plan_of([]).changed(:insert(entries(List.filled_by(100, i => i)), none))
   expect full.changed(:move(0, none)).entries.size == 100
+  expect full.changed(replacing([0, 1], [100, 101])).entries.size == 100
   expect full.changed(:insert(entries([100]), none)) fails e
     and e.message == "A routine can have up to 100 figures."
 }

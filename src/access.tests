@@ -3,6 +3,7 @@ import server/access_test { Customer }
 import server/request_search
 import server/scenarios { Reply, TestClient, anonymous }
 import server/two_worlds
+import ../share/cues { Handover }
 import ../share/figures { Figure }
 import ../share/plans { Change, Entry, Heading }
 import ../share/sketches { left, promenade, sketch }
@@ -235,7 +236,7 @@ fn set_up_spare_routine(name: Str, teacher: TestClient, figure_id: Str) {
   changes: List<Change> = [
     :insert(entries[..2], none),
     :move(1, 0),
-    :replace(1, entries[2..]),
+    :replace([Handover { id: 1, heir: 0 }], entries[2..]),
     :remove(2),
     :restore(entries[2], [3]),
   ]

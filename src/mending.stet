@@ -2,6 +2,7 @@
 part mending_proofs
 
 import calls
+import ../share/cues { Handover }
 import ../share/figures { Figure, Pattern }
 import ../share/gaps { Passage }
 import ../share/plans { Entry, Plan }
@@ -113,7 +114,7 @@ fn try_replacing(db: State, plan: Plan, replacement: Replacement, dropped: [Entr
   position = try plan.entries.find_where(it => it.id == entry_id)
   if not is_suggested(db, plan, position, added.map(it => it.figure_id)) { return none }
 
-  var mended = plan.changed(:replace(entry_id, added)) catch _ { return none }
+  var mended = plan.changed(:replace([Handover { id: entry_id, heir: 0 }], added)) catch _ { return none }
   if dropped.has(plan.entries[position]) { mended.entries[position].cue = "" }
 
   spec cued = plans.with_cue(added, mended.entries[position].cue)

@@ -1,5 +1,6 @@
 // A problem in the builder, with the ways to mend it.
 import ../../share/checks { Problem }
+import ../../share/cues { Handover }
 import ../../share/figures { Figure }
 import ../../share/gaps { Passage }
 import ../../share/plans { Entry, Plan }
@@ -28,7 +29,7 @@ pub view Remedy(
         lead="Replace it with"
         options={options}
         room={plan.room() + 1}
-        on.pick={await Server.drafts.arrange(id, :replace(entry.id, value))}
+        on.pick={await Server.drafts.arrange(id, :replace([Handover { id: entry.id, heir: 0 }], value))}
       />
     } else if problem.fault is :broken_join {
       <Offers
