@@ -2,9 +2,8 @@
 import calls { Seen }
 import test_tabs { BrowserTab, css }
 import server/scenarios { becomes_true, wait }
-import ../share/plans { Cue, Plan }
+import ../share/plans { Cue }
 import ./main { play }
-import ./routines
 import ./school { School, open_sample_school, open_school }
 import ./syllabus
 
@@ -24,22 +23,6 @@ fn damaged_sample() -> (School, Text) {
   (school, id)
 }
 
-// The cues that the students see, and then those in the draft.
-fn cues(school: School, id: Str) -> (List<Text>, List<Text>) {
-  released = school.sam.send(Server.routines.open(id))
-  (cues_in(school, released.plan), cues_in(school, school.seen(id).value.plan))
-}
-
-fn cues_in(school: School, plan: Plan) -> List<Text> {
-  names = Map.of(school.head.send(Server.syllabus.list()), it => (it.id, it.name))
-  var found = List<Text>()
-  for i, entry in plan.entries {
-    if entry.cue != "" { found.push("{i + 1}. {names[entry.figure_id]}: {entry.cue}") }
-  }
-
-  found
-}
-
 fn repair_first_steps(tab: BrowserTab) {
   tab.click(css("[aria-label='First Steps Waltz'] .passage-name", text: pair))
   tab.click(css("[aria-label='First Steps Waltz'] button", text: "Repair and release"))
@@ -57,7 +40,7 @@ test "a repair moves the cue to the first new figure, unless its box is unticked
     repair_first_steps(tab)
 
     kept: List<Text> = if clicks == 1 { [] } else { ["3. Left Closed Change: {corner}"] }
-    expect cues(school, id) == (kept, kept)
+    expect school.cues(id) == (kept, kept)
     expect school.released(id)[2..4] == ["Left Closed Change", "Reverse Corté"]
     for screen in ["routines", "builder"] {
       tab.visit("/{screen}/{id}")
@@ -78,7 +61,7 @@ test "a draft's own cue moves whatever the box says, and students don't see it" 
     if not is_ticked { tab.click("Keep this cue") }
     repair_first_steps(tab)
 
-    (released, drafted) = cues(school, id)
+    (released, drafted) = school.cues(id)
     expect released.join("") == if is_ticked { "3. Left Closed Change: {corner}" } else { "" }
     expect drafted.join("") == if own == "" { "" } else { "3. Left Closed Change: {music}" }
   })
@@ -102,7 +85,7 @@ test "each place has its own box, even if the cues are the same" {
 
     tab.click(css("[aria-label='Replace 1. Natural Turn'] [type=checkbox]"))
     tab.click("Repair and release")
-    expect cues(school, id)
+    expect school.cues(id)
       == (["3. Right Change: Smile"], ["3. Right Change: Smile", "5. Right Change: Smile"])
   })
 }
@@ -126,7 +109,7 @@ test "unticking one cue doesn't drop another that's released in its place" {
 
     // A screen that has changed under the teacher stops their first press.
     if not is_reloaded { repair_first_steps(tab) }
-    expect cues(school, id).0 == ["3. Left Closed Change: {music}"]
+    expect school.cues(id).0 == ["3. Left Closed Change: {music}"]
   })
 }
 
@@ -134,7 +117,7 @@ test "replacing a figure in the builder moves its cue, and changes nothing for s
   play(() => {
     (school, id) = damaged_sample()
     school.tess.open_tab("/builder/{id}").click("Replace it with {pair}")
-    expect cues(school, id) == (["3. Reverse Turn: {corner}"], ["3. Left Closed Change: {corner}"])
+    expect school.cues(id) == (["3. Reverse Turn: {corner}"], ["3. Left Closed Change: {corner}"])
     tab = school.sam.open_tab("/routines/{id}")
     expect tab.texts(css("li:nth-child(3) :is(.withdrawn, .cue)")) == ["Reverse Turn", corner]
   })
@@ -148,6 +131,6 @@ test "the builder moves a cue that was saved after its screen was drawn" {
     tab.click("Replace it with {pair}")
     school.write_cue(id, 2, music)
     wait(5s)
-    expect cues(school, id).1 == ["3. Left Closed Change: {music}"]
+    expect school.cues(id).1 == ["3. Left Closed Change: {music}"]
   })
 }

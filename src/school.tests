@@ -2,7 +2,7 @@
 import calls { Edit, Seen }
 import server/scenarios { TestClient }
 import ../share/figures { Figure, Level }
-import ../share/plans { Cue, Entry, Heading, Title }
+import ../share/plans { Cue, Entry, Heading, Plan, Title }
 import ../share/sketches { left, promenade, right, sketch }
 import ./account { joined, signed_in }
 import ./drafts { OpenDraft }
@@ -74,6 +74,21 @@ pub fn School.drafted(self, id: Str) -> List<Text> {
 pub fn School.write_cue(self, id: Str, position: Size, cue: Cue) {
   entry = copy @seen(id).value.plan.entries[position]
   _ = @tess.send(Server.drafts.set_cue(id, entry.id, Edit.of(entry.cue, cue)))
+}
+
+// The cues that Sam sees, and then those in the draft, each with its place and its figure.
+pub fn School.cues(self, id: Str) -> (List<Text>, List<Text>) {
+  (@cues_in(@sam.send(Server.routines.open(id)).plan), @cues_in(@seen(id).value.plan))
+}
+
+fn School.cues_in(self, plan: Plan) -> List<Text> {
+  names = Map.of(@head.send(Server.syllabus.list()), it => (it.id, it.name))
+  var found = List<Text>()
+  for i, entry in plan.entries {
+    if entry.cue != "" { found.push("{i + 1}. {names[entry.figure_id]}: {entry.cue}") }
+  }
+
+  found
 }
 
 pub fn School.release(self, id: Str) { @tess.send(Server.releases.release(@seen(id))) }

@@ -1,13 +1,13 @@
 // A problem in the builder, with the ways to mend it.
 import ../../share/checks { Problem }
-import ../../share/cues { Handover }
+import ../../share/cues
 import ../../share/figures { Figure }
-import ../../share/gaps { Passage }
-import ../../share/plans { Entry, Plan }
-import ../../share/stretches
+import ../../share/plans { Change, Plan }
+import ../../share/stretches { Repair, Stretch }
 import ../../share/suggestions
 import ../../src/drafts
-import ./passages { NoRepair, PassageLabel, Passages }
+import ./passages { NoRoom, PassageLabel, Shortlist }
+import ./repair_offers { RepairLabel, RepairOffers }
 
 pub view Remedy(
   id: Text,
@@ -16,45 +16,60 @@ pub view Remedy(
   listed: List<Figure>,
   problem: Problem,
 ) {
-  position = problem.position
-  entry = plan.entries.get(position) else return
-  figure = danced.get(position) else return
-
   <div class="remedy stack" class.at-join={problem.fault is :broken_join}>
     <p class="danger">{problem.message}</p>
     if problem.fault is :withdrawn {
-      options = suggestions.repairs(danced, [stretches.alone(position)], listed).map(it => it.passage)
-      if options.is_empty() { <NoRepair lost={figure}/> }
-      <Offers
-        lead="Replace it with"
-        options={options}
-        room={plan.room() + 1}
-        on.pick={await Server.drafts.arrange(id, :replace([Handover { id: entry.id, heir: 0 }], value))}
-      />
+      <Replacements id={id} plan={plan} danced={danced} listed={listed} position={problem.position}/>
     } else if problem.fault is :broken_join {
-      <Offers
-        lead="Link them with"
-        options={suggestions.links(plan, danced, position, listed)}
-        room={plan.room()}
-        on.pick={await Server.drafts.arrange(id, :insert(value, entry.id))}
-      />
+      <Links id={id} plan={plan} danced={danced} listed={listed} position={problem.position}/>
     }
   </div>
 }
 
-view Offers(lead: Str, options: List<Passage>, room: Int, on.pick: List<Entry>) {
-  if options.is_empty() { return }
-
-  <small>"{lead}:"</small>
-  <Passages options={options} room={room}>
-    view option(passage) {
+view Replacements(id: Text, plan: Plan, danced: List<Figure>, listed: List<Figure>, position: Size) {
+  <RepairOffers
+    danced={danced}
+    position={position}
+    listed={listed}
+    room={stretch => plan.room() + stretch.size()}
+  >
+    <small>"Replace it with:"</small>
+    view option(repair) {
       <button
         class="plain passage"
-        aria-label="{lead} {passage.name()}"
-        on.click={await on.pick(plans.new_entries(passage.ids()))}
+        aria-label="Replace it with {repair_offers.describe(repair, danced)}"
+        on.click={await Server.drafts.arrange(id, replacing(plan, danced, repair))}
+      >
+        <RepairLabel repair={repair} danced={danced}/>
+      </button>
+    }
+  </RepairOffers>
+}
+
+fn replacing(plan: Plan, danced: [Figure], repair: Repair) -> Change {
+  Stretch { start, end } = repair.stretch
+  handovers = cues.handovers(plan.entries[start..end], danced[start..end], repair.passage)
+  :replace(handovers, plans.new_entries(repair.passage.ids()))
+}
+
+view Links(id: Text, plan: Plan, danced: List<Figure>, listed: List<Figure>, position: Size) {
+  live found = suggestions.links(plan, danced, position, listed)
+  live offered = @found.filter(it => it.size() <= plan.room())
+
+  entry = plan.entries.get(position) else return
+  if @found.is_empty() { return }
+
+  <small>"Link them with:"</small>
+  <Shortlist items={@offered} id={it => it.ids().join(" ")}>
+    view row(passage) {
+      <button
+        class="plain passage"
+        aria-label="Link them with {passage.name()}"
+        on.click={await Server.drafts.arrange(id, :insert(plans.new_entries(passage.ids()), entry.id))}
       >
         <PassageLabel passage={passage}/>
       </button>
     }
-  </Passages>
+  </Shortlist>
+  if @offered.size < @found.size { <NoRoom/> }
 }

@@ -12,7 +12,8 @@ import ../../src/summaries { Summary }
 import ../../src/syllabus
 import ./labels { LevelBadge }
 import ./layout { Shell }
-import ./passages { NoRepair, PassageLabel, Passages }
+import ./passages { NoRoom, PassageLabel, Shortlist }
+import ./repair_offers { NoRepair }
 
 view RepairsScreen() at "/repairs" in Shell {
   live flagged = await Server.repairs.list()
@@ -115,8 +116,8 @@ view LossField(
       "{loss.figure.pattern.level.title}, {counts.in_beats(loss.figure.pattern.beats)}. {loss.figure.withdrawal?.reason else ""}"
     </small>
     if loss.options.is_empty() { <NoRepair lost={loss.figure}/> }
-    <Passages options={loss.options} room={room}>
-      view option(passage) {
+    <Shortlist items={loss.options.filter(it => it.size() <= room)} id={it => it.ids().join(" ")}>
+      view row(passage) {
         <label class="passage">
           <input
             type="radio"
@@ -127,7 +128,8 @@ view LossField(
           <PassageLabel passage={passage}/>
         </label>
       }
-    </Passages>
+    </Shortlist>
+    if loss.options.any(it => it.size() > room) { <NoRoom/> }
     children()
   </div>
 }

@@ -1,0 +1,1 @@
+.widen { align-self: start; justify-self: start }
