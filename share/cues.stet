@@ -10,10 +10,8 @@ pub data Handover { id: Int, heir: Size }
 // `danced` has the figure for each of the `replaced` entries.
 pub fn handovers(replaced: [Entry], danced: [Figure], passage: Passage) -> List<Handover> {
   require replaced.size == danced.size
-  claim result.size == replaced.size
-  claim every i in 0..result.size {
-    result[i].id == replaced[i].id and result[i].heir == heir_of(danced, i, passage)
-  }
+  claim result.map(it => it.id) == replaced.map(it => it.id)
+  claim heirs_in(result) == heirs_for(danced, passage)
 
   var found = List<Handover>(), beats_before = 0
   for i, figure in danced {
@@ -30,8 +28,8 @@ pub fn handovers(replaced: [Entry], danced: [Figure], passage: Passage) -> List<
 // Gives each added entry the cues that are handed to it, in place of any that it came with.
 pub fn hand_over(replaced: [Entry], handovers: [Handover], added: [Entry]) -> List<Entry> {
   require replaced.size == handovers.size
-  claim succeeds == can_hand_over(replaced, handovers, added)
-  claim if succeeds { is_handed_over(replaced, handovers, added, result) }
+  claim succeeds == can_hand_over(replaced, heirs_in(handovers), added.size)
+  claim if succeeds { is_handed_over(replaced, heirs_in(handovers), added, result) }
   claim if succeeds { has_cues_of(result, replaced) }
 
   if handovers.any(it => it.heir >= added.size) {
@@ -51,11 +49,11 @@ pub fn hand_over(replaced: [Entry], handovers: [Handover], added: [Entry]) -> Li
 
 fn joined_for(heir: Int, replaced: [Entry], handovers: [Handover]) -> Text {
   require replaced.size == handovers.size
-  claim result == inherited(heir, replaced, handovers).join("; ")
+  claim result == cue_of(heir, replaced, heirs_in(handovers))
 
   var parts = List<Text>()
   for i, entry in replaced {
-    invariant parts == inherited(heir, replaced[..i], handovers)
+    invariant parts == inherited(heir, replaced[..i], heirs_in(handovers))
 
     if handovers[i].heir == heir and not entry.cue.is_blank() { parts.push(entry.cue) }
   }
@@ -65,41 +63,45 @@ fn joined_for(heir: Int, replaced: [Entry], handovers: [Handover]) -> Text {
 
 // ## What the claims mean
 
-// A cue follows its figure, or else goes to the one that's being danced as its old one began.
-pub spec fn heir_of(danced: [Figure], i: Int, passage: Passage) -> Int {
-  require 0 <= i < danced.size
+pub spec fn heirs_in(handovers: [Handover]) -> List<Int> { handovers.map(it => Int(it.heir)) }
 
-  if danced[i].id == passage.first.id { return 0 }
+pub spec fn heirs_for(danced: [Figure], passage: Passage) -> List<Int> {
+  range_list(0, danced.size).map(i => heir_of(danced, i, passage))
+}
+
+// A cue follows its figure, or else goes to the one that's being danced as its old one began.
+spec fn heir_of(danced: [Figure], i: Int, passage: Passage) -> Int {
+  figure = danced.get(i) else return 0
   second = passage.second else return 0
-  if danced[i].id == second.id { return 1 }
+  if figure.id == passage.first.id { return 0 }
+  if figure.id == second.id { return 1 }
   first_beat = danced[..i].sum(it => it.pattern.beats) + 1
   if first_beat <= passage.first.pattern.beats { 0 } else { 1 }
 }
 
 // The cues that land on one new entry, in their old order.
-pub spec fn inherited(heir: Int, replaced: [Entry], handovers: [Handover]) -> List<Text> {
+spec fn inherited(heir: Int, replaced: [Entry], heirs: [Int]) -> List<Text> {
   last = replaced.last() else return []
-  earlier = inherited(heir, replaced[..replaced.size - 1], handovers)
-  is_its = handovers.get(replaced.size - 1)?.heir == heir and not last.cue.is_blank()
+  earlier = inherited(heir, replaced[..replaced.size - 1], heirs)
+  is_its = heirs.get(replaced.size - 1) == heir and not last.cue.is_blank()
   if is_its { earlier + [last.cue] } else { earlier }
 }
 
-pub spec fn can_hand_over(replaced: [Entry], handovers: [Handover], added: [Entry]) -> Bool {
-  every it in handovers { it.heir < added.size } and every heir in 0..added.size {
-    inherited(heir, replaced, handovers).join("; ").char_count() <= 120
-  }
+pub spec fn cue_of(heir: Int, replaced: [Entry], heirs: [Int]) -> Text {
+  inherited(heir, replaced, heirs).join("; ")
 }
 
-pub spec fn is_handed_over(
-  replaced: [Entry],
-  handovers: [Handover],
-  added: [Entry],
-  cued: [Entry],
-) -> Bool {
+// `count` is the number of new entries.
+pub spec fn can_hand_over(replaced: [Entry], heirs: [Int], count: Int) -> Bool {
+  every heir in heirs { heir < count }
+    and every heir in 0..count { cue_of(heir, replaced, heirs).char_count() <= 120 }
+}
+
+pub spec fn is_handed_over(replaced: [Entry], heirs: [Int], added: [Entry], cued: [Entry]) -> Bool {
   cued.size == added.size and every heir in 0..added.size {
     cued[heir].id == added[heir].id
       and cued[heir].figure_id == added[heir].figure_id
-      and cued[heir].cue == inherited(heir, replaced, handovers).join("; ")
+      and cued[heir].cue == cue_of(heir, replaced, heirs)
   }
 }
 

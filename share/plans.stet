@@ -53,12 +53,6 @@ pub fn new_entries(figure_ids: [Text], beside: [Entry] = []) -> List<Entry> {
   added
 }
 
-// Gives the first of the entries this cue.
-pub fn with_cue(entries: [Entry], cue: Cue) -> List<Entry> {
-  first = entries.first() else return []
-  [Entry { ..first, cue }] + entries[1..]
-}
-
 pub fn check_size(size: Int) {
   if size > max_entries {
     fail calls.invalid("A routine can have up to {max_entries} figures.")
@@ -250,7 +244,7 @@ spec fn is_replaced(handovers: [Handover], added: [Entry], was: [Entry], now: [E
   end <= was.size
     and new_end <= now.size
     and now == was[..at] + now[at..new_end] + was[end..]
-    and cues.is_handed_over(was[at..end], handovers, added, now[at..new_end])
+    and cues.is_handed_over(was[at..end], cues.heirs_in(handovers), added, now[at..new_end])
 }
 
 spec fn is_after_last_of(ids: [Int], entries: [Entry], at: Int) -> Bool {
@@ -281,7 +275,7 @@ spec fn can_be_made(change: Change, was: [Entry]) -> Bool {
       and stand_together(handovers.map(it => it.id), was)
       and was.find_where(it => it.id == handovers[0].id) is some(at)
       and at + handovers.size <= was.size
-      and cues.can_hand_over(was[at..at + handovers.size], handovers, added)
+      and cues.can_hand_over(was[at..at + handovers.size], cues.heirs_in(handovers), added.size)
       and have_own_ids(added)
       and every entry in added {
         handovers.any(it => it.id == entry.id) or not has_id(was, entry.id)

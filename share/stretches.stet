@@ -55,3 +55,13 @@ pub fn Repair.repeats_a_figure(self, danced: [Figure]) -> Bool {
     or @passage.first.id == @passage.second?.id
     or @passage.last().id == danced.get(@stretch.end)?.id
 }
+
+// ## What the claims mean
+
+// Whether these stretches come one after another, and leave no withdrawn figure outside them.
+pub spec fn settle(picked: [Stretch], danced: [Figure]) -> Bool {
+  every i in 1..picked.size { picked[i - 1].end <= picked[i].start }
+    and every position in 0..danced.size {
+      danced[position].withdrawal is none or any it in picked { it.start <= position < it.end }
+    }
+}

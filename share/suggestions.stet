@@ -195,6 +195,17 @@ pub spec fn is_repair(repair: Repair, danced: [Figure], syllabus: [Figure]) -> B
   is_needed and are_taught and changes_both_ends and joins_up and keeps_beats and keeps_level
 }
 
+// Whether these repairs, in the routine's order, leave no withdrawn figure and at most 100 figures.
+pub spec fn finish_the_job(picks: [Repair], danced: [Figure], syllabus: [Figure]) -> Bool {
+  every it in picks { is_repair(it, danced, syllabus) }
+    and stretches.settle(picks.map(it => it.stretch), danced)
+    and danced.size + picks.sum(growth) <= 100
+}
+
+pub spec fn growth(repair: Repair) -> Int {
+  (if repair.passage.second is none { 1 } else { 2 }) - (repair.stretch.end - repair.stretch.start)
+}
+
 // The harm that a repair must never do is to put the rest of the routine out of time with the
 // music, or to leave a couple on the wrong foot or in the wrong hold anywhere in it.
 pub proof fn repairs_do_no_harm(

@@ -7,6 +7,7 @@ import ../share/cues { Handover }
 import ../share/figures { Figure }
 import ../share/plans { Change, Entry, Heading }
 import ../share/sketches { left, promenade, sketch }
+import ../share/stretches { alone }
 import ./account { joined, signed_in }
 import ./drafts { OpenDraft }
 import ./main { play }
@@ -139,7 +140,7 @@ fn star_all(student: TestClient, ids: [Text], is_starred: Bool) -> Reply {
 // Sends the writes that two_worlds can't make up, about a routine of one withdrawn figure.
 fn repair_and_delete(school: School, outsider: TestClient, id: Str) {
   figure = school.figure("Left Change")
-  choice = Choice { entry_id: 0, figure_ids: [figure.id] }
+  choice = Choice { stretch: alone(0), figure_ids: [figure.id] }
   outsider.send(Server.repairs.apply(Seen.of(outsider.send(Server.routines.open(id))), [choice]))
   correction = Edit.of(figure.details(), Figure { ..figure, timing: "1 2 3" }.details())
   _ = outsider.post_call(Server.syllabus.correct(figure.id, correction))
@@ -200,7 +201,7 @@ fn set_up_routine(name: Str, head: TestClient, teacher: TestClient) -> Text {
   teacher.send(Server.releases.release(seen_by(teacher, id)))
   head.send(Server.syllabus.withdraw(Seen.of(Figure { ..turn, id: turn_id }), ""))
   seen = Seen.of(teacher.send(Server.routines.open(id)))
-  teacher.send(Server.repairs.apply(seen, [Choice { entry_id: 1, figure_ids: [spin_id] }]))
+  teacher.send(Server.repairs.apply(seen, [Choice { stretch: alone(0), figure_ids: [spin_id] }]))
   id
 }
 

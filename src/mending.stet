@@ -2,230 +2,222 @@
 part mending_proofs
 
 import calls
-import ../share/cues { Handover }
+import ../share/cues
 import ../share/figures { Figure, Pattern }
 import ../share/gaps { Passage }
 import ../share/plans { Entry, Plan }
-import ../share/stretches { Repair }
-import ../share/suggestions { Loss }
+import ../share/stretches { Repair, Stretch }
+import ../share/suggestions
 import ../share/vacancies { Vacancy }
 import ./releases
 import ./repairs { Choice }
 import ./state { State }
 
-pub data Replacement { entry_id: Int, added: List<Entry> }
+// `dropped` has those of the `replaced` entries whose cues the teacher didn't keep.
+pub data Replacement { replaced: List<Entry>, dropped: List<Entry>, added: List<Entry> }
 
-// `dropped` has the released entries whose cues the teacher didn't keep.
-pub data Mended { plan: Plan, replacements: List<Replacement>, dropped: List<Entry> }
+pub data Mended { plan: Plan, replacements: List<Replacement> }
 
 // Each choice is judged against the routine as it was, since that's what it was offered for.
-pub fn mend_release(db: State, plan: Plan, choices: [Choice]) -> Mended {
-  claim succeeds == are_enough(db, plan, choices)
-  claim if succeeds { is_mended(db, plan, choices, result.plan) }
+// `danced` has the plan's figures, and the choices are in the routine's order.
+pub fn mend_release(db: State, plan: Plan, danced: [Figure], choices: [Choice]) -> Mended {
+  proved require db.are_figures_of(plan, danced)
+  proved require every i in 1..choices.size { choices[i - 1].stretch.start <= choices[i].stretch.start }
+  claim succeeds == are_enough(db, plan, danced, choices)
+  claim if succeeds { is_mended(db, plan, danced, choices, result.plan) }
   claim if succeeds { does_no_harm(db, plan, result.plan) }
+  claim if succeeds { keeps_the_rest(plan.entries, picked(plan, choices), result.plan.entries) }
   claim if succeeds {
-    result.dropped == plan.entries.filter(it => drops_cue(it, choices))
-      and plans.keeps_cues(without(plan.entries, result.dropped), result.plan.entries)
-      and plans.keeps_cues(result.plan.entries, plan.entries)
-      and have_new_ids(result.replacements, result.dropped)
+    cues.has_cues_of(result.plan.entries, without(plan.entries, unticked(plan, choices)))
   }
 
   claim if succeeds and db.can_be_danced(plan) { releases.is_releasable(db, result.plan) }
 
-  danced = db.figures_in(plan)
-  dropped = plan.entries.filter(it => drops_cue(it, choices))
   var entries = List<Entry>(), replacements = List<Replacement>(), taken = copy plan.entries
-  for position, entry in plan.entries {
-    invariant every i in 0..position { is_settled(db, plan, i, choices) }
-    invariant replacements.size
-      == plan.entries[..position].count(it => db.is_withdrawn(it.figure_id))
-    invariant entries.map(line_of)
-      == plan.entries[..position].flat_map(it => lines_for(db, it, choices))
-    invariant have_new_ids(replacements, plan.entries)
-    invariant plans.keeps_cues(without(plan.entries[..position], dropped), entries)
-    invariant plans.keeps_cues(entries, plan.entries[..position])
-    invariant beats_in(db, entries) == beats_in(db, plan.entries[..position])
-    invariant every i in 0..position {
-      db.is_withdrawn(plan.entries[i].figure_id) or entries.has(plan.entries[i])
-    }
+  var done: Size = 0
+  for choice in choices {
+    Stretch { start, end } = choice.stretch
+    if start < done { fail misfit("Two of the picks overlap, so choose again.") }
+    passage = suggested(db, danced, choice.stretch, choice.figure_ids)
+      else fail misfit("The syllabus may have just changed, so choose again.")
+    check_taught(danced[done..start])
 
-    invariant if plans.have_own_ids(plan.entries) {
-      plans.have_own_ids(entries)
-        and every i in position..plan.entries.size { not plans.has_id(entries, plan.entries[i].id) }
-    }
-
-    invariant every it in plan.entries + entries { plans.has_id(taken, it.id) }
-    invariant if db.can_be_danced(plan) { leads_up_to(db, entries, plan, position) }
-
-    if not danced[position].is_withdrawn() {
-      entries.push(entry)
-      continue
-    }
-
-    choice = choices.first_where(it => it.entry_id == entry.id)
-      else fail misfit("{danced[position].name} has been withdrawn, and needs a replacement.")
-    if not is_suggested(db, plan, position, choice.figure_ids) {
-      fail misfit("The syllabus may have just changed, so choose again.")
-    }
-
+    replaced = plan.entries[start..end]
+    dropped = replaced.filter(it => choice.dropped_cues.has(it.id))
     added = plans.new_entries(choice.figure_ids, beside: taken)
     taken.extend(added)
-    entries.extend(plans.with_cue(added, if choice.keeps_cue { entry.cue } else { "" }))
-    replacements.push(Replacement { entry_id: entry.id, added })
+    entries.extend(plan.entries[done..start])
+    entries.extend(with_cues(added, passage, replaced, danced[start..end], dropped))
+    replacements.push(Replacement { replaced, dropped, added })
+    done = end
   }
 
-  if replacements.size != choices.size { fail misfit("Choose just one for each withdrawn figure.") }
+  check_taught(danced[done..])
+  entries.extend(plan.entries[done..])
   plans.check_size(entries.size)
-  Mended { plan: Plan { ..plan, entries }, replacements, dropped }
+  Mended { plan: Plan { ..plan, entries }, replacements }
 }
 
-fn drops_cue(entry: Entry, choices: [Choice]) -> Bool {
-  choices.any(it => it.entry_id == entry.id and not it.keeps_cue)
+fn check_taught(kept: [Figure]) {
+  if kept.first_where(it => it.is_withdrawn()) is some(lost) {
+    fail misfit("{lost.name} has been withdrawn, and needs a replacement.")
+  }
 }
 
 fn misfit(advice: Str) -> calls.CallError { calls.invalid("That repair doesn't fit. {advice}") }
 
 // The draft gets each repair too, unless the teacher's edits have made it wrong or left no room.
-// Its own cue moves to the new figures, unless the entry is still just like one of the `dropped`.
-pub fn mend_draft(db: State, plan: Plan, replacements: [Replacement], dropped: [Entry]) -> Plan {
+pub fn mend_draft(db: State, plan: Plan, replacements: [Replacement]) -> Plan {
   claim does_no_harm(db, plan, result)
-  claim if have_new_ids(replacements, dropped) {
-    plans.keeps_cues(without(plan.entries, dropped), result.entries)
-  }
 
+  // Those that shorten it go first, so that the limit goes by the finished draft.
   var mended = copy plan
-  for replacement in replacements {
-    invariant does_no_harm(db, plan, mended)
-    invariant if have_new_ids(replacements, dropped) { keeps_other_cues(plan, mended, dropped) }
-
-    mended = try_replacing(db, mended, replacement, dropped) else continue
+  for replacement in replacements.sorted_by(it => it.added.size > it.replaced.size) {
+    mended = try_replacing(db, mended, replacement) else continue
   }
 
   mended
 }
 
-fn try_replacing(db: State, plan: Plan, replacement: Replacement, dropped: [Entry]) -> Plan? {
-  claim if result is some(mended) { does_no_harm(db, plan, mended) }
-  claim if result is some(mended) and have_new_ids([replacement], dropped) {
-    keeps_other_cues(plan, mended, dropped)
-  }
-
-  Replacement { entry_id, added } = replacement
-  position = try plan.entries.find_where(it => it.id == entry_id)
-  if not is_suggested(db, plan, position, added.map(it => it.figure_id)) { return none }
-
-  var mended = plan.changed(:replace([Handover { id: entry_id, heir: 0 }], added)) catch _ { return none }
-  if dropped.has(plan.entries[position]) { mended.entries[position].cue = "" }
-
-  spec cued = plans.with_cue(added, mended.entries[position].cue)
-  prove mended.entries == plan.entries[..position] + cued + plan.entries[position + 1..]
-  proof repair_keeps_beats(db, plan, position, cued)
-  proof repair_keeps_other_cues(plan, position, cued, mended, dropped)
-  mended
-}
-
-fn is_suggested(db: State, plan: Plan, position: Size, figure_ids: [Text]) -> Bool {
-  require position < plan.entries.size
-  claim result == is_repair(db, plan, position, figure_ids)
-
+fn try_replacing(db: State, plan: Plan, replacement: Replacement) -> Plan? {
+  Replacement { replaced, dropped, added } = replacement
+  stretch = try plan.stretch_of(replaced.map(it => it.id))
   danced = db.figures_in(plan)
-  if not danced[position].is_withdrawn() or not 1 <= figure_ids.size <= 2 { return false }
-  vacancy = Vacancy(danced, stretches.alone(position))
-  first = db.figures.get(figure_ids[0])?.with_id(figure_ids[0]) else return false
-  second_id = figure_ids.get(1) else return vacancy.takes(first)
-  second = db.figures.get(second_id)?.with_id(second_id) else return false
-  vacancy.takes_pair(first, second)
+  passage = try suggested(db, danced, stretch, added.map(it => it.figure_id))
+  if added.size > plan.room() + stretch.size() { return none }
+  if added.any(entry => plan.entries.any(it => it.id == entry.id)) { return none }
+
+  Stretch { start, end } = stretch
+  cued = with_cues(added, passage, plan.entries[start..end], danced[start..end], dropped) catch _ {
+    return none
+  }
+
+  Plan { ..plan, entries: plan.entries[..start] + cued + plan.entries[end..] }
+}
+
+// Gives the added entries the cues of those that they replace, whose figures are `danced`. A cue is
+// left out if its entry is still just like one of the `dropped`.
+fn with_cues(
+  added: [Entry],
+  passage: Passage,
+  replaced: [Entry],
+  danced: [Figure],
+  dropped: [Entry],
+) -> List<Entry> {
+  require replaced.size == danced.size
+
+  kept = replaced.map(it => if dropped.has(it) { Entry { ..it, cue: "" } } else { it })
+  cues.hand_over(kept, cues.handovers(replaced, danced, passage), added)
+}
+
+// Returns these figures, if they're a repair of this stretch.
+fn suggested(db: State, danced: [Figure], stretch: Stretch, figure_ids: [Text]) -> Passage? {
+  if not stretch.is_damaged(danced) or not 1 <= figure_ids.size <= 2 { return none }
+  found = figure_ids.filter_map(id => db.figures.get(id)?.with_id(id))
+  if found.size < figure_ids.size { return none }
+  passage = Passage { first: found[0], second: found.get(1) }
+  if Vacancy(danced, stretch).takes_passage(passage) { passage } else { none }
 }
 
 // ## What the claims mean
 
-// Whether these figures can replace a withdrawn one. This goes by the saved rows alone.
-pub spec fn is_repair(db: State, plan: Plan, position: Int, figure_ids: [Text]) -> Bool {
-  require 0 <= position < plan.entries.size
-
-  if not 1 <= figure_ids.size <= 2 { return false }
-  lost = db.figures.row(plan.entries[position].figure_id) else return false
-  first = db.figures.row(figure_ids[0]) else return false
-  last = db.figures.row(figure_ids[figure_ids.size - 1]) else return false
-  (wanted, opening, closing) = (lost.details.pattern, first.details.pattern, last.details.pattern)
-  are_taught = first.withdrawal is none
-    and first.dance == lost.dance
-    and last.withdrawal is none
-    and last.dance == lost.dance
-  joins_up = (position == 0 or pattern_of(db, plan.entries[position - 1])?.end == opening.start)
-    and (figure_ids.size == 1 or opening.end == closing.start)
-    and (position == plan.entries.size - 1
-      or pattern_of(db, plan.entries[position + 1])?.start == closing.end)
-  beats = opening.beats + if figure_ids.size == 1 { 0 } else { closing.beats }
-  grade = max(opening.level.grade, closing.level.grade)
-
-  lost.withdrawal is not none
-    and are_taught
-    and joins_up
-    and beats == wanted.beats
-    and grade == wanted.level.grade
+// The saved figures with these ids.
+pub spec fn passage_of(db: State, figure_ids: [Text]) -> Passage? {
+  if not 1 <= figure_ids.size <= 2 { return none }
+  first = try db.figure(figure_ids[0])
+  second_id = figure_ids.get(1) else return Passage { first }
+  Passage { first, second: try db.figure(second_id) }
 }
 
-// Whether there's a repair for each withdrawn figure, no other choice, and room for them all.
-pub spec fn are_enough(db: State, plan: Plan, choices: [Choice]) -> Bool {
-  every position in 0..plan.entries.size { is_settled(db, plan, position, choices) }
-    and choices.size == plan.entries.count(it => db.is_withdrawn(it.figure_id))
-    and has_room(db, plan, choices)
+pub spec fn is_repair(db: State, danced: [Figure], stretch: Stretch, figure_ids: [Text]) -> Bool {
+  passage_of(db, figure_ids) is some(passage)
+    and suggestions.is_repair(Repair { stretch, passage }, danced, passage.figures())
 }
 
-pub spec fn has_room(db: State, plan: Plan, choices: [Choice]) -> Bool {
-  plan.entries.flat_map(it => lines_for(db, it, choices)).size <= 100
+// Whether these are all repairs, don't overlap, leave no withdrawn figure, and have room for their
+// figures and their cues.
+pub spec fn are_enough(db: State, plan: Plan, danced: [Figure], choices: [Choice]) -> Bool {
+  every it in choices { is_repair(db, danced, it.stretch, it.figure_ids) }
+    and stretches.settle(choices.map(it => it.stretch), danced)
+    and danced.size + choices.sum(growth) <= 100
+    and every it in choices { has_room_for_cues(db, plan, danced, it) }
 }
 
-spec fn is_settled(db: State, plan: Plan, position: Int, choices: [Choice]) -> Bool {
-  require 0 <= position < plan.entries.size
-
-  entry = plan.entries[position]
-  not db.is_withdrawn(entry.figure_id) or is_repair(db, plan, position, chosen_for(entry, choices))
+spec fn growth(choice: Choice) -> Int {
+  choice.figure_ids.size - (choice.stretch.end - choice.stretch.start)
 }
 
-pub spec fn chosen_for(entry: Entry, choices: [Choice]) -> [Text] {
-  choices.first_where(it => it.entry_id == entry.id)?.figure_ids else []
+pub spec fn has_room_for_cues(db: State, plan: Plan, danced: [Figure], choice: Choice) -> Bool {
+  every line in new_lines(db, plan, danced, choice) { line.1.char_count() <= 120 }
 }
 
-// Whether each withdrawn figure has given way to those chosen for it, the first of which has its
-// cue if that's kept, with every other figure and its cue still in order.
-pub spec fn is_mended(db: State, was: Plan, choices: [Choice], now: Plan) -> Bool {
-  now.entries.map(line_of) == was.entries.flat_map(it => lines_for(db, it, choices))
+// Whether each stretch has given way to the figures that were chosen for it, which have its kept
+// cues, with every other figure and its cue still in order.
+pub spec fn is_mended(db: State, was: Plan, danced: [Figure], choices: [Choice], now: Plan) -> Bool {
+  rest = part(was.entries, end_of(choices), was.entries.size)
+  now.entries.map(line_of) == lines_through(db, was, danced, choices) + rest.map(line_of)
 }
 
 spec fn line_of(entry: Entry) -> (Text, Text) { (entry.figure_id, entry.cue) }
 
-spec fn lines_for(db: State, entry: Entry, choices: [Choice]) -> List<(Text, Text)> {
-  if not db.is_withdrawn(entry.figure_id) { return [line_of(entry)] }
-  chosen = chosen_for(entry, choices)
-  first = chosen.first() else return []
-  is_kept = choices.first_where(it => it.entry_id == entry.id)?.keeps_cue == true
-  [(first, if is_kept { entry.cue } else { "" })] + chosen[1..].map(figure_id => (figure_id, ""))
+// Each figure and its cue, as far as the end of the last choice.
+spec fn lines_through(
+  db: State,
+  plan: Plan,
+  danced: [Figure],
+  choices: [Choice],
+) -> List<(Text, Text)> {
+  last = choices.last() else return []
+  earlier = choices[..choices.size - 1]
+  lines_through(db, plan, danced, earlier)
+    + part(plan.entries, end_of(earlier), last.stretch.start).map(line_of)
+    + new_lines(db, plan, danced, last)
 }
 
-// Whatever was chosen, the routine still fits its music and its class, and has lost nothing that's
-// still taught.
-pub spec fn does_no_harm(db: State, was: Plan, now: Plan) -> Bool {
-  now.dance == was.dance
-    and now.heading == was.heading
-    and beats_in(db, now.entries) == beats_in(db, was.entries)
-    and every entry in was.entries { db.is_withdrawn(entry.figure_id) or now.entries.has(entry) }
-    and if plans.have_own_ids(was.entries) { plans.have_own_ids(now.entries) }
+spec fn new_lines(db: State, plan: Plan, danced: [Figure], choice: Choice) -> List<(Text, Text)> {
+  passage = passage_of(db, choice.figure_ids) else return []
+  (start, end) = (choice.stretch.start, choice.stretch.end)
+  kept = part(plan.entries, start, end)
+    .map(it => if choice.dropped_cues.has(it.id) { Entry { ..it, cue: "" } } else { it })
+  heirs = cues.heirs_for(part(danced, start, end), passage)
+  range_list(0, choice.figure_ids.size)
+    .map(heir => (choice.figure_ids.get(heir) else "", cues.cue_of(heir, kept, heirs)))
 }
 
-spec fn keeps_other_cues(was: Plan, now: Plan, dropped: [Entry]) -> Bool {
-  plans.keeps_cues(without(was.entries, dropped), without(now.entries, dropped))
+spec fn end_of(choices: [Choice]) -> Int { choices.last()?.stretch.end else 0 }
+
+spec fn part<T>(items: [T], start: Int, end: Int) -> [T] {
+  if 0 <= start <= end <= items.size { items[start..end] } else { [] }
+}
+
+// The released entries that are in a chosen stretch.
+pub spec fn picked(plan: Plan, choices: [Choice]) -> List<Entry> {
+  choices.flat_map(it => part(plan.entries, it.stretch.start, it.stretch.end))
+}
+
+// Those of them whose cues the teacher chose to drop.
+pub spec fn unticked(plan: Plan, choices: [Choice]) -> List<Entry> {
+  choices.flat_map(choice => {
+    part(plan.entries, choice.stretch.start, choice.stretch.end)
+      .filter(it => choice.dropped_cues.has(it.id))
+  })
 }
 
 pub spec fn without(entries: [Entry], dropped: [Entry]) -> [Entry] {
   entries.filter(it => not dropped.has(it))
 }
 
-spec fn have_new_ids(replacements: [Replacement], entries: [Entry]) -> Bool {
-  every replacement in replacements {
-    every entry in replacement.added { not plans.has_id(entries, entry.id) }
-  }
+// Whether every entry but those that are `replaced` is still there, with its figure and its cue.
+pub spec fn keeps_the_rest(was: [Entry], replaced: [Entry], now: [Entry]) -> Bool {
+  every entry in was { plans.has_id(replaced, entry.id) or now.has(entry) }
+}
+
+// Whatever was chosen, the routine still fits its music and its class.
+pub spec fn does_no_harm(db: State, was: Plan, now: Plan) -> Bool {
+  now.dance == was.dance
+    and now.heading == was.heading
+    and beats_in(db, now.entries) == beats_in(db, was.entries)
+    and if plans.have_own_ids(was.entries) { plans.have_own_ids(now.entries) }
 }
 
 spec fn beats_in(db: State, entries: [Entry]) -> Int {

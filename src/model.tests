@@ -4,6 +4,7 @@
 import calls { Edit, Seen }
 import server/scenarios { kill, start }
 import ../share/plans { Entry, Status }
+import ../share/stretches { alone }
 import ./drafts
 import ./main { play }
 import ./releases
@@ -124,7 +125,14 @@ fn repair(edit model: Model, school: School, id: Str, keeps: [Bool]) {
 
   lost = released.filter(it => it.move is :turn)
   figure_ids = ["Right Change", "Left Change"].map(name => school.figure(name).id)
-  choices = lost.map(it => Choice { entry_id: it.id, figure_ids, keeps_cue: keeps[it.id % 2] })
+  var choices = List<Choice>()
+  for i, place in released {
+    dropped_cues: List<Int> = if keeps[place.id % 2] { [] } else { [place.id] }
+    if place.move is :turn {
+      choices.push(Choice { stretch: alone(i), figure_ids, dropped_cues })
+    }
+  }
+
   school.tess.send(
     Server.repairs.apply(Seen.of(school.tess.send(Server.routines.open(id))), choices)
   )

@@ -1,9 +1,10 @@
 // The routines that use a withdrawn figure, and repairing them.
 import calls { Seen }
 import server/backend { Now, User }
+import ../share/cues
 import ../share/figures { Figure, Withdrawal }
 import ../share/gaps { Passage }
-import ../share/plans { Entry, Plan }
+import ../share/plans { Plan }
 import ../share/stretches { Repair, Stretch }
 import ../share/suggestions
 import ./access
@@ -153,12 +154,12 @@ spec fn fewest_at(danced: [Figure], i: Int, others: [Figure]) -> Int {
   }
 }
 
-// The figures that a teacher has chosen to put in place of an entry, and whether the first of them
-// gets its released cue.
-pub data Choice { entry_id: Int, figure_ids: List<Text>, keeps_cue: Bool = true }
+// The figures that a teacher has chosen to put in place of a stretch. `dropped_cues` has the ids of
+// its entries whose released cues aren't to be kept.
+pub data Choice { stretch: Stretch, figure_ids: List<Text>, dropped_cues: List<Int> = [] }
 
-// Repairs what the students see, without releasing any other edits that are in the draft. It takes
-// a choice for every withdrawn figure, since a release can't have one.
+// Repairs what the students see, without releasing any other edits that are in the draft. The
+// choices have to settle every withdrawn figure, since a release can't have one.
 export mutation apply(
   user: User,
   edit db: State,
@@ -167,32 +168,21 @@ export mutation apply(
   choices: List<Choice>,
 ) {
   spec shown = seen.value
+  spec in_order = choices.sorted_by(it => it.stretch.start)
 
-  // What's saved is the routine that was shown, with just the chosen repairs.
+  // What's saved is the routine that was shown, with just the chosen repairs. So it has no cue that
+  // wasn't released.
   claim if succeeds {
     (old db).releases.row(shown.id)?.plan == shown.plan
       and db.releases.row(shown.id) is some(saved)
-      and mending.is_mended(old db, shown.plan, choices, saved.plan)
-      and mending.does_no_harm(old db, shown.plan, saved.plan)
+      and mending.is_mended(old db, shown.plan, shown.danced, in_order, saved.plan)
+      and is_unharmed(old db, shown.plan, shown.plan, in_order, saved.plan)
   }
 
   claim if succeeds {
     access.drafted(old db, user, shown.id) is some(was)
       and access.drafted(db, user, shown.id) is some(saved)
-      and mending.does_no_harm(old db, was, saved)
-  }
-
-  // No cue is lost but those that the teacher dropped, and students see none that wasn't released.
-  claim if succeeds {
-    db.releases.row(shown.id) is some(saved)
-      and plans.keeps_cues(wanted(shown.plan.entries, shown.plan, choices), saved.plan.entries)
-      and plans.keeps_cues(saved.plan.entries, shown.plan.entries)
-  }
-
-  claim if succeeds {
-    access.drafted(old db, user, shown.id) is some(was)
-      and access.drafted(db, user, shown.id) is some(saved)
-      and plans.keeps_cues(wanted(was.entries, shown.plan, choices), saved.entries)
+      and is_unharmed(old db, was, shown.plan, in_order, saved)
   }
 
   claim if succeeds {
@@ -204,21 +194,20 @@ export mutation apply(
   // This says just when a repair is accepted. rules.stet proves that every release can be danced.
   claim if (old db).can_be_danced(shown.plan) {
     succeeds
-      == (may_repair(old db, user, shown) and mending.are_enough(old db, shown.plan, choices))
+      == (may_repair(old db, user, shown)
+        and mending.are_enough(old db, shown.plan, shown.danced, in_order))
   }
 
   id = seen.value.id
   draft = access.draft(db, user, id)
   release = access.release(db, user, id)
-  seen.check_unchanged(routines.describe(db, user, id, release))
+  routine = routines.describe(db, user, id, release)
+  seen.check_unchanged(routine)
 
-  mended = mending.mend_release(db, release.plan, choices)
+  ordered = choices.sorted_by(it => it.stretch.start)
+  mended = mending.mend_release(db, routine.plan, routine.danced, ordered)
   releases.check_releasable(db, mended.plan)
-  drafted = mending.mend_draft(db, draft.plan, mended.replacements, mended.dropped)
-  prove every plan in [release.plan, draft.plan] {
-    wanted(plan.entries, release.plan, choices) == mending.without(plan.entries, mended.dropped)
-  }
-
+  drafted = mending.mend_draft(db, draft.plan, mended.replacements)
   db.publish(id, mended.plan, now)
   db.save_draft(id, draft.teacher_id, drafted, now)
 }
@@ -230,10 +219,11 @@ spec fn may_repair(db: State, user: User, shown: Routine) -> Bool {
     and routines.describe(db, user, shown.id, release) == shown
 }
 
-// Leaves out each entry that still has its released cue, if the teacher chose to drop that.
-spec fn wanted(entries: [Entry], released: Plan, choices: [Choice]) -> [Entry] {
-  entries.filter(entry => {
-    not (released.entries.has(entry)
-      and choices.any(it => it.entry_id == entry.id and not it.keeps_cue))
-  })
+// Whether a release or a draft keeps its beats, its heading, all that's outside the chosen
+// stretches, and every cue but a released one that the teacher chose to drop.
+spec fn is_unharmed(db: State, was: Plan, released: Plan, choices: [Choice], now: Plan) -> Bool {
+  wanted = mending.without(was.entries, mending.unticked(released, choices))
+  mending.does_no_harm(db, was, now)
+    and mending.keeps_the_rest(was.entries, mending.picked(released, choices), now.entries)
+    and cues.has_cues_of(now.entries, wanted)
 }

@@ -5,6 +5,7 @@ import server/scenarios { becomes_true, wait }
 import ../share/figures { Level }
 import ../share/plans { Entry }
 import ../share/sketches { promenade, right, sketch }
+import ../share/stretches { alone }
 import ./drafts
 import ./main { play }
 import ./people { invited }
@@ -34,10 +35,10 @@ fn crowded(school: School, turns: Size) -> Text {
   id
 }
 
-fn repairing(school: School, id: Str, entry_ids: [Int], names: [Str]) -> ExportCall<()> {
+fn repairing(school: School, id: Str, positions: [Int], names: [Str]) -> ExportCall<()> {
   figure_ids = names.map(name => school.figure(name).id)
   seen = Seen.of(school.tess.send(Server.routines.open(id)))
-  Server.repairs.apply(seen, entry_ids.map(entry_id => Choice { entry_id, figure_ids }))
+  Server.repairs.apply(seen, positions.map(it => Choice { stretch: alone(it), figure_ids }))
 }
 
 test "a withdrawal flags just the routines that use the figure, until it's reinstated" {
@@ -126,8 +127,8 @@ test "two repairs keep the routine's beats, its level and its cues" {
 
     seen = Seen.of(school.tess.send(Server.routines.open(id)))
     school.tess.send(Server.repairs.apply(seen, [
-      Choice { entry_id: 2, figure_ids: changes.map(name => school.figure(name).id) },
-      Choice { entry_id: 1, figure_ids: [hover_id] },
+      Choice { stretch: alone(2), figure_ids: changes.map(name => school.figure(name).id) },
+      Choice { stretch: alone(1), figure_ids: [hover_id] },
     ]))
 
     expect school.released(id) == ["Whisk", "Hover", "Right Change", "Left Change", "Right Change"]

@@ -64,6 +64,11 @@ def release(figure_ids):
     return routine_id
 
 
+def choice(start, end, figure_ids, dropped_cues):
+    stretch = {"start": start, "end": end}
+    return {"stretch": stretch, "figure_ids": figure_ids, "dropped_cues": dropped_cues}
+
+
 def ask_everything(routine_id, figure_id):
     for name in ["drafts", "people", "practice", "repairs", "routines", "syllabus"]:
         call(f"{name}/list")
@@ -86,7 +91,7 @@ def play():
     call("syllabus/withdraw", seen=call("syllabus/profile", id=lost)["figure"], reason=NOTE)
     ask_everything(routine_id, lost)
 
-    choices = [{"entry_id": i, "figure_ids": [spare], "keeps_cue": i < 50} for i in range(100)]
+    choices = [choice(i, i + 1, [spare], dropped_cues=[i] if i >= 50 else []) for i in range(100)]
     call("repairs/apply", seen=call("routines/open", id=routine_id), choices=choices)
 
 

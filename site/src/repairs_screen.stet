@@ -5,6 +5,7 @@ import widgets/toasts
 import ../../share/counts
 import ../../share/figures { Figure }
 import ../../share/plans { Entry }
+import ../../share/stretches
 import ../../share/suggestions { Loss }
 import ../../src/repairs { Choice }
 import ../../src/routines { Routine }
@@ -59,8 +60,8 @@ view RepairForm(routine: Routine, listed: List<Figure>) {
   // A pick stops counting if it's no longer on offer.
   live choices = @losses.filter_map(loss => {
     passage = try loss.options.first_where(it => it.ids() == @picked.get(loss.entry_id))
-    keeps_cue = not @unticked.has(routine.plan.entries[loss.position])
-    some(Choice { entry_id: loss.entry_id, figure_ids: passage.ids(), keeps_cue })
+    dropped_cues = [routine.plan.entries[loss.position]].filter(it => @unticked.has(it)).map(it => it.id)
+    some(Choice { stretch: stretches.alone(loss.position), figure_ids: passage.ids(), dropped_cues })
   })
 
   <form
@@ -78,7 +79,7 @@ view RepairForm(routine: Routine, listed: List<Figure>) {
     </div>
     for loss in @losses {
       entry = routine.plan.entries[loss.position]
-      other_pairs = @choices.count(it => it.entry_id != loss.entry_id and it.figure_ids.size == 2)
+      other_pairs = @choices.count(it => it.stretch.start != loss.position and it.figure_ids.size == 2)
       <LossField
         loss={loss}
         room={routine.plan.room() + 1 - other_pairs}
