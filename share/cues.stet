@@ -38,8 +38,9 @@ pub fn hand_over(replaced: [Entry], handovers: [Handover], added: [Entry]) -> Li
 
   var cued = List<Entry>()
   for heir, entry in added {
-    cue = Cue.of(joined_for(heir, replaced, handovers)) else fail calls.invalid(
-      "The cues that would be joined on one figure come to over 120 characters. Drop or shorten a cue, and try again."
+    joined = joined_for(heir, replaced, handovers)
+    cue = Cue.of(joined) else fail calls.invalid(
+      "One figure would get “{joined}”, which is over 120 characters. Drop or shorten a cue, and try again."
     )
     cued.push(Entry { ..entry, cue })
   }

@@ -133,40 +133,14 @@ pub fn shortest_repair(danced: [Figure], stretch: Stretch, syllabus: [Figure]) -
   none
 }
 
-// A place in a routine whose figure has been withdrawn.
-pub data Loss { key entry_id: Int, position: Size, figure: Figure, options: List<Passage> }
+// Both screens list these for a withdrawn figure, so it gets the repairs of every stretch that it's
+// in.
+pub proof fn offers_are_complete(danced: [Figure], position: Size, syllabus: [Figure], repair: Repair) {
+  require position < danced.size
 
-// This is what the Repairs screen offers. `danced` has the figure for each of the plan's entries.
-pub fn losses(plan: Plan, danced: [Figure], syllabus: [Figure]) -> List<Loss> {
-  require danced.size == plan.entries.size
-  claim result.size == danced.count(it => it.withdrawal is not none)
-  claim every i in 0..danced.size {
-    danced[i].withdrawal is none or any loss in result { loss.position == i }
-  }
-
-  claim every loss in result {
-    0 <= loss.position < danced.size
-      and loss.figure == danced[loss.position]
-      and loss.figure.withdrawal is not none
-      and loss.entry_id == plan.entries[loss.position].id
-      and every passage: Passage {
-        loss.options.has(passage) == is_repair(
-          Repair { stretch: stretches.alone(loss.position), passage },
-          danced,
-          syllabus,
-        )
-      }
-  }
-
-  var found = List<Loss>()
-  for position, figure in danced {
-    if figure.is_withdrawn() {
-      options = repairs(danced, [stretches.alone(position)], syllabus).map(it => it.passage)
-      found.push(Loss { entry_id: plan.entries[position].id, position, figure, options })
-    }
-  }
-
-  found
+  spec is_own = repairs(danced, [stretches.alone(position)], syllabus).has(repair)
+  spec is_wider = repairs(danced, stretches.wider(position, danced.size), syllabus).has(repair)
+  claim (is_own or is_wider) == (repair.stretch.has(position) and is_repair(repair, danced, syllabus))
 }
 
 // This says what a repair is, without any of the code that finds one.

@@ -4,6 +4,7 @@ import test_tabs { BrowserTab, css }
 import server/scenarios
 import ../share/figures { Details }
 import ../share/plans { Heading }
+import ../share/sketches { left, right, sketch }
 import ./account
 import ./drafts
 import ./main { play }
@@ -45,10 +46,13 @@ fn lengthen_everything(school: School) -> Text {
   heading = copy school.seen(id).value.plan.heading
   noting = Edit.of(heading, Heading { ..heading, note: word(500) })
   _ = school.tess.send(Server.drafts.set_heading(id, noting))
-  school.write_cue(id, 1, word(120))
+  for position in 0..3 { school.write_cue(id, position, word(120)) }
   school.release(id)
   school.tess.send(Server.drafts.arrange(id, :move(0, none)))
   _ = school.draft(word(80), ["Natural Turn"])
+  _ = school.head.send(
+    Server.syllabus.add(:waltz, sketch("Glide", right, left, beats: 12).details())
+  )
   school.head.send(Server.syllabus.withdraw(Seen.of(school.figure("Natural Turn")), word(500)))
 
   for figure in school.head.send(Server.syllabus.list()) {
@@ -84,9 +88,9 @@ test "no text that someone can type pushes a screen sideways, or is cut off" {
       ("/syllabus", []),
       ("/syllabus/{lost}", ["Edit"]),
       ("/syllabus/{taught}", ["Withdraw"]),
-      ("/repairs", []),
+      ("/repairs", ["Change a neighbor too", css(".passage:last-child:has(.mark) input")]),
       ("/builder", ["Filter by Teacher"]),
-      ("/builder/{id}", ["Cue for {first}", "Remove {first}", "Details"]),
+      ("/builder/{id}", ["Change a neighbor too", "Cue for {first}", "Remove {first}", "Details"]),
       ("/people", []),
       ("/account", []),
     ]

@@ -27,7 +27,7 @@ fn repairing(school: School, id: Str, choices: [Choice]) -> ExportCall<()> {
 }
 
 // Releases First Steps Waltz with these cues, and withdraws its Double Reverse Spin.
-fn without_the_spin(written: [Cue]) -> (School, Text) {
+pub fn without_the_spin(written: [Cue]) -> (School, Text) {
   school = open_sample_school()
   id = school.routine("First Steps Waltz")
   for i, cue in written { school.write_cue(id, i, cue) }

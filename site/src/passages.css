@@ -1,8 +1,7 @@
 .passages { display: grid; gap: .35rem }
 .passages > .link { justify-self: start }
-.passage-words { display: flex; flex: 1; flex-wrap: wrap; gap: .15rem .3rem; min-width: 0 }
-.passage-words > :global(:is(.passage-name, small)) { flex-basis: 100% }
-.passage-name { font-weight: 500 }
+.passage-label { display: flex; flex: 1; flex-wrap: wrap; gap: .15rem .6rem; align-items: center; min-width: 0 }
+.passage-name { flex: 1; min-width: 0; font-weight: 500 }
 .passage-beats { white-space: nowrap }
 
 .passages :global(.passage) {

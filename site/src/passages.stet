@@ -25,15 +25,18 @@ pub view NoRoom() {
   </p>
 }
 
-// `children` go under the name.
+// `children` go under the rest.
 pub view PassageLabel(passage: Passage, children: view()) {
-  <span class="passage-words"><span class="passage-name">{passage.name()}</span>children()</span>
-  <small class="passage-beats muted">
-    if passage.second is some(second) {
-      "{passage.first.pattern.beats} + {second.pattern.beats} beats"
-    } else {
-      {counts.in_beats(passage.beats())}
-    }
-  </small>
-  <LevelBadge level={passage.level()}/>
+  <span class="passage-label">
+    <span class="passage-name">{passage.name()}</span>
+    <small class="passage-beats muted">
+      if passage.second is some(second) {
+        "{passage.first.pattern.beats} + {second.pattern.beats} beats"
+      } else {
+        {counts.in_beats(passage.beats())}
+      }
+    </small>
+    <LevelBadge level={passage.level()}/>
+    children()
+  </span>
 }

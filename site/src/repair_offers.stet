@@ -44,7 +44,7 @@ pub view RepairOffers(
       "Change a neighbor too"
     </button>
   }
-  if not @others_offered.is_empty() { <small class="muted">"These change a neighbor too:"</small> }
+  if not @own_offered.is_empty() and not @others_offered.is_empty() { <small class="muted">"These change a neighbor too:"</small> }
   <Shortlist items={@others_offered} id={it => key_of(it)} shown_at_first={wider_shown_at_first}>
     view row(repair) { option(repair) }
   </Shortlist>
@@ -59,7 +59,7 @@ fn key_of(repair: Repair) -> Text {
   "{repair.stretch.start} {repair.stretch.end} {repair.passage.ids().join(" ")}"
 }
 
-pub view NoRepair(lost: Figure) {
+view NoRepair(lost: Figure) {
   <p class="muted">
     "No {lost.pattern.level.title} figure or pair joins up here in {counts.in_beats(lost.pattern.beats)}, "
     "and changing a neighbor doesn't help, so this part has to be rearranged."
@@ -67,11 +67,15 @@ pub view NoRepair(lost: Figure) {
 }
 
 pub view RepairLabel(repair: Repair, danced: List<Figure>) {
+  (words, marked) = (taken_out(repair.stretch, danced), marks(repair, danced))
+
   <PassageLabel passage={repair.passage}>
-    if taken_out(repair.stretch, danced) is some(words) {
-      <small class="taken-out muted">{words}</small>
+    if words is not none or not marked.is_empty() {
+      <span class="row notes">
+        if words is some(it) { <small class="taken-out muted">{it}</small> }
+        for mark in marked { <span class="badge warning mark">{mark}</span> }
+      </span>
     }
-    for mark in marks(repair, danced) { <span class="badge warning mark">{mark}</span> }
   </PassageLabel>
 }
 

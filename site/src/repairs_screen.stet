@@ -4,17 +4,16 @@ import icons { Icon }
 import widgets/toasts
 import ../../share/counts
 import ../../share/figures { Figure }
+import ../../share/picks { Pick }
 import ../../share/plans { Entry }
-import ../../share/stretches
-import ../../share/suggestions { Loss }
+import ../../share/stretches { Repair, Stretch }
 import ../../src/repairs { Choice }
 import ../../src/routines { Routine }
 import ../../src/summaries { Summary }
 import ../../src/syllabus
 import ./labels { LevelBadge }
 import ./layout { Shell }
-import ./passages { NoRoom, PassageLabel, Shortlist }
-import ./repair_offers { NoRepair }
+import ./repair_offers { RepairLabel, RepairOffers }
 
 view RepairsScreen() at "/repairs" in Shell {
   live flagged = await Server.repairs.list()
@@ -51,17 +50,19 @@ view DraftRow(draft: Summary) {
 
 view RepairForm(routine: Routine, listed: List<Figure>) {
   live decision = calls.deciding_on(routine)
-  live losses = suggestions.losses(routine.plan, routine.danced, listed)
-  var picked = Map<Int, List<Text>>()
+  var made = List<Pick>()
 
   // These are whole entries, so that a box is ticked again if its cue changes.
   var unticked = Set<Entry>()
 
-  // A pick stops counting if it's no longer on offer.
-  live choices = @losses.filter_map(loss => {
-    passage = try loss.options.first_where(it => it.ids() == @picked.get(loss.entry_id))
-    dropped_cues = [routine.plan.entries[loss.position]].filter(it => @unticked.has(it)).map(it => it.id)
-    some(Choice { stretch: stretches.alone(loss.position), figure_ids: passage.ids(), dropped_cues })
+  // A pick stops counting if it's no longer a repair.
+  live picked = @made.filter_map(it => it.repair(routine.plan, routine.danced, listed))
+  live choices = @picked.map(repair => Choice {
+    stretch: repair.stretch,
+    figure_ids: repair.passage.ids(),
+    dropped_cues: routine.plan.entries[repair.stretch.start..repair.stretch.end]
+      .filter(it => @unticked.has(it))
+      .map(it => it.id),
   })
 
   <form
@@ -77,65 +78,89 @@ view RepairForm(routine: Routine, listed: List<Figure>) {
       <LevelBadge level={routine.plan.heading.level}/>
       <span class="muted end">"{routine.plan.dance.title} · {routine.teacher}"</span>
     </div>
-    for loss in @losses {
-      entry = routine.plan.entries[loss.position]
-      other_pairs = @choices.count(it => it.stretch.start != loss.position and it.figure_ids.size == 2)
+    for position, entry in routine.plan.entries if routine.danced[position].is_withdrawn() {
       <LossField
-        loss={loss}
-        room={routine.plan.room() + 1 - other_pairs}
-        danced={routine.danced}
-        picked={copy @picked.get(loss.entry_id)}
-        on.pick={@picked[loss.entry_id] = value}
-      >
-        if not entry.cue.is_blank() { <CueField entry={entry} unticked={edit @unticked}/> }
-      </LossField>
+        routine={routine}
+        position={position}
+        listed={listed}
+        room={stretch => picks.room_for(stretch, routine.plan, @picked)}
+        pick={copy @picked.first_where(it => it.stretch.has(position))}
+        unticked={edit @unticked}
+        on.pick={@made = picks.with_pick(@made, routine.plan, value)}
+      />
     }
     <footer>
       <a class="button ghost" href="/builder/{routine.id}">"Open in the builder"</a>
-      <button class="primary" disabled={@choices.size < @losses.size}>"Repair and release"</button>
+      <button class="primary" disabled={not picks.settle_all(@picked, routine.danced)}>
+        "Repair and release"
+      </button>
     </footer>
   </form>
 }
 
+// `pick` is the one that settles this figure, whichever figure it was picked for.
 view LossField(
-  loss: Loss,
-  room: Int,
-  danced: List<Figure>,
-  picked: List<Text>?,
-  children: view(),
-  on.pick: List<Text>,
+  routine: Routine,
+  position: Size,
+  listed: List<Figure>,
+  room: fn(Stretch) -> Int,
+  pick: Repair?,
+  edit unticked: Set<Entry>,
+  on.pick: Repair,
 ) {
-  <div class="stack loss" role="group" aria-label="Replace {loss.position + 1}. {loss.figure.name}">
+  live danced = routine.danced
+
+  lost = @danced.get(position) else return
+  entries = routine.plan.entries
+
+  <div class="stack loss" role="group" aria-label="Replace {position + 1}. {lost.name}">
     <p class="context">
-      if danced.get(loss.position - 1) is some(previous) {
+      if @danced.get(position - 1) is some(previous) {
         <span class="muted">"{previous.name} → "</span>
       }
-      <b class="danger">"{loss.position + 1}. "<span class="withdrawn">{loss.figure.name}</span></b>
-      if danced.get(loss.position + 1) is some(next) { <span class="muted">" → {next.name}"</span> }
+      <b class="danger">"{position + 1}. "<span class="withdrawn">{lost.name}</span></b>
+      if @danced.get(position + 1) is some(next) { <span class="muted">" → {next.name}"</span> }
     </p>
     <small class="muted">
-      "{loss.figure.pattern.level.title}, {counts.in_beats(loss.figure.pattern.beats)}. {loss.figure.withdrawal?.reason else ""}"
+      "{lost.pattern.level.title}, {counts.in_beats(lost.pattern.beats)}. {lost.withdrawal?.reason else ""}"
     </small>
-    if loss.options.is_empty() { <NoRepair lost={loss.figure}/> }
-    <Shortlist items={loss.options.filter(it => it.size() <= room)} id={it => it.ids().join(" ")}>
-      view row(passage) {
+    <RepairOffers danced={@danced} position={position} listed={listed} room={room}>
+      view option(repair) {
         <label class="passage">
           <input
             type="radio"
-            name="entry-{loss.entry_id}"
-            checked={picked == passage.ids()}
-            on.change={on.pick(passage.ids())}
+            name="entry-{entries[position].id}"
+            checked={pick == repair}
+            on.change={on.pick(repair)}
           />
-          <PassageLabel passage={passage}/>
+          <RepairLabel repair={repair} danced={@danced}/>
         </label>
       }
-    </Shortlist>
-    if loss.options.any(it => it.size() > room) { <NoRoom/> }
-    children()
+    </RepairOffers>
+    if pick is some(repair) and repair.stretch.size() > 1 {
+      <p class="settled success">
+        <Icon name={icons.check}/>
+        "Settled. Figures {repair.stretch.start + 1}–{repair.stretch.end} become {repair.passage.name()}."
+      </p>
+    }
+    boxed = with_boxes(position, pick, @danced)
+    for i in boxed.start..boxed.end if not entries[i].cue.is_blank() key entries[i].id {
+      <CueField entry={entries[i]} unticked={edit @unticked}>
+        if boxed.size() > 1 { <small class="muted">"on {i + 1}. {@danced[i].name}"</small> }
+      </CueField>
+    }
   </div>
 }
 
-view CueField(entry: Entry, edit unticked: Set<Entry>) {
+// The figures whose cues have their boxes under this one. All of a pick's are together, under the
+// first figure that it settles.
+fn with_boxes(position: Size, pick: Repair?, danced: [Figure]) -> Stretch {
+  stretch = pick?.stretch else return stretches.alone(position)
+  is_first = not danced[stretch.start..position].any(it => it.is_withdrawn())
+  if is_first { stretch } else { Stretch { start: position, end: position } }
+}
+
+view CueField(entry: Entry, edit unticked: Set<Entry>, children: view()) {
   <div class="row released-cue">
     <label>
       <input
@@ -146,5 +171,6 @@ view CueField(entry: Entry, edit unticked: Set<Entry>) {
       "Keep this cue"
     </label>
     <em class="cue">{entry.cue}</em>
+    children()
   </div>
 }
