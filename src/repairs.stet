@@ -3,11 +3,10 @@ import calls { Seen }
 import server/backend { Now, User }
 import ../share/cues
 import ../share/figures { Figure, Withdrawal }
-import ../share/gaps { Passage }
 import ../share/plans { Plan }
-import ../share/stretches { Repair, Stretch }
-import ../share/suggestions
+import ../share/stretches { Stretch }
 import ./access
+import ./outlook
 import ./releases
 import ./routines { Routine }
 import ./state { State }
@@ -85,21 +84,21 @@ export query count(user: User, db: State) -> Int {
   flagged.released.size + flagged.drafts.size
 }
 
-// The titles of the released routines that use a figure, by whether they could be repaired without
-// it.
-pub data Impact { repairable: List<Text> = [], stuck: List<Text> = [] }
+// The titles of the released routines that use a figure, by how they could be repaired without it.
+pub data Impact { alone: List<Text> = [], wider: List<Text> = [], stuck: List<Text> = [] }
 
 // Tells a head teacher what withdrawing this figure would do.
 export query impact(user: User, db: State, figure_id: Text) -> Impact {
   access.permit(user.role, :keep_syllabus)
-  others = access.syllabus(db, user).filter(it => it.id != figure_id)
+  listed = with_withdrawal(access.syllabus(db, user), figure_id)
   var found = Impact {}
   for (_, release) in access.releases(db, user) {
     if not release.plan.has_figure(figure_id) { continue }
-    if can_do_without(with_withdrawal(db.figures_in(release.plan), figure_id), others) {
-      found.repairable.push(release.plan.heading.title)
-    } else {
-      found.stuck.push(release.plan.heading.title)
+    title = release.plan.heading.title
+    match outlook.outlook_for(with_withdrawal(db.figures_in(release.plan), figure_id), listed) {
+      :alone => found.alone.push(title)
+      :wider => found.wider.push(title)
+      :stuck => found.stuck.push(title)
     }
   }
 
@@ -107,51 +106,9 @@ export query impact(user: User, db: State, figure_id: Text) -> Impact {
 }
 
 // The figures as they'd be once this one is withdrawn. When and why make no difference here.
-fn with_withdrawal(danced: [Figure], figure_id: Str) -> List<Figure> {
+fn with_withdrawal(listed: [Figure], figure_id: Str) -> List<Figure> {
   withdrawal = Withdrawal { at: Moment.epoch(), reason: "" }
-  danced.map(it => if it.id == figure_id { Figure { ..it, withdrawal } } else { it })
-}
-
-fn can_do_without(danced: [Figure], others: [Figure]) -> Bool {
-  // A release is repaired in one go, so that takes a repair for all that it will have lost.
-  spec is_covered = every i in 0..danced.size { fewest_at(danced, i, others) > 0 }
-  spec size = range_list(0, danced.size).sum(i => fewest_at(danced, i, others))
-  claim result == (is_covered and size <= 100)
-
-  var needed = 0
-  for position, figure in danced {
-    invariant every i in 0..position { fewest_at(danced, i, others) > 0 }
-    invariant needed == range_list(0, position).sum(i => fewest_at(danced, i, others))
-
-    if figure.is_withdrawn() {
-      stretch = stretches.alone(position)
-      needed += suggestions.shortest_repair(danced, stretch, others) else return false
-    } else {
-      needed += 1
-    }
-  }
-
-  needed <= plans.max_entries
-}
-
-// The fewest figures that could fill a place once this figure has gone, or 0 if nothing could.
-spec fn fewest_at(danced: [Figure], i: Int, others: [Figure]) -> Int {
-  figure = danced.get(i) else return 0
-  if figure.withdrawal is none { return 1 }
-  stretch = Stretch { start: i, end: i + 1 }
-  if any it: Passage {
-    it.second is none and suggestions.is_repair(Repair { stretch, passage: it }, danced, others)
-  } {
-    return 1
-  }
-
-  if any it: Passage {
-    suggestions.is_repair(Repair { stretch, passage: it }, danced, others)
-  } {
-    2
-  } else {
-    0
-  }
+  listed.map(it => if it.id == figure_id { Figure { ..it, withdrawal } } else { it })
 }
 
 // The figures that a teacher has chosen to put in place of a stretch. `dropped_cues` has the ids of

@@ -167,19 +167,19 @@ test "a head teacher isn't promised a repair that there's no room for" {
       _ = school.head.send(Server.syllabus.add(:waltz, spin.details()))
     }
 
-    expect school.head.send(asking) == Impact { repairable: ["Crowded"] }
+    expect school.head.send(asking) == Impact { alone: ["Crowded"] }
   })
 }
 
 test "a head teacher isn't promised a repair that an earlier withdrawal rules out" {
   play(() => {
     school = open_school()
-    school.release(school.draft("Waiting", ["Whisk", "Chassé", "Natural Turn"]))
+    school.release(school.draft("Waiting", ["Whisk", "Weave", "Natural Turn"], level: :silver))
     asking = Server.repairs.impact(school.figure("Natural Turn").id)
-    expect school.head.send(asking) == Impact { repairable: ["Waiting"] }
+    expect school.head.send(asking) == Impact { alone: ["Waiting"] }
 
-    // Nothing can replace the Whisk, and a release's figures are all repaired in one go.
-    school.withdraw("Whisk")
+    // No other figure is Silver, and a release's figures are all repaired in one go.
+    school.withdraw("Weave")
     expect school.head.send(asking) == Impact { stuck: ["Waiting"] }
   })
 }

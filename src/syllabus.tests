@@ -149,16 +149,19 @@ test "a head teacher is told which routines a withdrawal would leave stuck"
     school = open_school()
     school.release(school.draft("Ends with it", ["Right Change", "Whisk"]))
     school.release(school.draft("Needs it", ["Whisk", "Chassé"]))
+    hemmed_in = ["Left Change", "Right Change", "Whisk", "Weave"]
+    school.release(school.draft("Hemmed in", hemmed_in, level: :silver))
     school.release(school.draft("Without it", ["Chassé"]))
     id = school.figure("Whisk").id
     expect school.tess.send(Server.repairs.impact(id)) fails e and e.kind is :forbidden
 
     tab = school.head.open_tab("/syllabus/{id}")
-    expect tab.texts(css("#appearances a")) == ["Ends with it", "Needs it"]
+    expect tab.texts(css("#appearances a")) == ["Ends with it", "Needs it", "Hemmed in"]
     tab.click("Withdraw")
     expect tab.texts(css("dialog .alert")) == [
       "A replacement will be offered in: Ends with it.",
-      "No repair will be possible in: Needs it.",
+      "A wider repair, which changes a neighbor too, will be needed in: Needs it.",
+      "No repair will be possible in: Hemmed in.",
     ]
   })
 }

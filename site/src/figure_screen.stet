@@ -127,8 +127,13 @@ view WithdrawalImpact(figure_id: Text) {
 
   impact = @found else return
 
-  if not impact.repairable.is_empty() {
-    <p class="alert warning">"A replacement will be offered in: {impact.repairable.join(", ")}."</p>
+  if not impact.alone.is_empty() {
+    <p class="alert warning">"A replacement will be offered in: {impact.alone.join(", ")}."</p>
+  }
+  if not impact.wider.is_empty() {
+    <p class="alert warning">
+      "A wider repair, which changes a neighbor too, will be needed in: {impact.wider.join(", ")}."
+    </p>
   }
   if not impact.stuck.is_empty() {
     <p class="alert danger">"No repair will be possible in: {impact.stuck.join(", ")}."</p>
