@@ -3,6 +3,7 @@ import ./figures { Figure }
 import ./gaps { Passage }
 import ./plans { Plan }
 import ./stretches { Repair, Stretch }
+import ./suggestions
 import ./vacancies { Vacancy }
 
 // A pick names things by id, since the routine and the syllabus may change under it.
@@ -32,8 +33,45 @@ pub fn settle_all(picked: [Repair], danced: [Figure]) -> Bool {
   true
 }
 
-// The most figures that could go in place of this stretch, beside the picks that it wouldn't clear.
-pub fn room_for(stretch: Stretch, plan: Plan, picked: [Repair]) -> Int {
+// A stretch whose shortest repair has fewer figures than it does.
+pub data Shortcut { stretch: Stretch, saved: Int }
+
+// Returns them in the order of their ends. There's no need for any unless a pair for each withdrawn
+// figure would pass the limit.
+pub fn shortcuts(danced: [Figure], syllabus: [Figure]) -> List<Shortcut> {
+  var found = List<Shortcut>()
+  if danced.size + danced.count(it => it.is_withdrawn()) <= plans.max_entries { return found }
+
+  for end in 2..=danced.size {
+    for start in max(end - stretches.max_size, 0)..end - 1 {
+      stretch = Stretch { start, end }
+      size = suggestions.shortest_repair(danced, stretch, syllabus) else continue
+      if size < stretch.size() { found.push(Shortcut { stretch, saved: stretch.size() - size }) }
+    }
+  }
+
+  found
+}
+
+// The most figures that could go in place of this stretch. The limit goes by the finished routine,
+// so this counts the picks that it wouldn't clear, and the shortcuts that could still be picked.
+pub fn room_for(stretch: Stretch, plan: Plan, picked: [Repair], shortcuts: [Shortcut]) -> Int {
   others = picked.filter(it => not it.stretch.overlaps(stretch))
-  plan.room() + stretch.size() - others.sum(it => it.passage.size() - it.stretch.size())
+  var is_taken = List.filled(plan.entries.size, false)
+  for it in others.map(it => it.stretch) + [stretch] { is_taken[it.start..it.end].fill(true) }
+  still_open = shortcuts.filter(it => not is_taken[it.stretch.start..it.stretch.end].has(true))
+
+  growth = others.sum(it => it.passage.size() - it.stretch.size())
+  plan.room() + stretch.size() - growth + most_saved(still_open)
+}
+
+// The most that these could save between them, without overlapping.
+fn most_saved(shortcuts: [Shortcut]) -> Int {
+  var within: List<Int> = [0]  // For each n, the most that's saved within the first n figures.
+  for Shortcut { stretch, saved } in shortcuts {
+    while within.size <= stretch.end { within.push(within[within.size - 1]) }
+    within[stretch.end] = max(within[stretch.end], within[stretch.start] + saved)
+  }
+
+  within[within.size - 1]
 }

@@ -4,7 +4,7 @@ import test_tabs { css }
 import server/scenarios { becomes_true, wait }
 import ../share/figures { Level }
 import ../share/plans { Entry }
-import ../share/sketches { promenade, right, sketch }
+import ../share/sketches { left, promenade, right, sketch }
 import ../share/stretches { alone }
 import ./drafts
 import ./main { play }
@@ -333,5 +333,39 @@ test "the repairs of one release share its room" with test_tabs {
     expect tab.count(css(".passage input:checked")) == 2
     tab.click("Repair and release")
     expect tab.is_visible("Nothing needs repair.") and school.released(id).size == 100
+  })
+}
+
+test "a pair is offered in a full routine for as long as another repair could make room"
+    with test_tabs {
+  set_time_limit(2m)
+  play(() => {
+    school = open_school()
+    id = padded(school, 100, ["Natural Turn", "Right Change", "Whisk", "Chassé", "Right Change"])
+    for figure in [sketch("Hover", promenade, right), sketch("Telemark", left, right, beats: 6)] {
+      _ = school.head.send(Server.syllabus.add(:waltz, figure.details()))
+    }
+
+    school.release(id)
+    school.withdraw("Natural Turn")
+    school.withdraw("Chassé")
+    tab = school.tess.open_tab("/repairs")
+    (turn, chasse) =
+      ("[aria-label='Replace 96. Natural Turn']", "[aria-label='Replace 99. Chassé']")
+    pair = css("{turn} .passage-name", text: "Right Change, then Left Change")
+
+    // Picking the Hover would leave no room for the pair, and the pair leaves none for the Hover.
+    expect tab.is_visible(pair)
+    if each(true, false) {
+      tab.click(css("{chasse} .passage-name", text: "Hover"))
+      expect not tab.is_visible(pair)
+      return
+    }
+
+    tab.click(pair)
+    expect tab.texts(css("{chasse} .passage-name")) == ["Telemark"]
+    tab.click(css("{chasse} input"))
+    tab.click("Repair and release")
+    expect school.released(id).size == 100 and school.drafted(id) == school.released(id)
   })
 }

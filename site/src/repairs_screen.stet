@@ -50,6 +50,7 @@ view DraftRow(draft: Summary) {
 
 view RepairForm(routine: Routine, listed: List<Figure>) {
   live decision = calls.deciding_on(routine)
+  live shortcuts = picks.shortcuts(routine.danced, listed)
   var made = List<Pick>()
 
   // These are whole entries, so that a box is ticked again if its cue changes.
@@ -83,7 +84,7 @@ view RepairForm(routine: Routine, listed: List<Figure>) {
         routine={routine}
         position={position}
         listed={listed}
-        room={stretch => picks.room_for(stretch, routine.plan, @picked)}
+        room={stretch => picks.room_for(stretch, routine.plan, @picked, @shortcuts)}
         pick={copy @picked.first_where(it => it.stretch.has(position))}
         unticked={edit @unticked}
         on.pick={@made = picks.with_pick(@made, routine.plan, value)}
