@@ -46,7 +46,9 @@ pub fn shortcuts(danced: [Figure], syllabus: [Figure]) -> List<Shortcut> {
     for start in max(end - stretches.max_size, 0)..end - 1 {
       stretch = Stretch { start, end }
       size = suggestions.shortest_repair(danced, stretch, syllabus) else continue
-      if size < stretch.size() { found.push(Shortcut { stretch, saved: stretch.size() - size }) }
+      if size < stretch.size() {
+        found.push(Shortcut { stretch, saved: stretch.size() - size })
+      }
     }
   }
 

@@ -219,3 +219,10 @@ test "an invitation only works while its sender could send it" {
   expect passes(with_invitation("ann", id, rank: rank), after, edit tx)
     == (not is_disabled and (sender_rank == head or sender_rank > rank))
 }
+
+// For tests of code that only reads the syllabus.
+pub fn with_syllabus(listed: [Figure]) -> State {
+  var db = State {}
+  for figure in listed { put_figure(edit db, figure) }
+  db
+}
