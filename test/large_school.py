@@ -56,9 +56,9 @@ def add_figure(name, beats):
     return call("syllabus/add", dance="jive", details=details)
 
 
-def release(figure_ids):
+def release(figure_ids, cue=NOTE[:120]):
     routine_id = call("drafts/start", dance="jive", heading={"title": "Marathon"})
-    entries = [{"id": i, "figure_id": it, "cue": NOTE[:120]} for i, it in enumerate(figure_ids)]
+    entries = [{"id": i, "figure_id": it, "cue": cue} for i, it in enumerate(figure_ids)]
     call("drafts/arrange", id=routine_id, change={"insert": [entries, None]})
     call("releases/release", seen=call("drafts/open", id=routine_id))
     return routine_id
@@ -92,6 +92,17 @@ def play():
     ask_everything(routine_id, lost)
 
     choices = [choice(i, i + 1, [spare], dropped_cues=[i] if i >= 50 else []) for i in range(100)]
+    call("repairs/apply", seen=call("routines/open", id=routine_id), choices=choices)
+
+    # Nothing replaces one of these or two, so the warning searches every stretch.
+    lost, spare = add_figure("Flick", 21), add_figure("Long Flick", 63)
+    for _ in range(20):
+        routine_id = release([lost] * 99, cue=NOTE[:38])
+    if len(call("repairs/impact", figure_id=lost)["wider"]) != 20:
+        problems.append("The warning doesn't say that 20 routines need a wider repair.")
+
+    call("syllabus/withdraw", seen=call("syllabus/profile", id=lost)["figure"], reason=NOTE)
+    choices = [choice(i, i + 3, [spare], dropped_cues=[]) for i in range(0, 99, 3)]
     call("repairs/apply", seen=call("routines/open", id=routine_id), choices=choices)
 
 
