@@ -15,6 +15,11 @@ pub fn handovers(replaced: [Entry], danced: [Figure], passage: Passage) -> List<
 
   var found = List<Handover>(), beats_before = 0
   for i, figure in danced {
+    invariant beats_before == danced[..i].sum(it => it.pattern.beats)
+    invariant found.size == i and every done in 0..i {
+      found[done].id == replaced[done].id and found[done].heir == heir_of(danced, done, passage)
+    }
+
     is_for_second = passage.second is some(second)
       and figure.id != passage.first.id
       and (figure.id == second.id or beats_before >= passage.first.pattern.beats)
@@ -38,11 +43,22 @@ pub fn hand_over(replaced: [Entry], handovers: [Handover], added: [Entry]) -> Li
 
   var cued = List<Entry>()
   for heir, entry in added {
+    invariant cued.size == heir and every i in 0..replaced.size {
+      handovers[i].heir >= heir
+        or replaced[i].cue.is_blank()
+        or cued[handovers[i].heir].cue.contains(replaced[i].cue)
+    }
+
     joined = joined_for(heir, replaced, handovers)
     cue = Cue.of(joined) else fail calls.invalid(
       "One figure would get “{joined}”, which is over 120 characters. Drop or shorten a cue, and try again."
     )
     cued.push(Entry { ..entry, cue })
+  }
+
+  prove every i in 0..replaced.size {
+    handovers[i].heir < cued.size
+      and (replaced[i].cue.is_blank() or cued[handovers[i].heir].cue.contains(replaced[i].cue))
   }
 
   cued
@@ -51,14 +67,21 @@ pub fn hand_over(replaced: [Entry], handovers: [Handover], added: [Entry]) -> Li
 fn joined_for(heir: Int, replaced: [Entry], handovers: [Handover]) -> Text {
   require replaced.size == handovers.size
   claim result == cue_of(heir, replaced, heirs_in(handovers))
+  claim every i in 0..replaced.size {
+    handovers[i].heir != heir or replaced[i].cue.is_blank() or result.contains(replaced[i].cue)
+  }
 
   var parts = List<Text>()
   for i, entry in replaced {
     invariant parts == inherited(heir, replaced[..i], heirs_in(handovers))
+    invariant every done in 0..i {
+      handovers[done].heir != heir or replaced[done].cue.is_blank() or parts.has(replaced[done].cue)
+    }
 
     if handovers[i].heir == heir and not entry.cue.is_blank() { parts.push(entry.cue) }
   }
 
+  proof joining_keeps_parts(parts)
   parts.join("; ")
 }
 
@@ -111,4 +134,8 @@ pub spec fn has_cues_of(now: [Entry], was: [Entry]) -> Bool {
   every lost in was {
     lost.cue.is_blank() or any entry in now { entry.cue.contains(lost.cue) }
   }
+}
+
+proof fn joining_keeps_parts(parts: [Text]) {
+  claim every part in parts { parts.join("; ").contains(part) }
 }

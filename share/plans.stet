@@ -134,10 +134,25 @@ pub fn Plan.stretch_of(self, ids: [Int]) -> Stretch? {
 }
 
 fn Plan.replace(edit self, handovers: [Handover], added: [Entry]) {
+  spec was = old @entries
+  spec change = Change.replace(handovers, added)
+  claim @dance == old @dance and @heading == old @heading
+  claim if have_own_ids(was) { succeeds == can_be_made(change, was) }
+  claim if succeeds {
+    is_replaced(handovers, added, was, @entries) and @entries.size <= 100
+  }
+
+  claim if succeeds and have_own_ids(was) { have_own_ids(@entries) }
+  claim if succeeds { cues.has_cues_of(@entries, was) }
+  claim if succeeds {
+    @entries.filter(it => not change.names(it.id)) == was.filter(it => not change.names(it.id))
+  }
+
   Stretch { start, end } = @stretch_of(handovers.map(it => it.id)) else fail just_changed()
   cued = cues.hand_over(@entries[start..end], handovers, added)
   @entries.remove_range(start, end)
   @insert(start, cued)
+  proof replacing_keeps_the_rest(change, was, start, end, cued, @entries)
 }
 
 fn Plan.position_after(self, ids: [Int]) -> Int {
@@ -285,5 +300,30 @@ spec fn can_be_made(change: Change, was: [Entry]) -> Bool {
       and if before is some(next) { next != id and has_id(was, next) }
     :remove(_) => true
     :restore(entry, _) => was.size < 100 and not has_id(was, entry.id)
+  }
+}
+
+proof fn replacing_keeps_the_rest(
+  change: Change,
+  was: [Entry],
+  start: Int,
+  end: Int,
+  cued: [Entry],
+  now: [Entry],
+) {
+  require 0 <= start <= end <= was.size and now == was[..start] + cued + was[end..]
+  require every entry in was[start..end] { change.names(entry.id) }
+  require every entry in cued { change.names(entry.id) }
+  require cues.has_cues_of(cued, was[start..end])
+
+  claim now.filter(it => not change.names(it.id)) == was.filter(it => not change.names(it.id))
+  claim cues.has_cues_of(now, was)
+
+  prove was == was[..start] + was[start..end] + was[end..]
+  prove cued.filter(it => not change.names(it.id)) == []
+  prove was[start..end].filter(it => not change.names(it.id)) == []
+  prove every entry in cued { now.has(entry) }
+  prove every entry in was {
+    (now.has(entry) or was[start..end].has(entry)) and entry.cue.contains(entry.cue)
   }
 }

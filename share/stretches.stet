@@ -22,13 +22,19 @@ pub fn alone(position: Size) -> Stretch { Stretch { start: position, end: positi
 
 // The stretches that have this position and a neighbor too, in a routine of this size.
 pub fn wider(position: Size, size: Size) -> List<Stretch> {
-  claim every it: Stretch {
-    result.has(it) == (it.start <= position < it.end <= size and 2 <= it.end - it.start <= 3)
-  }
+  claim every it: Stretch { result.has(it) == is_wider(it, position, size) }
 
   var found = List<Stretch>()
   for start in max(position + 1 - max_size, 0)..position + 1 {
+    invariant every it: Stretch {
+      found.has(it) == (it.start < start and is_wider(it, position, size))
+    }
+
     for end in max(position + 1, start + 2)..min(start + max_size, size) + 1 {
+      invariant every it: Stretch {
+        found.has(it) == ((it.start, it.end) < (start, end) and is_wider(it, position, size))
+      }
+
       found.push(Stretch { start, end })
     }
   }
@@ -58,10 +64,20 @@ pub fn Repair.repeats_a_figure(self, danced: [Figure]) -> Bool {
 
 // ## What the claims mean
 
-// Whether these stretches come one after another, and leave no withdrawn figure outside them.
+spec fn is_wider(stretch: Stretch, position: Int, size: Int) -> Bool {
+  stretch.start <= position < stretch.end <= size and 2 <= stretch.end - stretch.start <= 3
+}
+
+// Whether each of these ends before any later one starts.
+pub spec fn are_in_order(picked: [Stretch]) -> Bool {
+  every j in 0..picked.size {
+    every i in 0..j { picked[i].end <= picked[j].start }
+  }
+}
+
+// Whether these are in order, and leave no withdrawn figure outside them.
 pub spec fn settle(picked: [Stretch], danced: [Figure]) -> Bool {
-  every i in 1..picked.size { picked[i - 1].end <= picked[i].start }
-    and every position in 0..danced.size {
-      danced[position].withdrawal is none or any it in picked { it.start <= position < it.end }
-    }
+  are_in_order(picked) and every position in 0..danced.size {
+    danced[position].withdrawal is none or any it in picked { it.start <= position < it.end }
+  }
 }

@@ -133,14 +133,29 @@ pub fn shortest_repair(danced: [Figure], stretch: Stretch, syllabus: [Figure]) -
   none
 }
 
+// The code that judges a passage agrees with what a repair is.
+pub proof fn vacancy_takes_repairs(danced: [Figure], repair: Repair, syllabus: [Figure]) {
+  require repair.stretch.is_damaged(danced)
+  require syllabus.has(repair.passage.first) and syllabus.has(repair.passage.last())
+
+  claim Vacancy(danced, repair.stretch).takes_passage(repair.passage)
+    == is_repair(repair, danced, syllabus)
+}
+
 // Both screens list these for a withdrawn figure, so it gets the repairs of every stretch that it's
 // in.
-pub proof fn offers_are_complete(danced: [Figure], position: Size, syllabus: [Figure], repair: Repair) {
+pub proof fn offers_are_complete(
+  danced: [Figure],
+  position: Size,
+  syllabus: [Figure],
+  repair: Repair,
+) {
   require position < danced.size
 
   spec is_own = repairs(danced, [stretches.alone(position)], syllabus).has(repair)
   spec is_wider = repairs(danced, stretches.wider(position, danced.size), syllabus).has(repair)
-  claim (is_own or is_wider) == (repair.stretch.has(position) and is_repair(repair, danced, syllabus))
+  claim (is_own or is_wider)
+    == (repair.stretch.has(position) and is_repair(repair, danced, syllabus))
 }
 
 // This says what a repair is, without any of the code that finds one.

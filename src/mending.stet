@@ -18,118 +18,223 @@ pub data Replacement { replaced: List<Entry>, dropped: List<Entry>, added: List<
 
 pub data Mended { plan: Plan, replacements: List<Replacement> }
 
+pub fn in_order(choices: [Choice]) -> List<Choice> {
+  claim is_permutation(result, choices)
+  claim every j in 0..result.size {
+    every i in 0..j { result[i].stretch.start <= result[j].stretch.start }
+  }
+
+  choices.sorted_by(it => it.stretch.start)
+}
+
 // Each choice is judged against the routine as it was, since that's what it was offered for.
-// `danced` has the plan's figures, and the choices are in the routine's order.
+// `danced` has the plan's figures, and the choices are `in_order`.
 pub fn mend_release(db: State, plan: Plan, danced: [Figure], choices: [Choice]) -> Mended {
   proved require db.are_figures_of(plan, danced)
-  proved require every i in 1..choices.size { choices[i - 1].stretch.start <= choices[i].stretch.start }
+  spec taken_out = picked(plan, choices)
+  spec uncued = unticked(plan, choices)
   claim succeeds == are_enough(db, plan, danced, choices)
   claim if succeeds { is_mended(db, plan, danced, choices, result.plan) }
   claim if succeeds { does_no_harm(db, plan, result.plan) }
-  claim if succeeds { keeps_the_rest(plan.entries, picked(plan, choices), result.plan.entries) }
   claim if succeeds {
-    cues.has_cues_of(result.plan.entries, without(plan.entries, unticked(plan, choices)))
+    changes_only(taken_out, uncued, plan.entries, result.plan.entries)
+  }
+
+  claim if succeeds {
+    result.replacements.flat_map(it => it.replaced) == taken_out
+      and result.replacements.flat_map(it => it.dropped) == uncued
+      and every it in result.replacements { is_within(it, taken_out, uncued) }
   }
 
   claim if succeeds and db.can_be_danced(plan) { releases.is_releasable(db, result.plan) }
 
-  var entries = List<Entry>(), replacements = List<Replacement>(), taken = copy plan.entries
-  var done: Size = 0
-  for choice in choices {
-    Stretch { start, end } = choice.stretch
-    if start < done { fail misfit("Two of the picks overlap, so choose again.") }
-    passage = suggested(db, danced, choice.stretch, choice.figure_ids)
-      else fail misfit("The syllabus may have just changed, so choose again.")
-    check_taught(danced[done..start])
+  check_settled(danced, choices.map(it => it.stretch))
 
-    replaced = plan.entries[start..end]
-    dropped = replaced.filter(it => choice.dropped_cues.has(it.id))
-    added = plans.new_entries(choice.figure_ids, beside: taken)
-    taken.extend(added)
-    entries.extend(plan.entries[done..start])
-    entries.extend(with_cues(added, passage, replaced, danced[start..end], dropped))
-    replacements.push(Replacement { replaced, dropped, added })
-    done = end
+  // It works from the end, so that the stretches that are still to come stay where they were.
+  var mended = copy plan, replacements = List<Replacement>()
+  for k, choice in reverse choices {
+    invariant every it in choices[k..] { is_good(db, plan, danced, it) }
+    invariant is_mended_from(db, plan, danced, choices[k..], mended)
+    invariant mended.entries.size == plan.entries.size + choices[k..].sum(growth)
+    invariant does_no_harm(db, plan, mended)
+    invariant changes_only(taken_out, uncued, plan.entries, mended.entries)
+    invariant every it in replacements { is_within(it, taken_out, uncued) }
+    invariant replacements.flat_map(it => it.replaced) == picked(plan, choices[k..])
+    invariant replacements.flat_map(it => it.dropped) == unticked(plan, choices[k..])
+    invariant if db.can_be_danced(plan) { is_sound_from(db, mended, start_of(plan, choices[k..])) }
+
+    prove choices[k..] == [choice] + choices[k + 1..]
+    (next, replacement) = make_choice(db, plan, danced, choice, mended)
+    proof lines_add_up(db, plan, danced, choices[k..], mended, next)
+    proof choice_is_within(plan, choices, k, replacement)
+    proof steps_add_up(taken_out, uncued, plan.entries, mended.entries, replacement, next.entries)
+    proof stays_sound(db, plan, danced, choices, k, mended, next)
+    proof lists_add_up(plan, choices[k..], replacement, replacements)
+    mended = next
+    replacements.insert(0, replacement)
   }
 
-  check_taught(danced[done..])
-  entries.extend(plan.entries[done..])
-  plans.check_size(entries.size)
-  Mended { plan: Plan { ..plan, entries }, replacements }
+  plans.check_size(mended.entries.size)
+  proof ends_sound(db, plan, danced, choices, mended)
+  Mended { plan: mended, replacements }
 }
 
-fn check_taught(kept: [Figure]) {
-  if kept.first_where(it => it.is_withdrawn()) is some(lost) {
-    fail misfit("{lost.name} has been withdrawn, and needs a replacement.")
+fn check_settled(danced: [Figure], chosen: [Stretch]) {
+  claim succeeds == stretches.settle(chosen, danced)
+
+  var reached = 0
+  for i, stretch in chosen {
+    invariant stretches.are_in_order(chosen[..i]) and every it in chosen[..i] { it.end <= reached }
+    invariant reached == 0 or any it in chosen[..i] { it.end == reached }
+
+    if stretch.start < reached { fail misfit("Two of the picks overlap, so choose again.") }
+    reached = max(reached, stretch.end)
   }
+
+  for position, figure in danced {
+    if figure.is_withdrawn() and not chosen.any(it => it.has(position)) {
+      fail misfit("{figure.name} has been withdrawn, and needs a replacement.")
+    }
+  }
+}
+
+// Returns `mended` with one more choice made. It's still like the plan as far as that choice ends.
+fn make_choice(
+  db: State,
+  plan: Plan,
+  danced: [Figure],
+  choice: Choice,
+  mended: Plan,
+) -> (Plan, Replacement) {
+  proved require db.are_figures_of(plan, danced)
+  proved require choice.stretch.end > danced.size or agree(plan, mended, choice.stretch.end)
+  claim succeeds == is_good(db, plan, danced, choice)
+  claim if succeeds {
+    is_spliced(mended, choice.stretch, new_lines(db, plan, danced, choice), result.0)
+  }
+
+  claim if succeeds { does_no_harm(db, mended, result.0) }
+  claim if succeeds { is_step(mended.entries, result.1, result.0.entries) }
+  claim if succeeds { is_for(result.1, plan, choice) }
+
+  passage = suggested(db, danced, choice.stretch, choice.figure_ids)
+    else fail misfit("The syllabus may have just changed, so choose again.")
+  Stretch { start, end } = choice.stretch
+  replacement = Replacement {
+    replaced: plan.entries[start..end],
+    dropped: plan.entries[start..end].filter(it => choice.dropped_cues.has(it.id)),
+    added: plans.new_entries(choice.figure_ids, beside: plan.entries + mended.entries),
+  }
+
+  prove mended.entries[start..end] == plan.entries[start..end]
+  proof lines_of_choice(db, plan, danced, choice, passage, replacement)
+  cued = with_cues(replacement, passage, replacement.replaced, danced[start..end])
+  next = spliced(mended, choice.stretch, cued)
+  proof repair_keeps_beats(db, plan, danced, choice.stretch, cued)
+  proof splicing_does_no_harm(db, mended, choice.stretch, replacement, cued, next)
+  prove cued.map(line_of) == new_lines(db, plan, danced, choice)
+  (next, replacement)
 }
 
 fn misfit(advice: Str) -> calls.CallError { calls.invalid("That repair doesn't fit. {advice}") }
 
 // The draft gets each repair too, unless the teacher's edits have made it wrong or left no room.
 pub fn mend_draft(db: State, plan: Plan, replacements: [Replacement]) -> Plan {
+  spec taken_out = replacements.flat_map(it => it.replaced)
+  spec uncued = replacements.flat_map(it => it.dropped)
+  proved require every it in replacements { is_within(it, taken_out, uncued) }
   claim does_no_harm(db, plan, result)
+  claim changes_only(taken_out, uncued, plan.entries, result.entries)
 
-  // Those that shorten it go first, so that the limit goes by the finished draft.
+  // Those that make it longer go last, so that the limit goes by the finished draft.
   var mended = copy plan
   for replacement in replacements.sorted_by(it => it.added.size > it.replaced.size) {
-    mended = try_replacing(db, mended, replacement) else continue
+    invariant does_no_harm(db, plan, mended)
+    invariant changes_only(taken_out, uncued, plan.entries, mended.entries)
+
+    next = try_replacing(db, mended, replacement) else continue
+    proof steps_add_up(taken_out, uncued, plan.entries, mended.entries, replacement, next.entries)
+    mended = next
   }
 
   mended
 }
 
 fn try_replacing(db: State, plan: Plan, replacement: Replacement) -> Plan? {
-  Replacement { replaced, dropped, added } = replacement
-  stretch = try plan.stretch_of(replaced.map(it => it.id))
+  proved require plans.have_own_ids(replacement.added)
+  claim if result is some(next) {
+    does_no_harm(db, plan, next) and is_step(plan.entries, replacement, next.entries)
+  }
+
+  added = replacement.added
+  stretch = try plan.stretch_of(replacement.replaced.map(it => it.id))
   danced = db.figures_in(plan)
   passage = try suggested(db, danced, stretch, added.map(it => it.figure_id))
   if added.size > plan.room() + stretch.size() { return none }
   if added.any(entry => plan.entries.any(it => it.id == entry.id)) { return none }
 
   Stretch { start, end } = stretch
-  cued = with_cues(added, passage, plan.entries[start..end], danced[start..end], dropped) catch _ {
+  cued = with_cues(replacement, passage, plan.entries[start..end], danced[start..end]) catch _ {
     return none
   }
 
-  Plan { ..plan, entries: plan.entries[..start] + cued + plan.entries[end..] }
+  next = spliced(plan, stretch, cued)
+  prove cued.map(it => it.figure_id) == added.map(it => it.figure_id)
+  proof repair_keeps_beats(db, plan, danced, stretch, cued)
+  proof splicing_does_no_harm(db, plan, stretch, replacement, cued, next)
+  next
 }
 
-// Gives the added entries the cues of those that they replace, whose figures are `danced`. A cue is
-// left out if its entry is still just like one of the `dropped`.
-fn with_cues(
-  added: [Entry],
-  passage: Passage,
-  replaced: [Entry],
-  danced: [Figure],
-  dropped: [Entry],
-) -> List<Entry> {
-  require replaced.size == danced.size
+fn spliced(plan: Plan, stretch: Stretch, added: [Entry]) -> Plan {
+  Plan { ..plan, entries: plan.entries[..stretch.start] + added + plan.entries[stretch.end..] }
+}
 
-  kept = replaced.map(it => if dropped.has(it) { Entry { ..it, cue: "" } } else { it })
-  cues.hand_over(kept, cues.handovers(replaced, danced, passage), added)
+// Returns the added entries, with the cues of those that are `standing` in their place, whose
+// figures are `danced`. A cue is left out if its entry is still just like one that was dropped.
+fn with_cues(
+  replacement: Replacement,
+  passage: Passage,
+  standing: [Entry],
+  danced: [Figure],
+) -> List<Entry> {
+  require standing.size == danced.size
+  spec written = cleared(standing, replacement.dropped)
+  spec heirs = cues.heirs_for(danced, passage)
+  claim succeeds == cues.can_hand_over(written, heirs, replacement.added.size)
+  claim if succeeds {
+    cues.is_handed_over(written, heirs, replacement.added, result)
+  }
+
+  claim if succeeds { takes_over(result, standing, replacement) }
+
+  kept = standing.map(it => if replacement.dropped.has(it) { Entry { ..it, cue: "" } } else { it })
+  prove kept == written
+  cues.hand_over(kept, cues.handovers(standing, danced, passage), replacement.added)
 }
 
 // Returns these figures, if they're a repair of this stretch.
 fn suggested(db: State, danced: [Figure], stretch: Stretch, figure_ids: [Text]) -> Passage? {
+  claim (result is not none) == is_repair(db, danced, stretch, figure_ids)
+  claim result is none or result == passage_of(db, figure_ids)
+
   if not stretch.is_damaged(danced) or not 1 <= figure_ids.size <= 2 { return none }
-  found = figure_ids.filter_map(id => db.figures.get(id)?.with_id(id))
-  if found.size < figure_ids.size { return none }
-  passage = Passage { first: found[0], second: found.get(1) }
+  var passage = Passage { first: try db.figures.get(figure_ids[0])?.with_id(figure_ids[0]) }
+  if figure_ids.get(1) is some(id) { passage.second = try db.figures.get(id)?.with_id(id) }
+  proof suggestions.vacancy_takes_repairs(danced, Repair { stretch, passage }, passage.figures())
   if Vacancy(danced, stretch).takes_passage(passage) { passage } else { none }
 }
 
 // ## What the claims mean
 
 // The saved figures with these ids.
-pub spec fn passage_of(db: State, figure_ids: [Text]) -> Passage? {
+spec fn passage_of(db: State, figure_ids: [Text]) -> Passage? {
   if not 1 <= figure_ids.size <= 2 { return none }
   first = try db.figure(figure_ids[0])
   second_id = figure_ids.get(1) else return Passage { first }
   Passage { first, second: try db.figure(second_id) }
 }
 
-pub spec fn is_repair(db: State, danced: [Figure], stretch: Stretch, figure_ids: [Text]) -> Bool {
+spec fn is_repair(db: State, danced: [Figure], stretch: Stretch, figure_ids: [Text]) -> Bool {
   passage_of(db, figure_ids) is some(passage)
     and suggestions.is_repair(Repair { stretch, passage }, danced, passage.figures())
 }
@@ -137,54 +242,69 @@ pub spec fn is_repair(db: State, danced: [Figure], stretch: Stretch, figure_ids:
 // Whether these are all repairs, don't overlap, leave no withdrawn figure, and have room for their
 // figures and their cues.
 pub spec fn are_enough(db: State, plan: Plan, danced: [Figure], choices: [Choice]) -> Bool {
-  every it in choices { is_repair(db, danced, it.stretch, it.figure_ids) }
+  every it in choices { is_good(db, plan, danced, it) }
     and stretches.settle(choices.map(it => it.stretch), danced)
     and danced.size + choices.sum(growth) <= 100
-    and every it in choices { has_room_for_cues(db, plan, danced, it) }
+}
+
+spec fn is_good(db: State, plan: Plan, danced: [Figure], choice: Choice) -> Bool {
+  is_repair(db, danced, choice.stretch, choice.figure_ids)
+    and has_room_for_cues(db, plan, danced, choice)
+}
+
+spec fn has_room_for_cues(db: State, plan: Plan, danced: [Figure], choice: Choice) -> Bool {
+  every line in new_lines(db, plan, danced, choice) { line.1.char_count() <= 120 }
 }
 
 spec fn growth(choice: Choice) -> Int {
   choice.figure_ids.size - (choice.stretch.end - choice.stretch.start)
 }
 
-pub spec fn has_room_for_cues(db: State, plan: Plan, danced: [Figure], choice: Choice) -> Bool {
-  every line in new_lines(db, plan, danced, choice) { line.1.char_count() <= 120 }
-}
-
 // Whether each stretch has given way to the figures that were chosen for it, which have its kept
 // cues, with every other figure and its cue still in order.
-pub spec fn is_mended(db: State, was: Plan, danced: [Figure], choices: [Choice], now: Plan) -> Bool {
-  rest = part(was.entries, end_of(choices), was.entries.size)
-  now.entries.map(line_of) == lines_through(db, was, danced, choices) + rest.map(line_of)
+pub spec fn is_mended(
+  db: State,
+  was: Plan,
+  danced: [Figure],
+  choices: [Choice],
+  now: Plan,
+) -> Bool {
+  now.entries.map(line_of)
+    == part(was.entries, 0, start_of(was, choices)).map(line_of)
+      + lines_from(db, was, danced, choices)
 }
 
 spec fn line_of(entry: Entry) -> (Text, Text) { (entry.figure_id, entry.cue) }
 
-// Each figure and its cue, as far as the end of the last choice.
-spec fn lines_through(
+// Each figure and its cue, from the start of the first choice.
+spec fn lines_from(
   db: State,
   plan: Plan,
   danced: [Figure],
   choices: [Choice],
 ) -> List<(Text, Text)> {
-  last = choices.last() else return []
-  earlier = choices[..choices.size - 1]
-  lines_through(db, plan, danced, earlier)
-    + part(plan.entries, end_of(earlier), last.stretch.start).map(line_of)
-    + new_lines(db, plan, danced, last)
+  first = choices.first() else return []
+  new_lines(db, plan, danced, first)
+    + part(plan.entries, first.stretch.end, start_of(plan, choices[1..])).map(line_of)
+    + lines_from(db, plan, danced, choices[1..])
 }
 
 spec fn new_lines(db: State, plan: Plan, danced: [Figure], choice: Choice) -> List<(Text, Text)> {
   passage = passage_of(db, choice.figure_ids) else return []
   (start, end) = (choice.stretch.start, choice.stretch.end)
-  kept = part(plan.entries, start, end)
-    .map(it => if choice.dropped_cues.has(it.id) { Entry { ..it, cue: "" } } else { it })
+  kept = cleared(part(plan.entries, start, end), unticked_in(plan, choice))
   heirs = cues.heirs_for(part(danced, start, end), passage)
   range_list(0, choice.figure_ids.size)
     .map(heir => (choice.figure_ids.get(heir) else "", cues.cue_of(heir, kept, heirs)))
 }
 
-spec fn end_of(choices: [Choice]) -> Int { choices.last()?.stretch.end else 0 }
+spec fn cleared(entries: [Entry], dropped: [Entry]) -> List<Entry> {
+  entries.map(it => if dropped.has(it) { Entry { ..it, cue: "" } } else { it })
+}
+
+spec fn start_of(plan: Plan, choices: [Choice]) -> Int {
+  choices.first()?.stretch.start else plan.entries.size
+}
 
 spec fn part<T>(items: [T], start: Int, end: Int) -> [T] {
   if 0 <= start <= end <= items.size { items[start..end] } else { [] }
@@ -197,19 +317,24 @@ pub spec fn picked(plan: Plan, choices: [Choice]) -> List<Entry> {
 
 // Those of them whose cues the teacher chose to drop.
 pub spec fn unticked(plan: Plan, choices: [Choice]) -> List<Entry> {
-  choices.flat_map(choice => {
-    part(plan.entries, choice.stretch.start, choice.stretch.end)
-      .filter(it => choice.dropped_cues.has(it.id))
-  })
+  choices.flat_map(it => unticked_in(plan, it))
 }
 
-pub spec fn without(entries: [Entry], dropped: [Entry]) -> [Entry] {
-  entries.filter(it => not dropped.has(it))
+spec fn unticked_in(plan: Plan, choice: Choice) -> List<Entry> {
+  part(plan.entries, choice.stretch.start, choice.stretch.end)
+    .filter(it => choice.dropped_cues.has(it.id))
 }
 
-// Whether every entry but those that are `replaced` is still there, with its figure and its cue.
-pub spec fn keeps_the_rest(was: [Entry], replaced: [Entry], now: [Entry]) -> Bool {
-  every entry in was { plans.has_id(replaced, entry.id) or now.has(entry) }
+// Whether every entry is still there with its cue, unless it was `taken_out`. Even then its cue can
+// be read whole on a figure that stays, unless the entry was just like one that's `uncued`.
+pub spec fn changes_only(taken_out: [Entry], uncued: [Entry], was: [Entry], now: [Entry]) -> Bool {
+  every entry in was {
+    now.has(entry)
+      or (plans.has_id(taken_out, entry.id)
+        and (entry.cue.is_blank() or uncued.has(entry) or any heir in now {
+          not plans.has_id(taken_out, heir.id) and heir.cue.contains(entry.cue)
+        }))
+  }
 }
 
 // Whatever was chosen, the routine still fits its music and its class.

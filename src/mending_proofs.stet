@@ -21,3 +21,319 @@ pub proof fn offers_are_enough(
 
   claim are_enough(db, plan, danced, choices)
 }
+
+// The order in which they were picked makes no difference.
+pub proof fn any_order_will_do(
+  db: State,
+  plan: Plan,
+  danced: [Figure],
+  choices: [Choice],
+  sent: [Choice],
+) {
+  require are_enough(db, plan, danced, choices) and is_permutation(sent, choices)
+
+  claim in_order(sent) == choices
+
+  prove every j in 0..choices.size {
+    every i in 0..j { choices[i].stretch.start < choices[j].stretch.start }
+  }
+
+  has_one_order(in_order(sent), choices)
+}
+
+proof fn has_one_order(sorted: [Choice], choices: [Choice]) {
+  require is_permutation(sorted, choices)
+  require every j in 0..sorted.size {
+    every i in 0..j { sorted[i].stretch.start <= sorted[j].stretch.start }
+  }
+
+  require every j in 0..choices.size {
+    every i in 0..j { choices[i].stretch.start < choices[j].stretch.start }
+  }
+
+  claim sorted == choices
+
+  if choices.size > 0 {
+    prove sorted.has(choices[0]) and choices.has(sorted[0])
+    prove sorted[0] == choices[0]
+    prove sorted == [sorted[0]] + sorted[1..] and choices == [choices[0]] + choices[1..]
+    has_one_order(sorted[1..], choices[1..])
+  }
+}
+
+// ## One replacement
+
+// Whether these are the replacement's new entries, with the cues that weren't dropped.
+spec fn takes_over(cued: [Entry], standing: [Entry], replacement: Replacement) -> Bool {
+  cued.size == replacement.added.size
+    and every i in 0..cued.size {
+      cued[i].id == replacement.added[i].id and cued[i].figure_id == replacement.added[i].figure_id
+    }
+    and every entry in standing {
+      entry.cue.is_blank()
+        or replacement.dropped.has(entry)
+        or any heir in cued { heir.cue.contains(entry.cue) }
+    }
+}
+
+spec fn is_step(was: [Entry], replacement: Replacement, now: [Entry]) -> Bool {
+  every entry in was {
+    now.has(entry)
+      or (plans.has_id(replacement.replaced, entry.id)
+        and (entry.cue.is_blank() or replacement.dropped.has(entry) or any heir in now {
+          plans.has_id(replacement.added, heir.id) and heir.cue.contains(entry.cue)
+        }))
+  }
+}
+
+spec fn are_new(added: [Entry], beside: [Entry]) -> Bool {
+  plans.have_own_ids(added) and every entry in added { not plans.has_id(beside, entry.id) }
+}
+
+pub spec fn is_within(replacement: Replacement, taken_out: [Entry], uncued: [Entry]) -> Bool {
+  every entry in replacement.replaced { taken_out.has(entry) }
+    and every entry in replacement.dropped { uncued.has(entry) }
+    and are_new(replacement.added, taken_out)
+}
+
+proof fn repair_keeps_beats(
+  db: State,
+  plan: Plan,
+  danced: [Figure],
+  stretch: Stretch,
+  cued: [Entry],
+) {
+  require db.are_figures_of(plan, danced)
+  require is_repair(db, danced, stretch, cued.map(it => it.figure_id))
+
+  claim beats_in(db, cued) == beats_in(db, plan.entries[stretch.start..stretch.end])
+
+  prove beats_in(db, plan.entries[stretch.start..stretch.end])
+    == danced[stretch.start..stretch.end].sum(it => it.pattern.beats)
+}
+
+proof fn splicing_does_no_harm(
+  db: State,
+  was: Plan,
+  stretch: Stretch,
+  replacement: Replacement,
+  cued: [Entry],
+  now: Plan,
+) {
+  require stretch.start <= stretch.end <= was.entries.size
+
+  spec standing = was.entries[stretch.start..stretch.end]
+
+  require now.dance == was.dance and now.heading == was.heading
+  require now.entries == was.entries[..stretch.start] + cued + was.entries[stretch.end..]
+  require every entry in standing { plans.has_id(replacement.replaced, entry.id) }
+  require takes_over(cued, standing, replacement) and are_new(replacement.added, was.entries)
+  require beats_in(db, cued) == beats_in(db, standing)
+
+  claim does_no_harm(db, was, now)
+  claim is_step(was.entries, replacement, now.entries)
+
+  prove was.entries == was.entries[..stretch.start] + standing + was.entries[stretch.end..]
+  prove every heir in cued {
+    now.entries.has(heir) and plans.has_id(replacement.added, heir.id)
+  }
+
+  prove every entry in was.entries { now.entries.has(entry) or standing.has(entry) }
+  prove are_new(cued, was.entries)
+}
+
+proof fn steps_add_up(
+  taken_out: [Entry],
+  uncued: [Entry],
+  first: [Entry],
+  was: [Entry],
+  replacement: Replacement,
+  now: [Entry],
+) {
+  require changes_only(taken_out, uncued, first, was)
+  require is_step(was, replacement, now) and is_within(replacement, taken_out, uncued)
+
+  claim changes_only(taken_out, uncued, first, now)
+
+  prove every entry in was { plans.has_id(taken_out, entry.id) or now.has(entry) }
+  prove changes_only(taken_out, uncued, was, now)
+}
+
+// ## A release's choices, from the last to the first
+
+spec fn agree(plan: Plan, mended: Plan, end: Int) -> Bool {
+  0 <= end <= plan.entries.size
+    and end <= mended.entries.size
+    and mended.entries[..end] == plan.entries[..end]
+}
+
+spec fn is_mended_from(
+  db: State,
+  was: Plan,
+  danced: [Figure],
+  choices: [Choice],
+  now: Plan,
+) -> Bool {
+  start = start_of(was, choices)
+  agree(was, now, start)
+    and now.entries[start..].map(line_of) == lines_from(db, was, danced, choices)
+}
+
+spec fn is_spliced(was: Plan, stretch: Stretch, lines: [(Text, Text)], now: Plan) -> Bool {
+  (start, end) = (stretch.start, stretch.end)
+  start <= end <= was.entries.size
+    and now.entries.size == was.entries.size - (end - start) + lines.size
+    and now.entries[..start] == was.entries[..start]
+    and now.entries[start..start + lines.size].map(line_of) == lines
+    and now.entries[start + lines.size..] == was.entries[end..]
+}
+
+spec fn is_for(replacement: Replacement, plan: Plan, choice: Choice) -> Bool {
+  replacement.replaced == part(plan.entries, choice.stretch.start, choice.stretch.end)
+    and replacement.dropped == unticked_in(plan, choice)
+    and are_new(replacement.added, plan.entries)
+}
+
+proof fn lines_of_choice(
+  db: State,
+  plan: Plan,
+  danced: [Figure],
+  choice: Choice,
+  passage: Passage,
+  replacement: Replacement,
+) {
+  require choice.stretch.start < choice.stretch.end <= danced.size == plan.entries.size
+  require passage_of(db, choice.figure_ids) == passage and is_for(replacement, plan, choice)
+
+  spec kept = cleared(replacement.replaced, replacement.dropped)
+  spec heirs = cues.heirs_for(danced[choice.stretch.start..choice.stretch.end], passage)
+  spec lines = new_lines(db, plan, danced, choice)
+  claim lines.size == choice.figure_ids.size and every i in 0..lines.size {
+    lines[i] == (choice.figure_ids[i], cues.cue_of(i, kept, heirs))
+  }
+
+  claim has_room_for_cues(db, plan, danced, choice)
+    == cues.can_hand_over(kept, heirs, choice.figure_ids.size)
+}
+
+proof fn lines_add_up(
+  db: State,
+  plan: Plan,
+  danced: [Figure],
+  choices: [Choice],
+  was: Plan,
+  now: Plan,
+) {
+  require choices.size > 0 and is_mended_from(db, plan, danced, choices[1..], was)
+  require choices[0].stretch.end <= start_of(plan, choices[1..])
+  require is_spliced(was, choices[0].stretch, new_lines(db, plan, danced, choices[0]), now)
+
+  claim is_mended_from(db, plan, danced, choices, now)
+
+  spec (start, end, next) =
+    (choices[0].stretch.start, choices[0].stretch.end, start_of(plan, choices[1..]))
+  spec new_end = start + new_lines(db, plan, danced, choices[0]).size
+  prove was.entries[end..] == plan.entries[end..next] + was.entries[next..]
+  prove now.entries[start..] == now.entries[start..new_end] + was.entries[end..]
+}
+
+proof fn choice_is_within(plan: Plan, choices: [Choice], k: Int, replacement: Replacement) {
+  require 0 <= k < choices.size and is_for(replacement, plan, choices[k])
+
+  claim is_within(replacement, picked(plan, choices), unticked(plan, choices))
+
+  prove every entry in picked(plan, choices) { plan.entries.has(entry) }
+}
+
+proof fn lists_add_up(plan: Plan, choices: [Choice], first: Replacement, rest: [Replacement]) {
+  require choices.size > 0 and is_for(first, plan, choices[0])
+
+  claim ([first] + rest).flat_map(it => it.replaced)
+    == first.replaced + rest.flat_map(it => it.replaced)
+  claim ([first] + rest).flat_map(it => it.dropped)
+    == first.dropped + rest.flat_map(it => it.dropped)
+  claim picked(plan, choices) == first.replaced + picked(plan, choices[1..])
+  claim unticked(plan, choices) == first.dropped + unticked(plan, choices[1..])
+
+  prove choices == [choices[0]] + choices[1..]
+}
+
+// Whether the plan can be danced, and has no withdrawn figure from `start` on.
+spec fn is_sound_from(db: State, plan: Plan, start: Int) -> Bool {
+  db.can_be_danced(plan) and every i in 0..plan.entries.size {
+    i < start or not db.is_withdrawn(plan.entries[i].figure_id)
+  }
+}
+
+proof fn stays_sound(
+  db: State,
+  plan: Plan,
+  danced: [Figure],
+  choices: [Choice],
+  k: Int,
+  was: Plan,
+  now: Plan,
+) {
+  require 0 <= k < choices.size and db.are_figures_of(plan, danced)
+
+  spec choice = choices[k]
+  spec next = start_of(plan, choices[k + 1..])
+
+  require stretches.settle(choices.map(it => it.stretch), danced)
+  require is_repair(db, danced, choice.stretch, choice.figure_ids) and agree(plan, was, next)
+  require is_spliced(was, choice.stretch, new_lines(db, plan, danced, choice), now)
+  require now.dance == was.dance == plan.dance and now.heading == was.heading == plan.heading
+  require every it in choices[k..] { it.stretch.start < it.stretch.end }
+  require next < plan.entries.size or was.entries.size == next
+
+  claim if db.can_be_danced(plan) and is_sound_from(db, was, next) {
+    is_sound_from(db, now, choice.stretch.start)
+  }
+
+  spec (start, end, count) = (choice.stretch.start, choice.stretch.end, choice.figure_ids.size)
+  prove end <= next and new_lines(db, plan, danced, choice).size == count
+  prove every j in 0..choices.size {
+    if j <= k { choices[j].stretch.end <= end } else { choices[j].stretch.start >= next }
+  }
+
+  prove every i in end..next { danced[i].withdrawal is none }
+  prove every i in 0..next { was.entries[i] == plan.entries[i] }
+  prove every i in 0..start { now.entries[i] == was.entries[i] }
+  prove every i in 0..count { now.entries[start + i].figure_id == choice.figure_ids[i] }
+  prove every i in start + count..now.entries.size {
+    now.entries[i] == was.entries[i - start - count + end]
+  }
+
+  if db.can_be_danced(plan) and is_sound_from(db, was, next) {
+    prove every i in 0..next { db.figure(was.entries[i].figure_id) == danced[i] }
+    prove every i in start..end {
+      db.fits_at(was, i)
+        and danced[i].dance == was.dance
+        and danced[i].pattern.level.grade <= was.heading.level.grade
+    }
+
+    prove end == was.entries.size
+      or (end < danced.size and db.fits_at(plan, end) and db.fits_at(was, end))
+    prove every i in 0..start { db.fits_at(was, i) and db.fits_at(now, i) }
+    prove db.fits_at(now, start) and db.fits_at(now, start + count - 1)
+    prove end == was.entries.size or db.fits_at(now, start + count)
+    prove every i in start + count + 1..now.entries.size {
+      db.fits_at(was, i - start - count + end) and db.fits_at(now, i)
+    }
+
+    prove db.can_be_danced(now)
+  }
+}
+
+proof fn ends_sound(db: State, plan: Plan, danced: [Figure], choices: [Choice], mended: Plan) {
+  require db.are_figures_of(plan, danced)
+    and stretches.settle(choices.map(it => it.stretch), danced)
+  require every it in choices { it.stretch.start < it.stretch.end }
+  require agree(plan, mended, start_of(plan, choices))
+
+  claim if is_sound_from(db, mended, start_of(plan, choices)) { releases.is_releasable(db, mended) }
+
+  prove every i in 0..start_of(plan, choices) {
+    danced[i].withdrawal is none and mended.entries[i] == plan.entries[i]
+  }
+}

@@ -1,5 +1,8 @@
 // Whether a routine can be repaired, worked out without listing its repairs.
+part outlook_proofs
+
 import ../share/figures { Figure }
+import ../share/gaps { Passage }
 import ../share/plans
 import ../share/stretches { Repair, Stretch }
 import ../share/suggestions
@@ -22,23 +25,53 @@ pub fn outlook_for(danced: [Figure], syllabus: [Figure]) -> Outlook {
 
 // `widest` is the most figures that one repair may take out.
 fn can_finish(danced: [Figure], syllabus: [Figure], widest: Size) -> Bool {
+  claim result == any picks: List<Repair> {
+    settle_first(danced.size, picks, danced, syllabus, widest)
+      and danced.size + picks.sum(suggestions.growth) <= 100
+  }
+
   // For each n, the fewest figures that the first n can be left as. It's none if they can't all be
   // settled without the next one.
   var fewest: List<Int?> = [0]
-  for _ in danced { fewest.push(next_fewest(fewest, danced, syllabus, widest)) }
+  proof none_is_fewest(danced, syllabus, widest)
+  for done in 0..danced.size {
+    invariant fewest.size == done + 1
+    invariant every n in 0..fewest.size { is_fewest(fewest[n], n, danced, syllabus, widest) }
+
+    fewest.push(next_fewest(fewest, danced, syllabus, widest))
+  }
+
   fewest[danced.size] is some(size) and size <= plans.max_entries
 }
 
 // The next figure either stays as it is, or is the last of a stretch that's repaired.
 fn next_fewest(fewest: [Int?], danced: [Figure], syllabus: [Figure], widest: Size) -> Int? {
   require 1 <= fewest.size <= danced.size
+  proved require every n in 0..fewest.size { is_fewest(fewest[n], n, danced, syllabus, widest) }
+  claim is_fewest(result, fewest.size, danced, syllabus, widest)
 
   end = fewest.size
   var best = if danced[end - 1].is_withdrawn() { none } else { fewest[end - 1].map(it => it + 1) }
+  proof keeping_reaches(fewest[end - 1], end, danced, syllabus, widest)
   for start in max(end - widest, 0)..end {
+    invariant if best is some(size) { is_reached(size, end, danced, syllabus, widest) }
+    invariant beats_keeping(best, fewest, danced)
+    invariant every tried in max(end - widest, 0)..start {
+      beats_repairing(best, tried, fewest, danced, syllabus)
+    }
+
     before = fewest[start] else continue
     added = suggestions.shortest_repair(danced, Stretch { start, end }, syllabus) else continue
+    proof repairing_reaches(before, added, Stretch { start, end }, danced, syllabus, widest)
     best = min(before + added, best else before + added)
+  }
+
+  prove every picks: List<Repair> {
+    if settle_first(end, picks, danced, syllabus, widest) {
+      best is some(size) and size <= end + picks.sum(suggestions.growth)
+    }
+  } by {
+    none_is_shorter(best, picks, fewest, danced, syllabus, widest)
   }
 
   best

@@ -1,7 +1,6 @@
 // The routines that use a withdrawn figure, and repairing them.
 import calls { Seen }
 import server/backend { Now, User }
-import ../share/cues
 import ../share/figures { Figure, Withdrawal }
 import ../share/plans { Plan }
 import ../share/stretches { Stretch }
@@ -125,7 +124,7 @@ export mutation apply(
   choices: List<Choice>,
 ) {
   spec shown = seen.value
-  spec in_order = choices.sorted_by(it => it.stretch.start)
+  spec in_order = mending.in_order(choices)
 
   // What's saved is the routine that was shown, with just the chosen repairs. So it has no cue that
   // wasn't released.
@@ -161,8 +160,7 @@ export mutation apply(
   routine = routines.describe(db, user, id, release)
   seen.check_unchanged(routine)
 
-  ordered = choices.sorted_by(it => it.stretch.start)
-  mended = mending.mend_release(db, routine.plan, routine.danced, ordered)
+  mended = mending.mend_release(db, routine.plan, routine.danced, mending.in_order(choices))
   releases.check_releasable(db, mended.plan)
   drafted = mending.mend_draft(db, draft.plan, mended.replacements)
   db.publish(id, mended.plan, now)
@@ -179,8 +177,7 @@ spec fn may_repair(db: State, user: User, shown: Routine) -> Bool {
 // Whether a release or a draft keeps its beats, its heading, all that's outside the chosen
 // stretches, and every cue but a released one that the teacher chose to drop.
 spec fn is_unharmed(db: State, was: Plan, released: Plan, choices: [Choice], now: Plan) -> Bool {
-  wanted = mending.without(was.entries, mending.unticked(released, choices))
+  (taken_out, uncued) = (mending.picked(released, choices), mending.unticked(released, choices))
   mending.does_no_harm(db, was, now)
-    and mending.keeps_the_rest(was.entries, mending.picked(released, choices), now.entries)
-    and cues.has_cues_of(now.entries, wanted)
+    and mending.changes_only(taken_out, uncued, was.entries, now.entries)
 }

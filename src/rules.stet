@@ -192,7 +192,7 @@ pub spec fn State.can_be_danced(self, plan: Plan) -> Bool {
   plan.entries.size > 0 and every i in 0..plan.entries.size { @fits_at(plan, i) }
 }
 
-spec fn State.fits_at(self, plan: Plan, i: Int) -> Bool {
+pub spec fn State.fits_at(self, plan: Plan, i: Int) -> Bool {
   require 0 <= i < plan.entries.size
 
   @figures.row(plan.entries[i].figure_id) is some(figure)

@@ -58,7 +58,9 @@ view BuilderScreen(id: Text) at "/builder/{id}" in Shell {
     </header>
     <div class="with-sidebar">
       <div class="stack">
-        if not @danced.is_empty() { <Readiness problems={@problems} is_release_flagged={@is_release_flagged}/> }
+        if not @danced.is_empty() {
+          <Readiness problems={@problems} is_release_flagged={@is_release_flagged}/>
+        }
         if @is_release_flagged and @problems.is_empty() {
           <p class="alert warning">
             "Students still see a withdrawn figure, until you release your changes."

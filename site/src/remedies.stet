@@ -19,14 +19,26 @@ pub view Remedy(
   <div class="remedy stack" class.at-join={problem.fault is :broken_join}>
     <p class="danger">{problem.message}</p>
     if problem.fault is :withdrawn {
-      <Replacements id={id} plan={plan} danced={danced} listed={listed} position={problem.position}/>
+      <Replacements
+        id={id}
+        plan={plan}
+        danced={danced}
+        listed={listed}
+        position={problem.position}
+      />
     } else if problem.fault is :broken_join {
       <Links id={id} plan={plan} danced={danced} listed={listed} position={problem.position}/>
     }
   </div>
 }
 
-view Replacements(id: Text, plan: Plan, danced: List<Figure>, listed: List<Figure>, position: Size) {
+view Replacements(
+  id: Text,
+  plan: Plan,
+  danced: List<Figure>,
+  listed: List<Figure>,
+  position: Size,
+) {
   <RepairOffers
     danced={danced}
     position={position}
@@ -57,6 +69,7 @@ view Links(id: Text, plan: Plan, danced: List<Figure>, listed: List<Figure>, pos
   live offered = @found.filter(it => it.size() <= plan.room())
 
   entry = plan.entries.get(position) else return
+
   if @found.is_empty() { return }
 
   <small>"Link them with:"</small>
@@ -65,7 +78,9 @@ view Links(id: Text, plan: Plan, danced: List<Figure>, listed: List<Figure>, pos
       <button
         class="plain passage"
         aria-label="Link them with {passage.name()}"
-        on.click={await Server.drafts.arrange(id, :insert(plans.new_entries(passage.ids()), entry.id))}
+        on.click={
+          await Server.drafts.arrange(id, :insert(plans.new_entries(passage.ids()), entry.id))
+        }
       >
         <PassageLabel passage={passage}/>
       </button>

@@ -44,7 +44,9 @@ pub view RepairOffers(
       "Change a neighbor too"
     </button>
   }
-  if not @own_offered.is_empty() and not @others_offered.is_empty() { <small class="muted">"These change a neighbor too:"</small> }
+  if not @own_offered.is_empty() and not @others_offered.is_empty() {
+    <small class="muted">"These change a neighbor too:"</small>
+  }
   <Shortlist items={@others_offered} id={it => key_of(it)} shown_at_first={wider_shown_at_first}>
     view row(repair) { option(repair) }
   </Shortlist>

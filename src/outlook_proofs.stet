@@ -1,0 +1,227 @@
+// What the proofs of outlook.stet need.
+part of outlook
+
+// Whether these repairs settle the first n figures, and touch no others.
+spec fn settle_first(
+  n: Int,
+  picks: [Repair],
+  danced: [Figure],
+  syllabus: [Figure],
+  widest: Int,
+) -> Bool {
+  0 <= n <= danced.size
+    and every it in picks {
+      suggestions.is_repair(it, danced, syllabus)
+        and it.stretch.start < it.stretch.end <= n
+        and it.stretch.end - it.stretch.start <= widest
+    }
+    and every j in 0..picks.size {
+      every i in 0..j { picks[i].stretch.end <= picks[j].stretch.start }
+    }
+    and every position in 0..n {
+      danced[position].withdrawal is none
+        or any it in picks { it.stretch.start <= position < it.stretch.end }
+    }
+}
+
+spec fn leave(
+  size: Int,
+  n: Int,
+  picks: [Repair],
+  danced: [Figure],
+  syllabus: [Figure],
+  widest: Int,
+) -> Bool {
+  settle_first(n, picks, danced, syllabus, widest)
+    and picks.size <= n
+    and n + picks.sum(suggestions.growth) == size
+}
+
+spec fn is_reached(size: Int, n: Int, danced: [Figure], syllabus: [Figure], widest: Int) -> Bool {
+  any picks: List<Repair> { leave(size, n, picks, danced, syllabus, widest) }
+}
+
+spec fn is_fewest(fewest: Int?, n: Int, danced: [Figure], syllabus: [Figure], widest: Int) -> Bool {
+  (if fewest is some(size) { is_reached(size, n, danced, syllabus, widest) })
+    and every picks: List<Repair> {
+      if settle_first(n, picks, danced, syllabus, widest) {
+        fewest is some(size) and size <= n + picks.sum(suggestions.growth)
+      }
+    }
+}
+
+spec fn beats_keeping(best: Int?, fewest: [Int?], danced: [Figure]) -> Bool {
+  require 1 <= fewest.size <= danced.size
+
+  if danced[fewest.size - 1].withdrawal is none and fewest[fewest.size - 1] is some(before) {
+    best is some(size) and size <= before + 1
+  }
+}
+
+spec fn beats_repairing(
+  best: Int?,
+  start: Int,
+  fewest: [Int?],
+  danced: [Figure],
+  syllabus: [Figure],
+) -> Bool {
+  require 0 <= start < fewest.size <= danced.size
+
+  every repair: Repair {
+    if repair.stretch.start == start
+        and repair.stretch.end == fewest.size
+        and suggestions.is_repair(repair, danced, syllabus)
+        and fewest[start] is some(before) {
+      best is some(size) and size <= before + repair.passage.size()
+    }
+  }
+}
+
+proof fn reaches(
+  size: Int,
+  n: Int,
+  picks: List<Repair>,
+  danced: [Figure],
+  syllabus: [Figure],
+  widest: Int,
+) {
+  require leave(size, n, picks, danced, syllabus, widest)
+
+  claim is_reached(size, n, danced, syllabus, widest)
+}
+
+proof fn none_is_fewest(danced: [Figure], syllabus: [Figure], widest: Int) {
+  claim is_fewest(0, 0, danced, syllabus, widest)
+
+  reaches(0, 0, [], danced, syllabus, widest)
+  prove every picks: List<Repair> {
+    if settle_first(0, picks, danced, syllabus, widest) { picks.first() is none }
+  }
+}
+
+proof fn keeping_reaches(
+  fewest: Int?,
+  end: Int,
+  danced: [Figure],
+  syllabus: [Figure],
+  widest: Int,
+) {
+  require 1 <= end <= danced.size and is_fewest(fewest, end - 1, danced, syllabus, widest)
+
+  claim if fewest is some(size) and danced[end - 1].withdrawal is none {
+    is_reached(size + 1, end, danced, syllabus, widest)
+  }
+
+  if fewest is some(size) and danced[end - 1].withdrawal is none {
+    prove every picks: List<Repair> {
+      if leave(size, end - 1, picks, danced, syllabus, widest) {
+        is_reached(size + 1, end, danced, syllabus, widest)
+      }
+    } by {
+      reaches(size + 1, end, picks, danced, syllabus, widest)
+    }
+  }
+}
+
+proof fn repairing_reaches(
+  before: Int,
+  added: Int,
+  stretch: Stretch,
+  danced: [Figure],
+  syllabus: [Figure],
+  widest: Int,
+) {
+  require is_reached(before, stretch.start, danced, syllabus, widest)
+    and stretch.end - stretch.start <= widest
+  require any passage: Passage {
+    suggestions.is_repair(Repair { stretch, passage }, danced, syllabus) and passage.size() == added
+  }
+
+  claim is_reached(before + added, stretch.end, danced, syllabus, widest)
+
+  prove every picks: List<Repair> {
+    if leave(before, stretch.start, picks, danced, syllabus, widest) {
+      is_reached(before + added, stretch.end, danced, syllabus, widest)
+    }
+  } by {
+    prove every passage: Passage {
+      if suggestions.is_repair(Repair { stretch, passage }, danced, syllabus)
+          and passage.size() == added {
+        is_reached(before + added, stretch.end, danced, syllabus, widest)
+      }
+    } by {
+      one_more(before, picks, Repair { stretch, passage }, danced, syllabus, widest)
+    }
+  }
+}
+
+proof fn one_more(
+  before: Int,
+  picks: List<Repair>,
+  repair: Repair,
+  danced: [Figure],
+  syllabus: [Figure],
+  widest: Int,
+) {
+  require leave(before, repair.stretch.start, picks, danced, syllabus, widest)
+  require suggestions.is_repair(repair, danced, syllabus)
+    and repair.stretch.end - repair.stretch.start <= widest
+
+  claim is_reached(before + repair.passage.size(), repair.stretch.end, danced, syllabus, widest)
+
+  reaches(
+    before + repair.passage.size(),
+    repair.stretch.end,
+    picks + [repair],
+    danced,
+    syllabus,
+    widest,
+  )
+}
+
+// Any repairs that settle the next figure too either leave it, or end with one that takes it out.
+proof fn none_is_shorter(
+  best: Int?,
+  picks: List<Repair>,
+  fewest: [Int?],
+  danced: [Figure],
+  syllabus: [Figure],
+  widest: Int,
+) {
+  spec end = fewest.size
+
+  require 1 <= end <= danced.size and settle_first(end, picks, danced, syllabus, widest)
+  require every n in 0..end { is_fewest(fewest[n], n, danced, syllabus, widest) }
+  require beats_keeping(best, fewest, danced)
+  require every start in max(end - widest, 0)..end {
+    beats_repairing(best, start, fewest, danced, syllabus)
+  }
+
+  claim best is some(size) and size <= end + picks.sum(suggestions.growth)
+
+  if picks.last() is some(last) and last.stretch.end == end {
+    spec earlier = picks[..picks.size - 1]
+    prove picks == earlier + [last]
+    prove settle_first(last.stretch.start, earlier, danced, syllabus, widest)
+    is_no_shorter(fewest[last.stretch.start], last.stretch.start, earlier, danced, syllabus, widest)
+    prove beats_repairing(best, last.stretch.start, fewest, danced, syllabus)
+  } else {
+    prove every it in picks { it.stretch.end < end }
+    prove settle_first(end - 1, picks, danced, syllabus, widest)
+    is_no_shorter(fewest[end - 1], end - 1, picks, danced, syllabus, widest)
+  }
+}
+
+proof fn is_no_shorter(
+  fewest: Int?,
+  n: Int,
+  picks: List<Repair>,
+  danced: [Figure],
+  syllabus: [Figure],
+  widest: Int,
+) {
+  require is_fewest(fewest, n, danced, syllabus, widest)
+    and settle_first(n, picks, danced, syllabus, widest)
+
+  claim fewest is some(size) and size <= n + picks.sum(suggestions.growth)
+}
