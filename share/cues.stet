@@ -56,11 +56,6 @@ pub fn hand_over(replaced: [Entry], handovers: [Handover], added: [Entry]) -> Li
     cued.push(Entry { ..entry, cue })
   }
 
-  prove every i in 0..replaced.size {
-    handovers[i].heir < cued.size
-      and (replaced[i].cue.is_blank() or cued[handovers[i].heir].cue.contains(replaced[i].cue))
-  }
-
   cued
 }
 

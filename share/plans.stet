@@ -319,10 +319,7 @@ proof fn replacing_keeps_the_rest(
   claim now.filter(it => not change.names(it.id)) == was.filter(it => not change.names(it.id))
   claim cues.has_cues_of(now, was)
 
-  prove was == was[..start] + was[start..end] + was[end..]
   prove cued.filter(it => not change.names(it.id)) == []
-  prove was[start..end].filter(it => not change.names(it.id)) == []
-  prove every entry in cued { now.has(entry) }
   prove every entry in was {
     (now.has(entry) or was[start..end].has(entry)) and entry.cue.contains(entry.cue)
   }

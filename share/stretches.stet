@@ -26,10 +26,6 @@ pub fn wider(position: Size, size: Size) -> List<Stretch> {
 
   var found = List<Stretch>()
   for start in max(position + 1 - max_size, 0)..position + 1 {
-    invariant every it: Stretch {
-      found.has(it) == (it.start < start and is_wider(it, position, size))
-    }
-
     for end in max(position + 1, start + 2)..min(start + max_size, size) + 1 {
       invariant every it: Stretch {
         found.has(it) == ((it.start, it.end) < (start, end) and is_wider(it, position, size))

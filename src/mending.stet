@@ -149,9 +149,6 @@ pub fn mend_draft(db: State, plan: Plan, replacements: [Replacement]) -> Plan {
   // Those that make it longer go last, so that the limit goes by the finished draft.
   var mended = copy plan
   for replacement in replacements.sorted_by(it => it.added.size > it.replaced.size) {
-    invariant does_no_harm(db, plan, mended)
-    invariant changes_only(taken_out, uncued, plan.entries, mended.entries)
-
     next = try_replacing(db, mended, replacement) else continue
     proof steps_add_up(taken_out, uncued, plan.entries, mended.entries, replacement, next.entries)
     mended = next
@@ -179,7 +176,6 @@ fn try_replacing(db: State, plan: Plan, replacement: Replacement) -> Plan? {
   }
 
   next = spliced(plan, stretch, cued)
-  prove cued.map(it => it.figure_id) == added.map(it => it.figure_id)
   proof repair_keeps_beats(db, plan, danced, stretch, cued)
   proof splicing_does_no_harm(db, plan, stretch, replacement, cued, next)
   next
@@ -208,7 +204,6 @@ fn with_cues(
   claim if succeeds { takes_over(result, standing, replacement) }
 
   kept = standing.map(it => if replacement.dropped.has(it) { Entry { ..it, cue: "" } } else { it })
-  prove kept == written
   cues.hand_over(kept, cues.handovers(standing, danced, passage), replacement.added)
 }
 

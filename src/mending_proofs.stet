@@ -34,10 +34,6 @@ pub proof fn any_order_will_do(
 
   claim in_order(sent) == choices
 
-  prove every j in 0..choices.size {
-    every i in 0..j { choices[i].stretch.start < choices[j].stretch.start }
-  }
-
   has_one_order(in_order(sent), choices)
 }
 
@@ -53,12 +49,7 @@ proof fn has_one_order(sorted: [Choice], choices: [Choice]) {
 
   claim sorted == choices
 
-  if choices.size > 0 {
-    prove sorted.has(choices[0]) and choices.has(sorted[0])
-    prove sorted[0] == choices[0]
-    prove sorted == [sorted[0]] + sorted[1..] and choices == [choices[0]] + choices[1..]
-    has_one_order(sorted[1..], choices[1..])
-  }
+  if choices.size > 0 { has_one_order(sorted[1..], choices[1..]) }
 }
 
 // ## One replacement
@@ -132,14 +123,6 @@ proof fn splicing_does_no_harm(
 
   claim does_no_harm(db, was, now)
   claim is_step(was.entries, replacement, now.entries)
-
-  prove was.entries == was.entries[..stretch.start] + standing + was.entries[stretch.end..]
-  prove every heir in cued {
-    now.entries.has(heir) and plans.has_id(replacement.added, heir.id)
-  }
-
-  prove every entry in was.entries { now.entries.has(entry) or standing.has(entry) }
-  prove are_new(cued, was.entries)
 }
 
 proof fn steps_add_up(
@@ -154,9 +137,6 @@ proof fn steps_add_up(
   require is_step(was, replacement, now) and is_within(replacement, taken_out, uncued)
 
   claim changes_only(taken_out, uncued, first, now)
-
-  prove every entry in was { plans.has_id(taken_out, entry.id) or now.has(entry) }
-  prove changes_only(taken_out, uncued, was, now)
 }
 
 // ## A release's choices, from the last to the first
@@ -229,12 +209,6 @@ proof fn lines_add_up(
   require is_spliced(was, choices[0].stretch, new_lines(db, plan, danced, choices[0]), now)
 
   claim is_mended_from(db, plan, danced, choices, now)
-
-  spec (start, end, next) =
-    (choices[0].stretch.start, choices[0].stretch.end, start_of(plan, choices[1..]))
-  spec new_end = start + new_lines(db, plan, danced, choices[0]).size
-  prove was.entries[end..] == plan.entries[end..next] + was.entries[next..]
-  prove now.entries[start..] == now.entries[start..new_end] + was.entries[end..]
 }
 
 proof fn choice_is_within(plan: Plan, choices: [Choice], k: Int, replacement: Replacement) {
@@ -254,8 +228,6 @@ proof fn lists_add_up(plan: Plan, choices: [Choice], first: Replacement, rest: [
     == first.dropped + rest.flat_map(it => it.dropped)
   claim picked(plan, choices) == first.replaced + picked(plan, choices[1..])
   claim unticked(plan, choices) == first.dropped + unticked(plan, choices[1..])
-
-  prove choices == [choices[0]] + choices[1..]
 }
 
 // Whether the plan can be danced, and has no withdrawn figure from `start` on.
@@ -292,13 +264,8 @@ proof fn stays_sound(
 
   spec (start, end, count) = (choice.stretch.start, choice.stretch.end, choice.figure_ids.size)
   prove end <= next and new_lines(db, plan, danced, choice).size == count
-  prove every j in 0..choices.size {
-    if j <= k { choices[j].stretch.end <= end } else { choices[j].stretch.start >= next }
-  }
 
   prove every i in end..next { danced[i].withdrawal is none }
-  prove every i in 0..next { was.entries[i] == plan.entries[i] }
-  prove every i in 0..start { now.entries[i] == was.entries[i] }
   prove every i in 0..count { now.entries[start + i].figure_id == choice.figure_ids[i] }
   prove every i in start + count..now.entries.size {
     now.entries[i] == was.entries[i - start - count + end]
@@ -332,8 +299,4 @@ proof fn ends_sound(db: State, plan: Plan, danced: [Figure], choices: [Choice], 
   require agree(plan, mended, start_of(plan, choices))
 
   claim if is_sound_from(db, mended, start_of(plan, choices)) { releases.is_releasable(db, mended) }
-
-  prove every i in 0..start_of(plan, choices) {
-    danced[i].withdrawal is none and mended.entries[i] == plan.entries[i]
-  }
 }

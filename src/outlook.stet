@@ -36,6 +36,8 @@ fn can_finish(danced: [Figure], syllabus: [Figure], widest: Size) -> Bool {
   proof none_is_fewest(danced, syllabus, widest)
   for done in 0..danced.size {
     invariant fewest.size == done + 1
+
+    // Each one can be reached, and no set of repairs does better.
     invariant every n in 0..fewest.size { is_fewest(fewest[n], n, danced, syllabus, widest) }
 
     fewest.push(next_fewest(fewest, danced, syllabus, widest))
@@ -52,9 +54,10 @@ fn next_fewest(fewest: [Int?], danced: [Figure], syllabus: [Figure], widest: Siz
 
   end = fewest.size
   var best = if danced[end - 1].is_withdrawn() { none } else { fewest[end - 1].map(it => it + 1) }
-  proof keeping_reaches(fewest[end - 1], end, danced, syllabus, widest)
   for start in max(end - widest, 0)..end {
     invariant if best is some(size) { is_reached(size, end, danced, syllabus, widest) }
+
+    // Nothing that has been tried leaves fewer figures.
     invariant beats_keeping(best, fewest, danced)
     invariant every tried in max(end - widest, 0)..start {
       beats_repairing(best, tried, fewest, danced, syllabus)

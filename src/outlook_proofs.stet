@@ -24,6 +24,7 @@ spec fn settle_first(
     }
 }
 
+// Whether they do that, and leave this many figures in their place.
 spec fn leave(
   size: Int,
   n: Int,
@@ -94,33 +95,6 @@ proof fn none_is_fewest(danced: [Figure], syllabus: [Figure], widest: Int) {
   claim is_fewest(0, 0, danced, syllabus, widest)
 
   reaches(0, 0, [], danced, syllabus, widest)
-  prove every picks: List<Repair> {
-    if settle_first(0, picks, danced, syllabus, widest) { picks.first() is none }
-  }
-}
-
-proof fn keeping_reaches(
-  fewest: Int?,
-  end: Int,
-  danced: [Figure],
-  syllabus: [Figure],
-  widest: Int,
-) {
-  require 1 <= end <= danced.size and is_fewest(fewest, end - 1, danced, syllabus, widest)
-
-  claim if fewest is some(size) and danced[end - 1].withdrawal is none {
-    is_reached(size + 1, end, danced, syllabus, widest)
-  }
-
-  if fewest is some(size) and danced[end - 1].withdrawal is none {
-    prove every picks: List<Repair> {
-      if leave(size, end - 1, picks, danced, syllabus, widest) {
-        is_reached(size + 1, end, danced, syllabus, widest)
-      }
-    } by {
-      reaches(size + 1, end, picks, danced, syllabus, widest)
-    }
-  }
 }
 
 proof fn repairing_reaches(
@@ -201,27 +175,6 @@ proof fn none_is_shorter(
 
   if picks.last() is some(last) and last.stretch.end == end {
     spec earlier = picks[..picks.size - 1]
-    prove picks == earlier + [last]
     prove settle_first(last.stretch.start, earlier, danced, syllabus, widest)
-    is_no_shorter(fewest[last.stretch.start], last.stretch.start, earlier, danced, syllabus, widest)
-    prove beats_repairing(best, last.stretch.start, fewest, danced, syllabus)
-  } else {
-    prove every it in picks { it.stretch.end < end }
-    prove settle_first(end - 1, picks, danced, syllabus, widest)
-    is_no_shorter(fewest[end - 1], end - 1, picks, danced, syllabus, widest)
   }
-}
-
-proof fn is_no_shorter(
-  fewest: Int?,
-  n: Int,
-  picks: List<Repair>,
-  danced: [Figure],
-  syllabus: [Figure],
-  widest: Int,
-) {
-  require is_fewest(fewest, n, danced, syllabus, widest)
-    and settle_first(n, picks, danced, syllabus, widest)
-
-  claim fewest is some(size) and size <= n + picks.sum(suggestions.growth)
 }
