@@ -36,6 +36,9 @@ pub fn hand_over(replaced: [Entry], handovers: [Handover], added: [Entry]) -> Li
   claim succeeds == can_hand_over(replaced, heirs_in(handovers), added.size)
   claim if succeeds { is_handed_over(replaced, heirs_in(handovers), added, result) }
   claim if succeeds { has_cues_of(result, replaced) }
+  claim if succeeds {
+    every it in result { is_made_of(it.cue, replaced) }
+  }
 
   if handovers.any(it => it.heir >= added.size) {
     fail calls.invalid("Each cue needs a new figure to go to.")
@@ -43,6 +46,7 @@ pub fn hand_over(replaced: [Entry], handovers: [Handover], added: [Entry]) -> Li
 
   var cued = List<Entry>()
   for heir, entry in added {
+    invariant every it in cued { is_made_of(it.cue, replaced) }
     invariant cued.size == heir and every i in 0..replaced.size {
       handovers[i].heir >= heir
         or replaced[i].cue.is_blank()
@@ -62,6 +66,7 @@ pub fn hand_over(replaced: [Entry], handovers: [Handover], added: [Entry]) -> Li
 fn joined_for(heir: Int, replaced: [Entry], handovers: [Handover]) -> Text {
   require replaced.size == handovers.size
   claim result == cue_of(heir, replaced, heirs_in(handovers))
+  claim is_made_of(result, replaced)
   claim every i in 0..replaced.size {
     handovers[i].heir != heir or replaced[i].cue.is_blank() or result.contains(replaced[i].cue)
   }
@@ -77,6 +82,7 @@ fn joined_for(heir: Int, replaced: [Entry], handovers: [Handover]) -> Text {
   }
 
   proof joining_keeps_parts(parts)
+  prove are_cues_in(parts, replaced)
   parts.join("; ")
 }
 
@@ -131,6 +137,31 @@ pub spec fn has_cues_of(now: [Entry], was: [Entry]) -> Bool {
   }
 }
 
+// Whether `now` has no cue but those in `was`, alone or joined.
+pub spec fn has_only_cues_of(now: [Entry], was: [Entry]) -> Bool {
+  every entry in now { was.has(entry) or is_made_of(entry.cue, was) }
+}
+
+pub spec fn is_made_of(cue: Text, entries: [Entry]) -> Bool {
+  any parts: List<Text> { are_cues_in(parts, entries) and parts.join("; ") == cue }
+}
+
+spec fn are_cues_in(parts: [Text], entries: [Entry]) -> Bool {
+  every part in parts {
+    part != "" and any entry in entries { entry.cue == part }
+  }
+}
+
 proof fn joining_keeps_parts(parts: [Text]) {
   claim every part in parts { parts.join("; ").contains(part) }
+}
+
+pub proof fn made_of_more(cue: Text, few: [Entry], all: [Entry]) {
+  require is_made_of(cue, few) and every entry in few { entry.cue == "" or all.has(entry) }
+
+  claim is_made_of(cue, all)
+
+  prove every parts: List<Text> {
+    if are_cues_in(parts, few) { are_cues_in(parts, all) }
+  }
 }

@@ -36,6 +36,7 @@ pub fn mend_release(db: State, plan: Plan, danced: [Figure], choices: [Choice]) 
   claim succeeds == are_enough(db, plan, danced, choices)
   claim if succeeds { is_mended(db, plan, danced, choices, result.plan) }
   claim if succeeds { does_no_harm(db, plan, result.plan) }
+  claim if succeeds { cues.has_only_cues_of(result.plan.entries, plan.entries) }
   claim if succeeds {
     changes_only(taken_out, uncued, plan.entries, result.plan.entries)
   }
@@ -57,6 +58,7 @@ pub fn mend_release(db: State, plan: Plan, danced: [Figure], choices: [Choice]) 
     invariant is_mended_from(db, plan, danced, choices[k..], mended)
     invariant mended.entries.size == plan.entries.size + choices[k..].sum(growth)
     invariant does_no_harm(db, plan, mended)
+    invariant cues.has_only_cues_of(mended.entries, plan.entries)
     invariant changes_only(taken_out, uncued, plan.entries, mended.entries)
     invariant every it in replacements { is_within(it, taken_out, uncued) }
     invariant replacements.flat_map(it => it.replaced) == picked(plan, choices[k..])
@@ -116,6 +118,11 @@ fn make_choice(
   claim if succeeds { does_no_harm(db, mended, result.0) }
   claim if succeeds { is_step(mended.entries, result.1, result.0.entries) }
   claim if succeeds { is_for(result.1, plan, choice) }
+  claim if succeeds {
+    every it in result.0.entries {
+      mended.entries.has(it) or cues.is_made_of(it.cue, plan.entries)
+    }
+  }
 
   passage = suggested(db, danced, choice.stretch, choice.figure_ids)
     else fail misfit("The syllabus may have just changed, so choose again.")
@@ -132,6 +139,7 @@ fn make_choice(
   next = spliced(mended, choice.stretch, cued)
   proof repair_keeps_beats(db, plan, danced, choice.stretch, cued)
   proof splicing_does_no_harm(db, mended, choice.stretch, replacement, cued, next)
+  proof adds_no_cue(plan, mended, choice.stretch, replacement.dropped, cued, next)
   prove cued.map(line_of) == new_lines(db, plan, danced, choice)
   (next, replacement)
 }
@@ -202,6 +210,9 @@ fn with_cues(
   }
 
   claim if succeeds { takes_over(result, standing, replacement) }
+  claim if succeeds {
+    every it in result { cues.is_made_of(it.cue, written) }
+  }
 
   kept = standing.map(it => if replacement.dropped.has(it) { Entry { ..it, cue: "" } } else { it })
   cues.hand_over(kept, cues.handovers(standing, danced, passage), replacement.added)

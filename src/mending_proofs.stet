@@ -196,6 +196,28 @@ proof fn lines_of_choice(
     == cues.can_hand_over(kept, heirs, choice.figure_ids.size)
 }
 
+proof fn adds_no_cue(
+  plan: Plan,
+  was: Plan,
+  stretch: Stretch,
+  dropped: [Entry],
+  cued: [Entry],
+  now: Plan,
+) {
+  require stretch.start <= stretch.end <= plan.entries.size and stretch.end <= was.entries.size
+
+  spec kept = cleared(plan.entries[stretch.start..stretch.end], dropped)
+
+  require now.entries == was.entries[..stretch.start] + cued + was.entries[stretch.end..]
+  require every it in cued { cues.is_made_of(it.cue, kept) }
+
+  claim every it in now.entries { was.entries.has(it) or cues.is_made_of(it.cue, plan.entries) }
+
+  prove every it in cued { cues.is_made_of(it.cue, plan.entries) } by {
+    cues.made_of_more(it.cue, kept, plan.entries)
+  }
+}
+
 proof fn lines_add_up(
   db: State,
   plan: Plan,

@@ -1,6 +1,7 @@
 // The routines that use a withdrawn figure, and repairing them.
 import calls { Seen }
 import server/backend { Now, User }
+import ../share/cues
 import ../share/figures { Figure, Withdrawal }
 import ../share/plans { Plan }
 import ../share/stretches { Stretch }
@@ -126,8 +127,7 @@ export mutation apply(
   spec shown = seen.value
   spec in_order = mending.in_order(choices)
 
-  // What's saved is the routine that was shown, with just the chosen repairs. So it has no cue that
-  // wasn't released.
+  // What's saved is the routine that was shown, with just the chosen repairs.
   claim if succeeds {
     (old db).releases.row(shown.id)?.plan == shown.plan
       and db.releases.row(shown.id) is some(saved)
@@ -139,6 +139,12 @@ export mutation apply(
     access.drafted(old db, user, shown.id) is some(was)
       and access.drafted(db, user, shown.id) is some(saved)
       and is_unharmed(old db, was, shown.plan, in_order, saved)
+  }
+
+  // Students see no cue that wasn't released.
+  claim if succeeds {
+    db.releases.row(shown.id) is some(saved)
+      and cues.has_only_cues_of(saved.plan.entries, shown.plan.entries)
   }
 
   claim if succeeds {
