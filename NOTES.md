@@ -11,7 +11,7 @@ Who may do what:
 - A student sees the syllabus and the released routines, and changes neither.
 - A teacher also builds, releases, repairs, takes back and deletes their own routines, and invites, disables or enables students.
 - A head teacher also keeps the syllabus, gives out roles, and can work on any teacher's routine, which stays that teacher's.
-- Nobody sees a draft but its teacher and a head teacher.
+- Nobody sees a draft but its teacher and a head teacher. Only they see a routine's previous release, or go back to it.
 - Nobody sees or changes someone else's practice list, except that a routine leaves every list while it isn't released.
 
 Routines:
@@ -20,6 +20,8 @@ Routines:
 - Nobody can release a routine that uses a withdrawn figure, even one withdrawn while they were editing.
 - Nobody releases a draft that has changed since they saw it.
 - Students see none of a teacher's edits until those are released.
+- Going back gives students just the version that the teacher was shown, or changes nothing.
+- Going back never changes the draft, or shows students an edit that was never released.
 
 The syllabus:
 - A figure is never deleted, and never moves to another dance.
@@ -53,6 +55,13 @@ Repairs:
 - Repairs are offered in this order: shorter stretches, unmarked ones, those where no new figure stands next to the same figure, singles before pairs, earlier stretches, and then the syllabus's order. A routine's first and last figures don't count as next to each other.
 - Undo puts a removed figure back with its cue, after the nearest figure that came before it and is still there. It's refused if the routine has filled up meanwhile.
 - Any teacher can copy a released routine into a draft of their own.
+- When a release, a repair or going back gives students a different version, the one that it replaces becomes the routine's only previous release, with the date that it was last released. So going back twice undoes it.
+- Two versions are the same if their title, level, note, figures and cues are, even if a figure was removed and added anew.
+- Taking a routine back forgets its previous release. A copy starts with none, and so does a routine that was saved before the app kept them.
+- "Go back to the previous release" asks first, with that version's title, level, figures, beats and release date. Students then get it dated now, and keep their stars.
+- Going back is refused if, since the teacher was asked, the routine has been taken back or released again, even as the same version, or one of that version's figures has been changed in the syllabus. An edit to the draft doesn't stop it.
+- Going back is a release, so it's refused while that version has a withdrawn figure, or a correction has left it with a broken join or a figure above its level. So a repair can only be undone once its withdrawn figures are reinstated. The menu still offers it, and the refusal says why.
+- A figure that's only in a previous release can still be corrected, and withdrawing it flags nothing.
 - All of a released routine's withdrawn figures are repaired in one go. That releases none of the draft's other edits. The server refuses picks that overlap or leave a withdrawn figure.
 - A pick settles every withdrawn figure in its stretch, and clears any earlier pick that it overlaps.
 - The draft gets a repair only if that stretch still stands there, together and in order, and the repair fits, cues included. Otherwise that part of the draft stays as it is. A figure that was removed and added anew doesn't count as still standing, though one brought back by Undo does.
