@@ -37,6 +37,15 @@ pub fn Plan.status(self, released: Plan?) -> Status {
   if released is none { :draft } else if released == self { :released } else { :changed }
 }
 
+// Whether students would see no difference. They don't see the entries' ids, which change when a
+// figure is removed and added anew.
+pub fn Plan.is_same_version(self, other: Plan) -> Bool {
+  @dance == other.dance
+    and @heading == other.heading
+    and @entries.map(it => (it.figure_id, it.cue))
+      == other.entries.map(it => (it.figure_id, it.cue))
+}
+
 // The ids are random, so that two people who edit one plan don't choose the same.
 pub fn new_entries(figure_ids: [Text], beside: [Entry] = []) -> List<Entry> {
   claim result.size == figure_ids.size

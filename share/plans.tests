@@ -63,3 +63,21 @@ test "no changes leave two entries with one id" (changes: List<Change>) {
 
   expect Set.of(plan.entries.map(it => it.id)).size == plan.entries.size
 }
+
+test "two versions are the same unless students would see a difference" {
+  plan = plan_of([1, 2])
+  var other = copy plan
+  other.entries[0].id = 3
+  expect plan.is_same_version(other)
+
+  match each(0..6) {
+    0 => other.heading.title = "Another Waltz"
+    1 => other.heading.level = :gold
+    2 => other.heading.note = "Smile"
+    3 => other.entries[1].cue = "Smile"
+    4 => other.entries[1].figure_id = "another"
+    else => other.entries.truncate(1)
+  }
+
+  expect not plan.is_same_version(other) and not other.is_same_version(plan)
+}

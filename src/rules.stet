@@ -9,7 +9,7 @@ pub State is saved_state.Stored {
   // This runs after every change, whichever mutation, job or sign-up made it. If a rule is broken,
   // nothing is saved.
   fn rules(before: State, after: State, edit tx: saved_state.Tx) {
-    State { names, figures, drafts, releases, stars, invitations } = after
+    State { names, figures, drafts, releases, stars, invitations, previous_releases } = after
 
     only_own_name = names.all_changes(before.names, (member_id, _, _) => member_id == tx.user_id)
     tx.guard_rule(
@@ -104,6 +104,20 @@ pub State is saved_state.Stored {
     )
     tx.guard_rule("a release has up to 100 entries, each with its own id", are_in_shape)
 
+    // So a previous release is never something that students didn't see.
+    are_remembered = releases.all_changes(
+      before.releases,
+      (id, _, _) => has_right_previous(before, after, id),
+    )
+      and previous_releases.all_changes(
+        before.previous_releases,
+        (id, _, _) => has_right_previous(before, after, id),
+      )
+
+    kept_previous =
+      tx.keeps_rule("a previous release is the last version that was replaced", are_remembered)
+    proved require kept_previous
+
     own_stars = stars.all_changes(before.stars, ((routine_id, user_id), _, star) => {
       user_id == tx.user_id or (star is none and not drafts.has(routine_id))
     })
@@ -161,6 +175,16 @@ fn may_change(tx: saved_state.Tx, teacher_id: Str?) -> Bool {
   teacher_id is none
     or tx.role >= Role.head.rank()
     or (tx.role >= Role.teacher.rank() and teacher_id == tx.user_id)
+}
+
+fn has_right_previous(before: State, after: State, id: Str) -> Bool {
+  previous = after.previous_releases.get(id)
+  release = after.releases.get(id) else return previous is none
+  if before.releases.get(id) is some(replaced) and not replaced.plan.is_same_version(release.plan) {
+    return previous == replaced
+  }
+
+  previous == before.previous_releases.get(id)
 }
 
 // This is written apart from share/checks.stet on purpose, so that each is a check on the other.

@@ -54,6 +54,8 @@ pub type State {
   pub figures: store.Table<Text, SavedFigure, store.InMemory, FigureIndexes> = store.Table(),
   // By the invited user's id. One that was sent before senders were recorded has no row.
   pub invitations: store.Table<Text, SavedInvitation> = store.Table(),
+  // By routine id, the last different version that students saw. It changes along with `releases`.
+  pub readonly previous_releases: store.Table<Text, Release> = store.Table(),
 }
 
 pub State is store.Tables
@@ -86,10 +88,17 @@ pub spec fn State.has_only_saved(self, was: State, id: Str, figure: SavedFigure)
 
 // main.stet lists the only callers of this and of `unpublish`.
 pub fn State.publish(edit self, id: Str, take plan: Plan, now: Moment) {
+  if @releases.get(id) is some(replaced) and not replaced.plan.is_same_version(plan) {
+    @previous_releases.put(id, replaced)
+  }
+
   @releases.put(id, Release { plan, released_at: now })
 }
 
-pub fn State.unpublish(edit self, id: Str) { @releases.remove(id) }
+pub fn State.unpublish(edit self, id: Str) {
+  @releases.remove(id)
+  @previous_releases.remove(id)
+}
 
 pub fn State.teacher_of(self, routine_id: Str) -> Text {
   @drafts.get(routine_id)?.owner else panic("every release has a draft")

@@ -23,7 +23,7 @@ fn sample_state() -> State {
 }
 
 fn put_release(edit current: State, figure_ids: [Str]) {
-  current.releases.put("waltz", Release { plan: plan_of(figure_ids), released_at: Moment.epoch() })
+  current.publish("waltz", plan_of(figure_ids), Moment.epoch())
 }
 
 fn put_draft(edit current: State, id: Str, teacher_id: Str, figure_id: Str = "change") {
@@ -164,6 +164,36 @@ test "a release has up to 100 entries, each with its own id" {
     teacher,
     current => current.publish("waltz", repeated, Moment.epoch()),
   )
+}
+
+// ## Previous releases
+
+fn release_of(figure_id: Str) -> Release {
+  Release { plan: plan_of([figure_id]), released_at: Moment.epoch() }
+}
+
+test "a previous release is the last version that was replaced" {
+  (turn, change, chasse) = (release_of("turn"), release_of("change"), release_of("chasse"))
+  var before = sample_state(), tx = saved_state.fake_tx("tess", Moment.epoch(), teacher)
+  put_release(edit before, ["change"])
+  expect before.previous_releases.get("waltz") == turn
+
+  // Each release that could follow the change, with the only previous one that may go with it.
+  outcomes: List<(Release?, Release?)> = [
+    (chasse, change),
+    (turn, change),
+    (change, turn),
+    (Release { ..change, released_at: Moment.epoch() + 1h }, turn),
+    (none, none),
+  ]
+  (release, right_previous) = outcomes[each(0..5)]
+  previous = each(some(turn), some(change), some(chasse), none)
+
+  var after = copy before
+  after.unpublish("waltz")
+  if release is some(it) { after.releases.put("waltz", it) }
+  if previous is some(it) { after.previous_releases.put("waltz", it) }
+  expect passes(before, after, edit tx) == (previous == right_previous)
 }
 
 // ## Invitations
