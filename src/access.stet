@@ -112,6 +112,12 @@ pub fn release(db: State, _user: User, id: Str) -> Release {
 
 pub fn releases(db: State, _user: User) -> List<(Text, Release)> { db.releases.all().to_list() }
 
+// Only someone who may open the draft can see this, or tell whether there is one.
+pub fn previous_release(db: State, user: User, id: Str) -> Release? {
+  _ = draft(db, user, id)
+  db.previous_releases.get(id)
+}
+
 // The ids of the released routines that the user has starred.
 pub fn practice_list(db: State, user: User) -> List<Text> {
   claim result == starred_by(db, user)

@@ -6,6 +6,7 @@ import ../share/plans { Plan }
 import ./account
 import ./drafts
 import ./practice
+import ./releases
 import ./repairs
 import ./roles { Role }
 import ./routines
@@ -73,6 +74,13 @@ pub fn hidden_in_open_draft(secret: Secret, db: State, user: User, id: Text) -> 
   claim result
 
   is_hidden(secret, db, user, world => drafts.open(user, world, id))
+}
+
+pub fn hidden_in_previous_release(secret: Secret, db: State, user: User, id: Text) -> ProofOnly<Bool>
+    fails nothing {
+  claim result
+
+  is_hidden(secret, db, user, world => releases.previous(user, world, id))
 }
 
 pub fn hidden_in_practice_list(secret: Secret, db: State, user: User) -> ProofOnly<Bool>

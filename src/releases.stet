@@ -1,12 +1,13 @@
-// Giving a routine to the students, and taking it back. A release is a copy of the draft, so the
-// teacher can go on editing without the students seeing.
+// Giving a routine to the students, taking it back, and going back to its previous release. A
+// release is a copy of the draft, so the teacher can go on editing without the students seeing.
 import calls { Seen }
 import server/backend { Now, User }
 import ../share/checks
+import ../share/figures { Figure }
 import ../share/plans { Plan }
 import ./access
 import ./drafts { OpenDraft }
-import ./state { State }
+import ./state { Release, State }
 
 export mutation release(user: User, edit db: State, now: Now, seen: Seen<OpenDraft>) {
   spec shown = seen.value
@@ -26,7 +27,7 @@ export mutation release(user: User, edit db: State, now: Now, seen: Seen<OpenDra
 }
 
 // This goes by the syllabus as it is now, whatever the teacher's screen showed.
-pub fn check_releasable(db: State, plan: Plan) {
+pub fn check_releasable(db: State, plan: Plan, subject: Str = "This routine") {
   // The rules would all hold if every release were refused, so this says just when one isn't.
   claim succeeds == is_releasable(db, plan)
 
@@ -35,7 +36,7 @@ pub fn check_releasable(db: State, plan: Plan) {
   }
 
   if checks.problems(plan, db.figures_in(plan)).first() is some(problem) {
-    fail calls.invalid("This routine can't be released. {problem.message}")
+    fail calls.invalid("{subject} can't be released. {problem.message}")
   }
 }
 
@@ -66,3 +67,49 @@ export mutation discard_changes(user: User, edit db: State, now: Now, seen: Seen
   released = db.releases.get(draft.id) else fail calls.invalid("This routine isn't released.")
   db.save_draft(draft.id, draft.teacher_id, released.plan, now)
 }
+
+// What a teacher is asked about before going back. `danced` has the figure for each of the plan's
+// entries, and `current_since` is the date of the release that it would replace. Nothing here is
+// from the draft, so editing that doesn't stop them.
+pub data PreviousRelease {
+  id: Text,
+  plan: Plan,
+  danced: List<Figure>,
+  released_at: Moment,
+  current_since: Moment,
+}
+
+export query previous(user: User, db: State, id: Text) -> PreviousRelease {
+  found = access.previous_release(db, user, id)
+  current = db.releases.get(id) else fail calls.invalid(
+    "This routine has been taken back, or was never released, so it has no previous release."
+  )
+  Release { plan, released_at } = found else fail calls.invalid(
+    "This routine has no previous release. It may have been taken back and released again."
+  )
+  PreviousRelease {
+    id,
+    plan,
+    danced: db.figures_in(plan),
+    released_at,
+    current_since: current.released_at,
+  }
+}
+
+// The release and the previous one change places.
+export mutation go_back(user: User, edit db: State, now: Now, seen: Seen<PreviousRelease>) {
+  saved = previous(user, db, seen.value.id)
+  if saved.current_since != seen.value.current_since {
+    fail calls.invalid("This routine has been released again since you were asked. {look_again}")
+  }
+
+  // The syllabus may have changed in any way since students last had this version.
+  check_releasable(db, saved.plan, subject: "This version")
+  seen.check_unchanged(
+    saved,
+    message: "This version's figures have changed since you were asked. {look_again}",
+  )
+  db.publish(saved.id, saved.plan, now)
+}
+
+const look_again = "Cancel, and have another look."
