@@ -40,7 +40,7 @@ export query list(user: User, db: State) -> List<ListedDraft> {
 
 // `released` is what the students see, if they see anything. `released_at` tells one release of a
 // plan from the next, so that a late Take back can't undo the newer one.
-pub data OpenDraft { id: Text, teacher: Text, plan: Plan, released: Plan?, released_at: Moment? }
+pub data OpenDraft { id: Text, teacher: Text, plan: Plan, released: Plan?, released_at: Moment?, has_previous: Bool = false }
 
 fn describe(db: State, draft: access.Draft) -> OpenDraft {
   release = db.releases.get(draft.id)
@@ -50,6 +50,7 @@ fn describe(db: State, draft: access.Draft) -> OpenDraft {
     plan: draft.plan,
     released: release?.plan,
     released_at: release?.released_at,
+    has_previous: db.previous_releases.has(draft.id),
   }
 }
 

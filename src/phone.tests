@@ -40,12 +40,13 @@ test "a withdrawn figure's long name is shown whole in Repairs and the builder" 
 fn word(size: Size, start: Str = "") -> Text { start.pad_end(size, fill: 'w') }
 
 // Makes each text that someone can type one word of its greatest length. Returns the id of a
-// flagged release, whose draft also has a broken join.
+// flagged release, which has a previous one, and whose draft also has a broken join.
 fn lengthen_everything(school: School) -> Text {
   id = school.draft(word(80), ["Chassé", "Natural Turn", "Right Change"])
   heading = copy school.seen(id).value.plan.heading
   noting = Edit.of(heading, Heading { ..heading, note: word(500) })
   _ = school.tess.send(Server.drafts.set_heading(id, noting))
+  school.release(id)
   for position in 0..3 { school.write_cue(id, position, word(120)) }
   school.release(id)
   school.tess.send(Server.drafts.arrange(id, :move(0, none)))
@@ -91,6 +92,7 @@ test "no text that someone can type pushes a screen sideways, or is cut off" {
       ("/repairs", ["Change a neighbor too", css(".passage:last-child:has(.mark) input")]),
       ("/builder", ["Filter by Teacher"]),
       ("/builder/{id}", ["Change a neighbor too", "Cue for {first}", "Remove {first}", "Details"]),
+      ("/builder/{id}", ["More", "Go back to the previous release", "Go back"]),
       ("/people", []),
       ("/account", []),
     ]

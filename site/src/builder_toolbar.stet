@@ -6,7 +6,8 @@ import widgets/dialog
 import widgets/menus
 import widgets/toasts
 import ../../src/drafts { OpenDraft }
-import ../../src/releases
+import ../../src/releases { PreviousRelease }
+import ./go_back_dialog { GoBackDialog }
 import ./routine_forms { HeadingDialog }
 
 // `draft` is the one that's saved, so a decision about it waits while `is_saving`.
@@ -14,6 +15,9 @@ pub view BuilderToolbar(draft: OpenDraft, is_ready: Bool, is_saving: Bool) {
   live decision = calls.deciding_on(draft)
   live status = draft.plan.status(draft.released)
   var is_editing = false
+
+  // This doesn't follow later changes, so the answer is always about what the teacher was asked.
+  var asked_about: PreviousRelease? = none
 
   fn release() {
     await Server.releases.release(@decision.seen)
@@ -68,6 +72,11 @@ pub view BuilderToolbar(draft: OpenDraft, is_ready: Bool, is_saving: Bool) {
         <menus.MenuLink href="/routines/{draft.id}">"Students' view"</menus.MenuLink>
         <menus.MenuItem on.click={await discard_changes()}>"Discard changes"</menus.MenuItem>
       }
+      if draft.has_previous {
+        <menus.MenuItem on.click={@asked_about = await Server.releases.previous(draft.id)}>
+          "Go back to the previous release"
+        </menus.MenuItem>
+      }
       if @status is not :draft {
         <menus.MenuItem on.click={await take_back()}>"Take back"</menus.MenuItem>
       }
@@ -76,5 +85,8 @@ pub view BuilderToolbar(draft: OpenDraft, is_ready: Bool, is_saving: Bool) {
   </div>
   if @is_editing {
     <HeadingDialog id={draft.id} heading={draft.plan.heading} on.close={@is_editing = false}/>
+  }
+  if @asked_about is some(previous) {
+    <GoBackDialog previous={previous} on.close={@asked_about = none}/>
   }
 }
