@@ -5,7 +5,7 @@ import server/scenarios { Reply, TestClient, anonymous }
 import server/two_worlds
 import ../share/cues { Handover }
 import ../share/figures { Figure }
-import ../share/plans { Change, Entry, Heading }
+import ../share/plans { Change, Cue, Entry, Heading }
 import ../share/sketches { left, promenade, sketch }
 import ../share/stretches { alone }
 import ./account { joined, signed_in }
@@ -13,9 +13,9 @@ import ./drafts { OpenDraft }
 import ./main { play }
 import ./people { invited }
 import ./practice
-import ./releases
+import ./releases { PreviousRelease }
 import ./repairs { Choice }
-import ./routines
+import ./routines { Routine }
 import ./school { School, open_school }
 import ./syllabus
 import ./sample
@@ -93,11 +93,46 @@ test "neither a student nor another teacher can tell what's in a draft" with sce
   })
 }
 
+test "neither a student nor another teacher can tell what the previous release is" with scenarios {
+  set_time_limit(5m)
+  two_worlds.run(play, worlds => {
+    (school, (tom, _)) = (open_school(), invited("tom", :teacher))
+    id = school.draft("First Waltz", ["Whisk", "Chassé"])
+    _ = worlds.secretly_either(
+      owner: school.tess,
+      outsiders: [school.sam, tom],
+      () => release_with_a_cue_and_without(school, id, "Smile"),
+      () => release_with_a_cue_and_without(school, id, "Relax"),
+    )
+
+    for outsider in [copy school.sam, tom] {
+      write_by_guessing(school, outsider, school.seen(id).value)
+    }
+  })
+}
+
+fn release_with_a_cue_and_without(school: School, id: Str, cue: Cue) -> Reply {
+  school.write_cue(id, 0, cue)
+  school.release(id)
+  school.write_cue(id, 0, "")
+  school.tess.post_call(Server.releases.release(school.seen(id)))
+}
+
 // two_worlds can't make up these arguments, but it compares the replies.
 fn write_by_guessing(school: School, outsider: TestClient, guess: OpenDraft) {
   (id, seen, whisk) = (guess.id, Seen.of(guess), school.figure("Whisk"))
   corrected = sketch("Whisk", left, left).details()
   released = Seen.of(outsider.send(Server.routines.open(id)))
+  Routine { danced, released_at, .. } = released.value
+  var previous = PreviousRelease {
+    id,
+    plan: guess.plan,
+    danced,
+    released_at,
+    current_since: released_at,
+  }
+
+  previous.plan.entries[0].cue = "Smile"
   replies = [
     outsider.post_call(Server.drafts.arrange(id, :move(0, none))),
     outsider.post_call(Server.drafts.remove_entry(id, 0)),
@@ -106,6 +141,7 @@ fn write_by_guessing(school: School, outsider: TestClient, guess: OpenDraft) {
     outsider.post_call(Server.releases.release(seen)),
     outsider.post_call(Server.releases.take_back(seen)),
     outsider.post_call(Server.releases.discard_changes(seen)),
+    outsider.post_call(Server.releases.go_back(Seen.of(previous))),
     outsider.post_call(Server.repairs.apply(released, [])),
     outsider.post_call(Server.syllabus.correct(whisk.id, Edit.of(whisk.details(), corrected))),
   ]
@@ -142,6 +178,10 @@ fn repair_and_delete(school: School, outsider: TestClient, id: Str) {
   figure = school.figure("Left Change")
   choice = Choice { stretch: alone(0), figure_ids: [figure.id] }
   outsider.send(Server.repairs.apply(Seen.of(outsider.send(Server.routines.open(id))), [choice]))
+  entry_id = seen_by(outsider, id).value.plan.entries[0].id
+  _ = outsider.send(Server.drafts.set_cue(id, entry_id, Edit.of("", "Smile")))
+  outsider.send(Server.releases.release(seen_by(outsider, id)))
+  go_back(outsider, id)
   correction = Edit.of(figure.details(), Figure { ..figure, timing: "1 2 3" }.details())
   _ = outsider.post_call(Server.syllabus.correct(figure.id, correction))
   _ = outsider.post_call(Server.sample.load())
@@ -251,6 +291,8 @@ fn set_up_spare_routine(name: Str, teacher: TestClient, figure_id: Str) {
     level: :gold,
   })))
 
+  teacher.send(Server.releases.release(seen_by(teacher, id)))
+  go_back(teacher, id)
   teacher.send(Server.releases.discard_changes(seen_by(teacher, id)))
   teacher.send(Server.releases.take_back(seen_by(teacher, id)))
   teacher.send(Server.drafts.delete(seen_by(teacher, id)))
@@ -258,4 +300,8 @@ fn set_up_spare_routine(name: Str, teacher: TestClient, figure_id: Str) {
 
 fn seen_by(teacher: TestClient, id: Str) -> Seen<OpenDraft> {
   Seen.of(teacher.send(Server.drafts.open(id)))
+}
+
+fn go_back(teacher: TestClient, id: Str) {
+  teacher.send(Server.releases.go_back(Seen.of(teacher.send(Server.releases.previous(id)))))
 }

@@ -1,4 +1,4 @@
-// Takes one routine through generated steps, and compares the server with two plain lists. This
+// Takes one routine through generated steps, and compares the server with three plain lists. This
 // covers what no claim does: the status, the count of flags, which repairs reach the draft, where
 // its cues go, and a restart.
 import calls { Edit, Seen }
@@ -6,6 +6,7 @@ import server/scenarios { kill, start }
 import ../share/plans { Entry, Status }
 import ../share/stretches { alone }
 import ./drafts
+import ./going_back { going_back }
 import ./main { play }
 import ./releases
 import ./repairs { Choice }
@@ -28,6 +29,7 @@ type Step =
   | prepend(Move)
   | release
   | take_back
+  | go_back
   | discard
   | toggle_turn
   | write_cue(at: u8, Word?)
@@ -37,7 +39,22 @@ type Step =
 type Steps = List<Step> where it.size <= 12
 
 data Place { id: Int, move: Move, cue: Text = "" }
-data Model { draft: List<Place>, released: List<Place>?, is_withdrawn: Bool }
+
+data Model {
+  draft: List<Place>,
+  released: List<Place>?,
+  previous: List<Place>? = none,
+  is_withdrawn: Bool,
+}
+
+fn as_seen(places: [Place]) -> List<(Text, Text)> {
+  places.map(it => (Text(it.move.title), it.cue))
+}
+
+fn Model.release(edit self, places: [Place]) {
+  if @released is some(was) and as_seen(was) != as_seen(places) { @previous = was }
+  @released = places
+}
 
 fn Model.is_flagged(self, places: [Place]) -> Bool {
   @is_withdrawn and places.any(it => it.move is :turn)
@@ -87,11 +104,20 @@ fn take_step(edit model: Model, school: School, id: Str, step: Step, new_id: Int
       is_ready = joins_up(model.draft) and not model.is_flagged(model.draft)
       reply = school.tess.post_call(Server.releases.release(seen))
       expect reply.status() == if is_ready { 200 } else { 400 }
-      if is_ready { model.released = model.draft }
+      if is_ready { model.release(copy model.draft) }
     }
     :take_back => {
       school.tess.send(Server.releases.take_back(seen))
       model.released = none
+      model.previous = none
+    }
+    :go_back => if copy model.previous is some(previous) {
+      reply = school.tess.post_call(going_back(school, id))
+      expect reply.status() == if model.is_flagged(previous) { 400 } else { 200 }
+      if not model.is_flagged(previous) {
+        model.previous = model.released
+        model.released = previous
+      }
     }
     :discard => if model.released is some(released) {
       school.tess.send(Server.releases.discard_changes(seen))
@@ -136,7 +162,7 @@ fn repair(edit model: Model, school: School, id: Str, keeps: [Bool]) {
   school.tess.send(
     Server.repairs.apply(Seen.of(school.tess.send(Server.routines.open(id))), choices)
   )
-  model.released = repaired(released, lost, keeps)
+  model.release(repaired(released, lost, keeps))
   model.draft = repaired(model.draft, lost, keeps)
 }
 
@@ -152,6 +178,13 @@ fn expect_agreement(model: Model, school: School, id: Str) {
     student_flags.push(is_release_flagged)
   }
 
+  expect school.seen(id).value.has_previous == (model.previous is not none)
+  if model.previous is some(previous) {
+    shown = school.tess.send(Server.releases.previous(id))
+    expect shown.danced.map(it => Text(it.name)) == previous.map(it => Text(it.move.title))
+    expect shown.plan.entries.map(it => Text(it.cue)) == previous.map(it => it.cue)
+  }
+
   expect school.drafted(id) == model.draft.map(it => Text(it.move.title))
   expect school.seen(id).value.plan.entries.map(it => Text(it.cue)) == model.draft.map(it => it.cue)
   expect school.sam.send(Server.routines.list()).map(it => it.needs_repair) == student_flags
@@ -163,16 +196,25 @@ fn expect_agreement(model: Model, school: School, id: Str) {
 test "a routine agrees with a plain model" (steps: Steps) with scenarios {
   set_time_limit(5m)
   play(() => {
-    // It begins in need of repair, which random steps would seldom reach.
+    // It begins in need of repair, with a previous release, which random steps would seldom reach.
     school = open_school()
-    id = school.draft("Waltz", ["Natural Turn", "Natural Turn"])
+    id = school.draft("Waltz", ["Natural Turn", "Natural Turn", "Right Change"])
+    plan = copy school.seen(id).value.plan
+    for turn_id in 0..2 {
+      school.tess.send(Server.drafts.arrange(id, :remove(turn_id)))
+    }
+
+    school.release(id)
+    school.tess.send(Server.drafts.arrange(id, :insert(plan.entries[..2], none)))
+    school.tess.send(Server.drafts.arrange(id, :remove(2)))
     for position in 0..2 { school.write_cue(id, position, "smile") }
     school.release(id)
     school.withdraw("Natural Turn")
     turns = List.filled_by(2, i => Place { id: i, move: :turn, cue: "smile" })
-    var model = Model { draft: turns, released: turns, is_withdrawn: true }
+    previous: List<Place> = [Place { id: 2, move: :right_change }]
+    var model = Model { draft: turns, released: turns, previous, is_withdrawn: true }
     for i, step in steps {
-      take_step(edit model, school, id, step, turns.size + i)
+      take_step(edit model, school, id, step, plan.entries.size + i)
       expect_agreement(model, school, id)
     }
   })

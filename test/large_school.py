@@ -1,7 +1,7 @@
 #!/usr/bin/env python3
-# Takes the longest routine through a withdrawal and its repair, on the built server. Its dance has
-# 200 figures that can all follow each other, so there are as many pairs to choose from as can be.
-# It fails if any call is refused or slow.
+# Takes the longest routine through a withdrawal, its repair and going back, on the built server. Its
+# dance has 200 figures that can all follow each other, so there are as many pairs to choose from as
+# can be. It fails if any call is refused or slow.
 import http.client
 import json
 import os
@@ -93,6 +93,12 @@ def play():
 
     choices = [choice(i, i + 1, [spare], dropped_cues=[i] if i >= 50 else []) for i in range(100)]
     call("repairs/apply", seen=call("routines/open", id=routine_id), choices=choices)
+
+    call("syllabus/reinstate", seen=call("syllabus/profile", id=lost)["figure"])
+    for figure_id in [lost, spare]:
+        call("releases/go_back", seen=call("releases/previous", id=routine_id))
+        if [it["id"] for it in call("routines/open", id=routine_id)["danced"]] != [figure_id] * 100:
+            problems.append("Going back didn't give the previous release.")
 
     # Nothing replaces one of these or two, so the warning searches every stretch.
     lost, spare = add_figure("Flick", 21), add_figure("Long Flick", 63)

@@ -13,6 +13,7 @@ pub view GoBackDialog(previous: PreviousRelease, on.close) {
   <AlertDialog class="form-dialog" aria-label={question} on.close={on.close()}>
     <form
       on.submit={
+        // allow(unchecked-edit): the toolbar passes a copy, which no refresh changes.
         await Server.releases.go_back(Seen.of(previous))
         toasts.show("Your students can see that version now.", kind: :success)
         on.close()
