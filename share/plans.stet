@@ -40,6 +40,13 @@ pub fn Plan.status(self, released: Plan?) -> Status {
 // Whether students would see no difference. They don't see the entries' ids, which change when a
 // figure is removed and added anew.
 pub fn Plan.is_same_version(self, other: Plan) -> Bool {
+  claim result
+    == (Plan { ..self, entries: other.entries } == other
+      and @entries.size == other.entries.size
+      and every i in 0..@entries.size {
+        Entry { ..@entries[i], id: other.entries[i].id } == other.entries[i]
+      })
+
   @dance == other.dance
     and @heading == other.heading
     and @entries.map(it => (it.figure_id, it.cue))

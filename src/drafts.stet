@@ -40,7 +40,14 @@ export query list(user: User, db: State) -> List<ListedDraft> {
 
 // `released` is what the students see, if they see anything. `released_at` tells one release of a
 // plan from the next, so that a late Take back can't undo the newer one.
-pub data OpenDraft { id: Text, teacher: Text, plan: Plan, released: Plan?, released_at: Moment?, has_previous: Bool = false }
+pub data OpenDraft {
+  id: Text,
+  teacher: Text,
+  plan: Plan,
+  released: Plan?,
+  released_at: Moment?,
+  has_previous: Bool = false,
+}
 
 fn describe(db: State, draft: access.Draft) -> OpenDraft {
   release = db.releases.get(draft.id)

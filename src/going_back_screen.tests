@@ -9,7 +9,6 @@ import ./main { play }
 import ./people { invited }
 import ./practice
 import ./releases
-import ./routines
 import ./school { School }
 
 with scenarios, test_tabs

@@ -39,7 +39,13 @@ claim never uses members.set_role except [people.set_role, people.Invitation.sav
 claim never uses private_rows.read_as except [access.read_draft]
 
 // No other mutation changes what's released, so no edit of a draft can reach the students.
-claim never uses state.State.publish except [releases.release, releases.go_back, repairs.apply, sample.load]
+claim never uses state.State.publish except [
+  releases.release,
+  releases.go_back,
+  repairs.apply,
+  sample.load,
+]
+
 claim never uses state.State.unpublish except [releases.take_back, drafts.delete]
 
 // The links and repairs for one place grow as the square of the syllabus, so only the page lists

@@ -1,4 +1,4 @@
-// Proves that no query gives away what's in someone else's draft, or on their practice list.
+// Proves that no query gives away someone else's draft, previous release or practice list.
 // Nothing calls this code. Each query that reads the saved data has a proof here, so add one for a
 // new query. One proof of them all takes too long to find.
 import server/backend { User }
@@ -10,13 +10,14 @@ import ./releases
 import ./repairs
 import ./roles { Role }
 import ./routines
-import ./state { State }
+import ./state { Release, State }
 import ./syllabus
 import ./access
 
-// A draft is changed to any plan at all, or a star is added or removed.
+// A draft or a previous release is changed to anything at all, or a star is added or removed.
 pub type Secret =
   | draft(id: Text, plan: Plan, edited_at: Moment)
+  | previous(id: Text, release: Release?)
   | star(id: Text, user_id: Text, starred_at: Moment?)
 
 // Returns whether the user gets the same reply, or the same refusal, with the secret and without.
@@ -40,15 +41,21 @@ fn with_secret(db: State, secret: Secret, user: User) -> State {
   var changed = copy db
   match secret {
     :draft(id, plan, edited_at) => if db.drafts.get(id) is some(stored) {
-      least_rank = if stored.owner == user.id { Role.teacher.rank() } else { Role.head.rank() }
-      if user.role < least_rank { changed.save_draft(id, stored.owner, plan, edited_at) }
+      if is_outsider(user, stored.owner) { changed.save_draft(id, stored.owner, plan, edited_at) }
     }
+    :previous(id, _) if not is_outsider(user, db.drafts.get(id)?.owner) => {}
+    :previous(id, some(release)) => changed.previous_releases.put(id, release)
+    :previous(id, none) => changed.previous_releases.remove(id)
     :star(_, user_id, _) if user_id == user.id => {}
     :star(id, user_id, some(starred_at)) => changed.stars.put((id, user_id), starred_at)
     :star(id, user_id, none) => changed.stars.remove((id, user_id))
   }
 
   changed
+}
+
+fn is_outsider(user: User, teacher_id: Str?) -> Bool {
+  user.role < if teacher_id == user.id { Role.teacher.rank() } else { Role.head.rank() }
 }
 
 type Outcome<T, E> = replied(T) | refused(E)
@@ -76,8 +83,12 @@ pub fn hidden_in_open_draft(secret: Secret, db: State, user: User, id: Text) -> 
   is_hidden(secret, db, user, world => drafts.open(user, world, id))
 }
 
-pub fn hidden_in_previous_release(secret: Secret, db: State, user: User, id: Text) -> ProofOnly<Bool>
-    fails nothing {
+pub fn hidden_in_previous_release(
+  secret: Secret,
+  db: State,
+  user: User,
+  id: Text,
+) -> ProofOnly<Bool> fails nothing {
   claim result
 
   is_hidden(secret, db, user, world => releases.previous(user, world, id))

@@ -80,6 +80,8 @@ pub data PreviousRelease {
 }
 
 export query previous(user: User, db: State, id: Text) -> PreviousRelease {
+  claim if succeeds { result.id == id and is_asked_about(db, user, result) }
+
   found = access.previous_release(db, user, id)
   current = db.releases.get(id) else fail calls.invalid(
     "This routine has been taken back, or was never released, so it has no previous release."
@@ -98,6 +100,26 @@ export query previous(user: User, db: State, id: Text) -> PreviousRelease {
 
 // The release and the previous one change places.
 export mutation go_back(user: User, edit db: State, now: Now, seen: Seen<PreviousRelease>) {
+  spec shown = seen.value
+  claim succeeds == (is_asked_about(old db, user, shown) and is_releasable(old db, shown.plan))
+  claim if fails { identical(db, old db) }
+
+  // The students get just the version that the teacher was shown, and it's one that they had
+  // before.
+  claim if succeeds {
+    db.releases.row(shown.id) == Release { plan: shown.plan, released_at: now }
+      and db.are_figures_of(shown.plan, shown.danced)
+      and (old db).previous_releases.row(shown.id)?.plan == shown.plan
+  }
+
+  // rules.stet only lets a version be remembered when a different one replaces it.
+  claim if succeeds and (old db).releases.row(shown.id) is some(replaced) {
+    db.previous_releases.row(shown.id) == replaced or replaced.plan.is_same_version(shown.plan)
+  }
+
+  // No draft changes, and nor does a star, a figure or another routine.
+  claim db.has_only_released(old db, shown.id)
+
   saved = previous(user, db, seen.value.id)
   if saved.current_since != seen.value.current_since {
     fail calls.invalid("This routine has been released again since you were asked. {look_again}")
@@ -113,3 +135,12 @@ export mutation go_back(user: User, edit db: State, now: Now, seen: Seen<Previou
 }
 
 const look_again = "Cancel, and have another look."
+
+// Whether the user may work on the routine, and would be shown just this if they were asked now.
+spec fn is_asked_about(db: State, user: User, shown: PreviousRelease) -> Bool {
+  access.drafted(db, user, shown.id) is not none
+    and db.releases.row(shown.id)?.released_at == shown.current_since
+    and db.previous_releases.row(shown.id)
+      == Release { plan: shown.plan, released_at: shown.released_at }
+    and db.are_figures_of(shown.plan, shown.danced)
+}

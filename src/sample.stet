@@ -34,6 +34,7 @@ fn load_dance(edit db: State, edit tx: Tx, sample: SampleDance) {
 
     releases.check_releasable(db, plan)
     id = db.add_draft(edit tx, plan)
+    if db.releases.has(id) { panic("a new routine has no release to replace") }
     db.publish(id, plan, tx.now)
   }
 }

@@ -55,7 +55,7 @@ pub type State {
   // By the invited user's id. One that was sent before senders were recorded has no row.
   pub invitations: store.Table<Text, SavedInvitation> = store.Table(),
   // By routine id, the last different version that students saw. It changes along with `releases`.
-  pub readonly previous_releases: store.Table<Text, Release> = store.Table(),
+  pub previous_releases: store.Table<Text, Release> = store.Table(),
 }
 
 pub State is store.Tables
@@ -84,6 +84,13 @@ pub spec fn State.has_only_saved(self, was: State, id: Str, figure: SavedFigure)
   identical(self, State { ..was, figures: @figures })
     and @figures.differs_only_at(was.figures, id)
     and @figures.row(id) == figure
+}
+
+// Whether nothing has changed since `was` but this routine's release and its previous one.
+pub spec fn State.has_only_released(self, was: State, id: Str) -> Bool {
+  identical(self, State { ..was, releases: @releases, previous_releases: @previous_releases })
+    and @releases.differs_only_at(was.releases, id)
+    and @previous_releases.differs_only_at(was.previous_releases, id)
 }
 
 // main.stet lists the only callers of this and of `unpublish`.
