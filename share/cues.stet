@@ -1,5 +1,6 @@
 // Where the cues go when a stretch is replaced.
 import calls
+import ./cue_counts
 import ./figures { Figure }
 import ./gaps { Passage }
 import ./plans { Cue, Entry }
@@ -35,7 +36,10 @@ pub fn hand_over(replaced: [Entry], handovers: [Handover], added: [Entry]) -> Li
   require replaced.size == handovers.size
   claim succeeds == can_hand_over(replaced, heirs_in(handovers), added.size)
   claim if succeeds { is_handed_over(replaced, heirs_in(handovers), added, result) }
-  claim if succeeds { has_cues_of(result, replaced) }
+  claim if succeeds {
+    has_cues_of(result, replaced) and cue_counts.keeps_each(replaced, result)
+  }
+
   claim if succeeds {
     every it in result { is_made_of(it.cue, replaced) }
   }
@@ -60,6 +64,7 @@ pub fn hand_over(replaced: [Entry], handovers: [Handover], added: [Entry]) -> Li
     cued.push(Entry { ..entry, cue })
   }
 
+  proof cue_counts.handing_over(replaced, heirs_in(handovers), cued)
   cued
 }
 
@@ -105,7 +110,7 @@ spec fn heir_of(danced: [Figure], i: Int, passage: Passage) -> Int {
 }
 
 // The cues that land on one new entry, in their old order.
-spec fn inherited(heir: Int, replaced: [Entry], heirs: [Int]) -> List<Text> {
+pub spec fn inherited(heir: Int, replaced: [Entry], heirs: [Int]) -> List<Text> {
   last = replaced.last() else return []
   earlier = inherited(heir, replaced[..replaced.size - 1], heirs)
   is_its = heirs.get(replaced.size - 1) == heir and not last.cue.is_blank()

@@ -1,6 +1,7 @@
 // A plan is what a teacher has arranged: a routine's figures in order. The server saves each change
 // to one, and the page makes the same change at once, so as not to wait for the answer.
 import calls
+import ./cue_counts
 import ./cues { Handover }
 import ./figures { Dance, Level, Note }
 import ./stretches { Stretch }
@@ -106,6 +107,7 @@ pub fn Plan.changed(self, change: Change) -> Plan {
     match change {
       :remove(_) => true
       :replace(_, _) => cues.has_cues_of(result.entries, @entries)
+        and cue_counts.keeps_each(@entries, result.entries)
       else => keeps_cues(@entries, result.entries)
     }
   }
@@ -159,7 +161,10 @@ fn Plan.replace(edit self, handovers: [Handover], added: [Entry]) {
   }
 
   claim if succeeds and have_own_ids(was) { have_own_ids(@entries) }
-  claim if succeeds { cues.has_cues_of(@entries, was) }
+  claim if succeeds {
+    cues.has_cues_of(@entries, was) and cue_counts.keeps_each(was, @entries)
+  }
+
   claim if succeeds {
     @entries.filter(it => not change.names(it.id)) == was.filter(it => not change.names(it.id))
   }
@@ -330,10 +335,10 @@ proof fn replacing_keeps_the_rest(
   require 0 <= start <= end <= was.size and now == was[..start] + cued + was[end..]
   require every entry in was[start..end] { change.names(entry.id) }
   require every entry in cued { change.names(entry.id) }
-  require cues.has_cues_of(cued, was[start..end])
+  require cues.has_cues_of(cued, was[start..end]) and cue_counts.keeps_each(was[start..end], cued)
 
   claim now.filter(it => not change.names(it.id)) == was.filter(it => not change.names(it.id))
-  claim cues.has_cues_of(now, was)
+  claim cues.has_cues_of(now, was) and cue_counts.keeps_each(was, now)
 
   prove cued.filter(it => not change.names(it.id)) == []
   prove every entry in was {
