@@ -47,6 +47,12 @@ pub proof fn no_loss_passes(before: [Entry], lost: Entry, after: [Entry]) {
   prove times_on(before + [lost] + after, lost.cue) > times_on(before + after, lost.cue)
 }
 
+pub proof fn splicing(before: [Entry], was: [Entry], now: [Entry], after: [Entry]) {
+  require keeps_each(was, now)
+
+  claim keeps_each(before + was + after, before + now + after)
+}
+
 // ## Joining loses none
 
 proof fn runs_add_up(first: [List<u8>], second: [List<u8>], wanted: [List<u8>]) {

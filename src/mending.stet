@@ -2,6 +2,7 @@
 part mending_proofs
 
 import calls
+import ../share/cue_counts
 import ../share/cues
 import ../share/figures { Figure, Pattern }
 import ../share/gaps { Passage }
@@ -39,6 +40,7 @@ pub fn mend_release(db: State, plan: Plan, danced: [Figure], choices: [Choice]) 
   claim if succeeds { cues.has_only_cues_of(result.plan.entries, plan.entries) }
   claim if succeeds {
     changes_only(taken_out, uncued, plan.entries, result.plan.entries)
+      and keeps_other_cues(uncued, plan.entries, result.plan.entries)
   }
 
   claim if succeeds {
@@ -60,6 +62,7 @@ pub fn mend_release(db: State, plan: Plan, danced: [Figure], choices: [Choice]) 
     invariant does_no_harm(db, plan, mended)
     invariant cues.has_only_cues_of(mended.entries, plan.entries)
     invariant changes_only(taken_out, uncued, plan.entries, mended.entries)
+    invariant keeps_other_cues(uncued, plan.entries, mended.entries)
     invariant every it in replacements { is_within(it, taken_out, uncued) }
     invariant replacements.flat_map(it => it.replaced) == picked(plan, choices[k..])
     invariant replacements.flat_map(it => it.dropped) == unticked(plan, choices[k..])
@@ -153,6 +156,7 @@ pub fn mend_draft(db: State, plan: Plan, replacements: [Replacement]) -> Plan {
   proved require every it in replacements { is_within(it, taken_out, uncued) }
   claim does_no_harm(db, plan, result)
   claim changes_only(taken_out, uncued, plan.entries, result.entries)
+  claim keeps_other_cues(uncued, plan.entries, result.entries)
 
   // Those that make it longer go last, so that the limit goes by the finished draft.
   var mended = copy plan
@@ -341,6 +345,16 @@ pub spec fn changes_only(taken_out: [Entry], uncued: [Entry], was: [Entry], now:
           not plans.has_id(taken_out, heir.id) and heir.cue.contains(entry.cue)
         }))
   }
+}
+
+// Whether each cue is there as many times as it was, alone or joined. Only an entry that's just
+// like one that's `uncued` isn't counted, so dropping a cue excuses no other with the same words.
+pub spec fn keeps_other_cues(uncued: [Entry], was: [Entry], now: [Entry]) -> Bool {
+  cue_counts.keeps_each(without(was, uncued), without(now, uncued))
+}
+
+spec fn without(entries: [Entry], uncued: [Entry]) -> List<Entry> {
+  entries.filter(it => not uncued.has(it))
 }
 
 // Whatever was chosen, the routine still fits its music and its class.

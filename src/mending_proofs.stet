@@ -65,6 +65,7 @@ spec fn takes_over(cued: [Entry], standing: [Entry], replacement: Replacement) -
         or replacement.dropped.has(entry)
         or any heir in cued { heir.cue.contains(entry.cue) }
     }
+    and cue_counts.keeps_each(cleared(standing, replacement.dropped), cued)
 }
 
 spec fn is_step(was: [Entry], replacement: Replacement, now: [Entry]) -> Bool {
@@ -74,7 +75,19 @@ spec fn is_step(was: [Entry], replacement: Replacement, now: [Entry]) -> Bool {
         and (entry.cue.is_blank() or replacement.dropped.has(entry) or any heir in now {
           plans.has_id(replacement.added, heir.id) and heir.cue.contains(entry.cue)
         }))
-  }
+  } and any stretch: Stretch { is_step_at(stretch, was, replacement, now) }
+}
+
+spec fn is_step_at(stretch: Stretch, was: [Entry], replacement: Replacement, now: [Entry]) -> Bool {
+  (start, end) = (stretch.start, stretch.end)
+  cued = part(now, start, start + replacement.added.size)
+  start <= end <= was.size
+    and now == was[..start] + cued + was[end..]
+    and takes_over(cued, was[start..end], replacement)
+}
+
+spec fn drops_only(replacement: Replacement, uncued: [Entry]) -> Bool {
+  every entry in replacement.dropped { uncued.has(entry) } and are_new(replacement.added, uncued)
 }
 
 spec fn are_new(added: [Entry], beside: [Entry]) -> Bool {
@@ -83,7 +96,7 @@ spec fn are_new(added: [Entry], beside: [Entry]) -> Bool {
 
 pub spec fn is_within(replacement: Replacement, taken_out: [Entry], uncued: [Entry]) -> Bool {
   every entry in replacement.replaced { taken_out.has(entry) }
-    and every entry in replacement.dropped { uncued.has(entry) }
+    and drops_only(replacement, uncued)
     and are_new(replacement.added, taken_out)
 }
 
@@ -123,6 +136,41 @@ proof fn splicing_does_no_harm(
 
   claim does_no_harm(db, was, now)
   claim is_step(was.entries, replacement, now.entries)
+
+  prove part(now.entries, stretch.start, stretch.start + replacement.added.size) == cued
+  prove is_step_at(stretch, was.entries, replacement, now.entries)
+}
+
+proof fn step_keeps_cues(
+  stretch: Stretch,
+  was: [Entry],
+  replacement: Replacement,
+  now: [Entry],
+  uncued: [Entry],
+) {
+  require is_step_at(stretch, was, replacement, now) and drops_only(replacement, uncued)
+
+  claim keeps_other_cues(uncued, was, now)
+
+  spec (start, end) = (stretch.start, stretch.end)
+  spec cued = part(now, start, start + replacement.added.size)
+  spec (before, after) = (without(was[..start], uncued), without(was[end..], uncued))
+  spec standing = without(was[start..end], uncued)
+  prove was == was[..start] + was[start..end] + was[end..]
+  prove without(cued, uncued) == cued
+  prove without(was, uncued) == before + standing + after
+  prove without(now, uncued) == before + cued + after
+  clearing_keeps_more(was[start..end], replacement.dropped, uncued)
+  prove cue_counts.keeps_each(standing, cued)
+  cue_counts.splicing(before, standing, cued, after)
+}
+
+proof fn clearing_keeps_more(entries: [Entry], dropped: [Entry], uncued: [Entry]) {
+  require every entry in dropped { uncued.has(entry) }
+
+  claim cue_counts.keeps_each(without(entries, uncued), cleared(entries, dropped))
+
+  if entries.size > 0 { clearing_keeps_more(entries[1..], dropped, uncued) }
 }
 
 proof fn steps_add_up(
@@ -137,6 +185,15 @@ proof fn steps_add_up(
   require is_step(was, replacement, now) and is_within(replacement, taken_out, uncued)
 
   claim changes_only(taken_out, uncued, first, now)
+  claim if keeps_other_cues(uncued, first, was) { keeps_other_cues(uncued, first, now) }
+
+  prove every stretch: Stretch {
+    if is_step_at(stretch, was, replacement, now) { keeps_other_cues(uncued, was, now) }
+  } by {
+    if is_step_at(stretch, was, replacement, now) {
+      step_keeps_cues(stretch, was, replacement, now, uncued)
+    }
+  }
 }
 
 // ## A release's choices, from the last to the first
@@ -239,6 +296,7 @@ proof fn choice_is_within(plan: Plan, choices: [Choice], k: Int, replacement: Re
   claim is_within(replacement, picked(plan, choices), unticked(plan, choices))
 
   prove every entry in picked(plan, choices) { plan.entries.has(entry) }
+  prove every entry in unticked(plan, choices) { plan.entries.has(entry) }
 }
 
 proof fn lists_add_up(plan: Plan, choices: [Choice], first: Replacement, rest: [Replacement]) {

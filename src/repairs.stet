@@ -181,9 +181,11 @@ spec fn may_repair(db: State, user: User, shown: Routine) -> Bool {
 }
 
 // Whether a release or a draft keeps its beats, its heading, all that's outside the chosen
-// stretches, and every cue but a released one that the teacher chose to drop.
+// stretches, and every cue but a released one that the teacher chose to drop, as many times as it
+// was there.
 spec fn is_unharmed(db: State, was: Plan, released: Plan, choices: [Choice], now: Plan) -> Bool {
   (taken_out, uncued) = (mending.picked(released, choices), mending.unticked(released, choices))
   mending.does_no_harm(db, was, now)
     and mending.changes_only(taken_out, uncued, was.entries, now.entries)
+    and mending.keeps_other_cues(uncued, was.entries, now.entries)
 }

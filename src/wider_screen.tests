@@ -192,3 +192,18 @@ test "a repair is refused while its joined cues pass 120 characters" {
     expect school.cues(id).0 == ["5. Natural Turn: {first}"]
   })
 }
+
+test "the draft keeps each of its cues, though they have the same words" {
+  play(() => {
+    (school, id) = without_the_spin([])
+    for position in [0, 2, 3] { school.write_cue(id, position, "Rise") }
+    tab = school.tess.open_tab("/repairs")
+    pick(tab, 4, "3–4 {hesitation}")
+    tab.click(repair_button)
+    expect school.cues(id)
+      == (
+        [],
+        ["1. Natural Turn: Rise", "3. Left Closed Change: Rise", "4. Hesitation Change: Rise"],
+      )
+  })
+}
