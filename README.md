@@ -3,7 +3,7 @@
 A dance school's syllabus and routine builder, written in Stet.
 
 - **The head teacher** keeps the list of figures. Before withdrawing one, they see which released routines use it, and whether each can be repaired figure by figure, needs a wider repair or can't be repaired.
-- **Teachers** arrange figures in a builder that offers what can follow, explains each broken join and suggests a link. When a figure is withdrawn, their routines are flagged, with replacements of one or two figures to choose from. A repair replaces that figure alone, or a stretch of up to three. Their cues move to the new figures, unless the teacher unticks them.
+- **Teachers** arrange figures in a builder that offers what can follow, explains each broken join and suggests a link. When a figure is withdrawn, their routines are flagged, with replacements of one or two figures to choose from. A repair replaces that figure alone, or a stretch of up to three. Their cues move to the new figures, unless the teacher unticks them. A teacher who regrets a release can go back to the previous one, from the builder's More menu.
 - **Students** see the released routines in beats and bars. They can star them, print them, and have them counted out at their own tempo.
 
 NOTES.md has the rules.
@@ -27,16 +27,18 @@ To check a change, run `stet prove --thorough` and `stet test --thorough --scrip
 | Only a head teacher changes the syllabus, and only they or a routine's own teacher change that routine. A routine keeps its teacher. A figure is never deleted or moved to another dance | Giving people their roles is only tested | src/rules.stet |
 | Adding, correcting or reinstating a figure saves just that, so a correction never brings a withdrawn figure back. A head teacher whose screen is up to date can withdraw any figure that's still taught | That the other three are accepted is only tested | src/syllabus.stet |
 | Releasing saves just the plan that the teacher saw. It's accepted whenever they may work on the routine, their screen is up to date, and the plan has a figure and meets the first two rules | | src/releases.stet |
-| Only releasing, repairing, taking back, deleting and loading the sample change what's released. An edit changes nothing but its own draft | A new mutation could still do so by calling one of those five | src/main.stet, src/drafts.stet |
-| What's in a draft makes no difference to any query's reply or refusal, except for its teacher and a head teacher. Nor do someone else's stars | It covers the queries listed there, which are all but the list of people. It says nothing of a mutation's reply, of timing, or of whether a draft exists | src/privacy.stet |
+| When a release is replaced by a version with a different title, level, note, figure or cue, it becomes the routine's previous release, with its date. Taking the routine back or deleting it forgets that, and nothing else changes it. So it's always something that students saw | That a copy starts with none is only tested | src/rules.stet, share/plans.stet |
+| Going back gives students just the previous release that the teacher was sent, dated now, and remembers the different version that it replaces. It changes no draft, star, figure or other routine, and a refusal changes nothing. It's accepted just when they may work on the routine, that version and its figures are still as they were sent, the release that it replaces still has the same date, and the version meets the first two rules | It tells that a routine was released again by the date. The menu, the question and the reasons for a refusal are only tested | src/releases.stet |
+| Only releasing, going back, repairing, taking back, deleting and loading the sample change what's released. An edit changes nothing but its own draft | A new mutation could still do so by calling one of those six | src/main.stet, src/drafts.stet |
+| A routine's draft and its previous release make no difference to any query's reply or refusal, except for its teacher and a head teacher. Nor do someone else's stars | It covers the queries listed there, which are all but the list of people. It says nothing of a mutation's reply, of timing, or of whether a draft exists | src/privacy.stet |
 | Withdrawing a figure flags every routine that uses it, and no other, in the students' list, the teachers' list and the list of repairs | The count of flags, and the warnings on a routine's own page and in the builder, are only tested | src/syllabus.stet, and `list` in routines, drafts and repairs |
 | The warning before a withdrawal calls a routine repairable just when some set of repairs, with no overlap, settles every withdrawn figure within 100 figures. It puts it in the first group just when each of those can replace one figure alone | Finding and listing those routines, and treating the figure as withdrawn, are only tested | src/outlook.stet |
 | The repairs that are found for a withdrawn figure are exactly those of the stretches that it's in: the figures and pairs that are still taught, join up, have the stretch's dance, beats and level, and neither start with its first figure nor end with its last | Their order, their marks, and leaving out those that there's no room for are only tested | share/suggestions.stet, share/stretches.stet |
 | Repairing a release saves it with the chosen figures in place of the picked stretches. It has the same beats and heading, and every other figure and cue is still in order. The draft keeps its beats, its heading, and every figure and cue outside those stretches | That the draft gets the repair too, and stays in order, is only tested | src/repairs.stet, src/mending.stet |
-| In a repaired release, each new figure has just the kept cues that land on it, by figure or by beat, joined in their old order. So it has no cue that wasn't released. Each of the draft's cues can still be read whole in the draft, except one that was unticked and is still just as it was released | Where the draft's cues go, that two with the same words both stay there, that an unticked one leaves the draft too, and the boxes themselves are only tested | src/repairs.stet, src/mending.stet, share/cues.stet |
+| In a repaired release, each new figure has just the kept cues that land on it, by figure or by beat, joined in their old order. So it has no cue that wasn't released. The draft keeps each of its cues whole, alone or joined, as many times as it was there. That leaves out only a cue that's just spaces, or that was unticked and is still just as it was released | Where the draft's cues go, that an unticked one leaves the draft too, and the boxes themselves are only tested | src/repairs.stet, src/mending.stet, share/cues.stet, share/cue_counts.stet |
 | The server accepts a teacher's picks, in any order, just when they may work on the routine, their screen is up to date, and the picks are repairs that don't overlap, settle every withdrawn figure, leave at most 100 figures and join no cues past 120 characters | That a pick clears those that it overlaps is only tested | src/mending_proofs.stet, src/repairs.stet |
 | Each broken join and withdrawn figure in a draft is reported at its own place. The links that are found for a join are exactly the figures and pairs that mend it, are still taught, and suit the routine's dance and level, with the shortest first | The messages, and leaving out links that there's no room for, are only tested | share/checks.stet, share/suggestions.stet |
-| Adding, replacing, moving, removing or restoring a figure saves just that change, and leaves the draft's other figures and cues in order. A stretch is only replaced while it stands together and in order, and its cues are joined on the new figures that the change names. Editing a cue or the heading changes nothing else in the plan | That the server accepts a valid edit, that Undo asks for the right place, and that the builder names the right figure for each cue are only tested | share/plans.stet, src/drafts.stet |
+| Adding, replacing, moving, removing or restoring a figure saves just that change, and leaves the draft's other figures and cues in order. A stretch is only replaced while it stands together and in order, and its cues are joined on the new figures that the change names, each as many times as it was there. Editing a cue or the heading changes nothing else in the plan | That the server accepts a valid edit, that Undo asks for the right place, and that the builder names the right figure for each cue are only tested | share/plans.stet, src/drafts.stet |
 | The ranges of beats that are worked out for a routine's figures skip none and repeat none | Bars are only tested | share/counts.stet |
 | Every request to join is refused, before it can mail a code or add anyone | New code could still add people by one of Stet's sign-up functions that src/main.stet doesn't rule out | src/account.stet, src/main.stet |
 | Disabling someone leaves no invitation on record as theirs, and changing their role leaves none that the new role couldn't send. Nobody is disabled in any other way | That the links end with their records is checked at run time. That these two cancel no others, and report the right number, is proved of the function that they call, and what they pass it is only tested | src/people.stet, src/invitations.stet, src/main.stet |
@@ -51,7 +53,7 @@ The server refuses to save a change that would give a release over 100 figures o
 
 Besides what the table names: a draft's status, unique names for figures, keeping visitors out, and the rest of accounts, including those that an earlier version saved. So are two people acting at once, lost replies and a restart. src/model.tests compares a routine's life with a plain model, src/repair_model.tests does so for repairs, their order and the room for them, and src/people_model.tests for invitations. src/phone.tests measures each signed-in screen with every text at its longest. test/large_school.py times the built server with 200 figures in one dance and routines of the greatest length.
 
-src/access.tests searches for a request that breaks a rule or panics, and for a reply that gives away a draft, a star or an email address, including a mutation's. Its two request searches each print "not tested" for some writes that the other reaches. Neither gets sample/load or reset/set_password to save, and the test of stars only sees sample/load refused, so scenes test those two. account/join never saves, by design. Nothing checks how the metronome sounds.
+src/access.tests searches for a request that breaks a rule or panics, and for a reply that gives away a draft, a previous release, a star or an email address, including a mutation's. Its two request searches each print "not tested" for some writes that the other reaches. Neither gets sample/load or reset/set_password to save, and the test of stars only sees sample/load refused, so scenes test those two. account/join never saves, by design. Nothing checks how the metronome sounds.
 
 ## The code
 
