@@ -20,28 +20,34 @@ To check a change, run `stet prove --thorough` and `stet test --thorough --scrip
 
 ## What's proved
 
+A stretch is what a repair takes out: one to three figures in a row, at least one of them withdrawn.
+
 | Rule | Where the proof stops | Files |
 |-|-|-|
-| Each figure in a released routine starts on the foot and in the hold that the last one leaves. All are from its dance, and none is above its level. No mutation can break that, or change the pattern of a figure that's in a release | | src/rules.stet |
+| Each figure in a released routine starts on the foot and in the hold that the last one leaves. All are from its dance, and none is above its level. No request can break that, or change the level, beats, feet or holds of a figure that students have in a routine | | src/rules.stet |
 | Nobody releases a routine that uses a figure that's withdrawn at that moment | | src/rules.stet |
 | Only a head teacher changes the syllabus, and only they or a routine's own teacher change that routine. A routine keeps its teacher. A figure is never deleted or moved to another dance | Giving people their roles is only tested | src/rules.stet |
-| Adding, correcting or reinstating a figure saves just that, so a correction never brings a withdrawn figure back. A head teacher whose screen is up to date can withdraw any figure that's still taught | That the other three are accepted is only tested | src/syllabus.stet |
-| Releasing saves just the plan that the teacher saw. It's accepted whenever they may work on the routine, their screen is up to date, and the plan has a figure and meets the first two rules | | src/releases.stet |
-| When a release is replaced by a version with a different title, level, note, figure or cue, it becomes the routine's previous release, with its date. Taking the routine back or deleting it forgets that, and nothing else changes it. So it's always something that students saw | That a copy starts with none is only tested | src/rules.stet, share/plans.stet |
-| Going back gives students just the previous release that the teacher was sent, dated now, and remembers the different version that it replaces. It changes no draft, star, figure or other routine, and a refusal changes nothing. It's accepted just when they may work on the routine, that version and its figures are still as they were sent, the release that it replaces still has the same date, and the version meets the first two rules | It tells that a routine was released again by the date. The menu, the question and the reasons for a refusal are only tested | src/releases.stet |
-| Only releasing, going back, repairing, taking back, deleting and loading the sample change what's released. An edit changes nothing but its own draft | A new mutation could still do so by calling one of those six | src/main.stet, src/drafts.stet |
-| A routine's draft and its previous release make no difference to any query's reply or refusal, except for its teacher and a head teacher. Nor do someone else's stars | It covers the queries listed there, which are all but the list of people. It says nothing of a mutation's reply, of timing, or of whether a draft exists | src/privacy.stet |
+| Adding, correcting or reinstating a figure saves just that, so a correction never brings a withdrawn figure back. A head teacher whose screen is up to date can withdraw any figure that's still taught | That a valid addition, correction or reinstatement is accepted is only tested | src/syllabus.stet |
+| Releasing gives students just the draft that the teacher saw. It's accepted whenever they may work on the routine, their screen is up to date, and the draft has a figure and meets the first two rules | | src/releases.stet |
+| When a release is replaced by a version with a different title, level, note, figure or cue, it becomes the routine's previous release, with its date. Taking the routine back or deleting it forgets that, and nothing else changes it. So it never has an edit that wasn't released | A cue that's only spaces counts as a difference here. That a copy starts with no previous release is only tested | src/rules.stet, share/plans.stet |
+| Going back gives students just the version that the teacher was asked about, dated now, and the one that it replaces becomes the previous release. It changes no draft, star, figure or other routine, and a refusal changes nothing | The menu, the question and the reasons for a refusal are only tested | src/releases.stet |
+| Going back is accepted just when the teacher may work on the routine, that version meets the first two rules, and nothing has changed since they were asked: not that version, its figures or the current release's date | So it can't always be undone. A version with a withdrawn figure is refused, and every repair leaves one as the previous release | src/releases.stet |
+| Only releasing, going back, repairing, taking back, deleting and loading the sample change what's released. An edit changes nothing but its own draft | New code could still do so by calling one of those six | src/main.stet, src/drafts.stet |
+| No request that reads data gives away a draft or a previous release to anyone but its teacher and a head teacher, or someone's stars to anyone else | It leaves out the list of people, the replies to requests that save something, timing, and whether a draft exists | src/privacy.stet |
 | Withdrawing a figure flags every routine that uses it, and no other, in the students' list, the teachers' list and the list of repairs | The count of flags, and the warnings on a routine's own page and in the builder, are only tested | src/syllabus.stet, and `list` in routines, drafts and repairs |
-| The warning before a withdrawal calls a routine repairable just when some set of repairs, with no overlap, settles every withdrawn figure within 100 figures. It puts it in the first group just when each of those can replace one figure alone | Finding and listing those routines, and treating the figure as withdrawn, are only tested | src/outlook.stet |
+| The warning before a withdrawal calls a routine repairable just when some set of repairs, with no overlap, settles every withdrawn figure within 100 figures. It says that no neighbor has to change just when replacing each withdrawn figure alone is enough | Finding and listing those routines, and treating the figure as withdrawn, are only tested | src/outlook.stet |
 | The repairs that are found for a withdrawn figure are exactly those of the stretches that it's in: the figures and pairs that are still taught, join up, have the stretch's dance, beats and level, and neither start with its first figure nor end with its last | Their order, their marks, and leaving out those that there's no room for are only tested | share/suggestions.stet, share/stretches.stet |
-| Repairing a release saves it with the chosen figures in place of the picked stretches. It has the same beats and heading, and every other figure and cue is still in order. The draft keeps its beats, its heading, and every figure and cue outside those stretches | That the draft gets the repair too, and stays in order, is only tested | src/repairs.stet, src/mending.stet |
-| In a repaired release, each new figure has just the kept cues that land on it, by figure or by beat, joined in their old order. So it has no cue that wasn't released. The draft keeps each of its cues whole, alone or joined, as many times as it was there. That leaves out only a cue that's just spaces, or that was unticked and is still just as it was released | Where the draft's cues go, that an unticked one leaves the draft too, and the boxes themselves are only tested | src/repairs.stet, src/mending.stet, share/cues.stet, share/cue_counts.stet |
+| Repairing a release saves it with the chosen figures in place of the picked stretches. It has the same beats, title, level and note, and every other figure and cue is still in order. The draft keeps its own beats, title, level and note, and every figure and cue outside those stretches | That the draft gets the repair too, and stays in order, is only tested | src/repairs.stet, src/mending.stet |
+| In a repaired release, each new figure has just the kept cues that land on it, by figure or by beat, joined in their old order. So it has no cue that wasn't released | The "Keep this cue" boxes are only tested | src/repairs.stet, src/mending.stet, share/cues.stet |
+| A repair loses none of the draft's cues. Each is still there, alone or joined, at least as many times as before. The only exceptions are a cue that's just spaces, and one that was unticked and hasn't been edited since its release | Where the draft's cues go, and that an unticked one leaves the draft too, are only tested | src/repairs.stet, src/mending.stet, share/cue_counts.stet |
 | The server accepts a teacher's picks, in any order, just when they may work on the routine, their screen is up to date, and the picks are repairs that don't overlap, settle every withdrawn figure, leave at most 100 figures and join no cues past 120 characters | That a pick clears those that it overlaps is only tested | src/mending_proofs.stet, src/repairs.stet |
 | Each broken join and withdrawn figure in a draft is reported at its own place. The links that are found for a join are exactly the figures and pairs that mend it, are still taught, and suit the routine's dance and level, with the shortest first | The messages, and leaving out links that there's no room for, are only tested | share/checks.stet, share/suggestions.stet |
-| Adding, replacing, moving, removing or restoring a figure saves just that change, and leaves the draft's other figures and cues in order. A stretch is only replaced while it stands together and in order, and its cues are joined on the new figures that the change names, each as many times as it was there. Editing a cue or the heading changes nothing else in the plan | That the server accepts a valid edit, that Undo asks for the right place, and that the builder names the right figure for each cue are only tested | share/plans.stet, src/drafts.stet |
+| Adding, replacing, moving, removing or restoring a figure saves just that change, and leaves the draft's other figures and cues in order. A stretch is only replaced while it stands together and in order, and all of its cues move to the new figures. Editing a cue, or the title, level and note, changes nothing else in the draft | That the server accepts a valid edit, that Undo asks for the right place, and that the builder sends each cue to the right new figure are only tested | share/plans.stet, src/drafts.stet |
 | The ranges of beats that are worked out for a routine's figures skip none and repeat none | Bars are only tested | share/counts.stet |
 | Every request to join is refused, before it can mail a code or add anyone | New code could still add people by one of Stet's sign-up functions that src/main.stet doesn't rule out | src/account.stet, src/main.stet |
-| Disabling someone leaves no invitation on record as theirs, and changing their role leaves none that the new role couldn't send. Nobody is disabled in any other way | That the links end with their records is checked at run time. That these two cancel no others, and report the right number, is proved of the function that they call, and what they pass it is only tested | src/people.stet, src/invitations.stet, src/main.stet |
+| Disabling someone leaves no invitation on record as theirs, and changing their role leaves none that the new role couldn't send. Nobody is disabled in any other way | That a cancelled invitation's link stops working is checked at run time. That no other invitation is cancelled, and that the count is right, are only partly proved, and otherwise tested | src/people.stet, src/invitations.stet, src/main.stet |
+
+Drafts and previous releases only name their figures, and go by the syllabus as it is now. So if a figure is corrected while no current release uses it, releasing can give students other beats than the teacher saw, and going back can give them other beats than they had before. A previous release is never flagged.
 
 The proofs take Stet's store and sign-in on trust, and say nothing of a call that panics or runs out of time. None covers the page, so that it passes the right values to share/, shows the answers and sends what was picked is only tested.
 
