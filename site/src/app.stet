@@ -3,6 +3,7 @@
 import calls { CallError }
 import site
 import ./layout { Foyer, Layout }
+import ./metronome { Metronome, WebAudio }
 import ./account_screen
 import ./builder_screen
 import ./drafts_screen
@@ -14,6 +15,8 @@ import ./routine_screen
 import ./routines_screen
 import ./sign_in { SignInForm }
 import ./syllabus_screen
+
+with Metronome = WebAudio {}
 
 // The page's settings, which an ordinary app leaves as they are.
 const config = site.Config {}

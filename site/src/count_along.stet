@@ -2,7 +2,7 @@
 import icons { Icon }
 import ../../share/counts
 import ../../share/figures { Dance, Figure }
-import ./metronome
+import ./metronome { Metronome }
 
 // `beat` is the one that's being danced. It's none during the bar that counts the dancer in.
 pub view CountAlong(dance: Dance, danced: List<Figure>, edit beat: Int?) {
@@ -21,7 +21,7 @@ pub view CountAlong(dance: Dance, danced: List<Figure>, edit beat: Int?) {
     for next in first - dance.beats_per_bar..=counts.total_beats(danced) {
       @count = counts.count_of(next, dance)
       @beat = if next >= first { next } else { none }
-      if @has_sound { metronome.click(@count == 1) }
+      if @has_sound { Metronome.click(@count == 1) }
 
       // Each beat is timed from when the last was due, so that small delays don't add up. After a
       // long one, as when a phone is locked, the count goes on without racing to catch up.

@@ -1,10 +1,19 @@
 // The click that's played on each beat.
 import browser
 
+// A test puts its own provider here, to hear the clicks.
+pub port Metronome { click(is_downbeat: Bool) }
+
+pub data WebAudio {}
+
+pub WebAudio is Metronome {
+  fn click(self, is_downbeat: Bool) { sound(is_downbeat) }
+}
+
 // A browser allows sound only after a press, so this is made for the first click.
 var audio: AudioContext? = none
 
-pub fn click(is_downbeat: Bool) {
+fn sound(is_downbeat: Bool) {
   if @audio is none and window.supports("AudioContext") { @audio = AudioContext() }
   context = @audio else return
   now = context.current_time
