@@ -2,6 +2,7 @@
 // import that file here.
 import calls { CallError }
 import site
+import ./count_along
 import ./layout { Foyer, Layout }
 import ./metronome { Metronome, WebAudio }
 import ./account_screen
@@ -17,6 +18,9 @@ import ./sign_in { SignInForm }
 import ./syllabus_screen
 
 with Metronome = WebAudio {}
+
+// Nothing clicks but the view that offers Stop.
+claim never uses Metronome.click except [count_along.CountAlong]
 
 // The page's settings, which an ordinary app leaves as they are.
 const config = site.Config {}
