@@ -36,6 +36,9 @@ Repairs:
 - A repair never loses a cue unless the teacher chose to drop that very cue.
 - A repair never shows students a cue that hasn't been released.
 
+Counting along:
+- Nothing clicks unless the page offers Stop, and Stop brings silence.
+
 ## Other rules
 - A request to join is refused, and mails no code. The sign-in screen says to ask a teacher for an invitation.
 - An unaccepted invitation belongs to whoever last sent it or changed its role. Asking for the role that it already has doesn't count, and nor does a new link from "Forgot your password?".
@@ -46,6 +49,7 @@ Repairs:
 - A release goes to all students.
 - A release goes by the syllabus as it is at that moment, even if a figure's beats were just corrected.
 - Students still see a flagged routine, with the withdrawn figure marked, until its teacher repairs it or takes it back.
+- A count ends as soon as its routine leaves the screen, even by signing out or by the session ending, or a new release takes its place there. It never starts again by itself. It goes on while its tab is behind another, and such a tab only learns of a release once it's shown.
 - A draft may have broken joins. Only releasing it needs them mended.
 - Two figures of one dance can't share a name, even if one is withdrawn. A withdrawn figure can be reinstated.
 - A routine has up to 100 figures, and its dance is chosen once, when it's started.

@@ -2,6 +2,7 @@
 import icons { Icon }
 import ../../share/counts
 import ../../share/figures { Dance, Figure }
+import ./layout
 import ./metronome { Metronome }
 
 // `beat` is the one that's being danced. It's none during the bar that counts the dancer in.
@@ -9,12 +10,14 @@ pub view CountAlong(dance: Dance, danced: List<Figure>, edit beat: Int?) {
   var tempo = dance.tempo
   var first_beat = 1
   var has_sound = true
+  var is_counting = false
   var count: Int? = none
   live spans = counts.spans(danced)
   live position = @spans.find_where(it => it.has(@beat))
 
-  action play() {
-    restart if running
+  // This is a task so that it ends with the view, which an action would outlive.
+  task play {
+    run while @is_counting
 
     first = @first_beat
     var due = Clock.monotonic()
@@ -29,18 +32,21 @@ pub view CountAlong(dance: Dance, danced: List<Figure>, edit beat: Int?) {
       await sleep(due - Clock.monotonic())
     }
 
-    (@count, @beat) = (none, none)
+    stop()
   }
 
-  fn stop() {
-    play.stop()
-    (@count, @beat) = (none, none)
+  task stop_when_hidden {
+    run while layout.is_screen_hidden
+
+    stop()
   }
+
+  fn stop() { (@is_counting, @count, @beat) = (false, none, none) }
 
   <aside id="count-along" class="count-along card stack screen-only" aria-label="Count along">
     <Stage count={@count} danced={danced} position={@position}/>
-    <button class="primary" on.click={if play.running { stop() } else { play() }}>
-      if play.running {
+    <button class="primary" on.click={if @is_counting { stop() } else { @is_counting = true }}>
+      if @is_counting {
         <Icon name={icons.square}/>"Stop"
       } else {
         <Icon name={icons.play}/>"Count me in"
@@ -48,7 +54,7 @@ pub view CountAlong(dance: Dance, danced: List<Figure>, edit beat: Int?) {
     </button>
     <label>
       "Start from"
-      <select value={edit @first_beat} disabled={play.running}>
+      <select value={edit @first_beat} disabled={@is_counting}>
         for i, span in @spans key i {
           <option value="{span.first}">"{i + 1}. {danced.get(i)?.name else ""}"</option>
         }

@@ -9,6 +9,11 @@ import ../../src/account
 import ../../src/repairs
 import ./sign_in { SignInAgain }
 
+var is_signing_out = false
+
+// Whether the screen is out of sight, though its views are still there and their tasks still run.
+pub live is_screen_hidden = Server.session_ended or @is_signing_out
+
 // Goes around every screen.
 pub view Layout(children: view()) {
   <title>"Ballroom Routines"</title>
@@ -55,7 +60,10 @@ pub view Shell(children: view()) in Layout {
           class="ghost icon"
           aria-label="Sign out"
           data-tip="Sign out"
-          on.click={Server.sign_out("/")}
+          on.click={
+            @is_signing_out = true
+            Server.sign_out("/")
+          }
         >
           <Icon name={icons.log_out}/>
         </button>
