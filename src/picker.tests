@@ -1,9 +1,12 @@
 // Which figure Enter adds, in the builder's picker.
+import calls { Seen }
 import test_tabs { BrowserTab, css }
-import server/scenarios
-import ../share/sketches { right, sketch }
+import unicode
+import server/scenarios { wait }
+import ../share/sketches { left, right, sketch }
 import ./going_back { first_steps }
 import ./main { play }
+import ./school { open_school }
 import ./syllabus
 
 with scenarios, test_tabs
@@ -50,5 +53,102 @@ test "a figure whose name is typed is added even if it doesn't join up" {
     tab.press("enter")
     expect school.drafted(id)[6..] == ["Whisk"]
     expect tab.texts(css(".line:has(.join.danger) :is(.ordinal, .figure-name)")) == ["7", "Whisk"]
+  })
+}
+
+test "a figure that's been moved to stays highlighted when the groups change" {
+  play(() => {
+    (school, id) = first_steps()
+    tab = school.tess.open_tab("/builder/{id}")
+    tab.type(field, "Whisk")
+    tab.press("up")
+    _ = school.head.send(Server.syllabus.add(:waltz, sketch("Right Whisk", right, right).details()))
+    wait(2s)
+    expect tab.texts(css(".choice-name")) == ["Right Whisk", "Back Whisk", "Whisk"]
+    expect highlighted(tab) == ["Back Whisk"]
+  })
+}
+
+// ## Whatever is typed or offered
+
+// Each name is part of another, or differs from one only by an accent.
+table Name  | text: Str {
+  spin      | "Spin"
+  back_spin | "Back Spin"
+  spin_turn | "Spin Turn"
+  corte     | "Corte"
+  accented  | "Corté"
+  padded    | " Lock "
+  back_lock | "Back Lock"
+}
+
+type Spelling = exact | lower | upper | spaced | cut_short
+
+// To toggle a figure is to withdraw it, or else to reinstate it. Adding at the other end of the
+// routine puts the figures in other groups.
+type Step = retype(Name, Spelling) | toggle(Name) | change_ends
+type Steps = List<Step> where it.size <= 5
+
+fn spell(name: Name, spelling: Spelling) -> Text {
+  match spelling {
+    :exact => name.text
+    :lower => unicode.lower(name.text.trim())
+    :upper => unicode.upper(name.text)
+    :spaced => "\u{a0} {name.text}  "
+    :cut_short => name.text.first_bytes(3)
+  }
+}
+
+test "Enter adds the named figure if it's offered, and otherwise the first" (
+  on_left: List<Name>,
+  first: Name,
+  spelling: Spelling,
+  steps: Steps,
+) {
+  set_time_limit(5m)
+  play(() => {
+    school = open_school()
+    for name in Name.all {
+      stance = if on_left.has(name) { left } else { right }
+      _ = school.head.send(Server.syllabus.add(:waltz, sketch(name.text, stance, right).details()))
+    }
+
+    id = school.draft("Waltz", ["Natural Turn", "Right Change"])
+    tab = school.tess.open_tab("/builder/{id}")
+    var named: Name? = none, is_at_end = true, expected = List<Text>()
+    for step in [Step.retype(first, spelling)] + steps {
+      match step {
+        :retype(name, how) => {
+          tab.type(field, spell(name, how))
+          named = if how is :cut_short { none } else { name }
+        }
+        :toggle(name) => {
+          figure = school.figure(name.text)
+          if figure.is_withdrawn() {
+            school.head.send(Server.syllabus.reinstate(Seen.of(figure)))
+          } else {
+            school.withdraw(name.text)
+          }
+
+          wait(2s)
+        }
+        :change_ends => {
+          tab.click(if is_at_end { "Insert before 2. Right Change" } else { "Add at the end" })
+          is_at_end = not is_at_end
+        }
+      }
+
+      expected = if named is some(name) and not school.figure(name.text).is_withdrawn() {
+        [name.text.trim()]
+      } else {
+        tab.texts(css(".choice-name")).chunks(1).first() else []
+      }
+
+      expect highlighted(tab) == expected
+    }
+
+    tab.press_in(field, "enter")
+    added = school.drafted(id).filter(it => it != "Natural Turn" and it != "Right Change")
+    expect added.map(it => Text(it.trim())) == expected
   })
 }
