@@ -57,6 +57,7 @@ Counting along:
 - Each withdrawn figure lists the repairs of every stretch that it's in. The wider ones wait behind "Change a neighbor too", unless nothing else is offered, and each names the figures that it takes out. Past 4 repairs of the figure alone, or 20 wider ones, the rest wait behind "Show all".
 - A repair that changes the routine's starting or ending foot or hold is marked "Starts differently" or "Ends differently", or both.
 - Repairs are offered in this order: shorter stretches, unmarked ones, those where no new figure stands next to the same figure, singles before pairs, earlier stretches, and then the syllabus's order. A routine's first and last figures don't count as next to each other.
+- In "Find a figure", an offered figure whose whole name is typed is highlighted where it stands in its group, even if it doesn't join up. Capitals and spaces at either end make no difference, but accents do. Otherwise the first is highlighted.
 - Undo puts a removed figure back with its cue, after the nearest figure that came before it and is still there. It's refused if the routine has filled up meanwhile.
 - Any teacher can copy a released routine into a draft of their own.
 - When a release, a repair or going back gives students a different version, the one that it replaces becomes the routine's only previous release, with the date that it was last released. So going back twice undoes it.

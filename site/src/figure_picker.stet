@@ -1,5 +1,6 @@
 // The builder's list of figures to add, with those that join up at the top.
 import text_search
+import unicode
 import widgets/combobox
 import ../../share/counts
 import ../../share/figures { Figure }
@@ -34,11 +35,30 @@ pub view FigurePicker(
   on.end,
 ) {
   var search = ""
+  live typed = Text(unicode.trim(@search))
   live gap = Gap(danced, position, position)
   live options = suggestions.usable(plan, listed)
-    .filter(it => text_search.contains(it.name, @search.trim()))
+    .filter(it => text_search.contains(it.name, @typed))
     .sorted_by(it => Int(fit_of(it, @gap)))
+  live named =
+    copy @options.first_where(it => text_search.equals_no_case(unicode.trim(it.name), @typed))
   live list = combobox.choices(@options, mode: :always_open, on.pick: pick(value))
+
+  // Highlights the figure whose whole name is typed, or else the first. Only a key can move the
+  // list's highlight, which then stays on its figure when the groups change. Up goes round from the
+  // top, so there's a press even for the first figure.
+  fn highlight() {
+    @list.start_over()
+    index = @options.find_where(it => it == @named) else return
+    for _ in index..@options.size { _ = @list.press(KeyEvent { key: "ArrowUp" }) }
+  }
+
+  // That figure may be added, corrected or withdrawn while its name is in the field.
+  task follow_named {
+    restart on @named
+
+    highlight()
+  }
 
   // Other figures can follow this one, so the list goes back to its top.
   fn pick(figure: Figure) {
@@ -73,7 +93,7 @@ pub view FigurePicker(
       placeholder="Find a figure"
       autocomplete="off"
       value={edit @search}
-      on.input={@list.start_over()}
+      on.input={highlight()}
       on.keydown={_ = @list.press(event)}
     />
     <combobox.Listbox
