@@ -1,6 +1,7 @@
 // A plan is what a teacher has arranged: a routine's figures in order. The server saves each change
 // to one, and the page makes the same change at once, so as not to wait for the answer.
 import calls
+import unicode
 import ./cue_counts
 import ./cues { Handover }
 import ./figures { Dance, Level, Note }
@@ -42,11 +43,10 @@ pub fn Plan.status(self, released: Plan?) -> Status {
 // figure is removed and added anew.
 pub fn Plan.is_same_version(self, other: Plan) -> Bool {
   claim result
-    == (Plan { ..self, entries: other.entries } == other
+    == (Plan { ..self, heading: other.heading, entries: other.entries } == other
+      and is_same_heading(@heading, other.heading)
       and @entries.size == other.entries.size
-      and every i in 0..@entries.size {
-        Entry { ..@entries[i], id: other.entries[i].id } == other.entries[i]
-      })
+      and every i in 0..@entries.size { is_same_entry(@entries[i], other.entries[i]) })
 
   @dance == other.dance
     and @heading == other.heading
@@ -225,6 +225,25 @@ fn Plan.insert(edit self, position: Int, added: [Entry]) {
 }
 
 // ## What the claims mean
+
+// These two name what may differ, so a field that's added later has to be compared.
+spec fn is_same_heading(one: Heading, other: Heading) -> Bool {
+  Heading { ..one, title: other.title, note: other.note } == other
+    and read_alike(one.title, other.title)
+    and read_alike(one.note, other.note)
+}
+
+spec fn is_same_entry(one: Entry, other: Entry) -> Bool {
+  Entry { ..one, id: other.id, cue: other.cue } == other and read_alike(one.cue, other.cue)
+}
+
+spec fn read_alike(one: Str, other: Str) -> Bool {
+  if one.is_blank() or other.is_blank() {
+    one.is_blank() and other.is_blank()
+  } else {
+    unicode.trim(one) == unicode.trim(other)
+  }
+}
 
 pub spec fn has_id(entries: [Entry], id: Int) -> Bool {
   any entry in entries { entry.id == id }

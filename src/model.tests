@@ -20,7 +20,12 @@ table Move     | title: Str     | starts_on: Char | leaves: Char {
   left_change  | "Left Change"  | 'L'             | 'R'
 }
 
-type Word = smile | rise
+table Word | text: Str {
+  smile | "smile"
+  rise | "rise"
+  spaced_smile | " smile "
+  space | " "
+}
 
 // Only the turn is ever withdrawn, and its repair is the two changes. That keeps a cue or drops it
 // by whether the turn's id is even or odd.
@@ -48,7 +53,7 @@ data Model {
 }
 
 fn as_seen(places: [Place]) -> List<(Text, Text)> {
-  places.map(it => (Text(it.move.title), it.cue))
+  places.map(it => (Text(it.move.title), Text(it.cue.trim())))
 }
 
 fn Model.release(edit self, places: [Place]) {
@@ -78,7 +83,7 @@ fn repaired(places: [Place], lost: [Place], keeps: [Bool]) -> List<Place> {
       found.push(Place {
         id: place.id,
         move: :right_change,
-        cue: if is_dropped { "" } else { place.cue },
+        cue: if is_dropped or place.cue == " " { "" } else { place.cue },
       })
 
       found.push(Place { id: place.id, move: :left_change })
@@ -134,7 +139,7 @@ fn take_step(edit model: Model, school: School, id: Str, step: Step, new_id: Int
     }
     :write_cue(at, word) => {
       position = Int(at) % model.draft.size
-      model.draft[position].cue = word?.name else ""
+      model.draft[position].cue = word?.text else ""
       school.write_cue(id, position, model.draft[position].cue)
     }
     :repair(keeps_even, keeps_odd) => repair(edit model, school, id, [keeps_even, keeps_odd])
