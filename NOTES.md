@@ -20,6 +20,7 @@ Routines:
 - Nobody can release a routine that uses a withdrawn figure, even one withdrawn while they were editing.
 - Nobody releases a draft that has changed since they saw it.
 - Students see none of a teacher's edits until those are released.
+- Releasing the same version again never changes the previous release.
 - Going back gives students just the version that the teacher was shown, or changes nothing.
 - Going back never changes the draft, or shows students an edit that was never released.
 
@@ -61,7 +62,7 @@ Counting along:
 - Undo puts a removed figure back with its cue, after the nearest figure that came before it and is still there. It's refused if the routine has filled up meanwhile.
 - Any teacher can copy a released routine into a draft of their own.
 - When a release, a repair or going back gives students a different version, the one that it replaces becomes the routine's only previous release, with the date that it was last released. So going back twice undoes it.
-- Two versions are the same if their title, level, note, figures and cues are, even if a figure was removed and added anew.
+- Two versions are the same if their title, level, note, figures and cues are, even if a figure was removed and added anew. Spaces of any kind at either end of a title, note or cue make no difference, including tabs and line breaks. Any other change to one does, and each is saved and released as it was typed.
 - Taking a routine back forgets its previous release. A copy starts with none, and so does a routine that was saved before the app kept them.
 - "Go back to the previous release" asks first, with that version's title, level, figures, beats and release date. Students then get it dated now, and keep their stars.
 - Going back is refused if, since the teacher was asked, the routine has been taken back or released again, even as the same version, or one of that version's figures has been changed in the syllabus. An edit to the draft doesn't stop it.

@@ -40,7 +40,7 @@ pub fn Plan.status(self, released: Plan?) -> Status {
 }
 
 // Whether students would see no difference. They don't see the entries' ids, which change when a
-// figure is removed and added anew.
+// figure is removed and added anew, or the spaces at either end of a text.
 pub fn Plan.is_same_version(self, other: Plan) -> Bool {
   claim result
     == (Plan { ..self, heading: other.heading, entries: other.entries } == other
@@ -49,9 +49,18 @@ pub fn Plan.is_same_version(self, other: Plan) -> Bool {
       and every i in 0..@entries.size { is_same_entry(@entries[i], other.entries[i]) })
 
   @dance == other.dance
-    and @heading == other.heading
-    and @entries.map(it => (it.figure_id, it.cue))
-      == other.entries.map(it => (it.figure_id, it.cue))
+    and @heading.level == other.heading.level
+    and wording(@heading.title) == wording(other.heading.title)
+    and wording(@heading.note) == wording(other.heading.note)
+    and @entries.map(it => (it.figure_id, wording(it.cue)))
+      == other.entries.map(it => (it.figure_id, wording(it.cue)))
+}
+
+// A blank text is never shown, even if its spaces are the zero-width ones that `trim` leaves.
+fn wording(text: Str) -> Text {
+  claim (result == "") == text.is_blank()
+
+  if text.is_blank() { "" } else { unicode.trim(text) }
 }
 
 // The ids are random, so that two people who edit one plan don't choose the same.

@@ -20,11 +20,11 @@ table Move     | title: Str     | starts_on: Char | leaves: Char {
   left_change  | "Left Change"  | 'L'             | 'R'
 }
 
-table Word | text: Str {
-  smile | "smile"
-  rise | "rise"
+table Word     | text: Str {
+  smile        | "smile"
+  rise         | "rise"
   spaced_smile | " smile "
-  space | " "
+  space        | " "
 }
 
 // Only the turn is ever withdrawn, and its repair is the two changes. That keeps a cue or drops it
