@@ -80,6 +80,7 @@ Counting along:
 - The limit of 100 figures goes by the finished routine. Repairs leaves out a repair only if the routine would pass 100 with the picks that it doesn't clear, even if its other repairs shortened it as much as they can. In the builder each link or repair is saved at once, so it has to fit by itself.
 - The warning before a withdrawal names only the routines that use the figure, and not those that need it for a repair.
 - That warning has three groups: routines that can be repaired by replacing each withdrawn figure alone, those that need a wider repair, and those that can't be repaired. It allows for figures that they've already lost, overlaps and the limit of 100, but not for cues.
+- A search of the syllabus or the Builder's list finds the rows that show each of its words, in any order, even as part of a longer word. That includes badges, statuses, feet and holds, but not the time of the last edit.
 - Long names, titles and cues wrap on every screen, so none scrolls sideways on a phone. Only your own name in the top bar is cut short.
 - Cancel or Escape closes a form and drops what was typed. A click beside it does nothing.
 - The dances are the ten International ones, and the levels are Bronze, Silver and Gold. A figure takes 1 to 64 beats.

@@ -37,15 +37,17 @@ view DraftsScreen() at "/builder" in Shell {
   if @is_starting { <NewRoutineDialog on.close={@is_starting = false}/> }
 }
 
+// The search reads these fields and not the cells, so each word that a cell draws has to be in one.
 data Row {
   id: Text,
   title: Text,
+  badge: Text?,
   dance: Text,
   level: Level,
   beats: Int,
   teacher: Text,
   status: Status,
-  needs_repair: Bool,
+  status_text: Text,
   edited_at: Moment,
 }
 
@@ -54,12 +56,23 @@ Row is fields.Fields
 fn Row.new(listed: ListedDraft) -> Row {
   ListedDraft { summary, status, needs_repair, edited_at } = listed
   Summary { id, title, dance, level, beats, teacher, .. } = summary
-  Row { id, title, dance: dance.title, level, beats, teacher, status, needs_repair, edited_at }
+  Row {
+    id,
+    title,
+    badge: if needs_repair { "Needs repair" } else { none },
+    dance: dance.title,
+    level,
+    beats,
+    teacher,
+    status,
+    status_text: status.title,
+    edited_at,
+  }
 }
 
 view DraftTable(listed: List<ListedDraft>, shows_teachers: Bool) {
   live columns = [
-    data_table.column("title", "Routine", cell_class: "wrap"),
+    data_table.column("title", "Routine", cell_class: "wrap", also_shows: ["badge"]),
     data_table.column("dance", "Dance", filter: true),
     data_table.column("level", "Level", filter: true),
     data_table.column("beats", "Beats"),
@@ -70,7 +83,7 @@ view DraftTable(listed: List<ListedDraft>, shows_teachers: Bool) {
       hidden: not shows_teachers,
       cell_class: "wrap",
     ),
-    data_table.column("status", "Status"),
+    data_table.column("status", "Status", also_shows: ["status_text"]),
     data_table.column("edited_at", "Edited", searchable: false),
   ]
   live table =
@@ -85,7 +98,7 @@ view DraftTable(listed: List<ListedDraft>, shows_teachers: Bool) {
       match field {
         "title" => {
           <a class="row-link" href="/builder/{row.id}">{row.title}</a>
-          if row.needs_repair { " " <span class="badge danger">"Needs repair"</span> }
+          if row.badge is some(badge) { " " <span class="badge danger">{badge}</span> }
         }
         "level" => <LevelBadge level={row.level}/>
         "status" => <StatusLabel status={row.status}/>

@@ -13,6 +13,9 @@ pub view StanceLabel(stance: Stance) {
   </span>
 }
 
+// What a StanceLabel says, for a search to find.
+pub fn stance_text(stance: Stance) -> Text { "{stance.foot.title} · {stance.hold.title}" }
+
 pub view RoutineLength(dance: Dance, danced: List<Figure>) {
   live beats = counts.total_beats(danced)
 

@@ -8,7 +8,7 @@ import ../../src/account
 import ../../src/sample
 import ../../src/syllabus
 import ./figure_forms { NewFigureDialog }
-import ./labels { LevelBadge, StanceLabel }
+import ./labels { LevelBadge, StanceLabel, stance_text }
 import ./layout { Shell }
 
 view SyllabusScreen(edit dance: Dance? = none) at "/syllabus" in Shell {
@@ -63,18 +63,37 @@ view SyllabusScreen(edit dance: Dance? = none) at "/syllabus" in Shell {
   }
 }
 
-data Row { id: Text, name: Text, pattern: Pattern, timing: Text, is_withdrawn: Bool }
+// The search reads these fields and not the cells, so each word that a cell draws has to be in one.
+data Row {
+  id: Text,
+  name: Text,
+  badge: Text?,
+  pattern: Pattern,
+  timing: Text,
+  start_text: Text,
+  end_text: Text,
+  is_withdrawn: Bool,
+}
 
 Row is fields.Fields
 
 fn Row.new(figure: Figure) -> Row {
   Figure { id, name, pattern, timing, .. } = figure
-  Row { id, name, pattern, timing, is_withdrawn: figure.is_withdrawn() }
+  Row {
+    id,
+    name,
+    badge: if figure.is_withdrawn() { "Withdrawn" } else { none },
+    pattern,
+    timing,
+    start_text: stance_text(pattern.start),
+    end_text: stance_text(pattern.end),
+    is_withdrawn: figure.is_withdrawn(),
+  }
 }
 
 view FigureTable(listed: List<Figure>) {
   live columns = [
-    data_table.column("name", "Figure", cell_class: "wrap"),
+    data_table.column("name", "Figure", cell_class: "wrap", also_shows: ["badge"]),
     data_table.column("pattern.level", "Level", filter: true, cell_class: "card-top"),
     data_table.column("pattern.beats", "Beats"),
     data_table.column("timing", "Timing", sortable: false, cell_class: "wrap"),
@@ -83,10 +102,10 @@ view FigureTable(listed: List<Figure>) {
       "Starts on",
       filter: true,
       cell_class: "wrap",
-      also_shows: ["pattern.start.hold"],
+      also_shows: ["start_text"],
     ),
     data_table.column("pattern.end.foot", "Leaves", filter: true, cell_class: "wrap", also_shows: [
-      "pattern.end.hold",
+      "end_text",
     ]),
   ]
   live table = data_table.table(listed.map(it => Row(it)), row => row.id, @columns)
@@ -98,7 +117,7 @@ view FigureTable(listed: List<Figure>) {
           <a class="row-link" class.withdrawn={row.is_withdrawn} href="/syllabus/{row.id}">
             {row.name}
           </a>
-          if row.is_withdrawn { " " <span class="badge danger">"Withdrawn"</span> }
+          if row.badge is some(badge) { " " <span class="badge danger">{badge}</span> }
         }
         "pattern.level" => <LevelBadge level={row.pattern.level}/>
         "pattern.start.foot" => <StanceLabel stance={row.pattern.start}/>
