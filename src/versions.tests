@@ -1,20 +1,36 @@
 // Which drafts and releases count as the same version.
-import calls { Edit }
+import calls { Edit, Seen }
+import test_tabs { css }
 import server/scenarios { kill, start }
 import ../share/plans { Heading }
+import ../share/stretches { alone }
 import ./drafts
 import ./going_back { first_steps, going_back, lengthen }
 import ./main { play }
 import ./releases
+import ./repairs { Choice }
 import ./school { School }
 import ./routines
 
-with scenarios
+with scenarios, test_tabs
 
 // The figures and the beats of the version that going back offers.
 fn offered(school: School, id: Str) -> (Int, Int) {
   danced = school.tess.send(Server.releases.previous(id)).danced
   (danced.size, danced.sum(it => it.pattern.beats))
+}
+
+// The routine has this status both in the list and on its own page, which only offers to release
+// or discard changes if there are some.
+fn expect_status(school: School, id: Str, status: Str) {
+  tab = school.tess.open_tab("/builder")
+  expect tab.texts(css("tr:has([href='/builder/{id}']) .status")) == [status]
+  tab.visit("/builder/{id}")
+  expect tab.texts(css("hgroup .status")) == [status]
+  expect tab.is_visible("Release changes") == (status != "Released")
+  tab.click("More")
+  expect tab.is_visible("Discard changes") == (status != "Released")
+  tab.close()
 }
 
 test "releasing stray spaces keeps the previous release, and saves them as they were typed" {
@@ -25,6 +41,7 @@ test "releasing stray spaces keeps the previous release, and saves them as they 
     heading = copy school.seen(id).value.plan.heading
     spaced = Heading { ..heading, title: "{heading.title} ", note: "{heading.note} " }
     _ = school.tess.send(Server.drafts.set_heading(id, Edit.of(heading, spaced)))
+    expect_status(school, id, "Released")
     school.release(id)
     kill()
     start([])
@@ -41,6 +58,7 @@ test "a space after a cue makes no new version, but a change of capitals does" {
     school.release(id)
     lengthen(school, id)
     school.write_cue(id, 0, "Rise ")
+    expect_status(school, id, "Released")
     if each(false, true) {
       school.release(id)
       expect offered(school, id) == (6, 24)
@@ -48,9 +66,58 @@ test "a space after a cue makes no new version, but a change of capitals does" {
     }
 
     school.write_cue(id, 0, "rise")
+    expect_status(school, id, "Changed since release")
     school.release(id)
     expect offered(school, id) == (7, 30)
     school.tess.send(going_back(school, id))
     expect school.cues(id).0 == ["1. Natural Turn: Rise"]
+  })
+}
+
+fn remove_from(school: School, id: Str, position: Size) {
+  for entry in school.seen(id).value.plan.entries[position..] {
+    _ = school.tess.send(Server.drafts.remove_entry(id, entry.id))
+  }
+}
+
+fn add(school: School, id: Str, name: Str) {
+  added = plans.new_entries([school.figure(name).id])
+  school.tess.send(Server.drafts.arrange(id, :insert(added, none)))
+}
+
+test "a draft that's rebuilt into what students see is Released, even by going back" {
+  play(() => {
+    (school, id) = first_steps()
+    remove_from(school, id, 5)
+    expect_status(school, id, "Changed since release")
+    add(school, id, "Chassé from Promenade")
+    expect_status(school, id, "Released")
+
+    lengthen(school, id)
+    remove_from(school, id, 5)
+    add(school, id, "Chassé from Promenade")
+    expect_status(school, id, "Changed since release")
+    draft = copy school.seen(id).value.plan
+    school.tess.send(going_back(school, id))
+    expect_status(school, id, "Released")
+    expect school.seen(id).value.plan == draft
+  })
+}
+
+test "a figure that was added anew gets no repair, though its draft was Released" {
+  play(() => {
+    (school, id) = first_steps()
+    remove_from(school, id, 4)
+    add(school, id, "Whisk")
+    add(school, id, "Chassé from Promenade")
+    expect_status(school, id, "Released")
+
+    school.withdraw("Whisk")
+    expect school.tess.open_tab("/builder/{id}").texts(css("hgroup .status")) == ["Needs repair"]
+    choice = Choice { stretch: alone(4), figure_ids: [school.figure("Back Whisk").id] }
+    seen = Seen.of(school.tess.send(Server.routines.open(id)))
+    school.tess.send(Server.repairs.apply(seen, [choice]))
+    expect school.released(id)[4] == "Back Whisk" and school.drafted(id)[4] == "Whisk"
+    expect_status(school, id, "Changed since release")
   })
 }
