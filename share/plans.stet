@@ -36,6 +36,9 @@ pub table Status | title: Str {
 }
 
 pub fn Plan.status(self, released: Plan?) -> Status {
+  claim (result is :draft) == (released is none)
+  claim if released is some(plan) { (result is :changed) == not plan.is_same_version(self) }
+
   if released is none { :draft } else if released == self { :released } else { :changed }
 }
 

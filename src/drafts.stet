@@ -26,6 +26,13 @@ export query list(user: User, db: State) -> List<ListedDraft> {
     }
   }
 
+  claim if succeeds {
+    every listed in result {
+      access.drafted(db, user, listed.summary.id) is some(plan)
+        and listed.status == plan.status(db.releases.row(listed.summary.id)?.plan)
+    }
+  }
+
   access.drafts(db, user).map(draft => {
     released = db.releases.get(draft.id)?.plan
     ListedDraft {

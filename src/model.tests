@@ -32,6 +32,7 @@ table Word     | text: Str {
 type Step =
   | append(Move)
   | prepend(Move)
+  | add_anew(at: u8)
   | release
   | take_back
   | go_back
@@ -104,6 +105,14 @@ fn take_step(edit model: Model, school: School, id: Str, step: Step, new_id: Int
       before = seen.value.plan.entries.get(position)?.id
       school.tess.send(Server.drafts.arrange(id, :insert([added], before)))
       model.draft.insert(position, Place { id: new_id, move })
+    }
+    :add_anew(at) => {
+      position = Int(at) % model.draft.size
+      entries = seen.value.plan.entries
+      added = Entry { ..entries[position], id: new_id }
+      school.tess.send(Server.drafts.arrange(id, :insert([added], entries[position].id)))
+      school.tess.send(Server.drafts.arrange(id, :remove(entries[position].id)))
+      model.draft[position].id = new_id
     }
     :release => {
       is_ready = joins_up(model.draft) and not model.is_flagged(model.draft)
@@ -179,7 +188,7 @@ fn expect_agreement(model: Model, school: School, id: Str) {
     expect school.released(id) == released.map(it => Text(it.move.title))
     expect school.sam.send(Server.routines.open(id)).plan.entries.map(it => Text(it.cue))
       == released.map(it => it.cue)
-    status = if released == model.draft { :released } else { :changed }
+    status = if as_seen(released) == as_seen(model.draft) { :released } else { :changed }
     student_flags.push(is_release_flagged)
   }
 
