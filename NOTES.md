@@ -20,6 +20,7 @@ Routines:
 - Nobody can release a routine that uses a withdrawn figure, even one withdrawn while they were editing.
 - Nobody releases a draft that has changed since they saw it.
 - Students see none of a teacher's edits until those are released.
+- A routine is "Changed since release" only if its draft is a different version from its release.
 - Releasing the same version again never changes the previous release.
 - Going back gives students just the version that the teacher was shown, or changes nothing.
 - Going back never changes the draft, or shows students an edit that was never released.
@@ -63,6 +64,7 @@ Counting along:
 - Any teacher can copy a released routine into a draft of their own.
 - When a release, a repair or going back gives students a different version, the one that it replaces becomes the routine's only previous release, with the date that it was last released. So going back twice undoes it.
 - Two versions are the same if their title, level, note, figures and cues are, even if a figure was removed and added anew. Spaces of any kind at either end of a title, note or cue make no difference, including tabs and line breaks. Any other change to one does, and each is saved and released as it was typed.
+- A routine is Released whenever its draft is the same version as its release, and then offers neither "Release changes" nor "Discard changes".
 - Taking a routine back forgets its previous release. A copy starts with none, and so does a routine that was saved before the app kept them.
 - "Go back to the previous release" asks first, with that version's title, level, figures, beats and release date. Students then get it dated now, and keep their stars.
 - Going back is refused if, since the teacher was asked, the routine has been taken back or released again, even as the same version, or one of that version's figures has been changed in the syllabus. An edit to the draft doesn't stop it.
@@ -70,11 +72,11 @@ Counting along:
 - A figure that's only in a previous release can still be corrected, and withdrawing it flags nothing.
 - All of a released routine's withdrawn figures are repaired in one go. That releases none of the draft's other edits. The server refuses picks that overlap or leave a withdrawn figure.
 - A pick settles every withdrawn figure in its stretch, and clears any earlier pick that it overlaps.
-- The draft gets a repair only if that stretch still stands there, together and in order, and the repair fits, cues included. Otherwise that part of the draft stays as it is. A figure that was removed and added anew doesn't count as still standing, though one brought back by Undo does.
+- The draft gets a repair only if that stretch still stands there, together and in order, and the repair fits, cues included. Otherwise that part of the draft stays as it is. A figure that was removed and added anew doesn't count as still standing, though one brought back by Undo does. So a repair can leave a draft that was Released as "Changed since release".
 - Repairs shows a box, "Keep this cue", for the released cue of each withdrawn figure and of each figure in a picked stretch. Each place has its own, which is ticked at first, and again if a different cue is released there. An unticked cue is dropped, but only if its figure is replaced.
 - A kept cue follows its figure if that's among the new ones (the first, if both are). Otherwise it goes to the new figure that's being danced on the beat where its old one began.
 - Cues that land on one figure are joined in their old order, with "; " between, even if they're the same. If that passes 120 characters, the repair is refused, and nothing is cut short. A cue that's only spaces counts as none.
-- Where the draft gets the repair too, its own cues move in the same way. One is dropped only if its box was unticked and it's the same as the released cue. A draft whose cue was cleared still has none.
+- Where the draft gets the repair too, its own cues move in the same way. One is dropped only if its box was unticked and it's exactly the released cue, spaces and all. A draft whose cue was cleared still has none.
 - In the builder, "Replace it with" offers the same repairs, and always moves every cue. It's refused if the stretch no longer stands together and in order.
 - While a routine's release has a withdrawn figure, its own page in the builder gives its status as "Needs repair", and counts what to fix before it can be "released again". The list of routines has its "Needs repair" badge beside the title instead.
 - The limit of 100 figures goes by the finished routine. Repairs leaves out a repair only if the routine would pass 100 with the picks that it doesn't clear, even if its other repairs shortened it as much as they can. In the builder each link or repair is saved at once, so it has to fit by itself.

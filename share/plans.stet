@@ -39,7 +39,8 @@ pub fn Plan.status(self, released: Plan?) -> Status {
   claim (result is :draft) == (released is none)
   claim if released is some(plan) { (result is :changed) == not plan.is_same_version(self) }
 
-  if released is none { :draft } else if released == self { :released } else { :changed }
+  plan = released else return :draft
+  if plan.is_same_version(self) { :released } else { :changed }
 }
 
 // Whether students would see no difference. They don't see the entries' ids, which change when a
