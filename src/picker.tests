@@ -69,6 +69,24 @@ test "a figure that's been moved to stays highlighted when the groups change" {
   })
 }
 
+test "the highlighted figure is scrolled into view" {
+  play(() => {
+    (school, id) = first_steps()
+    for name in List.filled_by(24, i => "{["Back Spin", "Spin Turn"][i % 2]} {i}") + ["Spin"] {
+      _ = school.head.send(Server.syllabus.add(:waltz, sketch(name, right, right).details()))
+    }
+
+    tab = school.tess.open_tab("/builder/{id}")
+    tab.type(field, "Spin!")
+    for name in ["Spin", "Back Spin 0"] {
+      tab.press("backspace")
+      expect highlighted(tab) == [name]
+      list = tab.bounding_box(css("[role=listbox]"))
+      expect tab.bounding_box(css(".choice-name", text: name)).overlaps(list)
+    }
+  })
+}
+
 // ## Whatever is typed or offered
 
 // Each name is part of another, or differs from one only by an accent.

@@ -49,12 +49,16 @@ pub view FigurePicker(
   // top, so there's a press even for the first figure.
   fn highlight() {
     @list.start_over()
-    index = @options.find_where(it => it == @named) else return
-    for _ in index..@options.size { _ = @list.press(KeyEvent { key: "ArrowUp" }) }
+    if @options.find_where(it => it == @named) is some(index) {
+      for _ in index..@options.size { _ = @list.press(KeyEvent { key: "ArrowUp" }) }
+    }
+
+    @list.reveal_active()
   }
 
   // That figure may be added, corrected or withdrawn while its name is in the field.
   task follow_named {
+    run while @typed != ""
     restart on @named
 
     highlight()
