@@ -29,8 +29,9 @@ A stretch is what a repair takes out: one to three figures in a row, at least on
 | Only a head teacher changes the syllabus, and only they or a routine's own teacher change that routine. A routine keeps its teacher. A figure is never deleted or moved to another dance | Giving people their roles is only tested | src/rules.stet |
 | Adding, correcting or reinstating a figure saves just that, so a correction never brings a withdrawn figure back. A head teacher whose screen is up to date can withdraw any figure that's still taught | That a valid addition, correction or reinstatement is accepted is only tested | src/syllabus.stet |
 | Releasing gives students just the draft that the teacher saw. It's accepted whenever they may work on the routine, their screen is up to date, and the draft has a figure and meets the first two rules | | src/releases.stet |
-| When a release is replaced by a version with a different title, level, note, figure or cue, it becomes the routine's previous release, with its date. Taking the routine back or deleting it forgets that, and nothing else changes it. So it never has an edit that wasn't released | A cue that's only spaces counts as a difference here. That a copy starts with no previous release is only tested | src/rules.stet, share/plans.stet |
-| Going back gives students just the version that the teacher was asked about, dated now, and the one that it replaces becomes the previous release. It changes no draft, star, figure or other routine, and a refusal changes nothing | The menu, the question and the reasons for a refusal are only tested | src/releases.stet |
+| When a release is replaced by a version with a different title, level, note, figure or cue, it becomes the routine's previous release, with its date. Taking the routine back or deleting it forgets that, and nothing else changes it. So it never has an edit that wasn't released, and releasing the same version again never changes it | Texts are compared after Stet's `unicode.trim`. That this takes off just the spaces at either end is only tested, and so is that a copy starts with no previous release | src/rules.stet, share/plans.stet |
+| In the teachers' list, a routine is "Changed since release" just when its draft is a different version from its release, and Released just when it's the same | The status and the buttons on its own page are only tested | share/plans.stet, src/drafts.stet |
+| Going back gives students just the version that the teacher was asked about, dated now, and the one that it replaces becomes the previous release, unless they're the same version. It changes no draft, star, figure or other routine, and a refusal changes nothing | They can be the same in data that was saved while spaces counted as a difference. The menu, the question and the reasons for a refusal are only tested | src/releases.stet |
 | Going back is accepted just when the teacher may work on the routine, that version meets the first two rules, and nothing has changed since they were asked: not that version, its figures or the current release's date | So it can't always be undone. A version with a withdrawn figure is refused, and every repair leaves one as the previous release | src/releases.stet |
 | Only releasing, going back, repairing, taking back, deleting and loading the sample change what's released. An edit changes nothing but its own draft | New code could still do so by calling one of those six | src/main.stet, src/drafts.stet |
 | No request that reads data gives away a draft or a previous release to anyone but its teacher and a head teacher, or someone's stars to anyone else | It leaves out the list of people, the replies to requests that save something, timing, and whether a draft exists | src/privacy.stet |
@@ -57,9 +58,9 @@ The server refuses to save a change that would give a release over 100 figures o
 
 ## What's only tested
 
-Besides what the table names: a draft's status, unique names for figures, keeping visitors out, and the rest of accounts, including those that an earlier version saved. So are two people acting at once, lost replies and a restart. src/model.tests compares a routine's life with a plain model, src/repair_model.tests does so for repairs, their order and the room for them, and src/people_model.tests for invitations. src/phone.tests measures each signed-in screen with every text at its longest. test/large_school.py times the built server with 200 figures in one dance and routines of the greatest length.
+Besides what the table names: when a count clicks, which figure the picker highlights, the tables' search, unique names for figures, keeping visitors out, and the rest of accounts, including those that an earlier version saved. So are two people acting at once, lost replies and a restart. src/model.tests compares a routine's life with a plain model, src/repair_model.tests does so for repairs, their order and the room for them, and src/people_model.tests for invitations. src/phone.tests measures each signed-in screen with every text at its longest. test/large_school.py times the built server with 200 figures in one dance and routines of the greatest length.
 
-src/access.tests searches for a request that breaks a rule or panics, and for a reply that gives away a draft, a previous release, a star or an email address, including a mutation's. Its two request searches each print "not tested" for some writes that the other reaches. Neither gets sample/load or reset/set_password to save, and the test of stars only sees sample/load refused, so scenes test those two. account/join never saves, by design. Nothing checks how the metronome sounds.
+src/access.tests searches for a request that breaks a rule or panics, and for a reply that gives away a draft, a previous release, a star or an email address, including a mutation's. Its two request searches each print "not tested" for some writes that the other reaches. Neither gets sample/load or reset/set_password to save, and the test of stars only sees sample/load refused, so scenes test those two. account/join never saves, by design. src/counting.tests hears each of the metronome's clicks, but nothing checks how they sound.
 
 ## The code
 

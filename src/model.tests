@@ -1,6 +1,6 @@
 // Takes one routine through generated steps, and compares the server with three plain lists. This
-// covers what no claim does: the status, the count of flags, which repairs reach the draft, where
-// its cues go, and a restart.
+// covers what no claim does: the count of flags, which repairs reach the draft, where its cues go,
+// and a restart.
 import calls { Edit, Seen }
 import server/scenarios { kill, start }
 import ../share/plans { Entry, Status }
