@@ -2,7 +2,9 @@
 import browser
 
 // A test puts its own provider here, to hear the clicks.
-pub port Metronome { click(is_downbeat: Bool) }
+pub port Metronome {
+  click(is_downbeat: Bool)
+}
 
 pub data WebAudio {}
 
