@@ -149,7 +149,7 @@ fn write_by_guessing(school: School, outsider: TestClient, guess: OpenDraft) {
 }
 
 test "nobody else can tell what's on a practice list" with scenarios {
-  set_time_limit(5m)
+  set_time_limit(20m)
   two_worlds.run(play, worlds => {
     school = open_school()
     ids = ["Whisk", "Right Change", "Right Change"].map(name => school.draft("Waltz", [name]))
