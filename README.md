@@ -18,6 +18,12 @@ Disabling someone cancels the invitations that they sent, and demoting them canc
 
 To check a change, run `stet prove --thorough` and `stet test --thorough --scripts`, which take about a quarter of an hour on eight cores and need Chromium, and Python 3.9 or later. Run `stet accept` if a saved type has changed.
 
+## Known faults
+
+- Undo can put a figure back in the wrong place after a move and a second removal.
+- Escape doesn't close the form for a cue.
+- On a slow line, "Withdraw it" can be pressed before the warning has loaded.
+
 ## What's proved
 
 A stretch is what a repair takes out: one to three figures in a row, at least one of them withdrawn.
