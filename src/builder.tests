@@ -3,6 +3,7 @@ import calls { Edit }
 import test_tabs { BrowserTab, css }
 import server/scenarios { becomes_true, wait }
 import ./drafts
+import ./going_back { first_steps }
 import ./main { play }
 import ./school { open_school }
 import ../share/plans { Entry }
@@ -118,6 +119,23 @@ test "the builder offers links for a broken join, and repairs for a withdrawn fi
   })
 }
 
+test "a cue can have 120 characters, and its form stays open with more" with test_tabs {
+  play(() => {
+    (school, id) = first_steps()
+    tab = school.tess.open_tab("/builder/{id}")
+    tab.click("Cue for 1. Natural Turn")
+    tab.type("Cue", "é".repeat(121))
+    tab.click("Save cue")
+    expect tab.is_visible("Keep the cue to 120 characters.") and tab.is_visible("Save cue")
+    expect school.cues(id).1 == []
+
+    tab.type("Cue", "é".repeat(120))
+    tab.click("Save cue")
+    expect not tab.is_visible("Save cue")
+    expect school.cues(id).1 == ["1. Natural Turn: {"é".repeat(120)}"]
+  })
+}
+
 // ## Undoing a removal
 
 fn undo(tab: BrowserTab, name: Str) {
@@ -165,6 +183,24 @@ test "Undo brings back a cue that was still being saved" with test_tabs {
     tab.set_network(:ok)
     undo(tab, "Chassé")
     expect tab.texts(css(".cue")) == ["Stay up"]
+  })
+}
+
+test "Undo is refused if the routine has filled up meanwhile" with test_tabs {
+  set_time_limit(2m)
+  play(() => {
+    (school, id) = first_steps()
+    turns = plans.new_entries(List.filled(94, school.figure("Natural Turn").id))
+    school.tess.send(Server.drafts.arrange(id, :insert(turns, none)))
+    tab = school.tess.open_tab("/builder/{id}")
+    tab.click("Remove 1. Natural Turn")
+    spin = Entry { id: -1, figure_id: school.figure("Natural Spin Turn").id }
+    school.tess.send(Server.drafts.arrange(id, :insert([spin], none)))
+    undo(tab, "Natural Turn")
+    expect tab.is_visible("A routine can have up to 100 figures.")
+    drafted = school.drafted(id)
+    expect drafted.size == 100
+    expect drafted.first() == "Right Closed Change" and drafted.last() == "Natural Spin Turn"
   })
 }
 
@@ -307,5 +343,28 @@ test "the status is Needs repair just while the release has a withdrawn figure" 
     tab.reload()
     expect tab.texts(css("hgroup .status, #readiness"))
       == ["Needs repair", "2 things to fix before this can be released again."]
+  })
+}
+
+test "a figure that's withdrawn from a draft alone flags nothing for students" with test_tabs {
+  play(() => {
+    (school, id) = first_steps()
+    added = ["Natural Spin Turn", "Reverse Corté", "Outside Change"].map(it => school.figure(it).id)
+    school.tess.send(Server.drafts.arrange(id, :insert(plans.new_entries(added), none)))
+    school.withdraw("Outside Change")
+
+    tab = school.tess.open_tab("/repairs")
+    expect tab.texts(css(".tally")) == ["1"]
+    expect tab.texts(css("h2, .list a"))
+      == ["Drafts that use a withdrawn figure", "First Steps Waltz"]
+    tab.visit("/builder")
+    expect tab.texts(css("tr:has([href='/builder/{id}']) :is(.badge.danger, .status)"))
+      == ["Needs repair", "Changed since release"]
+    tab.click("First Steps Waltz")
+    expect tab.texts(css("hgroup .status, #readiness"))
+      == ["Changed since release", "1 thing to fix before this can be released."]
+    expect tab.texts(css(".passage-name")).first() == "Left Closed Change"
+    tab.visit("/")
+    expect tab.count(css("h3")) == 4 and not tab.is_visible("Needs repair")
   })
 }

@@ -134,3 +134,23 @@ test "the builder moves a cue that was saved after its screen was drawn" {
     expect school.cues(id).1 == ["3. Left Closed Change: {music}"]
   })
 }
+
+test "a single figure takes the cue, the beats and the bars of the one that it replaces" {
+  play(() => {
+    school = open_sample_school()
+    id = school.routine("Bronze Medal Rumba")
+    school.write_cue(id, 1, "Long arm")
+    school.release(id)
+    school.withdraw("Fan")
+    tab = school.tess.open_tab("/repairs")
+    expect tab.texts(css(".passage-name")) == ["Closed Hip Twist"]
+    expect tab.is_visible("Change a neighbor too")
+    tab.click(css(".passage input"))
+    tab.click("Repair and release")
+
+    tab.visit("/routines/{id}")
+    expect tab.is_visible("Rumba · 7 figures · 48 beats · 12 bars")
+    expect tab.texts(css("li:nth-child(2) :is(.figure-name, .cue, .place > *)"))
+      == ["Closed Hip Twist", "Long arm", "Beats 9–16", "Bars 3–4"]
+  })
+}

@@ -1,11 +1,13 @@
 import tasks
-import test_tabs { css }
+import test_tabs { css, open_tab }
 import server/scenarios
 import ../share/plans { Entry }
 import ../share/sketches { left, sketch }
+import ./account { sign_in_by_form, signed_in }
+import ./going_back { first_steps }
 import ./main { play }
 import ./people { invited }
-import ./school { open_school }
+import ./school { open_sample_school, open_school }
 import ./syllabus
 
 with scenarios
@@ -133,5 +135,46 @@ test "another teacher's copy has what was released, and not the later edits" wit
     tab.click("Make a copy")
     expect tab.texts(css("h1")) == ["First Waltz (copy)"]
     expect tab.texts(css(".figure-name")) == ["Whisk", "Chassé"]
+  })
+}
+
+test "a copy's title says that it's a copy, if there's room" with test_tabs {
+  play(() => {
+    ((school, id), size) = (first_steps(), each(73, 74))
+    heading = copy school.seen(id).value.plan.heading
+    title = Title("w".repeat(size))
+    _ = school.tess.send(Server.drafts.set_heading(id, Edit.of(heading, Heading {
+      ..heading,
+      title,
+    })))
+
+    school.release(id)
+    tab = school.tess.open_tab("/routines/{id}")
+    tab.click("Make a copy")
+    expect tab.address().starts_with("/builder/")
+    expect tab.texts(css("h1")) == [if size == 73 { "{title} (copy)" } else { "{title}" }]
+  })
+}
+
+test "a new routine's form outlasts its session, and makes just one routine" with test_tabs {
+  play(() => {
+    _ = open_sample_school()
+    tab = invited("tom", :teacher).0.open_tab("/builder")
+    tab.click("New routine")
+    tab.type("Title", "Spring Waltz")
+    elsewhere = open_tab("/account", browser: "phone")
+    sign_in_by_form(elsewhere, "tom", "a-password")
+    elsewhere.type("Current password", "a-password")
+    elsewhere.type("New password", "another-password")
+    elsewhere.click("Change password")
+
+    tab.click("Start arranging")
+    expect tab.is_visible("Your session has ended.")
+    expect signed_in("head").send(Server.drafts.list()).size == 4
+    sign_in_by_form(tab, "tom", "another-password")
+    expect tab.value("Title") == "Spring Waltz"
+    tab.click("Start arranging")
+    tab.visit("/builder")
+    expect tab.texts(css(".row-link")) == ["Spring Waltz"]
   })
 }

@@ -7,6 +7,7 @@ import ./main { play }
 import ./people { id_of, invited }
 import ./reset
 import ./roles { Role }
+import ./school { open_sample_school }
 
 with scenarios
 
@@ -154,5 +155,18 @@ test "no invitation is left by someone who is removed just as one is sent and an
       expect head.send(Server.people.list()).any(it => it.name == "xena")
         == (replies[0].status() == 200)
     })
+  })
+}
+
+test "a cancelled invitation's link is refused, and a new one works" with test_tabs {
+  play(() => {
+    head = open_sample_school().head
+    link = link_from(head, "ann")
+    tab = head.open_tab("/people")
+    manage(tab, "ann", "Cancel the invitation")
+    expect not tab.is_visible("ann@example.com")
+    expect anonymous().send(Server.reset.set_password(link, "a-password")) fails e
+      and e.message == "This link has been used or has expired."
+    expect accept(link_from(head, "ann"))
   })
 }

@@ -5,7 +5,7 @@ import server/scenarios { becomes_true, wait }
 import ./drafts
 import ./main { play }
 import ./releases
-import ./school { open_school }
+import ./school { open_sample_school, open_school }
 
 with scenarios
 
@@ -102,5 +102,24 @@ test "a student is counted in for a bar, and then through to the end" with test_
     tab.click("Stop")
     wait(5s)
     expect tab.is_visible("Count along") and tab.count(css(".lit")) == 0
+  })
+}
+
+test "a student who opens an address that isn't for them is told why, and has a way back"
+    with test_tabs {
+  play(() => {
+    tab = open_sample_school().sam.open_tab("/")
+    refusals: [(Str, Str)] = [
+      ("/builder", "Only a teacher can work on routines."),
+      ("/repairs", "Only a teacher can work on routines."),
+      ("/nowhere", "There's nothing at this address."),
+      ("/syllabus/nothing", "There's no such figure."),
+    ]
+    for (address, refusal) in refusals {
+      tab.visit(address)
+      expect tab.texts(css("h1")) == [refusal]
+      tab.click("Back to the routines")
+      expect tab.texts(css("h1")) == ["Routines"]
+    }
   })
 }
