@@ -1,5 +1,5 @@
-// What it means to keep each cue as many times as it was there, when cues can be joined. Only
-// claims and proofs use this.
+// The rule that no cue is lost. Every claim that says so uses `keeps_each`, and only claims and
+// proofs use this file.
 import ./cues
 import ./plans { Entry }
 
@@ -37,6 +37,8 @@ spec fn runs(all: [List<u8>], wanted: [List<u8>]) -> Int {
   Int(is_here) + runs(all[1..], wanted)
 }
 
+// ## The count means what it should
+
 // A lost cue is noticed wherever it stood, whatever the other figures' cues say.
 pub proof fn no_loss_passes(before: [Entry], lost: Entry, after: [Entry]) {
   require not lost.cue.is_blank()
@@ -46,6 +48,40 @@ pub proof fn no_loss_passes(before: [Entry], lost: Entry, after: [Entry]) {
   prove times_in(lost.cue, lost.cue) >= 1
   prove times_on(before + [lost] + after, lost.cue) > times_on(before + after, lost.cue)
 }
+
+// A cue that's kept can be read, whole, on some figure. So no other claim has to say that.
+pub proof fn kept_cues_can_be_read(was: [Entry], now: [Entry], kept: Entry) {
+  require keeps_each(was, now) and was.has(kept) and not kept.cue.is_blank()
+
+  claim any entry in now { entry.cue.contains(kept.cue) }
+
+  prove times_in(kept.cue, kept.cue) >= 1
+  prove times_on(was, kept.cue) >= 1
+  prove times_on(now, kept.cue) >= 1
+  prove every entry in now {
+    times_in(entry.cue, kept.cue) == 0 or entry.cue.contains(kept.cue)
+  } by {
+    counted_cue_is_there(entry.cue, kept.cue)
+  }
+}
+
+proof fn counted_cue_is_there(text: Text, cue: Text) {
+  claim times_in(text, cue) == 0 or text.contains(cue)
+
+  parts_rejoin((" " + text).bytes, phrases(text), [';'])
+  parts_rejoin((" " + cue).bytes, phrases(cue), [';'])
+  run_is_there(phrases(text), phrases(cue))
+}
+
+proof fn run_is_there(all: [List<u8>], wanted: [List<u8>]) {
+  require wanted.size > 0
+
+  claim runs(all, wanted) == 0 or all.join([';']).contains(wanted.join([';']))
+
+  if all.size > 0 { run_is_there(all[1..], wanted) }
+}
+
+// ## Replacing one part of a routine loses none from the rest
 
 pub proof fn splicing(before: [Entry], was: [Entry], now: [Entry], after: [Entry]) {
   require keeps_each(was, now)

@@ -116,14 +116,7 @@ pub fn Plan.changed(self, change: Change) -> Plan {
 
   // Nor does it lose the cue of one that it names, unless that's taken out with nothing in its
   // place. A replacement may join it to others.
-  claim if succeeds {
-    match change {
-      :remove(_) => true
-      :replace(_, _) => cues.has_cues_of(result.entries, @entries)
-        and cue_counts.keeps_each(@entries, result.entries)
-      else => keeps_cues(@entries, result.entries)
-    }
-  }
+  claim if succeeds and change is not :remove(_) { cue_counts.keeps_each(@entries, result.entries) }
 
   var plan = copy self
   match change {
@@ -174,10 +167,7 @@ fn Plan.replace(edit self, handovers: [Handover], added: [Entry]) {
   }
 
   claim if succeeds and have_own_ids(was) { have_own_ids(@entries) }
-  claim if succeeds {
-    cues.has_cues_of(@entries, was) and cue_counts.keeps_each(was, @entries)
-  }
-
+  claim if succeeds { cue_counts.keeps_each(was, @entries) }
   claim if succeeds {
     @entries.filter(it => not change.names(it.id)) == was.filter(it => not change.names(it.id))
   }
@@ -265,13 +255,6 @@ pub spec fn has_id(entries: [Entry], id: Int) -> Bool {
 pub spec fn have_own_ids(entries: [Entry]) -> Bool {
   every j in 0..entries.size {
     every i in 0..j { entries[i].id != entries[j].id }
-  }
-}
-
-// Whether `now` has each cue at least as often as `was` did.
-pub spec fn keeps_cues(was: [Entry], now: [Entry]) -> Bool {
-  every cue: Text {
-    cue == "" or now.count(it => it.cue == cue) >= was.count(it => it.cue == cue)
   }
 }
 
@@ -367,13 +350,10 @@ proof fn replacing_keeps_the_rest(
   require 0 <= start <= end <= was.size and now == was[..start] + cued + was[end..]
   require every entry in was[start..end] { change.names(entry.id) }
   require every entry in cued { change.names(entry.id) }
-  require cues.has_cues_of(cued, was[start..end]) and cue_counts.keeps_each(was[start..end], cued)
+  require cue_counts.keeps_each(was[start..end], cued)
 
   claim now.filter(it => not change.names(it.id)) == was.filter(it => not change.names(it.id))
-  claim cues.has_cues_of(now, was) and cue_counts.keeps_each(was, now)
+  claim cue_counts.keeps_each(was, now)
 
   prove cued.filter(it => not change.names(it.id)) == []
-  prove every entry in was {
-    (now.has(entry) or was[start..end].has(entry)) and entry.cue.contains(entry.cue)
-  }
 }

@@ -36,13 +36,8 @@ pub fn mend_release(db: State, plan: Plan, danced: [Figure], choices: [Choice]) 
   spec uncued = unticked(plan, choices)
   claim succeeds == are_enough(db, plan, danced, choices)
   claim if succeeds { is_mended(db, plan, danced, choices, result.plan) }
-  claim if succeeds { does_no_harm(db, plan, result.plan) }
+  claim if succeeds { does_no_harm(db, taken_out, uncued, plan, result.plan) }
   claim if succeeds { cues.has_only_cues_of(result.plan.entries, plan.entries) }
-  claim if succeeds {
-    changes_only(taken_out, uncued, plan.entries, result.plan.entries)
-      and keeps_other_cues(uncued, plan.entries, result.plan.entries)
-  }
-
   claim if succeeds {
     result.replacements.flat_map(it => it.replaced) == taken_out
       and result.replacements.flat_map(it => it.dropped) == uncued
@@ -59,10 +54,8 @@ pub fn mend_release(db: State, plan: Plan, danced: [Figure], choices: [Choice]) 
     invariant every it in choices[k..] { is_good(db, plan, danced, it) }
     invariant is_mended_from(db, plan, danced, choices[k..], mended)
     invariant mended.entries.size == plan.entries.size + choices[k..].sum(growth)
-    invariant does_no_harm(db, plan, mended)
+    invariant does_no_harm(db, taken_out, uncued, plan, mended)
     invariant cues.has_only_cues_of(mended.entries, plan.entries)
-    invariant changes_only(taken_out, uncued, plan.entries, mended.entries)
-    invariant keeps_other_cues(uncued, plan.entries, mended.entries)
     invariant every it in replacements { is_within(it, taken_out, uncued) }
     invariant replacements.flat_map(it => it.replaced) == picked(plan, choices[k..])
     invariant replacements.flat_map(it => it.dropped) == unticked(plan, choices[k..])
@@ -72,7 +65,7 @@ pub fn mend_release(db: State, plan: Plan, danced: [Figure], choices: [Choice]) 
     (next, replacement) = make_choice(db, plan, danced, choice, mended)
     proof lines_add_up(db, plan, danced, choices[k..], mended, next)
     proof choice_is_within(plan, choices, k, replacement)
-    proof steps_add_up(taken_out, uncued, plan.entries, mended.entries, replacement, next.entries)
+    proof steps_add_up(db, taken_out, uncued, plan, mended, replacement, next)
     proof stays_sound(db, plan, danced, choices, k, mended, next)
     proof lists_add_up(plan, choices[k..], replacement, replacements)
     mended = next
@@ -118,8 +111,7 @@ fn make_choice(
     is_spliced(mended, choice.stretch, new_lines(db, plan, danced, choice), result.0)
   }
 
-  claim if succeeds { does_no_harm(db, mended, result.0) }
-  claim if succeeds { is_step(mended.entries, result.1, result.0.entries) }
+  claim if succeeds { is_step(db, mended, result.1, result.0) }
   claim if succeeds { is_for(result.1, plan, choice) }
   claim if succeeds {
     every it in result.0.entries {
@@ -141,7 +133,7 @@ fn make_choice(
   cued = with_cues(replacement, passage, replacement.replaced, danced[start..end])
   next = spliced(mended, choice.stretch, cued)
   proof repair_keeps_beats(db, plan, danced, choice.stretch, cued)
-  proof splicing_does_no_harm(db, mended, choice.stretch, replacement, cued, next)
+  proof splicing_is_a_step(db, mended, choice.stretch, replacement, cued, next)
   proof adds_no_cue(plan, mended, choice.stretch, replacement.dropped, cued, next)
   prove cued.map(line_of) == new_lines(db, plan, danced, choice)
   (next, replacement)
@@ -154,15 +146,13 @@ pub fn mend_draft(db: State, plan: Plan, replacements: [Replacement]) -> Plan {
   spec taken_out = replacements.flat_map(it => it.replaced)
   spec uncued = replacements.flat_map(it => it.dropped)
   proved require every it in replacements { is_within(it, taken_out, uncued) }
-  claim does_no_harm(db, plan, result)
-  claim changes_only(taken_out, uncued, plan.entries, result.entries)
-  claim keeps_other_cues(uncued, plan.entries, result.entries)
+  claim does_no_harm(db, taken_out, uncued, plan, result)
 
   // Those that make it longer go last, so that the limit goes by the finished draft.
   var mended = copy plan
   for replacement in replacements.sorted_by(it => it.added.size > it.replaced.size) {
     next = try_replacing(db, mended, replacement) else continue
-    proof steps_add_up(taken_out, uncued, plan.entries, mended.entries, replacement, next.entries)
+    proof steps_add_up(db, taken_out, uncued, plan, mended, replacement, next)
     mended = next
   }
 
@@ -171,9 +161,7 @@ pub fn mend_draft(db: State, plan: Plan, replacements: [Replacement]) -> Plan {
 
 fn try_replacing(db: State, plan: Plan, replacement: Replacement) -> Plan? {
   proved require plans.have_own_ids(replacement.added)
-  claim if result is some(next) {
-    does_no_harm(db, plan, next) and is_step(plan.entries, replacement, next.entries)
-  }
+  claim if result is some(next) { is_step(db, plan, replacement, next) }
 
   added = replacement.added
   stretch = try plan.stretch_of(replacement.replaced.map(it => it.id))
@@ -189,7 +177,7 @@ fn try_replacing(db: State, plan: Plan, replacement: Replacement) -> Plan? {
 
   next = spliced(plan, stretch, cued)
   proof repair_keeps_beats(db, plan, danced, stretch, cued)
-  proof splicing_does_no_harm(db, plan, stretch, replacement, cued, next)
+  proof splicing_is_a_step(db, plan, stretch, replacement, cued, next)
   next
 }
 
@@ -335,30 +323,32 @@ spec fn unticked_in(plan: Plan, choice: Choice) -> List<Entry> {
     .filter(it => choice.dropped_cues.has(it.id))
 }
 
-// Whether every entry is still there with its cue, unless it was `taken_out`. Even then its cue can
-// be read whole on a figure that stays, unless the entry was just like one that's `uncued`.
-pub spec fn changes_only(taken_out: [Entry], uncued: [Entry], was: [Entry], now: [Entry]) -> Bool {
-  every entry in was {
-    now.has(entry)
-      or (plans.has_id(taken_out, entry.id)
-        and (entry.cue.is_blank() or uncued.has(entry) or any heir in now {
-          not plans.has_id(taken_out, heir.id) and heir.cue.contains(entry.cue)
-        }))
-  }
+// The harm that a repair must never do, to a release or to a draft. Only an entry that's just like
+// one that's `uncued` may lose its cue, so dropping a cue excuses no other with the same words.
+pub spec fn does_no_harm(
+  db: State,
+  taken_out: [Entry],
+  uncued: [Entry],
+  was: Plan,
+  now: Plan,
+) -> Bool {
+  keeps_shape(db, was, now)
+    and replaces_only(taken_out, was.entries, now.entries)
+    and cue_counts.keeps_each(without(was.entries, uncued), without(now.entries, uncued))
 }
 
-// Whether each cue is there as many times as it was, alone or joined. Only an entry that's just
-// like one that's `uncued` isn't counted, so dropping a cue excuses no other with the same words.
-pub spec fn keeps_other_cues(uncued: [Entry], was: [Entry], now: [Entry]) -> Bool {
-  cue_counts.keeps_each(without(was, uncued), without(now, uncued))
+// Whether every entry is still just as it was, unless it was to be `taken_out` and has gone.
+spec fn replaces_only(taken_out: [Entry], was: [Entry], now: [Entry]) -> Bool {
+  every entry in was { now.has(entry) or plans.has_id(taken_out, entry.id) }
+    and every entry in now { was.has(entry) or not plans.has_id(taken_out, entry.id) }
 }
 
 spec fn without(entries: [Entry], uncued: [Entry]) -> List<Entry> {
   entries.filter(it => not uncued.has(it))
 }
 
-// Whatever was chosen, the routine still fits its music and its class.
-pub spec fn does_no_harm(db: State, was: Plan, now: Plan) -> Bool {
+// Whether the routine still fits its music and its class.
+spec fn keeps_shape(db: State, was: Plan, now: Plan) -> Bool {
   now.dance == was.dance
     and now.heading == was.heading
     and beats_in(db, now.entries) == beats_in(db, was.entries)

@@ -60,22 +60,13 @@ spec fn takes_over(cued: [Entry], standing: [Entry], replacement: Replacement) -
     and every i in 0..cued.size {
       cued[i].id == replacement.added[i].id and cued[i].figure_id == replacement.added[i].figure_id
     }
-    and every entry in standing {
-      entry.cue.is_blank()
-        or replacement.dropped.has(entry)
-        or any heir in cued { heir.cue.contains(entry.cue) }
-    }
     and cue_counts.keeps_each(cleared(standing, replacement.dropped), cued)
 }
 
-spec fn is_step(was: [Entry], replacement: Replacement, now: [Entry]) -> Bool {
-  every entry in was {
-    now.has(entry)
-      or (plans.has_id(replacement.replaced, entry.id)
-        and (entry.cue.is_blank() or replacement.dropped.has(entry) or any heir in now {
-          plans.has_id(replacement.added, heir.id) and heir.cue.contains(entry.cue)
-        }))
-  } and any stretch: Stretch { is_step_at(stretch, was, replacement, now) }
+// Whether `now` is `was` with this one replacement made.
+spec fn is_step(db: State, was: Plan, replacement: Replacement, now: Plan) -> Bool {
+  keeps_shape(db, was, now)
+    and any stretch: Stretch { is_step_at(stretch, was.entries, replacement, now.entries) }
 }
 
 spec fn is_step_at(stretch: Stretch, was: [Entry], replacement: Replacement, now: [Entry]) -> Bool {
@@ -83,6 +74,7 @@ spec fn is_step_at(stretch: Stretch, was: [Entry], replacement: Replacement, now
   cued = part(now, start, start + replacement.added.size)
   start <= end <= was.size
     and now == was[..start] + cued + was[end..]
+    and every entry in was[start..end] { plans.has_id(replacement.replaced, entry.id) }
     and takes_over(cued, was[start..end], replacement)
 }
 
@@ -116,7 +108,7 @@ proof fn repair_keeps_beats(
     == danced[stretch.start..stretch.end].sum(it => it.pattern.beats)
 }
 
-proof fn splicing_does_no_harm(
+proof fn splicing_is_a_step(
   db: State,
   was: Plan,
   stretch: Stretch,
@@ -134,8 +126,7 @@ proof fn splicing_does_no_harm(
   require takes_over(cued, standing, replacement) and are_new(replacement.added, was.entries)
   require beats_in(db, cued) == beats_in(db, standing)
 
-  claim does_no_harm(db, was, now)
-  claim is_step(was.entries, replacement, now.entries)
+  claim is_step(db, was, replacement, now)
 
   prove part(now.entries, stretch.start, stretch.start + replacement.added.size) == cued
   prove is_step_at(stretch, was.entries, replacement, now.entries)
@@ -150,7 +141,7 @@ proof fn step_keeps_cues(
 ) {
   require is_step_at(stretch, was, replacement, now) and drops_only(replacement, uncued)
 
-  claim keeps_other_cues(uncued, was, now)
+  claim cue_counts.keeps_each(without(was, uncued), without(now, uncued))
 
   spec (start, end) = (stretch.start, stretch.end)
   spec cued = part(now, start, start + replacement.added.size)
@@ -174,24 +165,26 @@ proof fn clearing_keeps_more(entries: [Entry], dropped: [Entry], uncued: [Entry]
 }
 
 proof fn steps_add_up(
+  db: State,
   taken_out: [Entry],
   uncued: [Entry],
-  first: [Entry],
-  was: [Entry],
+  first: Plan,
+  was: Plan,
   replacement: Replacement,
-  now: [Entry],
+  now: Plan,
 ) {
-  require changes_only(taken_out, uncued, first, was)
-  require is_step(was, replacement, now) and is_within(replacement, taken_out, uncued)
+  require does_no_harm(db, taken_out, uncued, first, was)
+  require is_step(db, was, replacement, now) and is_within(replacement, taken_out, uncued)
 
-  claim changes_only(taken_out, uncued, first, now)
-  claim if keeps_other_cues(uncued, first, was) { keeps_other_cues(uncued, first, now) }
+  claim does_no_harm(db, taken_out, uncued, first, now)
 
   prove every stretch: Stretch {
-    if is_step_at(stretch, was, replacement, now) { keeps_other_cues(uncued, was, now) }
+    if is_step_at(stretch, was.entries, replacement, now.entries) {
+      cue_counts.keeps_each(without(was.entries, uncued), without(now.entries, uncued))
+    }
   } by {
-    if is_step_at(stretch, was, replacement, now) {
-      step_keeps_cues(stretch, was, replacement, now, uncued)
+    if is_step_at(stretch, was.entries, replacement, now.entries) {
+      step_keeps_cues(stretch, was.entries, replacement, now.entries, uncued)
     }
   }
 }

@@ -126,19 +126,21 @@ export mutation apply(
 ) {
   spec shown = seen.value
   spec in_order = mending.in_order(choices)
+  spec taken_out = mending.picked(shown.plan, in_order)
+  spec uncued = mending.unticked(shown.plan, in_order)
 
   // What's saved is the routine that was shown, with just the chosen repairs.
   claim if succeeds {
     (old db).releases.row(shown.id)?.plan == shown.plan
       and db.releases.row(shown.id) is some(saved)
       and mending.is_mended(old db, shown.plan, shown.danced, in_order, saved.plan)
-      and is_unharmed(old db, shown.plan, shown.plan, in_order, saved.plan)
+      and mending.does_no_harm(old db, taken_out, uncued, shown.plan, saved.plan)
   }
 
   claim if succeeds {
     access.drafted(old db, user, shown.id) is some(was)
       and access.drafted(db, user, shown.id) is some(saved)
-      and is_unharmed(old db, was, shown.plan, in_order, saved)
+      and mending.does_no_harm(old db, taken_out, uncued, was, saved)
   }
 
   // Students see no cue that wasn't released.
@@ -178,14 +180,4 @@ spec fn may_repair(db: State, user: User, shown: Routine) -> Bool {
   access.drafted(db, user, shown.id) is not none
     and db.releases.row(shown.id) is some(release)
     and routines.describe(db, user, shown.id, release) == shown
-}
-
-// Whether a release or a draft keeps its beats, its heading, all that's outside the chosen
-// stretches, and every cue but a released one that the teacher chose to drop, as many times as it
-// was there.
-spec fn is_unharmed(db: State, was: Plan, released: Plan, choices: [Choice], now: Plan) -> Bool {
-  (taken_out, uncued) = (mending.picked(released, choices), mending.unticked(released, choices))
-  mending.does_no_harm(db, was, now)
-    and mending.changes_only(taken_out, uncued, was.entries, now.entries)
-    and mending.keeps_other_cues(uncued, was.entries, now.entries)
 }
