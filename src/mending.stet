@@ -32,18 +32,16 @@ pub fn in_order(choices: [Choice]) -> List<Choice> {
 // `danced` has the plan's figures, and the choices are `in_order`.
 pub fn mend_release(db: State, plan: Plan, danced: [Figure], choices: [Choice]) -> Mended {
   proved require db.are_figures_of(plan, danced)
-  spec taken_out = picked(plan, choices)
-  spec uncued = unticked(plan, choices)
   claim succeeds == are_enough(db, plan, danced, choices)
   claim if succeeds { is_mended(db, plan, danced, choices, result.plan) }
-  claim if succeeds { does_no_harm(db, taken_out, uncued, plan, result.plan) }
-  claim if succeeds { cues.has_only_cues_of(result.plan.entries, plan.entries) }
+  claim if succeeds { are_records_of(result.replacements, plan, choices) }
+
+  // Whatever was chosen, nothing else changes, no cue is lost or made up, and it can be released.
   claim if succeeds {
-    result.replacements.flat_map(it => it.replaced) == taken_out
-      and result.replacements.flat_map(it => it.dropped) == uncued
-      and every it in result.replacements { is_within(it, taken_out, uncued) }
+    does_no_harm(db, picked(plan, choices), unticked(plan, choices), plan, result.plan)
   }
 
+  claim if succeeds { cues.has_only_cues_of(result.plan.entries, plan.entries) }
   claim if succeeds and db.can_be_danced(plan) { releases.is_releasable(db, result.plan) }
 
   check_settled(danced, choices.map(it => it.stretch))
@@ -51,23 +49,10 @@ pub fn mend_release(db: State, plan: Plan, danced: [Figure], choices: [Choice]) 
   // It works from the end, so that the stretches that are still to come stay where they were.
   var mended = copy plan, replacements = List<Replacement>()
   for k, choice in reverse choices {
-    invariant every it in choices[k..] { is_good(db, plan, danced, it) }
-    invariant is_mended_from(db, plan, danced, choices[k..], mended)
-    invariant mended.entries.size == plan.entries.size + choices[k..].sum(growth)
-    invariant does_no_harm(db, taken_out, uncued, plan, mended)
-    invariant cues.has_only_cues_of(mended.entries, plan.entries)
-    invariant every it in replacements { is_within(it, taken_out, uncued) }
-    invariant replacements.flat_map(it => it.replaced) == picked(plan, choices[k..])
-    invariant replacements.flat_map(it => it.dropped) == unticked(plan, choices[k..])
-    invariant if db.can_be_danced(plan) { is_sound_from(db, mended, start_of(plan, choices[k..])) }
+    invariant are_made_from(k, db, plan, danced, choices, mended, replacements)
 
-    prove choices[k..] == [choice] + choices[k + 1..]
     (next, replacement) = make_choice(db, plan, danced, choice, mended)
-    proof lines_add_up(db, plan, danced, choices[k..], mended, next)
-    proof choice_is_within(plan, choices, k, replacement)
-    proof steps_add_up(db, taken_out, uncued, plan, mended, replacement, next)
-    proof stays_sound(db, plan, danced, choices, k, mended, next)
-    proof lists_add_up(plan, choices[k..], replacement, replacements)
+    proof one_more_is_made(k, db, plan, danced, choices, mended, replacements, replacement, next)
     mended = next
     replacements.insert(0, replacement)
   }
@@ -108,15 +93,7 @@ fn make_choice(
   proved require choice.stretch.end > danced.size or agree(plan, mended, choice.stretch.end)
   claim succeeds == is_good(db, plan, danced, choice)
   claim if succeeds {
-    is_spliced(mended, choice.stretch, new_lines(db, plan, danced, choice), result.0)
-  }
-
-  claim if succeeds { is_step(db, mended, result.1, result.0) }
-  claim if succeeds { is_for(result.1, plan, choice) }
-  claim if succeeds {
-    every it in result.0.entries {
-      mended.entries.has(it) or cues.is_made_of(it.cue, plan.entries)
-    }
+    is_made(db, plan, danced, choice, mended, result.1, result.0)
   }
 
   passage = suggested(db, danced, choice.stretch, choice.figure_ids)
@@ -306,6 +283,14 @@ spec fn start_of(plan: Plan, choices: [Choice]) -> Int {
 
 spec fn part<T>(items: [T], start: Int, end: Int) -> [T] {
   if 0 <= start <= end <= items.size { items[start..end] } else { [] }
+}
+
+// Whether these replacements tell the draft just what was chosen.
+spec fn are_records_of(replacements: [Replacement], plan: Plan, choices: [Choice]) -> Bool {
+  (taken_out, uncued) = (picked(plan, choices), unticked(plan, choices))
+  replacements.flat_map(it => it.replaced) == taken_out
+    and replacements.flat_map(it => it.dropped) == uncued
+    and every it in replacements { is_within(it, taken_out, uncued) }
 }
 
 // The released entries that are in a chosen stretch.

@@ -191,6 +191,78 @@ proof fn steps_add_up(
 
 // ## A release's choices, from the last to the first
 
+// What `mend_release` knows once it has made the choices from `k` on. The last six lines follow its
+// six claims, in order.
+spec fn are_made_from(
+  k: Int,
+  db: State,
+  plan: Plan,
+  danced: [Figure],
+  choices: [Choice],
+  mended: Plan,
+  replacements: [Replacement],
+) -> Bool {
+  require 0 <= k <= choices.size
+
+  (made, taken_out, uncued) = (choices[k..], picked(plan, choices), unticked(plan, choices))
+  were_accepted = every it in made { is_good(db, plan, danced, it) }
+    and mended.entries.size == plan.entries.size + made.sum(growth)
+  are_recorded = replacements.flat_map(it => it.replaced) == picked(plan, made)
+    and replacements.flat_map(it => it.dropped) == unticked(plan, made)
+    and every it in replacements { is_within(it, taken_out, uncued) }
+
+  were_accepted
+    and is_mended_from(db, plan, danced, made, mended)
+    and are_recorded
+    and does_no_harm(db, taken_out, uncued, plan, mended)
+    and cues.has_only_cues_of(mended.entries, plan.entries)
+    and if db.can_be_danced(plan) { is_sound_from(db, mended, start_of(plan, made)) }
+}
+
+// Whether `now` is `was` with this one choice made, and no cue that the plan didn't have.
+spec fn is_made(
+  db: State,
+  plan: Plan,
+  danced: [Figure],
+  choice: Choice,
+  was: Plan,
+  replacement: Replacement,
+  now: Plan,
+) -> Bool {
+  is_spliced(was, choice.stretch, new_lines(db, plan, danced, choice), now)
+    and is_step(db, was, replacement, now)
+    and is_for(replacement, plan, choice)
+    and every it in now.entries { was.entries.has(it) or cues.is_made_of(it.cue, plan.entries) }
+}
+
+proof fn one_more_is_made(
+  k: Int,
+  db: State,
+  plan: Plan,
+  danced: [Figure],
+  choices: [Choice],
+  was: Plan,
+  later: [Replacement],
+  replacement: Replacement,
+  now: Plan,
+) {
+  require 0 <= k < choices.size and db.are_figures_of(plan, danced)
+  require stretches.settle(choices.map(it => it.stretch), danced)
+  require are_made_from(k + 1, db, plan, danced, choices, was, later)
+  require is_good(db, plan, danced, choices[k])
+  require is_made(db, plan, danced, choices[k], was, replacement, now)
+
+  claim are_made_from(k, db, plan, danced, choices, now, [replacement] + later)
+
+  prove choices[k..] == [choices[k]] + choices[k + 1..]
+
+  lines_add_up(db, plan, danced, choices[k..], was, now)
+  choice_is_within(plan, choices, k, replacement)
+  steps_add_up(db, picked(plan, choices), unticked(plan, choices), plan, was, replacement, now)
+  stays_sound(db, plan, danced, choices, k, was, now)
+  lists_add_up(plan, choices[k..], replacement, later)
+}
+
 spec fn agree(plan: Plan, mended: Plan, end: Int) -> Bool {
   0 <= end <= plan.entries.size
     and end <= mended.entries.size
