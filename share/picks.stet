@@ -1,12 +1,20 @@
-// The repairs that a teacher has picked for a release, and not yet sent.
+// The repairs that a teacher picks for a release. On its way to being saved, each has four shapes:
+//
+// 1. `suggestions.repairs` offers a `Repair`, which has positions and whole figures. It's only
+//    right for the routine and the syllabus that it was found in.
+// 2. `with_pick` remembers it as a `Pick`, which has only ids, since either of those may change
+//    while the form is open. `Pick.repair` turns it back, for as long as it's still a repair.
+// 3. `choice_for` makes the `Choice` that's sent, which adds the cues to drop. It can go by
+//    positions again, since the server refuses it if the routine has changed.
+// 4. src/mending.stet judges that, puts it in the release, and records it as a `Replacement`. That
+//    has the old entries and the new, so the draft can get the same repair wherever they now stand.
+//
+// The builder changes only a draft, so it sends its Repair straight away, as a `Change`.
 import ./figures { Figure }
-import ./gaps { Passage }
-import ./plans { Plan }
+import ./plans { Entry, Plan }
 import ./stretches { Repair, Stretch }
 import ./suggestions
-import ./vacancies { Vacancy }
 
-// A pick names things by id, since the routine and the syllabus may change under it.
 pub data Pick { entry_ids: List<Int>, figure_ids: List<Text> }
 
 // Adds a pick, and clears any that it overlaps.
@@ -19,10 +27,25 @@ pub fn with_pick(earlier: [Pick], plan: Plan, repair: Repair) -> List<Pick> {
 // This is none if the pick is no longer a repair. `danced` has the plan's figures.
 pub fn Pick.repair(self, plan: Plan, danced: [Figure], syllabus: [Figure]) -> Repair? {
   stretch = try plan.stretch_of(@entry_ids)
-  found = @figure_ids.filter_map(id => copy syllabus.first_where(it => it.id == id))
-  if found.size < @figure_ids.size or not stretch.is_damaged(danced) { return none }
-  passage = Passage { first: try found.first(), second: found.get(1) }
-  if Vacancy(danced, stretch).takes_passage(passage) { Repair { stretch, passage } } else { none }
+  suggestions.repair_from(
+    danced,
+    stretch,
+    @figure_ids,
+    id => copy syllabus.first_where(it => it.id == id),
+  )
+}
+
+// `dropped_cues` has the ids of the stretch's entries whose released cues aren't to be kept.
+pub data Choice { stretch: Stretch, figure_ids: List<Text>, dropped_cues: List<Int> = [] }
+
+// `dropped_cues` may have entries from other stretches too.
+pub fn choice_for(repair: Repair, plan: Plan, dropped_cues: Set<Entry>) -> Choice {
+  replaced = plan.entries[repair.stretch.start..repair.stretch.end]
+  Choice {
+    stretch: repair.stretch,
+    figure_ids: repair.passage.ids(),
+    dropped_cues: replaced.filter(it => dropped_cues.has(it)).map(it => it.id),
+  }
 }
 
 pub fn settle_all(picked: [Repair], danced: [Figure]) -> Bool {

@@ -104,6 +104,21 @@ fn repairs_of(danced: [Figure], stretch: Stretch, syllabus: [Figure]) -> List<Re
   (singles + vacancy.pairs(syllabus)).map(passage => Repair { stretch, passage })
 }
 
+// Returns the repair that puts the figures with these ids in place of this stretch, if that is one.
+// The page judges its picks by this, and the server judges what it's sent.
+pub fn repair_from(
+  danced: [Figure],
+  stretch: Stretch,
+  figure_ids: [Text],
+  look_up: fn(Str) -> Figure?,
+) -> Repair? {
+  if not stretch.is_damaged(danced) or not 1 <= figure_ids.size <= 2 { return none }
+  var passage = Passage { first: try look_up(figure_ids[0]) }
+  if figure_ids.get(1) is some(id) { passage.second = try look_up(id) }
+  proof vacancy_takes_repairs(danced, Repair { stretch, passage }, passage.figures())
+  if Vacancy(danced, stretch).takes_passage(passage) { Repair { stretch, passage } } else { none }
+}
+
 // Returns how many figures the shortest repair has, without listing them all.
 pub fn shortest_repair(danced: [Figure], stretch: Stretch, syllabus: [Figure]) -> Int? {
   spec has_any = any passage: Passage { is_repair(Repair { stretch, passage }, danced, syllabus) }

@@ -5,6 +5,7 @@ import server/scenarios { Reply, TestClient, anonymous }
 import server/two_worlds
 import ../share/cues { Handover }
 import ../share/figures { Figure }
+import ../share/picks { Choice }
 import ../share/plans { Change, Cue, Entry, Heading }
 import ../share/sketches { left, promenade, sketch }
 import ../share/stretches { alone }
@@ -14,11 +15,11 @@ import ./main { play }
 import ./people { invited }
 import ./practice
 import ./releases { PreviousRelease }
-import ./repairs { Choice }
+import ./repairs
 import ./routines { Routine }
+import ./sample
 import ./school { School, open_school }
 import ./syllabus
-import ./sample
 
 // This fails if a user can see or change what's another's, or use what's only for staff. It finds
 // each export by itself. What's meant for everyone is listed here.

@@ -3,13 +3,14 @@ import calls { Edit, ExportCall, Seen }
 import tasks
 import server/scenarios { kill, start, wait }
 import ../share/figures { Details, Pattern }
+import ../share/picks { Choice }
 import ../share/plans { Entry }
 import ../share/sketches { right }
 import ../share/stretches { alone }
 import ./drafts
 import ./main { play }
 import ./releases { PreviousRelease }
-import ./repairs { Choice }
+import ./repairs
 import ./routines
 import ./school { School, open_sample_school }
 import ./syllabus

@@ -1,4 +1,5 @@
-// Putting the repairs that a teacher has chosen into a routine.
+// Putting the repairs that a teacher has chosen into a routine. share/picks.stet says how each gets
+// here.
 part mending_proofs
 
 import calls
@@ -6,12 +7,11 @@ import ../share/cue_counts
 import ../share/cues
 import ../share/figures { Figure, Pattern }
 import ../share/gaps { Passage }
+import ../share/picks { Choice }
 import ../share/plans { Entry, Plan }
 import ../share/stretches { Repair, Stretch }
 import ../share/suggestions
-import ../share/vacancies { Vacancy }
 import ./releases
-import ./repairs { Choice }
 import ./state { State }
 
 // `dropped` has those of the `replaced` entries whose cues the teacher didn't keep.
@@ -192,11 +192,9 @@ fn suggested(db: State, danced: [Figure], stretch: Stretch, figure_ids: [Text]) 
   claim (result is not none) == is_repair(db, danced, stretch, figure_ids)
   claim result is none or result == passage_of(db, figure_ids)
 
-  if not stretch.is_damaged(danced) or not 1 <= figure_ids.size <= 2 { return none }
-  var passage = Passage { first: try db.figures.get(figure_ids[0])?.with_id(figure_ids[0]) }
-  if figure_ids.get(1) is some(id) { passage.second = try db.figures.get(id)?.with_id(id) }
-  proof suggestions.vacancy_takes_repairs(danced, Repair { stretch, passage }, passage.figures())
-  if Vacancy(danced, stretch).takes_passage(passage) { passage } else { none }
+  repair =
+    suggestions.repair_from(danced, stretch, figure_ids, id => db.figures.get(id)?.with_id(id))
+  repair?.passage
 }
 
 // ## What the claims mean

@@ -3,13 +3,14 @@
 // and a restart.
 import calls { Edit, Seen }
 import server/scenarios { kill, start }
+import ../share/picks { Choice }
 import ../share/plans { Entry, Status }
 import ../share/stretches { alone }
 import ./drafts
 import ./going_back { going_back }
 import ./main { play }
 import ./releases
-import ./repairs { Choice }
+import ./repairs
 import ./routines
 import ./school { School, open_school }
 import ./syllabus

@@ -3,14 +3,13 @@
 import random { Rng }
 import ../share/figures { Beats, Figure, FigureName, Level }
 import ../share/gaps { Passage }
-import ../share/picks
+import ../share/picks { Choice }
 import ../share/plans { Cue, Entry, Plan }
 import ../share/sketches { left, plan_for, right, sketch, withdrawn }
 import ../share/stretches { Repair, Stretch }
 import ../share/suggestions
 import ./mending
 import ./outlook { Outlook }
-import ./repairs { Choice }
 import ./state
 
 data World { syllabus: List<Figure>, danced: List<Figure> }

@@ -3,15 +3,16 @@ import calls { Seen }
 import server/backend { Now, User }
 import ../share/cues
 import ../share/figures { Figure, Withdrawal }
+import ../share/picks { Choice }
 import ../share/plans { Plan }
 import ../share/stretches { Stretch }
 import ./access
+import ./mending
 import ./outlook
 import ./releases
 import ./routines { Routine }
 import ./state { State }
 import ./summaries { Summary, summarize }
-import ./mending
 
 // A routine is only among `drafts` if its release, if any, needs no repair.
 pub data Flagged { released: List<Routine> = [], drafts: List<Summary> = [] }
@@ -110,10 +111,6 @@ fn with_withdrawal(listed: [Figure], figure_id: Str) -> List<Figure> {
   withdrawal = Withdrawal { at: Moment.epoch(), reason: "" }
   listed.map(it => if it.id == figure_id { Figure { ..it, withdrawal } } else { it })
 }
-
-// The figures that a teacher has chosen to put in place of a stretch. `dropped_cues` has the ids of
-// its entries whose released cues aren't to be kept.
-pub data Choice { stretch: Stretch, figure_ids: List<Text>, dropped_cues: List<Int> = [] }
 
 // Repairs what the students see, without releasing any other edits that are in the draft. The
 // choices have to settle every withdrawn figure, since a release can't have one.

@@ -3,6 +3,7 @@ import tasks
 import test_tabs { css }
 import server/scenarios { becomes_true, wait }
 import ../share/figures { Level }
+import ../share/picks { Choice }
 import ../share/plans { Entry }
 import ../share/sketches { left, promenade, right, sketch }
 import ../share/stretches { alone }

@@ -2,15 +2,16 @@
 import calls { Edit, Seen }
 import test_tabs { css }
 import server/scenarios { kill, start }
+import ../share/picks { Choice }
 import ../share/plans { Heading }
 import ../share/stretches { alone }
 import ./drafts
 import ./going_back { first_steps, going_back, lengthen }
 import ./main { play }
 import ./releases
-import ./repairs { Choice }
-import ./school { School }
+import ./repairs
 import ./routines
+import ./school { School }
 
 with scenarios, test_tabs
 

@@ -1,12 +1,13 @@
 // The server's side of repairs that change a neighbor too.
 import calls { ExportCall, Seen }
 import server/scenarios
+import ../share/picks { Choice }
 import ../share/plans { Change, Cue, Entry }
 import ../share/sketches { right, sketch }
 import ../share/stretches { Stretch }
 import ./drafts
 import ./main { play }
-import ./repairs { Choice }
+import ./repairs
 import ./routines
 import ./school { School, open_sample_school, open_school }
 import ./syllabus

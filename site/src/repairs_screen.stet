@@ -7,7 +7,7 @@ import ../../share/figures { Figure }
 import ../../share/picks { Pick }
 import ../../share/plans { Entry }
 import ../../share/stretches { Repair, Stretch }
-import ../../src/repairs { Choice }
+import ../../src/repairs
 import ../../src/routines { Routine }
 import ../../src/summaries { Summary }
 import ../../src/syllabus
@@ -58,13 +58,7 @@ view RepairForm(routine: Routine, listed: List<Figure>) {
 
   // A pick stops counting if it's no longer a repair.
   live picked = @made.filter_map(it => it.repair(routine.plan, routine.danced, listed))
-  live choices = @picked.map(repair => Choice {
-    stretch: repair.stretch,
-    figure_ids: repair.passage.ids(),
-    dropped_cues: routine.plan.entries[repair.stretch.start..repair.stretch.end]
-      .filter(it => @unticked.has(it))
-      .map(it => it.id),
-  })
+  live choices = @picked.map(it => picks.choice_for(it, routine.plan, @unticked))
 
   <form
     class="card"
