@@ -65,15 +65,15 @@ spec fn is_wider(stretch: Stretch, position: Int, size: Int) -> Bool {
 }
 
 // Whether each of these ends before any later one starts.
-pub spec fn are_in_order(picked: [Stretch]) -> Bool {
-  every j in 0..picked.size {
-    every i in 0..j { picked[i].end <= picked[j].start }
+pub spec fn are_in_order(chosen: [Stretch]) -> Bool {
+  every j in 0..chosen.size {
+    every i in 0..j { chosen[i].end <= chosen[j].start }
   }
 }
 
 // Whether these are in order, and leave no withdrawn figure outside them.
-pub spec fn settle(picked: [Stretch], danced: [Figure]) -> Bool {
-  are_in_order(picked) and every position in 0..danced.size {
-    danced[position].withdrawal is none or any it in picked { it.start <= position < it.end }
+pub spec fn settle(chosen: [Stretch], danced: [Figure]) -> Bool {
+  are_in_order(chosen) and every position in 0..danced.size {
+    danced[position].withdrawal is none or any it in chosen { it.start <= position < it.end }
   }
 }

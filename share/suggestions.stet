@@ -200,10 +200,10 @@ pub spec fn is_repair(repair: Repair, danced: [Figure], syllabus: [Figure]) -> B
 }
 
 // Whether these repairs, in the routine's order, leave no withdrawn figure and at most 100 figures.
-pub spec fn finish_the_job(picks: [Repair], danced: [Figure], syllabus: [Figure]) -> Bool {
-  every it in picks { is_repair(it, danced, syllabus) }
-    and stretches.settle(picks.map(it => it.stretch), danced)
-    and danced.size + picks.sum(growth) <= 100
+pub spec fn finish_the_job(picked: [Repair], danced: [Figure], syllabus: [Figure]) -> Bool {
+  every it in picked { is_repair(it, danced, syllabus) }
+    and stretches.settle(picked.map(it => it.stretch), danced)
+    and danced.size + picked.sum(growth) <= 100
 }
 
 pub spec fn growth(repair: Repair) -> Int {

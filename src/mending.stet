@@ -14,8 +14,8 @@ import ../share/suggestions
 import ./releases
 import ./state { State }
 
-// `dropped` has those of the `replaced` entries whose cues the teacher didn't keep.
-pub data Replacement { replaced: List<Entry>, dropped: List<Entry>, added: List<Entry> }
+// `dropped_cues` has those of the `replaced` entries whose cues the teacher didn't keep.
+pub data Replacement { replaced: List<Entry>, dropped_cues: List<Entry>, added: List<Entry> }
 
 pub data Mended { plan: Plan, replacements: List<Replacement> }
 
@@ -38,7 +38,7 @@ pub fn mend_release(db: State, plan: Plan, danced: [Figure], choices: [Choice]) 
 
   // Whatever was chosen, nothing else changes, no cue is lost or made up, and it can be released.
   claim if succeeds {
-    does_no_harm(db, picked(plan, choices), unticked(plan, choices), plan, result.plan)
+    does_no_harm(db, replaced_by(plan, choices), all_dropped_cues(plan, choices), plan, result.plan)
   }
 
   claim if succeeds { cues.has_only_cues_of(result.plan.entries, plan.entries) }
@@ -101,7 +101,7 @@ fn make_choice(
   Stretch { start, end } = choice.stretch
   replacement = Replacement {
     replaced: plan.entries[start..end],
-    dropped: plan.entries[start..end].filter(it => choice.dropped_cues.has(it.id)),
+    dropped_cues: plan.entries[start..end].filter(it => choice.dropped_cues.has(it.id)),
     added: plans.new_entries(choice.figure_ids, beside: plan.entries + mended.entries),
   }
 
@@ -111,7 +111,7 @@ fn make_choice(
   next = spliced(mended, choice.stretch, cued)
   proof repair_keeps_beats(db, plan, danced, choice.stretch, cued)
   proof splicing_is_a_step(db, mended, choice.stretch, replacement, cued, next)
-  proof adds_no_cue(plan, mended, choice.stretch, replacement.dropped, cued, next)
+  proof adds_no_cue(plan, mended, choice.stretch, replacement.dropped_cues, cued, next)
   prove cued.map(line_of) == new_lines(db, plan, danced, choice)
   (next, replacement)
 }
@@ -120,16 +120,16 @@ fn misfit(advice: Str) -> calls.CallError { calls.invalid("That repair doesn't f
 
 // The draft gets each repair too, unless the teacher's edits have made it wrong or left no room.
 pub fn mend_draft(db: State, plan: Plan, replacements: [Replacement]) -> Plan {
-  spec taken_out = replacements.flat_map(it => it.replaced)
-  spec uncued = replacements.flat_map(it => it.dropped)
-  proved require every it in replacements { is_within(it, taken_out, uncued) }
-  claim does_no_harm(db, taken_out, uncued, plan, result)
+  spec replaced = replacements.flat_map(it => it.replaced)
+  spec dropped_cues = replacements.flat_map(it => it.dropped_cues)
+  proved require every it in replacements { is_within(it, replaced, dropped_cues) }
+  claim does_no_harm(db, replaced, dropped_cues, plan, result)
 
   // Those that make it longer go last, so that the limit goes by the finished draft.
   var mended = copy plan
   for replacement in replacements.sorted_by(it => it.added.size > it.replaced.size) {
     next = try_replacing(db, mended, replacement) else continue
-    proof steps_add_up(db, taken_out, uncued, plan, mended, replacement, next)
+    proof steps_add_up(db, replaced, dropped_cues, plan, mended, replacement, next)
     mended = next
   }
 
@@ -171,7 +171,7 @@ fn with_cues(
   danced: [Figure],
 ) -> List<Entry> {
   require standing.size == danced.size
-  spec written = cleared(standing, replacement.dropped)
+  spec written = cleared(standing, replacement.dropped_cues)
   spec heirs = cues.heirs_for(danced, passage)
   claim succeeds == cues.can_hand_over(written, heirs, replacement.added.size)
   claim if succeeds {
@@ -183,7 +183,8 @@ fn with_cues(
     every it in result { cues.is_made_of(it.cue, written) }
   }
 
-  kept = standing.map(it => if replacement.dropped.has(it) { Entry { ..it, cue: "" } } else { it })
+  kept =
+    standing.map(it => if replacement.dropped_cues.has(it) { Entry { ..it, cue: "" } } else { it })
   cues.hand_over(kept, cues.handovers(standing, danced, passage), replacement.added)
 }
 
@@ -265,14 +266,14 @@ spec fn lines_from(
 spec fn new_lines(db: State, plan: Plan, danced: [Figure], choice: Choice) -> List<(Text, Text)> {
   passage = passage_of(db, choice.figure_ids) else return []
   (start, end) = (choice.stretch.start, choice.stretch.end)
-  kept = cleared(part(plan.entries, start, end), unticked_in(plan, choice))
+  kept = cleared(part(plan.entries, start, end), dropped_cues_in(plan, choice))
   heirs = cues.heirs_for(part(danced, start, end), passage)
   range_list(0, choice.figure_ids.size)
     .map(heir => (choice.figure_ids.get(heir) else "", cues.cue_of(heir, kept, heirs)))
 }
 
-spec fn cleared(entries: [Entry], dropped: [Entry]) -> List<Entry> {
-  entries.map(it => if dropped.has(it) { Entry { ..it, cue: "" } } else { it })
+spec fn cleared(entries: [Entry], dropped_cues: [Entry]) -> List<Entry> {
+  entries.map(it => if dropped_cues.has(it) { Entry { ..it, cue: "" } } else { it })
 }
 
 spec fn start_of(plan: Plan, choices: [Choice]) -> Int {
@@ -285,49 +286,52 @@ spec fn part<T>(items: [T], start: Int, end: Int) -> [T] {
 
 // Whether these replacements tell the draft just what was chosen.
 spec fn are_records_of(replacements: [Replacement], plan: Plan, choices: [Choice]) -> Bool {
-  (taken_out, uncued) = (picked(plan, choices), unticked(plan, choices))
-  replacements.flat_map(it => it.replaced) == taken_out
-    and replacements.flat_map(it => it.dropped) == uncued
-    and every it in replacements { is_within(it, taken_out, uncued) }
+  (replaced, dropped_cues) = (replaced_by(plan, choices), all_dropped_cues(plan, choices))
+  replacements.flat_map(it => it.replaced) == replaced
+    and replacements.flat_map(it => it.dropped_cues) == dropped_cues
+    and every it in replacements { is_within(it, replaced, dropped_cues) }
 }
 
 // The released entries that are in a chosen stretch.
-pub spec fn picked(plan: Plan, choices: [Choice]) -> List<Entry> {
+pub spec fn replaced_by(plan: Plan, choices: [Choice]) -> List<Entry> {
   choices.flat_map(it => part(plan.entries, it.stretch.start, it.stretch.end))
 }
 
 // Those of them whose cues the teacher chose to drop.
-pub spec fn unticked(plan: Plan, choices: [Choice]) -> List<Entry> {
-  choices.flat_map(it => unticked_in(plan, it))
+pub spec fn all_dropped_cues(plan: Plan, choices: [Choice]) -> List<Entry> {
+  choices.flat_map(it => dropped_cues_in(plan, it))
 }
 
-spec fn unticked_in(plan: Plan, choice: Choice) -> List<Entry> {
+spec fn dropped_cues_in(plan: Plan, choice: Choice) -> List<Entry> {
   part(plan.entries, choice.stretch.start, choice.stretch.end)
     .filter(it => choice.dropped_cues.has(it.id))
 }
 
 // The harm that a repair must never do, to a release or to a draft. Only an entry that's just like
-// one that's `uncued` may lose its cue, so dropping a cue excuses no other with the same words.
+// one in `dropped_cues` may lose its cue, so dropping a cue excuses no other with the same words.
 pub spec fn does_no_harm(
   db: State,
-  taken_out: [Entry],
-  uncued: [Entry],
+  replaced: [Entry],
+  dropped_cues: [Entry],
   was: Plan,
   now: Plan,
 ) -> Bool {
   keeps_shape(db, was, now)
-    and replaces_only(taken_out, was.entries, now.entries)
-    and cue_counts.keeps_each(without(was.entries, uncued), without(now.entries, uncued))
+    and replaces_only(replaced, was.entries, now.entries)
+    and cue_counts.keeps_each(
+      without(was.entries, dropped_cues),
+      without(now.entries, dropped_cues),
+    )
 }
 
-// Whether every entry is still just as it was, unless it was to be `taken_out` and has gone.
-spec fn replaces_only(taken_out: [Entry], was: [Entry], now: [Entry]) -> Bool {
-  every entry in was { now.has(entry) or plans.has_id(taken_out, entry.id) }
-    and every entry in now { was.has(entry) or not plans.has_id(taken_out, entry.id) }
+// Whether every entry is still just as it was, unless it was to be `replaced` and has gone.
+spec fn replaces_only(replaced: [Entry], was: [Entry], now: [Entry]) -> Bool {
+  every entry in was { now.has(entry) or plans.has_id(replaced, entry.id) }
+    and every entry in now { was.has(entry) or not plans.has_id(replaced, entry.id) }
 }
 
-spec fn without(entries: [Entry], uncued: [Entry]) -> List<Entry> {
-  entries.filter(it => not uncued.has(it))
+spec fn without(entries: [Entry], dropped_cues: [Entry]) -> List<Entry> {
+  entries.filter(it => not dropped_cues.has(it))
 }
 
 // Whether the routine still fits its music and its class.

@@ -8,14 +8,14 @@ pub proof fn offers_are_enough(
   plan: Plan,
   danced: [Figure],
   listed: [Figure],
-  picks: [Repair],
+  picked: [Repair],
   choices: [Choice],
 ) {
   require db.are_figures_of(plan, danced) and db.is_syllabus(listed)
-  require suggestions.finish_the_job(picks, danced, listed)
-  require choices.size == picks.size and every i in 0..picks.size {
-    choices[i].stretch == picks[i].stretch
-      and choices[i].figure_ids == picks[i].passage.ids()
+  require suggestions.finish_the_job(picked, danced, listed)
+  require choices.size == picked.size and every i in 0..picked.size {
+    choices[i].stretch == picked[i].stretch
+      and choices[i].figure_ids == picked[i].passage.ids()
       and has_room_for_cues(db, plan, danced, choices[i])
   }
 
@@ -60,7 +60,7 @@ spec fn takes_over(cued: [Entry], standing: [Entry], replacement: Replacement) -
     and every i in 0..cued.size {
       cued[i].id == replacement.added[i].id and cued[i].figure_id == replacement.added[i].figure_id
     }
-    and cue_counts.keeps_each(cleared(standing, replacement.dropped), cued)
+    and cue_counts.keeps_each(cleared(standing, replacement.dropped_cues), cued)
 }
 
 // Whether `now` is `was` with this one replacement made.
@@ -78,18 +78,19 @@ spec fn is_step_at(stretch: Stretch, was: [Entry], replacement: Replacement, now
     and takes_over(cued, was[start..end], replacement)
 }
 
-spec fn drops_only(replacement: Replacement, uncued: [Entry]) -> Bool {
-  every entry in replacement.dropped { uncued.has(entry) } and are_new(replacement.added, uncued)
+spec fn drops_only(replacement: Replacement, dropped_cues: [Entry]) -> Bool {
+  every entry in replacement.dropped_cues { dropped_cues.has(entry) }
+    and are_new(replacement.added, dropped_cues)
 }
 
 spec fn are_new(added: [Entry], beside: [Entry]) -> Bool {
   plans.have_own_ids(added) and every entry in added { not plans.has_id(beside, entry.id) }
 }
 
-pub spec fn is_within(replacement: Replacement, taken_out: [Entry], uncued: [Entry]) -> Bool {
-  every entry in replacement.replaced { taken_out.has(entry) }
-    and drops_only(replacement, uncued)
-    and are_new(replacement.added, taken_out)
+pub spec fn is_within(replacement: Replacement, replaced: [Entry], dropped_cues: [Entry]) -> Bool {
+  every entry in replacement.replaced { replaced.has(entry) }
+    and drops_only(replacement, dropped_cues)
+    and are_new(replacement.added, replaced)
 }
 
 proof fn repair_keeps_beats(
@@ -137,54 +138,54 @@ proof fn step_keeps_cues(
   was: [Entry],
   replacement: Replacement,
   now: [Entry],
-  uncued: [Entry],
+  dropped_cues: [Entry],
 ) {
-  require is_step_at(stretch, was, replacement, now) and drops_only(replacement, uncued)
+  require is_step_at(stretch, was, replacement, now) and drops_only(replacement, dropped_cues)
 
-  claim cue_counts.keeps_each(without(was, uncued), without(now, uncued))
+  claim cue_counts.keeps_each(without(was, dropped_cues), without(now, dropped_cues))
 
   spec (start, end) = (stretch.start, stretch.end)
   spec cued = part(now, start, start + replacement.added.size)
-  spec (before, after) = (without(was[..start], uncued), without(was[end..], uncued))
-  spec standing = without(was[start..end], uncued)
+  spec (before, after) = (without(was[..start], dropped_cues), without(was[end..], dropped_cues))
+  spec standing = without(was[start..end], dropped_cues)
   prove was == was[..start] + was[start..end] + was[end..]
-  prove without(cued, uncued) == cued
-  prove without(was, uncued) == before + standing + after
-  prove without(now, uncued) == before + cued + after
-  clearing_keeps_more(was[start..end], replacement.dropped, uncued)
+  prove without(cued, dropped_cues) == cued
+  prove without(was, dropped_cues) == before + standing + after
+  prove without(now, dropped_cues) == before + cued + after
+  clearing_keeps_more(was[start..end], replacement.dropped_cues, dropped_cues)
   prove cue_counts.keeps_each(standing, cued)
   cue_counts.splicing(before, standing, cued, after)
 }
 
-proof fn clearing_keeps_more(entries: [Entry], dropped: [Entry], uncued: [Entry]) {
-  require every entry in dropped { uncued.has(entry) }
+proof fn clearing_keeps_more(entries: [Entry], few: [Entry], all: [Entry]) {
+  require every entry in few { all.has(entry) }
 
-  claim cue_counts.keeps_each(without(entries, uncued), cleared(entries, dropped))
+  claim cue_counts.keeps_each(without(entries, all), cleared(entries, few))
 
-  if entries.size > 0 { clearing_keeps_more(entries[1..], dropped, uncued) }
+  if entries.size > 0 { clearing_keeps_more(entries[1..], few, all) }
 }
 
 proof fn steps_add_up(
   db: State,
-  taken_out: [Entry],
-  uncued: [Entry],
+  replaced: [Entry],
+  dropped_cues: [Entry],
   first: Plan,
   was: Plan,
   replacement: Replacement,
   now: Plan,
 ) {
-  require does_no_harm(db, taken_out, uncued, first, was)
-  require is_step(db, was, replacement, now) and is_within(replacement, taken_out, uncued)
+  require does_no_harm(db, replaced, dropped_cues, first, was)
+  require is_step(db, was, replacement, now) and is_within(replacement, replaced, dropped_cues)
 
-  claim does_no_harm(db, taken_out, uncued, first, now)
+  claim does_no_harm(db, replaced, dropped_cues, first, now)
 
   prove every stretch: Stretch {
     if is_step_at(stretch, was.entries, replacement, now.entries) {
-      cue_counts.keeps_each(without(was.entries, uncued), without(now.entries, uncued))
+      cue_counts.keeps_each(without(was.entries, dropped_cues), without(now.entries, dropped_cues))
     }
   } by {
     if is_step_at(stretch, was.entries, replacement, now.entries) {
-      step_keeps_cues(stretch, was.entries, replacement, now.entries, uncued)
+      step_keeps_cues(stretch, was.entries, replacement, now.entries, dropped_cues)
     }
   }
 }
@@ -204,17 +205,18 @@ spec fn are_made_from(
 ) -> Bool {
   require 0 <= k <= choices.size
 
-  (made, taken_out, uncued) = (choices[k..], picked(plan, choices), unticked(plan, choices))
+  (made, replaced, dropped_cues) =
+    (choices[k..], replaced_by(plan, choices), all_dropped_cues(plan, choices))
   were_accepted = every it in made { is_good(db, plan, danced, it) }
     and mended.entries.size == plan.entries.size + made.sum(growth)
-  are_recorded = replacements.flat_map(it => it.replaced) == picked(plan, made)
-    and replacements.flat_map(it => it.dropped) == unticked(plan, made)
-    and every it in replacements { is_within(it, taken_out, uncued) }
+  are_recorded = replacements.flat_map(it => it.replaced) == replaced_by(plan, made)
+    and replacements.flat_map(it => it.dropped_cues) == all_dropped_cues(plan, made)
+    and every it in replacements { is_within(it, replaced, dropped_cues) }
 
   were_accepted
     and is_mended_from(db, plan, danced, made, mended)
     and are_recorded
-    and does_no_harm(db, taken_out, uncued, plan, mended)
+    and does_no_harm(db, replaced, dropped_cues, plan, mended)
     and cues.has_only_cues_of(mended.entries, plan.entries)
     and if db.can_be_danced(plan) { is_sound_from(db, mended, start_of(plan, made)) }
 }
@@ -258,7 +260,15 @@ proof fn one_more_is_made(
 
   lines_add_up(db, plan, danced, choices[k..], was, now)
   choice_is_within(plan, choices, k, replacement)
-  steps_add_up(db, picked(plan, choices), unticked(plan, choices), plan, was, replacement, now)
+  steps_add_up(
+    db,
+    replaced_by(plan, choices),
+    all_dropped_cues(plan, choices),
+    plan,
+    was,
+    replacement,
+    now,
+  )
   stays_sound(db, plan, danced, choices, k, was, now)
   lists_add_up(plan, choices[k..], replacement, later)
 }
@@ -292,7 +302,7 @@ spec fn is_spliced(was: Plan, stretch: Stretch, lines: [(Text, Text)], now: Plan
 
 spec fn is_for(replacement: Replacement, plan: Plan, choice: Choice) -> Bool {
   replacement.replaced == part(plan.entries, choice.stretch.start, choice.stretch.end)
-    and replacement.dropped == unticked_in(plan, choice)
+    and replacement.dropped_cues == dropped_cues_in(plan, choice)
     and are_new(replacement.added, plan.entries)
 }
 
@@ -307,7 +317,7 @@ proof fn lines_of_choice(
   require choice.stretch.start < choice.stretch.end <= danced.size == plan.entries.size
   require passage_of(db, choice.figure_ids) == passage and is_for(replacement, plan, choice)
 
-  spec kept = cleared(replacement.replaced, replacement.dropped)
+  spec kept = cleared(replacement.replaced, replacement.dropped_cues)
   spec heirs = cues.heirs_for(danced[choice.stretch.start..choice.stretch.end], passage)
   spec lines = new_lines(db, plan, danced, choice)
   claim lines.size == choice.figure_ids.size and every i in 0..lines.size {
@@ -322,13 +332,13 @@ proof fn adds_no_cue(
   plan: Plan,
   was: Plan,
   stretch: Stretch,
-  dropped: [Entry],
+  dropped_cues: [Entry],
   cued: [Entry],
   now: Plan,
 ) {
   require stretch.start <= stretch.end <= plan.entries.size and stretch.end <= was.entries.size
 
-  spec kept = cleared(plan.entries[stretch.start..stretch.end], dropped)
+  spec kept = cleared(plan.entries[stretch.start..stretch.end], dropped_cues)
 
   require now.entries == was.entries[..stretch.start] + cued + was.entries[stretch.end..]
   require every it in cued { cues.is_made_of(it.cue, kept) }
@@ -358,10 +368,10 @@ proof fn lines_add_up(
 proof fn choice_is_within(plan: Plan, choices: [Choice], k: Int, replacement: Replacement) {
   require 0 <= k < choices.size and is_for(replacement, plan, choices[k])
 
-  claim is_within(replacement, picked(plan, choices), unticked(plan, choices))
+  claim is_within(replacement, replaced_by(plan, choices), all_dropped_cues(plan, choices))
 
-  prove every entry in picked(plan, choices) { plan.entries.has(entry) }
-  prove every entry in unticked(plan, choices) { plan.entries.has(entry) }
+  prove every entry in replaced_by(plan, choices) { plan.entries.has(entry) }
+  prove every entry in all_dropped_cues(plan, choices) { plan.entries.has(entry) }
 }
 
 proof fn lists_add_up(plan: Plan, choices: [Choice], first: Replacement, rest: [Replacement]) {
@@ -369,10 +379,10 @@ proof fn lists_add_up(plan: Plan, choices: [Choice], first: Replacement, rest: [
 
   claim ([first] + rest).flat_map(it => it.replaced)
     == first.replaced + rest.flat_map(it => it.replaced)
-  claim ([first] + rest).flat_map(it => it.dropped)
-    == first.dropped + rest.flat_map(it => it.dropped)
-  claim picked(plan, choices) == first.replaced + picked(plan, choices[1..])
-  claim unticked(plan, choices) == first.dropped + unticked(plan, choices[1..])
+  claim ([first] + rest).flat_map(it => it.dropped_cues)
+    == first.dropped_cues + rest.flat_map(it => it.dropped_cues)
+  claim replaced_by(plan, choices) == first.replaced + replaced_by(plan, choices[1..])
+  claim all_dropped_cues(plan, choices) == first.dropped_cues + all_dropped_cues(plan, choices[1..])
 }
 
 // Whether the plan can be danced, and has no withdrawn figure from `start` on.

@@ -12,11 +12,11 @@ pub type Outlook = alone | wider | stuck
 
 pub fn outlook_for(danced: [Figure], syllabus: [Figure]) -> Outlook {
   claim (result is not :stuck)
-    == any picks: List<Repair> { suggestions.finish_the_job(picks, danced, syllabus) }
+    == any picked: List<Repair> { suggestions.finish_the_job(picked, danced, syllabus) }
 
-  claim (result is :alone) == any picks: List<Repair> {
-    suggestions.finish_the_job(picks, danced, syllabus)
-      and every it in picks { it.stretch.end == it.stretch.start + 1 }
+  claim (result is :alone) == any picked: List<Repair> {
+    suggestions.finish_the_job(picked, danced, syllabus)
+      and every it in picked { it.stretch.end == it.stretch.start + 1 }
   }
 
   if can_finish(danced, syllabus, 1) { return :alone }
@@ -25,9 +25,9 @@ pub fn outlook_for(danced: [Figure], syllabus: [Figure]) -> Outlook {
 
 // `widest` is the most figures that one repair may take out.
 fn can_finish(danced: [Figure], syllabus: [Figure], widest: Size) -> Bool {
-  claim result == any picks: List<Repair> {
-    settle_first(danced.size, picks, danced, syllabus, widest)
-      and danced.size + picks.sum(suggestions.growth) <= 100
+  claim result == any picked: List<Repair> {
+    settle_first(danced.size, picked, danced, syllabus, widest)
+      and danced.size + picked.sum(suggestions.growth) <= 100
   }
 
   // For each n, the fewest figures that the first n can be left as. It's none if they can't all be
@@ -69,12 +69,12 @@ fn next_fewest(fewest: [Int?], danced: [Figure], syllabus: [Figure], widest: Siz
     best = min(before + added, best else before + added)
   }
 
-  prove every picks: List<Repair> {
-    if settle_first(end, picks, danced, syllabus, widest) {
-      best is some(size) and size <= end + picks.sum(suggestions.growth)
+  prove every picked: List<Repair> {
+    if settle_first(end, picked, danced, syllabus, widest) {
+      best is some(size) and size <= end + picked.sum(suggestions.growth)
     }
   } by {
-    none_is_shorter(best, picks, fewest, danced, syllabus, widest)
+    none_is_shorter(best, picked, fewest, danced, syllabus, widest)
   }
 
   best

@@ -4,23 +4,23 @@ part of outlook
 // Whether these repairs settle the first n figures, and touch no others.
 spec fn settle_first(
   n: Int,
-  picks: [Repair],
+  picked: [Repair],
   danced: [Figure],
   syllabus: [Figure],
   widest: Int,
 ) -> Bool {
   0 <= n <= danced.size
-    and every it in picks {
+    and every it in picked {
       suggestions.is_repair(it, danced, syllabus)
         and it.stretch.start < it.stretch.end <= n
         and it.stretch.end - it.stretch.start <= widest
     }
-    and every j in 0..picks.size {
-      every i in 0..j { picks[i].stretch.end <= picks[j].stretch.start }
+    and every j in 0..picked.size {
+      every i in 0..j { picked[i].stretch.end <= picked[j].stretch.start }
     }
     and every position in 0..n {
       danced[position].withdrawal is none
-        or any it in picks { it.stretch.start <= position < it.stretch.end }
+        or any it in picked { it.stretch.start <= position < it.stretch.end }
     }
 }
 
@@ -28,25 +28,25 @@ spec fn settle_first(
 spec fn leave(
   size: Int,
   n: Int,
-  picks: [Repair],
+  picked: [Repair],
   danced: [Figure],
   syllabus: [Figure],
   widest: Int,
 ) -> Bool {
-  settle_first(n, picks, danced, syllabus, widest)
-    and picks.size <= n
-    and n + picks.sum(suggestions.growth) == size
+  settle_first(n, picked, danced, syllabus, widest)
+    and picked.size <= n
+    and n + picked.sum(suggestions.growth) == size
 }
 
 spec fn is_reached(size: Int, n: Int, danced: [Figure], syllabus: [Figure], widest: Int) -> Bool {
-  any picks: List<Repair> { leave(size, n, picks, danced, syllabus, widest) }
+  any picked: List<Repair> { leave(size, n, picked, danced, syllabus, widest) }
 }
 
 spec fn is_fewest(fewest: Int?, n: Int, danced: [Figure], syllabus: [Figure], widest: Int) -> Bool {
   (if fewest is some(size) { is_reached(size, n, danced, syllabus, widest) })
-    and every picks: List<Repair> {
-      if settle_first(n, picks, danced, syllabus, widest) {
-        fewest is some(size) and size <= n + picks.sum(suggestions.growth)
+    and every picked: List<Repair> {
+      if settle_first(n, picked, danced, syllabus, widest) {
+        fewest is some(size) and size <= n + picked.sum(suggestions.growth)
       }
     }
 }
@@ -81,12 +81,12 @@ spec fn beats_repairing(
 proof fn reaches(
   size: Int,
   n: Int,
-  picks: List<Repair>,
+  picked: List<Repair>,
   danced: [Figure],
   syllabus: [Figure],
   widest: Int,
 ) {
-  require leave(size, n, picks, danced, syllabus, widest)
+  require leave(size, n, picked, danced, syllabus, widest)
 
   claim is_reached(size, n, danced, syllabus, widest)
 }
@@ -113,8 +113,8 @@ proof fn repairing_reaches(
 
   claim is_reached(before + added, stretch.end, danced, syllabus, widest)
 
-  prove every picks: List<Repair> {
-    if leave(before, stretch.start, picks, danced, syllabus, widest) {
+  prove every picked: List<Repair> {
+    if leave(before, stretch.start, picked, danced, syllabus, widest) {
       is_reached(before + added, stretch.end, danced, syllabus, widest)
     }
   } by {
@@ -124,20 +124,20 @@ proof fn repairing_reaches(
         is_reached(before + added, stretch.end, danced, syllabus, widest)
       }
     } by {
-      one_more(before, picks, Repair { stretch, passage }, danced, syllabus, widest)
+      one_more(before, picked, Repair { stretch, passage }, danced, syllabus, widest)
     }
   }
 }
 
 proof fn one_more(
   before: Int,
-  picks: List<Repair>,
+  picked: List<Repair>,
   repair: Repair,
   danced: [Figure],
   syllabus: [Figure],
   widest: Int,
 ) {
-  require leave(before, repair.stretch.start, picks, danced, syllabus, widest)
+  require leave(before, repair.stretch.start, picked, danced, syllabus, widest)
   require suggestions.is_repair(repair, danced, syllabus)
     and repair.stretch.end - repair.stretch.start <= widest
 
@@ -146,7 +146,7 @@ proof fn one_more(
   reaches(
     before + repair.passage.size(),
     repair.stretch.end,
-    picks + [repair],
+    picked + [repair],
     danced,
     syllabus,
     widest,
@@ -156,7 +156,7 @@ proof fn one_more(
 // Any repairs that settle the next figure too either leave it, or end with one that takes it out.
 proof fn none_is_shorter(
   best: Int?,
-  picks: List<Repair>,
+  picked: List<Repair>,
   fewest: [Int?],
   danced: [Figure],
   syllabus: [Figure],
@@ -164,17 +164,17 @@ proof fn none_is_shorter(
 ) {
   spec end = fewest.size
 
-  require 1 <= end <= danced.size and settle_first(end, picks, danced, syllabus, widest)
+  require 1 <= end <= danced.size and settle_first(end, picked, danced, syllabus, widest)
   require every n in 0..end { is_fewest(fewest[n], n, danced, syllabus, widest) }
   require beats_keeping(best, fewest, danced)
   require every start in max(end - widest, 0)..end {
     beats_repairing(best, start, fewest, danced, syllabus)
   }
 
-  claim best is some(size) and size <= end + picks.sum(suggestions.growth)
+  claim best is some(size) and size <= end + picked.sum(suggestions.growth)
 
-  if picks.last() is some(last) and last.stretch.end == end {
-    spec earlier = picks[..picks.size - 1]
+  if picked.last() is some(last) and last.stretch.end == end {
+    spec earlier = picked[..picked.size - 1]
     prove settle_first(last.stretch.start, earlier, danced, syllabus, widest)
   }
 }

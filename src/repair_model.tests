@@ -172,7 +172,12 @@ fn replaced(lines: [Line], start: Int, end: Int, added: [Figure]) -> List<Line>?
 }
 
 // Returns the lines once they have each repair that they can take, and how many that was.
-fn mended(lines: [Line], released: [Line], set: [Repair], unticked: [Int]) -> (List<Line>, Int) {
+fn mended(
+  lines: [Line],
+  released: [Line],
+  set: [Repair],
+  dropped_cues: [Int],
+) -> (List<Line>, Int) {
   var now: List<Line> = lines, made = 0
   for repair in set.sorted_by(it => (it.passage.size() > it.stretch.size(), it.stretch.start)) {
     (lost, added) = (released[repair.stretch.start..repair.stretch.end], repair.passage.figures())
@@ -181,7 +186,10 @@ fn mended(lines: [Line], released: [Line], set: [Repair], unticked: [Int]) -> (L
     if now[start..end].map(it => it.id) != lost.map(it => it.id) { continue }
     if not fits(now.map(it => it.figure), start, end, added) { continue }
     cleared = now.map(it => {
-      Line { ..it, cue: if lost.has(it) and unticked.any(id => id == it.id) { "" } else { it.cue } }
+      Line {
+        ..it,
+        cue: if lost.has(it) and dropped_cues.any(id => id == it.id) { "" } else { it.cue },
+      }
     })
 
     if now.size - lost.size + added.size > 100 { continue }
@@ -225,16 +233,16 @@ test "a repaired release and its draft agree with a plain model" (seed: u32) {
   var draft = copy released
   for i in 0..rng.below(3) { edit_at_random(edit draft, world.syllabus, -2 - i, edit rng) }
 
-  unticked = [rng.below(6), rng.below(6)]
+  dropped_cues = [rng.below(6), rng.below(6)]
 
   var all = world.repairs()
   rng.shuffle(edit all)
   for set in sets_of(all) {
     choices = set.sorted_by(it => it.stretch.start).map(it => {
-      Choice { stretch: it.stretch, figure_ids: it.passage.ids(), dropped_cues: unticked }
+      Choice { stretch: it.stretch, figure_ids: it.passage.ids(), dropped_cues }
     })
 
-    (expected, made) = mended(released, released, set, unticked)
+    (expected, made) = mended(released, released, set, dropped_cues)
     is_accepted = world.is_finished_by(set) and made == set.size
     saved = mending.mend_release(db, plan_of(released), world.danced, choices) catch _ {
       expect not is_accepted
@@ -243,6 +251,6 @@ test "a repaired release and its draft agree with a plain model" (seed: u32) {
 
     expect is_accepted and shown(saved.plan) == shown(plan_of(expected))
     expect shown(mending.mend_draft(db, plan_of(draft), saved.replacements))
-      == shown(plan_of(mended(draft, released, set, unticked).0))
+      == shown(plan_of(mended(draft, released, set, dropped_cues).0))
   }
 }

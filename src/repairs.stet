@@ -123,21 +123,21 @@ export mutation apply(
 ) {
   spec shown = seen.value
   spec in_order = mending.in_order(choices)
-  spec taken_out = mending.picked(shown.plan, in_order)
-  spec uncued = mending.unticked(shown.plan, in_order)
+  spec replaced = mending.replaced_by(shown.plan, in_order)
+  spec dropped_cues = mending.all_dropped_cues(shown.plan, in_order)
 
   // What's saved is the routine that was shown, with just the chosen repairs.
   claim if succeeds {
     (old db).releases.row(shown.id)?.plan == shown.plan
       and db.releases.row(shown.id) is some(saved)
       and mending.is_mended(old db, shown.plan, shown.danced, in_order, saved.plan)
-      and mending.does_no_harm(old db, taken_out, uncued, shown.plan, saved.plan)
+      and mending.does_no_harm(old db, replaced, dropped_cues, shown.plan, saved.plan)
   }
 
   claim if succeeds {
     access.drafted(old db, user, shown.id) is some(was)
       and access.drafted(db, user, shown.id) is some(saved)
-      and mending.does_no_harm(old db, taken_out, uncued, was, saved)
+      and mending.does_no_harm(old db, replaced, dropped_cues, was, saved)
   }
 
   // Students see no cue that wasn't released.

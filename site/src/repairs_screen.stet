@@ -54,11 +54,11 @@ view RepairForm(routine: Routine, listed: List<Figure>) {
   var made = List<Pick>()
 
   // These are whole entries, so that a box is ticked again if its cue changes.
-  var unticked = Set<Entry>()
+  var dropped_cues = Set<Entry>()
 
   // A pick stops counting if it's no longer a repair.
   live picked = @made.filter_map(it => it.repair(routine.plan, routine.danced, listed))
-  live choices = @picked.map(it => picks.choice_for(it, routine.plan, @unticked))
+  live choices = @picked.map(it => picks.choice_for(it, routine.plan, @dropped_cues))
 
   <form
     class="card"
@@ -79,8 +79,8 @@ view RepairForm(routine: Routine, listed: List<Figure>) {
         position={position}
         listed={listed}
         room={stretch => picks.room_for(stretch, routine.plan, @picked, @shortcuts)}
-        pick={copy @picked.first_where(it => it.stretch.has(position))}
-        unticked={edit @unticked}
+        settled_by={copy @picked.first_where(it => it.stretch.has(position))}
+        dropped_cues={edit @dropped_cues}
         on.pick={@made = picks.with_pick(@made, routine.plan, value)}
       />
     }
@@ -93,14 +93,14 @@ view RepairForm(routine: Routine, listed: List<Figure>) {
   </form>
 }
 
-// `pick` is the one that settles this figure, whichever figure it was picked for.
+// `settled_by` is the picked repair that takes this figure out, whichever figure it was picked for.
 view LossField(
   routine: Routine,
   position: Size,
   listed: List<Figure>,
   room: fn(Stretch) -> Int,
-  pick: Repair?,
-  edit unticked: Set<Entry>,
+  settled_by: Repair?,
+  edit dropped_cues: Set<Entry>,
   on.pick: Repair,
 ) {
   live danced = routine.danced
@@ -125,22 +125,22 @@ view LossField(
           <input
             type="radio"
             name="entry-{entries[position].id}"
-            checked={pick == repair}
+            checked={settled_by == repair}
             on.change={on.pick(repair)}
           />
           <RepairLabel repair={repair} danced={@danced}/>
         </label>
       }
     </RepairOffers>
-    if pick is some(repair) and repair.stretch.size() > 1 {
+    if settled_by is some(repair) and repair.stretch.size() > 1 {
       <p class="settled success">
         <Icon name={icons.check}/>
         "Settled. Figures {repair.stretch.start + 1}–{repair.stretch.end} become {repair.passage.name()}."
       </p>
     }
-    boxed = with_boxes(position, pick, @danced)
+    boxed = with_boxes(position, settled_by, @danced)
     for i in boxed.start..boxed.end if not entries[i].cue.is_blank() key entries[i].id {
-      <CueField entry={entries[i]} unticked={edit @unticked}>
+      <CueField entry={entries[i]} dropped_cues={edit @dropped_cues}>
         if boxed.size() > 1 { <small class="muted">"on {i + 1}. {@danced[i].name}"</small> }
       </CueField>
     }
@@ -149,19 +149,21 @@ view LossField(
 
 // The figures whose cues have their boxes under this one. All of a pick's are together, under the
 // first figure that it settles.
-fn with_boxes(position: Size, pick: Repair?, danced: [Figure]) -> Stretch {
-  stretch = pick?.stretch else return stretches.alone(position)
+fn with_boxes(position: Size, settled_by: Repair?, danced: [Figure]) -> Stretch {
+  stretch = settled_by?.stretch else return stretches.alone(position)
   is_first = not danced[stretch.start..position].any(it => it.is_withdrawn())
   if is_first { stretch } else { Stretch { start: position, end: position } }
 }
 
-view CueField(entry: Entry, edit unticked: Set<Entry>, children: view()) {
+view CueField(entry: Entry, edit dropped_cues: Set<Entry>, children: view()) {
   <div class="row released-cue">
     <label>
       <input
         type="checkbox"
-        checked={not @unticked.has(entry)}
-        on.change={_ = if checked { @unticked.swap_remove(entry) } else { @unticked.add(entry) }}
+        checked={not @dropped_cues.has(entry)}
+        on.change={
+          _ = if checked { @dropped_cues.swap_remove(entry) } else { @dropped_cues.add(entry) }
+        }
       />
       "Keep this cue"
     </label>
