@@ -42,7 +42,6 @@ h1 { font-size: 1.9rem }
 .sign-in-again[open] { display: grid; gap: 1rem }
 .sign-in-again > .row { order: -1 }
 .sign-in-again::backdrop { background: var(--background) }
-fieldset[name=code] { display: contents }
 
 /* A toast stays clear of a phone's links, which are along the bottom. */
 @media (max-width: 48rem) {

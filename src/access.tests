@@ -9,7 +9,7 @@ import ../share/picks { Choice }
 import ../share/plans { Change, Cue, Entry, Heading }
 import ../share/sketches { left, promenade, sketch }
 import ../share/stretches { alone }
-import ./account { joined, signed_in }
+import ./account { signed_in }
 import ./drafts { OpenDraft }
 import ./main { play }
 import ./people { invited }
@@ -212,7 +212,7 @@ const only_for_heads = """
 // This is called for each of two users, on one server. If the test can't make an export work, it
 // prints a line to add here, and a release waits for that.
 fn set_up_users(name: Str) -> Customer {
-  (user, signed_out, head) = (joined(name), joined("old-{name}"), signed_in("head"))
+  (user, signed_out, head) = (invited(name).0, invited("old-{name}").0, signed_in("head"))
   expect signed_out.post("/_calls/sign_out", "").status() == 204
   ((teacher, _), (leaver, leaver_id)) =
     (invited("teacher-{name}", :teacher), invited("left-{name}", :teacher))

@@ -26,8 +26,8 @@ import ./routes
 import ./sample
 import ./state { database }
 
-// Nobody signs up by themselves, since account.join claims that it refuses everyone.
-claim never uses backend.sign_up_with_code except [account.join]
+// Nobody signs up by themselves.
+claim never uses backend.sign_up_with_code
 claim never uses backend.sign_up
 claim never uses members.add_account except [people.Invitation.save, people.add_first_head]
 

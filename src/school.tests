@@ -4,7 +4,7 @@ import server/scenarios { TestClient }
 import ../share/figures { Figure, Level }
 import ../share/plans { Cue, Entry, Heading, Plan, Title }
 import ../share/sketches { left, promenade, right, sketch }
-import ./account { joined, signed_in }
+import ./account { signed_in }
 import ./drafts { OpenDraft }
 import ./people { invited }
 import ./releases
@@ -27,14 +27,14 @@ pub fn open_school() -> School {
   ]
   for figure in waltz { _ = head.send(Server.syllabus.add(:waltz, figure.details())) }
 
-  School { head, tess: invited("tess", :teacher).0, sam: joined("sam") }
+  School { head, tess: invited("tess", :teacher).0, sam: invited("sam").0 }
 }
 
 // The sample's routines are the head teacher's, so here that's who Tess is.
 pub fn open_sample_school() -> School {
   head = signed_in("head")
   head.send(Server.sample.load())
-  School { head, tess: head, sam: joined("sam") }
+  School { head, tess: head, sam: invited("sam").0 }
 }
 
 // The id of Tess's routine with this title.

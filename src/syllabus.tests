@@ -1,14 +1,14 @@
 import test_tabs { css }
 import server/scenarios { anonymous, becomes_true, wait }
 import ../share/sketches { left, sketch }
-import ./account { joined }
 import ./main { play }
+import ./people { invited }
 import ./repairs
 import ./school { open_school }
 
 test "a new school's syllabus is empty, and a visitor can't read it" with scenarios, test_tabs {
   play(() => {
-    expect joined("sam").open_tab("/syllabus").is_visible("There are no figures yet.")
+    expect invited("sam").0.open_tab("/syllabus").is_visible("There are no figures yet.")
     expect anonymous().send(Server.syllabus.list()) fails e and e.kind is :signed_out
   })
 }
