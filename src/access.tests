@@ -18,7 +18,7 @@ import ./releases { PreviousRelease }
 import ./repairs
 import ./routines { Routine }
 import ./sample
-import ./school { School, open_school }
+import ./school { School, go_back, open_school, seen_by }
 import ./syllabus
 
 // This fails if a user can see or change what's another's, or use what's only for staff. It finds
@@ -297,12 +297,4 @@ fn set_up_spare_routine(name: Str, teacher: TestClient, figure_id: Str) {
   teacher.send(Server.releases.discard_changes(seen_by(teacher, id)))
   teacher.send(Server.releases.take_back(seen_by(teacher, id)))
   teacher.send(Server.drafts.delete(seen_by(teacher, id)))
-}
-
-fn seen_by(teacher: TestClient, id: Str) -> Seen<OpenDraft> {
-  Seen.of(teacher.send(Server.drafts.open(id)))
-}
-
-fn go_back(teacher: TestClient, id: Str) {
-  teacher.send(Server.releases.go_back(Seen.of(teacher.send(Server.releases.previous(id)))))
 }

@@ -2,11 +2,10 @@
 import calls { Edit }
 import test_tabs { BrowserTab, css }
 import server/scenarios { becomes_true, wait }
-import ./drafts
-import ./going_back { first_steps }
-import ./main { play }
-import ./school { open_school }
 import ../share/plans { Entry }
+import ./drafts
+import ./main { play }
+import ./school { first_steps, open_school }
 
 with scenarios
 
@@ -190,8 +189,7 @@ test "Undo is refused if the routine has filled up meanwhile" with test_tabs {
   set_time_limit(2m)
   play(() => {
     (school, id) = first_steps()
-    turns = plans.new_entries(List.filled(94, school.figure("Natural Turn").id))
-    school.tess.send(Server.drafts.arrange(id, :insert(turns, none)))
+    school.append(id, List.filled(94, "Natural Turn"))
     tab = school.tess.open_tab("/builder/{id}")
     tab.click("Remove 1. Natural Turn")
     spin = Entry { id: -1, figure_id: school.figure("Natural Spin Turn").id }
@@ -349,8 +347,7 @@ test "the status is Needs repair just while the release has a withdrawn figure" 
 test "a figure that's withdrawn from a draft alone flags nothing for students" with test_tabs {
   play(() => {
     (school, id) = first_steps()
-    added = ["Natural Spin Turn", "Reverse Corté", "Outside Change"].map(it => school.figure(it).id)
-    school.tess.send(Server.drafts.arrange(id, :insert(plans.new_entries(added), none)))
+    school.append(id, ["Natural Spin Turn", "Reverse Corté", "Outside Change"])
     school.withdraw("Outside Change")
 
     tab = school.tess.open_tab("/repairs")

@@ -3,11 +3,10 @@ import test_tabs { BrowserTab, css }
 import server/scenarios { becomes_true, wait }
 import ../site/src/metronome { Metronome }
 import ./account { sign_in_by_form }
-import ./going_back { going_back }
 import ./main { play }
 import ./people { id_of }
 import ./releases
-import ./school { School, open_sample_school }
+import ./school { School, going_back, open_sample_school }
 
 with scenarios, test_tabs, Metronome = Listener {}
 
@@ -130,7 +129,7 @@ fn happen(event: Event, school: School, id: Str, tab: BrowserTab) -> Bool {
         school.release(id)
       }
 
-      school.head.send(going_back(school, id))
+      school.head.send(going_back(school.tess, id))
     }
     :take_back => {
       school.head.send(Server.releases.take_back(school.seen(id)))

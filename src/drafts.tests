@@ -4,10 +4,9 @@ import server/scenarios
 import ../share/plans { Entry }
 import ../share/sketches { left, sketch }
 import ./account { sign_in_by_form, signed_in }
-import ./going_back { first_steps }
 import ./main { play }
 import ./people { invited }
-import ./school { open_sample_school, open_school }
+import ./school { first_steps, open_sample_school, open_school }
 import ./syllabus
 
 with scenarios

@@ -1,5 +1,5 @@
 // The server's side of going back to the previous release.
-import calls { Edit, ExportCall, Seen }
+import calls { Edit, Seen }
 import tasks
 import server/scenarios { kill, start, wait }
 import ../share/figures { Details, Pattern }
@@ -12,39 +12,10 @@ import ./main { play }
 import ./releases { PreviousRelease }
 import ./repairs
 import ./routines
-import ./school { School, open_sample_school }
+import ./school { School, first_steps, go_back, going_back }
 import ./syllabus
 
 with scenarios
-
-pub fn first_steps() -> (School, Text) {
-  school = open_sample_school()
-  (copy school, school.routine("First Steps Waltz"))
-}
-
-// Adds a Natural Turn at the end of the draft.
-pub fn add_turn(school: School, id: Str) {
-  added = plans.new_entries([school.figure("Natural Turn").id])
-  school.tess.send(Server.drafts.arrange(id, :insert(added, none)))
-}
-
-pub fn lengthen(school: School, id: Str) {
-  add_turn(school, id)
-  school.release(id)
-}
-
-// Tess is asked now, and this is her answer.
-pub fn going_back(school: School, id: Str) -> ExportCall<()> {
-  Server.releases.go_back(Seen.of(school.tess.send(Server.releases.previous(id))))
-}
-
-fn go_back(school: School, id: Str) { school.tess.send(going_back(school, id)) }
-
-// The figures and the beats that Sam sees.
-pub fn length(school: School, id: Str) -> (Int, Int) {
-  danced = school.sam.send(Server.routines.open(id)).danced
-  (danced.size, danced.sum(it => it.pattern.beats))
-}
 
 test "a routine that has had just one version refuses to go back" {
   play(() => {
@@ -68,14 +39,14 @@ test "a routine that has had just one version refuses to go back" {
 test "only the last different version is kept, even over a restart" {
   play(() => {
     (school, id) = first_steps()
-    for _ in 0..2 { lengthen(school, id) }
+    for _ in 0..2 { school.lengthen(id) }
     school.release(id)
     kill()
     start([])
-    expect length(school, id) == (8, 36)
+    expect school.length(id) == (8, 36)
     for expected in [(7, 30), (8, 36), (7, 30)] {
-      go_back(school, id)
-      expect length(school, id) == expected
+      go_back(school.tess, id)
+      expect school.length(id) == expected
     }
   })
 }
@@ -83,22 +54,22 @@ test "only the last different version is kept, even over a restart" {
 test "a figure that's removed and added anew doesn't make a different version" {
   play(() => {
     (school, id) = first_steps()
-    lengthen(school, id)
+    school.lengthen(id)
     _ = school.tess.send(Server.drafts.remove_entry(id, school.seen(id).value.plan.entries[6].id))
-    lengthen(school, id)
-    go_back(school, id)
-    expect length(school, id) == (6, 24)
+    school.lengthen(id)
+    go_back(school.tess, id)
+    expect school.length(id) == (6, 24)
   })
 }
 
 test "going back leaves the draft as it is, and shows students none of its edits" {
   play(() => {
     (school, id) = first_steps()
-    lengthen(school, id)
+    school.lengthen(id)
     school.write_cue(id, 0, "Not yet")
     draft = copy school.seen(id).value.plan
     for size in [6, 7] {
-      go_back(school, id)
+      go_back(school.tess, id)
       expect school.released(id).size == size
       expect school.cues(id) == ([], ["1. Natural Turn: Not yet"])
       expect school.seen(id).value.plan == draft and draft.entries.size == 7
@@ -113,11 +84,11 @@ test "a version is dated when it's gone back to, and keeps its date while it's t
     (school, id) = first_steps()
     first_date = school.sam.send(Server.routines.open(id)).released_at
     wait(1h)
-    lengthen(school, id)
+    school.lengthen(id)
     second_date = school.sam.send(Server.routines.open(id)).released_at
     expect school.tess.send(Server.releases.previous(id)).released_at == first_date
     wait(1h)
-    go_back(school, id)
+    go_back(school.tess, id)
     expect 1h <= school.sam.send(Server.routines.open(id)).released_at - second_date < 61m
     expect school.tess.send(Server.releases.previous(id)).released_at == second_date
   })
@@ -126,20 +97,20 @@ test "a version is dated when it's gone back to, and keeps its date while it's t
 test "going back is refused after any release since the teacher was asked, but not an edit" {
   play(() => {
     (school, id) = first_steps()
-    lengthen(school, id)
-    answer = going_back(school, id)
+    school.lengthen(id)
+    answer = going_back(school.tess, id)
     match each(0..3) {
-      0 => lengthen(school, id)
+      0 => school.lengthen(id)
       1 => school.release(id)
-      else => for _ in 0..2 { go_back(school, id) }
+      else => for _ in 0..2 { go_back(school.tess, id) }
     }
 
     before = (school.seen(id).value, school.tess.send(Server.releases.previous(id)))
     expect school.tess.send(answer) fails e and e.message.contains("has been released again")
     expect (school.seen(id).value, school.tess.send(Server.releases.previous(id))) == before
 
-    fresh_answer = going_back(school, id)
-    add_turn(school, id)
+    fresh_answer = going_back(school.tess, id)
+    school.append(id, ["Natural Turn"])
     school.tess.send(fresh_answer)
     expect school.seen(id).value.released == before.1.plan
   })
@@ -148,27 +119,27 @@ test "going back is refused after any release since the teacher was asked, but n
 test "taking a routine back forgets its previous release" {
   play(() => {
     (school, id) = first_steps()
-    lengthen(school, id)
-    answer = going_back(school, id)
+    school.lengthen(id)
+    answer = going_back(school.tess, id)
     school.tess.send(Server.releases.take_back(school.seen(id)))
     expect school.tess.send(answer) fails e and e.message.contains("has been taken back")
     expect school.released(id) fails e and e.kind is :not_found
 
     school.release(id)
     expect school.tess.send(answer) fails e and e.message.contains("has no previous release")
-    expect length(school, id) == (7, 30)
+    expect school.length(id) == (7, 30)
   })
 }
 
 test "nobody releases a plan by passing it off as the previous one" {
   play(() => {
     (school, id) = first_steps()
-    lengthen(school, id)
+    school.lengthen(id)
     var made_up = school.tess.send(Server.releases.previous(id))
     made_up.plan.entries[0].cue = "Never released"
     expect school.tess.send(Server.releases.go_back(Seen.of(made_up))) fails e
       and e.code == "changed_elsewhere"
-    expect length(school, id) == (7, 30)
+    expect school.length(id) == (7, 30)
   })
 }
 
@@ -180,12 +151,12 @@ test "a repair can only be undone once its figure is reinstated" {
     school.tess.send(Server.repairs.apply(Seen.of(school.tess.send(Server.routines.open(id))), [
       choice,
     ]))
-    expect go_back(school, id) fails e
+    expect go_back(school.tess, id) fails e
       and e.message == "This version can't be released. Whisk has been withdrawn from the syllabus."
     expect school.released(id)[4] == "Back Whisk"
 
     school.head.send(Server.syllabus.reinstate(Seen.of(school.figure("Whisk"))))
-    go_back(school, id)
+    go_back(school.tess, id)
     expect school.released(id)[4] == "Whisk" and school.drafted(id)[4] == "Back Whisk"
   })
 }
@@ -215,7 +186,7 @@ fn correct_back_whisk(school: School, correct: fn(Pattern) -> Pattern) {
 test "going back is refused if the syllabus no longer allows that version" {
   play(() => {
     (school, id) = after_a_back_whisk()
-    early_answer = going_back(school, id)
+    early_answer = going_back(school.tess, id)
     reason = each("has been withdrawn", "needs the right foot free", "is Gold")
     match reason {
       "has been withdrawn" => school.withdraw("Back Whisk")
@@ -223,23 +194,23 @@ test "going back is refused if the syllabus no longer allows that version" {
       else => correct_back_whisk(school, it => Pattern { ..it, start: right })
     }
 
-    for answer in [early_answer, going_back(school, id)] {
+    for answer in [early_answer, going_back(school.tess, id)] {
       expect school.tess.send(answer) fails e and e.message.contains("Back Whisk {reason}")
     }
 
-    expect length(school, id) == (4, 18) and school.tess.send(Server.repairs.count()) == 0
+    expect school.length(id) == (4, 18) and school.tess.send(Server.repairs.count()) == 0
   })
 }
 
 test "students never get other beats than the teacher was shown" {
   play(() => {
     (school, id) = after_a_back_whisk()
-    answer = going_back(school, id)
+    answer = going_back(school.tess, id)
     correct_back_whisk(school, it => Pattern { ..it, beats: 6 })
     expect school.tess.send(answer) fails e and e.message.contains("figures have changed")
-    expect length(school, id) == (4, 18)
-    go_back(school, id)
-    expect length(school, id) == (5, 24)
+    expect school.length(id) == (4, 18)
+    go_back(school.tess, id)
+    expect school.length(id) == (5, 24)
   })
 }
 
@@ -247,9 +218,9 @@ test "if going back races with going back or with a release, just one succeeds" 
   play(() => {
     simulate(only: [], () => {
       ((school, id), is_releasing) = (first_steps(), each(true, false))
-      lengthen(school, id)
-      add_turn(school, id)
-      answer = going_back(school, id)
+      school.lengthen(id)
+      school.append(id, ["Natural Turn"])
+      answer = going_back(school.tess, id)
       rival = if is_releasing { Server.releases.release(school.seen(id)) } else { copy answer }
       replies = tasks.map_index(2, i => school.tess.post_call(if i == 0 { answer } else { rival }))
       expect replies.count(it => it.status() == 200) == 1

@@ -4,12 +4,11 @@ import test_tabs { BrowserTab, css }
 import server/scenarios { becomes_true, wait }
 import ../share/plans { Heading }
 import ./drafts
-import ./going_back { add_turn, first_steps, length, lengthen }
 import ./main { play }
 import ./people { invited }
 import ./practice
 import ./releases
-import ./school { School }
+import ./school { School, first_steps }
 
 with scenarios, test_tabs
 
@@ -46,7 +45,7 @@ test "a teacher is shown the previous release, goes back to it, and then undoes 
     wait(48h)
     renaming = Edit.of(heading, Heading { title: "Second Steps Waltz" })
     _ = school.tess.send(Server.drafts.set_heading(id, renaming))
-    add_turn(school, id)
+    school.append(id, ["Natural Turn"])
     school.write_cue(id, 6, "Big finish")
     school.release(id)
     before = school.seen(id).value
@@ -85,57 +84,57 @@ test "a teacher is shown the previous release, goes back to it, and then undoes 
 test "the question stays as it was asked, and is refused after a release in another tab" {
   play(() => {
     (school, id) = first_steps()
-    lengthen(school, id)
+    school.lengthen(id)
     tab = school.tess.open_tab("/builder/{id}")
     ask(tab)
-    lengthen(school, id)
+    school.lengthen(id)
     expect becomes_true(15s, () => tab.has_text(css("hgroup"), "8 figures"))
     expect tab.count(asked_figures) == 6
     for _ in 0..2 {
       tab.click("Go back")
       expect tab.has_text(question, "has been released again since you were asked")
-      expect length(school, id) == (8, 36)
+      expect school.length(id) == (8, 36)
     }
 
     tab.click("Cancel")
     ask(tab)
     expect tab.count(asked_figures) == 7 and not tab.has_text(question, "released again")
     tab.click("Go back")
-    expect length(school, id) == (7, 30)
+    expect school.length(id) == (7, 30)
 
     // Going back was their own change, so it doesn't stop their next decision.
     tab.click("Release changes")
-    expect length(school, id) == (8, 36)
+    expect school.length(id) == (8, 36)
   })
 }
 
 test "a copy starts with no way back, and only its teacher or a head teacher can use one" {
   play(() => {
     ((sample, original), (tess, _)) = (first_steps(), invited("tess", :teacher))
-    lengthen(sample, original)
+    sample.lengthen(original)
     (school, id) = (School { ..sample, tess }, tess.send(Server.drafts.start_from(original)))
     school.release(id)
     expect not is_offered(school.tess.open_tab("/"), id)
 
-    lengthen(school, id)
+    school.lengthen(id)
     seen = Seen.of(school.tess.send(Server.releases.previous(id)))
     for (caller, refusal) in [(invited("tom", :teacher).0, 404), (copy school.sam, 403)] {
       expect caller.post_call(Server.releases.previous(id)).status() == refusal
       expect caller.post_call(Server.releases.go_back(seen)).status() == refusal
     }
 
-    expect length(school, id) == (8, 36)
+    expect school.length(id) == (8, 36)
     tab = school.head.open_tab("/builder/{id}")
     ask(tab)
     tab.click("Go back")
-    expect length(school, id) == (7, 30) and school.seen(id).value.teacher == "tess"
+    expect school.length(id) == (7, 30) and school.seen(id).value.teacher == "tess"
   })
 }
 
 test "there's no way back once a routine has been taken back and released again" {
   play(() => {
     (school, id) = first_steps()
-    lengthen(school, id)
+    school.lengthen(id)
     tab = school.tess.open_tab("/")
     expect is_offered(tab, id)
     school.tess.send(Server.releases.take_back(school.seen(id)))
@@ -147,26 +146,26 @@ test "there's no way back once a routine has been taken back and released again"
 test "the question marks a withdrawn figure, and the refusal names it" {
   play(() => {
     (school, id) = first_steps()
-    lengthen(school, id)
+    school.lengthen(id)
     school.withdraw("Whisk")
     tab = school.tess.open_tab("/builder/{id}")
     ask(tab)
     expect tab.texts(css("dialog[open] li:has(.withdrawn)")) == ["Whisk Withdrawn"]
     tab.click("Go back")
     expect tab.has_text(question, "Whisk has been withdrawn from the syllabus.")
-    expect length(school, id) == (7, 30)
+    expect school.length(id) == (7, 30)
   })
 }
 
 test "an answer whose reply is lost goes back just once" {
   play(() => {
     (school, id) = first_steps()
-    lengthen(school, id)
+    school.lengthen(id)
     tab = school.tess.open_tab("/builder/{id}")
     ask(tab)
     tab.set_network(:lost_reply(1))
     tab.click("Go back")
     expect becomes_true(1m, () => tab.count(question) == 0)
-    expect length(school, id) == (6, 24)
+    expect school.length(id) == (6, 24)
   })
 }

@@ -7,12 +7,11 @@ import ../share/picks { Choice }
 import ../share/plans { Entry, Status }
 import ../share/stretches { alone }
 import ./drafts
-import ./going_back { going_back }
 import ./main { play }
 import ./releases
 import ./repairs
 import ./routines
-import ./school { School, open_school }
+import ./school { School, going_back, open_school }
 import ./syllabus
 
 table Move     | title: Str     | starts_on: Char | leaves: Char {
@@ -127,7 +126,7 @@ fn take_step(edit model: Model, school: School, id: Str, step: Step, new_id: Int
       model.previous = none
     }
     :go_back => if copy model.previous is some(previous) {
-      reply = school.tess.post_call(going_back(school, id))
+      reply = school.tess.post_call(going_back(school.tess, id))
       expect reply.status() == if model.is_flagged(previous) { 400 } else { 200 }
       if not model.is_flagged(previous) {
         model.previous = model.released

@@ -4,9 +4,8 @@ import test_tabs { BrowserTab, css }
 import unicode
 import server/scenarios { wait }
 import ../share/sketches { left, right, sketch }
-import ./going_back { first_steps }
 import ./main { play }
-import ./school { open_school }
+import ./school { first_steps, open_school }
 import ./syllabus
 
 with scenarios, test_tabs

@@ -1,5 +1,5 @@
-// A small school for scenes to begin with.
-import calls { Edit, Seen }
+// A small school for scenes to begin with, and the steps that they share.
+import calls { Edit, ExportCall, Seen }
 import server/scenarios { TestClient }
 import ../share/figures { Figure, Level }
 import ../share/plans { Cue, Entry, Heading, Plan, Title }
@@ -37,6 +37,12 @@ pub fn open_sample_school() -> School {
   School { head, tess: head, sam: invited("sam").0 }
 }
 
+// The sample school, and the id of its First Steps Waltz.
+pub fn first_steps() -> (School, Text) {
+  school = open_sample_school()
+  (copy school, school.routine("First Steps Waltz"))
+}
+
 // The id of Tess's routine with this title.
 pub fn School.routine(self, title: Str) -> Text {
   listed = @tess.send(Server.drafts.list())
@@ -61,8 +67,18 @@ pub fn School.draft(self, title: Title, names: [Str], level: Level = :bronze) ->
   id
 }
 
-// The draft as Tess would see it now.
-pub fn School.seen(self, id: Str) -> Seen<OpenDraft> { Seen.of(@tess.send(Server.drafts.open(id))) }
+// Has Tess add these figures at the end of the draft.
+pub fn School.append(self, id: Str, names: [Str]) {
+  added = plans.new_entries(names.map(name => @figure(name).id))
+  @tess.send(Server.drafts.arrange(id, :insert(added, none)))
+}
+
+// The draft as this teacher would see it now.
+pub fn seen_by(teacher: TestClient, id: Str) -> Seen<OpenDraft> {
+  Seen.of(teacher.send(Server.drafts.open(id)))
+}
+
+pub fn School.seen(self, id: Str) -> Seen<OpenDraft> { seen_by(@tess, id) }
 
 // The names of the figures in the draft.
 pub fn School.drafted(self, id: Str) -> List<Text> {
@@ -97,3 +113,28 @@ pub fn School.release(self, id: Str) { @tess.send(Server.releases.release(@seen(
 pub fn School.released(self, id: Str) -> List<Text> {
   @sam.send(Server.routines.open(id)).danced.map(it => Text(it.name))
 }
+
+// Releases the draft with a Natural Turn added at its end.
+pub fn School.lengthen(self, id: Str) {
+  @append(id, ["Natural Turn"])
+  @release(id)
+}
+
+pub type Version = current | previous
+
+// The figures and the beats that Sam sees, or that going back offers Tess.
+pub fn School.length(self, id: Str, of: Version = :current) -> (Int, Int) {
+  danced = match of {
+    :current => @sam.send(Server.routines.open(id)).danced
+    :previous => @tess.send(Server.releases.previous(id)).danced
+  }
+
+  (danced.size, danced.sum(it => it.pattern.beats))
+}
+
+// The teacher is asked now, and this is their answer.
+pub fn going_back(teacher: TestClient, id: Str) -> ExportCall<()> {
+  Server.releases.go_back(Seen.of(teacher.send(Server.releases.previous(id))))
+}
+
+pub fn go_back(teacher: TestClient, id: Str) { teacher.send(going_back(teacher, id)) }

@@ -5,9 +5,8 @@ import text_search
 import server/scenarios { wait }
 import ../share/figures { Details, Foot, Hold, Level, Pattern, Stance }
 import ../share/sketches { left, sketch }
-import ./going_back { first_steps }
 import ./main { play }
-import ./school { open_school }
+import ./school { first_steps, open_school }
 import ./syllabus
 
 with scenarios, test_tabs

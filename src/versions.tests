@@ -6,20 +6,12 @@ import ../share/picks { Choice }
 import ../share/plans { Heading }
 import ../share/stretches { alone }
 import ./drafts
-import ./going_back { first_steps, going_back, lengthen }
 import ./main { play }
-import ./releases
 import ./repairs
 import ./routines
-import ./school { School }
+import ./school { School, first_steps, go_back }
 
 with scenarios, test_tabs
-
-// The figures and the beats of the version that going back offers.
-fn offered(school: School, id: Str) -> (Int, Int) {
-  danced = school.tess.send(Server.releases.previous(id)).danced
-  (danced.size, danced.sum(it => it.pattern.beats))
-}
 
 // The routine has this status both in the list and on its own page, which only offers to release
 // or discard changes if there are some.
@@ -37,7 +29,7 @@ fn expect_status(school: School, id: Str, status: Str) {
 test "releasing stray spaces keeps the previous release, and saves them as they were typed" {
   play(() => {
     (school, id) = first_steps()
-    lengthen(school, id)
+    school.lengthen(id)
     school.write_cue(id, 0, " ")
     heading = copy school.seen(id).value.plan.heading
     spaced = Heading { ..heading, title: "{heading.title} ", note: "{heading.note} " }
@@ -46,7 +38,7 @@ test "releasing stray spaces keeps the previous release, and saves them as they 
     school.release(id)
     kill()
     start([])
-    expect offered(school, id) == (6, 24)
+    expect school.length(id, of: :previous) == (6, 24)
     released = school.sam.send(Server.routines.open(id)).plan
     expect released.heading == spaced and released.entries[0].cue == " "
   })
@@ -57,20 +49,20 @@ test "a space after a cue makes no new version, but a change of capitals does" {
     (school, id) = first_steps()
     school.write_cue(id, 0, "Rise")
     school.release(id)
-    lengthen(school, id)
+    school.lengthen(id)
     school.write_cue(id, 0, "Rise ")
     expect_status(school, id, "Released")
     if each(false, true) {
       school.release(id)
-      expect offered(school, id) == (6, 24)
+      expect school.length(id, of: :previous) == (6, 24)
       return
     }
 
     school.write_cue(id, 0, "rise")
     expect_status(school, id, "Changed since release")
     school.release(id)
-    expect offered(school, id) == (7, 30)
-    school.tess.send(going_back(school, id))
+    expect school.length(id, of: :previous) == (7, 30)
+    go_back(school.tess, id)
     expect school.cues(id).0 == ["1. Natural Turn: Rise"]
   })
 }
@@ -81,25 +73,20 @@ fn remove_from(school: School, id: Str, position: Size) {
   }
 }
 
-fn add(school: School, id: Str, name: Str) {
-  added = plans.new_entries([school.figure(name).id])
-  school.tess.send(Server.drafts.arrange(id, :insert(added, none)))
-}
-
 test "a draft that's rebuilt into what students see is Released, even by going back" {
   play(() => {
     (school, id) = first_steps()
     remove_from(school, id, 5)
     expect_status(school, id, "Changed since release")
-    add(school, id, "Chassé from Promenade")
+    school.append(id, ["Chassé from Promenade"])
     expect_status(school, id, "Released")
 
-    lengthen(school, id)
+    school.lengthen(id)
     remove_from(school, id, 5)
-    add(school, id, "Chassé from Promenade")
+    school.append(id, ["Chassé from Promenade"])
     expect_status(school, id, "Changed since release")
     draft = copy school.seen(id).value.plan
-    school.tess.send(going_back(school, id))
+    go_back(school.tess, id)
     expect_status(school, id, "Released")
     expect school.seen(id).value.plan == draft
   })
@@ -109,8 +96,7 @@ test "a figure that was added anew gets no repair, though its draft was Released
   play(() => {
     (school, id) = first_steps()
     remove_from(school, id, 4)
-    add(school, id, "Whisk")
-    add(school, id, "Chassé from Promenade")
+    school.append(id, ["Whisk", "Chassé from Promenade"])
     expect_status(school, id, "Released")
 
     school.withdraw("Whisk")
