@@ -15,6 +15,7 @@ import ./main { play }
 import ./people { invited }
 import ./practice
 import ./releases { PreviousRelease }
+import ./repair_steps { repair }
 import ./repairs
 import ./routines { Routine }
 import ./sample
@@ -177,8 +178,7 @@ fn star_all(student: TestClient, ids: [Text], is_starred: Bool) -> Reply {
 // Sends the writes that two_worlds can't make up, about a routine of one withdrawn figure.
 fn repair_and_delete(school: School, outsider: TestClient, id: Str) {
   figure = school.figure("Left Change")
-  choice = Choice { stretch: alone(0), figure_ids: [figure.id] }
-  outsider.send(Server.repairs.apply(Seen.of(outsider.send(Server.routines.open(id))), [choice]))
+  repair(outsider, id, [Choice { stretch: alone(0), figure_ids: [figure.id] }])
   entry_id = seen_by(outsider, id).value.plan.entries[0].id
   _ = outsider.send(Server.drafts.set_cue(id, entry_id, Edit.of("", "Smile")))
   outsider.send(Server.releases.release(seen_by(outsider, id)))
@@ -241,8 +241,7 @@ fn set_up_routine(name: Str, head: TestClient, teacher: TestClient) -> Text {
   teacher.send(Server.drafts.arrange(id, :insert([Entry { id: 1, figure_id: turn_id }], none)))
   teacher.send(Server.releases.release(seen_by(teacher, id)))
   head.send(Server.syllabus.withdraw(Seen.of(Figure { ..turn, id: turn_id }), ""))
-  seen = Seen.of(teacher.send(Server.routines.open(id)))
-  teacher.send(Server.repairs.apply(seen, [Choice { stretch: alone(0), figure_ids: [spin_id] }]))
+  repair(teacher, id, [Choice { stretch: alone(0), figure_ids: [spin_id] }])
   id
 }
 

@@ -4,36 +4,30 @@ import test_tabs { BrowserTab, css }
 import server/scenarios { becomes_true, wait }
 import ../share/plans { Cue }
 import ./main { play }
-import ./school { School, open_sample_school, open_school }
+import ./repair_steps {
+  changes, first_steps_form, first_steps_without, name_of, pick, repair_button,
+}
+import ./school { open_sample_school, open_school }
 import ./syllabus
 
 with scenarios, test_tabs
 
 const corner = "Start in the corner"
+const on_figure_3: [Cue] = ["", "", corner]
 const music = "Wait for the music"
 const pair = "Left Closed Change, then Reverse Corté"
 
-// Releases the sample's First Steps Waltz with a cue on its Reverse Turn, and withdraws that.
-fn damaged_sample() -> (School, Text) {
-  school = open_sample_school()
-  id = school.routine("First Steps Waltz")
-  school.write_cue(id, 2, corner)
-  school.release(id)
-  school.withdraw("Reverse Turn")
-  (school, id)
-}
-
 fn repair_first_steps(tab: BrowserTab) {
-  tab.click(css("[aria-label='First Steps Waltz'] .passage-name", text: pair))
-  tab.click(css("[aria-label='First Steps Waltz'] button", text: "Repair and release"))
+  pick(tab, 3, pair)
+  tab.click(repair_button)
 }
 
 test "a repair moves the cue to the first new figure, unless its box is unticked" {
   play(() => {
-    (school, id) = damaged_sample()
+    (school, id) = first_steps_without("Reverse Turn", on_figure_3)
     tab = school.tess.open_tab("/repairs")
     expect tab.texts(css("form h2")) == ["First Steps Waltz", "Silver Medal Waltz"]
-    expect tab.texts(css("[aria-label='First Steps Waltz'] .cue")) == [corner]
+    expect tab.texts(css("{first_steps_form} .cue")) == [corner]
     expect tab.count("Keep this cue") == 1 and tab.is_checked("Keep this cue")
     clicks = each(0, 1, 2)
     for _ in 0..clicks { tab.click("Keep this cue") }
@@ -53,8 +47,8 @@ test "a repair moves the cue to the first new figure, unless its box is unticked
 
 test "a draft's own cue moves whatever the box says, and students don't see it" {
   play(() => {
-    ((school, id), own, is_ticked) =
-      (damaged_sample(), each(Cue(music), Cue("")), each(true, false))
+    (school, id) = first_steps_without("Reverse Turn", on_figure_3)
+    (own, is_ticked) = (each(Cue(music), Cue("")), each(true, false))
     school.write_cue(id, 2, own)
     tab = school.tess.open_tab("/repairs")
     expect tab.texts(css(".cue")) == [corner]
@@ -78,9 +72,10 @@ test "each place has its own box, even if the cues are the same" {
 
     tab = school.tess.open_tab("/repairs")
     expect tab.count("Keep this cue") == 2
-    changes = "Right Change, then Left Change"
     for place in 1..=3 {
-      tab.click(css("[aria-label='Replace {place}. Natural Turn'] .passage-name", text: changes))
+      tab.click(
+        css("[aria-label='Replace {place}. Natural Turn'] .passage-name", text: name_of(changes))
+      )
     }
 
     tab.click(css("[aria-label='Replace 1. Natural Turn'] [type=checkbox]"))
@@ -92,7 +87,7 @@ test "each place has its own box, even if the cues are the same" {
 
 test "unticking one cue doesn't drop another that's released in its place" {
   play(() => {
-    (school, id) = damaged_sample()
+    (school, id) = first_steps_without("Reverse Turn", on_figure_3)
     tab = school.tess.open_tab("/repairs")
     tab.click("Keep this cue")
     tab.set_network(:offline)
@@ -115,7 +110,7 @@ test "unticking one cue doesn't drop another that's released in its place" {
 
 test "replacing a figure in the builder moves its cue, and changes nothing for students" {
   play(() => {
-    (school, id) = damaged_sample()
+    (school, id) = first_steps_without("Reverse Turn", on_figure_3)
     school.tess.open_tab("/builder/{id}").click("Replace it with {pair}")
     expect school.cues(id) == (["3. Reverse Turn: {corner}"], ["3. Left Closed Change: {corner}"])
     tab = school.sam.open_tab("/routines/{id}")
@@ -125,7 +120,7 @@ test "replacing a figure in the builder moves its cue, and changes nothing for s
 
 test "the builder moves a cue that was saved after its screen was drawn" {
   play(() => {
-    (school, id) = damaged_sample()
+    (school, id) = first_steps_without("Reverse Turn", on_figure_3)
     tab = school.tess.open_tab("/builder/{id}")
     tab.set_network(:late_request(2s))
     tab.click("Replace it with {pair}")

@@ -3,13 +3,12 @@ import calls { Edit, Seen }
 import tasks
 import server/scenarios { kill, start, wait }
 import ../share/figures { Details, Pattern }
-import ../share/picks { Choice }
 import ../share/plans { Entry }
 import ../share/sketches { right }
-import ../share/stretches { alone }
 import ./drafts
 import ./main { play }
 import ./releases { PreviousRelease }
+import ./repair_steps { choosing, repair }
 import ./repairs
 import ./routines
 import ./school { School, first_steps, go_back, going_back }
@@ -147,10 +146,7 @@ test "a repair can only be undone once its figure is reinstated" {
   play(() => {
     (school, id) = first_steps()
     school.withdraw("Whisk")
-    choice = Choice { stretch: alone(4), figure_ids: [school.figure("Back Whisk").id] }
-    school.tess.send(Server.repairs.apply(Seen.of(school.tess.send(Server.routines.open(id))), [
-      choice,
-    ]))
+    repair(school.tess, id, [choosing(school, 5, 5, ["Back Whisk"])])
     expect go_back(school.tess, id) fails e
       and e.message == "This version can't be released. Whisk has been withdrawn from the syllabus."
     expect school.released(id)[4] == "Back Whisk"

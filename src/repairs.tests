@@ -1,46 +1,18 @@
-import calls { Edit, ExportCall }
+import calls { Edit }
 import tasks
 import test_tabs { css }
 import server/scenarios { becomes_true, wait }
 import ../share/figures { Level }
-import ../share/picks { Choice }
 import ../share/plans { Entry }
 import ../share/sketches { left, promenade, right, sketch }
-import ../share/stretches { alone }
 import ./drafts
 import ./main { play }
 import ./people { invited }
-import ./school { School, open_school }
+import ./repair_steps { changes, choosing, damaged, padded, repair, repairing }
+import ./school { open_school }
 import ./syllabus
 
 with scenarios
-
-const changes: [Str] = ["Right Change", "Left Change"]
-
-// Releases a routine, and then withdraws its Natural Turn.
-fn damaged(school: School, names: [Str] = ["Chassé", "Natural Turn", "Right Change"]) -> Text {
-  id = school.draft("First Waltz", names)
-  school.release(id)
-  school.withdraw("Natural Turn")
-  id
-}
-
-// Releases a routine that begins with Natural Turns, and has room for a pair in place of all but
-// one.
-fn crowded(school: School, turns: Size) -> Text {
-  id = school.draft("Crowded", List.filled(turns, "Natural Turn"[..]))
-  ids = changes.map(name => school.figure(name).id)
-  rest = List.filled_by(101 - 2 * turns, i => Entry { id: turns + i, figure_id: ids[i % 2] })
-  school.tess.send(Server.drafts.arrange(id, :insert(rest, none)))
-  school.release(id)
-  id
-}
-
-fn repairing(school: School, id: Str, positions: [Int], names: [Str]) -> ExportCall<()> {
-  figure_ids = names.map(name => school.figure(name).id)
-  seen = Seen.of(school.tess.send(Server.routines.open(id)))
-  Server.repairs.apply(seen, positions.map(it => Choice { stretch: alone(it), figure_ids }))
-}
 
 test "a withdrawal flags just the routines that use the figure, until it's reinstated" {
   play(() => {
@@ -67,7 +39,7 @@ test "a repair reaches the students and the draft, and releases no other edits" 
     school = open_school()
     id = damaged(school)
     school.tess.send(Server.drafts.arrange(id, :remove(0)))
-    school.tess.send(repairing(school, id, [1], changes))
+    repair(school.tess, id, [choosing(school, 2, 2, changes)])
     expect school.released(id) == ["Chassé", "Right Change", "Left Change", "Right Change"]
     expect school.drafted(id) == ["Right Change", "Left Change", "Right Change"]
   })
@@ -79,7 +51,7 @@ test "a repair is left out of a draft whose joins it would break" {
     id = damaged(school, names: ["Natural Turn"])
     added = Entry { id: 9, figure_id: school.figure("Right Change").id }
     school.tess.send(Server.drafts.arrange(id, :insert([added], none)))
-    school.tess.send(repairing(school, id, [0], ["Right Change", "Whisk"]))
+    repair(school.tess, id, [choosing(school, 1, 1, ["Right Change", "Whisk"])])
     expect school.released(id) == ["Right Change", "Whisk"]
     expect school.drafted(id) == ["Natural Turn", "Right Change"]
   })
@@ -88,7 +60,7 @@ test "a repair is left out of a draft whose joins it would break" {
 test "the longest routine can be repaired, even if its draft has no room left" {
   play(() => {
     school = open_school()
-    ids = ["Right Change", "Left Change"].map(name => school.figure(name).id)
+    ids = changes.map(name => school.figure(name).id)
     id = school.draft("Marathon", ["Natural Turn"])
     rest =
       List.filled_by(99, i => Entry { id: i + 1, figure_id: ids[i % 2], cue: "💃".repeat(120) })
@@ -96,7 +68,7 @@ test "the longest routine can be repaired, even if its draft has no room left" {
     school.release(id)
     school.tess.send(Server.drafts.arrange(id, :insert(rest[98..], none)))
     school.withdraw("Natural Turn")
-    school.tess.send(repairing(school, id, [0], changes))
+    repair(school.tess, id, [choosing(school, 1, 1, changes)])
     expect school.released(id).size == 100 and school.drafted(id)[0] == "Natural Turn"
   })
 }
@@ -105,9 +77,9 @@ test "withdrawn figures side by side have to be repaired together" {
   play(() => {
     school = open_school()
     id = damaged(school, names: ["Natural Turn", "Natural Turn"])
-    expect school.tess.send(repairing(school, id, [1], changes)) fails e
+    expect repair(school.tess, id, [choosing(school, 2, 2, changes)]) fails e
       and e.message.contains("Natural Turn has been withdrawn")
-    school.tess.send(repairing(school, id, [1, 0], changes))
+    repair(school.tess, id, [choosing(school, 2, 2, changes), choosing(school, 1, 1, changes)])
     expect school.released(id) == ["Right Change", "Left Change", "Right Change", "Left Change"]
   })
 }
@@ -122,16 +94,11 @@ test "two repairs keep the routine's beats, its level and its cues" {
 
     school.release(id)
     hover = sketch("Hover", promenade, right, beats: 6, level: :silver)
-    hover_id = school.head.send(Server.syllabus.add(:waltz, hover.details()))
+    _ = school.head.send(Server.syllabus.add(:waltz, hover.details()))
     school.withdraw("Weave")
     school.withdraw("Natural Turn")
 
-    seen = Seen.of(school.tess.send(Server.routines.open(id)))
-    school.tess.send(Server.repairs.apply(seen, [
-      Choice { stretch: alone(2), figure_ids: changes.map(name => school.figure(name).id) },
-      Choice { stretch: alone(1), figure_ids: [hover_id] },
-    ]))
-
+    repair(school.tess, id, [choosing(school, 3, 3, changes), choosing(school, 2, 2, ["Hover"])])
     expect school.released(id) == ["Whisk", "Hover", "Right Change", "Left Change", "Right Change"]
     plan = school.sam.send(Server.routines.open(id)).plan
     expect plan.entries.map(it => it.cue) == ["Cue 0", "Cue 1", "Cue 2", "", "Cue 3"]
@@ -143,32 +110,36 @@ test "two repairs keep the routine's beats, its level and its cues" {
 
 test "a pair is refused if it would take a release past 100 figures" {
   play(() => {
-    school = open_school()
-    turns = each(1, 2)
-    id = crowded(school, turns)
+    (school, turns) = (open_school(), each(1, 2))
+
+    // There's room for a pair in place of all of the turns but one.
+    id = padded(school, 101 - turns, List.filled(turns, "Natural Turn"), :after)
+    school.release(id)
     school.withdraw("Natural Turn")
-    expect school.tess.send(repairing(school, id, [0, 1][..turns], changes)) fails e
+    choices = List.filled_by(turns, i => choosing(school, i + 1, i + 1, changes))
+    expect repair(school.tess, id, choices) fails e
       and e.message == "A routine can have up to 100 figures."
   })
 }
 
 test "a head teacher isn't promised a repair that there's no room for" {
   play(() => {
-    school = open_school()
-    id = crowded(school, each(1, 2))
+    (school, turns) = (open_school(), each(1, 2))
+    id = padded(school, 101 - turns, List.filled(turns, "Natural Turn"), :after)
+    school.release(id)
     asking = Server.repairs.impact(school.figure("Natural Turn").id)
-    expect school.head.send(asking) == Impact { stuck: ["Crowded"] }
+    expect school.head.send(asking) == Impact { stuck: ["Long Waltz"] }
 
     // Either a shorter routine or a single figure that fits is enough.
     if each(true, false) {
       school.tess.send(Server.drafts.arrange(id, :remove(school.released(id).size - 1)))
       school.release(id)
     } else {
-      spin = sketch("Spin Turn", right, right, beats: 6)
-      _ = school.head.send(Server.syllabus.add(:waltz, spin.details()))
+      spin_turn = sketch("Spin Turn", right, right, beats: 6)
+      _ = school.head.send(Server.syllabus.add(:waltz, spin_turn.details()))
     }
 
-    expect school.head.send(asking) == Impact { alone: ["Crowded"] }
+    expect school.head.send(asking) == Impact { alone: ["Long Waltz"] }
   })
 }
 
@@ -190,10 +161,13 @@ test "the server takes no repair that it wouldn't suggest, even one that joins u
     school = open_school()
     id = damaged(school, names: ["Chassé", "Natural Turn"])
     for call in [
-      repairing(school, id, [1], []),
-      repairing(school, id, [1], ["Right Change"]),
-      repairing(school, id, [0], ["Chassé"]),
-      repairing(school, id, [1, 1], changes),
+      repairing(school.tess, id, [choosing(school, 2, 2, [])]),
+      repairing(school.tess, id, [choosing(school, 2, 2, ["Right Change"])]),
+      repairing(school.tess, id, [choosing(school, 1, 1, ["Chassé"])]),
+      repairing(school.tess, id, [
+        choosing(school, 2, 2, changes),
+        choosing(school, 2, 2, changes),
+      ]),
     ] {
       expect school.tess.send(call) fails e and e.message.starts_with("That repair doesn't fit.")
     }
@@ -203,7 +177,7 @@ test "the server takes no repair that it wouldn't suggest, even one that joins u
 test "a repair is refused if one of its own figures has been withdrawn meanwhile" {
   play(() => {
     school = open_school()
-    call = repairing(school, damaged(school), [1], changes)
+    call = repairing(school.tess, damaged(school), [choosing(school, 2, 2, changes)])
     school.withdraw("Left Change")
     expect school.tess.send(call) fails e and e.message.starts_with("That repair doesn't fit.")
   })
@@ -212,7 +186,7 @@ test "a repair is refused if one of its own figures has been withdrawn meanwhile
 test "neither another teacher nor a student can repair a routine" {
   play(() => {
     school = open_school()
-    call = repairing(school, damaged(school), [1], changes)
+    call = repairing(school.tess, damaged(school), [choosing(school, 2, 2, changes)])
     expect invited("tom", :teacher).0.send(call) fails e and e.kind is :not_found
     expect school.sam.send(call) fails e and e.kind is :forbidden
   })
@@ -223,7 +197,8 @@ test "if its teacher and the head repair a routine at once, just one of them doe
     simulate(only: [], () => {
       school = open_school()
       id = damaged(school)
-      (call, callers) = (repairing(school, id, [1], changes), [copy school.tess, copy school.head])
+      call = repairing(school.tess, id, [choosing(school, 2, 2, changes)])
+      callers = [copy school.tess, copy school.head]
       replies = tasks.map_index(2, i => callers[i].post_call(call))
       expect replies.count(it => it.contains("changed_elsewhere")) == 1
       expect school.released(id) == ["Chassé", "Right Change", "Left Change", "Right Change"]
@@ -275,7 +250,7 @@ test "a pick is dropped if its figure is withdrawn, and the page says that nothi
 test "a pair isn't offered in a full routine, and the page says why" with test_tabs {
   play(() => {
     school = open_school()
-    _ = crowded(school, 1)
+    school.release(padded(school, 100, ["Natural Turn"], :after))
     school.withdraw("Natural Turn")
     tab = school.tess.open_tab("/repairs")
     expect tab.texts(css(".passage-name")) == []
@@ -283,20 +258,11 @@ test "a pair isn't offered in a full routine, and the page says why" with test_t
   })
 }
 
-// Arranges a routine of this size, which has the named figures after a run of changes.
-fn padded(school: School, size: Size, names: [Str]) -> Text {
-  id = school.draft("Long Waltz", names)
-  (ids, count) = (changes.map(name => school.figure(name).id), size - names.size)
-  run = List.filled_by(count, i => Entry { id: names.size + i, figure_id: ids[(count + i) % 2] })
-  school.tess.send(Server.drafts.arrange(id, :insert(run, 0)))
-  id
-}
-
 test "the builder offers just the links and repairs that there's room for" with test_tabs {
   set_time_limit(2m)
   play(() => {
     (school, size) = (open_school(), each(98, 99, 100))
-    id = padded(school, size, ["Natural Turn", "Right Change", "Whisk", "Right Change"])
+    id = padded(school, size, ["Natural Turn", "Right Change", "Whisk", "Right Change"], :before)
     for figure in [sketch("Spin Turn", right, right, beats: 6), sketch("Lock", right, right)] {
       _ = school.head.send(Server.syllabus.add(:waltz, figure.details()))
     }
@@ -321,9 +287,9 @@ test "the repairs of one release share its room" with test_tabs {
   set_time_limit(2m)
   play(() => {
     (school, size) = (open_school(), each(98, 99, 100))
-    id = padded(school, size, ["Natural Turn", "Natural Turn", "Right Change"])
-    spin = sketch("Spin Turn", right, right, beats: 6)
-    _ = school.head.send(Server.syllabus.add(:waltz, spin.details()))
+    id = padded(school, size, ["Natural Turn", "Natural Turn", "Right Change"], :before)
+    spin_turn = sketch("Spin Turn", right, right, beats: 6)
+    _ = school.head.send(Server.syllabus.add(:waltz, spin_turn.details()))
     school.release(id)
     school.withdraw("Natural Turn")
 
@@ -342,7 +308,12 @@ test "a pair is offered in a full routine for as long as another repair could ma
   set_time_limit(2m)
   play(() => {
     school = open_school()
-    id = padded(school, 100, ["Natural Turn", "Right Change", "Whisk", "Chassé", "Right Change"])
+    id = padded(
+      school,
+      100,
+      ["Natural Turn", "Right Change", "Whisk", "Chassé", "Right Change"],
+      :before,
+    )
     for figure in [sketch("Hover", promenade, right), sketch("Telemark", left, right, beats: 6)] {
       _ = school.head.send(Server.syllabus.add(:waltz, figure.details()))
     }

@@ -1,13 +1,11 @@
 // Which drafts and releases count as the same version.
-import calls { Edit, Seen }
+import calls { Edit }
 import test_tabs { css }
 import server/scenarios { kill, start }
-import ../share/picks { Choice }
 import ../share/plans { Heading }
-import ../share/stretches { alone }
 import ./drafts
 import ./main { play }
-import ./repairs
+import ./repair_steps { choosing, repair }
 import ./routines
 import ./school { School, first_steps, go_back }
 
@@ -101,9 +99,7 @@ test "a figure that was added anew gets no repair, though its draft was Released
 
     school.withdraw("Whisk")
     expect school.tess.open_tab("/builder/{id}").texts(css("hgroup .status")) == ["Needs repair"]
-    choice = Choice { stretch: alone(4), figure_ids: [school.figure("Back Whisk").id] }
-    seen = Seen.of(school.tess.send(Server.routines.open(id)))
-    school.tess.send(Server.repairs.apply(seen, [choice]))
+    repair(school.tess, id, [choosing(school, 5, 5, ["Back Whisk"])])
     expect school.released(id)[4] == "Back Whisk" and school.drafted(id)[4] == "Whisk"
     expect_status(school, id, "Changed since release")
   })

@@ -4,17 +4,10 @@ import server/scenarios { becomes_true, wait }
 import ../share/plans { Change, Cue, Entry }
 import ./drafts
 import ./main { play }
-import ./school { School, open_sample_school }
+import ./repair_steps { first_steps_without, for_2_to_4, spin }
+import ./school { open_sample_school }
 
 with scenarios, test_tabs
-
-const for_2_to_4 = "Replace it with Hesitation Change, then Reverse Turn. In place of 2–4: Right Closed Change, Reverse Turn, Double Reverse Spin"
-
-fn without_the_spin() -> (School, Text) {
-  school = open_sample_school()
-  school.withdraw("Double Reverse Spin")
-  (school, school.routine("First Steps Waltz"))
-}
 
 test "the builder offers wider repairs at once if there's no other, and changes just the draft" {
   play(() => {
@@ -53,7 +46,7 @@ test "the builder's wider repairs wait behind a button if the figure alone has s
 
 test "the builder moves every cue in the stretch, as it's saved" {
   play(() => {
-    (school, id) = without_the_spin()
+    (school, id) = first_steps_without(spin)
     for i, cue in ["Start", "Corner", "Heel turn", "Rise late", "Look left"] {
       school.write_cue(id, i, Cue(cue))
     }
@@ -74,7 +67,7 @@ test "the builder moves every cue in the stretch, as it's saved" {
 
 test "the builder refuses a repair whose cues would be too long" {
   play(() => {
-    (school, id) = without_the_spin()
+    (school, id) = first_steps_without(spin)
     school.write_cue(id, 2, Cue("a".repeat(59)))
     school.write_cue(id, 3, Cue("b".repeat(60)))
     before = school.seen(id).value.plan
@@ -86,7 +79,7 @@ test "the builder refuses a repair whose cues would be too long" {
 
 test "the builder refuses a repair whose stretch has been broken up meanwhile" {
   play(() => {
-    (school, id) = without_the_spin()
+    (school, id) = first_steps_without(spin)
     entries = school.seen(id).value.plan.entries
     change: Change = each(
       :insert([Entry { id: 1, figure_id: entries[2].figure_id }], entries[3].id),

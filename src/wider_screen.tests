@@ -1,50 +1,32 @@
 // Picking repairs that change a neighbor too, on the Repairs screen.
-import test_tabs { BrowserTab, css }
+import test_tabs { css }
 import server/scenarios { becomes_true }
 import ../share/plans { Cue }
 import ./main { play }
-import ./school { open_sample_school }
-import ./wider_repairs { without_the_spin }
+import ./repair_steps {
+  first_steps_form, first_steps_without, hesitation, name_of, natural, offers, pick, repair_button,
+  spin,
+}
 
 with scenarios, test_tabs
 
-const first_steps = "[aria-label='First Steps Waltz']"
-const repair_button = css("{first_steps} button", text: "Repair and release")
-const hesitation = "Left Closed Change, then Hesitation Change"
-const natural = "Left Closed Change, then Natural Turn"
 const written: [Cue] = ["", "Corner", "Heel turn", "Rise late", "Look left", "Small steps"]
-
-// Each repair that's shown in this part of the screen, as in "3–4 Whisk" or "Whisk".
-fn offers(tab: BrowserTab, within: Str) -> List<Text> {
-  names = tab.texts(css("{within} .passage-name"))
-  spans =
-    tab.texts(css("{within} .taken-out")).map(it => "{it.cut(':').0.replace("In place of ", "")} ")
-  own_count = names.size - spans.size
-  List.filled_by(names.size, i => "{spans.get(i - own_count) else ""}{names[i]}")
-}
-
-// Picks a repair for one of First Steps Waltz's withdrawn figures, which is named by its number.
-fn pick(tab: BrowserTab, number: Int, offer: Str) {
-  loss = "{first_steps} [aria-label^='Replace {number}.']"
-  position = offers(tab, loss).find(offer) else panic("that isn't offered")
-  tab.click(css("{loss} .passage:nth-child({position + 1}) input"))
-}
 
 test "with no repair of the figure alone, the wider ones show at once" {
   play(() => {
-    (school, id) = without_the_spin([])
+    (school, id) = first_steps_without(spin)
     tab = school.tess.open_tab("/repairs")
     expect offers(tab, "[aria-label='Silver Medal Waltz']").map(it => Text(it.cut(' ').0))
       == List.filled(6, Text("3–4"))
-    found = offers(tab, first_steps)
-    expect found.size == 15 and found[0] == "3–4 {hesitation}"
+    found = offers(tab, first_steps_form)
+    expect found.size == 15 and found[0] == "3–4 {name_of(hesitation)}"
     expect ["3–4", "2–4", "4–6"].map(span => found.count(it => it.starts_with(span))) == [2, 3, 10]
-    expect tab.texts(css("{first_steps} .mark")) == List.filled(4, Text("Ends differently"))
-    expect tab.count(css("{first_steps} .passage:nth-child(n + 12) .mark")) == 4
-    expect tab.texts(css("{first_steps} .taken-out"))[0]
+    expect tab.texts(css("{first_steps_form} .mark")) == List.filled(4, Text("Ends differently"))
+    expect tab.count(css("{first_steps_form} .passage:nth-child(n + 12) .mark")) == 4
+    expect tab.texts(css("{first_steps_form} .taken-out"))[0]
       == "In place of 3–4: Reverse Turn, Double Reverse Spin"
 
-    pick(tab, 4, "3–4 {hesitation}")
+    pick(tab, 4, "3–4 {name_of(hesitation)}")
     tab.click(repair_button)
     expect school.released(id) == [
       "Natural Turn",
@@ -63,16 +45,15 @@ test "with no repair of the figure alone, the wider ones show at once" {
 
 test "otherwise they wait behind a button" {
   play(() => {
-    school = open_sample_school()
-    school.withdraw("Reverse Turn")
+    (school, _) = first_steps_without("Reverse Turn")
     tab = school.tess.open_tab("/repairs")
-    tab.click(css("{first_steps} button", text: "Show all 5"))
-    own = offers(tab, first_steps)
+    tab.click(css("{first_steps_form} button", text: "Show all 5"))
+    own = offers(tab, first_steps_form)
     expect own.size == 5 and own[0] == "Left Closed Change, then Reverse Corté"
     expect own[4] == "Double Reverse Spin, then Double Reverse Spin"
 
-    tab.click(css("{first_steps} button", text: "Change a neighbor too"))
-    found = offers(tab, first_steps)
+    tab.click(css("{first_steps_form} button", text: "Change a neighbor too"))
+    found = offers(tab, first_steps_form)
     expect found.size == 14 and found[..5] == own
     expect not found.any(it => it.starts_with("2–3 Right Closed Change, then"))
   })
@@ -80,21 +61,21 @@ test "otherwise they wait behind a button" {
 
 test "a pick settles each withdrawn figure in its stretch, and clears one that it overlaps" {
   play(() => {
-    (school, id) = without_the_spin([])
+    (school, id) = first_steps_without(spin)
     school.withdraw("Chassé from Promenade")
     tab = school.tess.open_tab("/repairs")
     (settled, checked) =
-      (css("{first_steps} .settled"), css("{first_steps} :checked + * .passage-name"))
-    pick(tab, 4, "4–6 {natural}")
-    expect tab.texts(settled) == List.filled(2, "Settled. Figures 4–6 become {natural}.")
+      (css("{first_steps_form} .settled"), css("{first_steps_form} :checked + * .passage-name"))
+    pick(tab, 4, "4–6 {name_of(natural)}")
+    expect tab.texts(settled) == List.filled(2, "Settled. Figures 4–6 become {name_of(natural)}.")
     expect not tab.is_disabled(repair_button)
 
-    pick(tab, 4, "3–4 {hesitation}")
-    expect tab.texts(settled) == ["Settled. Figures 3–4 become {hesitation}."]
-    expect tab.texts(checked) == [hesitation] and tab.is_disabled(repair_button)
+    pick(tab, 4, "3–4 {name_of(hesitation)}")
+    expect tab.texts(settled) == ["Settled. Figures 3–4 become {name_of(hesitation)}."]
+    expect tab.texts(checked) == [name_of(hesitation)] and tab.is_disabled(repair_button)
 
     pick(tab, 6, "5–6 Reverse Turn")
-    expect tab.texts(css("{first_steps} :checked + * .mark")) == ["Ends differently"]
+    expect tab.texts(css("{first_steps_form} :checked + * .mark")) == ["Ends differently"]
     tab.click(repair_button)
     expect school.released(id) == [
       "Natural Turn",
@@ -110,9 +91,9 @@ test "a pick settles each withdrawn figure in its stretch, and clears one that i
 
 test "a wider pick stops counting if one of its figures is withdrawn" {
   play(() => {
-    (school, _) = without_the_spin([])
+    (school, _) = first_steps_without(spin)
     tab = school.tess.open_tab("/repairs")
-    pick(tab, 4, "3–4 {hesitation}")
+    pick(tab, 4, "3–4 {name_of(hesitation)}")
     school.withdraw("Left Closed Change")
     expect becomes_true(15s, () => tab.is_disabled(repair_button))
     expect tab.count(css(".settled")) == 0
@@ -121,12 +102,12 @@ test "a wider pick stops counting if one of its figures is withdrawn" {
 
 test "each released cue in a picked stretch has a box, and follows its figure or its beat" {
   play(() => {
-    (school, id) = without_the_spin(written)
+    (school, id) = first_steps_without(spin, written)
     tab = school.tess.open_tab("/repairs")
     expect tab.texts(css(".cue")) == ["Rise late"]
 
     // A box that was unticked for another pick doesn't count.
-    pick(tab, 4, "4–6 {natural}")
+    pick(tab, 4, "4–6 {name_of(natural)}")
     tab.click(css(".released-cue:last-child input"))
     pick(tab, 4, "2–4 Hesitation Change, then Reverse Turn")
     expect tab.texts(css(".cue")) == ["Corner", "Heel turn", "Rise late"]
@@ -145,9 +126,9 @@ test "each released cue in a picked stretch has a box, and follows its figure or
 
 test "a neighbor's cue is dropped if its box is unticked" {
   play(() => {
-    ((school, id), is_ticked) = (without_the_spin(written), each(true, false))
+    ((school, id), is_ticked) = (first_steps_without(spin, written), each(true, false))
     tab = school.tess.open_tab("/repairs")
-    pick(tab, 4, "4–6 {natural}")
+    pick(tab, 4, "4–6 {name_of(natural)}")
     if not is_ticked { tab.click(css(".released-cue:nth-last-child(2) input")) }
     tab.click(repair_button)
 
@@ -163,11 +144,11 @@ test "a neighbor's cue is dropped if its box is unticked" {
 
 test "a cue has one box, even if its stretch has two withdrawn figures" {
   play(() => {
-    (school, _) = without_the_spin(written)
+    (school, _) = first_steps_without(spin, written)
     school.withdraw("Chassé from Promenade")
     tab = school.tess.open_tab("/repairs")
     expect tab.texts(css(".cue")) == ["Rise late", "Small steps"]
-    pick(tab, 6, "4–6 {natural}")
+    pick(tab, 6, "4–6 {name_of(natural)}")
     expect tab.texts(css(".cue")) == ["Rise late", "Look left", "Small steps"]
   })
 }
@@ -175,17 +156,17 @@ test "a cue has one box, even if its stretch has two withdrawn figures" {
 test "a repair is refused while its joined cues pass 120 characters" {
   play(() => {
     (first, second) = (Cue("a".repeat(59)), Cue("b".repeat(each(59, 60))))
-    (school, id) = without_the_spin(["", "", "", "", first, second])
+    (school, id) = first_steps_without(spin, ["", "", "", "", first, second])
     before = school.seen(id).value
     tab = school.tess.open_tab("/repairs")
-    pick(tab, 4, "4–6 {natural}")
+    pick(tab, 4, "4–6 {name_of(natural)}")
     tab.click(repair_button)
     if second.size == 59 {
       expect school.cues(id).0 == ["5. Natural Turn: {first}; {second}"]
       return
     }
 
-    expect tab.has_text(css(first_steps), "Drop or shorten a cue")
+    expect tab.has_text(css(first_steps_form), "Drop or shorten a cue")
     expect school.seen(id).value == before
     tab.click(css(".released-cue:last-child input"))
     tab.click(repair_button)
@@ -195,10 +176,10 @@ test "a repair is refused while its joined cues pass 120 characters" {
 
 test "the draft keeps each of its cues, though they have the same words" {
   play(() => {
-    (school, id) = without_the_spin([])
+    (school, id) = first_steps_without(spin)
     for position in [0, 2, 3] { school.write_cue(id, position, "Rise") }
     tab = school.tess.open_tab("/repairs")
-    pick(tab, 4, "3–4 {hesitation}")
+    pick(tab, 4, "3–4 {name_of(hesitation)}")
     tab.click(repair_button)
     expect school.cues(id)
       == (
