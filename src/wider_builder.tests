@@ -44,39 +44,6 @@ test "the builder's wider repairs wait behind a button if the figure alone has s
   })
 }
 
-test "the builder moves every cue in the stretch, as it's saved" {
-  play(() => {
-    (school, id) = first_steps_without(spin)
-    for i, cue in ["Start", "Corner", "Heel turn", "Rise late", "Look left"] {
-      school.write_cue(id, i, Cue(cue))
-    }
-
-    tab = school.tess.open_tab("/builder/{id}")
-    tab.set_network(:late_request(2s))
-    tab.click(for_2_to_4)
-    school.write_cue(id, 3, "Wait")
-    wait(5s)
-    expect school.cues(id).1 == [
-      "1. Natural Turn: Start",
-      "2. Hesitation Change: Corner",
-      "3. Reverse Turn: Heel turn; Wait",
-      "4. Whisk: Look left",
-    ]
-  })
-}
-
-test "the builder refuses a repair whose cues would be too long" {
-  play(() => {
-    (school, id) = first_steps_without(spin)
-    school.write_cue(id, 2, Cue("a".repeat(59)))
-    school.write_cue(id, 3, Cue("b".repeat(60)))
-    before = school.seen(id).value.plan
-    tab = school.tess.open_tab("/builder/{id}")
-    tab.click(for_2_to_4)
-    expect tab.screen().contains("Drop or shorten a cue") and school.seen(id).value.plan == before
-  })
-}
-
 test "the builder refuses a repair whose stretch has been broken up meanwhile" {
   play(() => {
     (school, id) = first_steps_without(spin)

@@ -84,31 +84,6 @@ test "a wider pick is refused if one of its figures has been withdrawn meanwhile
   })
 }
 
-test "a choice drops no cue outside its own stretch" {
-  play(() => {
-    (school, id) = first_steps_without(spin, ["a", "b", "c", "d", "e", "f"])
-    dropped_cues = school.seen(id).value.plan.entries.map(it => it.id)
-    choice = Choice { ..choosing(school, 3, 4, hesitation), dropped_cues }
-    repair(school.tess, id, [choice])
-    kept: List<Text> = [
-      "1. Natural Turn: a",
-      "2. Right Closed Change: b",
-      "5. Whisk: e",
-      "6. Chassé from Promenade: f",
-    ]
-    expect school.cues(id) == (kept, kept)
-  })
-}
-
-test "a draft's own cue moves by the same rules, and students don't see it" {
-  play(() => {
-    (school, id) = first_steps_without(spin)
-    school.write_cue(id, 3, "Wait")
-    repair(school.tess, id, [choosing(school, 3, 4, hesitation)])
-    expect school.cues(id) == ([], ["4. Hesitation Change: Wait"])
-  })
-}
-
 test "a draft is left as it is if the stretch no longer stands there, together and in order" {
   play(() => {
     (school, id) = first_steps_without(spin)

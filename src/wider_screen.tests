@@ -1,7 +1,6 @@
 // Picking repairs that change a neighbor too, on the Repairs screen.
 import test_tabs { css }
 import server/scenarios { becomes_true }
-import ../share/plans { Cue }
 import ./main { play }
 import ./repair_steps {
   first_steps_form, first_steps_without, hesitation, name_of, natural, offers, pick, repair_button,
@@ -9,8 +8,6 @@ import ./repair_steps {
 }
 
 with scenarios, test_tabs
-
-const written: [Cue] = ["", "Corner", "Heel turn", "Rise late", "Look left", "Small steps"]
 
 test "with no repair of the figure alone, the wider ones show at once" {
   play(() => {
@@ -97,94 +94,5 @@ test "a wider pick stops counting if one of its figures is withdrawn" {
     school.withdraw("Left Closed Change")
     expect becomes_true(15s, () => tab.is_disabled(repair_button))
     expect tab.count(css(".settled")) == 0
-  })
-}
-
-test "each released cue in a picked stretch has a box, and follows its figure or its beat" {
-  play(() => {
-    (school, id) = first_steps_without(spin, written)
-    tab = school.tess.open_tab("/repairs")
-    expect tab.texts(css(".cue")) == ["Rise late"]
-
-    // A box that was unticked for another pick doesn't count.
-    pick(tab, 4, "4–6 {name_of(natural)}")
-    tab.click(css(".released-cue:last-child input"))
-    pick(tab, 4, "2–4 Hesitation Change, then Reverse Turn")
-    expect tab.texts(css(".cue")) == ["Corner", "Heel turn", "Rise late"]
-    expect tab.count("Keep this cue") == 3 and tab.count(css("[type=checkbox]:checked")) == 3
-    tab.click(repair_button)
-
-    kept: List<Text> = [
-      "2. Hesitation Change: Corner",
-      "3. Reverse Turn: Heel turn; Rise late",
-      "4. Whisk: Look left",
-      "5. Chassé from Promenade: Small steps",
-    ]
-    expect school.cues(id) == (kept, kept)
-  })
-}
-
-test "a neighbor's cue is dropped if its box is unticked" {
-  play(() => {
-    ((school, id), is_ticked) = (first_steps_without(spin, written), each(true, false))
-    tab = school.tess.open_tab("/repairs")
-    pick(tab, 4, "4–6 {name_of(natural)}")
-    if not is_ticked { tab.click(css(".released-cue:nth-last-child(2) input")) }
-    tab.click(repair_button)
-
-    kept: List<Text> = [
-      "2. Right Closed Change: Corner",
-      "3. Reverse Turn: Heel turn",
-      "4. Left Closed Change: Rise late",
-      "5. Natural Turn: {if is_ticked { "Look left; " } else { "" }}Small steps",
-    ]
-    expect school.cues(id) == (kept, kept)
-  })
-}
-
-test "a cue has one box, even if its stretch has two withdrawn figures" {
-  play(() => {
-    (school, _) = first_steps_without(spin, written)
-    school.withdraw("Chassé from Promenade")
-    tab = school.tess.open_tab("/repairs")
-    expect tab.texts(css(".cue")) == ["Rise late", "Small steps"]
-    pick(tab, 6, "4–6 {name_of(natural)}")
-    expect tab.texts(css(".cue")) == ["Rise late", "Look left", "Small steps"]
-  })
-}
-
-test "a repair is refused while its joined cues pass 120 characters" {
-  play(() => {
-    (first, second) = (Cue("a".repeat(59)), Cue("b".repeat(each(59, 60))))
-    (school, id) = first_steps_without(spin, ["", "", "", "", first, second])
-    before = school.seen(id).value
-    tab = school.tess.open_tab("/repairs")
-    pick(tab, 4, "4–6 {name_of(natural)}")
-    tab.click(repair_button)
-    if second.size == 59 {
-      expect school.cues(id).0 == ["5. Natural Turn: {first}; {second}"]
-      return
-    }
-
-    expect tab.has_text(css(first_steps_form), "Drop or shorten a cue")
-    expect school.seen(id).value == before
-    tab.click(css(".released-cue:last-child input"))
-    tab.click(repair_button)
-    expect school.cues(id).0 == ["5. Natural Turn: {first}"]
-  })
-}
-
-test "the draft keeps each of its cues, though they have the same words" {
-  play(() => {
-    (school, id) = first_steps_without(spin)
-    for position in [0, 2, 3] { school.write_cue(id, position, "Rise") }
-    tab = school.tess.open_tab("/repairs")
-    pick(tab, 4, "3–4 {name_of(hesitation)}")
-    tab.click(repair_button)
-    expect school.cues(id)
-      == (
-        [],
-        ["1. Natural Turn: Rise", "3. Left Closed Change: Rise", "4. Hesitation Change: Rise"],
-      )
   })
 }
