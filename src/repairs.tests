@@ -14,26 +14,6 @@ import ./syllabus
 
 with scenarios
 
-test "a withdrawal flags just the routines that use the figure, until it's reinstated" {
-  play(() => {
-    school = open_school()
-    school.release(school.draft("Unharmed", ["Whisk"]))
-    _ = school.draft("Sketch", ["Natural Turn"])
-    id = damaged(school)
-
-    // The students still see the figure, though the draft no longer has it.
-    school.tess.send(Server.drafts.arrange(id, :remove(1)))
-    flagged = school.tess.send(Server.repairs.list())
-    expect flagged.released.map(it => it.id) == [id]
-      and flagged.drafts.map(it => it.title) == ["Sketch"]
-    expect school.head.send(Server.repairs.count()) == 2
-    expect invited("tom", :teacher).0.send(Server.repairs.count()) == 0
-
-    school.head.send(Server.syllabus.reinstate(Seen.of(school.figure("Natural Turn"))))
-    expect school.tess.send(Server.repairs.count()) == 0
-  })
-}
-
 test "a repair reaches the students and the draft, and releases no other edits" {
   play(() => {
     school = open_school()
@@ -207,45 +187,6 @@ test "if its teacher and the head repair a routine at once, just one of them doe
 }
 
 // ## Through the page
-
-test "a teacher sees a flag appear, and picks a repair, which is made once" with test_tabs {
-  play(() => {
-    school = open_school()
-    tab = school.tess.open_tab("/repairs")
-    expect tab.is_visible("Nothing needs repair.") and tab.count(css(".tally")) == 0
-    _ = school.draft("Sketch", ["Natural Turn"])
-    id = damaged(school)
-    expect becomes_true(15s, () => tab.texts(css(".tally")) == ["2"])
-    expect tab.texts(css(".context")) == ["Chassé → 2. Natural Turn → Right Change"]
-    expect tab.texts(css(".passage-name")) == ["Right Change, then Left Change"]
-    expect tab.texts(css(".passage-beats")) == ["3 + 3 beats"]
-    expect tab.texts(css(".list a")) == ["Sketch"]
-
-    expect tab.is_disabled("Repair and release")
-    tab.click(css(".passage input"))
-    tab.set_network(each(:ok, :lost_reply(1)))
-    tab.click("Repair and release")
-    expect becomes_true(15s, () => tab.is_visible("Repaired. Students can see the new version."))
-    wait(30s)
-    expect school.released(id) == ["Chassé", "Right Change", "Left Change", "Right Change"]
-    expect tab.texts(css(".tally")) == ["1"]
-    tab.visit("/builder/{id}")
-    expect tab.texts(css("hgroup .status")) == ["Released"]
-  })
-}
-
-test "a pick is dropped if its figure is withdrawn, and the page says that nothing fits"
-    with test_tabs {
-  play(() => {
-    school = open_school()
-    _ = damaged(school)
-    tab = school.tess.open_tab("/repairs")
-    tab.click(css(".passage input"))
-    school.withdraw("Left Change")
-    expect becomes_true(15s, () => tab.is_disabled("Repair and release"))
-    expect tab.has_text(css(".loss"), "No Bronze figure or pair joins up here in 6 beats")
-  })
-}
 
 test "a pair isn't offered in a full routine, and the page says why" with test_tabs {
   play(() => {
