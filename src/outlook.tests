@@ -4,11 +4,12 @@ import test_tabs { css }
 import server/scenarios
 import ../share/figures { Beats, FigureName }
 import ../share/plans { Entry, Heading }
-import ../share/sketches { left, sketch }
+import ../share/sketches { left, right, sketch }
 import ./drafts
 import ./main { play }
+import ./repair_steps { padded }
 import ./repairs { Impact }
-import ./school { School, open_sample_school }
+import ./school { School, open_sample_school, open_school }
 import ./syllabus
 
 with scenarios, test_tabs
@@ -94,5 +95,39 @@ test "a full routine needs a wider repair if the figure alone has only pairs" {
     tab.visit("/routines/{id}")
     expect tab.is_visible("Waltz · 100 figures · 303 beats · 101 bars")
     expect school.released(id)[1..3] == ["Left Closed Change", "Hesitation Change"]
+  })
+}
+
+test "a head teacher isn't promised a repair that there's no room for" {
+  play(() => {
+    (school, turns) = (open_school(), each(1, 2))
+    id = padded(school, 101 - turns, List.filled(turns, "Natural Turn"), :after)
+    school.release(id)
+    asking = Server.repairs.impact(school.figure("Natural Turn").id)
+    expect school.head.send(asking) == Impact { stuck: ["Long Waltz"] }
+
+    // Either a shorter routine or a single figure that fits is enough.
+    if each(true, false) {
+      school.tess.send(Server.drafts.arrange(id, :remove(school.released(id).size - 1)))
+      school.release(id)
+    } else {
+      spin_turn = sketch("Spin Turn", right, right, beats: 6)
+      _ = school.head.send(Server.syllabus.add(:waltz, spin_turn.details()))
+    }
+
+    expect school.head.send(asking) == Impact { alone: ["Long Waltz"] }
+  })
+}
+
+test "a head teacher isn't promised a repair that an earlier withdrawal rules out" {
+  play(() => {
+    school = open_school()
+    school.release(school.draft("Waiting", ["Whisk", "Weave", "Natural Turn"], level: :silver))
+    asking = Server.repairs.impact(school.figure("Natural Turn").id)
+    expect school.head.send(asking) == Impact { alone: ["Waiting"] }
+
+    // No other figure is Silver, and a release's figures are all repaired in one go.
+    school.withdraw("Weave")
+    expect school.head.send(asking) == Impact { stuck: ["Waiting"] }
   })
 }

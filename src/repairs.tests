@@ -1,68 +1,20 @@
+// Which repairs the server accepts, and from whom. The files that begin with repair_ each test
+// another rule of repairs.
 import calls { Edit }
 import tasks
-import test_tabs { css }
-import server/scenarios { becomes_true, wait }
+import server/scenarios
 import ../share/figures { Level }
-import ../share/plans { Entry }
-import ../share/sketches { left, promenade, right, sketch }
+import ../share/sketches { promenade, right, sketch }
 import ./drafts
 import ./main { play }
 import ./people { invited }
-import ./repair_steps { changes, choosing, damaged, padded, repair, repairing }
-import ./school { open_school }
+import ./repair_steps {
+  changes, choosing, damaged, first_steps_without, hesitation, natural, repair, repairing, spin,
+}
+import ./school { open_sample_school, open_school }
 import ./syllabus
 
 with scenarios
-
-test "a repair reaches the students and the draft, and releases no other edits" {
-  play(() => {
-    school = open_school()
-    id = damaged(school)
-    school.tess.send(Server.drafts.arrange(id, :remove(0)))
-    repair(school.tess, id, [choosing(school, 2, 2, changes)])
-    expect school.released(id) == ["Chassé", "Right Change", "Left Change", "Right Change"]
-    expect school.drafted(id) == ["Right Change", "Left Change", "Right Change"]
-  })
-}
-
-test "a repair is left out of a draft whose joins it would break" {
-  play(() => {
-    school = open_school()
-    id = damaged(school, names: ["Natural Turn"])
-    added = Entry { id: 9, figure_id: school.figure("Right Change").id }
-    school.tess.send(Server.drafts.arrange(id, :insert([added], none)))
-    repair(school.tess, id, [choosing(school, 1, 1, ["Right Change", "Whisk"])])
-    expect school.released(id) == ["Right Change", "Whisk"]
-    expect school.drafted(id) == ["Natural Turn", "Right Change"]
-  })
-}
-
-test "the longest routine can be repaired, even if its draft has no room left" {
-  play(() => {
-    school = open_school()
-    ids = changes.map(name => school.figure(name).id)
-    id = school.draft("Marathon", ["Natural Turn"])
-    rest =
-      List.filled_by(99, i => Entry { id: i + 1, figure_id: ids[i % 2], cue: "💃".repeat(120) })
-    school.tess.send(Server.drafts.arrange(id, :insert(rest[..98], none)))
-    school.release(id)
-    school.tess.send(Server.drafts.arrange(id, :insert(rest[98..], none)))
-    school.withdraw("Natural Turn")
-    repair(school.tess, id, [choosing(school, 1, 1, changes)])
-    expect school.released(id).size == 100 and school.drafted(id)[0] == "Natural Turn"
-  })
-}
-
-test "withdrawn figures side by side have to be repaired together" {
-  play(() => {
-    school = open_school()
-    id = damaged(school, names: ["Natural Turn", "Natural Turn"])
-    expect repair(school.tess, id, [choosing(school, 2, 2, changes)]) fails e
-      and e.message.contains("Natural Turn has been withdrawn")
-    repair(school.tess, id, [choosing(school, 2, 2, changes), choosing(school, 1, 1, changes)])
-    expect school.released(id) == ["Right Change", "Left Change", "Right Change", "Left Change"]
-  })
-}
 
 test "two repairs keep the routine's beats, its level and its cues" {
   play(() => {
@@ -88,51 +40,30 @@ test "two repairs keep the routine's beats, its level and its cues" {
   })
 }
 
-test "a pair is refused if it would take a release past 100 figures" {
-  play(() => {
-    (school, turns) = (open_school(), each(1, 2))
-
-    // There's room for a pair in place of all of the turns but one.
-    id = padded(school, 101 - turns, List.filled(turns, "Natural Turn"), :after)
-    school.release(id)
-    school.withdraw("Natural Turn")
-    choices = List.filled_by(turns, i => choosing(school, i + 1, i + 1, changes))
-    expect repair(school.tess, id, choices) fails e
-      and e.message == "A routine can have up to 100 figures."
-  })
-}
-
-test "a head teacher isn't promised a repair that there's no room for" {
-  play(() => {
-    (school, turns) = (open_school(), each(1, 2))
-    id = padded(school, 101 - turns, List.filled(turns, "Natural Turn"), :after)
-    school.release(id)
-    asking = Server.repairs.impact(school.figure("Natural Turn").id)
-    expect school.head.send(asking) == Impact { stuck: ["Long Waltz"] }
-
-    // Either a shorter routine or a single figure that fits is enough.
-    if each(true, false) {
-      school.tess.send(Server.drafts.arrange(id, :remove(school.released(id).size - 1)))
-      school.release(id)
-    } else {
-      spin_turn = sketch("Spin Turn", right, right, beats: 6)
-      _ = school.head.send(Server.syllabus.add(:waltz, spin_turn.details()))
-    }
-
-    expect school.head.send(asking) == Impact { alone: ["Long Waltz"] }
-  })
-}
-
-test "a head teacher isn't promised a repair that an earlier withdrawal rules out" {
+test "withdrawn figures side by side have to be repaired together" {
   play(() => {
     school = open_school()
-    school.release(school.draft("Waiting", ["Whisk", "Weave", "Natural Turn"], level: :silver))
-    asking = Server.repairs.impact(school.figure("Natural Turn").id)
-    expect school.head.send(asking) == Impact { alone: ["Waiting"] }
+    id = damaged(school, names: ["Natural Turn", "Natural Turn"])
+    expect repair(school.tess, id, [choosing(school, 2, 2, changes)]) fails e
+      and e.message.contains("Natural Turn has been withdrawn")
+    repair(school.tess, id, [choosing(school, 2, 2, changes), choosing(school, 1, 1, changes)])
+    expect school.released(id) == ["Right Change", "Left Change", "Right Change", "Left Change"]
+  })
+}
 
-    // No other figure is Silver, and a release's figures are all repaired in one go.
-    school.withdraw("Weave")
-    expect school.head.send(asking) == Impact { stuck: ["Waiting"] }
+test "picks that overlap, or leave a withdrawn figure, are refused and change nothing" {
+  play(() => {
+    (school, id) = first_steps_without(spin)
+    school.withdraw("Chassé from Promenade")
+    before = school.seen(id).value
+    (early, late) = (choosing(school, 3, 4, hesitation), choosing(school, 4, 6, natural))
+    for choices in [[early, late], [late, early], [late, late]] {
+      expect repair(school.tess, id, choices) fails e and e.message.contains("overlap")
+    }
+
+    expect repair(school.tess, id, [early]) fails e
+      and e.message.contains("Chassé from Promenade has been withdrawn")
+    expect school.seen(id).value == before
   })
 }
 
@@ -154,12 +85,66 @@ test "the server takes no repair that it wouldn't suggest, even one that joins u
   })
 }
 
+test "the server takes no wider repair that it wouldn't suggest" {
+  play(() => {
+    school = open_school()
+    turn = "Natural Turn"
+    id = school.draft("Waltz", [turn, "Right Change", "Left Change", turn, turn])
+    school.release(id)
+    for figure in [
+      sketch("Six", right, right, beats: 6),
+      sketch("Twelve", right, right, beats: 12),
+      sketch("Silver Twelve", right, right, beats: 12, level: :silver),
+    ] {
+      _ = school.head.send(Server.syllabus.add(:waltz, figure.details()))
+    }
+
+    school.withdraw("Right Change")
+    good = choosing(school, 1, 3, ["Twelve"])
+    misfits: List<List<Choice>> = [
+      [choosing(school, 1, 3, ["Six"])],
+      [choosing(school, 1, 3, ["Silver Twelve"])],
+      [choosing(school, 1, 3, [turn, "Six"])],
+      [choosing(school, 2, 4, ["Six", turn])],
+      [choosing(school, 1, 4, ["Twelve", "Six"])],
+      [good, choosing(school, 4, 5, ["Twelve"])],
+      [good, choosing(school, 5, 6, ["Twelve"])],
+      [good, choosing(school, 5, 3, ["Twelve"])],
+    ]
+    for choices in misfits {
+      expect repair(school.tess, id, choices) fails e
+        and e.message.starts_with("That repair doesn't fit.")
+    }
+
+    repair(school.tess, id, [good])
+    expect school.released(id) == ["Twelve", turn, turn]
+  })
+}
+
 test "a repair is refused if one of its own figures has been withdrawn meanwhile" {
   play(() => {
     school = open_school()
     call = repairing(school.tess, damaged(school), [choosing(school, 2, 2, changes)])
     school.withdraw("Left Change")
     expect school.tess.send(call) fails e and e.message.starts_with("That repair doesn't fit.")
+  })
+}
+
+test "a wider pick is refused if one of its figures has been withdrawn meanwhile" {
+  play(() => {
+    school = open_sample_school()
+    id = school.routine("Silver Medal Waltz")
+    school.withdraw("Wing")
+    choices = [choosing(school, 6, 7, ["Weave from Promenade", "Reverse Corté"])]
+    sent_late = repairing(school.tess, id, choices)
+    school.withdraw("Weave from Promenade")
+    expect school.tess.post_call(sent_late).contains("changed_elsewhere")
+
+    // It would be refused from a fresh screen too, even with the other Weave settled.
+    other = choosing(school, 9, 9, ["Chassé from Promenade", "Turning Lock"])
+    expect repair(school.tess, id, [choices[0], other]) fails e
+      and e.message.contains("The syllabus may have just changed")
+    expect school.released(id)[5] == "Wing"
   })
 }
 
@@ -183,102 +168,5 @@ test "if its teacher and the head repair a routine at once, just one of them doe
       expect replies.count(it => it.contains("changed_elsewhere")) == 1
       expect school.released(id) == ["Chassé", "Right Change", "Left Change", "Right Change"]
     })
-  })
-}
-
-// ## Through the page
-
-test "a pair isn't offered in a full routine, and the page says why" with test_tabs {
-  play(() => {
-    school = open_school()
-    school.release(padded(school, 100, ["Natural Turn"], :after))
-    school.withdraw("Natural Turn")
-    tab = school.tess.open_tab("/repairs")
-    expect tab.texts(css(".passage-name")) == []
-    expect tab.has_text(css(".loss"), "would take this routine past 100 figures")
-  })
-}
-
-test "the builder offers just the links and repairs that there's room for" with test_tabs {
-  set_time_limit(2m)
-  play(() => {
-    (school, size) = (open_school(), each(98, 99, 100))
-    id = padded(school, size, ["Natural Turn", "Right Change", "Whisk", "Right Change"], :before)
-    for figure in [sketch("Spin Turn", right, right, beats: 6), sketch("Lock", right, right)] {
-      _ = school.head.send(Server.syllabus.add(:waltz, figure.details()))
-    }
-
-    school.withdraw("Natural Turn")
-
-    // Each offer, with how much longer it makes the routine.
-    offers: [(Str, Int)] = [
-      ("Spin Turn", 0),
-      ("Right Change, then Left Change", 1),
-      ("Lock, then Lock", 1),
-      ("Chassé", 1),
-      ("Chassé, then Lock", 2),
-      ("Chassé, then Spin Turn", 2),
-    ]
-    expect school.tess.open_tab("/builder/{id}").texts(css(".passage-name"))
-      == offers.filter(it => size + it.1 <= 100).map(it => Text(it.0))
-  })
-}
-
-test "the repairs of one release share its room" with test_tabs {
-  set_time_limit(2m)
-  play(() => {
-    (school, size) = (open_school(), each(98, 99, 100))
-    id = padded(school, size, ["Natural Turn", "Natural Turn", "Right Change"], :before)
-    spin_turn = sketch("Spin Turn", right, right, beats: 6)
-    _ = school.head.send(Server.syllabus.add(:waltz, spin_turn.details()))
-    school.release(id)
-    school.withdraw("Natural Turn")
-
-    // The teacher picks the last offer each time, which is the pair if it's there.
-    tab = school.tess.open_tab("/repairs")
-    tab.click(css(".row + .loss .passage:last-of-type input"))
-    tab.click(css(".loss + .loss .passage:last-of-type input"))
-    expect tab.count(css(".passage input:checked")) == 2
-    tab.click("Repair and release")
-    expect tab.is_visible("Nothing needs repair.") and school.released(id).size == 100
-  })
-}
-
-test "a pair is offered in a full routine for as long as another repair could make room"
-    with test_tabs {
-  set_time_limit(2m)
-  play(() => {
-    school = open_school()
-    id = padded(
-      school,
-      100,
-      ["Natural Turn", "Right Change", "Whisk", "Chassé", "Right Change"],
-      :before,
-    )
-    for figure in [sketch("Hover", promenade, right), sketch("Telemark", left, right, beats: 6)] {
-      _ = school.head.send(Server.syllabus.add(:waltz, figure.details()))
-    }
-
-    school.release(id)
-    school.withdraw("Natural Turn")
-    school.withdraw("Chassé")
-    tab = school.tess.open_tab("/repairs")
-    (turn, chasse) =
-      ("[aria-label='Replace 96. Natural Turn']", "[aria-label='Replace 99. Chassé']")
-    pair = css("{turn} .passage-name", text: "Right Change, then Left Change")
-
-    // Picking the Hover would leave no room for the pair, and the pair leaves none for the Hover.
-    expect tab.is_visible(pair)
-    if each(true, false) {
-      tab.click(css("{chasse} .passage-name", text: "Hover"))
-      expect not tab.is_visible(pair)
-      return
-    }
-
-    tab.click(pair)
-    expect tab.texts(css("{chasse} .passage-name")) == ["Telemark"]
-    tab.click(css("{chasse} input"))
-    tab.click("Repair and release")
-    expect school.released(id).size == 100 and school.drafted(id) == school.released(id)
   })
 }
