@@ -1,7 +1,6 @@
 // A plan is what a teacher has arranged: a routine's figures in order. The server saves each change
 // to one, and the page makes the same change at once, so as not to wait for the answer.
 import calls
-import unicode
 import ./cue_counts
 import ./cues { Handover }
 import ./figures { Dance, Level, Note }
@@ -28,44 +27,6 @@ pub fn Plan.has_figure(self, figure_id: Str) -> Bool {
 
 // How many more figures it can take.
 pub fn Plan.room(self) -> Int { max_entries - @entries.size }
-
-pub table Status | title: Str {
-  draft          | "Draft"
-  changed        | "Changed since release"
-  released       | "Released"
-}
-
-pub fn Plan.status(self, released: Plan?) -> Status {
-  claim (result is :draft) == (released is none)
-  claim if released is some(plan) { (result is :changed) == not plan.is_same_version(self) }
-
-  plan = released else return :draft
-  if plan.is_same_version(self) { :released } else { :changed }
-}
-
-// Whether students would see no difference. They don't see the entries' ids, which change when a
-// figure is removed and added anew, or the spaces at either end of a text.
-pub fn Plan.is_same_version(self, other: Plan) -> Bool {
-  claim result
-    == (Plan { ..self, heading: other.heading, entries: other.entries } == other
-      and is_same_heading(@heading, other.heading)
-      and @entries.size == other.entries.size
-      and every i in 0..@entries.size { is_same_entry(@entries[i], other.entries[i]) })
-
-  @dance == other.dance
-    and @heading.level == other.heading.level
-    and wording(@heading.title) == wording(other.heading.title)
-    and wording(@heading.note) == wording(other.heading.note)
-    and @entries.map(it => (it.figure_id, wording(it.cue)))
-      == other.entries.map(it => (it.figure_id, wording(it.cue)))
-}
-
-// A blank text is never shown, even if its spaces are the zero-width ones that `trim` leaves.
-fn wording(text: Str) -> Text {
-  claim (result == "") == text.is_blank()
-
-  if text.is_blank() { "" } else { unicode.trim(text) }
-}
 
 // The ids are random, so that two people who edit one plan don't choose the same.
 pub fn new_entries(figure_ids: [Text], beside: [Entry] = []) -> List<Entry> {
@@ -228,25 +189,6 @@ fn Plan.insert(edit self, position: Int, added: [Entry]) {
 }
 
 // ## What the claims mean
-
-// These two name what may differ, so a field that's added later has to be compared.
-spec fn is_same_heading(one: Heading, other: Heading) -> Bool {
-  Heading { ..one, title: other.title, note: other.note } == other
-    and read_alike(one.title, other.title)
-    and read_alike(one.note, other.note)
-}
-
-spec fn is_same_entry(one: Entry, other: Entry) -> Bool {
-  Entry { ..one, id: other.id, cue: other.cue } == other and read_alike(one.cue, other.cue)
-}
-
-spec fn read_alike(one: Str, other: Str) -> Bool {
-  if one.is_blank() or other.is_blank() {
-    one.is_blank() and other.is_blank()
-  } else {
-    unicode.trim(one) == unicode.trim(other)
-  }
-}
 
 pub spec fn has_id(entries: [Entry], id: Int) -> Bool {
   any entry in entries { entry.id == id }

@@ -2,7 +2,8 @@
 import calls { Edit, Seen }
 import server/backend { Now, Tx, User }
 import ../share/figures { Dance }
-import ../share/plans { Change, Cue, Entry, Heading, Plan, Status, Title }
+import ../share/plans { Change, Cue, Entry, Heading, Plan, Title }
+import ../share/versions { Status }
 import ./access
 import ./account
 import ./state { State }
@@ -29,7 +30,7 @@ export query list(user: User, db: State) -> List<ListedDraft> {
   claim if succeeds {
     every listed in result {
       access.drafted(db, user, listed.summary.id) is some(plan)
-        and listed.status == plan.status(db.releases.row(listed.summary.id)?.plan)
+        and listed.status == versions.status_of(plan, db.releases.row(listed.summary.id)?.plan)
     }
   }
 
@@ -37,7 +38,7 @@ export query list(user: User, db: State) -> List<ListedDraft> {
     released = db.releases.get(draft.id)?.plan
     ListedDraft {
       summary: summarize(db, draft.id, draft.plan),
-      status: draft.plan.status(released),
+      status: versions.status_of(draft.plan, released),
       needs_repair: db.needs_repair(draft.plan)
         or (released is some(plan) and db.needs_repair(plan)),
       edited_at: draft.edited_at,

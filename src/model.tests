@@ -4,8 +4,9 @@
 import calls { Edit, Seen }
 import server/scenarios { kill, start }
 import ../share/picks { Choice }
-import ../share/plans { Entry, Status }
+import ../share/plans { Entry }
 import ../share/stretches { alone }
+import ../share/versions { Status }
 import ./drafts
 import ./main { play }
 import ./releases

@@ -5,6 +5,7 @@ import server/backend { Now, User }
 import ../share/checks
 import ../share/figures { Figure }
 import ../share/plans { Plan }
+import ../share/versions
 import ./access
 import ./drafts { OpenDraft }
 import ./state { Release, State }
@@ -114,7 +115,7 @@ export mutation go_back(user: User, edit db: State, now: Now, seen: Seen<Previou
 
   // rules.stet only lets a version be remembered when a different one replaces it.
   claim if succeeds and (old db).releases.row(shown.id) is some(replaced) {
-    db.previous_releases.row(shown.id) == replaced or replaced.plan.is_same_version(shown.plan)
+    db.previous_releases.row(shown.id) == replaced or versions.are_same(replaced.plan, shown.plan)
   }
 
   // No draft changes, and nor does a star, a figure or another routine.

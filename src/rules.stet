@@ -180,7 +180,8 @@ fn may_change(tx: saved_state.Tx, teacher_id: Str?) -> Bool {
 fn has_right_previous(before: State, after: State, id: Str) -> Bool {
   previous = after.previous_releases.get(id)
   release = after.releases.get(id) else return previous is none
-  if before.releases.get(id) is some(replaced) and not replaced.plan.is_same_version(release.plan) {
+  if before.releases.get(id) is some(replaced)
+      and not versions.are_same(replaced.plan, release.plan) {
     return previous == replaced
   }
 

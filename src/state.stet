@@ -9,6 +9,7 @@ import server/saved_state
 import server/store
 import ../share/figures { Dance, Details, Figure, Pattern, Stance, Withdrawal }
 import ../share/plans { Plan }
+import ../share/versions
 import ./roles { Role }
 
 // A form shows the message that follows each `where`.
@@ -95,7 +96,7 @@ pub spec fn State.has_only_released(self, was: State, id: Str) -> Bool {
 
 // main.stet lists the only callers of this and of `unpublish`.
 pub fn State.publish(edit self, id: Str, take plan: Plan, now: Moment) {
-  if @releases.get(id) is some(replaced) and not replaced.plan.is_same_version(plan) {
+  if @releases.get(id) is some(replaced) and not versions.are_same(replaced.plan, plan) {
     @previous_releases.put(id, replaced)
   }
 

@@ -2,6 +2,7 @@
 import icons { Icon }
 import ../../share/checks { Problem }
 import ../../share/plans { Change, Plan }
+import ../../share/versions
 import ../../src/drafts
 import ../../src/syllabus
 import ./arrangement { Arrangement }
@@ -46,7 +47,7 @@ view BuilderScreen(id: Text) at "/builder/{id}" in Shell {
           if @is_release_flagged {
             <span class="status danger">"Needs repair"</span>
           } else {
-            <StatusLabel status={@plan.status(@draft.released)}/>
+            <StatusLabel status={versions.status_of(@plan, @draft.released)}/>
           }
         </p>
       </hgroup>

@@ -5,6 +5,7 @@ import router
 import widgets/dialog
 import widgets/menus
 import widgets/toasts
+import ../../share/versions
 import ../../src/drafts { OpenDraft }
 import ../../src/releases { PreviousRelease }
 import ./go_back_dialog { GoBackDialog }
@@ -13,7 +14,7 @@ import ./routine_forms { HeadingDialog }
 // `draft` is the one that's saved, so a decision about it waits while `is_saving`.
 pub view BuilderToolbar(draft: OpenDraft, is_ready: Bool, is_saving: Bool) {
   live decision = calls.deciding_on(draft)
-  live status = draft.plan.status(draft.released)
+  live status = versions.status_of(draft.plan, draft.released)
   var is_editing = false
 
   // This doesn't follow later changes, so the answer is always about what the teacher was asked.

@@ -4,7 +4,7 @@ import icons { Icon }
 import extra/data_table
 import widgets/relative_time { RelativeTime }
 import ../../share/figures { Level }
-import ../../share/plans { Status }
+import ../../share/versions { Status }
 import ../../src/account
 import ../../src/drafts { ListedDraft }
 import ../../src/summaries { Summary }

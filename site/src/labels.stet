@@ -1,7 +1,7 @@
 // The small labels that several screens use.
 import ../../share/counts
 import ../../share/figures { Dance, Figure, Level, Stance }
-import ../../share/plans { Status }
+import ../../share/versions { Status }
 
 pub view LevelBadge(level: Level) {
   <span class="badge level level-{level.name}">{level.title}</span>
