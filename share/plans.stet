@@ -152,17 +152,6 @@ fn Plan.position_after(self, ids: [Int]) -> Int {
   0
 }
 
-// The entries' ids in order, with each of the `known` ones that has gone still in its place.
-pub fn Plan.order_with(self, known: [Int]) -> List<Int> {
-  var order = @entries.map(it => it.id), position = 0
-  for id in known {
-    if order.find(id) is some(found) { position = found } else { order.insert(position, id) }
-    position += 1
-  }
-
-  order
-}
-
 fn Plan.insert(edit self, position: Int, added: [Entry]) {
   require 0 <= position <= @entries.size
 

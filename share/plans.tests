@@ -30,8 +30,6 @@ test "an entry is restored after the nearest that's left of those that came befo
   expect ids_after(:restore(entry, [7])) == [9, 1, 2, 3]
 }
 
-expect plan_of([3, 4, 1]).order_with([7, 1, 8, 9, 3]) == [7, 3, 4, 1, 8, 9]
-
 test "a change is refused if it depends on an entry that has gone" {
   change: Change = each(:insert(entries([8]), 7), replacing([7], []), :move(7, 1), :move(1, 7))
   expect ids_after(change) fails e and e.message.contains("has just been changed")

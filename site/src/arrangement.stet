@@ -1,7 +1,6 @@
 // The builder's list of a routine's figures, with each join checked.
 import icons { Icon }
 import extra/sortable { Sortable }
-import widgets/toasts
 import ../../share/checks { Problem }
 import ../../share/counts { Span }
 import ../../share/figures { Figure }
@@ -11,6 +10,7 @@ import ./labels { LevelBadge, StanceLabel }
 import ./layout { IconButton }
 import ./remedies { Remedy }
 import ./routine_forms { CueForm }
+import ./undo
 
 // All that's shown for one entry.
 data Line { position: Size, entry: Entry, figure: Figure, span: Span, problems: List<Problem> }
@@ -26,24 +26,6 @@ fn lines_of(plan: Plan, danced: [Figure]) -> List<Line> {
     span: spans[position],
     problems: problems.filter(it => it.position == position),
   })
-}
-
-// Each routine's entry ids, with those that were removed here. Otherwise two figures that stood
-// side by side could come back swapped.
-var orders = Map<Text, List<Int>>()
-
-// This isn't in a view, so that Undo still works once the teacher has left the builder.
-action remove(id: Text, plan: Plan, line: Line) {
-  overlap if running
-
-  @orders[id] = plan.order_with(@orders.get(id) else [])
-  removed = await Server.drafts.remove_entry(id, line.entry.id)
-  entry = removed else return
-  if await toasts.show_with_button("Removed {line.figure.name}.", "Undo") {
-    order = @orders.get(id) else panic("no order is ever dropped")
-    position = order.find(entry.id) else panic("no id ever leaves an order")
-    await Server.drafts.arrange(id, :restore(entry, order[..position]))
-  }
 }
 
 pub view Arrangement(
@@ -71,7 +53,12 @@ pub view Arrangement(
     on.move={Server.drafts.arrange(id, :move(value.id, value.before))}
   >
     view row(line) {
-      <EntryRow id={id} line={line} before={edit @before} on.remove={remove(id, plan, line)}>
+      <EntryRow
+        id={id}
+        line={line}
+        before={edit @before}
+        on.remove={undo.remove(id, plan, line.entry.id, line.figure.name)}
+      >
         for problem in line.problems key problem.fault {
           <Remedy id={id} plan={plan} danced={danced} listed={listed} problem={problem}/>
         }
