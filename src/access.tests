@@ -3,10 +3,11 @@ import server/access_test { Customer }
 import server/request_search
 import server/scenarios { Reply, TestClient, anonymous }
 import server/two_worlds
+import ../share/changes { Change }
 import ../share/cues { Handover }
 import ../share/figures { Figure }
 import ../share/picks { Choice }
-import ../share/plans { Change, Cue, Entry, Heading }
+import ../share/plans { Cue, Entry, Heading }
 import ../share/sketches { left, promenade, sketch }
 import ../share/stretches { alone }
 import ./account { signed_in }

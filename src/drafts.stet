@@ -1,8 +1,9 @@
 // A teacher's own copy of each routine. Every change to it is saved as it's made.
 import calls { Edit, Seen }
 import server/backend { Now, Tx, User }
+import ../share/changes { Change }
 import ../share/figures { Dance }
-import ../share/plans { Change, Cue, Entry, Heading, Plan, Title }
+import ../share/plans { Cue, Entry, Heading, Plan, Title }
 import ../share/versions { Status }
 import ./access
 import ./account
@@ -110,13 +111,13 @@ export mutation start_from(user: User, edit db: State, edit tx: Tx, id: Text) ->
 export mutation arrange(user: User, edit db: State, now: Now, id: Text, change: Change) {
   spec was = access.drafted(old db, user, id)
   claim if succeeds {
-    was is some(plan) and access.drafted(db, user, id) == plan.changed(change)
+    was is some(plan) and access.drafted(db, user, id) == change.applied_to(plan)
   }
 
   claim db.has_only_edited(old db, id)
 
   draft = access.draft(db, user, id)
-  plan = draft.plan.changed(change)
+  plan = change.applied_to(draft.plan)
   if not plan.entries.all(entry => db.figures.get(entry.figure_id)?.dance == plan.dance) {
     fail calls.invalid("That figure isn't on the {plan.dance.title} syllabus.")
   }
@@ -136,7 +137,7 @@ export mutation remove_entry(
   claim if succeeds {
     was is some(plan)
       and result == plan.entries.first_where(it => it.id == entry_id)
-      and access.drafted(db, user, id) == plan.changed(:remove(entry_id))
+      and access.drafted(db, user, id) == Change.remove(entry_id).applied_to(plan)
   }
 
   claim db.has_only_edited(old db, id)

@@ -2,6 +2,7 @@
 import calls { Edit, Seen }
 import tasks
 import server/scenarios { kill, start, wait }
+import ../share/changes { Change }
 import ../share/figures { Details, Pattern }
 import ../share/plans { Entry }
 import ../share/sketches { right }
@@ -165,7 +166,7 @@ fn after_a_back_whisk() -> (School, Text) {
   }
 
   added = Entry { id: 0, figure_id: school.figure("Back Whisk").id }
-  for change in [plans.Change.insert([added], none), :remove(0)] {
+  for change in [Change.insert([added], none), :remove(0)] {
     school.tess.send(Server.drafts.arrange(id, change))
     school.release(id)
   }

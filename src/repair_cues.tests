@@ -6,7 +6,7 @@ import ../share/picks { Choice }
 import ../share/plans { Cue }
 import ./main { play }
 import ./repair_steps {
-  changes, choosing, first_steps_form, first_steps_without, for_2_to_4, hesitation, name_of,
+  two_changes, choosing, first_steps_form, first_steps_without, for_2_to_4, hesitation, name_of,
   natural, pick, repair, repair_button, spin,
 }
 import ./school { open_sample_school, open_school }
@@ -130,7 +130,10 @@ test "each place has its own box, even if the cues are the same" {
     expect tab.count("Keep this cue") == 2
     for place in 1..=3 {
       tab.click(
-        css("[aria-label='Replace {place}. Natural Turn'] .passage-name", text: name_of(changes))
+        css(
+          "[aria-label='Replace {place}. Natural Turn'] .passage-name",
+          text: name_of(two_changes),
+        )
       )
     }
 

@@ -1,11 +1,13 @@
 // When a draft gets a repair, and when it's left as it is.
 import test_tabs
 import server/scenarios { becomes_true }
-import ../share/plans { Change, Cue, Entry }
+import ../share/changes { Change }
+import ../share/plans { Cue, Entry }
 import ./drafts
 import ./main { play }
 import ./repair_steps {
-  changes, choosing, damaged, first_steps_without, for_2_to_4, hesitation, natural, repair, spin,
+  two_changes, choosing, damaged, first_steps_without, for_2_to_4, hesitation, natural, repair,
+  spin,
 }
 import ./repairs
 import ./school { open_school }
@@ -17,7 +19,7 @@ test "a repair reaches the students and the draft, and releases no other edits" 
     school = open_school()
     id = damaged(school)
     school.tess.send(Server.drafts.arrange(id, :remove(0)))
-    repair(school.tess, id, [choosing(school, 2, 2, changes)])
+    repair(school.tess, id, [choosing(school, 2, 2, two_changes)])
     expect school.released(id) == ["Chassé", "Right Change", "Left Change", "Right Change"]
     expect school.drafted(id) == ["Right Change", "Left Change", "Right Change"]
   })

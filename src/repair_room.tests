@@ -5,7 +5,7 @@ import ../share/plans { Entry }
 import ../share/sketches { left, promenade, right, sketch }
 import ./drafts
 import ./main { play }
-import ./repair_steps { changes, choosing, padded, repair }
+import ./repair_steps { two_changes, choosing, padded, repair }
 import ./school { open_school }
 import ./syllabus
 
@@ -21,7 +21,7 @@ test "a pair is refused if it would take a release past 100 figures" {
     id = padded(school, 101 - turns, List.filled(turns, "Natural Turn"), :after)
     school.release(id)
     school.withdraw("Natural Turn")
-    choices = List.filled_by(turns, i => choosing(school, i + 1, i + 1, changes))
+    choices = List.filled_by(turns, i => choosing(school, i + 1, i + 1, two_changes))
     expect repair(school.tess, id, choices) fails e
       and e.message == "A routine can have up to 100 figures."
   })
@@ -30,7 +30,7 @@ test "a pair is refused if it would take a release past 100 figures" {
 test "the longest routine can be repaired, even if its draft has no room left" {
   play(() => {
     school = open_school()
-    ids = changes.map(name => school.figure(name).id)
+    ids = two_changes.map(name => school.figure(name).id)
     id = school.draft("Marathon", ["Natural Turn"])
     rest =
       List.filled_by(99, i => Entry { id: i + 1, figure_id: ids[i % 2], cue: "💃".repeat(120) })
@@ -38,7 +38,7 @@ test "the longest routine can be repaired, even if its draft has no room left" {
     school.release(id)
     school.tess.send(Server.drafts.arrange(id, :insert(rest[98..], none)))
     school.withdraw("Natural Turn")
-    repair(school.tess, id, [choosing(school, 1, 1, changes)])
+    repair(school.tess, id, [choosing(school, 1, 1, two_changes)])
     expect school.released(id).size == 100 and school.drafted(id)[0] == "Natural Turn"
   })
 }
@@ -53,7 +53,7 @@ test "the limit of 100 goes by the finished routine, in the draft too" {
     school.withdraw("Natural Turn")
 
     // The first makes it longer, before the second makes it shorter.
-    choices = [choosing(school, 1, 1, changes), choosing(school, 2, 3, ["Long Turn"])]
+    choices = [choosing(school, 1, 1, two_changes), choosing(school, 2, 3, ["Long Turn"])]
     repair(school.tess, id, choices)
     draft = school.seen(id).value
     expect draft.plan.entries.size == 100 and draft.released == draft.plan

@@ -27,7 +27,7 @@ pub fn repair(teacher: TestClient, id: Str, choices: [Choice]) {
 // ## In the small school
 
 // The pair that can replace a Natural Turn.
-pub const changes: [Str] = ["Right Change", "Left Change"]
+pub const two_changes: [Str] = ["Right Change", "Left Change"]
 
 // Releases a routine, and then withdraws its Natural Turn.
 pub fn damaged(school: School, names: [Str] = ["Chassé", "Natural Turn", "Right Change"]) -> Text {
@@ -43,7 +43,7 @@ pub type Padding = before | after
 // them on the right foot.
 pub fn padded(school: School, size: Size, names: [Str], padding: Padding) -> Text {
   id = school.draft("Long Waltz", names)
-  (ids, count) = (changes.map(name => school.figure(name).id), size - names.size)
+  (ids, count) = (two_changes.map(name => school.figure(name).id), size - names.size)
   (offset, next_id) = if padding is :before { (count, some(0)) } else { (0, none) }
   run = List.filled_by(count, i => Entry { id: names.size + i, figure_id: ids[(offset + i) % 2] })
   school.tess.send(Server.drafts.arrange(id, :insert(run, next_id)))

@@ -9,7 +9,7 @@ import ./drafts
 import ./main { play }
 import ./people { invited }
 import ./repair_steps {
-  changes, choosing, damaged, first_steps_without, hesitation, natural, repair, repairing, spin,
+  two_changes, choosing, damaged, first_steps_without, hesitation, natural, repair, repairing, spin,
 }
 import ./school { open_sample_school, open_school }
 import ./syllabus
@@ -30,7 +30,10 @@ test "two repairs keep the routine's beats, its level and its cues" {
     school.withdraw("Weave")
     school.withdraw("Natural Turn")
 
-    repair(school.tess, id, [choosing(school, 3, 3, changes), choosing(school, 2, 2, ["Hover"])])
+    repair(school.tess, id, [
+      choosing(school, 3, 3, two_changes),
+      choosing(school, 2, 2, ["Hover"]),
+    ])
     expect school.released(id) == ["Whisk", "Hover", "Right Change", "Left Change", "Right Change"]
     plan = school.sam.send(Server.routines.open(id)).plan
     expect plan.entries.map(it => it.cue) == ["Cue 0", "Cue 1", "Cue 2", "", "Cue 3"]
@@ -44,9 +47,12 @@ test "withdrawn figures side by side have to be repaired together" {
   play(() => {
     school = open_school()
     id = damaged(school, names: ["Natural Turn", "Natural Turn"])
-    expect repair(school.tess, id, [choosing(school, 2, 2, changes)]) fails e
+    expect repair(school.tess, id, [choosing(school, 2, 2, two_changes)]) fails e
       and e.message.contains("Natural Turn has been withdrawn")
-    repair(school.tess, id, [choosing(school, 2, 2, changes), choosing(school, 1, 1, changes)])
+    repair(school.tess, id, [
+      choosing(school, 2, 2, two_changes),
+      choosing(school, 1, 1, two_changes),
+    ])
     expect school.released(id) == ["Right Change", "Left Change", "Right Change", "Left Change"]
   })
 }
@@ -76,8 +82,8 @@ test "the server takes no repair that it wouldn't suggest, even one that joins u
       repairing(school.tess, id, [choosing(school, 2, 2, ["Right Change"])]),
       repairing(school.tess, id, [choosing(school, 1, 1, ["Chassé"])]),
       repairing(school.tess, id, [
-        choosing(school, 2, 2, changes),
-        choosing(school, 2, 2, changes),
+        choosing(school, 2, 2, two_changes),
+        choosing(school, 2, 2, two_changes),
       ]),
     ] {
       expect school.tess.send(call) fails e and e.message.starts_with("That repair doesn't fit.")
@@ -124,7 +130,7 @@ test "the server takes no wider repair that it wouldn't suggest" {
 test "a repair is refused if one of its own figures has been withdrawn meanwhile" {
   play(() => {
     school = open_school()
-    call = repairing(school.tess, damaged(school), [choosing(school, 2, 2, changes)])
+    call = repairing(school.tess, damaged(school), [choosing(school, 2, 2, two_changes)])
     school.withdraw("Left Change")
     expect school.tess.send(call) fails e and e.message.starts_with("That repair doesn't fit.")
   })
@@ -151,7 +157,7 @@ test "a wider pick is refused if one of its figures has been withdrawn meanwhile
 test "neither another teacher nor a student can repair a routine" {
   play(() => {
     school = open_school()
-    call = repairing(school.tess, damaged(school), [choosing(school, 2, 2, changes)])
+    call = repairing(school.tess, damaged(school), [choosing(school, 2, 2, two_changes)])
     expect invited("tom", :teacher).0.send(call) fails e and e.kind is :not_found
     expect school.sam.send(call) fails e and e.kind is :forbidden
   })
@@ -162,7 +168,7 @@ test "if its teacher and the head repair a routine at once, just one of them doe
     simulate(only: [], () => {
       school = open_school()
       id = damaged(school)
-      call = repairing(school.tess, id, [choosing(school, 2, 2, changes)])
+      call = repairing(school.tess, id, [choosing(school, 2, 2, two_changes)])
       callers = [copy school.tess, copy school.head]
       replies = tasks.map_index(2, i => callers[i].post_call(call))
       expect replies.count(it => it.contains("changed_elsewhere")) == 1

@@ -1,7 +1,8 @@
 // Where a teacher arranges a routine.
 import icons { Icon }
+import ../../share/changes { Change }
 import ../../share/checks { Problem }
-import ../../share/plans { Change, Plan }
+import ../../share/plans { Plan }
 import ../../share/versions
 import ../../src/drafts
 import ../../src/syllabus
@@ -82,10 +83,10 @@ view BuilderScreen(id: Text) at "/builder/{id}" in Shell {
 }
 
 // A change that no longer applies is left out. The server will refuse it, and say why.
-fn with_changes(saved: Plan, changes: [Change]) -> Plan {
+fn with_changes(saved: Plan, unsaved: [Change]) -> Plan {
   var plan = copy saved
-  for change in changes {
-    plan = plan.changed(change) catch _ { continue }
+  for change in unsaved {
+    plan = change.applied_to(plan) catch _ { continue }
   }
 
   plan

@@ -1,8 +1,9 @@
 // A problem in the builder, with the ways to mend it.
+import ../../share/changes { Change }
 import ../../share/checks { Problem }
 import ../../share/cues
 import ../../share/figures { Figure }
-import ../../share/plans { Change, Plan }
+import ../../share/plans { Plan }
 import ../../share/stretches { Repair, Stretch }
 import ../../share/suggestions
 import ../../src/drafts

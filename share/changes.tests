@@ -1,3 +1,5 @@
+import ./plans { Heading }
+
 fn entries(ids: [Int]) -> List<Entry> { ids.map(id => Entry { id, figure_id: "turn" }) }
 
 fn plan_of(ids: [Int]) -> Plan {
@@ -9,7 +11,7 @@ fn replacing(ids: [Int], added: [Int]) -> Change {
 }
 
 fn ids_after(change: Change) -> List<Int> {
-  plan_of([1, 2, 3]).changed(change).entries.map(it => it.id)
+  change.applied_to(plan_of([1, 2, 3])).entries.map(it => it.id)
 }
 
 test "each change puts entries where it says" {
@@ -46,17 +48,17 @@ test "a replacement is refused if a cue would have nowhere to go" {
 }
 
 test "a routine can have 100 figures, and no more" {
-  full = plan_of([]).changed(:insert(entries(List.filled_by(100, i => i)), none))
-  expect full.changed(:move(0, none)).entries.size == 100
-  expect full.changed(replacing([0, 1], [100, 101])).entries.size == 100
-  expect full.changed(:insert(entries([100]), none)) fails e
+  full = Change.insert(entries(List.filled_by(100, i => i)), none).applied_to(plan_of([]))
+  expect Change.move(0, none).applied_to(full).entries.size == 100
+  expect replacing([0, 1], [100, 101]).applied_to(full).entries.size == 100
+  expect Change.insert(entries([100]), none).applied_to(full) fails e
     and e.message == "A routine can have up to 100 figures."
 }
 
 test "no changes leave two entries with one id" (changes: List<Change>) {
   var plan = plan_of([0, 1, 2])
   for change in changes {
-    plan = plan.changed(change) catch _ { continue }
+    plan = change.applied_to(plan) catch _ { continue }
   }
 
   expect Set.of(plan.entries.map(it => it.id)).size == plan.entries.size
