@@ -10,7 +10,8 @@ import ./account
 import ./state { State }
 import ./summaries { Summary, summarize }
 
-// A routine needs repair for as long as either its draft or its release has a withdrawn figure.
+// `summary` is of the draft. A routine needs repair for as long as either that or its release uses
+// a withdrawn figure.
 pub data ListedDraft { summary: Summary, status: Status, needs_repair: Bool, edited_at: Moment }
 
 export query list(user: User, db: State) -> List<ListedDraft> {

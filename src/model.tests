@@ -202,7 +202,7 @@ fn expect_agreement(model: Model, school: School, id: Str) {
 
   expect school.drafted(id) == model.draft.map(it => Text(it.move.title))
   expect school.seen(id).value.plan.entries.map(it => Text(it.cue)) == model.draft.map(it => it.cue)
-  expect school.sam.send(Server.routines.list()).map(it => it.needs_repair) == student_flags
+  expect school.sam.send(Server.routines.list()).map(it => it.uses_withdrawn) == student_flags
   expect school.tess.send(Server.drafts.list()).map(it => (it.status, it.needs_repair))
     == [(status, is_flagged)]
   expect school.tess.send(Server.repairs.count()) == if is_flagged { 1 } else { 0 }

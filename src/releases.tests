@@ -115,7 +115,7 @@ test "a release that races with a withdrawal is either refused or flagged" {
       })
 
       expect replies[1].status() == 200
-      flags = school.sam.send(Server.routines.list()).map(it => it.needs_repair)
+      flags = school.sam.send(Server.routines.list()).map(it => it.uses_withdrawn)
       expect if replies[0].status() == 200 {
         flags == [true]
       } else {

@@ -14,7 +14,7 @@ export query list(user: User, db: State) -> List<Summary> {
   }
 
   claim succeeds and every listed in result {
-    listed.needs_repair == db.uses_withdrawn(db.releases.row(listed.id)?.plan)
+    listed.uses_withdrawn == db.uses_withdrawn(db.releases.row(listed.id)?.plan)
   }
 
   access.releases(db, user)

@@ -1,4 +1,5 @@
 // As much of a routine as a list of them shows.
+import json { Json }
 import ../share/counts
 import ../share/figures { Dance, Level }
 import ../share/plans { Plan }
@@ -16,11 +17,14 @@ pub data Summary {
   teacher: Text,
   beats: Int,
   segments: List<Segment>,
-  needs_repair: Bool,
+  uses_withdrawn: Bool,
 }
 
+// A page that was opened before a deploy still reads that field by its first name.
+pub Summary is Json { uses_withdrawn as "needs_repair" }
+
 pub fn summarize(db: State, id: Str, plan: Plan) -> Summary {
-  claim result.id == id and result.needs_repair == db.uses_withdrawn(plan)
+  claim result.id == id and result.uses_withdrawn == db.uses_withdrawn(plan)
 
   danced = db.figures_in(plan)
   Summary {
@@ -34,6 +38,6 @@ pub fn summarize(db: State, id: Str, plan: Plan) -> Summary {
       beats: it.pattern.beats,
       is_withdrawn: it.is_withdrawn(),
     }),
-    needs_repair: db.needs_repair(plan),
+    uses_withdrawn: db.needs_repair(plan),
   }
 }
