@@ -46,7 +46,7 @@ view BuilderScreen(id: Text) at "/builder/{id}" in Shell {
           <LevelBadge level={@plan.heading.level}/>
           <RoutineLength dance={@plan.dance} danced={@danced}/>
           if @is_release_flagged {
-            <span class="status danger">"Needs repair"</span>
+            <span class="status danger">{labels.needs_repair}</span>
           } else {
             <StatusLabel status={versions.status_of(@plan, @draft.released)}/>
           }

@@ -59,7 +59,7 @@ fn Row.new(listed: ListedDraft) -> Row {
   Row {
     id,
     title,
-    badge: if needs_repair { "Needs repair" } else { none },
+    badge: if needs_repair { labels.needs_repair } else { none },
     dance: dance.title,
     level,
     beats,

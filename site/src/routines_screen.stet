@@ -81,7 +81,7 @@ view RoutineCard(routine: Summary, is_starred: Bool) {
     <div class="row">
       <span class="dance">{routine.dance.title}</span>
       <LevelBadge level={routine.level}/>
-      if routine.uses_withdrawn { <span class="badge danger">"Needs repair"</span> }
+      if routine.uses_withdrawn { <span class="badge danger">{labels.needs_repair}</span> }
       <button
         class="ghost icon end star"
         aria-label="Practice {routine.title}"

@@ -67,12 +67,11 @@ view SyllabusScreen(edit dance: Dance? = none) at "/syllabus" in Shell {
 data Row {
   id: Text,
   name: Text,
-  badge: Text?,
+  badge: Text?,  // Only a withdrawn figure has one.
   pattern: Pattern,
   timing: Text,
   start_text: Text,
   end_text: Text,
-  is_withdrawn: Bool,
 }
 
 Row is fields.Fields
@@ -87,7 +86,6 @@ fn Row.new(figure: Figure) -> Row {
     timing,
     start_text: stance_text(pattern.start),
     end_text: stance_text(pattern.end),
-    is_withdrawn: figure.is_withdrawn(),
   }
 }
 
@@ -114,7 +112,7 @@ view FigureTable(listed: List<Figure>) {
     view cell(row, field) {
       match field {
         "name" => {
-          <a class="row-link" class.withdrawn={row.is_withdrawn} href="/syllabus/{row.id}">
+          <a class="row-link" class.withdrawn={row.badge is not none} href="/syllabus/{row.id}">
             {row.name}
           </a>
           if row.badge is some(badge) { " " <span class="badge danger">{badge}</span> }
