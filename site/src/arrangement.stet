@@ -32,7 +32,7 @@ pub view Arrangement(
   id: Text,
   plan: Plan,
   danced: List<Figure>,
-  listed: List<Figure>,
+  syllabus: List<Figure>,
   edit before: Int?,
 ) {
   live lines = lines_of(plan, danced)
@@ -60,7 +60,7 @@ pub view Arrangement(
         on.remove={undo.remove(id, plan, line.entry.id, line.figure.name)}
       >
         for problem in line.problems key problem.fault {
-          <Remedy id={id} plan={plan} danced={danced} listed={listed} problem={problem}/>
+          <Remedy id={id} plan={plan} danced={danced} syllabus={syllabus} problem={problem}/>
         }
       </EntryRow>
     }

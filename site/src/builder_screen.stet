@@ -14,17 +14,17 @@ import ./layout { Shell }
 
 view BuilderScreen(id: Text) at "/builder/{id}" in Shell {
   live draft = await Server.drafts.open(id)
-  live listed = await Server.syllabus.list()
+  live syllabus = await Server.syllabus.list()
   live arranging = Server.drafts.arrange.pending.filter(it => it.args.id == id)
   live removing = Server.drafts.remove_entry.pending.filter(it => it.args.id == id)
   live unsaved =
     @arranging.map(it => it.args.change) + @removing.map(it => Change.remove(it.args.entry_id))
   live plan = with_changes(@draft.plan, @unsaved)
   live danced =
-    @plan.entries.filter_map(entry => copy @listed.first_where(it => it.id == entry.figure_id))
+    @plan.entries.filter_map(entry => copy @syllabus.first_where(it => it.id == entry.figure_id))
   live problems = checks.problems(@plan, @danced)
   live is_release_flagged = @draft.released is some(released)
-    and @listed.any(it => it.is_withdrawn() and released.has_figure(it.id))
+    and @syllabus.any(it => it.is_withdrawn() and released.has_figure(it.id))
 
   // The picker adds before this entry, or else at the end.
   var before: Int? = none
@@ -68,12 +68,18 @@ view BuilderScreen(id: Text) at "/builder/{id}" in Shell {
             "Students still see a withdrawn figure, until you release your changes."
           </p>
         }
-        <Arrangement id={id} plan={@plan} danced={@danced} listed={@listed} before={edit @before}/>
+        <Arrangement
+          id={id}
+          plan={@plan}
+          danced={@danced}
+          syllabus={@syllabus}
+          before={edit @before}
+        />
       </div>
       <FigurePicker
         plan={@plan}
         danced={@danced}
-        listed={@listed}
+        syllabus={@syllabus}
         position={@position}
         on.pick={add(value.id)}
         on.end={@before = none}

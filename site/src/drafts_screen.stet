@@ -14,7 +14,7 @@ import ./routine_forms { NewRoutineDialog }
 
 view DraftsScreen() at "/builder" in Shell {
   live me = await Server.account.me()
-  live listed = await Server.drafts.list()
+  live routines = await Server.drafts.list()
   live oversees = @me.abilities.has(:oversee)
   var is_starting = false
 
@@ -32,7 +32,7 @@ view DraftsScreen() at "/builder" in Shell {
         <Icon name={icons.plus}/>"New routine"
       </button>
     </header>
-    <DraftTable listed={@listed} shows_teachers={@oversees}/>
+    <DraftTable routines={@routines} shows_teachers={@oversees}/>
   </main>
   if @is_starting { <NewRoutineDialog on.close={@is_starting = false}/> }
 }
@@ -53,8 +53,8 @@ data Row {
 
 Row is fields.Fields
 
-fn Row.new(listed: ListedDraft) -> Row {
-  ListedDraft { summary, status, needs_repair, edited_at } = listed
+fn Row.new(draft: ListedDraft) -> Row {
+  ListedDraft { summary, status, needs_repair, edited_at } = draft
   Summary { id, title, dance, level, beats, teacher, .. } = summary
   Row {
     id,
@@ -70,7 +70,7 @@ fn Row.new(listed: ListedDraft) -> Row {
   }
 }
 
-view DraftTable(listed: List<ListedDraft>, shows_teachers: Bool) {
+view DraftTable(routines: List<ListedDraft>, shows_teachers: Bool) {
   live columns = [
     data_table.column("title", "Routine", cell_class: "wrap", also_shows: ["badge"]),
     data_table.column("dance", "Dance", filter: true),
@@ -86,8 +86,12 @@ view DraftTable(listed: List<ListedDraft>, shows_teachers: Bool) {
     data_table.column("status", "Status", also_shows: ["status_text"]),
     data_table.column("edited_at", "Edited", searchable: false),
   ]
-  live table =
-    data_table.table(listed.map(it => Row(it)), row => row.id, @columns, default_sort: "-edited_at")
+  live table = data_table.table(
+    routines.map(it => Row(it)),
+    row => row.id,
+    @columns,
+    default_sort: "-edited_at",
+  )
 
   <data_table.DataTable
     table={@table}

@@ -29,7 +29,7 @@ fn fit_of(figure: Figure, gap: Gap) -> Fit {
 pub view FigurePicker(
   plan: Plan,
   danced: List<Figure>,
-  listed: List<Figure>,
+  syllabus: List<Figure>,
   position: Size,
   on.pick: Figure,
   on.end,
@@ -37,7 +37,7 @@ pub view FigurePicker(
   var search = ""
   live typed = Text(unicode.trim(@search))
   live gap = Gap(danced, position, position)
-  live options = suggestions.usable(plan, listed)
+  live options = suggestions.usable(plan, syllabus)
     .filter(it => text_search.contains(it.name, @typed))
     .sorted_by(it => Int(fit_of(it, @gap)))
   live named =

@@ -14,7 +14,7 @@ pub view Remedy(
   id: Text,
   plan: Plan,
   danced: List<Figure>,
-  listed: List<Figure>,
+  syllabus: List<Figure>,
   problem: Problem,
 ) {
   <div class="remedy stack" class.at-join={problem.fault is :broken_join}>
@@ -24,11 +24,11 @@ pub view Remedy(
         id={id}
         plan={plan}
         danced={danced}
-        listed={listed}
+        syllabus={syllabus}
         position={problem.position}
       />
     } else if problem.fault is :broken_join {
-      <Links id={id} plan={plan} danced={danced} listed={listed} position={problem.position}/>
+      <Links id={id} plan={plan} danced={danced} syllabus={syllabus} position={problem.position}/>
     }
   </div>
 }
@@ -37,13 +37,13 @@ view Replacements(
   id: Text,
   plan: Plan,
   danced: List<Figure>,
-  listed: List<Figure>,
+  syllabus: List<Figure>,
   position: Size,
 ) {
   <RepairOffers
     danced={danced}
     position={position}
-    listed={listed}
+    syllabus={syllabus}
     room={stretch => plan.room() + stretch.size()}
   >
     <small>"Replace it with:"</small>
@@ -65,8 +65,8 @@ fn replacing(plan: Plan, danced: [Figure], repair: Repair) -> Change {
   :replace(handovers, plans.new_entries(repair.passage.ids()))
 }
 
-view Links(id: Text, plan: Plan, danced: List<Figure>, listed: List<Figure>, position: Size) {
-  live found = suggestions.links(plan, danced, position, listed)
+view Links(id: Text, plan: Plan, danced: List<Figure>, syllabus: List<Figure>, position: Size) {
+  live found = suggestions.links(plan, danced, position, syllabus)
   live offered = @found.filter(it => it.size() <= plan.room())
 
   entry = plan.entries.get(position) else return

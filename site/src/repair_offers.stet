@@ -13,7 +13,7 @@ const wider_shown_at_first = 20
 pub view RepairOffers(
   danced: List<Figure>,
   position: Size,
-  listed: List<Figure>,
+  syllabus: List<Figure>,
   room: fn(Stretch) -> Int,
   option: view(Repair),
   children: view(),
@@ -22,15 +22,15 @@ pub view RepairOffers(
   live wider = stretches.wider(position, danced.size)
   live rooms = Map.of(@wider + [stretches.alone(position)], it => (it, room(it)))
 
-  live own = suggestions.repairs(danced, [stretches.alone(position)], listed)
+  live own = suggestions.repairs(danced, [stretches.alone(position)], syllabus)
   live own_offered = with_room(@own, @rooms)
 
   // The wider ones are only listed once they're to be shown.
   live shows_wider = @has_asked or @own_offered.is_empty()
-  live others = suggestions.repairs(danced, if @shows_wider { @wider } else { [] }, listed)
+  live others = suggestions.repairs(danced, if @shows_wider { @wider } else { [] }, syllabus)
   live others_offered = with_room(@others, @rooms)
   live has_hidden = not @shows_wider and @wider.any(stretch => {
-    suggestions.shortest_repair(danced, stretch, listed) is some(size) and size <= @rooms[stretch]
+    suggestions.shortest_repair(danced, stretch, syllabus) is some(size) and size <= @rooms[stretch]
   })
 
   lost = danced.get(position) else return

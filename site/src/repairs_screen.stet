@@ -17,7 +17,7 @@ import ./repair_offers { RepairLabel, RepairOffers }
 
 view RepairsScreen() at "/repairs" in Shell {
   live flagged = await Server.repairs.list()
-  live listed = await Server.syllabus.list()
+  live syllabus = await Server.syllabus.list()
 
   <title>"Repairs"</title>
   <main class="flow repairs">
@@ -28,7 +28,7 @@ view RepairsScreen() at "/repairs" in Shell {
     if @flagged.released.is_empty() and @flagged.drafts.is_empty() {
       <div class="empty"><Icon name={icons.circle_check}/><p>"Nothing needs repair."</p></div>
     }
-    for routine in @flagged.released { <RepairForm routine={routine} listed={@listed}/> }
+    for routine in @flagged.released { <RepairForm routine={routine} syllabus={@syllabus}/> }
     if not @flagged.drafts.is_empty() {
       <h2>"Drafts that use a withdrawn figure"</h2>
       <ul class="list">
@@ -48,16 +48,16 @@ view DraftRow(draft: Summary) {
   </li>
 }
 
-view RepairForm(routine: Routine, listed: List<Figure>) {
+view RepairForm(routine: Routine, syllabus: List<Figure>) {
   live decision = calls.deciding_on(routine)
-  live shortcuts = picks.shortcuts(routine.danced, listed)
+  live shortcuts = picks.shortcuts(routine.danced, syllabus)
   var made = List<Pick>()
 
   // These are whole entries, so that a box is ticked again if its cue changes.
   var dropped_cues = Set<Entry>()
 
   // A pick stops counting if it's no longer a repair.
-  live picked = @made.filter_map(it => it.repair(routine.plan, routine.danced, listed))
+  live picked = @made.filter_map(it => it.repair(routine.plan, routine.danced, syllabus))
   live choices = @picked.map(it => picks.choice_for(it, routine.plan, @dropped_cues))
 
   <form
@@ -77,7 +77,7 @@ view RepairForm(routine: Routine, listed: List<Figure>) {
       <LossField
         routine={routine}
         position={position}
-        listed={listed}
+        syllabus={syllabus}
         room={stretch => picks.room_for(stretch, routine.plan, @picked, @shortcuts)}
         settled_by={copy @picked.first_where(it => it.stretch.has(position))}
         dropped_cues={edit @dropped_cues}
@@ -97,7 +97,7 @@ view RepairForm(routine: Routine, listed: List<Figure>) {
 view LossField(
   routine: Routine,
   position: Size,
-  listed: List<Figure>,
+  syllabus: List<Figure>,
   room: fn(Stretch) -> Int,
   settled_by: Repair?,
   edit dropped_cues: Set<Entry>,
@@ -119,7 +119,7 @@ view LossField(
     <small class="muted">
       "{lost.pattern.level.title}, {counts.in_beats(lost.pattern.beats)}. {lost.withdrawal?.reason else ""}"
     </small>
-    <RepairOffers danced={@danced} position={position} listed={listed} room={room}>
+    <RepairOffers danced={@danced} position={position} syllabus={syllabus} room={room}>
       view option(repair) {
         <label class="passage">
           <input

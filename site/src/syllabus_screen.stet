@@ -13,9 +13,9 @@ import ./layout { Shell }
 
 view SyllabusScreen(edit dance: Dance? = none) at "/syllabus" in Shell {
   live me = await Server.account.me()
-  live listed = await Server.syllabus.list()
+  live syllabus = await Server.syllabus.list()
   live is_head = @me.abilities.has(:keep_syllabus)
-  live dances = Dance.all.filter(it => @listed.any(figure => figure.dance == it))
+  live dances = Dance.all.filter(it => @syllabus.any(figure => figure.dance == it))
   live shown = @dances.first_where(it => it == @dance) else @dances.first() else Dance.waltz
   var is_adding = false
 
@@ -32,7 +32,7 @@ view SyllabusScreen(edit dance: Dance? = none) at "/syllabus" in Shell {
         </button>
       }
     </header>
-    if @listed.is_empty() {
+    if @syllabus.is_empty() {
       <div class="empty">
         <Icon name={icons.book_open}/>
         <p>"There are no figures yet."</p>
@@ -54,7 +54,7 @@ view SyllabusScreen(edit dance: Dance? = none) at "/syllabus" in Shell {
         view label(tab) { {tab.title} }
       </tabs.Tabs>
       <tabs.Panel id="dances">
-        <FigureTable listed={@listed.filter(it => it.dance == @shown)}/>
+        <FigureTable in_dance={@syllabus.filter(it => it.dance == @shown)}/>
       </tabs.Panel>
     }
   </main>
@@ -89,7 +89,7 @@ fn Row.new(figure: Figure) -> Row {
   }
 }
 
-view FigureTable(listed: List<Figure>) {
+view FigureTable(in_dance: List<Figure>) {
   live columns = [
     data_table.column("name", "Figure", cell_class: "wrap", also_shows: ["badge"]),
     data_table.column("pattern.level", "Level", filter: true, cell_class: "card-top"),
@@ -106,7 +106,7 @@ view FigureTable(listed: List<Figure>) {
       "end_text",
     ]),
   ]
-  live table = data_table.table(listed.map(it => Row(it)), row => row.id, @columns)
+  live table = data_table.table(in_dance.map(it => Row(it)), row => row.id, @columns)
 
   <data_table.DataTable table={@table} label="Figures">
     view cell(row, field) {
