@@ -135,6 +135,20 @@ test "a cue can have 120 characters, and its form stays open with more" with tes
   })
 }
 
+test "a link is refused if the figure after it has gone meanwhile, and the teacher is told"
+    with test_tabs {
+  play(() => {
+    school = open_school()
+    id = school.draft("First Waltz", ["Natural Turn", "Whisk"])
+    tab = school.tess.open_tab("/builder/{id}")
+    tab.set_network(:late_request(2s))
+    tab.click("Link them with Right Change")
+    school.tess.send(Server.drafts.arrange(id, :remove(1)))
+    expect becomes_true(15s, () => tab.screen().contains("has just been changed"))
+    expect school.drafted(id) == ["Natural Turn"]
+  })
+}
+
 // ## Undoing a removal
 
 fn undo(tab: BrowserTab, name: Str) {

@@ -8,7 +8,6 @@ import ../../share/plans { Entry, Plan }
 import ../../src/drafts
 import ./labels { LevelBadge, StanceLabel }
 import ./layout { IconButton }
-import ./remedies { Remedy }
 import ./routine_forms { CueForm }
 import ./undo
 
@@ -28,12 +27,13 @@ fn lines_of(plan: Plan, danced: [Figure]) -> List<Line> {
   })
 }
 
+// `remedy` draws one of a figure's problems, under its row.
 pub view Arrangement(
   id: Text,
   plan: Plan,
   danced: List<Figure>,
-  syllabus: List<Figure>,
   edit before: Int?,
+  remedy: view(Problem),
 ) {
   live lines = lines_of(plan, danced)
 
@@ -59,9 +59,7 @@ pub view Arrangement(
         before={edit @before}
         on.remove={undo.remove(id, plan, line.entry.id, line.figure.name)}
       >
-        for problem in line.problems key problem.fault {
-          <Remedy id={id} plan={plan} danced={danced} syllabus={syllabus} problem={problem}/>
-        }
+        for problem in line.problems key problem.fault { remedy(problem) }
       </EntryRow>
     }
   </Sortable>

@@ -11,6 +11,7 @@ import ./builder_toolbar { BuilderToolbar }
 import ./figure_picker { FigurePicker }
 import ./labels { LevelBadge, RoutineLength, StatusLabel }
 import ./layout { Shell }
+import ./remedies { Remedy }
 
 view BuilderScreen(id: Text) at "/builder/{id}" in Shell {
   live draft = await Server.drafts.open(id)
@@ -68,13 +69,12 @@ view BuilderScreen(id: Text) at "/builder/{id}" in Shell {
             "Students still see a withdrawn figure, until you release your changes."
           </p>
         }
-        <Arrangement
-          id={id}
-          plan={@plan}
-          danced={@danced}
-          syllabus={@syllabus}
-          before={edit @before}
-        />
+        <Arrangement id={id} plan={@plan} danced={@danced} before={edit @before}>
+          // One record of these would be shorter, but then each edit would repeat every search.
+          view remedy(problem) {
+            <Remedy id={id} plan={@plan} danced={@danced} syllabus={@syllabus} problem={problem}/>
+          }
+        </Arrangement>
       </div>
       <FigurePicker
         plan={@plan}

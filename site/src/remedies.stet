@@ -1,8 +1,8 @@
 // A problem in the builder, with the ways to mend it.
-import ../../share/changes { Change }
 import ../../share/checks { Problem }
 import ../../share/cues
 import ../../share/figures { Figure }
+import ../../share/gaps { Passage }
 import ../../share/plans { Plan }
 import ../../share/stretches { Repair, Stretch }
 import ../../share/suggestions
@@ -17,61 +17,54 @@ pub view Remedy(
   syllabus: List<Figure>,
   problem: Problem,
 ) {
+  live position = problem.position
+  live links = if problem.fault is :broken_join {
+    suggestions.links(plan, danced, @position, syllabus)
+  } else {
+    []
+  }
+
+  fn replace_with(repair: Repair) {
+    Stretch { start, end } = repair.stretch
+    handovers = cues.handovers(plan.entries[start..end], danced[start..end], repair.passage)
+    await Server.drafts.arrange(id, :replace(handovers, plans.new_entries(repair.passage.ids())))
+  }
+
+  fn link_with(passage: Passage, before: Int) {
+    await Server.drafts.arrange(id, :insert(plans.new_entries(passage.ids()), before))
+  }
+
   <div class="remedy stack" class.at-join={problem.fault is :broken_join}>
     <p class="danger">{problem.message}</p>
     if problem.fault is :withdrawn {
-      <Replacements
-        id={id}
-        plan={plan}
+      <RepairOffers
         danced={danced}
+        position={@position}
         syllabus={syllabus}
-        position={problem.position}
-      />
-    } else if problem.fault is :broken_join {
-      <Links id={id} plan={plan} danced={danced} syllabus={syllabus} position={problem.position}/>
+        room={stretch => plan.room() + stretch.size()}
+      >
+        <small>"Replace it with:"</small>
+        view option(repair) {
+          <button
+            class="plain passage"
+            aria-label="Replace it with {repair_offers.describe(repair, danced)}"
+            on.click={await replace_with(repair)}
+          >
+            <RepairLabel repair={repair} danced={danced}/>
+          </button>
+        }
+      </RepairOffers>
+    } else if plan.entries.get(@position) is some(entry) {
+      <Links found={@links} room={plan.room()} on.pick={await link_with(value, entry.id)}/>
     }
   </div>
 }
 
-view Replacements(
-  id: Text,
-  plan: Plan,
-  danced: List<Figure>,
-  syllabus: List<Figure>,
-  position: Size,
-) {
-  <RepairOffers
-    danced={danced}
-    position={position}
-    syllabus={syllabus}
-    room={stretch => plan.room() + stretch.size()}
-  >
-    <small>"Replace it with:"</small>
-    view option(repair) {
-      <button
-        class="plain passage"
-        aria-label="Replace it with {repair_offers.describe(repair, danced)}"
-        on.click={await Server.drafts.arrange(id, replacing(plan, danced, repair))}
-      >
-        <RepairLabel repair={repair} danced={danced}/>
-      </button>
-    }
-  </RepairOffers>
-}
+// `room` is how many more figures the routine can take.
+view Links(found: List<Passage>, room: Int, on.pick: Passage) {
+  live offered = found.filter(it => it.size() <= room)
 
-fn replacing(plan: Plan, danced: [Figure], repair: Repair) -> Change {
-  Stretch { start, end } = repair.stretch
-  handovers = cues.handovers(plan.entries[start..end], danced[start..end], repair.passage)
-  :replace(handovers, plans.new_entries(repair.passage.ids()))
-}
-
-view Links(id: Text, plan: Plan, danced: List<Figure>, syllabus: List<Figure>, position: Size) {
-  live found = suggestions.links(plan, danced, position, syllabus)
-  live offered = @found.filter(it => it.size() <= plan.room())
-
-  entry = plan.entries.get(position) else return
-
-  if @found.is_empty() { return }
+  if found.is_empty() { return }
 
   <small>"Link them with:"</small>
   <Shortlist items={@offered} id={it => it.ids().join(" ")}>
@@ -79,13 +72,11 @@ view Links(id: Text, plan: Plan, danced: List<Figure>, syllabus: List<Figure>, p
       <button
         class="plain passage"
         aria-label="Link them with {passage.name()}"
-        on.click={
-          await Server.drafts.arrange(id, :insert(plans.new_entries(passage.ids()), entry.id))
-        }
+        on.click={await on.pick(passage)}
       >
         <PassageLabel passage={passage}/>
       </button>
     }
   </Shortlist>
-  if @offered.size < @found.size { <NoRoom/> }
+  if @offered.size < found.size { <NoRoom/> }
 }
