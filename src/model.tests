@@ -1,7 +1,7 @@
 // Takes one routine through generated steps, and compares the server with three plain lists. This
 // covers what no claim does: the count of flags, which repairs reach the draft, where its cues go,
 // and a restart.
-import calls { Edit, Seen }
+import calls { Seen }
 import server/scenarios { kill, start }
 import ../share/picks { Choice }
 import ../share/plans { Entry }

@@ -1,5 +1,4 @@
 // The warning before a withdrawal.
-import calls { Seen }
 import test_tabs { css }
 import server/scenarios
 import ../share/figures { Beats, FigureName }

@@ -4,8 +4,6 @@ import server/backend { Now, User }
 import ../share/cues
 import ../share/figures { Figure, Withdrawal }
 import ../share/picks { Choice }
-import ../share/plans { Plan }
-import ../share/stretches { Stretch }
 import ./access
 import ./mending
 import ./outlook
