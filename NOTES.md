@@ -73,7 +73,7 @@ Making a repair:
 - A cue can only be dropped under Repairs, where each released cue of a withdrawn figure or a picked stretch has its own box, "Keep this cue". That's ticked at first, and again if a different cue is released there. An unticked cue is dropped if its figure is replaced, and from the draft too if the draft's is exactly the same, spaces and all.
 
 The page:
-- A count ends as soon as its routine leaves the screen, even by signing out or by the session ending, or a new release takes its place there. Switching to another tab doesn't end it, and it never starts again by itself.
+- A count ends as soon as its routine leaves the screen, even by signing out or by the session ending, or a new release takes its place there. It never starts again by itself. A tab that's behind another only learns of a release once it's shown.
 - A search of the syllabus or the Builder's list finds the rows that show each of its words, in any order, even as part of a longer word. That includes badges, statuses, feet and holds, but not the time of the last edit.
 - Long names, titles and cues wrap on every screen, so none scrolls sideways on a phone. Only your own name in the top bar is cut short.
 - Cancel or Escape closes a form and drops what was typed, apart from the known fault in README.md. A click beside it does nothing.
